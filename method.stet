@@ -1,0 +1,70 @@
+// The lab's settings for a run, and the tests that they and the tray must pass before it starts.
+
+import ./tray { Concentration, Vial }
+
+pub data Method {
+  // What one measurement uses. At least 1.
+  dose_microliters: u32,
+  // The highest reading that can be trusted. At least 1, and no more than the highest standard.
+  top_of_range: Concentration,
+  // How far a check may read from its known concentration and still pass. Under 100.
+  check_tolerance_percent: u8,
+  // The most sample measurements between two checks. At least 1.
+  samples_between_checks: u32,
+  // The most times that one sample is measured. At least 1.
+  max_tries: u32,
+  // The most calibrations in the run, counting the first. At least 1.
+  max_calibrations: u32,
+}
+
+// Each of these names a field of Method.
+pub type Setting =
+  | dose_microliters
+  | top_of_range
+  | check_tolerance_percent
+  | samples_between_checks
+  | max_tries
+  | max_calibrations
+
+// Why a run can't start.
+pub type SetupError =
+  | bad_setting(Setting)
+  // No standard is as high as `top_of_range`.
+  | range_not_covered
+  | no_check_vial
+  // This vial is a standard below zero, or a check that isn't from 1 to `top_of_range`.
+  | bad_concentration(Size)
+
+pub fn Method.bad_setting(self) -> Setting? {
+  if @dose_microliters == 0 { return :dose_microliters }
+  if @top_of_range < 1 { return :top_of_range }
+
+  // At 100%, a dead detector that reads zero would pass its checks.
+  if @check_tolerance_percent >= 100 { return :check_tolerance_percent }
+  if @samples_between_checks == 0 { return :samples_between_checks }
+  if @max_tries == 0 { return :max_tries }
+  if @max_calibrations == 0 { return :max_calibrations }
+  none
+}
+
+pub fn Method.setup_error(self, vials: [Vial]) -> SetupError? {
+  if @bad_setting() is some(setting) { return :bad_setting(setting) }
+  if vials.find_where(vial => @has_bad_concentration(vial)) is some(position) {
+    return :bad_concentration(position)
+  }
+
+  if not vials.any(vial => vial.contents is :standard(known) and known >= @top_of_range) {
+    return :range_not_covered
+  }
+
+  if not vials.any(vial => vial.contents is :check(_)) { return :no_check_vial }
+  none
+}
+
+fn Method.has_bad_concentration(self, vial: Vial) -> Bool {
+  match vial.contents {
+    :standard(known) => known < 0
+    :check(known) => not 1 <= known <= @top_of_range
+    :empty | :sample | :rinse => false
+  }
+}

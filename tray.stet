@@ -1,0 +1,34 @@
+// The vials on the tray, and how much each has left.
+
+// A whole number, in one unit of the lab's choice such as ng/L. Noise can make a reading negative.
+pub type Concentration = i32
+
+// A standard or a check comes with its known concentration.
+pub type Contents = empty | sample | standard(Concentration) | check(Concentration) | rinse
+
+// `microliters` is what the needle can reach, so leave out the vial's dead volume.
+pub data Vial { contents: Contents, microliters: u32 }
+
+// An amount to take from one vial. Vials are numbered from 0, in the order they were given.
+pub data Draw { vial: Size, microliters: u32 }
+
+pub type Tray { pub readonly vials: List<Vial> }
+
+pub fn Tray.new(vials: [Vial]) -> Tray { Tray { vials } }
+
+pub fn Tray.can_supply(self, draw: Draw) -> Bool {
+  @vials.get(draw.vial) is some(vial) and draw.microliters <= vial.microliters
+}
+
+// Finds the first vial of the wanted kind that has enough, so later ones serve as spares.
+pub fn Tray.find(self, microliters: u32, is_wanted: pure fn(Contents) -> Bool) -> Draw? {
+  vial = try @vials.find_where(each => is_wanted(each.contents) and each.microliters >= microliters)
+  Draw { vial, microliters }
+}
+
+pub fn Tray.withdraw(edit self, draw: Draw) {
+  // **No dry vials.** This is the only function that changes a volume.
+  proved require @can_supply(draw)
+
+  @vials[draw.vial].microliters -= draw.microliters
+}
