@@ -1,7 +1,9 @@
-// A method and a tray for the other tests to start from.
+// A method, a tray and journals for the other tests to start from.
 
+import ./journal { Journal }
 import ./method { Method }
-import ./tray { Contents, Vial }
+import ./step { Point, Purpose, Reading, Step }
+import ./tray { Contents, Draw, Vial }
 
 pub const usual = Method {
   dose_microliters: 100,
@@ -18,4 +20,24 @@ pub fn full(contents: Contents) -> Vial { Vial { contents, microliters: 10_000 }
 pub fn tray_of(samples: Size) -> List<Vial> {
   List.filled(samples, full(:sample))
     + [full(:standard(1000)), full(:standard(0)), full(:check(500)), full(:rinse)]
+}
+
+pub type Measurement = (Step, Reading)
+
+fn step_for(purpose: Purpose, vial: Size) -> Step {
+  Step { purpose, draw: Draw { vial, microliters: 100 } }
+}
+
+pub const passed: Measurement = (step_for(:check(500), 90), :value(500))
+pub const failed: Measurement = (step_for(:check(500), 90), :value(300))
+
+pub const calibrated: Measurement =
+  (step_for(:standard(Point { known: 1000, is_first: true, is_last: true }), 91), :value(1000))
+
+pub fn sample(vial: Size, reading: Reading) -> Measurement { (step_for(:sample, vial), reading) }
+
+pub fn journal_of(measurements: [Measurement]) -> Journal {
+  var log = Journal(usual)
+  for (step, reading) in measurements { log.record(step, reading) }
+  log
 }

@@ -1,0 +1,56 @@
+// The record of every measurement in a run. Results are judged from this record alone, so no
+// mistake in choosing the vials can release one that the record doesn't support.
+
+import ./method { Method }
+import ./rules
+import ./step { Reading, Step }
+import ./tray { Concentration }
+
+pub data Entry { step: Step, reading: Reading }
+
+// The positions in the journal of the passing checks before and after a measurement.
+pub data Bracket { opening_check: Size, closing_check: Size }
+
+pub type Journal { pub readonly method: Method, pub readonly entries: List<Entry> = [] }
+
+pub fn Journal.new(method: Method) -> Journal { Journal { method } }
+
+pub fn Journal.record(edit self, step: Step, reading: Reading) {
+  @entries.push(Entry { step, reading })
+}
+
+// Returns the checks that confirm the measurement at this position, if there are any yet.
+pub fn Journal.bracket(self, at: Size) -> Bracket? {
+  require at < @entries.size and not ends_a_batch(@entries[at])
+  claim if result is some(bracket) {
+    rules.lies_between(self, bracket.opening_check, at, bracket.closing_check)
+  }
+
+  claim (result is not none) == rules.is_confirmed(self, at)
+
+  opening_check = try @entries[..at].find_last_where(ends_a_batch)
+  closing_check = try @next_end_of_batch(at)
+  if not (@is_passed_check(opening_check) and @is_passed_check(closing_check)) { return none }
+  Bracket { opening_check, closing_check }
+}
+
+// A batch is the measurements between one check or standard and the next.
+fn ends_a_batch(entry: Entry) -> Bool { entry.step.purpose is :check(_) | :standard(_) }
+
+fn Journal.next_end_of_batch(self, at: Size) -> Size? {
+  for later in at + 1..@entries.size {
+    if ends_a_batch(@entries[later]) { return later }
+  }
+
+  none
+}
+
+fn Journal.is_passed_check(self, at: Size) -> Bool {
+  entry = @entries[at]
+  entry.step.purpose is :check(known) and check_passes(@method, known, entry.reading)
+}
+
+pub fn check_passes(method: Method, known: Concentration, reading: Reading) -> Bool {
+  :value(found) = reading else return false
+  (Int(found) - known).abs() * 100 <= Int(known) * method.check_tolerance_percent
+}

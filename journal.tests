@@ -1,0 +1,32 @@
+import ./fixtures { calibrated, failed, journal_of, passed, sample, usual }
+
+const water = sample(0, :value(7))
+
+test "a check passes up to its tolerance, on either side" {
+  for found in [450, 500, 550] { expect check_passes(usual, 500, :value(i32(found))) }
+  for found in [449, 551, 0, -500] { expect not check_passes(usual, 500, :value(i32(found))) }
+}
+
+expect not check_passes(usual, 500, :lost)
+expect not check_passes(usual, 500, :saturated)
+expect not check_passes(usual, i32.max_value(), :value(i32.min_value()))
+
+test "the nearest checks confirm a measurement" {
+  log = journal_of([passed, passed, water, water, passed, failed])
+  expect log.bracket(each(2, 3)) == Bracket { opening_check: 1, closing_check: 4 }
+}
+
+test "one passing check isn't enough" {
+  expect journal_of([passed, water]).bracket(1) is none
+  expect journal_of([water, passed]).bracket(0) is none
+}
+
+test "a failed check isn't made good by a passing one beyond it" {
+  expect journal_of([passed, water, failed, passed]).bracket(1) is none
+  expect journal_of([passed, failed, water, passed]).bracket(2) is none
+}
+
+test "checks under different calibrations confirm nothing" {
+  expect journal_of([passed, water, calibrated, passed]).bracket(1) is none
+  expect journal_of([passed, calibrated, water, passed]).bracket(2) is none
+}

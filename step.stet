@@ -1,0 +1,21 @@
+// What the library asks of the instrument, and what the instrument answers.
+
+import ./tray { Concentration, Draw }
+
+// One standard of a calibration. The instrument forgets its old curve at the first point, and fits
+// the new one after the last.
+pub data Point { known: Concentration, is_first: Bool, is_last: Bool }
+
+// A check comes with its known concentration.
+pub type Purpose = standard(Point) | check(Concentration) | sample
+
+// One measurement for the instrument to make.
+pub data Step { purpose: Purpose, draw: Draw }
+
+pub type Reading =
+  // The measurement went wrong, as when the needle draws air.
+  | lost
+  // The concentration of what reached the detector. For a standard, any value will do.
+  | value(Concentration)
+  // There was too much for the detector to put a number on.
+  | saturated
