@@ -3,6 +3,7 @@
 
 import ./journal { Entry, Journal }
 import ./method { Method }
+import ./release { Result }
 
 // The entry is a check whose recovery is within the tolerance of 100%.
 pub spec fn is_passing_check(method: Method, entry: Entry) -> Bool {
@@ -27,4 +28,27 @@ pub spec fn is_confirmed(log: Journal, at: Int) -> Bool {
   any opening in 0..log.entries.size {
     any closing in 0..log.entries.size { lies_between(log, opening, at, closing) }
   }
+}
+
+// The entry `at` is a reading of this sample, within the calibrated range.
+pub spec fn is_reading_of(log: Journal, vial: Int, at: Int) -> Bool {
+  entry = log.entries.get(at) else return false
+  entry.step.purpose is :sample
+    and entry.step.draw.vial == vial
+    and entry.reading is :value(found)
+    and found <= log.method.top_of_range
+}
+
+// **The right number,** from a measurement that lies between the checks that the result names.
+pub spec fn is_supported(log: Journal, vial: Int, found: Result) -> Bool {
+  at = found.measured_at
+  is_reading_of(log, vial, at)
+    and log.entries[at].reading is :value(reading)
+    and found.concentration == reading
+    and lies_between(log, found.confirmed_by.opening_check, at, found.confirmed_by.closing_check)
+}
+
+// The journal has all that it takes to release this sample.
+pub spec fn has_result(log: Journal, vial: Int) -> Bool {
+  any at in 0..log.entries.size { is_reading_of(log, vial, at) and is_confirmed(log, at) }
 }

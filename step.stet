@@ -12,6 +12,8 @@ pub type Purpose = standard(Point) | check(Concentration) | sample
 // One measurement for the instrument to make.
 pub data Step { purpose: Purpose, draw: Draw }
 
+pub fn Step.measures_sample(self, vial: Size) -> Bool { @purpose is :sample and @draw.vial == vial }
+
 pub type Reading =
   // The measurement went wrong, as when the needle draws air.
   | lost
@@ -19,3 +21,7 @@ pub type Reading =
   | value(Concentration)
   // There was too much for the detector to put a number on.
   | saturated
+
+pub fn Reading.in_range(self, top_of_range: Concentration) -> Concentration? {
+  if self is :value(found) and found <= top_of_range { found } else { none }
+}
