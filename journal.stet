@@ -46,6 +46,8 @@ fn Journal.next_end_of_batch(self, at: Size) -> Size? {
 }
 
 fn Journal.is_passed_check(self, at: Size) -> Bool {
+  require at < @entries.size
+
   entry = @entries[at]
   entry.step.purpose is :check(known) and check_passes(@method, known, entry.reading)
 }

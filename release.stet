@@ -45,6 +45,8 @@ fn first_result(log: Journal, vial: Size) -> Result? {
 
 // Returns what this entry says of the sample, if it's in range and confirmed.
 fn result_at(log: Journal, vial: Size, at: Size) -> Result? {
+  require at < log.entries.size
+
   entry = log.entries[at]
   if not entry.step.measures_sample(vial) { return none }
   found = try entry.reading.in_range(log.method.top_of_range)

@@ -4,6 +4,8 @@
 import ./journal { Entry, Journal }
 import ./method { Method }
 import ./release { Result }
+import ./step { Step }
+import ./tray { Vial }
 
 // The entry is a check whose recovery is within the tolerance of 100%.
 pub spec fn is_passing_check(method: Method, entry: Entry) -> Bool {
@@ -51,4 +53,18 @@ pub spec fn is_supported(log: Journal, vial: Int, found: Result) -> Bool {
 // The journal has all that it takes to release this sample.
 pub spec fn has_result(log: Journal, vial: Int) -> Bool {
   any at in 0..log.entries.size { is_reading_of(log, vial, at) and is_confirmed(log, at) }
+}
+
+pub spec fn microliters_asked(step: Step, vial: Int) -> Int {
+  if step.draw.vial == vial { step.draw.microliters } else { 0 }
+}
+
+// **No dry vials.** The step names only vials that are on the tray, and asks none for more than it
+// had. Each is left with exactly the rest.
+pub spec fn is_drawn(step: Step, before: [Vial], after: [Vial]) -> Bool {
+  after.size == before.size and step.draw.vial < before.size and every vial in 0..before.size {
+    microliters_asked(step, vial) <= before[vial].microliters
+      and after[vial].microliters == before[vial].microliters - microliters_asked(step, vial)
+      and after[vial].contents == before[vial].contents
+  }
 }

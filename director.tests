@@ -1,0 +1,125 @@
+import ./fixtures { full, tray_of, usual }
+
+// Takes a run to its end, and returns its steps in short, as in "std0 std1000 check s0 check". Each
+// of `surprises` is the reading for the next step that has its name. The others read as they
+// should.
+fn Run.play(edit self, surprises: [(Str, Reading)] = []) -> Text {
+  var names = List<Text>(), used = 0
+  while @next() is :measure(step) {
+    name = name_of(step)
+    if surprises.get(used) is some((surprised, reading)) and surprised == name {
+      @report(reading)
+      used += 1
+    } else {
+      @report(usual_reading(step))
+    }
+
+    names.push(name)
+  }
+
+  expect used == surprises.size
+  names.join(" ")
+}
+
+fn name_of(step: Step) -> Text {
+  match step.purpose {
+    :standard(point) => "std{point.known}"
+    :check(_) => "check"
+    :sample => "s{step.draw.vial}"
+  }
+}
+
+fn usual_reading(step: Step) -> Reading {
+  match step.purpose {
+    :standard(point) => :value(point.known)
+    :check(known) => :value(known)
+    :sample => :value(20)
+  }
+}
+
+fn Run.released(self, vial: Int) -> Int? {
+  if @outcome(vial) is some(:released(found)) { found.concentration } else { none }
+}
+
+// The steps before the first sample, with the usual tray.
+const start = "std0 std1000 check"
+
+const good_check: (Str, Reading) = ("check", :value(500))
+const bad_check: (Str, Reading) = ("check", :value(400))
+
+test "a quiet night has a check after every batch" {
+  var run = Run(usual, tray_of(3))
+  expect run.play() == "{start} s0 s1 check s2 check"
+  expect run.next() == :finished(:complete)
+  expect [0, 1, 2].all(vial => run.released(vial) == 20)
+  expect run.vials().map(vial => 10_000 - vial.microliters) == [100, 100, 100, 100, 100, 300, 0]
+  expect run.journal().size == 8
+}
+
+test "a failed check orders a recalibration, and reruns only its own batch" {
+  var run = Run(usual, tray_of(4))
+  expect run.play([good_check, good_check, ("s2", :value(16)), bad_check])
+    == "{start} s0 s1 check s2 s3 check {start} s2 s3 check"
+  expect run.released(2) == 20
+}
+
+test "no sample is measured under a calibration that can't pass a check" {
+  var run = Run(usual, tray_of(1))
+  expect run.play([bad_check, bad_check, bad_check]) == "{start} {start} {start}"
+  expect run.next() == :finished(:out_of_calibrations)
+  expect run.outcome(0) == :measure_again(:not_measured)
+}
+
+test "a calibration starts over if a standard gives no number" {
+  var run = Run(usual, tray_of(1))
+  expect run.play([("std0", each(Reading.lost, Reading.saturated))]) == "std0 {start} s0 check"
+}
+
+test "a sample that's never read uses up its tries, and the others go on" {
+  var run = Run(Method { ..usual, max_tries: 2 }, tray_of(2))
+  expect run.play([("s0", :lost), ("s0", :lost)]) == "{start} s0 s0 check s1 check"
+  expect run.outcome(0) == :measure_again(:reading_lost) and run.released(1) == 20
+}
+
+test "a sample with too little left isn't rerun" {
+  var vials = tray_of(2)
+  vials[0].microliters = 199
+  var run = Run(usual, vials)
+  expect run.play([good_check, bad_check]) == "{start} s0 s1 check {start} s1 check"
+  expect run.outcome(0) == :measure_again(:not_confirmed)
+}
+
+test "a spare check vial is used, and no sample is started without a check to follow it" {
+  scant = [
+    Vial { contents: :check(500), microliters: 199 },
+    Vial { contents: :check(90), microliters: 100 },
+  ]
+  var run = Run(usual, tray_of(3).filter(vial => vial.contents is not :check(_)) + scant)
+  expect run.play() == "{start} s0 s1 check"
+  expect run.next() == :finished(:out_of_check_solution)
+  expect run.released(1) == 20 and run.outcome(2) == :measure_again(:not_measured)
+}
+
+test "a calibration isn't begun if one of its standards is short" {
+  var run = Run(usual, tray_of(1) + [Vial { contents: :standard(2000), microliters: 99 }])
+  expect run.next() == :finished(:out_of_standard)
+}
+
+test "a tray with no samples uses nothing" {
+  var run = Run(usual, tray_of(0))
+  expect run.next() == :finished(:complete)
+}
+
+test "calls out of turn are refused" {
+  var run = Run(usual, tray_of(1))
+  expect run.report(:value(1)) fails :no_step_to_report
+  _ = run.next()
+  expect run.next() fails :reading_is_due
+}
+
+test "only a sample has an outcome" {
+  run = Run(usual, tray_of(1))
+  expect run.outcome(0) == :pending and run.outcome(each(-1, 1, 99)) is none
+}
+
+expect Run(usual, [full(:standard(1000))]) fails :no_check_vial

@@ -1,0 +1,111 @@
+// Chooses each step of a run: calibrate, check, measure a batch of samples, and check again.
+
+import ./journal { check_passes }
+import ./method { Method }
+import ./step { Point, Reading, Step }
+import ./tray { Concentration, Draw, Tray, Vial }
+import ./worklist { Worklist }
+
+pub type Ending =
+  // Nothing more can be done for any sample, though some may have no result.
+  | complete
+  | out_of_calibrations
+  | out_of_standard
+  | out_of_check_solution
+
+pub type Next = measure(Step) | finished(Ending)
+
+type Stage = calibrating | awaiting_first_check | measuring
+
+type Standard { vial: Size, known: Concentration }
+
+pub type Planner {
+  method: Method,
+  // From the weakest to the strongest, so that traces of one matter least to the next.
+  standards: List<Standard>,
+  worklist: Worklist,
+  stage: Stage = :calibrating,
+  calibrations: Int = 0,
+  // How far the calibration that's under way has got.
+  standards_done: Size = 0,
+  // The sample measurements since the last check.
+  batch_size: Int = 0,
+}
+
+pub fn Planner.new(method: Method, vials: [Vial]) -> Planner {
+  var standards = List<Standard>()
+  for position, vial in vials {
+    if vial.contents is :standard(known) { standards.push(Standard { vial: position, known }) }
+  }
+
+  standards.sort_by(standard => standard.known)
+  Planner { method, standards, worklist: Worklist(method, vials) }
+}
+
+pub fn Planner.choose(self, tray: Tray) -> Next {
+  sample = @worklist.next_step(tray)
+  if sample is none and @batch_size == 0 { return :finished(:complete) }
+
+  // Nothing is worth measuring unless a check can follow it.
+  check = @check_step(tray) else return :finished(:out_of_check_solution)
+  match @stage {
+    :calibrating => @calibrate(tray)
+    :awaiting_first_check => :measure(check)
+    :measuring if @batch_size >= @method.samples_between_checks => :measure(check)
+    :measuring => :measure(sample else check)
+  }
+}
+
+fn Planner.check_step(self, tray: Tray) -> Step? {
+  draw = try tray.find(@method.dose_microliters, contents => contents is :check(_))
+  :check(known) = tray.vials[draw.vial].contents else panic("a check vial was found")
+  Step { purpose: :check(known), draw }
+}
+
+fn Planner.calibrate(self, tray: Tray) -> Next {
+  is_first = @standards_done == 0
+  if is_first and @calibrations >= @method.max_calibrations {
+    return :finished(:out_of_calibrations)
+  }
+
+  // Part of a calibration is of no use, so every standard that's still to come must have enough.
+  standard = @standards.get(@standards_done) else panic("a calibration ends with its last standard")
+  if not @standards[@standards_done..].all(each => tray.can_supply(@dose_of(each))) {
+    return :finished(:out_of_standard)
+  }
+
+  is_last = @standards_done + 1 == @standards.size
+  point = Point { known: standard.known, is_first, is_last }
+  :measure(Step { purpose: :standard(point), draw: @dose_of(standard) })
+}
+
+fn Planner.dose_of(self, standard: Standard) -> Draw {
+  Draw { vial: standard.vial, microliters: @method.dose_microliters }
+}
+
+// Takes in the reading for the step that `choose` last gave.
+pub fn Planner.observe(edit self, step: Step, reading: Reading) {
+  match step.purpose {
+    :standard(point) => @observe_standard(point, reading)
+    :check(known) => @observe_check(check_passes(@method, known, reading))
+    :sample => {
+      @worklist.observe(step, reading)
+      @batch_size += 1
+    }
+  }
+}
+
+fn Planner.observe_standard(edit self, point: Point, reading: Reading) {
+  if point.is_first { @calibrations += 1 }
+  match reading {
+    :lost | :saturated => @standards_done = 0
+    :value(_) if point.is_last => (@stage, @standards_done) = (:awaiting_first_check, 0)
+    :value(_) => @standards_done += 1
+  }
+}
+
+fn Planner.observe_check(edit self, has_passed: Bool) {
+  if has_passed { @worklist.confirm_batch() } else { @worklist.reject_batch() }
+  @stage = if has_passed { :measuring } else { :calibrating }
+  @batch_size = 0
+}
