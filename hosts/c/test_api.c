@@ -1,0 +1,103 @@
+// Tests the library as a C program sees it.
+#include <stdio.h>
+#include <stdlib.h>
+#include "director.h"
+
+#define EXPECT(condition) \
+  do { \
+    if (!(condition)) { \
+      fprintf(stderr, "%s:%d: failed: %s\n", __FILE__, __LINE__, #condition); \
+      exit(1); \
+    } \
+  } while (0)
+
+static const director_Method usual = {
+  .dose_microliters = 100,
+  .top_of_range = 1000,
+  .check_tolerance_percent = 10,
+  .samples_between_checks = 10,
+  .max_tries = 4,
+  .max_calibrations = 3,
+};
+
+enum { STANDARD, CHECK, RINSE, SAMPLE, VIAL_COUNT };
+
+static const director_Vial small_tray[VIAL_COUNT] = {
+  [STANDARD] = {{.kind = director_Contents_standard, .standard = 1000}, 5000},
+  [CHECK] = {{.kind = director_Contents_check, .check = 500}, 5000},
+  [RINSE] = {{.kind = director_Contents_rinse}, 5000},
+  [SAMPLE] = {{.kind = director_Contents_sample}, 5000},
+};
+
+static director_Run start(const director_Vial *vials, size_t count) {
+  director_RunOrSetupError made = director_Run_new(&usual, (director_VialSlice){vials, count});
+  EXPECT(made.kind == director_RunOrSetupError_ok);
+  return made.ok;
+}
+
+static director_Next next(director_Run *run) {
+  director_NextOrOutOfTurn answer = director_Run_next(run);
+  EXPECT(answer.kind == director_NextOrOutOfTurn_ok);
+  return answer.ok;
+}
+
+static void report(director_Run *run, int32_t value) {
+  director_Reading reading = {.kind = director_Reading_value, .value = value};
+  EXPECT(director_Run_report(run, &reading).kind == director_NothingOrOutOfTurn_ok);
+}
+
+// Expects the next step to draw from `vial`, and reports `value` for it.
+static director_Step measure(director_Run *run, int64_t vial, int32_t value) {
+  director_Next chosen = next(run);
+  EXPECT(chosen.kind == director_Next_measure && chosen.measure.draw.vial == vial);
+  report(run, value);
+  return chosen.measure;
+}
+
+static void calibrate(director_Run *run) {
+  director_Point point = measure(run, STANDARD, 1000).purpose.standard;
+  EXPECT(point.known == 1000 && point.is_first && point.is_last);
+  measure(run, CHECK, 500);
+}
+
+static void test_a_failed_check_means_a_rerun(void) {
+  director_Run run = start(small_tray, VIAL_COUNT);
+  calibrate(&run);
+  measure(&run, SAMPLE, 32);
+  measure(&run, CHECK, 400);
+  EXPECT(director_Run_outcome(&run, SAMPLE).value.kind == director_Outcome_pending);
+
+  calibrate(&run);
+  measure(&run, SAMPLE, 40);
+  measure(&run, CHECK, 510);
+  director_Next last = next(&run);
+  EXPECT(last.kind == director_Next_finished && last.finished == director_Ending_complete);
+
+  director_Outcome outcome = director_Run_outcome(&run, SAMPLE).value;
+  EXPECT(outcome.kind == director_Outcome_released && outcome.released.concentration == 40);
+  director_EntrySlice journal = director_Run_journal(&run);
+  EXPECT(journal.data[outcome.released.confirmed_by.closing_check].reading.value == 510);
+  EXPECT(director_Run_vials(&run).data[SAMPLE].microliters == 4800);
+  director_drop_Run(&run);
+}
+
+static void test_mistakes_are_answered_without_a_crash(void) {
+  director_Method blank = {0};
+  director_RunOrSetupError made = director_Run_new(&blank, (director_VialSlice){small_tray, VIAL_COUNT});
+  EXPECT(made.kind == director_RunOrSetupError_failed && made.failed.kind == director_SetupError_bad_setting);
+  made = director_Run_new(&usual, (director_VialSlice){NULL, 0});
+  EXPECT(made.kind == director_RunOrSetupError_failed && made.failed.kind == director_SetupError_range_not_covered);
+
+  director_Run run = start(small_tray, VIAL_COUNT);
+  director_Reading lost = {.kind = director_Reading_lost};
+  EXPECT(director_Run_report(&run, &lost).kind == director_NothingOrOutOfTurn_failed);
+  next(&run);
+  EXPECT(director_Run_next(&run).kind == director_NextOrOutOfTurn_failed);
+  EXPECT(!director_Run_outcome(&run, -1).is_some && !director_Run_outcome(&run, INT64_MAX).is_some);
+  director_drop_Run(&run);
+}
+
+int main(void) {
+  test_a_failed_check_means_a_rerun();
+  test_mistakes_are_answered_without_a_crash();
+}
