@@ -53,7 +53,7 @@ export fn Run.next(edit self) -> Next fails OutOfTurn {
     :ready => {}
   }
 
-  chosen = @plan.choose(@tray)
+  chosen = @plan.choose(@tray, @log.is_dirty)
   match chosen {
     :measure(step) => {
       @tray.withdraw(step.draw)
@@ -71,12 +71,14 @@ export fn Run.report(edit self, reading: Reading) fails OutOfTurn {
   claim if fails { identical(self, old self) }
   claim @log.method == old @log.method
   claim if old @state is :awaiting(step) {
-    @log.entries == old @log.entries + [Entry { step, reading }] and @state is :ready
+    @log.entries
+        == old @log.entries + [Entry { step, reading, may_carry_traces: old @log.is_dirty }]
+      and @state is :ready
   }
 
   :awaiting(step) = @state else fail :no_step_to_report
   @log.record(step, reading)
-  @plan.observe(step, reading)
+  @plan.observe(@log.entries[@log.entries.size - 1])
   @state = :ready
 }
 

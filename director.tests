@@ -25,6 +25,7 @@ fn name_of(step: Step) -> Text {
   match step.purpose {
     :standard(point) => "std{point.known}"
     :check(_) => "check"
+    :rinse => "rinse"
     :sample => "s{step.draw.vial}"
   }
 }
@@ -33,6 +34,7 @@ fn usual_reading(step: Step) -> Reading {
   match step.purpose {
     :standard(point) => :value(point.known)
     :check(known) => :value(known)
+    :rinse => :value(0)
     :sample => :value(20)
   }
 }
@@ -42,7 +44,7 @@ fn Run.released(self, vial: Int) -> Int? {
 }
 
 // The steps before the first sample, with the usual tray.
-const start = "std0 std1000 check"
+const start = "std0 std1000 rinse check"
 
 const good_check: (Str, Reading) = ("check", :value(500))
 const bad_check: (Str, Reading) = ("check", :value(400))
@@ -52,8 +54,8 @@ test "a quiet night has a check after every batch" {
   expect run.play() == "{start} s0 s1 check s2 check"
   expect run.next() == :finished(:complete)
   expect [0, 1, 2].all(vial => run.released(vial) == 20)
-  expect run.vials().map(vial => 10_000 - vial.microliters) == [100, 100, 100, 100, 100, 300, 0]
-  expect run.journal().size == 8
+  expect run.vials().map(vial => 10_000 - vial.microliters) == [100, 100, 100, 100, 100, 300, 100]
+  expect run.journal().size == 9
 }
 
 test "a failed check orders a recalibration, and reruns only its own batch" {
@@ -72,12 +74,13 @@ test "no sample is measured under a calibration that can't pass a check" {
 
 test "a calibration starts over if a standard gives no number" {
   var run = Run(usual, tray_of(1))
-  expect run.play([("std0", each(Reading.lost, Reading.saturated))]) == "std0 {start} s0 check"
+  expect run.play([("std0", each(Reading.lost, Reading.saturated))])
+    == "std0 rinse {start} s0 check"
 }
 
 test "a sample that's never read uses up its tries, and the others go on" {
   var run = Run(Method { ..usual, max_tries: 2 }, tray_of(2))
-  expect run.play([("s0", :lost), ("s0", :lost)]) == "{start} s0 s0 check s1 check"
+  expect run.play([("s0", :lost), ("s0", :lost)]) == "{start} s0 rinse s0 rinse check s1 check"
   expect run.outcome(0) == :measure_again(:reading_lost) and run.released(1) == 20
 }
 
@@ -103,6 +106,22 @@ test "a spare check vial is used, and no sample is started without a check to fo
 test "a calibration isn't begun if one of its standards is short" {
   var run = Run(usual, tray_of(1) + [Vial { contents: :standard(2000), microliters: 99 }])
   expect run.next() == :finished(:out_of_standard)
+}
+
+test "a strong sample is followed by rinses until one reads clean" {
+  var run = Run(usual, tray_of(2))
+  expect run.play([
+    ("s0", :value(601)),
+    ("rinse", :value(6)),
+    ("rinse", :lost),
+    ("rinse", :value(5)),
+  ]) == "{start} s0 rinse rinse rinse s1 check"
+  expect run.released(0) == 601 and run.released(1) == 20
+}
+
+test "a sample at the limit for strong ones needs no rinse" {
+  var run = Run(usual, tray_of(2))
+  expect run.play([("s0", :value(600))]) == "{start} s0 s1 check"
 }
 
 test "a tray with no samples uses nothing" {

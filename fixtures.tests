@@ -10,6 +10,9 @@ pub const usual = Method {
   top_of_range: 1000,
   check_tolerance_percent: 10,
   samples_between_checks: 2,
+  strong_above: 600,
+  clean_at_most: 5,
+  max_rinses: 3,
   max_tries: 4,
   max_calibrations: 3,
 }
@@ -33,6 +36,8 @@ pub const failed: Measurement = (step_for(:check(500), 90), :value(300))
 
 pub const calibrated: Measurement =
   (step_for(:standard(Point { known: 1000, is_first: true, is_last: true }), 91), :value(1000))
+
+pub fn rinse(reading: Reading) -> Measurement { (step_for(:rinse, 92), reading) }
 
 pub fn sample(vial: Size, reading: Reading) -> Measurement { (step_for(:sample, vial), reading) }
 

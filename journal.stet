@@ -6,17 +6,42 @@ import ./rules
 import ./step { Reading, Step }
 import ./tray { Concentration }
 
-pub data Entry { step: Step, reading: Reading }
+pub data Entry {
+  step: Step,
+  reading: Reading,
+  // An earlier vial may have left traces, and no rinse since had read clean.
+  may_carry_traces: Bool,
+}
 
 // The positions in the journal of the passing checks before and after a measurement.
 pub data Bracket { opening_check: Size, closing_check: Size }
 
-pub type Journal { pub readonly method: Method, pub readonly entries: List<Entry> = [] }
+pub type Journal {
+  pub readonly method: Method,
+  pub readonly entries: List<Entry> = [],
+  // Whether the next measurement may carry traces.
+  pub readonly is_dirty: Bool = false,
+}
+  claim @is_dirty == rules.follows_traces(@method, @entries, @entries.size)
+  claim every at, entry in @entries {
+    entry.may_carry_traces == rules.follows_traces(@method, @entries, at)
+  }
 
 pub fn Journal.new(method: Method) -> Journal { Journal { method } }
 
 pub fn Journal.record(edit self, step: Step, reading: Reading) {
-  @entries.push(Entry { step, reading })
+  @entries.push(Entry { step, reading, may_carry_traces: @is_dirty })
+  if leaves_traces(@method, step, reading) {
+    @is_dirty = true
+  } else if step.purpose is :rinse and reading.at_most(@method.clean_at_most) is not none {
+    @is_dirty = false
+  }
+}
+
+// Every standard counts, whatever it reads. So each calibration is followed by a rinse, and the
+// needle is never taken to be clean on the word of an earlier calibration.
+fn leaves_traces(method: Method, step: Step, reading: Reading) -> Bool {
+  step.purpose is :standard(_) or reading.at_most(method.strong_above) is none
 }
 
 // Returns the checks that confirm the measurement at this position, if there are any yet.

@@ -1,4 +1,4 @@
-import ./fixtures { calibrated, failed, journal_of, passed, sample, usual }
+import ./fixtures { calibrated, failed, journal_of, passed, rinse, sample, usual }
 
 const water = sample(0, :value(7))
 
@@ -29,4 +29,10 @@ test "a failed check isn't made good by a passing one beyond it" {
 test "checks under different calibrations confirm nothing" {
   expect journal_of([passed, water, calibrated, passed]).bracket(1) is none
   expect journal_of([passed, calibrated, water, passed]).bracket(2) is none
+}
+
+test "traces last until a rinse reads clean" {
+  strong = each(sample(0, :value(601)), sample(0, :saturated), sample(0, :lost), calibrated)
+  log = journal_of([strong, rinse(:value(6)), sample(1, :value(0)), rinse(:value(5)), water])
+  expect log.entries.map(entry => entry.may_carry_traces) == [false, true, true, true, false]
 }

@@ -11,6 +11,12 @@ pub data Method {
   check_tolerance_percent: u8,
   // The most sample measurements between two checks. At least 1.
   samples_between_checks: u32,
+  // A reading above this may leave traces. From 0 to `top_of_range`.
+  strong_above: Concentration,
+  // A rinse that reads no more than this shows that the traces are gone. From 0 to `strong_above`.
+  clean_at_most: Concentration,
+  // The most rinses in a row. At least 1.
+  max_rinses: u32,
   // The most times that one sample is measured. At least 1.
   max_tries: u32,
   // The most calibrations in the run, counting the first. At least 1.
@@ -23,6 +29,9 @@ pub type Setting =
   | top_of_range
   | check_tolerance_percent
   | samples_between_checks
+  | strong_above
+  | clean_at_most
+  | max_rinses
   | max_tries
   | max_calibrations
 
@@ -32,6 +41,7 @@ pub type SetupError =
   // No standard is as high as `top_of_range`.
   | range_not_covered
   | no_check_vial
+  | no_rinse_vial
   // This vial is a standard below zero, or a check that isn't from 1 to `top_of_range`.
   | bad_concentration(Size)
 
@@ -42,6 +52,9 @@ pub fn Method.bad_setting(self) -> Setting? {
   // At 100%, a dead detector that reads zero would pass its checks.
   if @check_tolerance_percent >= 100 { return :check_tolerance_percent }
   if @samples_between_checks == 0 { return :samples_between_checks }
+  if not 0 <= @strong_above <= @top_of_range { return :strong_above }
+  if not 0 <= @clean_at_most <= @strong_above { return :clean_at_most }
+  if @max_rinses == 0 { return :max_rinses }
   if @max_tries == 0 { return :max_tries }
   if @max_calibrations == 0 { return :max_calibrations }
   none
@@ -58,6 +71,7 @@ pub fn Method.setup_error(self, vials: [Vial]) -> SetupError? {
   }
 
   if not vials.any(vial => vial.contents is :check(_)) { return :no_check_vial }
+  if not vials.any(vial => vial.contents is :rinse) { return :no_rinse_vial }
   none
 }
 

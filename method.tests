@@ -9,6 +9,10 @@ test "a setting that makes no sense is named" {
     (Method { ..usual, top_of_range: 0 }, Setting.top_of_range),
     (Method { ..usual, check_tolerance_percent: 100 }, Setting.check_tolerance_percent),
     (Method { ..usual, samples_between_checks: 0 }, Setting.samples_between_checks),
+    (Method { ..usual, strong_above: 1001 }, Setting.strong_above),
+    (Method { ..usual, clean_at_most: 601 }, Setting.clean_at_most),
+    (Method { ..usual, clean_at_most: -1 }, Setting.clean_at_most),
+    (Method { ..usual, max_rinses: 0 }, Setting.max_rinses),
     (Method { ..usual, max_tries: 0 }, Setting.max_tries),
     (Method { ..usual, max_calibrations: 0 }, Setting.max_calibrations),
   )
@@ -16,10 +20,11 @@ test "a setting that makes no sense is named" {
   expect method.setup_error(tray_of(1)) == :bad_setting(setting)
 }
 
-test "a tray needs a check, and a standard that reaches the top of the range" {
+test "a tray needs a check, a rinse, and a standard that reaches the top of the range" {
   expect usual.setup_error([]) == :range_not_covered
   expect usual.setup_error([full(:standard(999)), full(:check(500))]) == :range_not_covered
   expect usual.setup_error([full(:standard(1000))]) == :no_check_vial
+  expect usual.setup_error([full(:standard(1000)), full(:check(500))]) == :no_rinse_vial
 }
 
 test "a known solution with an impossible concentration is named" {

@@ -1,6 +1,7 @@
-// Chooses each step of a run: calibrate, check, measure a batch of samples, and check again.
+// Chooses each step of a run: calibrate, check, measure a batch of samples, and check again, with
+// rinses wherever there may be traces.
 
-import ./journal { check_passes }
+import ./journal { Entry, check_passes }
 import ./method { Method }
 import ./step { Point, Reading, Step }
 import ./tray { Concentration, Draw, Tray, Vial }
@@ -30,6 +31,7 @@ pub type Planner {
   standards_done: Size = 0,
   // The sample measurements since the last check.
   batch_size: Int = 0,
+  rinses_in_a_row: Int = 0,
 }
 
 pub fn Planner.new(method: Method, vials: [Vial]) -> Planner {
@@ -42,7 +44,13 @@ pub fn Planner.new(method: Method, vials: [Vial]) -> Planner {
   Planner { method, standards, worklist: Worklist(method, vials) }
 }
 
-pub fn Planner.choose(self, tray: Tray) -> Next {
+pub fn Planner.choose(self, tray: Tray, is_dirty: Bool) -> Next {
+  rinse = if is_dirty { @rinse_step(tray) } else { none }
+  wanted = @choose_after_rinsing(tray)
+  if wanted is :measure(_) and rinse is some(step) { :measure(step) } else { wanted }
+}
+
+fn Planner.choose_after_rinsing(self, tray: Tray) -> Next {
   sample = @worklist.next_step(tray)
   if sample is none and @batch_size == 0 { return :finished(:complete) }
 
@@ -54,6 +62,13 @@ pub fn Planner.choose(self, tray: Tray) -> Next {
     :measuring if @batch_size >= @method.samples_between_checks => :measure(check)
     :measuring => :measure(sample else check)
   }
+}
+
+fn Planner.rinse_step(self, tray: Tray) -> Step? {
+  // Halfway through a calibration there's no curve to read a rinse by.
+  if @standards_done > 0 or @rinses_in_a_row >= @method.max_rinses { return none }
+  draw = try tray.find(@method.dose_microliters, contents => contents is :rinse)
+  Step { purpose: :rinse, draw }
 }
 
 fn Planner.check_step(self, tray: Tray) -> Step? {
@@ -84,12 +99,14 @@ fn Planner.dose_of(self, standard: Standard) -> Draw {
 }
 
 // Takes in the reading for the step that `choose` last gave.
-pub fn Planner.observe(edit self, step: Step, reading: Reading) {
-  match step.purpose {
-    :standard(point) => @observe_standard(point, reading)
-    :check(known) => @observe_check(check_passes(@method, known, reading))
+pub fn Planner.observe(edit self, entry: Entry) {
+  if entry.step.purpose is not :rinse { @rinses_in_a_row = 0 }
+  match entry.step.purpose {
+    :standard(point) => @observe_standard(point, entry.reading)
+    :check(known) => @observe_check(check_passes(@method, known, entry.reading))
+    :rinse => @rinses_in_a_row += 1
     :sample => {
-      @worklist.observe(step, reading)
+      @worklist.observe(entry)
       @batch_size += 1
     }
   }

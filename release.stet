@@ -49,7 +49,7 @@ fn result_at(log: Journal, vial: Size, at: Size) -> Result? {
 
   entry = log.entries[at]
   if not entry.step.measures_sample(vial) { return none }
-  found = try entry.reading.in_range(log.method.top_of_range)
+  found = try entry.reading.at_most(log.method.top_of_range)
   Result { concentration: found, measured_at: at, confirmed_by: try log.bracket(at) }
 }
 

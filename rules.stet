@@ -32,6 +32,24 @@ pub spec fn is_confirmed(log: Journal, at: Int) -> Bool {
   }
 }
 
+// The entry is a standard, or read strong, or gave no number and so may have been strong.
+pub spec fn may_be_strong(method: Method, entry: Entry) -> Bool {
+  :value(found) = entry.reading else return true
+  found > method.strong_above or entry.step.purpose is :standard(_)
+}
+
+pub spec fn is_clean_rinse(method: Method, entry: Entry) -> Bool {
+  entry.step.purpose is :rinse and entry.reading is :value(found) and found <= method.clean_at_most
+}
+
+// Something strong came before the position `at`, with no clean rinse in between.
+pub spec fn follows_traces(method: Method, entries: [Entry], at: Int) -> Bool {
+  at <= entries.size and any strong in 0..at {
+    may_be_strong(method, entries[strong])
+      and every i in strong + 1..at { not is_clean_rinse(method, entries[i]) }
+  }
+}
+
 // The entry `at` is a reading of this sample, within the calibrated range.
 pub spec fn is_reading_of(log: Journal, vial: Int, at: Int) -> Bool {
   entry = log.entries.get(at) else return false

@@ -7,7 +7,7 @@ import ./tray { Concentration, Draw }
 pub data Point { known: Concentration, is_first: Bool, is_last: Bool }
 
 // A check comes with its known concentration.
-pub type Purpose = standard(Point) | check(Concentration) | sample
+pub type Purpose = standard(Point) | check(Concentration) | rinse | sample
 
 // One measurement for the instrument to make.
 pub data Step { purpose: Purpose, draw: Draw }
@@ -22,6 +22,7 @@ pub type Reading =
   // There was too much for the detector to put a number on.
   | saturated
 
-pub fn Reading.in_range(self, top_of_range: Concentration) -> Concentration? {
-  if self is :value(found) and found <= top_of_range { found } else { none }
+// Returns the reading's number, if it has one that's within the limit.
+pub fn Reading.at_most(self, limit: Concentration) -> Concentration? {
+  if self is :value(found) and found <= limit { found } else { none }
 }

@@ -1,7 +1,8 @@
 // What's still to be done for each sample.
 
+import ./journal { Entry }
 import ./method { Method }
-import ./step { Reading, Step }
+import ./step { Step }
 import ./tray { Draw, Tray, Vial }
 
 type Need = measurement | nothing
@@ -36,10 +37,10 @@ pub fn Worklist.next_step(self, tray: Tray) -> Step? {
   none
 }
 
-pub fn Worklist.observe(edit self, step: Step, reading: Reading) {
-  edit sample = @samples.get(step.draw.vial) else panic("sample steps come from the worklist")
+pub fn Worklist.observe(edit self, entry: Entry) {
+  edit sample = @samples.get(entry.step.draw.vial) else panic("sample steps come from the worklist")
   sample.tries += 1
-  if reading is not :lost { sample.need = :nothing }
+  if entry.reading is not :lost { sample.need = :nothing }
 }
 
 pub fn Worklist.confirm_batch(edit self) {

@@ -16,6 +16,9 @@ static const director_Method usual = {
   .top_of_range = 1000,
   .check_tolerance_percent = 10,
   .samples_between_checks = 10,
+  .strong_above = 600,
+  .clean_at_most = 5,
+  .max_rinses = 3,
   .max_tries = 4,
   .max_calibrations = 3,
 };
@@ -57,6 +60,7 @@ static director_Step measure(director_Run *run, int64_t vial, int32_t value) {
 static void calibrate(director_Run *run) {
   director_Point point = measure(run, STANDARD, 1000).purpose.standard;
   EXPECT(point.known == 1000 && point.is_first && point.is_last);
+  measure(run, RINSE, 0);
   measure(run, CHECK, 500);
 }
 
