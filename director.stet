@@ -86,9 +86,18 @@ export fn Run.report(edit self, reading: Reading) fails OutOfTurn {
 export fn Run.outcome(self, vial: Int) -> Outcome? {
   claim (result is not none) == (@tray.vials.get(vial) is some(held) and held.contents is :sample)
 
-  // **Between checks,** and **the right number.** Nothing that could be released is held back.
-  claim if result is some(:released(found)) { rules.is_supported(@log, vial, found) }
-  claim if result is some(judged) { (judged is :released(_)) == rules.has_result(@log, vial) }
+  // **Between checks,** and **the right number.**
+  claim if result is some(:released(found) | :flagged(found)) {
+    rules.is_supported(@log, vial, found)
+  }
+
+  // **No hidden traces.**
+  claim if result is some(:released(found)) { rules.is_free_of_traces(@log, found) }
+
+  // Nothing that could be released is held back.
+  claim if result is some(judged) {
+    (judged is :released(_)) == rules.has_clean_result(@log, vial)
+  }
 
   if (try @tray.vials.get(vial)).contents is not :sample { return none }
   release.outcome(@log, vial, is_run_over: @state is :finished(_))

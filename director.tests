@@ -1,4 +1,5 @@
 import ./fixtures { full, tray_of, usual }
+import ./release { Result }
 
 // Takes a run to its end, and returns its steps in short, as in "std0 std1000 check s0 check". Each
 // of `surprises` is the reading for the next step that has its name. The others read as they
@@ -48,6 +49,10 @@ const start = "std0 std1000 rinse check"
 
 const good_check: (Str, Reading) = ("check", :value(500))
 const bad_check: (Str, Reading) = ("check", :value(400))
+const dirty_rinse: (Str, Reading) = ("rinse", :value(50))
+
+// With this method, one dirty rinse is enough to give up.
+const one_rinse = Method { ..usual, max_rinses: 1, samples_between_checks: 10 }
 
 test "a quiet night has a check after every batch" {
   var run = Run(usual, tray_of(3))
@@ -122,6 +127,45 @@ test "a strong sample is followed by rinses until one reads clean" {
 test "a sample at the limit for strong ones needs no rinse" {
   var run = Run(usual, tray_of(2))
   expect run.play([("s0", :value(600))]) == "{start} s0 s1 check"
+}
+
+test "a sample that may carry traces is rerun once the needle is clean" {
+  var run = Run(one_rinse, tray_of(2))
+  expect run.play([("s0", :value(900)), dirty_rinse, ("s1", :value(45))])
+    == "{start} s0 rinse s1 rinse s1 check"
+  expect run.released(1) == 20
+}
+
+test "a sample that may carry traces is flagged if there's none left to rerun" {
+  var vials = tray_of(2)
+  vials[1].microliters = 100
+  var run = Run(one_rinse, vials)
+  expect run.play([("s0", :value(900)), dirty_rinse, ("s1", :value(45))])
+    == "{start} s0 rinse s1 rinse check"
+  expect run.released(0) == 900
+  expect run.outcome(1) is some(:flagged(Result { concentration: 45, .. }))
+}
+
+test "a batch whose closing check may carry traces is rerun after a clean one" {
+  var run = Run(one_rinse, tray_of(2))
+  expect run.play([("s1", :value(900)), dirty_rinse])
+    == "{start} s0 s1 rinse check rinse check s0 s1 check"
+  expect run.released(0) == 20 and run.released(1) == 20
+}
+
+test "a rerun for traces is still made if it takes a recalibration" {
+  var run = Run(one_rinse, tray_of(1))
+  expect run.play([("s0", :value(900)), dirty_rinse, good_check, bad_check])
+    == "{start} s0 rinse check rinse check {start} s0 check"
+  expect run.released(0) == 20
+}
+
+test "when the rinse runs out, the rest are measured once and flagged" {
+  var vials = tray_of(3).filter(vial => vial.contents is not :rinse)
+  vials.push(Vial { contents: :rinse, microliters: 100 })
+  var run = Run(Method { ..usual, samples_between_checks: 1 }, vials)
+  expect run.play([("s1", :value(900))]) == "{start} s0 check s1 check s2 check"
+  expect run.released(0) == 20 and run.outcome(each(1, 2)) is some(:flagged(_))
 }
 
 test "a tray with no samples uses nothing" {

@@ -32,6 +32,8 @@ pub type Planner {
   // The sample measurements since the last check.
   batch_size: Int = 0,
   rinses_in_a_row: Int = 0,
+  // The last check may have carried traces, so every result after it would be flagged.
+  is_check_suspect: Bool = false,
 }
 
 pub fn Planner.new(method: Method, vials: [Vial]) -> Planner {
@@ -46,12 +48,16 @@ pub fn Planner.new(method: Method, vials: [Vial]) -> Planner {
 
 pub fn Planner.choose(self, tray: Tray, is_dirty: Bool) -> Next {
   rinse = if is_dirty { @rinse_step(tray) } else { none }
-  wanted = @choose_after_rinsing(tray)
+  wanted = @choose_after_rinsing(tray, can_be_clean: not is_dirty or rinse is not none)
+
+  // Halfway through a calibration there's no curve to read a rinse by.
+  if @standards_done > 0 { return wanted }
   if wanted is :measure(_) and rinse is some(step) { :measure(step) } else { wanted }
 }
 
-fn Planner.choose_after_rinsing(self, tray: Tray) -> Next {
-  sample = @worklist.next_step(tray)
+// Chooses as if the rinses that are still allowed will work. It's asked again after each of them.
+fn Planner.choose_after_rinsing(self, tray: Tray, can_be_clean: Bool) -> Next {
+  sample = @worklist.next_step(tray, can_be_clean)
   if sample is none and @batch_size == 0 { return :finished(:complete) }
 
   // Nothing is worth measuring unless a check can follow it.
@@ -60,13 +66,13 @@ fn Planner.choose_after_rinsing(self, tray: Tray) -> Next {
     :calibrating => @calibrate(tray)
     :awaiting_first_check => :measure(check)
     :measuring if @batch_size >= @method.samples_between_checks => :measure(check)
+    :measuring if @is_check_suspect and can_be_clean => :measure(check)
     :measuring => :measure(sample else check)
   }
 }
 
 fn Planner.rinse_step(self, tray: Tray) -> Step? {
-  // Halfway through a calibration there's no curve to read a rinse by.
-  if @standards_done > 0 or @rinses_in_a_row >= @method.max_rinses { return none }
+  if @rinses_in_a_row >= @method.max_rinses { return none }
   draw = try tray.find(@method.dose_microliters, contents => contents is :rinse)
   Step { purpose: :rinse, draw }
 }
@@ -103,7 +109,7 @@ pub fn Planner.observe(edit self, entry: Entry) {
   if entry.step.purpose is not :rinse { @rinses_in_a_row = 0 }
   match entry.step.purpose {
     :standard(point) => @observe_standard(point, entry.reading)
-    :check(known) => @observe_check(check_passes(@method, known, entry.reading))
+    :check(known) => @observe_check(known, entry)
     :rinse => @rinses_in_a_row += 1
     :sample => {
       @worklist.observe(entry)
@@ -121,8 +127,14 @@ fn Planner.observe_standard(edit self, point: Point, reading: Reading) {
   }
 }
 
-fn Planner.observe_check(edit self, has_passed: Bool) {
-  if has_passed { @worklist.confirm_batch() } else { @worklist.reject_batch() }
-  @stage = if has_passed { :measuring } else { :calibrating }
+fn Planner.observe_check(edit self, known: Concentration, entry: Entry) {
   @batch_size = 0
+  @is_check_suspect = entry.may_carry_traces
+  if check_passes(@method, known, entry.reading) {
+    @worklist.confirm_batch(@is_check_suspect)
+    @stage = :measuring
+  } else {
+    @worklist.reject_batch()
+    @stage = :calibrating
+  }
 }

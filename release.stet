@@ -23,21 +23,46 @@ pub type Outcome =
   // There's nothing to release yet, and the run is still going.
   | pending
   | released(Result)
+  // It lies between passing checks, but it or one of those may carry traces of an earlier vial, and
+  // no clean rerun could be had.
+  | flagged(Result)
   | measure_again(Reason)
 
 pub fn outcome(log: Journal, vial: Size, is_run_over: Bool) -> Outcome {
-  if first_result(log, vial) is some(found) { return :released(found) }
+  if first_clean_result(log, vial) is some(found) { return :released(found) }
+
+  // Until the end, a rerun may still replace a result that would be flagged.
   if not is_run_over { return :pending }
+  if latest_result(log, vial) is some(found) { return :flagged(found) }
   :measure_again(reason_for_no_result(log, vial))
 }
 
 // Taking the first, and not the last, means that later entries can't change a released result.
-fn first_result(log: Journal, vial: Size) -> Result? {
-  claim if result is some(found) { rules.is_supported(log, vial, found) }
-  claim (result is not none) == rules.has_result(log, vial)
+fn first_clean_result(log: Journal, vial: Size) -> Result? {
+  claim if result is some(found) {
+    rules.is_supported(log, vial, found) and rules.is_free_of_traces(log, found)
+  }
+
+  claim (result is not none) == rules.has_clean_result(log, vial)
 
   for at in 0..log.entries.size {
-    if result_at(log, vial, at) is some(found) { return found }
+    found = result_at(log, vial, at) else continue
+    Bracket { opening_check, closing_check } = found.confirmed_by
+    if not [opening_check, at, closing_check].any(each => log.entries[each].may_carry_traces) {
+      return found
+    }
+  }
+
+  none
+}
+
+// The latest confirmed reading decides, so a sample that has since read too high has no result.
+fn latest_result(log: Journal, vial: Size) -> Result? {
+  claim if result is some(found) { rules.is_supported(log, vial, found) }
+
+  for at, entry in reverse log.entries {
+    if not entry.step.measures_sample(vial) or entry.reading is :lost { continue }
+    if log.bracket(at) is not none { return result_at(log, vial, at) }
   }
 
   none

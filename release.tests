@@ -1,4 +1,4 @@
-import ./fixtures { Measurement, calibrated, failed, journal_of, passed, sample }
+import ./fixtures { Measurement, calibrated, failed, journal_of, passed, rinse, sample }
 
 fn final_outcome(measurements: [Measurement]) -> Outcome {
   outcome(journal_of(measurements), 0, is_run_over: true)
@@ -20,6 +20,7 @@ test "after a failed check, it's the rerun that's released" {
     sample(0, :value(7)),
     failed,
     calibrated,
+    rinse(:value(0)),
     passed,
     sample(0, :value(11)),
     passed,
@@ -28,7 +29,8 @@ test "after a failed check, it's the rerun that's released" {
 
 test "the top of the range is released, and so is a reading below zero" {
   found = i32(each(1000, -3))
-  expect final_outcome([passed, sample(0, :value(found)), passed]) is :released(released)
+  expect final_outcome([passed, sample(0, :value(found)), rinse(:value(0)), passed])
+      is :released(released)
     and released.concentration == found
 }
 
@@ -39,4 +41,27 @@ test "a sample without a result has a reason" {
   expect final_outcome([passed, sample(0, :saturated), failed]) == :measure_again(:not_confirmed)
   expect final_outcome([passed, sample(0, :saturated), passed]) == :measure_again(:above_range)
   expect final_outcome([passed, sample(0, :value(1001)), passed]) == :measure_again(:above_range)
+}
+
+const strong = sample(1, :value(900))
+const water = sample(0, :value(7))
+const clean = rinse(:value(0))
+
+test "traces in the sample or in either check flag the result, once the run is over" {
+  measured = each(
+    [passed, strong, water, clean, passed],
+    [strong, passed, clean, water, passed],
+    [passed, clean, water, strong, passed],
+  )
+
+  expect outcome(journal_of(measured), 0, is_run_over: false) == :pending
+  expect final_outcome(measured) is :flagged(Result { concentration: 7, .. })
+}
+
+test "a flagged result outlasts a rerun that's lost or unconfirmed, but not one that's too high" {
+  suspect = [passed, strong, water, clean, passed]
+  expect final_outcome(suspect + [sample(0, :lost), clean, passed]) is :flagged(_)
+  expect final_outcome(suspect + [water, failed]) is :flagged(_)
+  expect final_outcome(suspect + [sample(0, :saturated), clean, passed])
+    == :measure_again(:above_range)
 }

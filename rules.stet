@@ -68,9 +68,24 @@ pub spec fn is_supported(log: Journal, vial: Int, found: Result) -> Bool {
     and lies_between(log, found.confirmed_by.opening_check, at, found.confirmed_by.closing_check)
 }
 
+// **No hidden traces.** Nothing strong can have reached the result, or lifted a check into passing.
+pub spec fn is_free_of_traces(log: Journal, found: Result) -> Bool {
+  is_clean(log, found.confirmed_by.opening_check)
+    and is_clean(log, found.measured_at)
+    and is_clean(log, found.confirmed_by.closing_check)
+}
+
+spec fn is_clean(log: Journal, at: Int) -> Bool { not follows_traces(log.method, log.entries, at) }
+
 // The journal has all that it takes to release this sample.
-pub spec fn has_result(log: Journal, vial: Int) -> Bool {
-  any at in 0..log.entries.size { is_reading_of(log, vial, at) and is_confirmed(log, at) }
+pub spec fn has_clean_result(log: Journal, vial: Int) -> Bool {
+  any at in 0..log.entries.size {
+    is_reading_of(log, vial, at) and is_clean(log, at) and any opening in 0..at {
+      is_clean(log, opening) and any closing in at..log.entries.size {
+        is_clean(log, closing) and lies_between(log, opening, at, closing)
+      }
+    }
+  }
 }
 
 pub spec fn microliters_asked(step: Step, vial: Int) -> Int {
