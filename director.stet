@@ -18,6 +18,7 @@ pub type OutOfTurn = reading_is_due | no_step_to_report
 type State = ready | awaiting(Step) | finished(Ending)
 
 pub type Run { tray: Tray, log: Journal, plan: Planner, state: State = :ready }
+  claim @plan.method == @log.method
   // Only `next` uses up solutions, and only `report` adds to the journal.
   claim every method except [next] { @tray == old @tray }
   claim every method except [report] { @log == old @log }
@@ -47,6 +48,10 @@ export fn Run.next(edit self) -> Next fails OutOfTurn {
     }
   }
 
+  claim if succeeds and result is :measure(step) {
+    rules.is_as_labeled(step, @log.method, old @tray.vials)
+  }
+
   match @state {
     :awaiting(_) => fail :reading_is_due
     :finished(ending) => return :finished(ending)
@@ -57,6 +62,7 @@ export fn Run.next(edit self) -> Next fails OutOfTurn {
   match chosen {
     :measure(step) => {
       @tray.withdraw(step.draw)
+      if step.diluent is some(draw) { @tray.withdraw(draw) }
       @state = :awaiting(step)
     }
     :finished(ending) => @state = :finished(ending)

@@ -1,5 +1,6 @@
 import ./fixtures { full, tray_of, usual }
 import ./release { Result }
+import ./tray { Contents }
 
 // Takes a run to its end, and returns its steps in short, as in "std0 std1000 check s0 check". Each
 // of `surprises` is the reading for the next step that has its name. The others read as they
@@ -27,6 +28,7 @@ fn name_of(step: Step) -> Text {
     :standard(point) => "std{point.known}"
     :check(_) => "check"
     :rinse => "rinse"
+    :sample if step.dilution > 1 => "s{step.draw.vial}/{step.dilution}"
     :sample => "s{step.draw.vial}"
   }
 }
@@ -59,7 +61,8 @@ test "a quiet night has a check after every batch" {
   expect run.play() == "{start} s0 s1 check s2 check"
   expect run.next() == :finished(:complete)
   expect [0, 1, 2].all(vial => run.released(vial) == 20)
-  expect run.vials().map(vial => 10_000 - vial.microliters) == [100, 100, 100, 100, 100, 300, 100]
+  expect run.vials().map(vial => 10_000 - vial.microliters)
+    == [100, 100, 100, 100, 100, 300, 100, 0]
   expect run.journal().size == 9
 }
 
@@ -166,6 +169,61 @@ test "when the rinse runs out, the rest are measured once and flagged" {
   var run = Run(Method { ..usual, samples_between_checks: 1 }, vials)
   expect run.play([("s1", :value(900))]) == "{start} s0 check s1 check s2 check"
   expect run.released(0) == 20 and run.outcome(each(1, 2)) is some(:flagged(_))
+}
+
+test "a sample that reads too high is diluted until it's in range" {
+  var run = Run(usual, tray_of(1))
+  expect run.play([("s0", :saturated), ("s0/10", :value(1001)), ("s0/100", :value(102))])
+    == "{start} s0 rinse s0/10 rinse check s0/100 rinse check"
+  expect run.released(0) == 10_200
+  expect run.vials()[0].microliters == 10_000 - 100 - 10 - 1
+  expect run.vials()[5].microliters == 10_000 - 90 - 99
+}
+
+test "a dilution that doesn't divide the dose is still exact" {
+  var run = Run(Method { ..usual, dilution_step: 3 }, tray_of(1))
+  _ = run.play([("s0", :saturated)])
+  diluted = run.journal()[6].step
+  expect diluted.draw.microliters == 34 and diluted.diluent?.microliters == 68
+}
+
+test "dilution stops at the method's limit" {
+  var run = Run(Method { ..usual, max_dilution: 25 }, tray_of(1))
+  expect run.play([("s0", :saturated), ("s0/10", :saturated), ("s0/25", :value(1001))])
+    == "{start} s0 rinse s0/10 rinse check s0/25 rinse check"
+  expect run.outcome(0) == :measure_again(:above_range)
+}
+
+test "without enough diluent, a high sample has no result and the others go on" {
+  var vials = tray_of(2)
+  vials[6].microliters = 89
+  var run = Run(usual, vials)
+  expect run.play([("s0", :value(1001))]) == "{start} s0 rinse s1 check"
+  expect run.outcome(0) == :measure_again(:above_range) and run.released(1) == 20
+}
+
+test "a failed check undoes the dilutions that its batch asked for, and no earlier ones" {
+  var run = Run(usual, tray_of(2))
+  expect run.play([("s1", :saturated), good_check, ("s1/10", :saturated), bad_check])
+    == "{start} s0 s1 rinse check s1/10 rinse s1/100 rinse check {start} s1/10 rinse check"
+  expect run.released(1) == 200
+}
+
+test "the largest dose and dilution ask for no more than a vial holds" {
+  most = u32.max_value()
+  method = Method { ..usual, dose_microliters: most, dilution_step: 65_534, max_dilution: 65_535 }
+  kinds: List<Contents> = [
+    :standard(1000),
+    :diluent,
+    :rinse,
+    :rinse,
+    :check(500),
+    :check(500),
+    :sample,
+  ]
+  var run = Run(method, kinds.map(contents => Vial { contents, microliters: most }))
+  expect run.play([("s6", :saturated)]) == "std1000 rinse check s6 rinse check"
+  expect run.outcome(6) == :measure_again(:above_range)
 }
 
 test "a tray with no samples uses nothing" {

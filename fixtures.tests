@@ -13,6 +13,8 @@ pub const usual = Method {
   strong_above: 600,
   clean_at_most: 5,
   max_rinses: 3,
+  dilution_step: 10,
+  max_dilution: 100,
   max_tries: 4,
   max_calibrations: 3,
 }
@@ -22,7 +24,7 @@ pub fn full(contents: Contents) -> Vial { Vial { contents, microliters: 10_000 }
 // The samples come first, so they are vials 0, 1, 2 and so on.
 pub fn tray_of(samples: Size) -> List<Vial> {
   List.filled(samples, full(:sample))
-    + [full(:standard(1000)), full(:standard(0)), full(:check(500)), full(:rinse)]
+    + [full(:standard(1000)), full(:standard(0)), full(:check(500)), full(:rinse), full(:diluent)]
 }
 
 pub type Measurement = (Step, Reading)

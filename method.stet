@@ -17,7 +17,11 @@ pub data Method {
   clean_at_most: Concentration,
   // The most rinses in a row. At least 1.
   max_rinses: u32,
-  // The most times that one sample is measured. At least 1.
+  // Each time a sample reads too high, it's diluted this many times more. At least 2.
+  dilution_step: u16,
+  // No sample is diluted more than this. At least 1, which turns dilution off.
+  max_dilution: u16,
+  // The most times that one sample is measured, counting its dilutions. At least 1.
   max_tries: u32,
   // The most calibrations in the run, counting the first. At least 1.
   max_calibrations: u32,
@@ -32,6 +36,8 @@ pub type Setting =
   | strong_above
   | clean_at_most
   | max_rinses
+  | dilution_step
+  | max_dilution
   | max_tries
   | max_calibrations
 
@@ -55,6 +61,8 @@ pub fn Method.bad_setting(self) -> Setting? {
   if not 0 <= @strong_above <= @top_of_range { return :strong_above }
   if not 0 <= @clean_at_most <= @strong_above { return :clean_at_most }
   if @max_rinses == 0 { return :max_rinses }
+  if @dilution_step < 2 { return :dilution_step }
+  if @max_dilution == 0 { return :max_dilution }
   if @max_tries == 0 { return :max_tries }
   if @max_calibrations == 0 { return :max_calibrations }
   none
@@ -79,6 +87,6 @@ fn Method.has_bad_concentration(self, vial: Vial) -> Bool {
   match vial.contents {
     :standard(known) => known < 0
     :check(known) => not 1 <= known <= @top_of_range
-    :empty | :sample | :rinse => false
+    :empty | :sample | :rinse | :diluent => false
   }
 }

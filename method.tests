@@ -13,6 +13,8 @@ test "a setting that makes no sense is named" {
     (Method { ..usual, clean_at_most: 601 }, Setting.clean_at_most),
     (Method { ..usual, clean_at_most: -1 }, Setting.clean_at_most),
     (Method { ..usual, max_rinses: 0 }, Setting.max_rinses),
+    (Method { ..usual, dilution_step: 1 }, Setting.dilution_step),
+    (Method { ..usual, max_dilution: 0 }, Setting.max_dilution),
     (Method { ..usual, max_tries: 0 }, Setting.max_tries),
     (Method { ..usual, max_calibrations: 0 }, Setting.max_calibrations),
   )

@@ -21,7 +21,7 @@ type Stage = calibrating | awaiting_first_check | measuring
 type Standard { vial: Size, known: Concentration }
 
 pub type Planner {
-  method: Method,
+  pub readonly method: Method,
   // From the weakest to the strongest, so that traces of one matter least to the next.
   standards: List<Standard>,
   worklist: Worklist,
@@ -43,7 +43,7 @@ pub fn Planner.new(method: Method, vials: [Vial]) -> Planner {
   }
 
   standards.sort_by(standard => standard.known)
-  Planner { method, standards, worklist: Worklist(method, vials) }
+  Planner { method, standards, worklist: Worklist(vials) }
 }
 
 pub fn Planner.choose(self, tray: Tray, is_dirty: Bool) -> Next {
@@ -57,7 +57,7 @@ pub fn Planner.choose(self, tray: Tray, is_dirty: Bool) -> Next {
 
 // Chooses as if the rinses that are still allowed will work. It's asked again after each of them.
 fn Planner.choose_after_rinsing(self, tray: Tray, can_be_clean: Bool) -> Next {
-  sample = @worklist.next_step(tray, can_be_clean)
+  sample = @worklist.next_step(@method, tray, can_be_clean)
   if sample is none and @batch_size == 0 { return :finished(:complete) }
 
   // Nothing is worth measuring unless a check can follow it.
@@ -112,7 +112,7 @@ pub fn Planner.observe(edit self, entry: Entry) {
     :check(known) => @observe_check(known, entry)
     :rinse => @rinses_in_a_row += 1
     :sample => {
-      @worklist.observe(entry)
+      @worklist.observe(@method, entry)
       @batch_size += 1
     }
   }

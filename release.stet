@@ -4,8 +4,9 @@ import ./journal { Bracket, Journal }
 import ./rules
 
 pub data Result {
-  // The sample's concentration.
+  // The sample's concentration, which is its reading times its dilution.
   concentration: Int,
+  dilution: u16,
   // The position of its measurement in the journal.
   measured_at: Size,
   confirmed_by: Bracket,
@@ -17,6 +18,7 @@ pub type Reason =
   | reading_lost
   // The check after it failed, or was never made.
   | not_confirmed
+  // It read too high, and couldn't be diluted enough.
   | above_range
 
 pub type Outcome =
@@ -75,7 +77,9 @@ fn result_at(log: Journal, vial: Size, at: Size) -> Result? {
   entry = log.entries[at]
   if not entry.step.measures_sample(vial) { return none }
   found = try entry.reading.at_most(log.method.top_of_range)
-  Result { concentration: found, measured_at: at, confirmed_by: try log.bracket(at) }
+  confirmed_by = try log.bracket(at)
+  dilution = entry.step.dilution
+  Result { concentration: Int(found) * dilution, dilution, measured_at: at, confirmed_by }
 }
 
 fn reason_for_no_result(log: Journal, vial: Size) -> Reason {

@@ -9,6 +9,7 @@ test "a result is released as soon as its closing check passes" {
   expect outcome(journal_of(measured[..3]), 0, is_run_over: false) == :pending
   expect outcome(journal_of(measured), 0, is_run_over: false) == :released(Result {
     concentration: 7,
+    dilution: 1,
     measured_at: 2,
     confirmed_by: Bracket { opening_check: 0, closing_check: 3 },
   })

@@ -32,10 +32,11 @@ pub spec fn is_confirmed(log: Journal, at: Int) -> Bool {
   }
 }
 
-// The entry is a standard, or read strong, or gave no number and so may have been strong.
+// The entry is a standard, or needed diluting, or read strong, or gave no number and so may have
+// been strong.
 pub spec fn may_be_strong(method: Method, entry: Entry) -> Bool {
   :value(found) = entry.reading else return true
-  found > method.strong_above or entry.step.purpose is :standard(_)
+  found > method.strong_above or entry.step.purpose is :standard(_) or entry.step.dilution > 1
 }
 
 pub spec fn is_clean_rinse(method: Method, entry: Entry) -> Bool {
@@ -64,7 +65,8 @@ pub spec fn is_supported(log: Journal, vial: Int, found: Result) -> Bool {
   at = found.measured_at
   is_reading_of(log, vial, at)
     and log.entries[at].reading is :value(reading)
-    and found.concentration == reading
+    and found.dilution == log.entries[at].step.dilution
+    and found.concentration == Int(reading) * found.dilution
     and lies_between(log, found.confirmed_by.opening_check, at, found.confirmed_by.closing_check)
 }
 
@@ -89,15 +91,39 @@ pub spec fn has_clean_result(log: Journal, vial: Int) -> Bool {
 }
 
 pub spec fn microliters_asked(step: Step, vial: Int) -> Int {
-  if step.draw.vial == vial { step.draw.microliters } else { 0 }
+  as_diluent = if step.diluent is some(draw) and draw.vial == vial {
+    Int(draw.microliters)
+  } else {
+    0
+  }
+
+  as_diluent + if step.draw.vial == vial { Int(step.draw.microliters) } else { 0 }
+}
+
+// **The right number** depends on the step being what it says. Its volumes make at least a dose, at
+// exactly its dilution, and a check is judged against the concentration of the vial that it's from.
+pub spec fn is_as_labeled(step: Step, method: Method, vials: [Vial]) -> Bool {
+  mixture = Int(step.draw.microliters) * step.dilution
+  vial = vials.get(step.draw.vial) else return false
+  if mixture < method.dose_microliters { return false }
+  if step.purpose is :check(known) and vial.contents != :check(known) { return false }
+  if step.purpose is :rinse and vial.contents is not :rinse { return false }
+
+  diluent = step.diluent else return step.dilution == 1
+  mixture == Int(step.draw.microliters) + diluent.microliters
+    and vials.get(diluent.vial) is some(other)
+    and other.contents is :diluent
 }
 
 // **No dry vials.** The step names only vials that are on the tray, and asks none for more than it
 // had. Each is left with exactly the rest.
 pub spec fn is_drawn(step: Step, before: [Vial], after: [Vial]) -> Bool {
-  after.size == before.size and step.draw.vial < before.size and every vial in 0..before.size {
-    microliters_asked(step, vial) <= before[vial].microliters
-      and after[vial].microliters == before[vial].microliters - microliters_asked(step, vial)
-      and after[vial].contents == before[vial].contents
-  }
+  after.size == before.size
+    and step.draw.vial < before.size
+    and (step.diluent is not some(draw) or draw.vial < before.size)
+    and every vial in 0..before.size {
+      microliters_asked(step, vial) <= before[vial].microliters
+        and after[vial].microliters == before[vial].microliters - microliters_asked(step, vial)
+        and after[vial].contents == before[vial].contents
+    }
 }

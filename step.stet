@@ -10,14 +10,22 @@ pub data Point { known: Concentration, is_first: Bool, is_last: Bool }
 pub type Purpose = standard(Point) | check(Concentration) | rinse | sample
 
 // One measurement for the instrument to make.
-pub data Step { purpose: Purpose, draw: Draw }
+pub data Step {
+  purpose: Purpose,
+  draw: Draw,
+  // What to mix with a sample that read too high. Draw it first, to keep the diluent clean.
+  diluent: Draw? = none,
+  // The mixture's volume divided by the sample's. It's 1 when there's no diluent.
+  dilution: u16 = 1,
+}
 
 pub fn Step.measures_sample(self, vial: Size) -> Bool { @purpose is :sample and @draw.vial == vial }
 
 pub type Reading =
   // The measurement went wrong, as when the needle draws air.
   | lost
-  // The concentration of what reached the detector. For a standard, any value will do.
+  // The concentration of what reached the detector, with no correction for dilution. For a
+  // standard, any value will do.
   | value(Concentration)
   // There was too much for the detector to put a number on.
   | saturated

@@ -4,7 +4,13 @@
 pub type Concentration = i32
 
 // A standard or a check comes with its known concentration.
-pub type Contents = empty | sample | standard(Concentration) | check(Concentration) | rinse
+pub type Contents =
+  | empty
+  | sample
+  | standard(Concentration)
+  | check(Concentration)
+  | rinse
+  | diluent
 
 // `microliters` is what the needle can reach, so leave out the vial's dead volume.
 pub data Vial { contents: Contents, microliters: u32 }

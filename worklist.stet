@@ -11,52 +11,82 @@ type Need =
   | clean_rerun
   | nothing
 
+type Dilution = u16 where it >= 1
+type Progress { need: Need = :measurement, dilution: Dilution = 1 }
+
 type Sample {
   tries: Int = 0,
-  need: Need = :measurement,
-  // What it needed at the last passing check. A failed check puts it back to this.
-  confirmed_need: Need = :measurement,
+  progress: Progress = Progress {},
+  // Where it stood at the last passing check. A failed check puts it back to this, since a reading
+  // that can't be trusted is no reason to dilute.
+  confirmed: Progress = Progress {},
 }
 
 // The samples are keyed by vial, in the tray's order.
-pub type Worklist { method: Method, samples: Map<Size, Sample> }
+pub type Worklist { samples: Map<Size, Sample> }
 
-pub fn Worklist.new(method: Method, vials: [Vial]) -> Worklist {
+pub fn Worklist.new(vials: [Vial]) -> Worklist {
   var samples = Map<Size, Sample>()
   for position, vial in vials {
     if vial.contents is :sample { samples[position] = Sample {} }
   }
 
-  Worklist { method, samples }
+  Worklist { samples }
 }
 
 // Returns a step for the first sample that needs one, and has the tries and the volume for it.
-pub fn Worklist.next_step(self, tray: Tray, can_be_clean: Bool) -> Step? {
+pub fn Worklist.next_step(self, method: Method, tray: Tray, can_be_clean: Bool) -> Step? {
   for vial, sample in @samples {
-    if sample.need is :nothing or sample.tries >= @method.max_tries { continue }
-    if sample.need is :clean_rerun and not can_be_clean { continue }
-    draw = Draw { vial, microliters: @method.dose_microliters }
-    if tray.can_supply(draw) { return Step { purpose: :sample, draw } }
+    Progress { need, dilution } = sample.progress
+    if need is :nothing or sample.tries >= method.max_tries { continue }
+    if need is :clean_rerun and not can_be_clean { continue }
+    if sample_step(tray, vial, method.dose_microliters, dilution) is some(step) { return step }
   }
 
   none
 }
 
-pub fn Worklist.observe(edit self, entry: Entry) {
+// The sample's share is rounded up, and the diluent follows from it, so the dilution is exact.
+fn sample_step(tray: Tray, vial: Size, dose: u32, dilution: Dilution) -> Step? {
+  draw = Draw { vial, microliters: dose.ceil_div(dilution) }
+  if not tray.can_supply(draw) { return none }
+  if tray.vials[vial].contents is not :sample { panic("the worklist holds only samples") }
+  if dilution == 1 { return Step { purpose: :sample, draw } }
+
+  // An amount that's too large for a u32 is more than any vial holds.
+  microliters = try u32.of(Int(draw.microliters) * (dilution - 1))
+  diluent = try tray.find(microliters, contents => contents is :diluent)
+  Step { purpose: :sample, draw, diluent, dilution }
+}
+
+pub fn Worklist.observe(edit self, method: Method, entry: Entry) {
   edit sample = @samples.get(entry.step.draw.vial) else panic("sample steps come from the worklist")
   sample.tries += 1
   if entry.reading is :lost { return }
-  sample.need = if entry.may_carry_traces { :clean_rerun } else { :nothing }
+
+  dilution = sample.progress.dilution
+  is_too_high = entry.reading.at_most(method.top_of_range) is none
+  if is_too_high and next_dilution(method, dilution) is some(higher) {
+    sample.progress = Progress { need: :measurement, dilution: higher }
+  } else {
+    sample.progress.need = if entry.may_carry_traces { :clean_rerun } else { :nothing }
+  }
+}
+
+// The last step is cut short where it would pass the method's limit.
+fn next_dilution(method: Method, dilution: Dilution) -> Dilution? {
+  if dilution >= method.max_dilution { return none }
+  Dilution.of(min(Int(dilution) * method.dilution_step, method.max_dilution))
 }
 
 pub fn Worklist.confirm_batch(edit self, is_check_suspect: Bool) {
   for _, edit sample in @samples {
-    is_newly_done = sample.need is :nothing and sample.confirmed_need is not :nothing
-    if is_newly_done and is_check_suspect { sample.need = :clean_rerun }
-    sample.confirmed_need = sample.need
+    is_newly_done = sample.progress.need is :nothing and sample.confirmed.need is not :nothing
+    if is_newly_done and is_check_suspect { sample.progress.need = :clean_rerun }
+    sample.confirmed = sample.progress
   }
 }
 
 pub fn Worklist.reject_batch(edit self) {
-  for _, edit sample in @samples { sample.need = sample.confirmed_need }
+  for _, edit sample in @samples { sample.progress = sample.confirmed }
 }

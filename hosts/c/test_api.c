@@ -19,16 +19,19 @@ static const director_Method usual = {
   .strong_above = 600,
   .clean_at_most = 5,
   .max_rinses = 3,
+  .dilution_step = 10,
+  .max_dilution = 100,
   .max_tries = 4,
   .max_calibrations = 3,
 };
 
-enum { STANDARD, CHECK, RINSE, SAMPLE, VIAL_COUNT };
+enum { STANDARD, CHECK, RINSE, DILUENT, SAMPLE, VIAL_COUNT };
 
 static const director_Vial small_tray[VIAL_COUNT] = {
   [STANDARD] = {{.kind = director_Contents_standard, .standard = 1000}, 5000},
   [CHECK] = {{.kind = director_Contents_check, .check = 500}, 5000},
   [RINSE] = {{.kind = director_Contents_rinse}, 5000},
+  [DILUENT] = {{.kind = director_Contents_diluent}, 5000},
   [SAMPLE] = {{.kind = director_Contents_sample}, 5000},
 };
 
@@ -85,6 +88,23 @@ static void test_a_failed_check_means_a_rerun(void) {
   director_drop_Run(&run);
 }
 
+static void test_a_high_sample_is_diluted(void) {
+  director_Run run = start(small_tray, VIAL_COUNT);
+  calibrate(&run);
+  EXPECT(!measure(&run, SAMPLE, 2500).diluent.is_some);
+  measure(&run, RINSE, 0);
+
+  director_Step diluted = measure(&run, SAMPLE, 260);
+  EXPECT(diluted.dilution == 10 && diluted.draw.microliters == 10 && diluted.diluent.is_some);
+  EXPECT(diluted.diluent.value.vial == DILUENT && diluted.diluent.value.microliters == 90);
+  measure(&run, RINSE, 0);
+  measure(&run, CHECK, 500);
+
+  director_Outcome outcome = director_Run_outcome(&run, SAMPLE).value;
+  EXPECT(outcome.kind == director_Outcome_released && outcome.released.concentration == 2600);
+  director_drop_Run(&run);
+}
+
 static void test_mistakes_are_answered_without_a_crash(void) {
   director_Method blank = {0};
   director_RunOrSetupError made = director_Run_new(&blank, (director_VialSlice){small_tray, VIAL_COUNT});
@@ -103,5 +123,6 @@ static void test_mistakes_are_answered_without_a_crash(void) {
 
 int main(void) {
   test_a_failed_check_means_a_rerun();
+  test_a_high_sample_is_diluted();
   test_mistakes_are_answered_without_a_crash();
 }
