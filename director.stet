@@ -19,9 +19,9 @@ type State = ready | awaiting(Step) | finished(Ending)
 
 pub type Run { tray: Tray, log: Journal, plan: Planner, state: State = :ready }
   claim @plan.method == @log.method
-  // Only `next` uses up solutions, and only `report` adds to the journal.
+  // Only `next` uses up solutions, and only a reading adds to the journal.
   claim every method except [next] { @tray == old @tray }
-  claim every method except [report] { @log == old @log }
+  claim every method except [report, stop] { @log == old @log }
 
 // Starts a run. Each vial is known from then on by its position in `vials`.
 export fn Run.new(method: Method, vials: [Vial]) -> Run fails SetupError {
@@ -34,8 +34,8 @@ export fn Run.new(method: Method, vials: [Vial]) -> Run fails SetupError {
 }
 
 // Says what to measure now, and counts its microliters as used. Once the run has finished, it goes
-// on saying so.
-export fn Run.next(edit self) -> Next fails OutOfTurn {
+// on saying so. `seconds_left` is the time until results are due, or INT64_MAX for no deadline.
+export fn Run.next(edit self, seconds_left: Int) -> Next fails OutOfTurn {
   claim fails == (old @state is :awaiting(_))
   claim if fails { identical(self, old self) }
 
@@ -52,13 +52,18 @@ export fn Run.next(edit self) -> Next fails OutOfTurn {
     rules.is_as_labeled(step, @log.method, old @tray.vials)
   }
 
+  // **Done by morning.**
+  claim if succeeds and result is :measure(step) {
+    rules.fits_the_night(step, @log.method, @tray.vials, seconds_left)
+  }
+
   match @state {
     :awaiting(_) => fail :reading_is_due
     :finished(ending) => return :finished(ending)
     :ready => {}
   }
 
-  chosen = @plan.choose(@tray, @log.is_dirty)
+  chosen = @plan.choose(@tray, @log.is_dirty, seconds_left)
   match chosen {
     :measure(step) => {
       @tray.withdraw(step.draw)
@@ -86,6 +91,21 @@ export fn Run.report(edit self, reading: Reading) fails OutOfTurn {
   @log.record(step, reading)
   @plan.observe(@log.entries[@log.entries.size - 1])
   @state = :ready
+}
+
+// Ends the run at once, as after an instrument fault. A reading that's due is recorded as lost, and
+// samples since the last check go unconfirmed.
+export fn Run.stop(edit self) {
+  claim @state is :finished(_)
+  claim @log.method == old @log.method
+  claim @log.entries
+    == old @log.entries + match old @state {
+      :awaiting(step) => [Entry { step, reading: :lost, may_carry_traces: old @log.is_dirty }]
+      :ready | :finished(_) => []
+    }
+
+  if @state is :awaiting(step) { @log.record(step, :lost) }
+  if @state is not :finished(_) { @state = :finished(:stopped) }
 }
 
 // Says what has become of a sample so far. Returns none if there's no sample at that position.

@@ -5,9 +5,9 @@ import ./tray { Contents }
 // Takes a run to its end, and returns its steps in short, as in "std0 std1000 check s0 check". Each
 // of `surprises` is the reading for the next step that has its name. The others read as they
 // should.
-fn Run.play(edit self, surprises: [(Str, Reading)] = []) -> Text {
+fn Run.play(edit self, surprises: [(Str, Reading)] = [], minutes: Int = 600) -> Text {
   var names = List<Text>(), used = 0
-  while @next() is :measure(step) {
+  while @next((minutes - names.size) * 60) is :measure(step) {
     name = name_of(step)
     if surprises.get(used) is some((surprised, reading)) and surprised == name {
       @report(reading)
@@ -46,6 +46,8 @@ fn Run.released(self, vial: Int) -> Int? {
   if @outcome(vial) is some(:released(found)) { found.concentration } else { none }
 }
 
+const all_night = 36_000
+
 // The steps before the first sample, with the usual tray.
 const start = "std0 std1000 rinse check"
 
@@ -59,7 +61,7 @@ const one_rinse = Method { ..usual, max_rinses: 1, samples_between_checks: 10 }
 test "a quiet night has a check after every batch" {
   var run = Run(usual, tray_of(3))
   expect run.play() == "{start} s0 s1 check s2 check"
-  expect run.next() == :finished(:complete)
+  expect run.next(all_night) == :finished(:complete)
   expect [0, 1, 2].all(vial => run.released(vial) == 20)
   expect run.vials().map(vial => 10_000 - vial.microliters)
     == [100, 100, 100, 100, 100, 300, 100, 0]
@@ -76,7 +78,7 @@ test "a failed check orders a recalibration, and reruns only its own batch" {
 test "no sample is measured under a calibration that can't pass a check" {
   var run = Run(usual, tray_of(1))
   expect run.play([bad_check, bad_check, bad_check]) == "{start} {start} {start}"
-  expect run.next() == :finished(:out_of_calibrations)
+  expect run.next(all_night) == :finished(:out_of_calibrations)
   expect run.outcome(0) == :measure_again(:not_measured)
 }
 
@@ -107,13 +109,13 @@ test "a spare check vial is used, and no sample is started without a check to fo
   ]
   var run = Run(usual, tray_of(3).filter(vial => vial.contents is not :check(_)) + scant)
   expect run.play() == "{start} s0 s1 check"
-  expect run.next() == :finished(:out_of_check_solution)
+  expect run.next(all_night) == :finished(:out_of_check_solution)
   expect run.released(1) == 20 and run.outcome(2) == :measure_again(:not_measured)
 }
 
 test "a calibration isn't begun if one of its standards is short" {
   var run = Run(usual, tray_of(1) + [Vial { contents: :standard(2000), microliters: 99 }])
-  expect run.next() == :finished(:out_of_standard)
+  expect run.next(all_night) == :finished(:out_of_standard)
 }
 
 test "a strong sample is followed by rinses until one reads clean" {
@@ -226,16 +228,69 @@ test "the largest dose and dilution ask for no more than a vial holds" {
   expect run.outcome(6) == :measure_again(:above_range)
 }
 
+test "the last batch is closed early, so that its results are ready in time" {
+  var run = Run(Method { ..usual, samples_between_checks: 10 }, tray_of(9))
+  expect run.play([("s2", :value(900)), dirty_rinse, dirty_rinse], minutes: 11)
+    == "{start} s0 s1 s2 rinse rinse rinse check"
+  expect run.next(all_night) == :finished(:out_of_time)
+  expect run.released(2) == 900 and run.outcome(3) == :measure_again(:not_measured)
+}
+
+test "a calibration is only begun if a sample could be confirmed after it" {
+  var short = Run(usual, tray_of(1)), enough = Run(usual, tray_of(1))
+  expect short.play(minutes: 8) == ""
+  expect enough.play(minutes: 9) == "{start} s0 check"
+}
+
+// Returns a run that has just measured a strong sample.
+fn run_with_an_open_batch() -> Run {
+  var run = Run(usual, tray_of(2))
+  while run.next(all_night) is :measure(step) {
+    run.report(if step.purpose is :sample { :value(900) } else { usual_reading(step) })
+    if step.purpose is :sample { break }
+  }
+
+  run
+}
+
+test "if time runs short, the check comes before the rinse" {
+  var run = run_with_an_open_batch()
+  expect run.play(minutes: 1) == "check"
+  expect run.outcome(0) is some(:flagged(_))
+}
+
+test "once the time is up, nothing more is measured" {
+  var run = run_with_an_open_batch()
+  expect run.next(each(59, 0, Int.min_value())) == :finished(:out_of_time)
+  expect run.outcome(0) == :measure_again(:not_confirmed)
+}
+
+test "stopping a run leaves its open batch unconfirmed, and its last reading lost" {
+  var run = run_with_an_open_batch()
+  _ = run.next(all_night)
+  run.stop()
+  expect run.next(all_night) == :finished(:stopped)
+  expect run.journal().last()?.reading == :lost
+  expect run.outcome(0) == :measure_again(:not_confirmed)
+}
+
+test "stopping a finished run keeps its ending" {
+  var run = Run(usual, tray_of(1))
+  _ = run.play()
+  run.stop()
+  expect run.next(all_night) == :finished(:complete) and run.released(0) == 20
+}
+
 test "a tray with no samples uses nothing" {
   var run = Run(usual, tray_of(0))
-  expect run.next() == :finished(:complete)
+  expect run.next(all_night) == :finished(:complete)
 }
 
 test "calls out of turn are refused" {
   var run = Run(usual, tray_of(1))
   expect run.report(:value(1)) fails :no_step_to_report
-  _ = run.next()
-  expect run.next() fails :reading_is_due
+  _ = run.next(all_night)
+  expect run.next(all_night) fails :reading_is_due
 }
 
 test "only a sample has an outcome" {

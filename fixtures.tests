@@ -7,6 +7,7 @@ import ./tray { Contents, Draw, Vial }
 
 pub const usual = Method {
   dose_microliters: 100,
+  seconds_per_step: 60,
   top_of_range: 1000,
   check_tolerance_percent: 10,
   samples_between_checks: 2,

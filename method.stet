@@ -5,6 +5,8 @@ import ./tray { Concentration, Vial }
 pub data Method {
   // What one measurement uses. At least 1.
   dose_microliters: u32,
+  // The longest that any one step takes. At least 1.
+  seconds_per_step: u32,
   // The highest reading that can be trusted. At least 1, and no more than the highest standard.
   top_of_range: Concentration,
   // How far a check may read from its known concentration and still pass. Under 100.
@@ -15,7 +17,7 @@ pub data Method {
   strong_above: Concentration,
   // A rinse that reads no more than this shows that the traces are gone. From 0 to `strong_above`.
   clean_at_most: Concentration,
-  // The most rinses in a row. At least 1.
+  // The most rinses in a row. At least 1. No sample is started without time for this many.
   max_rinses: u32,
   // Each time a sample reads too high, it's diluted this many times more. At least 2.
   dilution_step: u16,
@@ -30,6 +32,7 @@ pub data Method {
 // Each of these names a field of Method.
 pub type Setting =
   | dose_microliters
+  | seconds_per_step
   | top_of_range
   | check_tolerance_percent
   | samples_between_checks
@@ -53,6 +56,7 @@ pub type SetupError =
 
 pub fn Method.bad_setting(self) -> Setting? {
   if @dose_microliters == 0 { return :dose_microliters }
+  if @seconds_per_step == 0 { return :seconds_per_step }
   if @top_of_range < 1 { return :top_of_range }
 
   // At 100%, a dead detector that reads zero would pass its checks.

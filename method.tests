@@ -6,6 +6,7 @@ expect usual.setup_error(tray_of(0)) is none
 test "a setting that makes no sense is named" {
   (method, setting) = each(
     (Method { ..usual, dose_microliters: 0 }, Setting.dose_microliters),
+    (Method { ..usual, seconds_per_step: 0 }, Setting.seconds_per_step),
     (Method { ..usual, top_of_range: 0 }, Setting.top_of_range),
     (Method { ..usual, check_tolerance_percent: 100 }, Setting.check_tolerance_percent),
     (Method { ..usual, samples_between_checks: 0 }, Setting.samples_between_checks),

@@ -10,9 +10,12 @@ import ./worklist { Worklist }
 pub type Ending =
   // Nothing more can be done for any sample, though some may have no result.
   | complete
+  | out_of_time
   | out_of_calibrations
   | out_of_standard
   | out_of_check_solution
+  // The caller stopped the run.
+  | stopped
 
 pub type Next = measure(Step) | finished(Ending)
 
@@ -46,9 +49,11 @@ pub fn Planner.new(method: Method, vials: [Vial]) -> Planner {
   Planner { method, standards, worklist: Worklist(vials) }
 }
 
-pub fn Planner.choose(self, tray: Tray, is_dirty: Bool) -> Next {
-  rinse = if is_dirty { @rinse_step(tray) } else { none }
-  wanted = @choose_after_rinsing(tray, can_be_clean: not is_dirty or rinse is not none)
+pub fn Planner.choose(self, tray: Tray, is_dirty: Bool, seconds_left: Int) -> Next {
+  // A rinse never takes the place of the last check.
+  rinse = if is_dirty and @has_time_for(2, seconds_left) { @rinse_step(tray) } else { none }
+  can_be_clean = not is_dirty or rinse is not none
+  wanted = @choose_after_rinsing(tray, can_be_clean, seconds_left)
 
   // Halfway through a calibration there's no curve to read a rinse by.
   if @standards_done > 0 { return wanted }
@@ -56,19 +61,40 @@ pub fn Planner.choose(self, tray: Tray, is_dirty: Bool) -> Next {
 }
 
 // Chooses as if the rinses that are still allowed will work. It's asked again after each of them.
-fn Planner.choose_after_rinsing(self, tray: Tray, can_be_clean: Bool) -> Next {
+fn Planner.choose_after_rinsing(self, tray: Tray, can_be_clean: Bool, seconds_left: Int) -> Next {
   sample = @worklist.next_step(@method, tray, can_be_clean)
   if sample is none and @batch_size == 0 { return :finished(:complete) }
+
+  has_time_for_sample = @has_time_for(@steps_to_confirm_a_sample(), seconds_left)
+  has_time_to_close = @batch_size > 0 and @has_time_for(1, seconds_left)
+  if not has_time_for_sample and not has_time_to_close { return :finished(:out_of_time) }
 
   // Nothing is worth measuring unless a check can follow it.
   check = @check_step(tray) else return :finished(:out_of_check_solution)
   match @stage {
     :calibrating => @calibrate(tray)
     :awaiting_first_check => :measure(check)
+    :measuring if not has_time_for_sample => :measure(check)
     :measuring if @batch_size >= @method.samples_between_checks => :measure(check)
     :measuring if @is_check_suspect and can_be_clean => :measure(check)
     :measuring => :measure(sample else check)
   }
+}
+
+fn Planner.has_time_for(self, steps: Int, seconds_left: Int) -> Bool {
+  i128(steps) * @method.seconds_per_step <= seconds_left
+}
+
+// Counts the steps up to one more sample, then the sample, all the rinses that it could need, and
+// its closing check. A calibration is followed by at least a rinse and a check.
+fn Planner.steps_to_confirm_a_sample(self) -> Int {
+  before_the_sample = match @stage {
+    :calibrating => @standards.size - @standards_done + 2
+    :awaiting_first_check => 1
+    :measuring => 0
+  }
+
+  before_the_sample + 1 + Int(@method.max_rinses) + 1
 }
 
 fn Planner.rinse_step(self, tray: Tray) -> Step? {

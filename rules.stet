@@ -127,3 +127,12 @@ pub spec fn is_drawn(step: Step, before: [Vial], after: [Vial]) -> Bool {
         and after[vial].contents == before[vial].contents
     }
 }
+
+// **Done by morning.** The step ends in time. A sample also leaves the time for its rinses and its
+// check, and a dose of check solution in the vials that remain.
+pub spec fn fits_the_night(step: Step, method: Method, left: [Vial], seconds_left: Int) -> Bool {
+  if step.purpose is not :sample { return method.seconds_per_step <= seconds_left }
+  (Int(method.max_rinses) + 2) * method.seconds_per_step <= seconds_left and any vial in left {
+    vial.contents is :check(_) and vial.microliters >= method.dose_microliters
+  }
+}

@@ -11,8 +11,11 @@
     } \
   } while (0)
 
+#define NO_DEADLINE INT64_MAX
+
 static const director_Method usual = {
   .dose_microliters = 100,
+  .seconds_per_step = 60,
   .top_of_range = 1000,
   .check_tolerance_percent = 10,
   .samples_between_checks = 10,
@@ -42,7 +45,7 @@ static director_Run start(const director_Vial *vials, size_t count) {
 }
 
 static director_Next next(director_Run *run) {
-  director_NextOrOutOfTurn answer = director_Run_next(run);
+  director_NextOrOutOfTurn answer = director_Run_next(run, NO_DEADLINE);
   EXPECT(answer.kind == director_NextOrOutOfTurn_ok);
   return answer.ok;
 }
@@ -116,7 +119,7 @@ static void test_mistakes_are_answered_without_a_crash(void) {
   director_Reading lost = {.kind = director_Reading_lost};
   EXPECT(director_Run_report(&run, &lost).kind == director_NothingOrOutOfTurn_failed);
   next(&run);
-  EXPECT(director_Run_next(&run).kind == director_NextOrOutOfTurn_failed);
+  EXPECT(director_Run_next(&run, NO_DEADLINE).kind == director_NextOrOutOfTurn_failed);
   EXPECT(!director_Run_outcome(&run, -1).is_some && !director_Run_outcome(&run, INT64_MAX).is_some);
   director_drop_Run(&run);
 }
