@@ -12,7 +12,7 @@ pub const usual = Method {
   check_tolerance_percent: 10,
   samples_between_checks: 2,
   strong_above: 600,
-  clean_at_most: 5,
+  clean_within: 5,
   max_rinses: 3,
   dilution_step: 10,
   max_dilution: 100,

@@ -33,7 +33,7 @@ pub fn Journal.record(edit self, step: Step, reading: Reading) {
   @entries.push(Entry { step, reading, may_carry_traces: @is_dirty })
   if leaves_traces(@method, step, reading) {
     @is_dirty = true
-  } else if step.purpose is :rinse and reading.at_most(@method.clean_at_most) is not none {
+  } else if step.purpose is :rinse and reads_clean(@method, reading) {
     @is_dirty = false
   }
 }
@@ -43,6 +43,11 @@ pub fn Journal.record(edit self, step: Step, reading: Reading) {
 // sample, since the needle has been in the strong original.
 fn leaves_traces(method: Method, step: Step, reading: Reading) -> Bool {
   step.purpose is :standard(_) or step.dilution > 1 or reading.at_most(method.strong_above) is none
+}
+
+// A blank that reads far below zero shows a baseline that's too low, which could be hiding traces.
+fn reads_clean(method: Method, reading: Reading) -> Bool {
+  reading is :value(found) and Int(found).abs() <= method.clean_within
 }
 
 // Returns the checks that confirm the measurement at this position, if there are any yet.

@@ -36,3 +36,8 @@ test "traces last until a rinse reads clean" {
   log = journal_of([strong, rinse(:value(6)), sample(1, :value(0)), rinse(:value(5)), water])
   expect log.entries.map(entry => entry.may_carry_traces) == [false, true, true, true, false]
 }
+
+test "a rinse reads clean only if it's near zero" {
+  expect not journal_of([calibrated, rinse(:value(i32(each(-5, 0, 5))))]).is_dirty
+  expect journal_of([calibrated, rinse(:value(i32(each(-6, 6, i32.min_value()))))]).is_dirty
+}

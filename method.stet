@@ -15,8 +15,8 @@ pub data Method {
   samples_between_checks: u32,
   // A reading above this may leave traces. From 0 to `top_of_range`.
   strong_above: Concentration,
-  // A rinse that reads no more than this shows that the traces are gone. From 0 to `strong_above`.
-  clean_at_most: Concentration,
+  // A rinse that reads this close to zero shows that the traces are gone. From 0 to `strong_above`.
+  clean_within: Concentration,
   // The most rinses in a row. At least 1. No sample is started without time for this many.
   max_rinses: u32,
   // Each time a sample reads too high, it's diluted this many times more. At least 2.
@@ -37,7 +37,7 @@ pub type Setting =
   | check_tolerance_percent
   | samples_between_checks
   | strong_above
-  | clean_at_most
+  | clean_within
   | max_rinses
   | dilution_step
   | max_dilution
@@ -63,7 +63,7 @@ pub fn Method.bad_setting(self) -> Setting? {
   if @check_tolerance_percent >= 100 { return :check_tolerance_percent }
   if @samples_between_checks == 0 { return :samples_between_checks }
   if not 0 <= @strong_above <= @top_of_range { return :strong_above }
-  if not 0 <= @clean_at_most <= @strong_above { return :clean_at_most }
+  if not 0 <= @clean_within <= @strong_above { return :clean_within }
   if @max_rinses == 0 { return :max_rinses }
   if @dilution_step < 2 { return :dilution_step }
   if @max_dilution == 0 { return :max_dilution }

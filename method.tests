@@ -11,8 +11,8 @@ test "a setting that makes no sense is named" {
     (Method { ..usual, check_tolerance_percent: 100 }, Setting.check_tolerance_percent),
     (Method { ..usual, samples_between_checks: 0 }, Setting.samples_between_checks),
     (Method { ..usual, strong_above: 1001 }, Setting.strong_above),
-    (Method { ..usual, clean_at_most: 601 }, Setting.clean_at_most),
-    (Method { ..usual, clean_at_most: -1 }, Setting.clean_at_most),
+    (Method { ..usual, clean_within: 601 }, Setting.clean_within),
+    (Method { ..usual, clean_within: -1 }, Setting.clean_within),
     (Method { ..usual, max_rinses: 0 }, Setting.max_rinses),
     (Method { ..usual, dilution_step: 1 }, Setting.dilution_step),
     (Method { ..usual, max_dilution: 0 }, Setting.max_dilution),

@@ -40,7 +40,9 @@ pub spec fn may_be_strong(method: Method, entry: Entry) -> Bool {
 }
 
 pub spec fn is_clean_rinse(method: Method, entry: Entry) -> Bool {
-  entry.step.purpose is :rinse and entry.reading is :value(found) and found <= method.clean_at_most
+  entry.step.purpose is :rinse
+    and entry.reading is :value(found)
+    and -method.clean_within <= found <= method.clean_within
 }
 
 // Something strong came before the position `at`, with no clean rinse in between.

@@ -20,7 +20,7 @@ static const director_Method usual = {
   .check_tolerance_percent = 10,
   .samples_between_checks = 10,
   .strong_above = 600,
-  .clean_at_most = 5,
+  .clean_within = 5,
   .max_rinses = 3,
   .dilution_step = 10,
   .max_dilution = 100,
