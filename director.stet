@@ -22,6 +22,12 @@ pub type Run { tray: Tray, log: Journal, plan: Planner, state: State = :ready }
   // Only `next` uses up solutions, and only a reading adds to the journal.
   claim every method except [next] { @tray == old @tray }
   claim every method except [report, stop] { @log == old @log }
+  // **No taking back.**
+  claim every method {
+    every vial: Int {
+      if (old self).outcome(vial) is some(:released(found)) { @outcome(vial) == :released(found) }
+    }
+  }
 
 // Starts a run. Each vial is known from then on by its position in `vials`.
 export fn Run.new(method: Method, vials: [Vial]) -> Run fails SetupError {
@@ -89,6 +95,7 @@ export fn Run.report(edit self, reading: Reading) fails OutOfTurn {
 
   :awaiting(step) = @state else fail :no_step_to_report
   @log.record(step, reading)
+  proof release.results_stay(old @log, @log)
   @plan.observe(@log.entries[@log.entries.size - 1])
   @state = :ready
 }
@@ -104,7 +111,11 @@ export fn Run.stop(edit self) {
       :ready | :finished(_) => []
     }
 
-  if @state is :awaiting(step) { @log.record(step, :lost) }
+  if @state is :awaiting(step) {
+    @log.record(step, :lost)
+    proof release.results_stay(old @log, @log)
+  }
+
   if @state is not :finished(_) { @state = :finished(:stopped) }
 }
 

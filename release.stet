@@ -46,6 +46,9 @@ fn first_clean_result(log: Journal, vial: Size) -> Result? {
   }
 
   claim (result is not none) == rules.has_clean_result(log, vial)
+  claim if result is some(found) {
+    every earlier in 0..found.measured_at { not rules.is_releasable(log, vial, earlier) }
+  }
 
   for at in 0..log.entries.size {
     found = result_at(log, vial, at) else continue
@@ -87,4 +90,36 @@ fn reason_for_no_result(log: Journal, vial: Size) -> Reason {
     log.entries.find_last_where(entry => entry.step.measures_sample(vial)) else return :not_measured
   if log.entries[last_try].reading is :lost { return :reading_lost }
   if log.bracket(last_try) is none { :not_confirmed } else { :above_range }
+}
+
+// **No taking back.** One more entry in the journal changes no released result.
+pub proof fn results_stay(before: Journal, after: Journal) {
+  require after.method == before.method, after.entries.size == before.entries.size + 1
+  require after.entries[..before.entries.size] == before.entries
+  claim every vial: Size {
+    if first_clean_result(before, vial) is some(found) { first_clean_result(after, vial) == found }
+  } by {
+    result_stays(before, after, vial)
+  }
+}
+
+proof fn result_stays(before: Journal, after: Journal, vial: Size) {
+  require after.method == before.method, after.entries.size == before.entries.size + 1
+  require after.entries[..before.entries.size] == before.entries
+  claim if first_clean_result(before, vial) is some(found) {
+    first_clean_result(after, vial) == found
+  }
+
+  found = first_clean_result(before, vial) else return
+  prove every i in 0..before.entries.size { after.entries[i] == before.entries[i] }
+  prove rules.is_supported(after, vial, found)
+  prove rules.is_free_of_traces(after, found)
+  prove rules.is_releasable(after, vial, found.measured_at)
+  later = first_clean_result(after, vial) else return
+  prove later.measured_at <= found.measured_at
+  prove later.confirmed_by.closing_check <= found.confirmed_by.closing_check
+  prove rules.is_supported(before, vial, later)
+  prove rules.is_free_of_traces(before, later)
+  prove rules.is_releasable(before, vial, later.measured_at)
+  prove later.measured_at == found.measured_at
 }

@@ -81,15 +81,17 @@ pub spec fn is_free_of_traces(log: Journal, found: Result) -> Bool {
 
 spec fn is_clean(log: Journal, at: Int) -> Bool { not follows_traces(log.method, log.entries, at) }
 
-// The journal has all that it takes to release this sample.
-pub spec fn has_clean_result(log: Journal, vial: Int) -> Bool {
-  any at in 0..log.entries.size {
-    is_reading_of(log, vial, at) and is_clean(log, at) and any opening in 0..at {
-      is_clean(log, opening) and any closing in at..log.entries.size {
-        is_clean(log, closing) and lies_between(log, opening, at, closing)
-      }
+// The entry `at` has all that it takes to be released as this sample's result.
+pub spec fn is_releasable(log: Journal, vial: Int, at: Int) -> Bool {
+  is_reading_of(log, vial, at) and is_clean(log, at) and any opening in 0..at {
+    is_clean(log, opening) and any closing in at..log.entries.size {
+      is_clean(log, closing) and lies_between(log, opening, at, closing)
     }
   }
+}
+
+pub spec fn has_clean_result(log: Journal, vial: Int) -> Bool {
+  any at in 0..log.entries.size { is_releasable(log, vial, at) }
 }
 
 pub spec fn microliters_asked(step: Step, vial: Int) -> Int {
