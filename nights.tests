@@ -1,0 +1,219 @@
+// Plays many generated nights, with scant vials and an unreliable instrument, past an auditor that
+// knows only NOTES.md and what a caller can see.
+
+import random
+import ./director { Run }
+import ./fixtures { usual }
+import ./method { Method }
+import ./planner { Ending }
+import ./step { Reading, Step }
+import ./tray { Contents, Vial }
+
+fn draw_method(edit rng: random.Rng) -> Method {
+  Method {
+    ..usual,
+    samples_between_checks: u32(1 + rng.below(5)),
+    max_rinses: u32(1 + rng.below(3)),
+    dilution_step: u16(2 + rng.below(9)),
+    max_dilution: u16(1 + rng.below(120)),
+    max_tries: u32(1 + rng.below(6)),
+    max_calibrations: u32(1 + rng.below(8)),
+  }
+}
+
+fn draw_tray(edit rng: random.Rng) -> List<Vial> {
+  supplies: List<Contents> = [
+    :standard(0),
+    :standard(1000),
+    :check(500),
+    :check(800),
+    :rinse,
+    :rinse,
+    :diluent,
+    :empty,
+  ]
+  var vials = List<Vial>()
+  for contents in supplies {
+    most = if rng.below(4) == 0 { 600 } else { 6000 }
+    vials.push(Vial { contents, microliters: u32(rng.below(most)) })
+  }
+
+  for _ in 0..rng.below(12) {
+    vials.push(Vial { contents: :sample, microliters: u32(rng.below(700)) })
+  }
+
+  rng.shuffle(edit vials)
+  vials
+}
+
+// Reads as it should, except for `trouble` times in 100.
+fn draw_reading(edit rng: random.Rng, step: Step, trouble: Int) -> Reading {
+  if rng.below(100) < trouble {
+    surprises: List<Reading> = [
+      :lost,
+      :saturated,
+      :value(-6),
+      :value(6),
+      :value(601),
+      :value(1000),
+      :value(1001),
+    ]
+    return surprises[rng.below(surprises.size)]
+  }
+
+  match step.purpose {
+    :standard(point) => :value(point.known)
+    :check(known) => :value(known)
+    :rinse => :value(0)
+    :sample => :value(i32(rng.below(600)))
+  }
+}
+
+// An in-range reading that's waiting for its closing check.
+type Candidate { vial: Size, concentration: Int, is_clean: Bool }
+
+type Auditor {
+  method: Method,
+  vials: List<Vial>,
+  // The standards of the latest calibration, in the order they were read.
+  curve: List<Int> = [],
+  calibrations: Int = 0,
+  is_checked: Bool = false,
+  is_check_clean: Bool = false,
+  is_clean: Bool = true,
+  rinses: Int = 0,
+  since_check: Int = 0,
+  tries: Map<Size, Int> = Map(),
+  batch: List<Candidate> = [],
+  released: Map<Size, Int> = Map(),
+}
+
+fn Auditor.watch(edit self, step: Step, reading: Reading) {
+  contents = @vials[step.draw.vial].contents
+  expect 1 <= step.draw.microliters <= @vials[step.draw.vial].microliters
+  @vials[step.draw.vial].microliters -= step.draw.microliters
+  if step.diluent is some(draw) {
+    expect draw.microliters <= @vials[draw.vial].microliters
+    @vials[draw.vial].microliters -= draw.microliters
+  }
+
+  found: Int? = if reading is :value(value) { Int(value) } else { none }
+  @rinses = if step.purpose is :rinse { @rinses + 1 } else { 0 }
+  match step.purpose {
+    :standard(point) => {
+      expect contents == :standard(point.known) and not @is_checked
+      expect point.is_first == (point.known == 0) and point.is_last == (point.known == 1000)
+      if point.is_first { (@curve, @calibrations) = ([], @calibrations + 1) }
+      expect @calibrations <= @method.max_calibrations
+      if found is not none { @curve.push(point.known) }
+    }
+    :check(known) => @watch_check(found is some(value) and 9 * known <= 10 * value <= 11 * known)
+    :rinse => expect not @is_clean and @rinses <= @method.max_rinses
+    :sample => {
+      expect contents == :sample
+      @watch_sample(step, found)
+    }
+  }
+
+  is_weak = found is some(value) and value <= 600 and step.dilution == 1
+  if not is_weak or contents is :standard(_) { @is_clean = false }
+  if contents is :rinse and found is some(value) and -5 <= value <= 5 { @is_clean = true }
+}
+
+fn Auditor.watch_check(edit self, has_passed: Bool) {
+  expect @curve == [0, 1000]
+  for each in @batch {
+    if has_passed and each.is_clean and @is_clean { @released[each.vial] = each.concentration }
+  }
+
+  (@is_checked, @is_check_clean) = (has_passed, @is_clean)
+  (@batch, @since_check) = ([], 0)
+  if not has_passed { @curve = [] }
+}
+
+fn Auditor.watch_sample(edit self, step: Step, found: Int?) {
+  vial = step.draw.vial
+  @tries.increment(vial)
+  @since_check += 1
+  expect @is_checked and @since_check <= @method.samples_between_checks
+  expect @tries.get(vial) is some(tries) and tries <= @method.max_tries
+  expect step.dilution <= @method.max_dilution
+
+  // No sample is wasted on a measurement that it doesn't need.
+  expect not @released.has(vial) and not @batch.any(each => each.vial == vial and each.is_clean)
+  if found is some(value) and value <= 1000 {
+    is_clean = @is_clean and @is_check_clean
+    @batch.push(Candidate { vial, concentration: value * step.dilution, is_clean })
+  }
+}
+
+fn Auditor.compare(self, run: Run) {
+  expect run.vials() == @vials
+  for vial in 0..@vials.size {
+    released = if run.outcome(vial) is some(:released(found)) { found.concentration } else { none }
+    expect @released.get(vial) == released
+  }
+}
+
+// A run that calls itself complete has an excuse for each sample that it didn't release.
+fn Auditor.expect_nothing_left_to_do(self, run: Run) {
+  for vial, held in @vials {
+    outcome = run.outcome(vial) else continue
+    is_used_up = (@tries.get(vial) else 0) == @method.max_tries or held.microliters < 100
+    if is_used_up or outcome is :released(_) { continue }
+    if outcome is :flagged(_) and not @is_clean { continue }
+    expect run.journal().any(entry => entry.step.draw.vial == vial and is_too_high(entry.reading))
+  }
+}
+
+fn is_too_high(reading: Reading) -> Bool { reading is :saturated | :value(1001) }
+
+fn audited_night(seed: u64) -> (Run, Ending) {
+  var rng = random.new(seed)
+  method = draw_method(edit rng)
+  vials = draw_tray(edit rng)
+  trouble = rng.below(50)
+  var run = Run(method, vials), auditor = Auditor { method, vials }, seconds_left = rng.below(9000)
+  loop {
+    match run.next(seconds_left) {
+      :measure(step) => {
+        reading = draw_reading(edit rng, step, trouble)
+        run.report(reading)
+        auditor.watch(step, reading)
+        auditor.compare(run)
+        seconds_left -= 30 + rng.below(31)
+      }
+      :finished(ending) => {
+        auditor.compare(run)
+        expect seconds_left >= 0 and auditor.since_check == 0
+        expect every vial in 0..vials.size { run.outcome(vial) is not some(:pending) }
+        if ending is :complete { auditor.expect_nothing_left_to_do(run) }
+        return (run, ending)
+      }
+    }
+  }
+}
+
+test "any night passes the audit" (seed: u64) { _ = audited_night(seed) }
+
+test "the nights reach every ending and outcome" {
+  var seen = Set<Text>()
+  for seed in 0..500 {
+    (run, ending) = audited_night(u64(seed))
+    seen.add(ending.name)
+    for vial in 0..run.vials().size {
+      match run.outcome(vial) else continue {
+        :released(found) => seen.add(if found.dilution > 1 { "diluted" } else { "released" })
+        :flagged(_) => seen.add("flagged")
+        :measure_again(reason) => seen.add(reason.name)
+        :pending => seen.add("pending")
+      }
+    }
+  }
+
+  expect seen.keys().sorted() == [
+    "above_range", "complete", "diluted", "flagged", "not_confirmed", "not_measured",
+    "out_of_calibrations", "out_of_check_solution", "out_of_standard", "out_of_time",
+    "reading_lost", "released",
+  ]
+}
