@@ -5,8 +5,12 @@ set -eu
 stet build --lib c director.stet -o dist/c
 
 compile() {
-  cc -O2 -Wall -Wextra -Werror -iquote dist/c "$@" dist/c/director_rt.c dist/c/libdirector.a -pthread
+  cc -O2 -Wall -Wextra -Werror -iquote dist/c "$@" dist/c/director_rt.c dist/c/libdirector.a -pthread -lm
 }
 
 compile hosts/c/test_api.c -o dist/test_api
 dist/test_api
+
+compile hosts/c/overnight.c hosts/c/instrument.c -o dist/overnight
+dist/overnight > dist/overnight.txt
+diff hosts/c/overnight.expected dist/overnight.txt
