@@ -154,8 +154,16 @@ test "a sample that may carry traces is flagged if there's none left to rerun" {
 test "a batch whose closing check may carry traces is rerun after a clean one" {
   var run = Run(one_rinse, tray_of(2))
   expect run.play([("s1", :value(900)), dirty_rinse])
-    == "{start} s0 s1 rinse check rinse check s0 s1 check"
+    == "{start} s0 s1 rinse check rinse check s0 check s1 check"
   expect run.released(0) == 20 and run.released(1) == 20
+}
+
+test "a sample that outlasts the rinses goes last, and spoils no second batch" {
+  var run = Run(Method { ..one_rinse, samples_between_checks: 2, max_tries: 2 }, tray_of(3))
+  sticky: [(Str, Reading); 2] = [("s1", :value(900)), dirty_rinse]
+  expect run.play(sticky[..] + sticky)
+    == "{start} s0 s1 rinse check rinse check s0 s2 check s1 rinse check"
+  expect run.released(0) == 20 and run.released(2) == 20 and run.outcome(1) is some(:flagged(_))
 }
 
 test "a rerun for traces is still made if it takes a recalibration" {

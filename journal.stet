@@ -41,7 +41,7 @@ pub fn Journal.record(edit self, step: Step, reading: Reading) {
 // Every standard counts, whatever it reads. So each calibration is followed by a rinse, and the
 // needle is never taken to be clean on the word of an earlier calibration. So does a diluted
 // sample, since the needle has been in the strong original.
-fn leaves_traces(method: Method, step: Step, reading: Reading) -> Bool {
+pub fn leaves_traces(method: Method, step: Step, reading: Reading) -> Bool {
   step.purpose is :standard(_) or step.dilution > 1 or reading.at_most(method.strong_above) is none
 }
 

@@ -1,7 +1,7 @@
 // Chooses each step of a run: calibrate, check, measure a batch of samples, and check again, with
 // rinses wherever there may be traces.
 
-import ./journal { Entry, check_passes }
+import ./journal { Entry, check_passes, leaves_traces }
 import ./method { Method }
 import ./step { Point, Reading, Step }
 import ./tray { Concentration, Draw, Tray, Vial }
@@ -37,6 +37,8 @@ pub type Planner {
   rinses_in_a_row: Int = 0,
   // The last check may have carried traces, so every result after it would be flagged.
   is_check_suspect: Bool = false,
+  // The strong sample whose traces are being rinsed away, if any.
+  strong_sample: Size? = none,
 }
 
 pub fn Planner.new(method: Method, vials: [Vial]) -> Planner {
@@ -62,7 +64,7 @@ pub fn Planner.choose(self, tray: Tray, is_dirty: Bool, seconds_left: Int) -> Ne
 
 // Chooses as if the rinses that are still allowed will work. It's asked again after each of them.
 fn Planner.choose_after_rinsing(self, tray: Tray, can_be_clean: Bool, seconds_left: Int) -> Next {
-  sample = @worklist.next_step(@method, tray, can_be_clean)
+  sample = @sample_step(tray, can_be_clean)
   if sample is none and @batch_size == 0 { return :finished(:complete) }
 
   has_time_for_sample = @has_time_for(@steps_to_confirm_a_sample(), seconds_left)
@@ -95,6 +97,14 @@ fn Planner.steps_to_confirm_a_sample(self) -> Int {
   }
 
   before_the_sample + 1 + Int(@method.max_rinses) + 1
+}
+
+// A sample whose traces outlast the rinses would spoil every batch that it shared. So it waits for
+// the others, and then starts a batch of its own.
+fn Planner.sample_step(self, tray: Tray, can_be_clean: Bool) -> Step? {
+  ordinary = @worklist.next_step(@method, tray, can_be_clean, is_set_aside: false)
+  if ordinary is not none or @batch_size > 0 { return ordinary }
+  @worklist.next_step(@method, tray, can_be_clean, is_set_aside: true)
 }
 
 fn Planner.rinse_step(self, tray: Tray) -> Step? {
@@ -132,7 +142,7 @@ fn Planner.dose_of(self, standard: Standard) -> Draw {
 
 // Takes in the reading for the step that `choose` last gave.
 pub fn Planner.observe(edit self, entry: Entry) {
-  if entry.step.purpose is not :rinse { @rinses_in_a_row = 0 }
+  if entry.step.purpose is not :rinse { @end_rinsing(is_still_dirty: entry.may_carry_traces) }
   match entry.step.purpose {
     :standard(point) => @observe_standard(point, entry.reading)
     :check(known) => @observe_check(known, entry)
@@ -140,8 +150,14 @@ pub fn Planner.observe(edit self, entry: Entry) {
     :sample => {
       @worklist.observe(@method, entry)
       @batch_size += 1
+      if leaves_traces(@method, entry.step, entry.reading) { @strong_sample = entry.step.draw.vial }
     }
   }
+}
+
+fn Planner.end_rinsing(edit self, is_still_dirty: Bool) {
+  if is_still_dirty and @strong_sample is some(vial) { @worklist.set_aside(vial) }
+  (@strong_sample, @rinses_in_a_row) = (none, 0)
 }
 
 fn Planner.observe_standard(edit self, point: Point, reading: Reading) {

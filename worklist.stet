@@ -20,6 +20,8 @@ type Sample {
   // Where it stood at the last passing check. A failed check puts it back to this, since a reading
   // that can't be trusted is no reason to dilute.
   confirmed: Progress = Progress {},
+  // Its traces have outlasted the rinses.
+  is_set_aside: Bool = false,
 }
 
 // The samples are keyed by vial, in the tray's order.
@@ -34,12 +36,19 @@ pub fn Worklist.new(vials: [Vial]) -> Worklist {
   Worklist { samples }
 }
 
-// Returns a step for the first sample that needs one, and has the tries and the volume for it.
-pub fn Worklist.next_step(self, method: Method, tray: Tray, can_be_clean: Bool) -> Step? {
+// Returns a step for the first sample that needs one, and has the tries and the volume for it. It
+// looks either at the samples that were set aside, or at the others.
+pub fn Worklist.next_step(
+  self,
+  method: Method,
+  tray: Tray,
+  can_be_clean: Bool,
+  is_set_aside: Bool,
+) -> Step? {
   for vial, sample in @samples {
     Progress { need, dilution } = sample.progress
-    if need is :nothing or sample.tries >= method.max_tries { continue }
-    if need is :clean_rerun and not can_be_clean { continue }
+    if need is :nothing or sample.is_set_aside != is_set_aside { continue }
+    if sample.tries >= method.max_tries or (need is :clean_rerun and not can_be_clean) { continue }
     if sample_step(tray, vial, method.dose_microliters, dilution) is some(step) { return step }
   }
 
@@ -77,6 +86,11 @@ pub fn Worklist.observe(edit self, method: Method, entry: Entry) {
 fn next_dilution(method: Method, dilution: Dilution) -> Dilution? {
   if dilution >= method.max_dilution { return none }
   Dilution.of(min(Int(dilution) * method.dilution_step, method.max_dilution))
+}
+
+pub fn Worklist.set_aside(edit self, vial: Size) {
+  edit sample = @samples.get(vial) else panic("only samples are set aside")
+  sample.is_set_aside = true
 }
 
 pub fn Worklist.confirm_batch(edit self, is_check_suspect: Bool) {

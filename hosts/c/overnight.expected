@@ -39,42 +39,41 @@
 1:54  fire station          2672
 1:57  bakery                 864
 2:00  town hall            12286
-2:03  pipe scale       saturated  diluted 10x
-2:06  rinse                 3557
-2:09  rinse                  701
-2:12  rinse                  130
-2:15  check                14854
-2:18  rinse                    8
-2:21  check                14815
-2:24  clinic                 635
-2:27  fire station          2657
-2:30  bakery                 859
-2:33  town hall            12218
-2:36  pipe scale           35487  diluted 100x
-2:39  rinse                 3537
-2:42  rinse                  697
-2:45  rinse                  129
-2:48  check                14773
-2:51  rinse                    8
-2:54  check                14734
-2:57  clinic                 632
-3:00  fire station          2642
-3:03  bakery                 855
-3:06  town hall            12151
-3:09  pipe scale           35292  diluted 100x
-3:12  rinse                 3517
-3:15  rinse                  693
-3:18  rinse                  129
-3:21  check                14691
-3:24  rinse                    8
-3:27  check                14653
-3:30  pipe scale           35172  diluted 100x
-3:33  rinse                 3506
-3:36  rinse                  691
-3:39  rinse                  128
-3:42  day care               454
-3:45  rinse                   -6
-3:48  check                14599
+2:03  day care               446
+2:06  check                14851
+2:09  pipe scale       saturated  diluted 10x
+2:12  rinse                 3554
+2:15  rinse                  700
+2:18  rinse                  130
+2:21  check                14839
+2:24  rinse                    8
+2:27  check                14800
+2:30  pipe scale           35526  diluted 100x
+2:33  rinse                 3541
+2:36  rinse                  698
+2:39  rinse                  130
+2:42  check                14787
+2:45  rinse                    8
+2:48  check                14748
+2:51  pipe scale           35401  diluted 100x
+2:54  rinse                 3529
+2:57  rinse                  695
+3:00  rinse                  129
+3:03  check                14736
+3:06  rinse                    8
+3:09  check                14697
+3:12  pipe scale           35278  diluted 100x
+3:15  rinse                 3516
+3:18  rinse                  693
+3:21  rinse                  129
+3:24  check                14684
+3:27  rinse                    8
+3:30  check                14645
+3:33  pipe scale           35154  diluted 100x
+3:36  rinse                 3504
+3:39  rinse                  690
+3:42  rinse                  128
+3:45  check                14633
 
 The run ended because there was nothing more to do.
 
@@ -82,10 +81,10 @@ reservoir         released      326 ng/L
 school fountain   released     4194 ng/L
 old service line  released    82690 ng/L
 library tap       released     1146 ng/L
-clinic            FLAGGED       632 ng/L, may carry traces
+clinic            released      639 ng/L
 farm well         MEASURE AGAIN: no passing check after it
-fire station      FLAGGED      2642 ng/L, may carry traces
-bakery            FLAGGED       855 ng/L, may carry traces
-town hall         FLAGGED     12151 ng/L, may carry traces
-pipe scale        released  3517200 ng/L
-day care          FLAGGED       454 ng/L, may carry traces
+fire station      released     2672 ng/L
+bakery            released      864 ng/L
+town hall         released    12286 ng/L
+pipe scale        FLAGGED   3515400 ng/L, may carry traces
+day care          released      446 ng/L
