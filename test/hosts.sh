@@ -14,3 +14,7 @@ dist/test_api
 compile hosts/c/overnight.c hosts/c/instrument.c -o dist/overnight
 dist/overnight > dist/overnight.txt
 diff hosts/c/overnight.expected dist/overnight.txt
+
+compile hosts/c/test_accuracy.c hosts/c/instrument.c -o dist/test_accuracy
+dist/test_accuracy
+dist/test_accuracy 10000
