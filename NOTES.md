@@ -5,6 +5,11 @@
 - Who fits the calibration curve? The instrument is taken to. The library says which standards to
   measure, and is then told concentrations.
 - May a flagged result leave the lab? It's kept apart from the released ones, for a chemist to decide.
+- Does a check count if it may carry traces? Traces could lift a low check into passing, so the
+  results on both sides of it are rerun or flagged. That's stricter than SPEC.md asks.
+- How are dilutions made? The instrument is taken to mix sample and diluent as it draws them, afresh
+  for each measurement, with no vial to hold the mixture and no smallest draw.
+- Should a sample that reads far below zero be held back? It's released as it was read.
 
 ## Rules that must always hold
 1. **Between checks.** A result is released only when it lies between two passing checks under the
@@ -16,3 +21,25 @@
 5. **No taking back.** A result that has been released never changes.
 6. **Done by morning.** The run ends, and no sample is started without the time and the check
    solution to confirm it.
+
+## Other rules
+- A calibration measures every standard vial, weakest first. It isn't begun if one is short. A lost
+  or saturated standard starts it again, which counts toward `max_calibrations`.
+- The range can't reach above the highest standard.
+- Each calibration is followed by a rinse and a check before any sample.
+- A lost or saturated check has failed. A failed check isn't repeated: it orders a recalibration.
+- A failed check discards its batch's readings, along with the dilutions that they called for.
+- Samples go in tray order, so a rerun or a dilution comes before the samples that are still waiting.
+- A sample whose traces outlast the rinses waits for all the others, and then starts its own batch.
+- A vial is taken to leave traces if it's a standard, was diluted, reads above `strong_above` or gives
+  no number. Only a rinse that reads within `clean_within` of zero, on either side, clears them.
+- When the rinses give up or run out, the run goes on. What it measures then is rerun once a rinse
+  reads clean, or else flagged.
+- A sample is pending until it's released or the run ends, so flags only appear at the end. The
+  latest confirmed reading is the one that's flagged, unless it was too high, which leaves no result.
+- Each dilution is `dilution_step` times the last, and the final one is cut to `max_dilution`. The
+  sample's share is rounded up to a whole microliter, so a mixture can be more than a dose.
+- A sample that lacks the volume, the diluent or the tries for its next measurement is passed over.
+- Check, rinse and diluent come from the first such vial that has enough. A draw is never split.
+- A step's microliters count as used when it's given, even if its reading is lost.
+- A run that has finished stays finished, even if it's then given more time.
