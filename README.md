@@ -63,5 +63,6 @@ These hold for any tray, method and readings. rules.stet has their exact terms.
 - Accuracy. Over 2,000 simulated nights with drift, clogs and carryover, each released result is
   compared with what was really in the vial. One more night has 10,000 samples.
 
-Indexes and arithmetic are proved safe. A few assumptions about the planner's own lists are checked
-as it runs. No check can show a fault that comes and goes between two passing checks.
+Indexes and arithmetic are proved safe, apart from step counts. Those, and a few assumptions about
+the planner's own lists, are checked as it runs. The library can't see an instrument fault that comes
+and goes between two passing checks.

@@ -110,16 +110,12 @@ proof fn result_stays(before: Journal, after: Journal, vial: Size) {
     first_clean_result(after, vial) == found
   }
 
+  // The result is still releasable, so the longer journal's first one comes no later.
   found = first_clean_result(before, vial) else return
-  prove every i in 0..before.entries.size { after.entries[i] == before.entries[i] }
-  prove rules.is_supported(after, vial, found)
-  prove rules.is_free_of_traces(after, found)
   prove rules.is_releasable(after, vial, found.measured_at)
+
+  // And that one was already releasable, so it comes no earlier.
   later = first_clean_result(after, vial) else return
-  prove later.measured_at <= found.measured_at
-  prove later.confirmed_by.closing_check <= found.confirmed_by.closing_check
   prove rules.is_supported(before, vial, later)
   prove rules.is_free_of_traces(before, later)
-  prove rules.is_releasable(before, vial, later.measured_at)
-  prove later.measured_at == found.measured_at
 }
