@@ -251,8 +251,8 @@ test "a calibration is only begun if a sample could be confirmed after it" {
 }
 
 // Returns a run that has just measured a strong sample.
-fn run_with_an_open_batch() -> Run {
-  var run = Run(usual, tray_of(2))
+fn run_with_an_open_batch(method: Method = usual, samples: Size = 2) -> Run {
+  var run = Run(method, tray_of(samples))
   while run.next(all_night) is :measure(step) {
     run.report(if step.purpose is :sample { :value(900) } else { usual_reading(step) })
     if step.purpose is :sample { break }
@@ -264,6 +264,14 @@ fn run_with_an_open_batch() -> Run {
 test "if time runs short, the check comes before the rinse" {
   var run = run_with_an_open_batch()
   expect run.play(minutes: 1) == "check"
+  expect run.outcome(0) is some(:flagged(_))
+}
+
+test "a run that lacks only the time for a rerun doesn't call itself complete" {
+  var run = run_with_an_open_batch(one_rinse, samples: 1)
+  expect run.next(102) is :measure(Step { purpose: :check(_), .. })
+  run.report(:value(500))
+  expect run.next(each(42, 119, 120, 179)) == :finished(:out_of_time)
   expect run.outcome(0) is some(:flagged(_))
 }
 

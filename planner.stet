@@ -52,13 +52,16 @@ pub fn Planner.new(method: Method, vials: [Vial]) -> Planner {
 }
 
 pub fn Planner.choose(self, tray: Tray, is_dirty: Bool, seconds_left: Int) -> Next {
-  // A rinse never takes the place of the last check.
-  rinse = if is_dirty and @has_time_for(2, seconds_left) { @rinse_step(tray) } else { none }
+  // This leaves time out of it, or a rerun that lacks only time would look impossible.
+  rinse = if is_dirty { @rinse_step(tray) } else { none }
   can_be_clean = not is_dirty or rinse is not none
   wanted = @choose_after_rinsing(tray, can_be_clean, seconds_left)
 
   // Halfway through a calibration there's no curve to read a rinse by.
   if @standards_done > 0 { return wanted }
+
+  // A rinse never takes the place of the last check.
+  if not @has_time_for(2, seconds_left) { return wanted }
   if wanted is :measure(_) and rinse is some(step) { :measure(step) } else { wanted }
 }
 
