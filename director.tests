@@ -88,6 +88,30 @@ test "a calibration starts over if a standard gives no number" {
     == "std0 rinse {start} s0 check"
 }
 
+fn tray_with_five_standards() -> List<Vial> {
+  tray_of(1) + [full(:standard(500)), full(:standard(10)), full(:standard(100))]
+}
+
+const five_standards = "std0 std10 std100 std500 std1000"
+
+test "a calibration measures every standard, weakest first" {
+  var run = Run(usual, tray_with_five_standards())
+  expect run.play() == "{five_standards} rinse check s0 check"
+}
+
+test "a calibration starts over from its first standard, however far it had got" {
+  (lost, begun) = each(
+    ("std10", "std0 std10"),
+    ("std100", "std0 std10 std100"),
+    ("std500", "std0 std10 std100 std500"),
+    ("std1000", five_standards),
+  )
+
+  var run = Run(usual, tray_with_five_standards())
+  expect run.play([(lost, each(Reading.lost, Reading.saturated))])
+    == "{begun} rinse {five_standards} rinse check s0 check"
+}
+
 test "a sample that's never read uses up its tries, and the others go on" {
   var run = Run(Method { ..usual, max_tries: 2 }, tray_of(2))
   expect run.play([("s0", :lost), ("s0", :lost)]) == "{start} s0 rinse s0 rinse check s1 check"

@@ -6,7 +6,7 @@ import ./director { Run }
 import ./fixtures { usual }
 import ./method { Method }
 import ./planner { Ending }
-import ./step { Reading, Step }
+import ./step { Point, Reading, Step }
 import ./tray { Contents, Vial }
 
 fn draw_method(edit rng: random.Rng) -> Method {
@@ -22,8 +22,7 @@ fn draw_method(edit rng: random.Rng) -> Method {
 }
 
 fn draw_tray(edit rng: random.Rng) -> List<Vial> {
-  supplies: List<Contents> = [
-    :standard(0),
+  var supplies: List<Contents> = [
     :standard(1000),
     :check(500),
     :check(800),
@@ -32,6 +31,10 @@ fn draw_tray(edit rng: random.Rng) -> List<Vial> {
     :diluent,
     :empty,
   ]
+
+  // That makes up to six standards, and some may be equally strong.
+  for _ in 0..rng.below(6) { supplies.push(:standard(i32(250 * rng.below(6)))) }
+
   var vials = List<Vial>()
   for contents in supplies {
     most = if rng.below(4) == 0 { 600 } else { 6000 }
@@ -75,8 +78,8 @@ type Candidate { vial: Size, concentration: Int, is_clean: Bool }
 type Auditor {
   method: Method,
   vials: List<Vial>,
-  // The standards of the latest calibration, in the order they were read.
-  curve: List<Int> = [],
+  // The standard vials that the latest calibration has read, in order.
+  curve: List<Size> = [],
   calibrations: Int = 0,
   is_checked: Bool = false,
   is_check_clean: Bool = false,
@@ -102,10 +105,7 @@ fn Auditor.watch(edit self, step: Step, reading: Reading) {
   match step.purpose {
     :standard(point) => {
       expect contents == :standard(point.known) and not @is_checked
-      expect point.is_first == (point.known == 0) and point.is_last == (point.known == 1000)
-      if point.is_first { (@curve, @calibrations) = ([], @calibrations + 1) }
-      expect @calibrations <= @method.max_calibrations
-      if found is not none { @curve.push(point.known) }
+      @watch_standard(step.draw.vial, point, was_read: found is not none)
     }
     :check(known) => @watch_check(found is some(value) and 9 * known <= 10 * value <= 11 * known)
     :rinse => expect not @is_clean and @rinses <= @method.max_rinses
@@ -120,8 +120,27 @@ fn Auditor.watch(edit self, step: Step, reading: Reading) {
   if contents is :rinse and found is some(value) and -5 <= value <= 5 { @is_clean = true }
 }
 
+// The standard vials that the latest calibration still lacks, with their concentrations.
+fn Auditor.missing_standards(self) -> List<(Size, Int)> {
+  var missing = List<(Size, Int)>()
+  for vial, held in @vials {
+    if held.contents is :standard(known) and not @curve.has(vial) { missing.push((vial, known)) }
+  }
+
+  missing
+}
+
+fn Auditor.watch_standard(edit self, vial: Size, point: Point, was_read: Bool) {
+  missing = @missing_standards()
+  expect missing.has((vial, point.known)) and missing.all(((_, known)) => known >= point.known)
+  expect point.is_first == @curve.is_empty() and point.is_last == (missing.size == 1)
+  if point.is_first { @calibrations += 1 }
+  expect @calibrations <= @method.max_calibrations
+  if was_read { @curve.push(vial) } else { @curve = [] }
+}
+
 fn Auditor.watch_check(edit self, has_passed: Bool) {
-  expect @curve == [0, 1000]
+  expect @missing_standards().is_empty()
   for each in @batch {
     if has_passed and each.is_clean and @is_clean { @released[each.vial] = each.concentration }
   }
