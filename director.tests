@@ -190,6 +190,19 @@ test "a sample that outlasts the rinses goes last, and spoils no second batch" {
   expect run.released(0) == 20 and run.released(2) == 20 and run.outcome(1) is some(:flagged(_))
 }
 
+test "a diluted sample that outlasts the rinses goes last too" {
+  var run = Run(one_rinse, tray_of(3))
+  expect run.play([("s0", :saturated), ("s0/10", :value(1001)), dirty_rinse])
+    == "{start} s0 rinse s0/10 rinse s1 rinse s1 s2 check s0/100 rinse check"
+  expect run.released(0) == 2000
+}
+
+test "a sample that outlasts the rinses isn't tried again before the others" {
+  var run = Run(one_rinse, tray_of(2))
+  expect run.play([("s0", :saturated), dirty_rinse])
+    == "{start} s0 rinse s1 rinse s1 check s0/10 rinse check"
+}
+
 test "a rerun for traces is still made if it takes a recalibration" {
   var run = Run(one_rinse, tray_of(1))
   expect run.play([("s0", :value(900)), dirty_rinse, good_check, bad_check])

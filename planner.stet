@@ -105,7 +105,9 @@ fn Planner.steps_to_confirm_a_sample(self) -> Int {
 // A sample whose traces outlast the rinses would spoil every batch that it shared. So it waits for
 // the others, and then starts a batch of its own.
 fn Planner.sample_step(self, tray: Tray, can_be_clean: Bool) -> Step? {
-  ordinary = @worklist.next_step(@method, tray, can_be_clean, is_set_aside: false)
+  // One that has just outlasted them is only set aside with the next reading, but waits already.
+  except = if can_be_clean { none } else { @strong_sample }
+  ordinary = @worklist.next_step(@method, tray, can_be_clean, is_set_aside: false, except)
   if ordinary is not none or @batch_size > 0 { return ordinary }
   @worklist.next_step(@method, tray, can_be_clean, is_set_aside: true)
 }

@@ -44,10 +44,11 @@ pub fn Worklist.next_step(
   tray: Tray,
   can_be_clean: Bool,
   is_set_aside: Bool,
+  except: Size? = none,
 ) -> Step? {
   for vial, sample in @samples {
     Progress { need, dilution } = sample.progress
-    if need is :nothing or sample.is_set_aside != is_set_aside { continue }
+    if need is :nothing or sample.is_set_aside != is_set_aside or except == vial { continue }
     if sample.tries >= method.max_tries or (need is :clean_rerun and not can_be_clean) { continue }
     if sample_step(tray, vial, method.dose_microliters, dilution) is some(step) { return step }
   }
