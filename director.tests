@@ -287,6 +287,18 @@ test "a calibration is only begun if a sample could be confirmed after it" {
   expect enough.play(minutes: 9) == "{start} s0 check"
 }
 
+test "a calibration's check is only made if a sample could be confirmed after it" {
+  var run = Run(usual, tray_of(1))
+  for _ in 0..3 {
+    if run.next(all_night) is :measure(step) { run.report(usual_reading(step)) }
+  }
+
+  // The check, the sample, three rinses and the closing check take six minutes.
+  var late = copy run
+  expect late.next(359) == :finished(:out_of_time)
+  expect run.play(minutes: 6) == "check s0 check"
+}
+
 // Returns a run that has just measured a strong sample.
 fn run_with_an_open_batch(method: Method = usual, samples: Size = 2) -> Run {
   var run = Run(method, tray_of(samples))

@@ -1,10 +1,12 @@
 // Plays many generated nights, with scant vials and an unreliable instrument, past an auditor that
-// knows only NOTES.md and what a caller can see.
+// knows only NOTES.md and what a caller can see. Each step and ending is also compared with the
+// model's.
 
 import random
 import ./director { Run }
-import ./fixtures { usual }
+import ./fixtures { Measurement, usual }
 import ./method { Method }
+import ./model { Night }
 import ./planner { Ending }
 import ./step { Point, Reading, Step }
 import ./tray { Contents, Vial }
@@ -187,24 +189,34 @@ fn Auditor.expect_nothing_left_to_do(self, run: Run) {
 
 fn is_too_high(reading: Reading) -> Bool { reading is :saturated | :value(1001) }
 
-fn audited_night(seed: u64) -> (Run, Ending) {
+// With `is_punctual`, no step takes longer than the method allows. Otherwise some overrun, and now
+// and then the deadline is put back.
+fn draw_seconds(edit rng: random.Rng, is_punctual: Bool) -> Int {
+  if is_punctual or rng.below(4) > 0 { 30 + rng.below(31) } else { rng.below(400) - 100 }
+}
+
+fn audited_night(seed: u64, is_punctual: Bool = true) -> (Run, Ending) {
   var rng = random.new(seed)
   method = draw_method(edit rng)
   vials = draw_tray(edit rng)
   trouble = rng.below(50)
-  var run = Run(method, vials), auditor = Auditor { method, vials }, seconds_left = rng.below(9000)
+  var run = Run(method, vials), auditor = Auditor { method, vials }, history = List<Measurement>()
+  var seconds_left = rng.below(if rng.below(3) == 0 { 1500 } else { 9000 })
   loop {
-    match run.next(seconds_left) {
+    next = run.next(seconds_left)
+    expect next == Night { method, vials: auditor.vials, history }.due(seconds_left)
+    match next {
       :measure(step) => {
         reading = draw_reading(edit rng, step, trouble)
         run.report(reading)
+        history.push((step, reading))
         auditor.watch(step, reading)
         auditor.compare(run)
-        seconds_left -= 30 + rng.below(31)
+        seconds_left -= draw_seconds(edit rng, is_punctual)
       }
       :finished(ending) => {
         auditor.compare(run)
-        expect seconds_left >= 0 and auditor.since_check == 0
+        if is_punctual { expect seconds_left >= 0 and auditor.since_check == 0 }
         expect every vial in 0..vials.size { run.outcome(vial) is not some(:pending) }
         if ending is :complete { auditor.expect_nothing_left_to_do(run) }
         return (run, ending)
@@ -214,6 +226,15 @@ fn audited_night(seed: u64) -> (Run, Ending) {
 }
 
 test "any night passes the audit" (seed: u64) { _ = audited_night(seed) }
+
+test "a night whose steps overrun passes the audit" (seed: u64) {
+  _ = audited_night(seed, is_punctual: false)
+}
+
+// The deadline matters at only one step of a night, so it takes many to meet each case.
+test "thousands of such nights pass it" {
+  for seed in 0..5000 { _ = audited_night(u64(seed), is_punctual: false) }
+}
 
 test "the nights reach every ending and outcome" {
   var seen = Set<Text>()
