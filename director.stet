@@ -136,6 +136,21 @@ export fn Run.outcome(self, vial: Int) -> Outcome? {
     (judged is :released(_)) == rules.has_clean_result(@log, vial)
   }
 
+  // A sample is pending until it's released or the run ends, and no longer.
+  claim if result is some(judged) and judged is not :released(_) {
+    (judged is :pending) == (@state is not :finished(_))
+  }
+
+  // So at the end, a sample that may carry traces and got no clean rerun is flagged.
+  claim if result is some(:flagged(found)) {
+    rules.is_latest_confirmed(@log, vial, found.measured_at)
+      and not rules.is_free_of_traces(@log, found)
+  }
+
+  claim if result is some(:measure_again(reason)) {
+    not rules.has_result(@log, vial) and rules.is_true_reason(@log, vial, reason)
+  }
+
   if (try @tray.vials.get(vial)).contents is not :sample { return none }
   release.outcome(@log, vial, is_run_over: @state is :finished(_))
 }

@@ -63,7 +63,11 @@ fn first_clean_result(log: Journal, vial: Size) -> Result? {
 
 // The latest confirmed reading decides, so a sample that has since read too high has no result.
 fn latest_result(log: Journal, vial: Size) -> Result? {
-  claim if result is some(found) { rules.is_supported(log, vial, found) }
+  claim if result is some(found) {
+    rules.is_supported(log, vial, found) and rules.is_latest_confirmed(log, vial, found.measured_at)
+  }
+
+  claim (result is not none) == rules.has_result(log, vial)
 
   for at, entry in reverse log.entries {
     if not entry.step.measures_sample(vial) or entry.reading is :lost { continue }
@@ -86,6 +90,8 @@ fn result_at(log: Journal, vial: Size, at: Size) -> Result? {
 }
 
 fn reason_for_no_result(log: Journal, vial: Size) -> Reason {
+  claim if not rules.has_result(log, vial) { rules.is_true_reason(log, vial, result) }
+
   last_try =
     log.entries.find_last_where(entry => entry.step.measures_sample(vial)) else return :not_measured
   if log.entries[last_try].reading is :lost { return :reading_lost }

@@ -3,7 +3,7 @@
 
 import ./journal { Entry, Journal }
 import ./method { Method }
-import ./release { Result }
+import ./release { Reason, Result }
 import ./step { Step }
 import ./tray { Vial }
 
@@ -92,6 +92,46 @@ pub spec fn is_releasable(log: Journal, vial: Int, at: Int) -> Bool {
 
 pub spec fn has_clean_result(log: Journal, vial: Int) -> Bool {
   any at in 0..log.entries.size { is_releasable(log, vial, at) }
+}
+
+// The entry `at` is a measurement of this sample, whatever it read.
+pub spec fn is_try_of(log: Journal, vial: Int, at: Int) -> Bool {
+  log.entries.get(at) is some(entry)
+    and entry.step.purpose is :sample
+    and entry.step.draw.vial == vial
+}
+
+// The entry `at` gave a reading for this sample, though perhaps too high a one, between two passing
+// checks.
+pub spec fn is_confirmed_try(log: Journal, vial: Int, at: Int) -> Bool {
+  is_try_of(log, vial, at) and log.entries[at].reading is not :lost and is_confirmed(log, at)
+}
+
+pub spec fn is_latest_confirmed(log: Journal, vial: Int, at: Int) -> Bool {
+  is_confirmed_try(log, vial, at)
+    and every later in at + 1..log.entries.size { not is_confirmed_try(log, vial, later) }
+}
+
+// The sample's latest confirmed reading is within the range.
+pub spec fn has_result(log: Journal, vial: Int) -> Bool {
+  any at in 0..log.entries.size {
+    is_latest_confirmed(log, vial, at) and is_reading_of(log, vial, at)
+  }
+}
+
+// The reason is what went wrong with the sample's last try.
+pub spec fn is_true_reason(log: Journal, vial: Int, reason: Reason) -> Bool {
+  if reason is :not_measured {
+    return every at in 0..log.entries.size { not is_try_of(log, vial, at) }
+  }
+
+  any at in 0..log.entries.size {
+    is_try_of(log, vial, at)
+      and (every later in at + 1..log.entries.size { not is_try_of(log, vial, later) })
+      and (reason is :reading_lost) == (log.entries[at].reading is :lost)
+      and (reason is :above_range) == is_confirmed_try(log, vial, at)
+      and not (reason is :above_range and is_reading_of(log, vial, at))
+  }
 }
 
 pub spec fn microliters_asked(step: Step, vial: Int) -> Int {
