@@ -31,8 +31,12 @@ pub type Run { tray: Tray, log: Journal, plan: Planner, state: State = :ready }
 
 // Starts a run. Each vial is known from then on by its position in `vials`.
 export fn Run.new(method: Method, vials: [Vial]) -> Run fails SetupError {
+  claim succeeds == (rules.is_sound_method(method) and rules.is_sound_tray(method, vials))
   claim if succeeds {
-    result.tray.vials == vials and result.log.method == method and result.log.entries.is_empty()
+    result.tray.vials == vials
+      and result.log.method == method
+      and result.log.entries.is_empty()
+      and result.state is :ready
   }
 
   if method.setup_error(vials) is some(problem) { fail problem }

@@ -7,6 +7,34 @@ import ./release { Reason, Result }
 import ./step { Step }
 import ./tray { Vial }
 
+// Each setting is within the limits that Method gives for it.
+pub spec fn is_sound_method(method: Method) -> Bool {
+  method.dose_microliters >= 1
+    and method.seconds_per_step >= 1
+    and method.top_of_range >= 1
+    and method.check_tolerance_percent < 100
+    and method.samples_between_checks >= 1
+    and 0 <= method.clean_within <= method.strong_above <= method.top_of_range
+    and method.max_rinses >= 1
+    and method.dilution_step >= 2
+    and method.max_dilution >= 1
+    and method.max_tries >= 1
+    and method.max_calibrations >= 1
+}
+
+// The standards cover the range, the checks lie within it, and there's a check and a rinse.
+pub spec fn is_sound_tray(method: Method, vials: [Vial]) -> Bool {
+  (any vial in vials {
+    vial.contents is :standard(known) and known >= method.top_of_range
+  })
+    and (any vial in vials { vial.contents is :check(_) })
+    and (any vial in vials { vial.contents is :rinse })
+    and every vial in vials {
+      (if vial.contents is :standard(known) { known >= 0 })
+        and (if vial.contents is :check(known) { 1 <= known <= method.top_of_range })
+    }
+}
+
 // The entry is a check whose recovery is within the tolerance of 100%.
 pub spec fn is_passing_check(method: Method, entry: Entry) -> Bool {
   :check(known) = entry.step.purpose else return false
