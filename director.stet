@@ -17,30 +17,47 @@ pub type OutOfTurn = reading_is_due | no_step_to_report
 
 type State = ready | awaiting(Step) | finished(Ending)
 
-pub type Run { tray: Tray, log: Journal, plan: Planner, state: State = :ready }
+spec fn State.step_due(self) -> Step? {
+  if self is :awaiting(step) { step } else { none }
+}
+
+pub type Run {
+  tray: Tray,
+  log: Journal,
+  plan: Planner,
+  state: State = :ready,
+  // The vials as they were given.
+  loaded: ProofOnly<List<Vial>>,
+}
   claim @plan.method == @log.method
-  // Only `next` uses up solutions, and only a reading adds to the journal.
-  claim every method except [next] { @tray == old @tray }
-  claim every method except [report, stop] { @log == old @log }
-  // **No taking back.**
-  claim every method {
-    every vial: Int {
-      if (old self).outcome(vial) is some(:released(found)) { @outcome(vial) == :released(found) }
-    }
+  // **No dry vials.**
+  claim rules.accounts_for(@loaded, @log.entries, @state.step_due(), @tray.vials)
+
+// Each method that edits a run claims this for itself, and test/header.sh sees that none leaves it
+// out. As a `claim every method`, it would be proved too, but director.h would say that it isn't.
+spec fn Run.keeps_results_of(self, before: Run) -> Bool {
+  every vial: Int {
+    if before.outcome(vial) is some(:released(found)) { @outcome(vial) == :released(found) }
   }
+}
 
 // Starts a run. Each vial is known from then on by its position in `vials`.
 export fn Run.new(method: Method, vials: [Vial]) -> Run fails SetupError {
   claim succeeds == (rules.is_sound_method(method) and rules.is_sound_tray(method, vials))
   claim if succeeds {
-    result.tray.vials == vials
+    result.loaded == vials
       and result.log.method == method
       and result.log.entries.is_empty()
       and result.state is :ready
   }
 
   if method.setup_error(vials) is some(problem) { fail problem }
-  Run { tray: Tray(vials), log: Journal(method), plan: Planner(method, vials) }
+  Run {
+    tray: Tray(vials),
+    log: Journal(method),
+    plan: Planner(method, vials),
+    loaded: proof_only(vials),
+  }
 }
 
 // Says what to measure now, and counts its microliters as used. Once the run has finished, it goes
@@ -48,6 +65,10 @@ export fn Run.new(method: Method, vials: [Vial]) -> Run fails SetupError {
 export fn Run.next(edit self, seconds_left: Int) -> Next fails OutOfTurn {
   claim fails == (old @state is :awaiting(_))
   claim if fails { identical(self, old self) }
+  claim @log == old @log and @loaded == old @loaded
+
+  // **No taking back.**
+  claim @keeps_results_of(old self)
 
   // **No dry vials.**
   claim if succeeds {
@@ -90,12 +111,15 @@ export fn Run.next(edit self, seconds_left: Int) -> Next fails OutOfTurn {
 export fn Run.report(edit self, reading: Reading) fails OutOfTurn {
   claim fails == (old @state is not :awaiting(_))
   claim if fails { identical(self, old self) }
-  claim @log.method == old @log.method
+  claim @log.method == old @log.method and @tray == old @tray and @loaded == old @loaded
   claim if old @state is :awaiting(step) {
     @log.entries
         == old @log.entries + [Entry { step, reading, may_carry_traces: old @log.is_dirty }]
       and @state is :ready
   }
+
+  // **No taking back.**
+  claim @keeps_results_of(old self)
 
   :awaiting(step) = @state else fail :no_step_to_report
   @log.record(step, reading)
@@ -108,12 +132,15 @@ export fn Run.report(edit self, reading: Reading) fails OutOfTurn {
 // samples since the last check go unconfirmed.
 export fn Run.stop(edit self) {
   claim @state is :finished(_)
-  claim @log.method == old @log.method
+  claim @log.method == old @log.method and @tray == old @tray and @loaded == old @loaded
   claim @log.entries
     == old @log.entries + match old @state {
       :awaiting(step) => [Entry { step, reading: :lost, may_carry_traces: old @log.is_dirty }]
       :ready | :finished(_) => []
     }
+
+  // **No taking back.**
+  claim @keeps_results_of(old self)
 
   if @state is :awaiting(step) {
     @log.record(step, :lost)

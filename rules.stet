@@ -200,6 +200,18 @@ pub spec fn is_drawn(step: Step, before: [Vial], after: [Vial]) -> Bool {
     }
 }
 
+// **No dry vials,** over the whole run. Each vial holds what it was loaded with, less what has been
+// asked of it by the steps in the journal and by any step whose reading is due.
+pub spec fn accounts_for(loaded: [Vial], entries: [Entry], due: Step?, left: [Vial]) -> Bool {
+  left.size == loaded.size and every vial in 0..loaded.size {
+    left[vial].contents == loaded[vial].contents
+      and left[vial].microliters
+        == loaded[vial].microliters
+          - entries.sum(entry => microliters_asked(entry.step, vial))
+          - if due is some(step) { microliters_asked(step, vial) } else { 0 }
+  }
+}
+
 // **Done by morning.** The step ends in time. A sample also leaves the time for its rinses and its
 // check, and a dose of check solution in the vials that remain.
 pub spec fn fits_the_night(step: Step, method: Method, left: [Vial], seconds_left: Int) -> Bool {
