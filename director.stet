@@ -29,7 +29,8 @@ pub type Run {
   // The vials as they were given.
   loaded: ProofOnly<List<Vial>>,
 }
-  claim @plan.method == @log.method
+  claim @plan.method == @log.method and rules.is_sound_method(@log.method)
+  claim @plan.lists_standards_of(@loaded)
   // **No dry vials.**
   claim rules.accounts_for(@loaded, @log.entries, @state.step_due(), @tray.vials)
 

@@ -1,6 +1,8 @@
 // Chooses each step of a run: calibrate, check, measure a batch of samples, and check again, with
 // rinses wherever there may be traces.
 
+part proofs/planner
+
 import ./journal { Entry, check_passes, leaves_traces }
 import ./method { Method }
 import ./step { Point, Reading, Step }
@@ -42,8 +44,12 @@ pub type Planner {
 }
 
 pub fn Planner.new(method: Method, vials: [Vial]) -> Planner {
+  claim result.lists_standards_of(vials)
+
   var standards = List<Standard>()
   for position, vial in vials {
+    invariant are_standards_of(standards, vials[..position])
+
     if vial.contents is :standard(known) { standards.push(Standard { vial: position, known }) }
   }
 

@@ -4,8 +4,8 @@
 import ./journal { Entry, Journal }
 import ./method { Method }
 import ./release { Reason, Result }
-import ./step { Step }
-import ./tray { Vial }
+import ./step { Purpose, Step }
+import ./tray { Contents, Vial }
 
 // Each setting is within the limits that Method gives for it.
 pub spec fn is_sound_method(method: Method) -> Bool {
@@ -172,19 +172,32 @@ pub spec fn microliters_asked(step: Step, vial: Int) -> Int {
   as_diluent + if step.draw.vial == vial { Int(step.draw.microliters) } else { 0 }
 }
 
-// **The right number** depends on the step being what it says. Its volumes make at least a dose, at
-// exactly its dilution, and a check is judged against the concentration of the vial that it's from.
+// **The right number** depends on the step being what it says. It's drawn from a vial of that kind,
+// and of the concentration that it names. Its volumes make a dose, with as little of that vial as
+// will do, at exactly its dilution. Only a sample is diluted.
 pub spec fn is_as_labeled(step: Step, method: Method, vials: [Vial]) -> Bool {
-  mixture = Int(step.draw.microliters) * step.dilution
   vial = vials.get(step.draw.vial) else return false
-  if mixture < method.dose_microliters { return false }
-  if step.purpose is :check(known) and vial.contents != :check(known) { return false }
-  if step.purpose is :rinse and vial.contents is not :rinse { return false }
+  if vial.contents != contents_for(step.purpose) { return false }
+
+  mixture = Int(step.draw.microliters) * step.dilution
+  if not method.dose_microliters <= mixture < method.dose_microliters + Int(step.dilution) {
+    return false
+  }
 
   diluent = step.diluent else return step.dilution == 1
-  mixture == Int(step.draw.microliters) + diluent.microliters
+  step.purpose is :sample
+    and mixture == Int(step.draw.microliters) + diluent.microliters
     and vials.get(diluent.vial) is some(other)
     and other.contents is :diluent
+}
+
+spec fn contents_for(purpose: Purpose) -> Contents {
+  match purpose {
+    :standard(point) => :standard(point.known)
+    :check(known) => :check(known)
+    :rinse => :rinse
+    :sample => :sample
+  }
 }
 
 // **No dry vials.** The step names only vials that are on the tray, and asks none for more than it
