@@ -30,7 +30,10 @@ pub type Run {
   loaded: ProofOnly<List<Vial>>,
 }
   claim @plan.method == @log.method and rules.is_sound_method(@log.method)
-  claim @plan.lists_standards_of(@loaded)
+  claim @plan.lists_standards_of(@loaded) and @plan.tracks_calibration(@log, @loaded)
+  claim if @state is :awaiting(step) { @plan.expects(step) }
+  // **Between checks.** The calibration that they share is a whole one.
+  claim rules.is_always_calibrated(@log, @loaded)
   // **No dry vials.**
   claim rules.accounts_for(@loaded, @log.entries, @state.step_due(), @tray.vials)
 
@@ -123,8 +126,17 @@ export fn Run.report(edit self, reading: Reading) fails OutOfTurn {
   claim @keeps_results_of(old self)
 
   :awaiting(step) = @state else fail :no_step_to_report
+  @take_reading(step, reading)
+}
+
+fn Run.take_reading(edit self, step: Step, reading: Reading) {
+  proved require @state == :awaiting(step)
+  claim @keeps_results_of(old self)
+
   @log.record(step, reading)
   proof release.results_stay(old @log, @log)
+  proof planner.calibrations_stay(old @log, @log, @loaded)
+  proof planner.calibration_advances(@plan, old @log, @log, @loaded)
   @plan.observe(@log.entries[@log.entries.size - 1])
   @state = :ready
 }
@@ -143,11 +155,7 @@ export fn Run.stop(edit self) {
   // **No taking back.**
   claim @keeps_results_of(old self)
 
-  if @state is :awaiting(step) {
-    @log.record(step, :lost)
-    proof release.results_stay(old @log, @log)
-  }
-
+  if @state is :awaiting(step) { @take_reading(step, :lost) }
   if @state is not :finished(_) { @state = :finished(:stopped) }
 }
 
@@ -158,6 +166,7 @@ export fn Run.outcome(self, vial: Int) -> Outcome? {
   // **Between checks,** and **the right number.**
   claim if result is some(:released(found) | :flagged(found)) {
     rules.is_supported(@log, vial, found)
+      and rules.is_calibrated(@log, @loaded, found.confirmed_by.opening_check)
   }
 
   // **No hidden traces.**

@@ -27,6 +27,13 @@ pub type Journal {
     entry.may_carry_traces == rules.follows_traces(@method, @entries, at)
   }
 
+// This journal is `before` with one more entry.
+pub spec fn Journal.follows(self, before: Journal) -> Bool {
+  @method == before.method
+    and @entries.size == before.entries.size + 1
+    and @entries[..before.entries.size] == before.entries
+}
+
 pub fn Journal.new(method: Method) -> Journal { Journal { method } }
 
 pub fn Journal.record(edit self, step: Step, reading: Reading) {

@@ -3,8 +3,9 @@
 
 part proofs/planner
 
-import ./journal { Entry, check_passes, leaves_traces }
+import ./journal { Entry, Journal, check_passes, leaves_traces }
 import ./method { Method }
+import ./rules
 import ./step { Point, Reading, Step }
 import ./tray { Concentration, Draw, Tray, Vial }
 import ./worklist { Worklist }

@@ -100,8 +100,7 @@ fn reason_for_no_result(log: Journal, vial: Size) -> Reason {
 
 // **No taking back.** One more entry in the journal changes no released result.
 pub proof fn results_stay(before: Journal, after: Journal) {
-  require after.method == before.method, after.entries.size == before.entries.size + 1
-  require after.entries[..before.entries.size] == before.entries
+  require after.follows(before)
   claim every vial: Size {
     if first_clean_result(before, vial) is some(found) { first_clean_result(after, vial) == found }
   } by {
@@ -110,8 +109,7 @@ pub proof fn results_stay(before: Journal, after: Journal) {
 }
 
 proof fn result_stays(before: Journal, after: Journal, vial: Size) {
-  require after.method == before.method, after.entries.size == before.entries.size + 1
-  require after.entries[..before.entries.size] == before.entries
+  require after.follows(before)
   claim if first_clean_result(before, vial) is some(found) {
     first_clean_result(after, vial) == found
   }

@@ -60,6 +60,53 @@ pub spec fn is_confirmed(log: Journal, at: Int) -> Bool {
   }
 }
 
+pub spec fn standard_count(loaded: [Vial]) -> Int {
+  loaded.count(vial => vial.contents is :standard(_))
+}
+
+// From `first` on, every standard vial on the tray was measured once, weakest first, with nothing
+// in between. Each gave a number, and the instrument was told which was the first and the last.
+pub spec fn is_whole_calibration(entries: [Entry], loaded: [Vial], first: Int) -> Bool {
+  end = first + standard_count(loaded)
+  0 <= first < end <= entries.size
+    and (every at in first..end {
+      entries[at].step.purpose is :standard(point)
+        and point.is_first == (at == first)
+        and point.is_last == (at == end - 1)
+        and entries[at].reading is :value(_)
+        and (at == first
+          or entries[at - 1].step.purpose is :standard(weaker) and weaker.known <= point.known)
+    })
+    and every vial in 0..loaded.size {
+      if loaded[vial].contents is :standard(_) {
+        any at in first..end { entries[at].step.draw.vial == vial }
+      }
+    }
+}
+
+// A whole calibration came before the position `at`. Since then, no other has been begun and no
+// check has failed.
+pub spec fn is_calibrated(log: Journal, loaded: [Vial], at: Int) -> Bool {
+  at <= log.entries.size and any first in 0..at { is_calibrated_from(log, loaded, first, at) }
+}
+
+pub spec fn is_calibrated_from(log: Journal, loaded: [Vial], first: Int, at: Int) -> Bool {
+  end = first + standard_count(loaded)
+  is_whole_calibration(log.entries, loaded, first)
+    and end <= at <= log.entries.size
+    and every i in end..at {
+      log.entries[i].step.purpose is :rinse | :sample
+        or is_passing_check(log.method, log.entries[i])
+    }
+}
+
+// Every check and every sample was read under a whole calibration.
+pub spec fn is_always_calibrated(log: Journal, loaded: [Vial]) -> Bool {
+  every at in 0..log.entries.size {
+    if log.entries[at].step.purpose is :check(_) | :sample { is_calibrated(log, loaded, at) }
+  }
+}
+
 // The entry is a standard, or needed diluting, or read strong, or gave no number and so may have
 // been strong.
 pub spec fn may_be_strong(method: Method, entry: Entry) -> Bool {

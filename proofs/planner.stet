@@ -20,3 +20,90 @@ spec fn are_standards_of(standards: [Standard], loaded: [Vial]) -> Bool {
       }
     }
 }
+
+// The step is one that fits the stage.
+pub spec fn Planner.expects(self, step: Step) -> Bool {
+  match step.purpose {
+    :standard(_) => @stage is :calibrating and @is_point(step, @standards_done)
+    :rinse => @standards_done == 0
+    :check(_) => @stage is not :calibrating
+    :sample => @stage is :measuring
+  }
+}
+
+// The step is a calibration's point at this index.
+spec fn Planner.is_point(self, step: Step, index: Int) -> Bool {
+  standard = @standards.get(index) else return false
+  step.draw.vial == standard.vial
+    and step.purpose is :standard(point)
+    and point.known == standard.known
+    and point.is_first == (index == 0)
+    and point.is_last == (index == @standards.size - 1)
+}
+
+// The journal ends with a calibration's first `count` points, each of which gave a number.
+spec fn Planner.has_read_points(self, entries: [Entry], count: Int) -> Bool {
+  first = entries.size - count
+  first >= 0 and every at in first..entries.size {
+    @is_point(entries[at].step, at - first) and entries[at].reading is :value(_)
+  }
+}
+
+pub spec fn Planner.tracks_calibration(self, log: Journal, loaded: [Vial]) -> Bool {
+  (@stage is not :calibrating) == rules.is_calibrated(log, loaded, log.entries.size)
+    and (@stage is :calibrating or @standards_done == 0)
+    and @standards_done < @standards.size
+    and @has_read_points(log.entries, @standards_done)
+}
+
+// One more entry changes nothing about the calibrations before it.
+pub proof fn calibrations_stay(before: Journal, after: Journal, loaded: [Vial]) {
+  require after.follows(before)
+  claim every first in 0..before.entries.size {
+    if first + rules.standard_count(loaded) <= before.entries.size {
+      rules.is_whole_calibration(after.entries, loaded, first)
+        == rules.is_whole_calibration(before.entries, loaded, first)
+    }
+  }
+
+  claim every at in 0..=before.entries.size {
+    rules.is_calibrated(after, loaded, at) == rules.is_calibrated(before, loaded, at)
+  }
+}
+
+// Whether the instrument is calibrated after one more step that the planner expected.
+pub proof fn calibration_advances(plan: Planner, before: Journal, after: Journal, loaded: [Vial]) {
+  require after.follows(before),
+    plan.lists_standards_of(loaded),
+    plan.tracks_calibration(before, loaded)
+  require plan.expects(after.entries[before.entries.size].step)
+
+  spec entry = after.entries[before.entries.size]
+  claim rules.is_calibrated(after, loaded, after.entries.size) == match entry.step.purpose {
+    :standard(point) => point.is_last and entry.reading is :value(_)
+    :check(_) => rules.is_passing_check(after.method, entry)
+    :rinse | :sample => plan.stage is not :calibrating
+  }
+
+  calibrations_stay(before, after, loaded)
+  if entry.step.purpose is :standard(point) and point.is_last and entry.reading is :value(_) {
+    prove plan.has_read_points(after.entries, plan.standards.size)
+    points_are_whole(plan, after.entries, loaded)
+    prove rules.is_calibrated_from(
+      after,
+      loaded,
+      after.entries.size - plan.standards.size,
+      after.entries.size,
+    )
+  }
+}
+
+proof fn points_are_whole(plan: Planner, entries: [Entry], loaded: [Vial]) {
+  require plan.lists_standards_of(loaded), plan.standards.size > 0
+  require plan.has_read_points(entries, plan.standards.size)
+
+  spec first = entries.size - plan.standards.size
+  claim rules.is_whole_calibration(entries, loaded, first)
+
+  prove every index, each in plan.standards { entries[first + index].step.draw.vial == each.vial }
+}
