@@ -31,11 +31,24 @@ pub type Run {
 }
   claim @plan.method == @log.method and rules.is_sound_method(@log.method)
   claim @plan.lists_standards_of(@loaded) and @plan.tracks_calibration(@log, @loaded)
+  claim @plan.tracks_batch(@log)
   claim if @state is :awaiting(step) { @plan.expects(step) }
   // **Between checks.** The calibration that they share is a whole one.
   claim rules.is_always_calibrated(@log, @loaded)
+  // **Done by morning.** A dose of check solution is kept for the samples that need it.
+  claim if needs_a_check(@state, @log) { rules.has_a_check_left(@log.method, @tray.vials) }
   // **No dry vials.**
   claim rules.accounts_for(@loaded, @log.entries, @state.step_due(), @tray.vials)
+
+// A sample has been asked for since the last time that a check was.
+spec fn needs_a_check(state: State, log: Journal) -> Bool {
+  if state is :awaiting(step) {
+    if step.purpose is :check(_) { return false }
+    if step.purpose is :sample { return true }
+  }
+
+  rules.unchecked_samples(log.entries) > 0
+}
 
 // Each method that edits a run claims this for itself, and test/header.sh sees that none leaves it
 // out. As a `claim every method`, it would be proved too, but director.h would say that it isn't.
@@ -89,7 +102,14 @@ export fn Run.next(edit self, seconds_left: Int) -> Next fails OutOfTurn {
 
   // **Done by morning.**
   claim if succeeds and result is :measure(step) {
-    rules.fits_the_night(step, @log.method, @tray.vials, seconds_left)
+    rules.fits_the_night(step, @log, @loaded, seconds_left)
+      and (step.purpose is not :sample or rules.has_a_check_left(@log.method, @tray.vials))
+  }
+
+  // The last batch gets its check, unless there's no longer the time for one step.
+  claim if old @state is :ready and @state is :finished(ending) {
+    rules.unchecked_samples(@log.entries) == 0
+      or (ending is :out_of_time and seconds_left < @log.method.seconds_per_step)
   }
 
   match @state {

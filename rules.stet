@@ -272,11 +272,58 @@ pub spec fn accounts_for(loaded: [Vial], entries: [Entry], due: Step?, left: [Vi
   }
 }
 
-// **Done by morning.** The step ends in time. A sample also leaves the time for its rinses and its
-// check, and a dose of check solution in the vials that remain.
-pub spec fn fits_the_night(step: Step, method: Method, left: [Vial], seconds_left: Int) -> Bool {
-  if step.purpose is not :sample { return method.seconds_per_step <= seconds_left }
-  (Int(method.max_rinses) + 2) * method.seconds_per_step <= seconds_left and any vial in left {
+// The sample measurements since the last check.
+pub spec fn unchecked_samples(entries: [Entry]) -> Int {
+  claim 0 <= result <= entries.size
+
+  last = entries.last() else return 0
+  if last.step.purpose is :check(_) { return 0 }
+  unchecked_samples(entries[..entries.size - 1]) + if last.step.purpose is :sample { 1 } else { 0 }
+}
+
+// How many standards an unfinished calibration has read.
+pub spec fn points_read(entries: [Entry]) -> Int {
+  last = entries.last() else return 0
+  :standard(point) = last.step.purpose else return 0
+  if point.is_last or last.reading is not :value(_) { return 0 }
+  points_read(entries[..entries.size - 1]) + 1
+}
+
+// Nothing but rinses has been measured since the last standard.
+pub spec fn follows_a_standard(entries: [Entry]) -> Bool {
+  last = entries.last() else return false
+  if last.step.purpose is :rinse { return follows_a_standard(entries[..entries.size - 1]) }
+  last.step.purpose is :standard(_)
+}
+
+// There's time for one more sample, all the rinses that it could need, and its check. That comes
+// after the rest of any calibration that's needed, with a rinse and a check of its own.
+pub spec fn has_time_for_a_sample(log: Journal, loaded: [Vial], seconds_left: Int) -> Bool {
+  before_it = if not is_calibrated(log, loaded, log.entries.size) {
+    standard_count(loaded) - points_read(log.entries) + 2
+  } else if follows_a_standard(log.entries) {
+    1
+  } else {
+    0
+  }
+
+  (before_it + 1 + log.method.max_rinses + 1) * log.method.seconds_per_step <= seconds_left
+}
+
+pub spec fn has_a_check_left(method: Method, vials: [Vial]) -> Bool {
+  any vial in vials {
     vial.contents is :check(_) and vial.microliters >= method.dose_microliters
+  }
+}
+
+// **Done by morning.** The step ends in time, and a sample or a rinse leaves time for a check. Only
+// a rinse, or the check that closes a batch, is made without the time to confirm another sample.
+pub spec fn fits_the_night(step: Step, log: Journal, loaded: [Vial], seconds_left: Int) -> Bool {
+  one_step = Int(log.method.seconds_per_step)
+  match step.purpose {
+    :rinse => 2 * one_step <= seconds_left
+    :check(_) if unchecked_samples(log.entries) > 0 => one_step <= seconds_left
+    :check(_) | :standard(_) | :sample => has_time_for_a_sample(log, loaded, seconds_left)
+      and (Int(log.method.max_rinses) + 2) * one_step <= seconds_left
   }
 }

@@ -53,7 +53,14 @@ pub spec fn Planner.tracks_calibration(self, log: Journal, loaded: [Vial]) -> Bo
   (@stage is not :calibrating) == rules.is_calibrated(log, loaded, log.entries.size)
     and (@stage is :calibrating or @standards_done == 0)
     and @standards_done < @standards.size
+    and @standards_done == rules.points_read(log.entries)
     and @has_read_points(log.entries, @standards_done)
+    and (@stage is :calibrating
+      or (@stage is :awaiting_first_check) == rules.follows_a_standard(log.entries))
+}
+
+pub spec fn Planner.tracks_batch(self, log: Journal) -> Bool {
+  @batch_size == rules.unchecked_samples(log.entries) and (@batch_size == 0 or @stage is :measuring)
 }
 
 // One more entry changes nothing about the calibrations before it.
