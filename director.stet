@@ -31,10 +31,11 @@ pub type Run {
 }
   claim @plan.method == @log.method and rules.is_sound_method(@log.method)
   claim @plan.lists_standards_of(@loaded) and @plan.tracks_calibration(@log, @loaded)
-  claim @plan.tracks_batch(@log)
+  claim @plan.tracks_counts(@log, @loaded)
   claim if @state is :awaiting(step) { @plan.expects(step) }
   // **Between checks.** The calibration that they share is a whole one.
   claim rules.is_always_calibrated(@log, @loaded)
+  claim rules.is_within_limits(@log)
   // **Done by morning.** A dose of check solution is kept for the samples that need it.
   claim if needs_a_check(@state, @log) { rules.has_a_check_left(@log.method, @tray.vials) }
   // **No dry vials.**
@@ -158,6 +159,7 @@ fn Run.take_reading(edit self, step: Step, reading: Reading) {
   proof planner.calibrations_stay(old @log, @log, @loaded)
   proof planner.calibration_advances(@plan, old @log, @log, @loaded)
   @plan.observe(@log.entries[@log.entries.size - 1])
+  proof planner.worklist_advances(old @plan, @plan, old @log, @log, @loaded)
   @state = :ready
 }
 

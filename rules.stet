@@ -327,3 +327,27 @@ pub spec fn fits_the_night(step: Step, log: Journal, loaded: [Vial], seconds_lef
       and (Int(log.method.max_rinses) + 2) * one_step <= seconds_left
   }
 }
+
+pub spec fn calibrations_begun(entries: [Entry]) -> Int {
+  entries.count(entry => entry.step.purpose is :standard(point) and point.is_first)
+}
+
+pub spec fn tries_of(entries: [Entry], vial: Int) -> Int {
+  entries.count(entry => entry.step.purpose is :sample and entry.step.draw.vial == vial)
+}
+
+pub spec fn rinses_in_a_row(entries: [Entry]) -> Int {
+  claim 0 <= result <= entries.size
+
+  last = entries.last() else return 0
+  if last.step.purpose is :rinse { rinses_in_a_row(entries[..entries.size - 1]) + 1 } else { 0 }
+}
+
+// The journal keeps each of the method's limits. A run claims this after every reading.
+pub spec fn is_within_limits(log: Journal) -> Bool {
+  calibrations_begun(log.entries) <= log.method.max_calibrations
+    and unchecked_samples(log.entries) <= log.method.samples_between_checks
+    and rinses_in_a_row(log.entries) <= log.method.max_rinses
+    and (every vial: Size { tries_of(log.entries, vial) <= log.method.max_tries })
+    and every entry in log.entries { entry.step.dilution <= log.method.max_dilution }
+}

@@ -1,7 +1,10 @@
 // What's still to be done for each sample.
 
-import ./journal { Entry }
+part proofs/worklist
+
+import ./journal { Entry, Journal }
 import ./method { Method }
+import ./rules
 import ./step { Step }
 import ./tray { Draw, Tray, Vial }
 

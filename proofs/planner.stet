@@ -21,13 +21,18 @@ spec fn are_standards_of(standards: [Standard], loaded: [Vial]) -> Bool {
     }
 }
 
-// The step is one that fits the stage.
+// The step fits the stage, and passes none of the method's limits.
 pub spec fn Planner.expects(self, step: Step) -> Bool {
+  if step.purpose is not :sample and step.dilution != 1 { return false }
   match step.purpose {
-    :standard(_) => @stage is :calibrating and @is_point(step, @standards_done)
-    :rinse => @standards_done == 0
+    :standard(point) => @stage is :calibrating
+      and @is_point(step, @standards_done)
+      and (not point.is_first or @calibrations < @method.max_calibrations)
+    :rinse => @standards_done == 0 and @rinses_in_a_row < @method.max_rinses
     :check(_) => @stage is not :calibrating
     :sample => @stage is :measuring
+      and @batch_size < @method.samples_between_checks
+      and @worklist.expects(@method, step)
   }
 }
 
@@ -59,8 +64,12 @@ pub spec fn Planner.tracks_calibration(self, log: Journal, loaded: [Vial]) -> Bo
       or (@stage is :awaiting_first_check) == rules.follows_a_standard(log.entries))
 }
 
-pub spec fn Planner.tracks_batch(self, log: Journal) -> Bool {
-  @batch_size == rules.unchecked_samples(log.entries) and (@batch_size == 0 or @stage is :measuring)
+pub spec fn Planner.tracks_counts(self, log: Journal, loaded: [Vial]) -> Bool {
+  @batch_size == rules.unchecked_samples(log.entries)
+    and (@batch_size == 0 or @stage is :measuring)
+    and @calibrations == rules.calibrations_begun(log.entries)
+    and @rinses_in_a_row == rules.rinses_in_a_row(log.entries)
+    and @worklist.tracks_tries(log, loaded)
 }
 
 // One more entry changes nothing about the calibrations before it.
@@ -113,4 +122,24 @@ proof fn points_are_whole(plan: Planner, entries: [Entry], loaded: [Vial]) {
   claim rules.is_whole_calibration(entries, loaded, first)
 
   prove every index, each in plan.standards { entries[first + index].step.draw.vial == each.vial }
+}
+
+pub spec fn Planner.worklist_follows(self, before: Planner, entry: Entry) -> Bool {
+  @worklist.follows(before.worklist, @method, entry)
+}
+
+pub proof fn worklist_advances(
+  was: Planner,
+  now: Planner,
+  before: Journal,
+  after: Journal,
+  loaded: [Vial],
+) {
+  require after.follows(before),
+    now.method == after.method,
+    now.worklist_follows(was, after.entries[before.entries.size])
+  require was.worklist.tracks_tries(before, loaded)
+  claim now.worklist.tracks_tries(after, loaded)
+
+  worklist.tries_advance(was.worklist, now.worklist, before, after, loaded)
 }
