@@ -32,11 +32,14 @@ pub type Run {
   claim @plan.method == @log.method and rules.is_sound_method(@log.method)
   claim @plan.lists_standards_of(@loaded) and @plan.tracks_calibration(@log, @loaded)
   claim @plan.tracks_counts(@log, @loaded)
-  claim if @state is :awaiting(step) { @plan.expects(step) }
+  claim @plan.has_paid_for(@log.entries)
+  claim if @state is :awaiting(step) { @plan.expects(step, @log.is_dirty) }
   // **Between checks.** The calibration that they share is a whole one.
   claim rules.is_always_calibrated(@log, @loaded)
+  // **Done by morning.** Each reading adds an entry, so the run ends.
   claim rules.is_within_limits(@log)
-  // **Done by morning.** A dose of check solution is kept for the samples that need it.
+  claim @log.entries.size < rules.step_limit(@log.method, @loaded)
+  // A dose of check solution is kept for the samples that need it.
   claim if needs_a_check(@state, @log) { rules.has_a_check_left(@log.method, @tray.vials) }
   // **No dry vials.**
   claim rules.accounts_for(@loaded, @log.entries, @state.step_due(), @tray.vials)
@@ -160,6 +163,7 @@ fn Run.take_reading(edit self, step: Step, reading: Reading) {
   proof planner.calibration_advances(@plan, old @log, @log, @loaded)
   @plan.observe(@log.entries[@log.entries.size - 1])
   proof planner.worklist_advances(old @plan, @plan, old @log, @log, @loaded)
+  proof planner.steps_are_limited(@plan, @log, @loaded)
   @state = :ready
 }
 

@@ -348,6 +348,19 @@ pub spec fn is_within_limits(log: Journal) -> Bool {
   calibrations_begun(log.entries) <= log.method.max_calibrations
     and unchecked_samples(log.entries) <= log.method.samples_between_checks
     and rinses_in_a_row(log.entries) <= log.method.max_rinses
-    and (every vial: Size { tries_of(log.entries, vial) <= log.method.max_tries })
+    and (every entry in log.entries {
+      tries_of(log.entries, entry.step.draw.vial) <= log.method.max_tries
+    })
     and every entry in log.entries { entry.step.dilution <= log.method.max_dilution }
 }
+
+// **Done by morning.** A run takes fewer steps than this, whatever it reads and however much time
+// and solution it has. Each calibration and each try of a sample may be followed by a check, and by
+// one more if that one may carry traces. Any of those steps may be followed by rinses.
+pub spec fn step_limit(method: Method, loaded: [Vial]) -> Int {
+  for_calibrations = method.max_calibrations * (standard_count(loaded) + 2)
+  for_samples = 3 * sample_count(loaded) * method.max_tries
+  (for_calibrations + for_samples + 1) * (Int(method.max_rinses) + 1)
+}
+
+pub spec fn sample_count(loaded: [Vial]) -> Int { loaded.count(vial => vial.contents is :sample) }

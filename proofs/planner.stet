@@ -22,14 +22,15 @@ spec fn are_standards_of(standards: [Standard], loaded: [Vial]) -> Bool {
 }
 
 // The step fits the stage, and passes none of the method's limits.
-pub spec fn Planner.expects(self, step: Step) -> Bool {
+pub spec fn Planner.expects(self, step: Step, is_dirty: Bool) -> Bool {
   if step.purpose is not :sample and step.dilution != 1 { return false }
   match step.purpose {
     :standard(point) => @stage is :calibrating
       and @is_point(step, @standards_done)
       and (not point.is_first or @calibrations < @method.max_calibrations)
     :rinse => @standards_done == 0 and @rinses_in_a_row < @method.max_rinses
-    :check(_) => @stage is not :calibrating
+    :check(_) => @stage is :awaiting_first_check
+      or (@stage is :measuring and (@batch_size > 0 or (@is_check_suspect and not is_dirty)))
     :sample => @stage is :measuring
       and @batch_size < @method.samples_between_checks
       and @worklist.expects(@method, step)
@@ -70,6 +71,7 @@ pub spec fn Planner.tracks_counts(self, log: Journal, loaded: [Vial]) -> Bool {
     and @calibrations == rules.calibrations_begun(log.entries)
     and @rinses_in_a_row == rules.rinses_in_a_row(log.entries)
     and @worklist.tracks_tries(log, loaded)
+    and draws_only_samples(log.entries, loaded)
 }
 
 // One more entry changes nothing about the calibrations before it.
@@ -92,7 +94,7 @@ pub proof fn calibration_advances(plan: Planner, before: Journal, after: Journal
   require after.follows(before),
     plan.lists_standards_of(loaded),
     plan.tracks_calibration(before, loaded)
-  require plan.expects(after.entries[before.entries.size].step)
+  require plan.expects(after.entries[before.entries.size].step, before.is_dirty)
 
   spec entry = after.entries[before.entries.size]
   claim rules.is_calibrated(after, loaded, after.entries.size) == match entry.step.purpose {
@@ -142,4 +144,78 @@ pub proof fn worklist_advances(
   claim now.worklist.tracks_tries(after, loaded)
 
   worklist.tries_advance(was.worklist, now.worklist, before, after, loaded)
+}
+
+// Why a run ends. Each calibration and each try of a sample pays in advance for the checks after
+// it.
+
+spec fn steps_but_rinses(entries: [Entry]) -> Int {
+  entries.count(entry => entry.step.purpose is not :rinse)
+}
+
+spec fn tries_in_all(entries: [Entry]) -> Int {
+  entries.count(entry => entry.step.purpose is :sample)
+}
+
+// The standards and checks that have been paid for, and may be still to come.
+spec fn Planner.steps_paid_for(self) -> Int {
+  match @stage {
+    :calibrating if @standards_done == 0 => 0
+    :calibrating => @standards.size - @standards_done + 2
+    :awaiting_first_check => 2
+    :measuring if @batch_size > 0 => 2
+    :measuring => if @is_check_suspect { 1 } else { 0 }
+  }
+}
+
+pub spec fn Planner.has_paid_for(self, entries: [Entry]) -> Bool {
+  steps_but_rinses(entries) + @steps_paid_for()
+      <= @calibrations * (@standards.size + 2) + 3 * tries_in_all(entries)
+    and entries.size <= steps_but_rinses(entries) * (Int(@method.max_rinses) + 1) + @rinses_in_a_row
+}
+
+pub proof fn steps_are_limited(plan: Planner, log: Journal, loaded: [Vial]) {
+  require plan.method == log.method,
+    plan.lists_standards_of(loaded),
+    plan.tracks_counts(log, loaded)
+  require plan.tracks_calibration(log, loaded)
+  require plan.has_paid_for(log.entries), rules.is_within_limits(log)
+  claim log.entries.size < rules.step_limit(log.method, loaded)
+
+  tries_are_limited(log, loaded, loaded.size)
+  prove tries_in_all(log.entries) == tries_below(log.entries, loaded.size)
+  spec for_calibrations = log.method.max_calibrations * (rules.standard_count(loaded) + 2)
+  spec for_samples = 3 * rules.sample_count(loaded) * log.method.max_tries
+  spec with_rinses = Int(log.method.max_rinses) + 1
+  prove plan.calibrations * (plan.standards.size + 2) <= for_calibrations
+  prove loaded[..loaded.size] == loaded
+  prove 3 * tries_in_all(log.entries) <= for_samples
+  prove steps_but_rinses(log.entries) <= for_calibrations + for_samples
+  prove steps_but_rinses(log.entries) * with_rinses
+    <= (for_calibrations + for_samples) * with_rinses
+}
+
+spec fn tries_below(entries: [Entry], end: Int) -> Int {
+  entries.count(entry => entry.step.purpose is :sample and entry.step.draw.vial < end)
+}
+
+proof fn tries_are_limited(log: Journal, loaded: [Vial], end: Int) {
+  require 0 <= end <= loaded.size,
+    rules.is_within_limits(log),
+    draws_only_samples(log.entries, loaded)
+  claim tries_below(log.entries, end) <= rules.sample_count(loaded[..end]) * log.method.max_tries
+
+  if end == 0 { return }
+  tries_are_limited(log, loaded, end - 1)
+  prove tries_below(log.entries, end)
+    == tries_below(log.entries, end - 1) + rules.tries_of(log.entries, end - 1)
+  prove loaded[end - 1].contents is :sample or rules.tries_of(log.entries, end - 1) == 0
+}
+
+spec fn draws_only_samples(entries: [Entry], loaded: [Vial]) -> Bool {
+  every entry in entries {
+    if entry.step.purpose is :sample {
+      loaded.get(entry.step.draw.vial) is some(vial) and vial.contents is :sample
+    }
+  }
 }
