@@ -62,6 +62,11 @@ spec fn Run.keeps_results_of(self, before: Run) -> Bool {
   }
 }
 
+// The run was started with this method and these vials, and is waiting for a call of `next`.
+pub spec fn Run.is_ready(self, method: Method, vials: [Vial]) -> Bool {
+  @state is :ready and @log.method == method and @loaded == vials
+}
+
 // Starts a run. Each vial is known from then on by its position in `vials`.
 export fn Run.new(method: Method, vials: [Vial]) -> Run fails SetupError {
   claim succeeds == (rules.is_sound_method(method) and rules.is_sound_tray(method, vials))
@@ -84,6 +89,8 @@ export fn Run.new(method: Method, vials: [Vial]) -> Run fails SetupError {
 // Says what to measure now, and counts its microliters as used. Once the run has finished, it goes
 // on saying so. `seconds_left` is the time until results are due, or INT64_MAX for no deadline.
 export fn Run.next(edit self, seconds_left: Int) -> Next fails OutOfTurn {
+  claim never panics
+  claim terminates
   claim fails == (old @state is :awaiting(_))
   claim if fails { identical(self, old self) }
   claim @log == old @log and @loaded == old @loaded
@@ -137,6 +144,8 @@ export fn Run.next(edit self, seconds_left: Int) -> Next fails OutOfTurn {
 
 // Gives the reading for the step that `next` last returned.
 export fn Run.report(edit self, reading: Reading) fails OutOfTurn {
+  claim never panics
+  claim terminates
   claim fails == (old @state is not :awaiting(_))
   claim if fails { identical(self, old self) }
   claim @log.method == old @log.method and @tray == old @tray and @loaded == old @loaded
@@ -170,6 +179,8 @@ fn Run.take_reading(edit self, step: Step, reading: Reading) {
 // Ends the run at once, as after an instrument fault. A reading that's due is recorded as lost, and
 // samples since the last check go unconfirmed.
 export fn Run.stop(edit self) {
+  claim never panics
+  claim terminates
   claim @state is :finished(_)
   claim @log.method == old @log.method and @tray == old @tray and @loaded == old @loaded
   claim @log.entries
@@ -187,6 +198,8 @@ export fn Run.stop(edit self) {
 
 // Says what has become of a sample so far. Returns none if there's no sample at that position.
 export fn Run.outcome(self, vial: Int) -> Outcome? {
+  claim never panics
+  claim terminates
   claim (result is not none) == (@tray.vials.get(vial) is some(held) and held.contents is :sample)
 
   // **Between checks,** and **the right number.**

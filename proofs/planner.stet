@@ -72,6 +72,9 @@ pub spec fn Planner.tracks_counts(self, log: Journal, loaded: [Vial]) -> Bool {
     and @rinses_in_a_row == rules.rinses_in_a_row(log.entries)
     and @worklist.tracks_tries(log, loaded)
     and draws_only_samples(log.entries, loaded)
+    and if @strong_sample is some(vial) {
+      @batch_size > 0 and vial < loaded.size and loaded[vial].contents is :sample
+    }
 }
 
 // One more entry changes nothing about the calibrations before it.
