@@ -94,6 +94,7 @@ export fn Run.next(edit self, seconds_left: Int) -> Next fails OutOfTurn {
   claim fails == (old @state is :awaiting(_))
   claim if fails { identical(self, old self) }
   claim @log == old @log and @loaded == old @loaded
+  claim if old @state is :finished(ending) { succeeds and result == :finished(ending) }
 
   // **No taking back.**
   claim @keeps_results_of(old self)
@@ -121,6 +122,15 @@ export fn Run.next(edit self, seconds_left: Int) -> Next fails OutOfTurn {
   claim if old @state is :ready and @state is :finished(ending) {
     rules.unchecked_samples(@log.entries) == 0
       or (ending is :out_of_time and seconds_left < @log.method.seconds_per_step)
+  }
+
+  claim if old @state is :ready and @state is :finished(ending) {
+    rules.is_true_ending(ending, @log, @loaded, @tray.vials, seconds_left)
+  }
+
+  // **No hidden traces.** A sample only goes on a dirty needle once the rinses give up or run out.
+  claim if succeeds and result is :measure(step) and step.purpose is :sample and @log.is_dirty {
+    not rules.can_be_clean(@log, old @tray.vials)
   }
 
   match @state {
@@ -181,7 +191,8 @@ fn Run.take_reading(edit self, step: Step, reading: Reading) {
 export fn Run.stop(edit self) {
   claim never panics
   claim terminates
-  claim @state is :finished(_)
+  claim @state
+    == if old @state is :finished(ending) { :finished(ending) } else { :finished(:stopped) }
   claim @log.method == old @log.method and @tray == old @tray and @loaded == old @loaded
   claim @log.entries
     == old @log.entries + match old @state {

@@ -3,6 +3,7 @@
 
 import ./journal { Entry, Journal }
 import ./method { Method }
+import ./planner { Ending }
 import ./release { Reason, Result }
 import ./step { Purpose, Step }
 import ./tray { Contents, Vial }
@@ -364,3 +365,34 @@ pub spec fn step_limit(method: Method, loaded: [Vial]) -> Int {
 }
 
 pub spec fn sample_count(loaded: [Vial]) -> Int { loaded.count(vial => vial.contents is :sample) }
+
+// The needle is clean, or the method allows another rinse and there's solution for it.
+pub spec fn can_be_clean(log: Journal, vials: [Vial]) -> Bool {
+  is_clean(log, log.entries.size)
+    or (rinses_in_a_row(log.entries) < log.method.max_rinses and any vial in vials {
+      vial.contents is :rinse and vial.microliters >= log.method.dose_microliters
+    })
+}
+
+// What the ending says has run out really has.
+pub spec fn is_true_ending(
+  ending: Ending,
+  log: Journal,
+  loaded: [Vial],
+  left: [Vial],
+  seconds_left: Int,
+) -> Bool {
+  needs_calibrating = not is_calibrated(log, loaded, log.entries.size)
+  match ending {
+    :complete => true
+    :out_of_time => not has_time_for_a_sample(log, loaded, seconds_left)
+    :out_of_calibrations => needs_calibrating
+      and points_read(log.entries) == 0
+      and calibrations_begun(log.entries) == log.method.max_calibrations
+    :out_of_standard => needs_calibrating and any vial in left {
+      vial.contents is :standard(_) and vial.microliters < log.method.dose_microliters
+    }
+    :out_of_check_solution => not has_a_check_left(log.method, left)
+    :stopped => false
+  }
+}
