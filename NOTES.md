@@ -13,14 +13,16 @@
 
 ## Rules that must always hold
 1. **Between checks.** A result is released only when it lies between two passing checks under the
-   same calibration.
+   same calibration, which was a whole one.
 2. **No hidden traces.** A sample that may carry traces of an earlier vial is rerun or flagged.
 3. **No dry vials.** No vial is asked for more microliters than it has left.
 4. **The right number.** A result is that sample's own reading, within the calibrated range, times
    the dilution that was made.
 5. **No taking back.** A result that has been released never changes.
 6. **Done by morning.** The run ends, and no sample is started without the time and the check
-   solution to confirm it.
+   solution to confirm it. The last batch gets its check, if there's time for one step.
+7. **The true ending.** A run is complete only if more time would do nothing for any sample. Any
+   other ending names something that has really run out.
 
 ## Other rules
 - A calibration measures every standard vial, weakest first. It isn't begun if one is short. A lost

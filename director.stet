@@ -30,8 +30,10 @@ pub type Run {
   loaded: ProofOnly<List<Vial>>,
 }
   claim @plan.method == @log.method and rules.is_sound_method(@log.method)
+  // The planner agrees with the tray and the journal. proofs/planner.stet has these terms.
   claim @plan.lists_standards_of(@loaded) and @plan.tracks_calibration(@log, @loaded)
   claim @plan.tracks_counts(@log, @loaded)
+  claim @plan.tracks_needs(@log)
   claim @plan.has_paid_for(@log.entries)
   claim if @state is :awaiting(step) { @plan.expects(step, @log.is_dirty) }
   // **Between checks.** The calibration that they share is a whole one.
@@ -124,8 +126,14 @@ export fn Run.next(edit self, seconds_left: Int) -> Next fails OutOfTurn {
       or (ending is :out_of_time and seconds_left < @log.method.seconds_per_step)
   }
 
+  // **The true ending.**
   claim if old @state is :ready and @state is :finished(ending) {
     rules.is_true_ending(ending, @log, @loaded, @tray.vials, seconds_left)
+  }
+
+  // A run with nothing left to do says so, and neither goes on nor blames anything else.
+  claim if old @state is :ready and rules.is_complete(@log, old @tray.vials) {
+    @state == :finished(:complete)
   }
 
   // **No hidden traces.** A sample only goes on a dirty needle once the rinses give up or run out.
@@ -139,6 +147,8 @@ export fn Run.next(edit self, seconds_left: Int) -> Next fails OutOfTurn {
     :ready => {}
   }
 
+  proof planner.work_is_known(@plan, @log, @loaded, @tray.vials)
+  proof planner.complete_means_no_work(@plan, @log, @tray, seconds_left)
   chosen = @plan.choose(@tray, @log.is_dirty, seconds_left)
   match chosen {
     :measure(step) => {
@@ -177,12 +187,17 @@ fn Run.take_reading(edit self, step: Step, reading: Reading) {
   claim @keeps_results_of(old self)
 
   @log.record(step, reading)
-  proof release.results_stay(old @log, @log)
-  proof planner.calibrations_stay(old @log, @log, @loaded)
-  proof planner.calibration_advances(@plan, old @log, @log, @loaded)
   @plan.observe(@log.entries[@log.entries.size - 1])
-  proof planner.worklist_advances(old @plan, @plan, old @log, @log, @loaded)
-  proof planner.steps_are_limited(@plan, @log, @loaded)
+  proof {
+    release.results_stay(old @log, @log)
+    planner.calibrations_stay(old @log, @log, @loaded)
+    planner.calibration_advances(old @plan, old @log, @log, @loaded)
+    planner.batch_stays_open(old @plan, old @log, @log)
+    planner.worklist_advances(old @plan, @plan, old @log, @log, @loaded)
+    planner.payments_advance(old @plan, @plan, old @log, @log, @loaded)
+    planner.steps_are_limited(@plan, @log, @loaded)
+  }
+
   @state = :ready
 }
 

@@ -1,6 +1,8 @@
 // The record of every measurement in a run. Results are judged from this record alone, so no
 // mistake in choosing the vials can release one that the record doesn't support.
 
+part proofs/journal
+
 import ./method { Method }
 import ./rules
 import ./step { Reading, Step }

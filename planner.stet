@@ -154,7 +154,9 @@ fn Planner.dose_of(self, standard: Standard) -> Draw {
 
 // Takes in the reading for the step that `choose` last gave.
 pub fn Planner.observe(edit self, entry: Entry) {
+  proved require rules.is_sound_method(@method)
   claim @worklist_follows(old self, entry)
+  claim @pays_for(old self, entry)
 
   if entry.step.purpose is not :rinse { @end_rinsing(is_still_dirty: entry.may_carry_traces) }
   match entry.step.purpose {

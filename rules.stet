@@ -159,7 +159,12 @@ spec fn is_clean(log: Journal, at: Int) -> Bool { not follows_traces(log.method,
 
 // The entry `at` has all that it takes to be released as this sample's result.
 pub spec fn is_releasable(log: Journal, vial: Int, at: Int) -> Bool {
-  is_reading_of(log, vial, at) and is_clean(log, at) and any opening in 0..at {
+  is_reading_of(log, vial, at) and is_trusted(log, at)
+}
+
+// The entry `at` lies between two passing checks, and none of the three may carry traces.
+pub spec fn is_trusted(log: Journal, at: Int) -> Bool {
+  is_clean(log, at) and any opening in 0..at {
     is_clean(log, opening) and any closing in at..log.entries.size {
       is_clean(log, closing) and lies_between(log, opening, at, closing)
     }
@@ -374,7 +379,60 @@ pub spec fn can_be_clean(log: Journal, vials: [Vial]) -> Bool {
     })
 }
 
-// What the ending says has run out really has.
+// The vials hold enough sample and diluent for one measurement at this dilution.
+pub spec fn can_mix(vials: [Vial], vial: Int, dose: Int, dilution: Int) -> Bool {
+  if dilution < 1 { return false }
+  share = dose.ceil_div(dilution)
+  vials.get(vial) is some(held)
+    and held.microliters >= share
+    and (dilution == 1 or any other in vials {
+      other.contents is :diluent and other.microliters >= share * (dilution - 1)
+    })
+}
+
+// The entry read too high, and the method allows a greater dilution.
+pub spec fn calls_for_dilution(method: Method, entry: Entry) -> Bool {
+  entry.step.dilution < method.max_dilution
+    and (entry.reading is not :value(found) or found > method.top_of_range)
+}
+
+pub spec fn dilution_after(method: Method, entry: Entry) -> Int {
+  min(Int(entry.step.dilution) * method.dilution_step, Int(method.max_dilution))
+}
+
+// The sample has the tries and the volume for a measurement that would help it. It has no confirmed
+// reading yet, or its latest one needs diluting, or may carry traces that could be rinsed away.
+pub spec fn can_do_more_for(log: Journal, left: [Vial], vial: Int) -> Bool {
+  if tries_of(log.entries, vial) >= log.method.max_tries { return false }
+  if every at in 0..log.entries.size { not is_confirmed_try(log, vial, at) } {
+    return can_mix(left, vial, log.method.dose_microliters, 1)
+  }
+
+  any at in 0..log.entries.size {
+    is_latest_confirmed(log, vial, at) and can_improve_on(log, left, vial, at)
+  }
+}
+
+pub spec fn can_improve_on(log: Journal, left: [Vial], vial: Int, at: Int) -> Bool {
+  entry = log.entries.get(at) else return false
+  if calls_for_dilution(log.method, entry) {
+    return can_mix(left, vial, log.method.dose_microliters, dilution_after(log.method, entry))
+  }
+
+  not is_trusted(log, at)
+    and can_be_clean(log, left)
+    and can_mix(left, vial, log.method.dose_microliters, entry.step.dilution)
+}
+
+// No sample is waiting for its check, and nothing more can be done for any, however much time
+// there is.
+pub spec fn is_complete(log: Journal, left: [Vial]) -> Bool {
+  unchecked_samples(log.entries) == 0 and every vial in 0..left.size {
+    if left[vial].contents is :sample { not can_do_more_for(log, left, vial) }
+  }
+}
+
+// **The true ending.** The run is complete, or what's said to have run out really has.
 pub spec fn is_true_ending(
   ending: Ending,
   log: Journal,
@@ -384,7 +442,7 @@ pub spec fn is_true_ending(
 ) -> Bool {
   needs_calibrating = not is_calibrated(log, loaded, log.entries.size)
   match ending {
-    :complete => true
+    :complete => is_complete(log, left)
     :out_of_time => not has_time_for_a_sample(log, loaded, seconds_left)
     :out_of_calibrations => needs_calibrating
       and points_read(log.entries) == 0

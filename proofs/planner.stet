@@ -33,6 +33,7 @@ pub spec fn Planner.expects(self, step: Step, is_dirty: Bool) -> Bool {
       or (@stage is :measuring and (@batch_size > 0 or (@is_check_suspect and not is_dirty)))
     :sample => @stage is :measuring
       and @batch_size < @method.samples_between_checks
+      and (is_dirty or not @is_check_suspect)
       and @worklist.expects(@method, step)
   }
 }
@@ -129,8 +130,35 @@ proof fn points_are_whole(plan: Planner, entries: [Entry], loaded: [Vial]) {
   prove every index, each in plan.standards { entries[first + index].step.draw.vial == each.vial }
 }
 
-pub spec fn Planner.worklist_follows(self, before: Planner, entry: Entry) -> Bool {
-  @worklist.follows(before.worklist, @method, entry)
+// Why the ending is true. The worklist knows what each sample needs, since it follows the journal.
+
+pub spec fn Planner.tracks_needs(self, log: Journal) -> Bool {
+  @worklist.tracks_needs(log)
+    and (@stage is not :measuring or log.has_open_batch(@is_check_suspect))
+}
+
+pub proof fn batch_stays_open(plan: Planner, before: Journal, after: Journal) {
+  require after.follows(before), plan.tracks_needs(before)
+
+  spec entry = after.entries[before.entries.size]
+
+  require plan.expects(entry.step, entry.may_carry_traces)
+
+  claim if rules.is_passing_check(after.method, entry) {
+    after.has_open_batch(entry.may_carry_traces)
+  }
+
+  claim if plan.stage is :measuring and entry.step.purpose is not :check(_) {
+    after.has_open_batch(plan.is_check_suspect)
+  }
+
+  journal.batch_opens(before, after, plan.is_check_suspect)
+}
+
+spec fn Planner.worklist_follows(self, before: Planner, entry: Entry) -> Bool {
+  if entry.step.purpose is not :sample or before.worklist.expects(@method, entry.step) {
+    @worklist.follows(before.worklist, @method, entry)
+  }
 }
 
 pub proof fn worklist_advances(
@@ -141,16 +169,50 @@ pub proof fn worklist_advances(
   loaded: [Vial],
 ) {
   require after.follows(before),
+    was.method == after.method,
     now.method == after.method,
-    now.worklist_follows(was, after.entries[before.entries.size])
-  require was.worklist.tracks_tries(before, loaded)
-  claim now.worklist.tracks_tries(after, loaded)
+    rules.is_sound_method(now.method)
+
+  spec entry = after.entries[before.entries.size]
+
+  require was.expects(entry.step, before.is_dirty), now.worklist_follows(was, entry)
+  require was.tracks_counts(before, loaded), was.tracks_needs(before)
+
+  claim now.worklist.tracks_tries(after, loaded) and now.worklist.tracks_needs(after)
 
   worklist.tries_advance(was.worklist, now.worklist, before, after, loaded)
+  journal.batch_settles(before, after, was.is_check_suspect)
+  worklist.needs_advance(was.worklist, now.worklist, before, after)
 }
 
-// Why a run ends. Each calibration and each try of a sample pays in advance for the checks after
-// it.
+pub spec fn Planner.has_work(self, vials: [Vial], can_be_clean: Bool) -> Bool {
+  @batch_size != 0 or @worklist.has_work(@method, vials, can_be_clean)
+}
+
+pub proof fn work_is_known(plan: Planner, log: Journal, loaded: [Vial], left: [Vial]) {
+  require plan.method == log.method, plan.tracks_counts(log, loaded), plan.tracks_needs(log)
+  require left.size == loaded.size,
+    every vial in 0..left.size { left[vial].contents == loaded[vial].contents }
+  claim plan.has_work(left, rules.can_be_clean(log, left)) == not rules.is_complete(log, left)
+
+  if plan.batch_size == 0 { worklist.work_is_known(plan.worklist, log, left) }
+}
+
+pub proof fn complete_means_no_work(plan: Planner, log: Journal, tray: Tray, seconds_left: Int) {
+  require plan.method == log.method, plan.rinses_in_a_row == rules.rinses_in_a_row(log.entries)
+  require plan.strong_sample is none or plan.batch_size > 0
+
+  spec can_be_clean = rules.can_be_clean(log, tray.vials)
+  claim if plan.choose(tray, log.is_dirty, seconds_left) returns next {
+    (next is :finished(:complete)) == not plan.has_work(tray.vials, can_be_clean)
+  }
+
+  prove can_be_clean == (not log.is_dirty or plan.rinse_step(tray) is not none)
+  worklist.work_is_found(plan.worklist, plan.method, tray, can_be_clean, is_set_aside: false)
+  worklist.work_is_found(plan.worklist, plan.method, tray, can_be_clean, is_set_aside: true)
+}
+
+// Why a run ends. Each calibration and each try pays in advance for the checks after it.
 
 spec fn steps_but_rinses(entries: [Entry]) -> Int {
   entries.count(entry => entry.step.purpose is not :rinse)
@@ -175,6 +237,42 @@ pub spec fn Planner.has_paid_for(self, entries: [Entry]) -> Bool {
   steps_but_rinses(entries) + @steps_paid_for()
       <= @calibrations * (@standards.size + 2) + 3 * tries_in_all(entries)
     and entries.size <= steps_but_rinses(entries) * (Int(@method.max_rinses) + 1) + @rinses_in_a_row
+}
+
+// A step that the planner expected was paid for already, or pays for itself.
+spec fn Planner.pays_for(self, before: Planner, entry: Entry) -> Bool {
+  step = entry.step
+  is_possible =
+    before.batch_size >= 0 and (before.stage is :calibrating or before.standards_done == 0)
+  if not is_possible or not before.expects(step, entry.may_carry_traces) { return true }
+
+  payment = match step.purpose {
+    :standard(point) if point.is_first => @standards.size + 2
+    :sample => 3
+    :standard(_) | :check(_) | :rinse => 0
+  }
+
+  cost = if step.purpose is :rinse { 0 } else { 1 }
+  @steps_paid_for() + cost <= before.steps_paid_for() + payment
+}
+
+pub proof fn payments_advance(
+  was: Planner,
+  now: Planner,
+  before: Journal,
+  after: Journal,
+  loaded: [Vial],
+) {
+  require after.follows(before), now.method == was.method, now.standards == was.standards
+  require was.tracks_counts(before, loaded),
+    now.tracks_counts(after, loaded),
+    was.rinses_in_a_row <= was.method.max_rinses
+  require was.has_paid_for(before.entries), now.pays_for(was, after.entries[before.entries.size])
+  require was.tracks_calibration(before, loaded),
+    was.expects(after.entries[before.entries.size].step, before.is_dirty)
+  claim now.has_paid_for(after.entries)
+
+  prove after.entries == before.entries + [after.entries[before.entries.size]]
 }
 
 pub proof fn steps_are_limited(plan: Planner, log: Journal, loaded: [Vial]) {

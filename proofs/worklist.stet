@@ -18,6 +18,7 @@ pub spec fn Worklist.tracks_tries(self, log: Journal, loaded: [Vial]) -> Bool {
 pub spec fn Worklist.expects(self, method: Method, step: Step) -> Bool {
   @samples.get(step.draw.vial) is some(sample)
     and sample.tries < method.max_tries
+    and sample.progress.need is not :nothing
     and sample.progress.dilution == step.dilution
 }
 
@@ -32,10 +33,32 @@ pub spec fn Worklist.follows(self, before: Worklist, method: Method, entry: Entr
 }
 
 spec fn Sample.follows(self, was: Sample, method: Method, vial: Size, entry: Entry) -> Bool {
-  @tries == was.tries + (if entry.step.measures_sample(vial) { 1 } else { 0 })
-    and if max(was.progress.dilution, was.confirmed.dilution) <= method.max_dilution {
-      max(@progress.dilution, @confirmed.dilution) <= method.max_dilution
-    }
+  is_try = entry.step.purpose is :sample and entry.step.draw.vial == vial
+  if @tries != was.tries + if is_try { 1 } else { 0 } { return false }
+  if is_try and entry.reading is not :lost {
+    return @confirmed == was.confirmed
+      and @progress.comes_from(method, entry, entry.may_carry_traces)
+  }
+
+  if entry.step.purpose is not :check(_) {
+    return @progress == was.progress and @confirmed == was.confirmed
+  }
+
+  if @progress != @confirmed { return false }
+  if not rules.is_passing_check(method, entry) { return @confirmed == was.confirmed }
+  is_spoiled =
+    entry.may_carry_traces and was.progress.need is :nothing and was.confirmed.need is not :nothing
+  @confirmed.dilution == was.progress.dilution
+    and @confirmed.need == if is_spoiled { :clean_rerun } else { was.progress.need }
+}
+
+// This is what a sample needs after this reading of it.
+spec fn Progress.comes_from(self, method: Method, entry: Entry, is_suspect: Bool) -> Bool {
+  if rules.calls_for_dilution(method, entry) {
+    return @need is :measurement and @dilution == rules.dilution_after(method, entry)
+  }
+
+  @dilution == entry.step.dilution and @need == if is_suspect { :clean_rerun } else { :nothing }
 }
 
 pub proof fn tries_advance(
@@ -46,6 +69,154 @@ pub proof fn tries_advance(
   loaded: [Vial],
 ) {
   require after.follows(before), now.follows(was, after.method, after.entries[before.entries.size])
-  require was.tracks_tries(before, loaded)
+  require was.tracks_tries(before, loaded),
+    after.entries[before.entries.size].step.dilution <= after.method.max_dilution
   claim now.tracks_tries(after, loaded)
+}
+
+pub spec fn Worklist.tracks_needs(self, log: Journal) -> Bool {
+  every vial, sample in @samples {
+    sample.tracks_confirmed(log, vial) and sample.tracks_progress(log, vial)
+  }
+}
+
+// `confirmed` comes from the sample's latest confirmed reading.
+spec fn Sample.tracks_confirmed(self, log: Journal, vial: Size) -> Bool {
+  (@confirmed == Progress {}
+      and every at in 0..log.entries.size { not rules.is_confirmed_try(log, vial, at) })
+    or any at in 0..log.entries.size {
+      rules.is_latest_confirmed(log, vial, at)
+        and @confirmed.comes_from(log.method, log.entries[at], not rules.is_trusted(log, at))
+    }
+}
+
+// `progress` comes from its latest reading since the last check.
+spec fn Sample.tracks_progress(self, log: Journal, vial: Size) -> Bool {
+  (@progress == @confirmed
+      and every at in 0..log.entries.size { not is_unchecked_try(log, vial, at) })
+    or (@confirmed.need is not :nothing and any at in 0..log.entries.size {
+      is_latest_unchecked(log, vial, at)
+        and @progress.comes_from(log.method, log.entries[at], log.entries[at].may_carry_traces)
+    })
+}
+
+spec fn is_unchecked_try(log: Journal, vial: Size, at: Int) -> Bool {
+  rules.is_try_of(log, vial, at) and log.entries[at].reading is not :lost and log.is_unchecked(at)
+}
+
+spec fn is_latest_unchecked(log: Journal, vial: Size, at: Int) -> Bool {
+  is_unchecked_try(log, vial, at)
+    and every later in at + 1..log.entries.size { not is_unchecked_try(log, vial, later) }
+}
+
+pub proof fn needs_advance(was: Worklist, now: Worklist, before: Journal, after: Journal) {
+  require after.follows(before), after.settles_batch_of(before), was.tracks_needs(before)
+
+  spec entry = after.entries[before.entries.size]
+
+  require now.follows(was, after.method, entry)
+  require entry.step.purpose is not :sample or was.expects(after.method, entry.step)
+
+  claim now.tracks_needs(after)
+
+  prove every vial, sample in now.samples {
+    sample.tracks_confirmed(after, vial) and sample.tracks_progress(after, vial)
+  } by {
+    confirmed_advances(was.samples[vial], sample, vial, before, after)
+    progress_advances(was.samples[vial], sample, vial, before, after)
+  }
+}
+
+proof fn confirmed_advances(was: Sample, now: Sample, vial: Size, before: Journal, after: Journal) {
+  require after.follows(before), after.settles_batch_of(before)
+
+  spec entry = after.entries[before.entries.size]
+
+  require was.tracks_confirmed(before, vial),
+    was.tracks_progress(before, vial),
+    now.follows(was, after.method, vial, entry)
+
+  claim now.tracks_confirmed(after, vial)
+
+  prove every at in 0..after.entries.size {
+    rules.is_confirmed_try(after, vial, at)
+      == (rules.is_confirmed_try(before, vial, at)
+        or (rules.is_passing_check(after.method, entry) and is_unchecked_try(before, vial, at)))
+  }
+}
+
+proof fn progress_advances(was: Sample, now: Sample, vial: Size, before: Journal, after: Journal) {
+  require after.follows(before)
+
+  spec entry = after.entries[before.entries.size]
+
+  require was.tracks_progress(before, vial), now.follows(was, after.method, vial, entry)
+  require not rules.is_try_of(after, vial, before.entries.size) or was.progress.need is not :nothing
+
+  claim now.tracks_progress(after, vial)
+
+  prove every at in 0..before.entries.size {
+    is_unchecked_try(after, vial, at)
+      == (is_unchecked_try(before, vial, at) and entry.step.purpose is not :check(_))
+  }
+}
+
+// Some sample needs a measurement, and has the tries and the volume for it.
+pub spec fn Worklist.has_work(self, method: Method, vials: [Vial], can_be_clean: Bool) -> Bool {
+  @has_work_among(method, vials, can_be_clean, is_set_aside: false)
+    or @has_work_among(method, vials, can_be_clean, is_set_aside: true)
+}
+
+spec fn Worklist.has_work_among(
+  self,
+  method: Method,
+  vials: [Vial],
+  can_be_clean: Bool,
+  is_set_aside: Bool,
+) -> Bool {
+  any vial, sample in @samples {
+    sample.is_set_aside == is_set_aside and sample.is_due(method, vials, vial, can_be_clean)
+  }
+}
+
+spec fn Sample.is_due(self, method: Method, vials: [Vial], vial: Size, can_be_clean: Bool) -> Bool {
+  @tries < method.max_tries
+    and (@progress.need is :measurement or (@progress.need is :clean_rerun and can_be_clean))
+    and rules.can_mix(vials, vial, method.dose_microliters, @progress.dilution)
+}
+
+// Between batches, the worklist has work exactly when the run isn't complete.
+pub proof fn work_is_known(list: Worklist, log: Journal, left: [Vial]) {
+  require list.tracks_tries(log, left),
+    list.tracks_needs(log),
+    rules.unchecked_samples(log.entries) == 0
+
+  spec can_be_clean = rules.can_be_clean(log, left)
+  claim list.has_work(log.method, left, can_be_clean) == not rules.is_complete(log, left)
+
+  journal.all_are_checked(log.entries)
+  prove every vial, sample in list.samples {
+    sample.is_due(log.method, left, vial, can_be_clean) == rules.can_do_more_for(log, left, vial)
+  } by {
+    need_is_known(sample, vial, log, left)
+  }
+}
+
+proof fn need_is_known(sample: Sample, vial: Size, log: Journal, left: [Vial]) {
+  require sample.tracks_confirmed(log, vial), sample.progress == sample.confirmed
+  require sample.tries == rules.tries_of(log.entries, vial)
+  claim sample.is_due(log.method, left, vial, rules.can_be_clean(log, left))
+    == rules.can_do_more_for(log, left, vial)
+}
+
+pub proof fn work_is_found(
+  list: Worklist,
+  method: Method,
+  tray: Tray,
+  can_be_clean: Bool,
+  is_set_aside: Bool,
+) {
+  claim if list.next_step(method, tray, can_be_clean, is_set_aside) returns step {
+    (step is not none) == list.has_work_among(method, tray.vials, can_be_clean, is_set_aside)
+  }
 }

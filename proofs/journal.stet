@@ -1,0 +1,126 @@
+// What one more entry does to the samples that are waiting for a check.
+
+part of journal
+
+// No check has been made since the position `at`.
+pub spec fn Journal.is_unchecked(self, at: Int) -> Bool { has_no_check_after(@entries, at) }
+
+spec fn has_no_check_after(entries: [Entry], at: Int) -> Bool {
+  0 <= at and every later in at + 1..entries.size { entries[later].step.purpose is not :check(_) }
+}
+
+pub proof fn all_are_checked(entries: [Entry]) {
+  require rules.unchecked_samples(entries) == 0
+  claim every at in 0..entries.size {
+    entries[at].step.purpose is not :sample or not has_no_check_after(entries, at)
+  }
+
+  last = entries.last() else return
+  if last.step.purpose is not :check(_) { all_are_checked(entries[..entries.size - 1]) }
+}
+
+// A passing check has opened a batch that's still open. If that check may carry traces, so may
+// each sample since.
+pub spec fn Journal.has_open_batch(self, is_check_suspect: Bool) -> Bool {
+  any opening in 0..@entries.size {
+    @is_open_from(opening) and @entries[opening].may_carry_traces == is_check_suspect
+  }
+}
+
+spec fn Journal.is_open_from(self, opening: Int) -> Bool {
+  0 <= opening < @entries.size
+    and rules.is_passing_check(@method, @entries[opening])
+    and every at in opening + 1..@entries.size {
+      @entries[at].step.purpose is :rinse
+        or (@entries[at].step.purpose is :sample
+          and (@entries[at].may_carry_traces or not @entries[opening].may_carry_traces))
+    }
+}
+
+// If the latest entry is a passing check, it confirms the samples that were waiting for one. It
+// changes nothing else about any sample.
+pub spec fn Journal.settles_batch_of(self, before: Journal) -> Bool {
+  @follows(before) and every at in 0..before.entries.size {
+    if before.entries[at].step.purpose is :sample { @settles(before, at) }
+  }
+}
+
+spec fn Journal.settles(self, before: Journal, at: Int) -> Bool {
+  last = @entries.last() else return false
+  entry = @entries.get(at) else return false
+  if rules.is_passing_check(@method, last) and before.is_unchecked(at) {
+    rules.is_confirmed(self, at)
+      and rules.is_trusted(self, at) == not (entry.may_carry_traces or last.may_carry_traces)
+  } else {
+    rules.is_confirmed(self, at) == rules.is_confirmed(before, at)
+      and rules.is_trusted(self, at) == rules.is_trusted(before, at)
+  }
+}
+
+pub proof fn batch_settles(before: Journal, after: Journal, is_check_suspect: Bool) {
+  require after.follows(before)
+  require rules.unchecked_samples(before.entries) == 0 or before.has_open_batch(is_check_suspect)
+  claim after.settles_batch_of(before)
+
+  if rules.unchecked_samples(before.entries) == 0 { all_are_checked(before.entries) }
+  prove every at in 0..before.entries.size {
+    if before.entries[at].step.purpose is :sample { after.settles(before, at) }
+  } by {
+    if rules.is_passing_check(after.method, after.entries[before.entries.size])
+        and before.is_unchecked(at) {
+      sample_is_confirmed(before, after, is_check_suspect, at)
+    } else {
+      sample_is_unchanged(before, after, at)
+    }
+  }
+}
+
+proof fn sample_is_confirmed(before: Journal, after: Journal, is_check_suspect: Bool, at: Int) {
+  require after.follows(before),
+    before.has_open_batch(is_check_suspect),
+    0 <= at < before.entries.size
+  require before.entries[at].step.purpose is :sample, before.is_unchecked(at)
+  require rules.is_passing_check(after.method, after.entries[before.entries.size])
+  claim after.settles(before, at)
+
+  prove every opening in 0..before.entries.size {
+    if before.is_open_from(opening) { rules.lies_between(after, opening, at, before.entries.size) }
+  }
+}
+
+proof fn sample_is_unchanged(before: Journal, after: Journal, at: Int) {
+  require after.follows(before), 0 <= at < before.entries.size
+  require not (rules.is_passing_check(after.method, after.entries[before.entries.size])
+    and before.is_unchecked(at))
+  claim after.settles(before, at)
+
+  prove every opening in 0..after.entries.size {
+    every closing in 0..after.entries.size {
+      rules.lies_between(after, opening, at, closing)
+        == rules.lies_between(before, opening, at, closing)
+    }
+  }
+
+  prove every each in 0..before.entries.size {
+    rules.follows_traces(after.method, after.entries, each)
+      == rules.follows_traces(before.method, before.entries, each)
+  }
+}
+
+// A passing check opens a batch, and rinses and samples leave it open.
+pub proof fn batch_opens(before: Journal, after: Journal, is_check_suspect: Bool) {
+  require after.follows(before)
+
+  spec entry = after.entries[before.entries.size]
+  claim if rules.is_passing_check(after.method, entry) {
+    after.has_open_batch(entry.may_carry_traces)
+  }
+
+  claim if before.has_open_batch(is_check_suspect)
+      and (entry.step.purpose is :rinse
+        or (entry.step.purpose is :sample and (entry.may_carry_traces or not is_check_suspect))) {
+    after.has_open_batch(is_check_suspect)
+  }
+
+  prove if rules.is_passing_check(after.method, entry) { after.is_open_from(before.entries.size) }
+}
