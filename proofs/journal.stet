@@ -82,10 +82,6 @@ proof fn sample_is_confirmed(before: Journal, after: Journal, is_check_suspect: 
   require before.entries[at].step.purpose is :sample, before.is_unchecked(at)
   require rules.is_passing_check(after.method, after.entries[before.entries.size])
   claim after.settles(before, at)
-
-  prove every opening in 0..before.entries.size {
-    if before.is_open_from(opening) { rules.lies_between(after, opening, at, before.entries.size) }
-  }
 }
 
 proof fn sample_is_unchanged(before: Journal, after: Journal, at: Int) {
@@ -105,22 +101,4 @@ proof fn sample_is_unchanged(before: Journal, after: Journal, at: Int) {
     rules.follows_traces(after.method, after.entries, each)
       == rules.follows_traces(before.method, before.entries, each)
   }
-}
-
-// A passing check opens a batch, and rinses and samples leave it open.
-pub proof fn batch_opens(before: Journal, after: Journal, is_check_suspect: Bool) {
-  require after.follows(before)
-
-  spec entry = after.entries[before.entries.size]
-  claim if rules.is_passing_check(after.method, entry) {
-    after.has_open_batch(entry.may_carry_traces)
-  }
-
-  claim if before.has_open_batch(is_check_suspect)
-      and (entry.step.purpose is :rinse
-        or (entry.step.purpose is :sample and (entry.may_carry_traces or not is_check_suspect))) {
-    after.has_open_batch(is_check_suspect)
-  }
-
-  prove if rules.is_passing_check(after.method, entry) { after.is_open_from(before.entries.size) }
 }

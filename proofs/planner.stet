@@ -109,14 +109,7 @@ pub proof fn calibration_advances(plan: Planner, before: Journal, after: Journal
 
   calibrations_stay(before, after, loaded)
   if entry.step.purpose is :standard(point) and point.is_last and entry.reading is :value(_) {
-    prove plan.has_read_points(after.entries, plan.standards.size)
     points_are_whole(plan, after.entries, loaded)
-    prove rules.is_calibrated_from(
-      after,
-      loaded,
-      after.entries.size - plan.standards.size,
-      after.entries.size,
-    )
   }
 }
 
@@ -126,8 +119,6 @@ proof fn points_are_whole(plan: Planner, entries: [Entry], loaded: [Vial]) {
 
   spec first = entries.size - plan.standards.size
   claim rules.is_whole_calibration(entries, loaded, first)
-
-  prove every index, each in plan.standards { entries[first + index].step.draw.vial == each.vial }
 }
 
 // Why the ending is true. The worklist knows what each sample needs, since it follows the journal.
@@ -137,6 +128,7 @@ pub spec fn Planner.tracks_needs(self, log: Journal) -> Bool {
     and (@stage is not :measuring or log.has_open_batch(@is_check_suspect))
 }
 
+// A passing check opens a batch, and rinses and samples leave it open.
 pub proof fn batch_stays_open(plan: Planner, before: Journal, after: Journal) {
   require after.follows(before), plan.tracks_needs(before)
 
@@ -151,8 +143,6 @@ pub proof fn batch_stays_open(plan: Planner, before: Journal, after: Journal) {
   claim if plan.stage is :measuring and entry.step.purpose is not :check(_) {
     after.has_open_batch(plan.is_check_suspect)
   }
-
-  journal.batch_opens(before, after, plan.is_check_suspect)
 }
 
 spec fn Planner.worklist_follows(self, before: Planner, entry: Entry) -> Bool {
@@ -207,8 +197,10 @@ pub proof fn complete_means_no_work(plan: Planner, log: Journal, tray: Tray, sec
     (next is :finished(:complete)) == not plan.has_work(tray.vials, can_be_clean)
   }
 
-  prove can_be_clean == (not log.is_dirty or plan.rinse_step(tray) is not none)
+  // Between batches, the planner looks at the ordinary samples and then at those set aside.
   worklist.work_is_found(plan.worklist, plan.method, tray, can_be_clean, is_set_aside: false)
+
+  // Neither search misses one that's due.
   worklist.work_is_found(plan.worklist, plan.method, tray, can_be_clean, is_set_aside: true)
 }
 
@@ -287,13 +279,7 @@ pub proof fn steps_are_limited(plan: Planner, log: Journal, loaded: [Vial]) {
   prove tries_in_all(log.entries) == tries_below(log.entries, loaded.size)
   spec for_calibrations = log.method.max_calibrations * (rules.standard_count(loaded) + 2)
   spec for_samples = 3 * rules.sample_count(loaded) * log.method.max_tries
-  spec with_rinses = Int(log.method.max_rinses) + 1
-  prove plan.calibrations * (plan.standards.size + 2) <= for_calibrations
-  prove loaded[..loaded.size] == loaded
-  prove 3 * tries_in_all(log.entries) <= for_samples
   prove steps_but_rinses(log.entries) <= for_calibrations + for_samples
-  prove steps_but_rinses(log.entries) * with_rinses
-    <= (for_calibrations + for_samples) * with_rinses
 }
 
 spec fn tries_below(entries: [Entry], end: Int) -> Int {
@@ -310,7 +296,6 @@ proof fn tries_are_limited(log: Journal, loaded: [Vial], end: Int) {
   tries_are_limited(log, loaded, end - 1)
   prove tries_below(log.entries, end)
     == tries_below(log.entries, end - 1) + rules.tries_of(log.entries, end - 1)
-  prove loaded[end - 1].contents is :sample or rules.tries_of(log.entries, end - 1) == 0
 }
 
 spec fn draws_only_samples(entries: [Entry], loaded: [Vial]) -> Bool {

@@ -154,11 +154,6 @@ proof fn progress_advances(was: Sample, now: Sample, vial: Size, before: Journal
   require not rules.is_try_of(after, vial, before.entries.size) or was.progress.need is not :nothing
 
   claim now.tracks_progress(after, vial)
-
-  prove every at in 0..before.entries.size {
-    is_unchecked_try(after, vial, at)
-      == (is_unchecked_try(before, vial, at) and entry.step.purpose is not :check(_))
-  }
 }
 
 // Some sample needs a measurement, and has the tries and the volume for it.
@@ -197,16 +192,7 @@ pub proof fn work_is_known(list: Worklist, log: Journal, left: [Vial]) {
   journal.all_are_checked(log.entries)
   prove every vial, sample in list.samples {
     sample.is_due(log.method, left, vial, can_be_clean) == rules.can_do_more_for(log, left, vial)
-  } by {
-    need_is_known(sample, vial, log, left)
   }
-}
-
-proof fn need_is_known(sample: Sample, vial: Size, log: Journal, left: [Vial]) {
-  require sample.tracks_confirmed(log, vial), sample.progress == sample.confirmed
-  require sample.tries == rules.tries_of(log.entries, vial)
-  claim sample.is_due(log.method, left, vial, rules.can_be_clean(log, left))
-    == rules.can_do_more_for(log, left, vial)
 }
 
 pub proof fn work_is_found(
