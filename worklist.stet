@@ -51,8 +51,9 @@ pub fn Worklist.next_step(
 ) -> Step? {
   for vial, sample in @samples {
     Progress { need, dilution } = sample.progress
-    if need is :nothing or sample.is_set_aside != is_set_aside or except == vial { continue }
+    if need is :nothing or sample.is_set_aside != is_set_aside { continue }
     if sample.tries >= method.max_tries or (need is :clean_rerun and not can_be_clean) { continue }
+    if except == vial { continue }
     if sample_step(tray, vial, method.dose_microliters, dilution) is some(step) { return step }
   }
 
