@@ -9,6 +9,9 @@
   results on both sides of it are rerun or flagged. That's stricter than SPEC.md asks.
 - How are dilutions made? The instrument is taken to mix sample and diluent as it draws them, afresh
   for each measurement, with no vial to hold the mixture and no smallest draw.
+- Can the instrument read a rinse after a calibration has broken off? A lost standard is followed by
+  rinses before the calibration starts again, when there may be no curve. No result depends on what
+  they read, so they can be reported as lost, at the cost of `max_rinses` steps.
 - Should a sample that reads far below zero be held back? It's released as it was read.
 
 ## Rules that must always hold
@@ -32,7 +35,8 @@
 - A lost or saturated check has failed. A failed check isn't repeated: it orders a recalibration.
 - A failed check discards its batch's readings, along with the dilutions that they called for.
 - Samples go in tray order, so a rerun or a dilution comes before the samples that are still waiting.
-- A sample whose traces outlast the rinses waits for all the others, and then starts its own batch.
+- A sample whose traces outlast the rinses waits for all the others, even for its next dilution, and
+  then starts its own batch.
 - A vial is taken to leave traces if it's a standard, was diluted, reads above `strong_above` or gives
   no number. Only a rinse that reads within `clean_within` of zero, on either side, clears them.
 - When the rinses give up or run out, the run goes on. What it measures then is rerun once a rinse
@@ -44,4 +48,6 @@
 - A sample that lacks the volume, the diluent or the tries for its next measurement is passed over.
 - Check, rinse and diluent come from the first such vial that has enough. A draw is never split.
 - A step's microliters count as used when it's given, even if its reading is lost.
+- If more than one thing has run out, the ending names the first of time, check solution,
+  calibrations and a standard.
 - A run that has finished stays finished, even if it's then given more time.

@@ -39,30 +39,61 @@ call is inside `director_TRY`. NOTES.md has the rules for reruns, rinses and dil
 
 ## What's proved
 
-These hold for any tray, method and readings. rules.stet has their exact terms.
+These hold for any tray, method, readings and deadlines. rules.stet has their exact terms. The
+director.h that `stet release` writes lists the claims as proved. `stet build` proves nothing, and
+its header says so.
 
+**Results**
 - A released or flagged result lies between two passing checks, with no standard and no other check
   between them.
-- It's a reading from that sample's vial, no higher than the top of the range, times the dilution.
-  The microliters that were asked for make exactly that dilution.
+- Every check and sample is read under a whole calibration: each standard vial once, weakest first,
+  each giving a number. No check has failed since, and no other calibration has been begun.
+- A result is a reading from that sample's vial, no higher than the top of the range, times the
+  dilution. The microliters that were asked for make exactly that dilution.
 - A result isn't released if it, or either of its checks, came after a strong vial with no clean
   rinse in between.
 - A sample that has a reading which meets all of those is released, and its result never changes.
+- Any other sample is pending until the run ends, and no longer. It's then flagged if its latest
+  confirmed reading is in range. Otherwise its reason is what went wrong with its last try.
+
+**Steps**
+- Each step draws from a vial of the kind and the concentration that it names.
 - No vial is asked for more microliters than it has left, counting from the volumes that you gave.
+- A sample only goes on a needle that may carry traces once the rinses give up or run out.
+- The method's limits on calibrations, batches, rinses, tries and dilution are kept.
+
+**The ending**
+- A run starts exactly when its method and tray are sound. It ends within a number of steps that
+  those fix (`step_limit`), which is a worst case and far more than a usual night takes.
 - No step is asked for without the time to make it. A sample also needs the time for its rinses and
-  a check, and a dose of check solution.
+  a check, and a dose of check solution. A standard or an opening check needs the time for a sample
+  after it.
+- The last batch gets its check, unless you stop the run or less than one step's time is left. If no
+  step takes longer than `seconds_per_step`, the time is always there, and the run ends by the
+  deadline (proved.stet).
+- Unless you stop it, a run ends as `complete` exactly when no sample is waiting for a check, and
+  none has the tries and the solutions for a first reading, a dilution or a clean rerun that it
+  needs. On a dirty needle, a clean rerun also takes a rinse that `max_rinses` still allows. If it
+  ends for lack of time, calibrations, a standard or check solution, it really lacks that.
+- `next`, `report`, `stop` and `outcome` return, and don't panic.
+
+## Where the proofs stop
+
+- They're about the Stet source. They trust the compiler, and that your program makes each step as
+  it's given, reports its true reading and keeps to the header's rules. They don't cover running out
+  of memory, or how long a call takes.
+- The arguments that C passes are checked at run time, as described above.
+- A whole calibration is one that was measured in full. Only the checks show that its curve is good,
+  and the library can't see a fault that comes and goes between two passing checks.
 
 ## What's only tested
 
-- The order of the steps: that a whole calibration comes before the first check and after a failed
-  one, that rinses, dilutions and reruns are ordered when they should be, that the last batch gets
-  its check, and that the run ends within the method's limits. Examples test these, and so do
-  generated nights with a separate auditor.
-- That a result held back for traces is shown as flagged, the reason given for a sample with no
-  result, and the refusal of a bad setup.
+- Which of the allowed steps comes next: that samples go in tray order, that one whose traces
+  outlast the rinses goes last, that each dilution is the next one up, that a rinse comes before a
+  check, and that no rinse, check or rerun is wasted. The same goes for which spare vial is used,
+  and which ending is given when two are true. Examples test these. So do thousands of generated
+  nights, with up to six standards and steps that overrun, in which each step has to pass an auditor
+  and match a plain model (model.tests).
+- Which fault is named when a setup is refused.
 - Accuracy. Over 2,000 simulated nights with drift, clogs and carryover, each released result is
   compared with what was really in the vial. One more night has 10,000 samples.
-
-Indexes and arithmetic are proved safe, apart from step counts. Those, and a few assumptions about
-the planner's own lists, are checked as it runs. The library can't see an instrument fault that comes
-and goes between two passing checks.
