@@ -249,6 +249,15 @@ test "without enough diluent, a high sample has no result and the others go on" 
   expect run.outcome(0) == :measure_again(:above_range) and run.released(1) == 20
 }
 
+test "a sample that traces may have pushed too high is rerun, if it can't be diluted" {
+  var vials = tray_of(2)
+  vials[6].microliters = 0
+  var run = Run(one_rinse, vials)
+  expect run.play([("s0", :value(900)), dirty_rinse, ("s1", each(Reading.saturated, :value(1001)))])
+    == "{start} s0 rinse s1 rinse s1 check"
+  expect run.released(1) == 20
+}
+
 test "a failed check undoes the dilutions that its batch asked for, and no earlier ones" {
   var run = Run(usual, tray_of(2))
   expect run.play([("s1", :saturated), good_check, ("s1/10", :saturated), bad_check])
