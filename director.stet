@@ -136,6 +136,13 @@ export fn Run.next(edit self, seconds_left: Int) -> Next fails OutOfTurn {
     @state == :finished(:complete)
   }
 
+  // **No hidden traces.** A complete run has rerun each sample that may carry them, if it could.
+  claim if old @state is :ready and @state is :finished(:complete) {
+    every vial, held in @tray.vials {
+      if held.contents is :sample { not rules.is_owed_a_rerun(@log, @tray.vials, vial) }
+    }
+  }
+
   // **No hidden traces.** A sample only goes on a dirty needle once the rinses give up or run out.
   claim if succeeds and result is :measure(step) and step.purpose is :sample and @log.is_dirty {
     not rules.can_be_clean(@log, old @tray.vials)

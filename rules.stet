@@ -424,6 +424,18 @@ pub spec fn can_improve_on(log: Journal, left: [Vial], vial: Int, at: Int) -> Bo
     and can_mix(left, vial, log.method.dose_microliters, entry.step.dilution)
 }
 
+// **No hidden traces.** The sample's latest confirmed reading may carry traces, whatever it read,
+// and the same measurement could be made again on a clean needle.
+pub spec fn is_owed_a_rerun(log: Journal, left: [Vial], vial: Int) -> Bool {
+  tries_of(log.entries, vial) < log.method.max_tries
+    and can_be_clean(log, left)
+    and any at in 0..log.entries.size {
+      is_latest_confirmed(log, vial, at)
+        and not is_clean(log, at)
+        and can_mix(left, vial, log.method.dose_microliters, log.entries[at].step.dilution)
+    }
+}
+
 // No sample is waiting for its check, and nothing more can be done for any, however much time
 // there is.
 pub spec fn is_complete(log: Journal, left: [Vial]) -> Bool {
