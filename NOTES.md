@@ -45,6 +45,8 @@
   latest confirmed reading is the one that's flagged, unless it was too high, which leaves no result.
 - Each dilution is `dilution_step` times the last, and the final one is cut to `max_dilution`. The
   sample's share is rounded up to a whole microliter, so a mixture can be more than a dose.
+- A sample that reads too high is diluted, even if it may carry traces. If it may, and the dilution
+  can't be made, the same measurement is made again on a clean needle.
 - A sample that lacks the volume, the diluent or the tries for its next measurement is passed over.
 - Check, rinse and diluent come from the first such vial that has enough. A draw is never split.
 - A step's microliters count as used when it's given, even if its reading is lost.

@@ -258,6 +258,15 @@ test "a sample that traces may have pushed too high is rerun, if it can't be dil
   expect run.released(1) == 20
 }
 
+test "a dilution that traces may have pushed too high is rerun, if the next can't be made" {
+  var vials = tray_of(1)
+  vials[5].microliters = 180
+  var run = Run(one_rinse, vials)
+  expect run.play([("s0", :saturated), dirty_rinse, dirty_rinse, ("s0/10", :saturated)])
+    == "{start} s0 rinse check rinse s0/10 rinse check s0/10 rinse check"
+  expect run.released(0) == 200
+}
+
 test "a failed check undoes the dilutions that its batch asked for, and no earlier ones" {
   var run = Run(usual, tray_of(2))
   expect run.play([("s1", :saturated), good_check, ("s1/10", :saturated), bad_check])

@@ -186,8 +186,8 @@ fn Night.next_sample(self) -> Step? {
     if held.contents is not :sample { continue }
     tries = @positions(step => step.purpose is :sample and step.draw.vial == vial)
     if tries.size == @method.max_tries { continue }
-    dilution = @dilution_due(tries) else continue
-    step = @mix(vial, dilution) else continue
+    step =
+      @helpful_dilutions(tries).filter_map(dilution => @mix(vial, dilution)).first() else continue
     if not tries.any(at => @has_outlasted_the_rinses(at)) { return step }
     if last_resort is none and @batch_size() == 0 { last_resort = step }
   }
@@ -195,18 +195,19 @@ fn Night.next_sample(self) -> Step? {
   last_resort
 }
 
-// The latest reading that no check has thrown out decides. Returns none if it can't be improved on.
-fn Night.dilution_due(self, tries: [Size]) -> Int? {
+// The latest reading that no check has thrown out decides what would help. The best comes first.
+fn Night.helpful_dilutions(self, tries: [Size]) -> List<Int> {
   standing = tries.filter(at => @history[at].1 is not :lost and not @is_thrown_out(at))
-  at = standing.last() else return 1
+  at = standing.last() else return [1]
   dilution = Int(@history[at].0.dilution)
   is_in_range = @number(at) is some(found) and found <= @method.top_of_range
   if not is_in_range and dilution < @method.max_dilution {
-    return min(dilution * @method.dilution_step, @method.max_dilution)
+    greater = min(dilution * @method.dilution_step, @method.max_dilution)
+    return if not @is_clean(at) and @can_be_clean() { [greater, dilution] } else { [greater] }
   }
 
   is_suspect = not @is_clean(at) or (@check_after(at) is some(check) and not @is_clean(check))
-  if is_suspect and @can_be_clean() { dilution } else { none }
+  if is_suspect and @can_be_clean() { [dilution] } else { [] }
 }
 
 fn Night.is_thrown_out(self, at: Size) -> Bool {

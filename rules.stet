@@ -415,13 +415,14 @@ pub spec fn can_do_more_for(log: Journal, left: [Vial], vial: Int) -> Bool {
 
 pub spec fn can_improve_on(log: Journal, left: [Vial], vial: Int, at: Int) -> Bool {
   entry = log.entries.get(at) else return false
+  dose = log.method.dose_microliters
+  can_rerun = can_be_clean(log, left) and can_mix(left, vial, dose, entry.step.dilution)
   if calls_for_dilution(log.method, entry) {
-    return can_mix(left, vial, log.method.dose_microliters, dilution_after(log.method, entry))
+    can_mix(left, vial, dose, dilution_after(log.method, entry))
+      or (can_rerun and not is_clean(log, at))
+  } else {
+    can_rerun and not is_trusted(log, at)
   }
-
-  not is_trusted(log, at)
-    and can_be_clean(log, left)
-    and can_mix(left, vial, log.method.dose_microliters, entry.step.dilution)
 }
 
 // **No hidden traces.** The sample's latest confirmed reading may carry traces, whatever it read,

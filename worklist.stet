@@ -15,7 +15,14 @@ type Need =
   | nothing
 
 type Dilution = u16 where it >= 1
-type Progress { need: Need = :measurement, dilution: Dilution = 1 }
+
+type Progress {
+  need: Need = :measurement,
+  dilution: Dilution = 1,
+  // It read too high at this dilution, but traces may have done that. So if the greater one can't
+  // be made, a clean rerun is still worth a try.
+  doubted: Dilution? = none,
+}
 
 type Sample {
   tries: Int = 0,
@@ -50,11 +57,14 @@ pub fn Worklist.next_step(
   except: Size? = none,
 ) -> Step? {
   for vial, sample in @samples {
-    Progress { need, dilution } = sample.progress
+    Progress { need, dilution, doubted } = sample.progress
     if need is :nothing or sample.is_set_aside != is_set_aside { continue }
     if sample.tries >= method.max_tries or (need is :clean_rerun and not can_be_clean) { continue }
     if except == vial { continue }
     if sample_step(tray, vial, method.dose_microliters, dilution) is some(step) { return step }
+    if not can_be_clean { continue }
+    same = doubted else continue
+    if sample_step(tray, vial, method.dose_microliters, same) is some(step) { return step }
   }
 
   none
@@ -78,12 +88,14 @@ pub fn Worklist.observe(edit self, method: Method, entry: Entry) {
   sample.tries += 1
   if entry.reading is :lost { return }
 
-  dilution = sample.progress.dilution
+  dilution = Dilution.of(entry.step.dilution) else panic("sample steps come from the worklist")
   is_too_high = entry.reading.at_most(method.top_of_range) is none
   if is_too_high and next_dilution(method, dilution) is some(higher) {
-    sample.progress = Progress { need: :measurement, dilution: higher }
+    doubted = if entry.may_carry_traces { dilution } else { none }
+    sample.progress = Progress { need: :measurement, dilution: higher, doubted }
   } else {
-    sample.progress.need = if entry.may_carry_traces { :clean_rerun } else { :nothing }
+    need: Need = if entry.may_carry_traces { :clean_rerun } else { :nothing }
+    sample.progress = Progress { need, dilution }
   }
 }
 

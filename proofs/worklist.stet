@@ -9,17 +9,22 @@ pub spec fn Worklist.tracks_tries(self, log: Journal, loaded: [Vial]) -> Bool {
   })
     and every vial, sample in @samples {
       sample.tries == rules.tries_of(log.entries, vial)
-        and sample.progress.dilution <= log.method.max_dilution
-        and sample.confirmed.dilution <= log.method.max_dilution
+        and sample.progress.is_within_limit(log.method)
+        and sample.confirmed.is_within_limit(log.method)
     }
 }
 
-// The step measures a sample that has a try left, at the dilution that's due.
+spec fn Progress.is_within_limit(self, method: Method) -> Bool {
+  @dilution <= method.max_dilution and if @doubted is some(same) { same <= method.max_dilution }
+}
+
+// The step measures a sample that has a try left, at a dilution that's due.
 pub spec fn Worklist.expects(self, method: Method, step: Step) -> Bool {
   @samples.get(step.draw.vial) is some(sample)
     and sample.tries < method.max_tries
     and sample.progress.need is not :nothing
-    and sample.progress.dilution == step.dilution
+    and (sample.progress.dilution == step.dilution
+      or sample.progress.doubted is some(same) and same == step.dilution)
 }
 
 // This is what the entry makes of the worklist `before`, apart from setting a sample aside.
@@ -48,17 +53,22 @@ spec fn Sample.follows(self, was: Sample, method: Method, vial: Size, entry: Ent
   if not rules.is_passing_check(method, entry) { return @confirmed == was.confirmed }
   is_spoiled =
     entry.may_carry_traces and was.progress.need is :nothing and was.confirmed.need is not :nothing
-  @confirmed.dilution == was.progress.dilution
-    and @confirmed.need == if is_spoiled { :clean_rerun } else { was.progress.need }
+  @confirmed
+    == if is_spoiled { Progress { ..was.progress, need: :clean_rerun } } else { was.progress }
 }
 
 // This is what a sample needs after this reading of it.
 spec fn Progress.comes_from(self, method: Method, entry: Entry, is_suspect: Bool) -> Bool {
   if rules.calls_for_dilution(method, entry) {
-    return @need is :measurement and @dilution == rules.dilution_after(method, entry)
+    return @need is :measurement
+      and @dilution == rules.dilution_after(method, entry)
+      and (@doubted is not none) == entry.may_carry_traces
+      and if @doubted is some(same) { same == entry.step.dilution }
   }
 
-  @dilution == entry.step.dilution and @need == if is_suspect { :clean_rerun } else { :nothing }
+  @dilution == entry.step.dilution
+    and @doubted is none
+    and @need == if is_suspect { :clean_rerun } else { :nothing }
 }
 
 pub proof fn tries_advance(
@@ -177,7 +187,10 @@ spec fn Worklist.has_work_among(
 spec fn Sample.is_due(self, method: Method, vials: [Vial], vial: Size, can_be_clean: Bool) -> Bool {
   @tries < method.max_tries
     and (@progress.need is :measurement or (@progress.need is :clean_rerun and can_be_clean))
-    and rules.can_mix(vials, vial, method.dose_microliters, @progress.dilution)
+    and (rules.can_mix(vials, vial, method.dose_microliters, @progress.dilution)
+      or (can_be_clean
+        and @progress.doubted is some(same)
+        and rules.can_mix(vials, vial, method.dose_microliters, same)))
 }
 
 // Between batches, the worklist has work exactly when the run isn't complete.
