@@ -18,3 +18,6 @@ diff hosts/c/overnight.expected dist/overnight.txt
 compile hosts/c/test_accuracy.c hosts/c/instrument.c -o dist/test_accuracy
 dist/test_accuracy
 dist/test_accuracy 10000
+
+compile hosts/c/test_large_trays.c hosts/c/instrument.c -o dist/test_large_trays
+dist/test_large_trays
