@@ -1,4 +1,5 @@
-// Tests that the library keeps up with a tray of 10,000 samples.
+// Tests that the library keeps up with a tray of 10,000 samples, whatever they read and whichever
+// solution runs out.
 #include <stdio.h>
 #include <stdlib.h>
 #include <time.h>
@@ -6,39 +7,82 @@
 #include "director.h"
 #include "instrument.h"
 
-enum { SAMPLES = 10000 };
+// The supplies come last, where they take the longest to find.
+enum { SAMPLES = 10000, STANDARD = SAMPLES, CHECK, RINSE, DILUENT, VIAL_COUNT };
 
 // A night takes about a second if each call looks through the tray a few times, and several minutes
 // if it does so for each sample.
 enum { MOST_SECONDS = 20 };
 
-static director_Vial vials[SAMPLES + 3] = {
-  {{.kind = director_Contents_standard, .standard = 50000}, UINT32_MAX},
-  {{.kind = director_Contents_check, .check = 15000}, UINT32_MAX},
-  {{.kind = director_Contents_rinse}, UINT32_MAX},
+#define PLENTY UINT32_MAX
+#define COUNT(items) (int)(sizeof items / sizeof items[0])
+
+// Microliters of each. A dose is 1000.
+typedef struct { uint32_t sample, rinse, diluent; } Stock;
+
+static const Stock stocks[] = {
+  {PLENTY, PLENTY, PLENTY},
+  {1000, PLENTY, PLENTY},
+  {PLENTY, 1000000, PLENTY},
+  {PLENTY, PLENTY, 1000000},
+  {PLENTY, PLENTY, 0},
 };
 
-static director_Reading reading_for(director_Step step) {
-  director_Reading reading = {.kind = director_Reading_value, .value = 0};
-  if (step.purpose.kind == director_Purpose_check) reading.value = step.purpose.check;
-  if (step.purpose.kind == director_Purpose_sample) reading.kind = director_Reading_saturated;
-  return reading;
+static const director_Reading sample_readings[] = {
+  {.kind = director_Reading_value, .value = 300},
+  {.kind = director_Reading_lost},
+  {.kind = director_Reading_saturated},
+};
+
+static director_Run start(Stock stock) {
+  static director_Vial vials[VIAL_COUNT];
+  for (int i = 0; i < SAMPLES; i++) vials[i] = (director_Vial){{.kind = director_Contents_sample}, stock.sample};
+  vials[STANDARD] = (director_Vial){{.kind = director_Contents_standard, .standard = 50000}, PLENTY};
+  vials[CHECK] = (director_Vial){{.kind = director_Contents_check, .check = 15000}, PLENTY};
+  vials[RINSE] = (director_Vial){{.kind = director_Contents_rinse}, stock.rinse};
+  vials[DILUENT] = (director_Vial){{.kind = director_Contents_diluent}, stock.diluent};
+
+  director_Method method = lead_method;
+  method.max_tries = 2;
+  director_RunOrSetupError made = director_Run_new(&method, (director_VialSlice){vials, VIAL_COUNT});
+  if (made.kind != director_RunOrSetupError_ok) abort();
+  return made.ok;
 }
 
-// Every sample reads too high, and there's no diluent.
+// Runs a night to its end, and asks for every outcome.
+static bool is_quick(Stock stock, director_Reading of_samples) {
+  clock_t limit = clock() + (clock_t)MOST_SECONDS * CLOCKS_PER_SEC;
+  director_Run run = start(stock);
+  while (clock() <= limit) {
+    director_NextOrOutOfTurn next = director_Run_next(&run, INT64_MAX);
+    if (next.kind != director_NextOrOutOfTurn_ok) abort();
+    if (next.ok.kind == director_Next_finished) {
+      if (next.ok.finished != director_Ending_complete) abort();
+      break;
+    }
+
+    director_Purpose purpose = next.ok.measure.purpose;
+    director_Reading reading = {.kind = director_Reading_value, .value = 0};
+    if (purpose.kind == director_Purpose_check) reading.value = purpose.check;
+    if (purpose.kind == director_Purpose_sample) reading = of_samples;
+    director_Run_report(&run, &reading);
+  }
+
+  for (int i = 0; i < SAMPLES; i++) {
+    if (!director_Run_outcome(&run, i).is_some) abort();
+  }
+  director_drop_Run(&run);
+  return clock() <= limit;
+}
+
 int main(void) {
-  for (int i = 3; i < SAMPLES + 3; i++) vials[i] = (director_Vial){{.kind = director_Contents_sample}, 5000};
-  director_RunOrSetupError made = director_Run_new(&lead_method, (director_VialSlice){vials, SAMPLES + 3});
-  if (made.kind != director_RunOrSetupError_ok) abort();
-  for (;;) {
-    director_Next next = director_Run_next(&made.ok, INT64_MAX).ok;
-    if (next.kind == director_Next_finished) break;
-    director_Reading reading = reading_for(next.measure);
-    director_Run_report(&made.ok, &reading);
-    if (clock() > (clock_t)MOST_SECONDS * CLOCKS_PER_SEC) {
-      fprintf(stderr, "Too slow, at vial %d.\n", (int)next.measure.draw.vial);
-      return 1;
+  int status = 0;
+  for (int stock = 0; stock < COUNT(stocks); stock++) {
+    for (int reading = 0; reading < COUNT(sample_readings); reading++) {
+      if (is_quick(stocks[stock], sample_readings[reading])) continue;
+      fprintf(stderr, "Too slow with stocks[%d] and sample_readings[%d].\n", stock, reading);
+      status = 1;
     }
   }
-  director_drop_Run(&made.ok);
+  return status;
 }
