@@ -32,6 +32,18 @@ pub fn Tray.find(self, microliters: u32, is_wanted: pure fn(Contents) -> Bool) -
   Draw { vial, microliters }
 }
 
+// No draw of diluent can be larger than this.
+pub fn Tray.most_diluent(self) -> u32 {
+  claim every vial in @vials { vial.contents is not :diluent or vial.microliters <= result }
+
+  var most: u32 = 0
+  for vial in @vials {
+    if vial.contents is :diluent { most = max(most, vial.microliters) }
+  }
+
+  most
+}
+
 pub fn Tray.withdraw(edit self, draw: Draw) {
   // **No dry vials.** This is the only function that changes a volume.
   proved require @can_supply(draw)

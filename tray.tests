@@ -28,3 +28,9 @@ test "a spare vial takes over when the first runs low" {
 
   expect tray.find(300, contents => contents is :rinse) is none
 }
+
+test "the most diluent is what the fullest vial of it has" {
+  spares = [100, 700, 200].map(left => Vial { contents: :diluent, microliters: u32(left) })
+  expect tray_with_a_spare_rinse().most_diluent() == 0
+  expect Tray.new(tray_with_a_spare_rinse().vials + spares).most_diluent() == 700
+}

@@ -56,30 +56,33 @@ pub fn Worklist.next_step(
   is_set_aside: Bool,
   except: Size? = none,
 ) -> Step? {
+  // This saves searching the tray again for each sample that's waiting for diluent.
+  most_diluent = tray.most_diluent()
+  dose = method.dose_microliters
   for vial, sample in @samples {
     Progress { need, dilution, doubted } = sample.progress
     if need is :nothing or sample.is_set_aside != is_set_aside { continue }
     if sample.tries >= method.max_tries or (need is :clean_rerun and not can_be_clean) { continue }
     if except == vial { continue }
-    if sample_step(tray, vial, method.dose_microliters, dilution) is some(step) { return step }
+    if sample_step(tray, vial, dose, dilution, most_diluent) is some(step) { return step }
     if not can_be_clean { continue }
     same = doubted else continue
-    if sample_step(tray, vial, method.dose_microliters, same) is some(step) { return step }
+    if sample_step(tray, vial, dose, same, most_diluent) is some(step) { return step }
   }
 
   none
 }
 
 // The sample's share is rounded up, and the diluent follows from it, so the dilution is exact.
-fn sample_step(tray: Tray, vial: Size, dose: u32, dilution: Dilution) -> Step? {
+fn sample_step(tray: Tray, vial: Size, dose: u32, dilution: Dilution, most_diluent: u32) -> Step? {
   draw = Draw { vial, microliters: dose.ceil_div(dilution) }
   if not tray.can_supply(draw) { return none }
   if tray.vials[vial].contents is not :sample { panic("the worklist holds only samples") }
   if dilution == 1 { return Step { purpose: :sample, draw } }
 
-  // An amount that's too large for a u32 is more than any vial holds.
-  microliters = try u32.of(Int(draw.microliters) * (dilution - 1))
-  diluent = try tray.find(microliters, contents => contents is :diluent)
+  microliters = Int(draw.microliters) * (dilution - 1)
+  if microliters > most_diluent { return none }
+  diluent = try tray.find(u32(microliters), contents => contents is :diluent)
   Step { purpose: :sample, draw, diluent, dilution }
 }
 
