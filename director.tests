@@ -317,6 +317,13 @@ test "a calibration's check is only made if a sample could be confirmed after it
   expect run.play(minutes: 6) == "check s0 check"
 }
 
+test "with no deadline, even the longest steps and rinsing don't run out of time" {
+  most = u32.max_value()
+  var run = Run(Method { ..usual, seconds_per_step: most, max_rinses: most }, tray_of(1))
+  while run.next(Int.max_value()) is :measure(step) { run.report(usual_reading(step)) }
+  expect run.next(Int.max_value()) == :finished(:complete) and run.released(0) == 20
+}
+
 // Returns a run that has just measured a strong sample.
 fn run_with_an_open_batch(method: Method = usual, samples: Size = 2) -> Run {
   var run = Run(method, tray_of(samples))
