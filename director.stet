@@ -131,6 +131,11 @@ export fn Run.next(edit self, seconds_left: Int) -> Next fails OutOfTurn {
     rules.is_true_ending(ending, @log, @loaded, @tray.vials, seconds_left)
   }
 
+  // With no deadline, time never runs out.
+  claim if old @state is :ready and seconds_left == Int.max_value() {
+    @state != :finished(:out_of_time)
+  }
+
   // A run with nothing left to do says so, and neither goes on nor blames anything else.
   claim if old @state is :ready and rules.is_complete(@log, old @tray.vials) {
     @state == :finished(:complete)
