@@ -22,6 +22,8 @@ pub type Ending =
 
 pub type Next = measure(Step) | finished(Ending)
 
+const no_deadline = Int.max_value()
+
 type Stage = calibrating | awaiting_first_check | measuring
 
 type Standard { vial: Size, known: Concentration }
@@ -94,7 +96,7 @@ fn Planner.choose_after_rinsing(self, tray: Tray, can_be_clean: Bool, seconds_le
 }
 
 fn Planner.has_time_for(self, steps: Int, seconds_left: Int) -> Bool {
-  i128(steps) * @method.seconds_per_step <= seconds_left
+  seconds_left == no_deadline or i128(steps) * @method.seconds_per_step <= seconds_left
 }
 
 // Counts the steps up to one more sample, then the sample, all the rinses that it could need, and

@@ -313,7 +313,12 @@ pub spec fn has_time_for_a_sample(log: Journal, loaded: [Vial], seconds_left: In
     0
   }
 
-  (before_it + 1 + log.method.max_rinses + 1) * log.method.seconds_per_step <= seconds_left
+  has_time_for(log.method, before_it + 1 + log.method.max_rinses + 1, seconds_left)
+}
+
+// The largest number of seconds means that there's no deadline.
+spec fn has_time_for(method: Method, steps: Int, seconds_left: Int) -> Bool {
+  seconds_left == Int.max_value() or steps * method.seconds_per_step <= seconds_left
 }
 
 pub spec fn has_a_check_left(method: Method, vials: [Vial]) -> Bool {
@@ -330,7 +335,7 @@ pub spec fn fits_the_night(step: Step, log: Journal, loaded: [Vial], seconds_lef
     :rinse => 2 * one_step <= seconds_left
     :check(_) if unchecked_samples(log.entries) > 0 => one_step <= seconds_left
     :check(_) | :standard(_) | :sample => has_time_for_a_sample(log, loaded, seconds_left)
-      and (Int(log.method.max_rinses) + 2) * one_step <= seconds_left
+      and has_time_for(log.method, Int(log.method.max_rinses) + 2, seconds_left)
   }
 }
 
