@@ -153,6 +153,11 @@ export fn Run.next(edit self, seconds_left: Int) -> Next fails OutOfTurn {
     not rules.can_be_clean(@log, old @tray.vials)
   }
 
+  // Nor does a check or a calibration, which would put a whole batch in doubt.
+  claim if succeeds and result is :measure(step) {
+    rules.rinses_when_due(step, @log, old @tray.vials, seconds_left)
+  }
+
   match @state {
     :awaiting(_) => fail :reading_is_due
     :finished(ending) => return :finished(ending)

@@ -384,6 +384,16 @@ pub spec fn can_be_clean(log: Journal, vials: [Vial]) -> Bool {
     })
 }
 
+// The step is a rinse exactly when there may be traces and another rinse is allowed. But no rinse
+// interrupts a calibration, or takes the place of a check that there's only just the time for.
+pub spec fn rinses_when_due(step: Step, log: Journal, vials: [Vial], seconds_left: Int) -> Bool {
+  (step.purpose is :rinse)
+    == (not is_clean(log, log.entries.size)
+      and can_be_clean(log, vials)
+      and points_read(log.entries) == 0
+      and has_time_for(log.method, 2, seconds_left))
+}
+
 // The vials hold enough sample and diluent for one measurement at this dilution.
 pub spec fn can_mix(vials: [Vial], vial: Int, dose: Int, dilution: Int) -> Bool {
   if dilution < 1 { return false }
