@@ -295,6 +295,13 @@ pub spec fn points_read(entries: [Entry]) -> Int {
   points_read(entries[..entries.size - 1]) + 1
 }
 
+// An unfinished calibration has read this vial already, and so needs no more of it.
+spec fn is_on_the_curve(entries: [Entry], vial: Int) -> Bool {
+  any at in 0..entries.size {
+    at >= entries.size - points_read(entries) and entries[at].step.draw.vial == vial
+  }
+}
+
 // Nothing but rinses has been measured since the last standard.
 pub spec fn follows_a_standard(entries: [Entry]) -> Bool {
   last = entries.last() else return false
@@ -475,8 +482,10 @@ pub spec fn is_true_ending(
     :out_of_calibrations => needs_calibrating
       and points_read(log.entries) == 0
       and calibrations_begun(log.entries) == log.method.max_calibrations
-    :out_of_standard => needs_calibrating and any vial in left {
-      vial.contents is :standard(_) and vial.microliters < log.method.dose_microliters
+    :out_of_standard => needs_calibrating and any vial in 0..left.size {
+      left[vial].contents is :standard(_)
+        and left[vial].microliters < log.method.dose_microliters
+        and not is_on_the_curve(log.entries, vial)
     }
     :out_of_check_solution => not has_a_check_left(log.method, left)
     :stopped => false

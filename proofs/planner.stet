@@ -11,6 +11,9 @@ pub spec fn Planner.lists_standards_of(self, loaded: [Vial]) -> Bool {
 
 spec fn are_standards_of(standards: [Standard], loaded: [Vial]) -> Bool {
   standards.size == loaded.count(vial => vial.contents is :standard(_))
+    and (every i in 0..standards.size {
+      every j in 0..i { standards[i].vial != standards[j].vial }
+    })
     and (every each in standards {
       each.vial < loaded.size and loaded[each.vial].contents == :standard(each.known)
     })
