@@ -279,7 +279,15 @@ export fn Run.outcome(self, vial: Int) -> Outcome? {
 }
 
 // The vials, with what each has left. This is only valid until the run is next changed.
-export fn Run.vials(self) -> [Vial] { @tray.vials }
+export fn Run.vials(self) -> [Vial] {
+  claim rules.accounts_for(@loaded, @log.entries, @state.step_due(), result)
+
+  @tray.vials
+}
 
 // Every measurement so far, in order. This is only valid until the run is next changed.
-export fn Run.journal(self) -> [Entry] { @log.entries }
+export fn Run.journal(self) -> [Entry] {
+  claim result == @log.entries
+
+  @log.entries
+}
