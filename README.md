@@ -95,5 +95,5 @@ its header says so.
   nights, with up to six standards and steps that overrun, in which each step has to pass an auditor
   and match a plain model (model.tests).
 - Which fault is named when a setup is refused.
-- Accuracy. Over 2,000 simulated nights with drift, clogs and carryover, each released result is
-  compared with what was really in the vial. One more night has 10,000 samples.
+- Accuracy. Over 3,000 simulated nights with drift, clogs, carryover and lost readings, each
+  released result is compared with what was really in the vial. One more night has 10,000 samples.

@@ -22,7 +22,8 @@ pub data Step {
 pub fn Step.measures_sample(self, vial: Size) -> Bool { @purpose is :sample and @draw.vial == vial }
 
 pub type Reading =
-  // The measurement went wrong, as when the needle draws air.
+  // The measurement went wrong, as when the needle draws air. Report this too for a rinse that
+  // follows a broken calibration, if there's no curve to read it by.
   | lost
   // The concentration of what reached the detector, with no correction for dilution. For a
   // standard, any value will do.

@@ -44,6 +44,7 @@ static void add_point(Instrument *it, director_Point point, double signal) {
   if (!point.is_last) return;
   it->slope = (it->n * it->xy - it->x * it->y) / (it->n * it->xx - it->x * it->x);
   it->offset = (it->y - it->slope * it->x) / it->n;
+  it->has_curve = true;
 }
 
 director_Reading instrument_measure(Instrument *it, const director_Step *step) {
@@ -60,10 +61,16 @@ director_Reading instrument_measure(Instrument *it, const director_Step *step) {
   it->sensitivity *= 1 - it->drift;
   it->seconds += lead_method.seconds_per_step;
 
+  bool is_standard = step->purpose.kind == director_Purpose_standard;
+  if (is_standard) it->has_curve = false;
+  if (it->seconds == it->loses_at) return (director_Reading){.kind = director_Reading_lost};
   if (signal > saturates_at) return (director_Reading){.kind = director_Reading_saturated};
-  if (step->purpose.kind == director_Purpose_standard) {
+  if (is_standard) {
     add_point(it, step->purpose.standard, signal);
     return (director_Reading){.kind = director_Reading_value, .value = step->purpose.standard.known};
   }
+
+  // A rinse can follow a calibration that has broken off.
+  if (!it->has_curve) return (director_Reading){.kind = director_Reading_lost};
   return (director_Reading){.kind = director_Reading_value, .value = (int32_t)lround((signal - it->offset) / it->slope)};
 }

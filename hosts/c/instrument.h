@@ -14,10 +14,12 @@ typedef struct {
   RealVial *vials;
   int64_t seconds;         // The time since the run began.
   int64_t clogs_at;        // From this time on the signal is a quarter weaker. Zero means never.
+  int64_t loses_at;        // The reading that ends at this time is lost. Zero means none is.
   double drift;            // The share of its sensitivity that it loses at each step.
   double washout;          // The share of the traces that outlasts a step.
   double sensitivity;      // Start this at 1.
   double traces;           // What the last vials have left in the tubing.
+  bool has_curve;          // False until a calibration has read its last standard.
   double slope, offset;    // The calibration curve.
   double n, x, y, xx, xy;  // The sums that it's fitted from.
 } Instrument;

@@ -81,11 +81,13 @@ int main(int argc, char **argv) {
     samples = atoi(argv[1]);
     released = run_night(samples, (Instrument){.sensitivity = 1, .washout = 0.1});
   } else {
-    for (int night = 0; night < 2000; night++) {
+    for (int night = 0; night < 3000; night++) {
       Instrument instrument = {.sensitivity = 1};
       instrument.drift = 0.004 * chance() - 0.002;
       instrument.washout = 0.4 * chance();
       instrument.clogs_at = (int64_t)(8 * 3600 * chance());
+      // The last nights lose one of their first ten readings, which include the standards.
+      if (night >= 2000) instrument.loses_at = (1 + night % 10) * lead_method.seconds_per_step;
       released += run_night(60, instrument);
       samples += 60;
     }
