@@ -18,7 +18,8 @@ pub type Reason =
   | reading_lost
   // The check after it failed, or was never made.
   | not_confirmed
-  // It read too high, and couldn't be diluted enough.
+  // It read too high, perhaps from traces. It may still be measurable, since the run could have
+  // lacked the time, the diluent or the tries to go on.
   | above_range
 
 pub type Outcome =

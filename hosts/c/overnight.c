@@ -50,7 +50,7 @@ static const char *const reasons[] = {
   [director_Reason_not_measured] = "never measured",
   [director_Reason_reading_lost] = "the reading was lost",
   [director_Reason_not_confirmed] = "no passing check after it",
-  [director_Reason_above_range] = "too strong to dilute into range",
+  [director_Reason_above_range] = "it read above the range",
 };
 
 static void print_step(int64_t seconds, const director_Step *step, director_Reading reading) {
