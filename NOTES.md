@@ -1,6 +1,14 @@
 # Notes
 
 ## Open questions
+- Should results be released from a calibration that may carry traces? They are, if its checks pass.
+  When the rinses give up before a recalibration, traces in the blank make every result low, by too
+  little for a check to see. On a simulated instrument that washes out slowly, 300 ng/L was released
+  as 78. The alternative is to flag those results or calibrate again, which costs calibrations. The
+  needle is also taken to be clean when a run starts.
+- Should a sample that reads too high on a dirty needle be rerun before it's diluted? It's diluted,
+  so one that only traces made high loses precision: 300 ng/L was released as 460, at ten times.
+  A rerun first would cost each truly high sample a try and a whole dose.
 - Does a measurement have one reading? It's taken to, so a run follows one analyte.
 - Who fits the calibration curve? The instrument is taken to. The library says which standards to
   measure, and is then told concentrations.
@@ -10,17 +18,21 @@
 - How are dilutions made? The instrument is taken to mix sample and diluent as it draws them, afresh
   for each measurement, with no vial to hold the mixture and no smallest draw.
 - Can the instrument read a rinse after a calibration has broken off? A lost standard is followed by
-  rinses before the calibration starts again, when there may be no curve. No result depends on what
-  they read, so they can be reported as lost, at the cost of `max_rinses` steps.
-- Should a sample that reads far below zero be held back? It's released as it was read.
+  rinses before the calibration starts again, when there may be no curve. They can be reported as
+  lost. That takes `max_rinses` steps and doses, and if it uses up the rinse, the whole tray is
+  flagged. The alternative is a single rinse that isn't read, which could leave more in the blank.
+- Should a sample that reads far below zero, or below the weakest standard, be held back? It's
+  released as it was read, however low. The alternative is a lower limit in the method.
+- Should the last of the rinse be saved for the results? It isn't. A dilution is made even with no
+  rinse to follow it, which flags its batch and all later ones. It could wait for the other samples.
 
 ## Rules that must always hold
 1. **Between checks.** A result is released only when it lies between two passing checks under the
    same calibration, which was a whole one.
 2. **No hidden traces.** A sample that may carry traces of an earlier vial is rerun or flagged.
 3. **No dry vials.** No vial is asked for more microliters than it has left.
-4. **The right number.** A result is that sample's own reading, within the calibrated range, times
-   the dilution that was made.
+4. **The right number.** A result is that sample's own reading, no higher than the top of the range,
+   times the dilution that was made.
 5. **No taking back.** A result that has been released never changes.
 6. **Done by morning.** The run ends, and no sample is started without the time and the check
    solution to confirm it. The last batch gets its check, if there's time for one step.

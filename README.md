@@ -59,7 +59,9 @@ its header says so.
 **Steps**
 - Each step draws from a vial of the kind and the concentration that it names.
 - No vial is asked for more microliters than it has left, counting from the volumes that you gave.
-- A sample only goes on a needle that may carry traces once the rinses give up or run out.
+- A sample only goes on a needle that may carry traces once the rinses give up or run out. So does
+  a check or the start of a calibration, unless there's only the time for that check. A clean
+  needle is never rinsed, and no rinse interrupts a calibration.
 - The method's limits on calibrations, batches, rinses, tries and dilution are kept.
 
 **The ending**
@@ -74,7 +76,10 @@ its header says so.
 - Unless you stop it, a run ends as `complete` exactly when no sample is waiting for a check, and
   none has the tries and the solutions for a first reading, a dilution or a clean rerun that it
   needs. On a dirty needle, a clean rerun also takes a rinse that `max_rinses` still allows. If it
-  ends for lack of time, calibrations, a standard or check solution, it really lacks that.
+  ends for lack of time, calibrations, a standard or check solution, it really lacks that. With no
+  deadline, it never lacks time.
+- A run isn't `complete` while a sample's latest confirmed reading may carry traces, even one that's
+  too high, and there are the tries, the solutions and a rinse to repeat that measurement.
 - `next`, `report`, `stop` and `outcome` return, and don't panic.
 
 ## Where the proofs stop
@@ -84,16 +89,20 @@ its header says so.
   of memory, or how long a call takes.
 - The arguments that C passes are checked at run time, as described above.
 - A whole calibration is one that was measured in full. Only the checks show that its curve is good,
-  and the library can't see a fault that comes and goes between two passing checks.
+  and the library can't see a fault that comes and goes between two passing checks. The standards
+  may have carried traces, and no result is flagged for that (see the top of NOTES.md).
+- The range has no lower end, so a reading is released however low it is.
 
 ## What's only tested
 
 - Which of the allowed steps comes next: that samples go in tray order, that one whose traces
-  outlast the rinses goes last, that each dilution is the next one up, that a rinse comes before a
-  check, and that no rinse, check or rerun is wasted. The same goes for which spare vial is used,
-  and which ending is given when two are true. Examples test these. So do thousands of generated
-  nights, with up to six standards and steps that overrun, in which each step has to pass an auditor
-  and match a plain model (model.tests).
+  outlast the rinses goes last, that each dilution is the next one up, and that no sample is rerun
+  without need. The same goes for which spare vial is used, and which ending is given when two are
+  true. Examples test these. So do thousands of generated nights, with up to six standards and steps
+  that overrun, in which each step has to pass an auditor and match a plain model (model.tests).
+  A rinse or a calibration can still be wasted, if the time or the check solution then runs out.
 - Which fault is named when a setup is refused.
 - Accuracy. Over 3,000 simulated nights with drift, clogs, carryover and lost readings, each
   released result is compared with what was really in the vial. One more night has 10,000 samples.
+- Speed. A call's time grows with the tray, and so a night's grows with its square. A night of
+  10,000 samples takes a few seconds of computing at most, whichever solution runs out.

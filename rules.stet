@@ -129,7 +129,7 @@ pub spec fn follows_traces(method: Method, entries: [Entry], at: Int) -> Bool {
   }
 }
 
-// The entry `at` is a reading of this sample, within the calibrated range.
+// The entry `at` is a reading of this sample, no higher than the top of the range.
 pub spec fn is_reading_of(log: Journal, vial: Int, at: Int) -> Bool {
   entry = log.entries.get(at) else return false
   entry.step.purpose is :sample

@@ -10,8 +10,8 @@
 // The supplies come last, where they take the longest to find.
 enum { SAMPLES = 10000, STANDARD = SAMPLES, CHECK, RINSE, DILUENT, VIAL_COUNT };
 
-// A night takes about a second if each call looks through the tray a few times, and several minutes
-// if it does so for each sample.
+// A night takes a few seconds at most if each call looks through the tray a few times, and several
+// minutes if it does so for each sample.
 enum { MOST_SECONDS = 20 };
 
 #define PLENTY UINT32_MAX
