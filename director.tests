@@ -1,4 +1,4 @@
-import ./fixtures { full, tray_of, usual }
+import ./fixtures { demo, demo_tray, full, tray_of, usual }
 import ./release { Result }
 import ./tray { Contents }
 
@@ -389,3 +389,78 @@ test "only a sample has an outcome" {
 }
 
 expect Run(usual, [full(:standard(1000))]) fails :no_check_vial
+
+// The rest of these nights use the demo's method and tray.
+
+// Says in short what became of each sample, once the run is complete.
+fn Run.verdicts(edit self) -> List<Text> {
+  expect @next(all_night) == :finished(:complete)
+  var verdicts = List<Text>()
+  for vial in 0..@vials().size {
+    verdicts.push(match @outcome(vial) else continue {
+      :released(found) => "released {found.concentration}"
+      :flagged(found) => "flagged {found.concentration}"
+      :measure_again(reason) => reason.name
+      :pending => "pending"
+    })
+  }
+
+  verdicts
+}
+
+type Surprises = List<(Str, Reading)>
+
+const demo_start = "std0 std5000 std50000 rinse check"
+
+// The check after the first sample fails high, and its traces outlast the rinses.
+const into_doubt: Surprises = [
+  ("s0", :value(300)),
+  ("check", :value(25_000)),
+  ("rinse", :value(400)),
+  ("rinse", :value(400)),
+  ("rinse", :value(400)),
+]
+
+const until_doubt = "{demo_start} s0 check rinse rinse rinse"
+
+const lost_standard: Surprises = [
+  ("std5000", :lost),
+  ("rinse", :lost),
+  ("rinse", :lost),
+  ("rinse", :lost),
+]
+
+const broken_start = "std0 std5000 rinse rinse rinse"
+
+test "a result from a calibration that began on a dirty needle is flagged" {
+  var run = Run(demo, demo_tray(1))
+  expect run.play(into_doubt + [("s0", :value(78))]) == "{until_doubt} {demo_start} s0 check"
+  expect run.verdicts() == ["flagged 78"]
+}
+
+test "a result from a calibration in doubt is rerun under a later one that isn't" {
+  var run = Run(Method { ..demo, samples_between_checks: 1 }, demo_tray(2))
+  expect run.play(
+    into_doubt + [
+      ("s0", :value(78)),
+      ("s1", :value(500)),
+      ("check", :value(10_000)),
+      ("s0", :value(300)),
+      ("s1", :value(700)),
+    ]
+  ) == "{until_doubt} {demo_start} s0 check s1 check {demo_start} s0 check s1 check"
+  expect run.verdicts() == ["released 300", "released 700"]
+}
+
+test "the rinses that can't be read after a lost standard put no calibration in doubt" {
+  var run = Run(demo, demo_tray(1))
+  expect run.play(lost_standard + [("s0", :value(300))]) == "{broken_start} {demo_start} s0 check"
+  expect run.verdicts() == ["released 300"]
+}
+
+test "a calibration in doubt is still in doubt when it starts again" {
+  var run = Run(demo, demo_tray(1))
+  expect run.play(into_doubt + lost_standard + [("s0", :value(78))])
+    == "{until_doubt} {broken_start} {demo_start} s0 check"
+  expect run.verdicts() == ["flagged 78"]
+}

@@ -28,6 +28,38 @@ pub fn tray_of(samples: Size) -> List<Vial> {
     + [full(:standard(1000)), full(:standard(0)), full(:check(500)), full(:rinse), full(:diluent)]
 }
 
+// The method of the C demo, in ng/L.
+pub const demo = Method {
+  dose_microliters: 1000,
+  seconds_per_step: 180,
+  top_of_range: 50_000,
+  check_tolerance_percent: 10,
+  samples_between_checks: 5,
+  strong_above: 20_000,
+  clean_within: 50,
+  max_rinses: 3,
+  dilution_step: 10,
+  max_dilution: 100,
+  max_tries: 6,
+  max_calibrations: 4,
+}
+
+// The samples come first here too, and there's plenty of everything.
+pub fn demo_tray(samples: Size) -> List<Vial> {
+  supplies: List<Contents> = [
+    :standard(0),
+    :standard(5000),
+    :standard(50_000),
+    :check(15_000),
+    :rinse,
+    :diluent,
+  ]
+  (List.filled(samples, Contents.sample) + supplies).map(contents => Vial {
+    contents,
+    microliters: 100_000,
+  })
+}
+
 pub type Measurement = (Step, Reading)
 
 fn step_for(purpose: Purpose, vial: Size) -> Step {
