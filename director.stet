@@ -254,6 +254,20 @@ export fn Run.outcome(self, vial: Int) -> Outcome? {
   // **No hidden traces.**
   claim if result is some(:released(found)) { rules.is_free_of_traces(@log, found) }
 
+  // **No doubtful curves.**
+  claim if result is some(:released(found)) {
+    not rules.is_in_doubt(@log.method, @log.entries, found.measured_at)
+  }
+
+  // Whatever counts as doubt, no sample or check has left known traces in a result's standards.
+  claim if result is some(:released(found)) {
+    every first in 0..found.measured_at {
+      if rules.is_calibrated_from(@log, @loaded, first, found.measured_at) {
+        rules.follows_only_standards(@log, first)
+      }
+    }
+  }
+
   // Nothing that could be released is held back.
   claim if result is some(judged) {
     (judged is :released(_)) == rules.has_clean_result(@log, vial)

@@ -86,6 +86,9 @@ type Auditor {
   is_checked: Bool = false,
   is_check_clean: Bool = false,
   is_clean: Bool = true,
+  // The latest calibration began on a dirty needle, and wasn't just restarting a sound one.
+  is_in_doubt: Bool = false,
+  has_broken_off: Bool = false,
   rinses: Int = 0,
   since_check: Int = 0,
   tries: Map<Size, Int> = Map(),
@@ -138,6 +141,8 @@ fn Auditor.watch_standard(edit self, vial: Size, point: Point, was_read: Bool) {
   expect point.is_first == @curve.is_empty() and point.is_last == (missing.size == 1)
   if point.is_first { @calibrations += 1 }
   expect @calibrations <= @method.max_calibrations
+  if point.is_first and (@is_clean or not @has_broken_off) { @is_in_doubt = not @is_clean }
+  @has_broken_off = not was_read
   if was_read { @curve.push(vial) } else { @curve = [] }
 }
 
@@ -163,7 +168,7 @@ fn Auditor.watch_sample(edit self, step: Step, found: Int?) {
   // No sample is wasted on a measurement that it doesn't need.
   expect not @released.has(vial) and not @batch.any(each => each.vial == vial and each.is_clean)
   if found is some(value) and value <= 1000 {
-    is_clean = @is_clean and @is_check_clean
+    is_clean = @is_clean and @is_check_clean and not @is_in_doubt
     @batch.push(Candidate { vial, concentration: value * step.dilution, is_clean })
   }
 }

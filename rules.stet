@@ -129,6 +129,40 @@ pub spec fn follows_traces(method: Method, entries: [Entry], at: Int) -> Bool {
   }
 }
 
+pub spec fn begins_a_calibration(entry: Entry) -> Bool {
+  entry.step.purpose is :standard(point) and point.is_first
+}
+
+// A standard gave no number, and only rinses came between it and the position `at`.
+pub spec fn follows_a_break(entries: [Entry], at: Int) -> Bool {
+  at <= entries.size and any broken in 0..at {
+    entries[broken].step.purpose is :standard(_)
+      and entries[broken].reading is not :value(_)
+      and every i in broken + 1..at { entries[i].step.purpose is :rinse }
+  }
+}
+
+// The entry `at` belongs to a calibration in doubt. Doubt starts with a calibration that's begun on
+// a dirty needle, unless it's a restart, and lasts until one is begun on a clean needle.
+pub spec fn is_in_doubt(method: Method, entries: [Entry], at: Int) -> Bool {
+  at < entries.size and any first in 0..=at {
+    begins_a_calibration(entries[first])
+      and not follows_a_break(entries, first)
+      and every i in first..=at {
+        if begins_a_calibration(entries[i]) { follows_traces(method, entries, i) }
+      }
+  }
+}
+
+// Before the position `at`, the needle has been in nothing but standards and rinses since it was
+// last clean.
+pub spec fn follows_only_standards(log: Journal, at: Int) -> Bool {
+  at <= log.entries.size and any since in 0..=at {
+    is_clean(log, since)
+      and every i in since..at { log.entries[i].step.purpose is :standard(_) | :rinse }
+  }
+}
+
 // The entry `at` is a reading of this sample, no higher than the top of the range.
 pub spec fn is_reading_of(log: Journal, vial: Int, at: Int) -> Bool {
   entry = log.entries.get(at) else return false
