@@ -1,11 +1,9 @@
 # Notes
 
 ## Open questions
-- Should results be released from a calibration that may carry traces? They are, if its checks pass.
-  When the rinses give up before a recalibration, traces in the blank make every result low, by too
-  little for a check to see. On a simulated instrument that washes out slowly, 300 ng/L was released
-  as 78. The alternative is to flag those results or calibrate again, which costs calibrations. The
-  needle is also taken to be clean when a run starts.
+- When a calibration in doubt fails a check, and only reruns for traces are left, is another
+  calibration "extra"? It's made, since the failed check ordered it and it can clear those flags
+  (rule 7). The alternative is to end as complete, with the flags.
 - Should a sample that reads too high on a dirty needle be rerun before it's diluted? It's diluted,
   so one that only traces made high loses precision: 300 ng/L was released as 460, at ten times.
   A rerun first would cost each truly high sample a try and a whole dose.
@@ -38,10 +36,18 @@
    solution to confirm it. The last batch gets its check, if there's time for one step.
 7. **The true ending.** A run is complete only if more time would do nothing for any sample. Any
    other ending names something that has really run out.
+8. **No doubtful curves.** No result is released from a calibration in doubt.
 
 ## Other rules
 - A calibration measures every standard vial, weakest first. It isn't begun if one is short. A lost
   or saturated standard starts it again, which counts toward `max_calibrations`.
+- A calibration is in doubt if its first standard goes on a needle that may carry traces. A restart
+  after a lost or saturated standard is the exception, since its rinses can't be read: it's in doubt
+  only if the broken one was too. If such a rinse is reported as clean anyway, that ends the doubt.
+- A sample that's read under a calibration in doubt counts as one that may carry traces, whatever the
+  rinses have read since. Its entry in the journal has `is_calibration_in_doubt`.
+- Under a calibration in doubt, first readings, dilutions, rinses and checks go on as usual, but no
+  sample is rerun for traces, and the run can end as complete. Doubt orders no extra calibration.
 - The range can't reach above the highest standard.
 - Each calibration is followed by a rinse and a check before any sample.
 - A lost or saturated check has failed. A failed check isn't repeated: it orders a recalibration.
@@ -52,7 +58,7 @@
 - A vial is taken to leave traces if it's a standard, was diluted, reads above `strong_above` or gives
   no number. Only a rinse that reads within `clean_within` of zero, on either side, clears them.
 - When the rinses give up or run out, the run goes on. What it measures then is rerun once a rinse
-  reads clean, or else flagged.
+  reads clean and the calibration isn't in doubt, or else flagged.
 - A sample is pending until it's released or the run ends, so flags only appear at the end. The
   latest confirmed reading is the one that's flagged, unless it was too high, which leaves no result.
 - Each dilution is `dilution_step` times the last, and the final one is cut to `max_dilution`. The

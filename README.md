@@ -52,6 +52,10 @@ its header says so.
   dilution. The microliters that were asked for make exactly that dilution.
 - A result isn't released if it, or either of its checks, came after a strong vial with no clean
   rinse in between.
+- Nor is it released from a calibration in doubt, which is one that was begun after a strong vial
+  with no clean rinse in between. A restart after a lost or saturated standard is let off, if the
+  broken calibration wasn't in doubt. So any such vial before a released result's calibration was
+  a standard or a rinse, and never a sample or a check.
 - A sample that has a reading which meets all of those is released, and its result never changes.
 - Any other sample is pending until the run ends, and no longer. It's then flagged if its latest
   confirmed reading is in range. Otherwise its reason is what went wrong with its last try.
@@ -75,11 +79,13 @@ its header says so.
   deadline (proved.stet).
 - Unless you stop it, a run ends as `complete` exactly when no sample is waiting for a check, and
   none has the tries and the solutions for a first reading, a dilution or a clean rerun that it
-  needs. On a dirty needle, a clean rerun also takes a rinse that `max_rinses` still allows. If it
-  ends for lack of time, calibrations, a standard or check solution, it really lacks that. With no
-  deadline, it never lacks time.
+  needs. On a dirty needle, a clean rerun also takes a rinse that `max_rinses` still allows, and
+  there can be none while a calibration in doubt is in use. If it ends for lack of time,
+  calibrations, a standard or check solution, it really lacks that. With no deadline, it never lacks
+  time.
 - A run isn't `complete` while a sample's latest confirmed reading may carry traces, even one that's
-  too high, and there are the tries, the solutions and a rinse to repeat that measurement.
+  too high, and there are the tries, the solutions and a rinse to repeat that measurement, unless
+  the calibration in use is in doubt.
 - `next`, `report`, `stop` and `outcome` return, and don't panic.
 
 ## Where the proofs stop
@@ -89,17 +95,20 @@ its header says so.
   of memory, or how long a call takes.
 - The arguments that C passes are checked at run time, as described above.
 - A whole calibration is one that was measured in full. Only the checks show that its curve is good,
-  and the library can't see a fault that comes and goes between two passing checks. The standards
-  may have carried traces, and no result is flagged for that (see the top of NOTES.md).
+  and the library can't see a fault that comes and goes between two passing checks.
+- A calibration that isn't in doubt can still carry some traces. A rinse is read by the curve before
+  it, and a curve that's in doubt reads low, so it can call a needle clean that isn't. A restart can
+  carry traces of the broken calibration's standards. No result is flagged for either.
 - The range has no lower end, so a reading is released however low it is.
 
 ## What's only tested
 
 - Which of the allowed steps comes next: that samples go in tray order, that one whose traces
   outlast the rinses goes last, that each dilution is the next one up, and that no sample is rerun
-  without need. The same goes for which spare vial is used, and which ending is given when two are
-  true. Examples test these. So do thousands of generated nights, with up to six standards and steps
-  that overrun, in which each step has to pass an auditor and match a plain model (model.tests).
+  without need, or for traces under a calibration in doubt. The same goes for which spare vial is
+  used, and which ending is given when two are true. Examples test these. So do thousands of
+  generated nights, with up to six standards and steps that overrun, in which each step has to pass
+  an auditor and match a plain model (model.tests).
   A rinse or a calibration can still be wasted, if the time or the check solution then runs out.
 - Which fault is named when a setup is refused.
 - Accuracy. Over 3,000 simulated nights with drift, clogs, carryover and lost readings, each

@@ -34,6 +34,7 @@ pub type Run {
   claim @plan.lists_standards_of(@loaded) and @plan.tracks_calibration(@log, @loaded)
   claim @plan.tracks_counts(@log, @loaded)
   claim @plan.tracks_needs(@log)
+  claim @plan.tracks_doubt(@log)
   claim @plan.has_paid_for(@log.entries)
   claim if @state is :awaiting(step) { @plan.expects(step, @log.is_dirty) }
   // **Between checks.** The calibration that they share is a whole one.
@@ -188,7 +189,14 @@ export fn Run.report(edit self, reading: Reading) fails OutOfTurn {
   claim @log.method == old @log.method and @tray == old @tray and @loaded == old @loaded
   claim if old @state is :awaiting(step) {
     @log.entries
-        == old @log.entries + [Entry { step, reading, may_carry_traces: old @log.is_dirty }]
+        == old @log.entries + [
+          Entry {
+            step,
+            reading,
+            may_carry_traces: old @log.is_dirty,
+            is_calibration_in_doubt: @log.is_in_doubt,
+          },
+        ]
       and @state is :ready
   }
 
@@ -213,6 +221,7 @@ fn Run.take_reading(edit self, step: Step, reading: Reading) {
     planner.worklist_advances(old @plan, @plan, old @log, @log, @loaded)
     planner.payments_advance(old @plan, @plan, old @log, @log, @loaded)
     planner.steps_are_limited(@plan, @log, @loaded)
+    planner.doubt_is_tracked(old @plan, @plan, old @log, @log)
   }
 
   @state = :ready
@@ -228,7 +237,14 @@ export fn Run.stop(edit self) {
   claim @log.method == old @log.method and @tray == old @tray and @loaded == old @loaded
   claim @log.entries
     == old @log.entries + match old @state {
-      :awaiting(step) => [Entry { step, reading: :lost, may_carry_traces: old @log.is_dirty }]
+      :awaiting(step) => [
+        Entry {
+          step,
+          reading: :lost,
+          may_carry_traces: old @log.is_dirty,
+          is_calibration_in_doubt: @log.is_in_doubt,
+        },
+      ]
       :ready | :finished(_) => []
     }
 

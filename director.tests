@@ -464,3 +464,28 @@ test "a calibration in doubt is still in doubt when it starts again" {
     == "{until_doubt} {broken_start} {demo_start} s0 check"
   expect run.verdicts() == ["flagged 78"]
 }
+
+test "the journal shows that it's the calibration that's in doubt, and not the needle" {
+  var run = Run(demo, demo_tray(1))
+  _ = run.play(into_doubt)
+  :flagged(found) = run.outcome(0) else panic("it's flagged")
+  entry = run.journal()[found.measured_at]
+  expect entry.is_calibration_in_doubt and not entry.may_carry_traces
+}
+
+test "first readings and dilutions go on in tray order under a calibration in doubt" {
+  var run = Run(demo, demo_tray(2))
+  expect run.play(into_doubt + [("s0", :saturated), ("s0/10", :value(8300))])
+    == "{demo_start} s0 s1 check rinse rinse rinse {demo_start} s0 rinse s0/10 rinse s1 check"
+  expect run.verdicts() == ["flagged 83000", "flagged 20"]
+}
+
+test "once a calibration in doubt has failed a check, the next is made even for a rerun alone" {
+  var vials = demo_tray(2)
+  vials[1].microliters = 1000
+  var run = Run(Method { ..demo, samples_between_checks: 1 }, vials)
+  expect run.play(
+    into_doubt + [("s1", :value(500)), ("check", :value(10_000)), ("s0", :value(300))]
+  ) == "{until_doubt} {demo_start} s0 check s1 check {demo_start} s0 check"
+  expect run.verdicts() == ["released 300", "not_confirmed"]
+}

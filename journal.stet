@@ -13,7 +13,13 @@ pub data Entry {
   reading: Reading,
   // An earlier vial may have left traces, and no rinse since had read clean.
   may_carry_traces: Bool,
+  // The calibration was begun on a needle that may have carried traces. A sample that's read under
+  // it counts as carrying them too, whatever the rinses have read since.
+  is_calibration_in_doubt: Bool,
 }
+
+// The reading can't be released, for traces on the needle or in the calibration.
+pub fn Entry.is_suspect(self) -> Bool { @may_carry_traces or @is_calibration_in_doubt }
 
 // The positions in the journal of the passing checks before and after a measurement.
 pub data Bracket { opening_check: Size, closing_check: Size }
@@ -23,10 +29,16 @@ pub type Journal {
   pub readonly entries: List<Entry> = [],
   // Whether the next measurement may carry traces.
   pub readonly is_dirty: Bool = false,
+  // Whether the latest calibration is in doubt.
+  pub readonly is_in_doubt: Bool = false,
 }
   claim @is_dirty == rules.follows_traces(@method, @entries, @entries.size)
   claim every at, entry in @entries {
     entry.may_carry_traces == rules.follows_traces(@method, @entries, at)
+  }
+  claim @is_in_doubt == rules.is_in_doubt(@method, @entries, @entries.size - 1)
+  claim every at, entry in @entries {
+    entry.is_calibration_in_doubt == rules.is_in_doubt(@method, @entries, at)
   }
 
 // This journal is `before` with one more entry.
@@ -39,12 +51,30 @@ pub spec fn Journal.follows(self, before: Journal) -> Bool {
 pub fn Journal.new(method: Method) -> Journal { Journal { method } }
 
 pub fn Journal.record(edit self, step: Step, reading: Reading) {
-  @entries.push(Entry { step, reading, may_carry_traces: @is_dirty })
+  if step.purpose is :standard(point) and point.is_first {
+    // The rinses before a restart can't be read, so they put nothing in doubt that wasn't already.
+    @is_in_doubt = @is_dirty and (@is_in_doubt or not has_broken_off(@entries))
+  }
+
+  @entries.push(Entry {
+    step,
+    reading,
+    may_carry_traces: @is_dirty,
+    is_calibration_in_doubt: @is_in_doubt,
+  })
+
+  proof doubt_advances(@method, old @entries, @entries)
   if leaves_traces(@method, step, reading) {
     @is_dirty = true
   } else if step.purpose is :rinse and reads_clean(@method, reading) {
     @is_dirty = false
   }
+}
+
+// Apart from rinses, the last entry is a standard that gave no number.
+fn has_broken_off(entries: [Entry]) -> Bool {
+  last = entries.last_where(entry => entry.step.purpose is not :rinse) else return false
+  last.step.purpose is :standard(_) and last.reading is not :value(_)
 }
 
 // Every standard counts, whatever it reads. So each calibration is followed by a rinse, and the

@@ -115,6 +115,17 @@ fn Night.next_standard(self) -> Next {
   :measure(Step { purpose: :standard(point), draw })
 }
 
+// The last calibration before `at` was begun on a dirty needle. If it was a restart, the broken one
+// was in doubt too.
+fn Night.is_in_doubt(self, at: Size) -> Bool {
+  firsts = @positions(step => step.purpose is :standard(Point { is_first: true, .. }))
+  first = firsts.last_where(earlier => earlier < at) else return false
+  before = @positions(step => step.purpose is not :rinse).last_where(earlier => earlier < first)
+  is_restart =
+    before is some(broken) and @purpose(broken) is :standard(_) and @number(broken) is none
+  not @is_clean(first) and (not is_restart or @is_in_doubt(first))
+}
+
 // Checks
 
 fn Night.check(self) -> Step? {
@@ -200,14 +211,19 @@ fn Night.helpful_dilutions(self, tries: [Size]) -> List<Int> {
   standing = tries.filter(at => @history[at].1 is not :lost and not @is_thrown_out(at))
   at = standing.last() else return [1]
   dilution = Int(@history[at].0.dilution)
+  may_carry_traces = not @is_clean(at) or @is_in_doubt(at)
   is_in_range = @number(at) is some(found) and found <= @method.top_of_range
   if not is_in_range and dilution < @method.max_dilution {
     greater = min(dilution * @method.dilution_step, @method.max_dilution)
-    return if not @is_clean(at) and @can_be_clean() { [greater, dilution] } else { [greater] }
+    return if may_carry_traces and @would_a_rerun_help() { [greater, dilution] } else { [greater] }
   }
 
-  is_suspect = not @is_clean(at) or (@check_after(at) is some(check) and not @is_clean(check))
-  if is_suspect and @can_be_clean() { [dilution] } else { [] }
+  is_suspect = may_carry_traces or (@check_after(at) is some(check) and not @is_clean(check))
+  if is_suspect and @would_a_rerun_help() { [dilution] } else { [] }
+}
+
+fn Night.would_a_rerun_help(self) -> Bool {
+  @can_be_clean() and not (@is_calibrated() and @is_in_doubt(@history.size))
 }
 
 fn Night.is_thrown_out(self, at: Size) -> Bool {

@@ -167,6 +167,7 @@ fn Auditor.watch_sample(edit self, step: Step, found: Int?) {
 
   // No sample is wasted on a measurement that it doesn't need.
   expect not @released.has(vial) and not @batch.any(each => each.vial == vial and each.is_clean)
+  expect not (@is_in_doubt and @batch.any(each => each.vial == vial))
   if found is some(value) and value <= 1000 {
     is_clean = @is_clean and @is_check_clean and not @is_in_doubt
     @batch.push(Candidate { vial, concentration: value * step.dilution, is_clean })
@@ -187,7 +188,7 @@ fn Auditor.expect_nothing_left_to_do(self, run: Run) {
     outcome = run.outcome(vial) else continue
     is_used_up = (@tries.get(vial) else 0) == @method.max_tries or held.microliters < 100
     if is_used_up or outcome is :released(_) { continue }
-    if outcome is :flagged(_) and not @is_clean { continue }
+    if outcome is :flagged(_) and (not @is_clean or (@is_in_doubt and @is_checked)) { continue }
     expect run.journal().any(entry => entry.step.draw.vial == vial and is_too_high(entry.reading))
   }
 }

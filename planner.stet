@@ -42,6 +42,8 @@ pub type Planner {
   rinses_in_a_row: Int = 0,
   // The last check may have carried traces, so every result after it would be flagged.
   is_check_suspect: Bool = false,
+  // The calibration in use is in doubt, so a rerun for traces would only be flagged again.
+  is_in_doubt: Bool = false,
   // The strong sample whose traces are being rinsed away, if any.
   strong_sample: Size? = none,
 }
@@ -116,9 +118,10 @@ fn Planner.steps_to_confirm_a_sample(self) -> Int {
 fn Planner.sample_step(self, tray: Tray, can_be_clean: Bool) -> Step? {
   // One that has just outlasted them is only set aside with the next reading, but waits already.
   except = if can_be_clean { none } else { @strong_sample }
-  ordinary = @worklist.next_step(@method, tray, can_be_clean, is_set_aside: false, except)
+  can_rerun_cleanly = can_be_clean and not @is_in_doubt
+  ordinary = @worklist.next_step(@method, tray, can_rerun_cleanly, is_set_aside: false, except)
   if ordinary is not none or @batch_size > 0 { return ordinary }
-  @worklist.next_step(@method, tray, can_be_clean, is_set_aside: true)
+  @worklist.next_step(@method, tray, can_rerun_cleanly, is_set_aside: true)
 }
 
 fn Planner.rinse_step(self, tray: Tray) -> Step? {
@@ -171,6 +174,9 @@ pub fn Planner.observe(edit self, entry: Entry) {
       if leaves_traces(@method, entry.step, entry.reading) { @strong_sample = entry.step.draw.vial }
     }
   }
+
+  // A failed check takes a calibration out of use, and the next one may be sound.
+  @is_in_doubt = entry.is_calibration_in_doubt and @stage is not :calibrating
 }
 
 fn Planner.end_rinsing(edit self, is_still_dirty: Bool) {

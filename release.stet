@@ -26,8 +26,8 @@ pub type Outcome =
   // There's nothing to release yet, and the run is still going.
   | pending
   | released(Result)
-  // It lies between passing checks, but it or one of those may carry traces of an earlier vial, and
-  // no clean rerun could be had.
+  // It lies between passing checks, but it or one of those may carry traces of an earlier vial, or
+  // its calibration is in doubt, and no clean rerun could be had.
   | flagged(Result)
   | measure_again(Reason)
 
@@ -54,7 +54,7 @@ fn first_clean_result(log: Journal, vial: Size) -> Result? {
   for at in 0..log.entries.size {
     found = result_at(log, vial, at) else continue
     Bracket { opening_check, closing_check } = found.confirmed_by
-    if not [opening_check, at, closing_check].any(each => log.entries[each].may_carry_traces) {
+    if not [opening_check, at, closing_check].any(each => log.entries[each].is_suspect()) {
       return found
     }
   }

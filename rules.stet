@@ -182,14 +182,20 @@ pub spec fn is_supported(log: Journal, vial: Int, found: Result) -> Bool {
     and lies_between(log, found.confirmed_by.opening_check, at, found.confirmed_by.closing_check)
 }
 
-// **No hidden traces.** Nothing strong can have reached the result, or lifted a check into passing.
+// **No hidden traces.** Nothing strong can have reached the result or its calibration, or lifted a
+// check into passing.
 pub spec fn is_free_of_traces(log: Journal, found: Result) -> Bool {
   is_clean(log, found.confirmed_by.opening_check)
-    and is_clean(log, found.measured_at)
+    and not is_suspect(log, found.measured_at)
     and is_clean(log, found.confirmed_by.closing_check)
 }
 
 spec fn is_clean(log: Journal, at: Int) -> Bool { not follows_traces(log.method, log.entries, at) }
+
+// The entry `at` may carry traces, or counts as if it did since its calibration is in doubt.
+spec fn is_suspect(log: Journal, at: Int) -> Bool {
+  not is_clean(log, at) or is_in_doubt(log.method, log.entries, at)
+}
 
 // The entry `at` has all that it takes to be released as this sample's result.
 pub spec fn is_releasable(log: Journal, vial: Int, at: Int) -> Bool {
@@ -198,7 +204,7 @@ pub spec fn is_releasable(log: Journal, vial: Int, at: Int) -> Bool {
 
 // The entry `at` lies between two passing checks, and none of the three may carry traces.
 pub spec fn is_trusted(log: Journal, at: Int) -> Bool {
-  is_clean(log, at) and any opening in 0..at {
+  not is_suspect(log, at) and any opening in 0..at {
     is_clean(log, opening) and any closing in at..log.entries.size {
       is_clean(log, closing) and lies_between(log, opening, at, closing)
     }
@@ -425,6 +431,14 @@ pub spec fn can_be_clean(log: Journal, vials: [Vial]) -> Bool {
     })
 }
 
+// A rerun could be free of traces. It can't under a calibration in doubt, but once that has failed
+// a check, the next one may be sound.
+pub spec fn can_rerun_cleanly(log: Journal, left: [Vial]) -> Bool {
+  end = log.entries.size
+  can_be_clean(log, left)
+    and not (is_calibrated(log, left, end) and is_in_doubt(log.method, log.entries, end - 1))
+}
+
 // The step is a rinse exactly when there may be traces and another rinse is allowed. But no rinse
 // interrupts a calibration, or takes the place of a check that there's only just the time for.
 pub spec fn rinses_when_due(step: Step, log: Journal, vials: [Vial], seconds_left: Int) -> Bool {
@@ -472,10 +486,10 @@ pub spec fn can_do_more_for(log: Journal, left: [Vial], vial: Int) -> Bool {
 pub spec fn can_improve_on(log: Journal, left: [Vial], vial: Int, at: Int) -> Bool {
   entry = log.entries.get(at) else return false
   dose = log.method.dose_microliters
-  can_rerun = can_be_clean(log, left) and can_mix(left, vial, dose, entry.step.dilution)
+  can_rerun = can_rerun_cleanly(log, left) and can_mix(left, vial, dose, entry.step.dilution)
   if calls_for_dilution(log.method, entry) {
     can_mix(left, vial, dose, dilution_after(log.method, entry))
-      or (can_rerun and not is_clean(log, at))
+      or (can_rerun and is_suspect(log, at))
   } else {
     can_rerun and not is_trusted(log, at)
   }
@@ -485,10 +499,10 @@ pub spec fn can_improve_on(log: Journal, left: [Vial], vial: Int, at: Int) -> Bo
 // and the same measurement could be made again on a clean needle.
 pub spec fn is_owed_a_rerun(log: Journal, left: [Vial], vial: Int) -> Bool {
   tries_of(log.entries, vial) < log.method.max_tries
-    and can_be_clean(log, left)
+    and can_rerun_cleanly(log, left)
     and any at in 0..log.entries.size {
       is_latest_confirmed(log, vial, at)
-        and not is_clean(log, at)
+        and is_suspect(log, at)
         and can_mix(left, vial, log.method.dose_microliters, log.entries[at].step.dilution)
     }
 }

@@ -10,7 +10,8 @@ import ./tray { Draw, Tray, Vial }
 
 type Need =
   | measurement
-  // It has a reading that would be flagged, so only a clean needle can improve on it.
+  // It has a reading that would be flagged, so only a clean needle and a sound calibration can
+  // improve on it.
   | clean_rerun
   | nothing
 
@@ -52,7 +53,7 @@ pub fn Worklist.next_step(
   self,
   method: Method,
   tray: Tray,
-  can_be_clean: Bool,
+  can_rerun_cleanly: Bool,
   is_set_aside: Bool,
   except: Size? = none,
 ) -> Step? {
@@ -62,10 +63,13 @@ pub fn Worklist.next_step(
   for vial, sample in @samples {
     Progress { need, dilution, doubted } = sample.progress
     if need is :nothing or sample.is_set_aside != is_set_aside { continue }
-    if sample.tries >= method.max_tries or (need is :clean_rerun and not can_be_clean) { continue }
+    if sample.tries >= method.max_tries or (need is :clean_rerun and not can_rerun_cleanly) {
+      continue
+    }
+
     if except == vial { continue }
     if sample_step(tray, vial, dose, dilution, most_diluent) is some(step) { return step }
-    if not can_be_clean { continue }
+    if not can_rerun_cleanly { continue }
     same = doubted else continue
     if sample_step(tray, vial, dose, same, most_diluent) is some(step) { return step }
   }
@@ -94,10 +98,10 @@ pub fn Worklist.observe(edit self, method: Method, entry: Entry) {
   dilution = Dilution.of(entry.step.dilution) else panic("sample steps come from the worklist")
   is_too_high = entry.reading.at_most(method.top_of_range) is none
   if is_too_high and next_dilution(method, dilution) is some(higher) {
-    doubted = if entry.may_carry_traces { dilution } else { none }
+    doubted = if entry.is_suspect() { dilution } else { none }
     sample.progress = Progress { need: :measurement, dilution: higher, doubted }
   } else {
-    need: Need = if entry.may_carry_traces { :clean_rerun } else { :nothing }
+    need: Need = if entry.is_suspect() { :clean_rerun } else { :nothing }
     sample.progress = Progress { need, dilution }
   }
 }

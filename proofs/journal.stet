@@ -1,6 +1,34 @@
-// What one more entry does to the samples that are waiting for a check.
+// What one more entry does to the doubt in a calibration, and to the samples that are waiting for a
+// check.
 
 part of journal
+
+// Only a first standard begins or ends doubt, and it changes nothing about the entries before it.
+pub proof fn doubt_advances(method: Method, before: [Entry], after: [Entry]) {
+  require after.size == before.size + 1, after[..before.size] == before
+
+  spec last = before.size
+  spec was_in_doubt = rules.is_in_doubt(method, before, last - 1)
+  claim every at in 0..last {
+    rules.is_in_doubt(method, after, at) == rules.is_in_doubt(method, before, at)
+  }
+
+  claim rules.is_in_doubt(method, after, last)
+    == if rules.begins_a_calibration(after[last]) {
+      rules.follows_traces(method, before, last)
+        and (was_in_doubt or not rules.follows_a_break(before, last))
+    } else {
+      was_in_doubt
+    }
+
+  prove every at in 0..=last {
+    rules.follows_traces(method, after, at) == rules.follows_traces(method, before, at)
+  }
+
+  prove every at in 0..=last {
+    rules.follows_a_break(after, at) == rules.follows_a_break(before, at)
+  }
+}
 
 // No check has been made since the position `at`.
 pub spec fn Journal.is_unchecked(self, at: Int) -> Bool { has_no_check_after(@entries, at) }
@@ -50,7 +78,7 @@ spec fn Journal.settles(self, before: Journal, at: Int) -> Bool {
   entry = @entries.get(at) else return false
   if rules.is_passing_check(@method, last) and before.is_unchecked(at) {
     rules.is_confirmed(self, at)
-      and rules.is_trusted(self, at) == not (entry.may_carry_traces or last.may_carry_traces)
+      and rules.is_trusted(self, at) == not (entry.is_suspect() or last.may_carry_traces)
   } else {
     rules.is_confirmed(self, at) == rules.is_confirmed(before, at)
       and rules.is_trusted(self, at) == rules.is_trusted(before, at)

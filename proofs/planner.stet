@@ -62,6 +62,7 @@ spec fn Planner.has_read_points(self, entries: [Entry], count: Int) -> Bool {
 pub spec fn Planner.tracks_calibration(self, log: Journal, loaded: [Vial]) -> Bool {
   (@stage is not :calibrating) == rules.is_calibrated(log, loaded, log.entries.size)
     and (@stage is :calibrating or @standards_done == 0)
+    and @is_in_doubt == (log.is_in_doubt and @stage is not :calibrating)
     and @standards_done < @standards.size
     and @standards_done == rules.points_read(log.entries)
     and @has_read_points(log.entries, @standards_done)
@@ -124,6 +125,38 @@ proof fn points_are_whole(plan: Planner, entries: [Entry], loaded: [Vial]) {
   claim rules.is_whole_calibration(entries, loaded, first)
 }
 
+// Each calibration that isn't in doubt was begun with no traces of a sample or a check. If the
+// latest one is unfinished, the same would go for a restart of it.
+pub spec fn Planner.tracks_doubt(self, log: Journal) -> Bool {
+  end = log.entries.size
+  (every at, entry in log.entries {
+    if rules.begins_a_calibration(entry) and not entry.is_calibration_in_doubt {
+      rules.follows_only_standards(log, at)
+    }
+  })
+    and if not log.is_in_doubt
+        and (@standards_done > 0 or rules.follows_a_break(log.entries, end)) {
+          rules.follows_only_standards(log, end)
+        }
+}
+
+pub proof fn doubt_is_tracked(was: Planner, now: Planner, before: Journal, after: Journal) {
+  require after.follows(before), was.tracks_doubt(before)
+  require was.expects(after.entries[before.entries.size].step, before.is_dirty)
+  require now.standards_done == rules.points_read(after.entries)
+  claim now.tracks_doubt(after)
+
+  journal.doubt_advances(after.method, before.entries, after.entries)
+  prove every at in 0..=before.entries.size {
+    rules.follows_traces(after.method, after.entries, at)
+      == rules.follows_traces(before.method, before.entries, at)
+  }
+
+  prove every at in 0..=before.entries.size {
+    rules.follows_only_standards(after, at) == rules.follows_only_standards(before, at)
+  }
+}
+
 // Why the ending is true. The worklist knows what each sample needs, since it follows the journal.
 
 pub spec fn Planner.tracks_needs(self, log: Journal) -> Bool {
@@ -179,14 +212,24 @@ pub proof fn worklist_advances(
 }
 
 pub spec fn Planner.has_work(self, vials: [Vial], can_be_clean: Bool) -> Bool {
-  @batch_size != 0 or @worklist.has_work(@method, vials, can_be_clean)
+  @batch_size != 0 or @worklist.has_work(@method, vials, can_be_clean and not @is_in_doubt)
 }
 
 pub proof fn work_is_known(plan: Planner, log: Journal, loaded: [Vial], left: [Vial]) {
   require plan.method == log.method, plan.tracks_counts(log, loaded), plan.tracks_needs(log)
+  require plan.tracks_calibration(log, loaded)
   require left.size == loaded.size,
     every vial in 0..left.size { left[vial].contents == loaded[vial].contents }
   claim plan.has_work(left, rules.can_be_clean(log, left)) == not rules.is_complete(log, left)
+
+  prove rules.standard_count(left) == rules.standard_count(loaded)
+  prove every first in 0..log.entries.size {
+    rules.is_whole_calibration(log.entries, left, first)
+      == rules.is_whole_calibration(log.entries, loaded, first)
+  }
+
+  prove rules.is_calibrated(log, left, log.entries.size)
+    == rules.is_calibrated(log, loaded, log.entries.size)
 
   if plan.batch_size == 0 { worklist.work_is_known(plan.worklist, log, left) }
 }
@@ -200,11 +243,13 @@ pub proof fn complete_means_no_work(plan: Planner, log: Journal, tray: Tray, sec
     (next is :finished(:complete)) == not plan.has_work(tray.vials, can_be_clean)
   }
 
+  spec can_rerun_cleanly = can_be_clean and not plan.is_in_doubt
+
   // Between batches, the planner looks at the ordinary samples and then at those set aside.
-  worklist.work_is_found(plan.worklist, plan.method, tray, can_be_clean, is_set_aside: false)
+  worklist.work_is_found(plan.worklist, plan.method, tray, can_rerun_cleanly, is_set_aside: false)
 
   // Neither search misses one that's due.
-  worklist.work_is_found(plan.worklist, plan.method, tray, can_be_clean, is_set_aside: true)
+  worklist.work_is_found(plan.worklist, plan.method, tray, can_rerun_cleanly, is_set_aside: true)
 }
 
 // Why a run ends. Each calibration and each try pays in advance for the checks after it.

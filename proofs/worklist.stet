@@ -41,8 +41,7 @@ spec fn Sample.follows(self, was: Sample, method: Method, vial: Size, entry: Ent
   is_try = entry.step.purpose is :sample and entry.step.draw.vial == vial
   if @tries != was.tries + if is_try { 1 } else { 0 } { return false }
   if is_try and entry.reading is not :lost {
-    return @confirmed == was.confirmed
-      and @progress.comes_from(method, entry, entry.may_carry_traces)
+    return @confirmed == was.confirmed and @progress.comes_from(method, entry, entry.is_suspect())
   }
 
   if entry.step.purpose is not :check(_) {
@@ -62,7 +61,7 @@ spec fn Progress.comes_from(self, method: Method, entry: Entry, is_suspect: Bool
   if rules.calls_for_dilution(method, entry) {
     return @need is :measurement
       and @dilution == rules.dilution_after(method, entry)
-      and (@doubted is not none) == entry.may_carry_traces
+      and (@doubted is not none) == entry.is_suspect()
       and if @doubted is some(same) { same == entry.step.dilution }
   }
 
@@ -106,7 +105,7 @@ spec fn Sample.tracks_progress(self, log: Journal, vial: Size) -> Bool {
       and every at in 0..log.entries.size { not is_unchecked_try(log, vial, at) })
     or (@confirmed.need is not :nothing and any at in 0..log.entries.size {
       is_latest_unchecked(log, vial, at)
-        and @progress.comes_from(log.method, log.entries[at], log.entries[at].may_carry_traces)
+        and @progress.comes_from(log.method, log.entries[at], log.entries[at].is_suspect())
     })
 }
 
@@ -167,28 +166,39 @@ proof fn progress_advances(was: Sample, now: Sample, vial: Size, before: Journal
 }
 
 // Some sample needs a measurement, and has the tries and the volume for it.
-pub spec fn Worklist.has_work(self, method: Method, vials: [Vial], can_be_clean: Bool) -> Bool {
-  @has_work_among(method, vials, can_be_clean, is_set_aside: false)
-    or @has_work_among(method, vials, can_be_clean, is_set_aside: true)
+pub spec fn Worklist.has_work(
+  self,
+  method: Method,
+  vials: [Vial],
+  can_rerun_cleanly: Bool,
+) -> Bool {
+  @has_work_among(method, vials, can_rerun_cleanly, is_set_aside: false)
+    or @has_work_among(method, vials, can_rerun_cleanly, is_set_aside: true)
 }
 
 spec fn Worklist.has_work_among(
   self,
   method: Method,
   vials: [Vial],
-  can_be_clean: Bool,
+  can_rerun_cleanly: Bool,
   is_set_aside: Bool,
 ) -> Bool {
   any vial, sample in @samples {
-    sample.is_set_aside == is_set_aside and sample.is_due(method, vials, vial, can_be_clean)
+    sample.is_set_aside == is_set_aside and sample.is_due(method, vials, vial, can_rerun_cleanly)
   }
 }
 
-spec fn Sample.is_due(self, method: Method, vials: [Vial], vial: Size, can_be_clean: Bool) -> Bool {
+spec fn Sample.is_due(
+  self,
+  method: Method,
+  vials: [Vial],
+  vial: Size,
+  can_rerun_cleanly: Bool,
+) -> Bool {
   @tries < method.max_tries
-    and (@progress.need is :measurement or (@progress.need is :clean_rerun and can_be_clean))
+    and (@progress.need is :measurement or (@progress.need is :clean_rerun and can_rerun_cleanly))
     and (rules.can_mix(vials, vial, method.dose_microliters, @progress.dilution)
-      or (can_be_clean
+      or (can_rerun_cleanly
         and @progress.doubted is some(same)
         and rules.can_mix(vials, vial, method.dose_microliters, same)))
 }
@@ -199,12 +209,13 @@ pub proof fn work_is_known(list: Worklist, log: Journal, left: [Vial]) {
     list.tracks_needs(log),
     rules.unchecked_samples(log.entries) == 0
 
-  spec can_be_clean = rules.can_be_clean(log, left)
-  claim list.has_work(log.method, left, can_be_clean) == not rules.is_complete(log, left)
+  spec can_rerun_cleanly = rules.can_rerun_cleanly(log, left)
+  claim list.has_work(log.method, left, can_rerun_cleanly) == not rules.is_complete(log, left)
 
   journal.all_are_checked(log.entries)
   prove every vial, sample in list.samples {
-    sample.is_due(log.method, left, vial, can_be_clean) == rules.can_do_more_for(log, left, vial)
+    sample.is_due(log.method, left, vial, can_rerun_cleanly)
+      == rules.can_do_more_for(log, left, vial)
   }
 }
 
@@ -212,10 +223,10 @@ pub proof fn work_is_found(
   list: Worklist,
   method: Method,
   tray: Tray,
-  can_be_clean: Bool,
+  can_rerun_cleanly: Bool,
   is_set_aside: Bool,
 ) {
-  claim if list.next_step(method, tray, can_be_clean, is_set_aside) returns step {
-    (step is not none) == list.has_work_among(method, tray.vials, can_be_clean, is_set_aside)
+  claim if list.next_step(method, tray, can_rerun_cleanly, is_set_aside) returns step {
+    (step is not none) == list.has_work_among(method, tray.vials, can_rerun_cleanly, is_set_aside)
   }
 }
