@@ -489,3 +489,55 @@ test "once a calibration in doubt has failed a check, the next is made even for 
   ) == "{until_doubt} {demo_start} s0 check s1 check {demo_start} s0 check"
   expect run.verdicts() == ["released 300", "not_confirmed"]
 }
+
+const contradicted: Surprises = [("s0", :saturated), ("s0/10", :value(3))]
+
+test "a dilution that contradicts the reading before it is taken back a step" {
+  var run = Run(demo, demo_tray(1))
+  expect run.play(contradicted + [("s0", :saturated), ("s0/10", :value(8300))])
+    == "{demo_start} s0 rinse s0/10 rinse s0 rinse s0/10 rinse check"
+  expect run.verdicts() == ["released 83000"]
+}
+
+test "a sample whose last try was too low a dilution has no result" {
+  var run = Run(Method { ..demo, max_tries: 2 }, demo_tray(1))
+  expect run.play(contradicted) == "{demo_start} s0 rinse s0/10 rinse check"
+  expect run.verdicts() == ["too_low_to_trust"]
+}
+
+test "a sample that only traces made high is measured undiluted again" {
+  var run = Run(demo, demo_tray(2))
+  expect run.play([
+    ("s0", :value(45_000)),
+    ("rinse", :value(900)),
+    ("rinse", :value(900)),
+    ("rinse", :value(900)),
+    ("s1", :value(60_000)),
+    ("s1/10", :value(46)),
+    ("s1", :value(300)),
+  ]) == "{demo_start} s0 rinse rinse rinse s1 rinse s1/10 rinse s1 check"
+  expect run.verdicts() == ["released 45000", "released 300"]
+}
+
+test "a diluted result of exactly half the range is trusted, and no less" {
+  var half = Run(demo, demo_tray(1)), less = Run(demo, demo_tray(1))
+  expect half.play([("s0", :value(50_001)), ("s0/10", :value(2500))])
+    == "{demo_start} s0 rinse s0/10 rinse check"
+  expect half.verdicts() == ["released 25000"]
+  expect less.play([("s0", :value(50_001)), ("s0/10", :value(2499)), ("s0", :value(24_990))])
+    == "{demo_start} s0 rinse s0/10 rinse s0 rinse check"
+  expect less.verdicts() == ["released 24990"]
+  expect less.outcome(0) is some(:released(Result { dilution: 1, .. }))
+}
+
+test "a dilution that was cut short is judged by the one before it, and goes back to that" {
+  method = Method { ..demo, max_dilution: 25 }
+  high: Surprises = [("s0", :saturated), ("s0/10", :saturated)]
+  var half = Run(method, demo_tray(1)), less = Run(method, demo_tray(1))
+  expect half.play(high + [("s0/25", :value(10_000))])
+    == "{demo_start} s0 rinse s0/10 rinse s0/25 rinse check"
+  expect half.verdicts() == ["released 250000"]
+  expect less.play(high + [("s0/25", :value(9999)), ("s0/10", :value(30_000))])
+    == "{demo_start} s0 rinse s0/10 rinse s0/25 rinse s0/10 rinse check"
+  expect less.verdicts() == ["released 300000"]
+}
