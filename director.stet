@@ -284,6 +284,17 @@ export fn Run.outcome(self, vial: Int) -> Outcome? {
     }
   }
 
+  // **No false lows.**
+  claim if result is some(:released(found) | :flagged(found)) {
+    not rules.is_too_low(@log.method, @log.entries[found.measured_at])
+  }
+
+  // Whatever counts as too low, a sample that's reported from a dilution never looks like clean
+  // water.
+  claim if result is some(:released(found) | :flagged(found)) and found.dilution > 1 {
+    2 * found.concentration >= @log.method.top_of_range
+  }
+
   // Nothing that could be released is held back.
   claim if result is some(judged) {
     (judged is :released(_)) == rules.has_clean_result(@log, vial)

@@ -168,10 +168,16 @@ fn Auditor.watch_sample(edit self, step: Step, found: Int?) {
   // No sample is wasted on a measurement that it doesn't need.
   expect not @released.has(vial) and not @batch.any(each => each.vial == vial and each.is_clean)
   expect not (@is_in_doubt and @batch.any(each => each.vial == vial))
-  if found is some(value) and value <= 1000 {
+  if found is some(value) and value <= 1000 and not is_too_low(@method, step, value) {
     is_clean = @is_clean and @is_check_clean and not @is_in_doubt
     @batch.push(Candidate { vial, concentration: value * step.dilution, is_clean })
   }
+}
+
+fn is_too_low(method: Method, step: Step, found: Int) -> Bool {
+  ladder = List.filled_by(8, steps => Int(method.dilution_step).pow(steps))
+  before = ladder.last_where(dilution => dilution < step.dilution) else return false
+  found * step.dilution < 500 * before
 }
 
 fn Auditor.compare(self, run: Run) {

@@ -163,6 +163,22 @@ pub spec fn follows_only_standards(log: Journal, at: Int) -> Bool {
   }
 }
 
+// The dilution one step before this one, which is the greatest power of `dilution_step` below it.
+pub spec fn dilution_before(method: Method, dilution: Int) -> Int {
+  claim 1 <= result and (result < dilution or result == 1)
+
+  step = Int(method.dilution_step)
+  if step < 2 or dilution <= step { return 1 }
+  step * dilution_before(method, dilution.ceil_div(step))
+}
+
+// The entry is a dilution, and its result is under half of what the one before it could have read.
+pub spec fn is_too_low(method: Method, entry: Entry) -> Bool {
+  :value(found) = entry.reading else return false
+  dilution = Int(entry.step.dilution)
+  dilution > 1 and 2 * found * dilution < method.top_of_range * dilution_before(method, dilution)
+}
+
 // The entry `at` is a reading of this sample, no higher than the top of the range.
 pub spec fn is_reading_of(log: Journal, vial: Int, at: Int) -> Bool {
   entry = log.entries.get(at) else return false
