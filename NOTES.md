@@ -4,9 +4,9 @@
 - When a calibration in doubt fails a check, and only reruns for traces are left, is another
   calibration "extra"? It's made, since the failed check ordered it and it can clear those flags
   (rule 7). The alternative is to end as complete, with the flags.
-- Should a sample that reads too high on a dirty needle be rerun before it's diluted? It's diluted,
-  so one that only traces made high loses precision: 300 ng/L was released as 460, at ten times.
-  A rerun first would cost each truly high sample a try and a whole dose.
+- What if a dilution that's too low to trust may carry traces, and the step back lacks the sample
+  for it? It can't be flagged, so to keep rule 2 the same dilution is rerun cleanly, though the
+  ticket asks for the earlier one. The alternative is to pass the sample over, which saves a try.
 - Does a measurement have one reading? It's taken to, so a run follows one analyte.
 - Who fits the calibration curve? The instrument is taken to. The library says which standards to
   measure, and is then told concentrations.
@@ -37,6 +37,7 @@
 7. **The true ending.** A run is complete only if more time would do nothing for any sample. Any
    other ending names something that has really run out.
 8. **No doubtful curves.** No result is released from a calibration in doubt.
+9. **No false lows.** No result, released or flagged, comes from a reading that's too low to trust.
 
 ## Other rules
 - A calibration measures every standard vial, weakest first. It isn't begun if one is short. A lost
@@ -51,7 +52,8 @@
 - The range can't reach above the highest standard.
 - Each calibration is followed by a rinse and a check before any sample.
 - A lost or saturated check has failed. A failed check isn't repeated: it orders a recalibration.
-- A failed check discards its batch's readings, along with the dilutions that they called for.
+- A failed check discards its batch's readings, along with the dilutions and steps back that they
+  called for.
 - Samples go in tray order, so a rerun or a dilution comes before the samples that are still waiting.
 - A sample whose traces outlast the rinses waits for all the others, even for its next dilution, and
   then starts its own batch.
@@ -60,11 +62,16 @@
 - When the rinses give up or run out, the run goes on. What it measures then is rerun once a rinse
   reads clean and the calibration isn't in doubt, or else flagged.
 - A sample is pending until it's released or the run ends, so flags only appear at the end. The
-  latest confirmed reading is the one that's flagged, unless it was too high, which leaves no result.
+  latest confirmed reading is the one that's flagged, unless it was too high or too low to trust,
+  which leaves no result.
 - Each dilution is `dilution_step` times the last, and the final one is cut to `max_dilution`. The
   sample's share is rounded up to a whole microliter, so a mixture can be more than a dose.
-- A sample that reads too high is diluted, even if it may carry traces. If it may, and the dilution
-  can't be made, the same measurement is made again on a clean needle.
+- A diluted reading is too low to trust if its result is less than half of `top_of_range` times the
+  dilution one step before it. It uses a try, and the sample steps back to that earlier dilution.
+- A sample that reads too high is diluted, and one that reads too low steps back, even if it may
+  carry traces. If it may, and that can't be done, the same measurement is rerun cleanly.
+- A sample whose last try was confirmed, but too low to trust, is to be measured again as
+  `too_low_to_trust`. The morning report says that its lead may be high.
 - A sample that lacks the volume, the diluent or the tries for its next measurement is passed over.
 - Check, rinse and diluent come from the first such vial that has enough. A draw is never split.
 - A step's microliters count as used when it's given, even if its reading is lost.

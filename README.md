@@ -50,6 +50,8 @@ its header says so.
   each giving a number. No check has failed since, and no other calibration has been begun.
 - A result is a reading from that sample's vial, no higher than the top of the range, times the
   dilution. The microliters that were asked for make exactly that dilution.
+- No result, released or flagged, is too low to trust. A diluted one is at least half the top of the
+  range, times the dilution one step before its own.
 - A result isn't released if it, or either of its checks, came after a strong vial with no clean
   rinse in between.
 - Nor is it released from a calibration in doubt, which is one that was begun after a strong vial
@@ -58,7 +60,8 @@ its header says so.
   a standard or a rinse, and never a sample or a check.
 - A sample that has a reading which meets all of those is released, and its result never changes.
 - Any other sample is pending until the run ends, and no longer. It's then flagged if its latest
-  confirmed reading is in range. Otherwise its reason is what went wrong with its last try.
+  confirmed reading is neither too high nor too low. Otherwise its reason is what went wrong with
+  its last try.
 
 **Steps**
 - Each step draws from a vial of the kind and the concentration that it names.
@@ -78,14 +81,14 @@ its header says so.
   step takes longer than `seconds_per_step`, the time is always there, and the run ends by the
   deadline (proved.stet).
 - Unless you stop it, a run ends as `complete` exactly when no sample is waiting for a check, and
-  none has the tries and the solutions for a first reading, a dilution or a clean rerun that it
-  needs. On a dirty needle, a clean rerun also takes a rinse that `max_rinses` still allows, and
-  there can be none while a calibration in doubt is in use. If it ends for lack of time,
-  calibrations, a standard or check solution, it really lacks that. With no deadline, it never lacks
-  time.
+  none has the tries and the solutions for the measurement that it needs: a first reading, a
+  dilution, another after one that's too low, or a clean rerun. On a dirty needle, a clean rerun
+  also takes a rinse that `max_rinses` still allows, and there can be none while a calibration in
+  doubt is in use. If it ends for lack of time, calibrations, a standard or check solution, it
+  really lacks that. With no deadline, it never lacks time.
 - A run isn't `complete` while a sample's latest confirmed reading may carry traces, even one that's
-  too high, and there are the tries, the solutions and a rinse to repeat that measurement, unless
-  the calibration in use is in doubt.
+  too high or too low, and there are the tries, the solutions and a rinse to repeat that
+  measurement, unless the calibration in use is in doubt.
 - `next`, `report`, `stop` and `outcome` return, and don't panic.
 
 ## Where the proofs stop
@@ -104,11 +107,11 @@ its header says so.
 ## What's only tested
 
 - Which of the allowed steps comes next: that samples go in tray order, that one whose traces
-  outlast the rinses goes last, that each dilution is the next one up, and that no sample is rerun
-  without need, or for traces under a calibration in doubt. The same goes for which spare vial is
-  used, and which ending is given when two are true. Examples test these. So do thousands of
-  generated nights, with up to six standards and steps that overrun, in which each step has to pass
-  an auditor and match a plain model (model.tests).
+  outlast the rinses goes last, that each dilution is the next one up or one step back, and that no
+  sample is rerun without need, or for traces under a calibration in doubt. The same goes for which
+  spare vial is used, and which ending is given when two are true. Examples test these. So do
+  thousands of generated nights, with up to six standards and steps that overrun, in which each step
+  has to pass an auditor and match a plain model (model.tests).
   A rinse or a calibration can still be wasted, if the time or the check solution then runs out.
 - Which fault is named when a setup is refused.
 - Accuracy. Over 3,000 simulated nights with drift, clogs, carryover and lost readings, each

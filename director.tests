@@ -38,6 +38,7 @@ fn usual_reading(step: Step) -> Reading {
     :standard(point) => :value(point.known)
     :check(known) => :value(known)
     :rinse => :value(0)
+    :sample if step.dilution > 1 => :value(200)
     :sample => :value(20)
   }
 }
@@ -194,7 +195,7 @@ test "a diluted sample that outlasts the rinses goes last too" {
   var run = Run(one_rinse, tray_of(3))
   expect run.play([("s0", :saturated), ("s0/10", :value(1001)), dirty_rinse])
     == "{start} s0 rinse s0/10 rinse s1 rinse s1 s2 check s0/100 rinse check"
-  expect run.released(0) == 2000
+  expect run.released(0) == 20_000
 }
 
 test "a sample that outlasts the rinses isn't tried again before the others" {
@@ -264,14 +265,14 @@ test "a dilution that traces may have pushed too high is rerun, if the next can'
   var run = Run(one_rinse, vials)
   expect run.play([("s0", :saturated), dirty_rinse, dirty_rinse, ("s0/10", :saturated)])
     == "{start} s0 rinse check rinse s0/10 rinse check s0/10 rinse check"
-  expect run.released(0) == 200
+  expect run.released(0) == 2000
 }
 
 test "a failed check undoes the dilutions that its batch asked for, and no earlier ones" {
   var run = Run(usual, tray_of(2))
   expect run.play([("s1", :saturated), good_check, ("s1/10", :saturated), bad_check])
     == "{start} s0 s1 rinse check s1/10 rinse s1/100 rinse check {start} s1/10 rinse check"
-  expect run.released(1) == 200
+  expect run.released(1) == 2000
 }
 
 test "the largest dose and dilution ask for no more than a vial holds" {
@@ -540,4 +541,36 @@ test "a dilution that was cut short is judged by the one before it, and goes bac
   expect less.play(high + [("s0/25", :value(9999)), ("s0/10", :value(30_000))])
     == "{demo_start} s0 rinse s0/10 rinse s0/25 rinse s0/10 rinse check"
   expect less.verdicts() == ["released 300000"]
+}
+
+test "a failed check undoes a step back" {
+  var run = Run(Method { ..demo, samples_between_checks: 1 }, demo_tray(1))
+  expect run.play(contradicted + [("check", :value(10_000)), ("s0/10", :value(8300))])
+    == "{demo_start} s0 rinse check s0/10 rinse check {demo_start} s0/10 rinse check"
+  expect run.verdicts() == ["released 83000"]
+}
+
+test "a step back is made under a calibration in doubt" {
+  var run = Run(demo, demo_tray(1))
+  expect run.play(into_doubt + contradicted + [("s0", :value(78))])
+    == "{until_doubt} {demo_start} s0 rinse s0/10 rinse s0 check"
+  expect run.verdicts() == ["flagged 78"]
+}
+
+test "a sample that lacks the volume for a step back is passed over" {
+  var vials = demo_tray(1)
+  vials[0].microliters = 1999
+  var run = Run(demo, vials)
+  expect run.play(contradicted) == "{demo_start} s0 rinse s0/10 rinse check"
+  expect run.verdicts() == ["too_low_to_trust"]
+}
+
+test "a low dilution that may carry traces is rerun, if the step back can't be made" {
+  var vials = demo_tray(1)
+  vials[0].microliters = 1999
+  var run = Run(Method { ..demo, max_rinses: 1, samples_between_checks: 1 }, vials)
+  dirty: (Str, Reading) = ("rinse", :value(400))
+  expect run.play([("s0", :saturated), dirty, dirty, ("s0/10", :value(3)), ("s0/10", :value(8300))])
+    == "{demo_start} s0 rinse check rinse s0/10 rinse check s0/10 rinse check"
+  expect run.verdicts() == ["released 83000"]
 }

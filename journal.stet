@@ -32,6 +32,7 @@ pub type Journal {
   // Whether the latest calibration is in doubt.
   pub readonly is_in_doubt: Bool = false,
 }
+  claim rules.is_sound_method(@method)
   claim @is_dirty == rules.follows_traces(@method, @entries, @entries.size)
   claim every at, entry in @entries {
     entry.may_carry_traces == rules.follows_traces(@method, @entries, at)
@@ -48,7 +49,11 @@ pub spec fn Journal.follows(self, before: Journal) -> Bool {
     and @entries[..before.entries.size] == before.entries
 }
 
-pub fn Journal.new(method: Method) -> Journal { Journal { method } }
+pub fn Journal.new(method: Method) -> Journal {
+  proved require rules.is_sound_method(method)
+
+  Journal { method }
+}
 
 pub fn Journal.record(edit self, step: Step, reading: Reading) {
   if step.purpose is :standard(point) and point.is_first {
@@ -87,6 +92,18 @@ pub fn leaves_traces(method: Method, step: Step, reading: Reading) -> Bool {
 // A blank that reads far below zero shows a baseline that's too low, which could be hiding traces.
 fn reads_clean(method: Method, reading: Reading) -> Bool {
   reading is :value(found) and Int(found).abs() <= method.clean_within
+}
+
+// A sample is only diluted once it has read above the range, so a result far below that contradicts
+// the reading before it.
+pub fn is_too_low(method: Method, entry: Entry) -> Bool {
+  proved require method.dilution_step >= 2
+  claim result == rules.is_too_low(method, entry)
+
+  :value(found) = entry.reading else return false
+  dilution = entry.step.dilution
+  dilution > 1
+    and 2 * Int(found) * dilution < Int(method.top_of_range) * method.dilution_before(dilution)
 }
 
 // Returns the checks that confirm the measurement at this position, if there are any yet.

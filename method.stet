@@ -1,5 +1,6 @@
 // The lab's settings for a run, and the tests that they and the tray must pass before it starts.
 
+import ./rules
 import ./tray { Concentration, Vial }
 
 pub data Method {
@@ -93,4 +94,30 @@ fn Method.has_bad_concentration(self, vial: Vial) -> Bool {
     :check(known) => not 1 <= known <= @top_of_range
     :empty | :sample | :rinse | :diluent => false
   }
+}
+
+// The dilution that's one step before this one. The last step may have been cut short, so this
+// counts up from an undiluted sample.
+pub fn Method.dilution_before(self, dilution: u16) -> u16 {
+  proved require @dilution_step >= 2
+  claim result == rules.dilution_before(self, dilution)
+
+  var before: u16 = 1
+  while Int(before) * @dilution_step < dilution {
+    invariant before >= 1
+    invariant rules.dilution_before(self, dilution)
+      == before * rules.dilution_before(self, Int(dilution).ceil_div(before))
+    decreases Int(dilution) - before
+
+    proof divides_in_two_steps(dilution, before, @dilution_step)
+    before *= @dilution_step
+  }
+
+  before
+}
+
+proof fn divides_in_two_steps(whole: Int, first: Int, second: Int) {
+  require whole >= 0, first >= 1, second >= 1
+  claim whole.ceil_div(first).ceil_div(second) == whole.ceil_div(first * second)
+  claim (whole.ceil_div(first) <= second) == (whole <= first * second)
 }

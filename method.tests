@@ -34,3 +34,10 @@ test "a known solution with an impossible concentration is named" {
   vial = each(full(:standard(-1)), full(:check(0)), full(:check(1001)))
   expect usual.setup_error(tray_of(1) + [vial]) == :bad_concentration(tray_of(1).size)
 }
+
+test "the dilution before another is the step that it was reached from" {
+  expect [1, 2, 10, 11, 25, 100, 101].map(dilution => usual.dilution_before(u16(dilution)))
+    == [1, 1, 1, 10, 10, 10, 100]
+  expect Method { ..usual, dilution_step: 2 }.dilution_before(65_535) == 32_768
+  expect Method { ..usual, dilution_step: 65_534 }.dilution_before(65_535) == 65_534
+}

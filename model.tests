@@ -213,13 +213,36 @@ fn Night.helpful_dilutions(self, tries: [Size]) -> List<Int> {
   dilution = Int(@history[at].0.dilution)
   may_carry_traces = not @is_clean(at) or @is_in_doubt(at)
   is_in_range = @number(at) is some(found) and found <= @method.top_of_range
-  if not is_in_range and dilution < @method.max_dilution {
-    greater = min(dilution * @method.dilution_step, @method.max_dilution)
-    return if may_carry_traces and @would_a_rerun_help() { [greater, dilution] } else { [greater] }
+  ladder = @dilutions()
+  rung = ladder.find(dilution) else panic("a dilution is one of the method's")
+  is_too_low = rung > 0
+    and @number(at) is some(found)
+    and 2 * found * dilution < @method.top_of_range * ladder[rung - 1]
+  due = if is_too_low {
+    ladder.get(rung - 1)
+  } else if is_in_range {
+    none
+  } else {
+    ladder.get(rung + 1)
+  }
+
+  if due is some(other) {
+    return if may_carry_traces and @would_a_rerun_help() { [other, dilution] } else { [other] }
   }
 
   is_suspect = may_carry_traces or (@check_after(at) is some(check) and not @is_clean(check))
   if is_suspect and @would_a_rerun_help() { [dilution] } else { [] }
+}
+
+// Every dilution that the method allows, from 1 up.
+fn Night.dilutions(self) -> List<Int> {
+  var ladder = List<Int>(), dilution = 1
+  while dilution < @method.max_dilution {
+    ladder.push(dilution)
+    dilution *= @method.dilution_step
+  }
+
+  ladder + [Int(@method.max_dilution)]
 }
 
 fn Night.would_a_rerun_help(self) -> Bool {

@@ -266,6 +266,6 @@ test "the nights reach every ending and outcome" {
   expect seen.keys().sorted() == [
     "above_range", "complete", "diluted", "flagged", "not_confirmed", "not_measured",
     "out_of_calibrations", "out_of_check_solution", "out_of_standard", "out_of_time",
-    "reading_lost", "released",
+    "reading_lost", "released", "too_low_to_trust",
   ]
 }

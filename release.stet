@@ -1,6 +1,6 @@
 // Judges each sample from the journal.
 
-import ./journal { Bracket, Journal }
+import ./journal { Bracket, Journal, is_too_low }
 import ./rules
 
 pub data Result {
@@ -21,6 +21,9 @@ pub type Reason =
   // It read too high, perhaps from traces. It may still be measurable, since the run could have
   // lacked the time, the diluent or the tries to go on.
   | above_range
+  // Its reading was too low to be believed, so nothing is known of it. This isn't clean water: the
+  // sample may be the strongest on the tray.
+  | too_low_to_trust
 
 pub type Outcome =
   // There's nothing to release yet, and the run is still going.
@@ -62,7 +65,8 @@ fn first_clean_result(log: Journal, vial: Size) -> Result? {
   none
 }
 
-// The latest confirmed reading decides, so a sample that has since read too high has no result.
+// The latest confirmed reading decides, so a sample that has since read too high or too low has no
+// result.
 fn latest_result(log: Journal, vial: Size) -> Result? {
   claim if result is some(found) {
     rules.is_supported(log, vial, found) and rules.is_latest_confirmed(log, vial, found.measured_at)
@@ -85,6 +89,7 @@ fn result_at(log: Journal, vial: Size, at: Size) -> Result? {
   entry = log.entries[at]
   if not entry.step.measures_sample(vial) { return none }
   found = try entry.reading.at_most(log.method.top_of_range)
+  if is_too_low(log.method, entry) { return none }
   confirmed_by = try log.bracket(at)
   dilution = entry.step.dilution
   Result { concentration: Int(found) * dilution, dilution, measured_at: at, confirmed_by }
@@ -96,7 +101,8 @@ fn reason_for_no_result(log: Journal, vial: Size) -> Reason {
   last_try =
     log.entries.find_last_where(entry => entry.step.measures_sample(vial)) else return :not_measured
   if log.entries[last_try].reading is :lost { return :reading_lost }
-  if log.bracket(last_try) is none { :not_confirmed } else { :above_range }
+  if log.bracket(last_try) is none { return :not_confirmed }
+  if is_too_low(log.method, log.entries[last_try]) { :too_low_to_trust } else { :above_range }
 }
 
 // **No taking back.** One more entry in the journal changes no released result.

@@ -1,4 +1,5 @@
 import ./fixtures { Measurement, calibrated, failed, journal_of, passed, rinse, sample }
+import ./step { Step }
 
 fn final_outcome(measurements: [Measurement]) -> Outcome {
   outcome(journal_of(measurements), 0, is_run_over: true)
@@ -65,4 +66,15 @@ test "a flagged result outlasts a rerun that's lost or unconfirmed, but not one 
   expect final_outcome(suspect + [water, failed]) is :flagged(_)
   expect final_outcome(suspect + [sample(0, :saturated), clean, passed])
     == :measure_again(:above_range)
+}
+
+fn diluted(found: i32) -> Measurement { (Step { ..water.0, dilution: 10 }, :value(found)) }
+
+test "a dilution that's too low to trust isn't flagged, and leaves no result if it's confirmed" {
+  suspect = [passed, strong, diluted(50), clean, passed]
+  expect final_outcome(suspect) is :flagged(Result { concentration: 500, .. })
+  expect final_outcome(suspect + [diluted(49), failed])
+    is :flagged(Result { concentration: 500, .. })
+  expect final_outcome(suspect + [diluted(49), passed]) == :measure_again(:too_low_to_trust)
+  expect final_outcome([passed, diluted(49), failed]) == :measure_again(:not_confirmed)
 }

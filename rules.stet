@@ -166,6 +166,7 @@ pub spec fn follows_only_standards(log: Journal, at: Int) -> Bool {
 // The dilution one step before this one, which is the greatest power of `dilution_step` below it.
 pub spec fn dilution_before(method: Method, dilution: Int) -> Int {
   claim 1 <= result and (result < dilution or result == 1)
+  decreases max(dilution, 0)
 
   step = Int(method.dilution_step)
   if step < 2 or dilution <= step { return 1 }
@@ -179,13 +180,15 @@ pub spec fn is_too_low(method: Method, entry: Entry) -> Bool {
   dilution > 1 and 2 * found * dilution < method.top_of_range * dilution_before(method, dilution)
 }
 
-// The entry `at` is a reading of this sample, no higher than the top of the range.
+// The entry `at` is a reading of this sample, no higher than the top of the range and not too low
+// to trust.
 pub spec fn is_reading_of(log: Journal, vial: Int, at: Int) -> Bool {
   entry = log.entries.get(at) else return false
   entry.step.purpose is :sample
     and entry.step.draw.vial == vial
     and entry.reading is :value(found)
     and found <= log.method.top_of_range
+    and not is_too_low(log.method, entry)
 }
 
 // **The right number,** from a measurement that lies between the checks that the result names.
@@ -238,8 +241,8 @@ pub spec fn is_try_of(log: Journal, vial: Int, at: Int) -> Bool {
     and entry.step.draw.vial == vial
 }
 
-// The entry `at` gave a reading for this sample, though perhaps too high a one, between two passing
-// checks.
+// The entry `at` gave a reading for this sample, though perhaps too high or too low a one, between
+// two passing checks.
 pub spec fn is_confirmed_try(log: Journal, vial: Int, at: Int) -> Bool {
   is_try_of(log, vial, at) and log.entries[at].reading is not :lost and is_confirmed(log, at)
 }
@@ -266,7 +269,9 @@ pub spec fn is_true_reason(log: Journal, vial: Int, reason: Reason) -> Bool {
     is_try_of(log, vial, at)
       and (every later in at + 1..log.entries.size { not is_try_of(log, vial, later) })
       and (reason is :reading_lost) == (log.entries[at].reading is :lost)
-      and (reason is :above_range) == is_confirmed_try(log, vial, at)
+      and (reason is :above_range | :too_low_to_trust) == is_confirmed_try(log, vial, at)
+      and (reason is :too_low_to_trust)
+        == (is_confirmed_try(log, vial, at) and is_too_low(log.method, log.entries[at]))
       and not (reason is :above_range and is_reading_of(log, vial, at))
   }
 }
@@ -476,18 +481,20 @@ pub spec fn can_mix(vials: [Vial], vial: Int, dose: Int, dilution: Int) -> Bool 
     })
 }
 
-// The entry read too high, and the method allows a greater dilution.
-pub spec fn calls_for_dilution(method: Method, entry: Entry) -> Bool {
+// The entry read too low to trust, or else too high where the method allows a greater dilution.
+pub spec fn calls_for_another_try(method: Method, entry: Entry) -> Bool {
+  if is_too_low(method, entry) { return true }
   entry.step.dilution < method.max_dilution
     and (entry.reading is not :value(found) or found > method.top_of_range)
 }
 
 pub spec fn dilution_after(method: Method, entry: Entry) -> Int {
+  if is_too_low(method, entry) { return dilution_before(method, entry.step.dilution) }
   min(Int(entry.step.dilution) * method.dilution_step, Int(method.max_dilution))
 }
 
 // The sample has the tries and the volume for a measurement that would help it. It has no confirmed
-// reading yet, or its latest one needs diluting, or may carry traces that could be rinsed away.
+// reading yet, or its latest one calls for another, or may carry traces that could be rinsed away.
 pub spec fn can_do_more_for(log: Journal, left: [Vial], vial: Int) -> Bool {
   if tries_of(log.entries, vial) >= log.method.max_tries { return false }
   if every at in 0..log.entries.size { not is_confirmed_try(log, vial, at) } {
@@ -503,7 +510,7 @@ pub spec fn can_improve_on(log: Journal, left: [Vial], vial: Int, at: Int) -> Bo
   entry = log.entries.get(at) else return false
   dose = log.method.dose_microliters
   can_rerun = can_rerun_cleanly(log, left) and can_mix(left, vial, dose, entry.step.dilution)
-  if calls_for_dilution(log.method, entry) {
+  if calls_for_another_try(log.method, entry) {
     can_mix(left, vial, dose, dilution_after(log.method, entry))
       or (can_rerun and is_suspect(log, at))
   } else {

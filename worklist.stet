@@ -2,7 +2,7 @@
 
 part proofs/worklist
 
-import ./journal { Entry, Journal }
+import ./journal { Entry, Journal, is_too_low }
 import ./method { Method }
 import ./rules
 import ./step { Step }
@@ -20,8 +20,8 @@ type Dilution = u16 where it >= 1
 type Progress {
   need: Need = :measurement,
   dilution: Dilution = 1,
-  // It read too high at this dilution, but traces may have done that. So if the greater one can't
-  // be made, a clean rerun is still worth a try.
+  // It read too high or too low at this dilution, but may have carried traces. So if the one that's
+  // due can't be made, a clean rerun is still worth a try.
   doubted: Dilution? = none,
 }
 
@@ -29,7 +29,7 @@ type Sample {
   tries: Int = 0,
   progress: Progress = Progress {},
   // Where it stood at the last passing check. A failed check puts it back to this, since a reading
-  // that can't be trusted is no reason to dilute.
+  // that can't be trusted is no reason to change the dilution.
   confirmed: Progress = Progress {},
   // Its traces have outlasted the rinses.
   is_set_aside: Bool = false,
@@ -91,15 +91,25 @@ fn sample_step(tray: Tray, vial: Size, dose: u32, dilution: Dilution, most_dilue
 }
 
 pub fn Worklist.observe(edit self, method: Method, entry: Entry) {
+  proved require method.dilution_step >= 2
+
   edit sample = @samples.get(entry.step.draw.vial) else panic("sample steps come from the worklist")
   sample.tries += 1
   if entry.reading is :lost { return }
 
   dilution = Dilution.of(entry.step.dilution) else panic("sample steps come from the worklist")
   is_too_high = entry.reading.at_most(method.top_of_range) is none
-  if is_too_high and next_dilution(method, dilution) is some(higher) {
+  called_for = if is_too_low(method, entry) {
+    Dilution.of(method.dilution_before(dilution))
+  } else if is_too_high {
+    next_dilution(method, dilution)
+  } else {
+    none
+  }
+
+  if called_for is some(next) {
     doubted = if entry.is_suspect() { dilution } else { none }
-    sample.progress = Progress { need: :measurement, dilution: higher, doubted }
+    sample.progress = Progress { need: :measurement, dilution: next, doubted }
   } else {
     need: Need = if entry.is_suspect() { :clean_rerun } else { :nothing }
     sample.progress = Progress { need, dilution }

@@ -58,7 +58,7 @@ spec fn Sample.follows(self, was: Sample, method: Method, vial: Size, entry: Ent
 
 // This is what a sample needs after this reading of it.
 spec fn Progress.comes_from(self, method: Method, entry: Entry, is_suspect: Bool) -> Bool {
-  if rules.calls_for_dilution(method, entry) {
+  if rules.calls_for_another_try(method, entry) {
     return @need is :measurement
       and @dilution == rules.dilution_after(method, entry)
       and (@doubted is not none) == entry.is_suspect()

@@ -15,6 +15,10 @@ compile hosts/c/overnight.c hosts/c/instrument.c -o dist/overnight
 dist/overnight > dist/overnight.txt
 diff hosts/c/overnight.expected dist/overnight.txt
 
+compile hosts/c/test_report.c hosts/c/instrument.c -o dist/test_report
+dist/test_report > dist/report.txt
+diff hosts/c/test_report.expected dist/report.txt
+
 compile hosts/c/test_accuracy.c hosts/c/instrument.c -o dist/test_accuracy
 dist/test_accuracy
 dist/test_accuracy 10000

@@ -51,6 +51,7 @@ static const char *const reasons[] = {
   [director_Reason_reading_lost] = "the reading was lost",
   [director_Reason_not_confirmed] = "no passing check after it",
   [director_Reason_above_range] = "it read above the range",
+  [director_Reason_too_low_to_trust] = "the reading can't be trusted, and the lead may be HIGH",
 };
 
 static void print_step(int64_t seconds, const director_Step *step, director_Reading reading) {

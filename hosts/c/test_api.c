@@ -13,6 +13,12 @@
 
 #define NO_DEADLINE INT64_MAX
 
+// Callers may have stored these.
+_Static_assert(director_Reason_not_measured == 0 && director_Reason_reading_lost == 1 &&
+                 director_Reason_not_confirmed == 2 && director_Reason_above_range == 3 &&
+                 director_Reason_too_low_to_trust == 4,
+               "a reason's value has changed");
+
 static const director_Method usual = {
   .dose_microliters = 100,
   .seconds_per_step = 60,
