@@ -574,3 +574,18 @@ test "a low dilution that may carry traces is rerun, if the step back can't be m
     == "{demo_start} s0 rinse check rinse s0/10 rinse check s0/10 rinse check"
   expect run.verdicts() == ["released 83000"]
 }
+
+test "a reading is released down to minus `clean_within`, and measured again below that" {
+  var noise = Run(demo, demo_tray(1)), lower = Run(demo, demo_tray(1))
+  expect noise.play([("s0", :value(-50))]) == "{demo_start} s0 check"
+  expect noise.verdicts() == ["released -50"]
+  expect lower.play([("s0", :value(-51)), ("s0", :value(12))]) == "{demo_start} s0 s0 check"
+  expect lower.verdicts() == ["released 12"]
+}
+
+test "a sample that always reads far below zero uses up its tries, and has no result" {
+  far_below: (Str, Reading) = ("s0", :value(each(-40_000, i32.min_value())))
+  var run = Run(demo, demo_tray(1))
+  expect run.play(List.filled(6, far_below)) == "{demo_start} s0 s0 s0 s0 s0 check s0 check"
+  expect run.verdicts() == ["too_low_to_trust"]
+}
