@@ -295,6 +295,11 @@ export fn Run.outcome(self, vial: Int) -> Outcome? {
     2 * found.concentration >= @log.method.top_of_range
   }
 
+  // And no result at all is further below zero than a clean blank can read.
+  claim if result is some(:released(found) | :flagged(found)) {
+    found.concentration >= -@log.method.clean_within
+  }
+
   // Nothing that could be released is held back.
   claim if result is some(judged) {
     (judged is :released(_)) == rules.has_clean_result(@log, vial)

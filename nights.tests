@@ -58,6 +58,7 @@ fn draw_reading(edit rng: random.Rng, step: Step, trouble: Int) -> Reading {
       :lost,
       :saturated,
       :value(-6),
+      :value(-5),
       :value(6),
       :value(601),
       :value(1000),
@@ -176,7 +177,7 @@ fn Auditor.watch_sample(edit self, step: Step, found: Int?) {
 
 fn is_too_low(method: Method, step: Step, found: Int) -> Bool {
   ladder = List.filled_by(8, steps => Int(method.dilution_step).pow(steps))
-  before = ladder.last_where(dilution => dilution < step.dilution) else return false
+  before = ladder.last_where(dilution => dilution < step.dilution) else return found < -5
   found * step.dilution < 500 * before
 }
 
