@@ -19,8 +19,6 @@
   rinses before the calibration starts again, when there may be no curve. They can be reported as
   lost. That takes `max_rinses` steps and doses, and if it uses up the rinse, the whole tray is
   flagged. The alternative is a single rinse that isn't read, which could leave more in the blank.
-- Should a sample that reads far below zero, or below the weakest standard, be held back? It's
-  released as it was read, however low. The alternative is a lower limit in the method.
 - Should the last of the rinse be saved for the results? It isn't. A dilution is made even with no
   rinse to follow it, which flags its batch and all later ones. It could wait for the other samples.
 
@@ -68,6 +66,8 @@
   sample's share is rounded up to a whole microliter, so a mixture can be more than a dose.
 - A diluted reading is too low to trust if its result is less than half of `top_of_range` times the
   dilution one step before it. It uses a try, and the sample steps back to that earlier dilution.
+- An undiluted reading below minus `clean_within` is too low to trust as well. It uses a try, and
+  the sample is measured again, undiluted. There's no other lower limit.
 - A sample that reads too high is diluted, and one that reads too low steps back, even if it may
   carry traces. If it may, and that can't be done, the same measurement is rerun cleanly.
 - A sample whose last try was confirmed, but too low to trust, is to be measured again as

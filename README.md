@@ -50,8 +50,8 @@ its header says so.
   each giving a number. No check has failed since, and no other calibration has been begun.
 - A result is a reading from that sample's vial, no higher than the top of the range, times the
   dilution. The microliters that were asked for make exactly that dilution.
-- No result, released or flagged, is too low to trust. A diluted one is at least half the top of the
-  range, times the dilution one step before its own.
+- No result, released or flagged, is too low to trust. None is below minus `clean_within`, and a
+  diluted one is at least half the top of the range, times the dilution one step before its own.
 - A result isn't released if it, or either of its checks, came after a strong vial with no clean
   rinse in between.
 - Nor is it released from a calibration in doubt, which is one that was begun after a strong vial
@@ -102,7 +102,8 @@ its header says so.
 - A calibration that isn't in doubt can still carry some traces. A rinse is read by the curve before
   it, and a curve that's in doubt reads low, so it can call a needle clean that isn't. A restart can
   carry traces of the broken calibration's standards. No result is flagged for either.
-- The range has no lower end, so a reading is released however low it is.
+- A reading that's wrongly low is only caught if it's far below zero, or contradicts the reading
+  before its dilution. A first reading of 3 is released, whatever is really in the vial.
 
 ## What's only tested
 

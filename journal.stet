@@ -94,16 +94,16 @@ fn reads_clean(method: Method, reading: Reading) -> Bool {
   reading is :value(found) and Int(found).abs() <= method.clean_within
 }
 
-// A sample is only diluted once it has read above the range, so a result far below that contradicts
-// the reading before it.
+// Noise can take a sample only as far below zero as a clean blank. And one is only diluted once it
+// has read above the range, so a result far below that contradicts the reading before it.
 pub fn is_too_low(method: Method, entry: Entry) -> Bool {
-  proved require method.dilution_step >= 2
+  proved require rules.is_sound_method(method)
   claim result == rules.is_too_low(method, entry)
 
   :value(found) = entry.reading else return false
   dilution = entry.step.dilution
-  dilution > 1
-    and 2 * Int(found) * dilution < Int(method.top_of_range) * method.dilution_before(dilution)
+  if dilution <= 1 { return found < -method.clean_within }
+  2 * Int(found) * dilution < Int(method.top_of_range) * method.dilution_before(dilution)
 }
 
 // Returns the checks that confirm the measurement at this position, if there are any yet.

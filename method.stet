@@ -16,7 +16,8 @@ pub data Method {
   samples_between_checks: u32,
   // A reading above this may leave traces. From 0 to `top_of_range`.
   strong_above: Concentration,
-  // A rinse that reads this close to zero shows that the traces are gone. From 0 to `strong_above`.
+  // A rinse that reads this close to zero shows that the traces are gone, and a sample that reads
+  // further below zero is too low to trust. From 0 to `strong_above`.
   clean_within: Concentration,
   // The most rinses in a row. At least 1. No sample is started without time for this many.
   max_rinses: u32,
@@ -97,7 +98,7 @@ fn Method.has_bad_concentration(self, vial: Vial) -> Bool {
 }
 
 // The dilution that's one step before this one. The last step may have been cut short, so this
-// counts up from an undiluted sample.
+// counts up from an undiluted sample, which has none before it and stays at 1.
 pub fn Method.dilution_before(self, dilution: u16) -> u16 {
   proved require @dilution_step >= 2
   claim result == rules.dilution_before(self, dilution)

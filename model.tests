@@ -215,6 +215,7 @@ fn Night.helpful_dilutions(self, tries: [Size]) -> List<Int> {
   is_in_range = @number(at) is some(found) and found <= @method.top_of_range
   ladder = @dilutions()
   rung = ladder.find(dilution) else panic("a dilution is one of the method's")
+  if rung == 0 and @number(at) is some(found) and found < -@method.clean_within { return [1] }
   is_too_low = rung > 0
     and @number(at) is some(found)
     and 2 * found * dilution < @method.top_of_range * ladder[rung - 1]

@@ -29,8 +29,8 @@ test "after a failed check, it's the rerun that's released" {
   ]) is :released(Result { concentration: 11, .. })
 }
 
-test "the top of the range is released, and so is a reading below zero" {
-  found = i32(each(1000, -3))
+test "the top of the range is released, and so is a reading just below zero" {
+  found = i32(each(1000, -3, -5))
   expect final_outcome([passed, sample(0, :value(found)), rinse(:value(0)), passed])
       is :released(released)
     and released.concentration == found
@@ -77,4 +77,11 @@ test "a dilution that's too low to trust isn't flagged, and leaves no result if 
     is :flagged(Result { concentration: 500, .. })
   expect final_outcome(suspect + [diluted(49), passed]) == :measure_again(:too_low_to_trust)
   expect final_outcome([passed, diluted(49), failed]) == :measure_again(:not_confirmed)
+}
+
+test "a reading far below zero isn't flagged either, and leaves no result if it's confirmed" {
+  far_below = sample(0, :value(-6))
+  expect final_outcome([passed, strong, far_below, passed]) == :measure_again(:too_low_to_trust)
+  expect final_outcome([passed, strong, water, clean, far_below, passed])
+    == :measure_again(:too_low_to_trust)
 }

@@ -173,11 +173,13 @@ pub spec fn dilution_before(method: Method, dilution: Int) -> Int {
   step * dilution_before(method, dilution.ceil_div(step))
 }
 
-// The entry is a dilution, and its result is under half of what the one before it could have read.
+// The entry is further below zero than a clean blank, or it's a dilution whose result is under half
+// of what the one before it could have read.
 pub spec fn is_too_low(method: Method, entry: Entry) -> Bool {
   :value(found) = entry.reading else return false
   dilution = Int(entry.step.dilution)
-  dilution > 1 and 2 * found * dilution < method.top_of_range * dilution_before(method, dilution)
+  if dilution <= 1 { return found < -method.clean_within }
+  2 * found * dilution < method.top_of_range * dilution_before(method, dilution)
 }
 
 // The entry `at` is a reading of this sample, no higher than the top of the range and not too low

@@ -91,7 +91,7 @@ fn sample_step(tray: Tray, vial: Size, dose: u32, dilution: Dilution, most_dilue
 }
 
 pub fn Worklist.observe(edit self, method: Method, entry: Entry) {
-  proved require method.dilution_step >= 2
+  proved require rules.is_sound_method(method)
 
   edit sample = @samples.get(entry.step.draw.vial) else panic("sample steps come from the worklist")
   sample.tries += 1

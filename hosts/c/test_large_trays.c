@@ -30,6 +30,7 @@ static const Stock stocks[] = {
 
 static const director_Reading sample_readings[] = {
   {.kind = director_Reading_value, .value = 300},
+  {.kind = director_Reading_value, .value = -40000},
   {.kind = director_Reading_lost},
   {.kind = director_Reading_saturated},
 };
