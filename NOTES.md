@@ -7,20 +7,6 @@
 - What if a dilution that's too low to trust may carry traces, and the step back lacks the sample
   for it? It can't be flagged, so to keep rule 2 the same dilution is rerun cleanly, though the
   ticket asks for the earlier one. The alternative is to pass the sample over, which saves a try.
-- Does a measurement have one reading? It's taken to, so a run follows one analyte.
-- Who fits the calibration curve? The instrument is taken to. The library says which standards to
-  measure, and is then told concentrations.
-- May a flagged result leave the lab? It's kept apart from the released ones, for a chemist to decide.
-- Does a check count if it may carry traces? Traces could lift a low check into passing, so the
-  results on both sides of it are rerun or flagged. That's stricter than SPEC.md asks.
-- How are dilutions made? The instrument is taken to mix sample and diluent as it draws them, afresh
-  for each measurement, with no vial to hold the mixture and no smallest draw.
-- Can the instrument read a rinse after a calibration has broken off? A lost standard is followed by
-  rinses before the calibration starts again, when there may be no curve. They can be reported as
-  lost. That takes `max_rinses` steps and doses, and if it uses up the rinse, the whole tray is
-  flagged. The alternative is a single rinse that isn't read, which could leave more in the blank.
-- Should the last of the rinse be saved for the results? It isn't. A dilution is made even with no
-  rinse to follow it, which flags its batch and all later ones. It could wait for the other samples.
 
 ## Rules that must always hold
 1. **Between checks.** A result is released only when it lies between two passing checks under the
@@ -32,14 +18,23 @@
 5. **No taking back.** A result that has been released never changes.
 6. **Done by morning.** The run ends, and no sample is started without the time and the check
    solution to confirm it. The last batch gets its check, if there's time for one step.
-7. **The true ending.** A run is complete only if more time would do nothing for any sample. Any
-   other ending names something that has really run out.
+7. **The true ending.** A run is complete only if more time would do nothing for any sample, short
+   of replacing a calibration in doubt. Any other ending names something that has really run out.
 8. **No doubtful curves.** No result is released from a calibration in doubt.
 9. **No false lows.** No result, released or flagged, comes from a reading that's too low to trust.
 
 ## Other rules
+- A measurement has one reading, so a run follows one analyte.
+- The instrument fits the curve. The library says which standards to measure, and is then told
+  concentrations.
+- The instrument mixes sample and diluent as it draws them, afresh for each measurement, with no vial
+  to hold the mixture and no smallest draw.
+- The needle is taken to be clean when a run starts.
+- A flagged result is kept apart from the released ones, and waits for a chemist.
 - A calibration measures every standard vial, weakest first. It isn't begun if one is short. A lost
   or saturated standard starts it again, which counts toward `max_calibrations`.
+- The rinses before a restart have no curve, and are reported as lost. That takes `max_rinses` steps
+  and doses, and if it uses up the rinse, the whole tray is flagged.
 - A calibration is in doubt if its first standard goes on a needle that may carry traces. A restart
   after a lost or saturated standard is the exception, since its rinses can't be read: it's in doubt
   only if the broken one was too. If such a rinse is reported as clean anyway, that ends the doubt.
@@ -50,6 +45,8 @@
 - The range can't reach above the highest standard.
 - Each calibration is followed by a rinse and a check before any sample.
 - A lost or saturated check has failed. A failed check isn't repeated: it orders a recalibration.
+- A check that may carry traces doesn't count, since they could lift a low one into passing. The
+  results on both sides of it are rerun or flagged.
 - A failed check discards its batch's readings, along with the dilutions and steps back that they
   called for.
 - Samples go in tray order, so a rerun or a dilution comes before the samples that are still waiting.
@@ -59,6 +56,8 @@
   no number. Only a rinse that reads within `clean_within` of zero, on either side, clears them.
 - When the rinses give up or run out, the run goes on. What it measures then is rerun once a rinse
   reads clean and the calibration isn't in doubt, or else flagged.
+- No rinse is saved for the end. A dilution is made even with no rinse to follow it, which flags its
+  batch and all later ones.
 - A sample is pending until it's released or the run ends, so flags only appear at the end. The
   latest confirmed reading is the one that's flagged, unless it was too high or too low to trust,
   which leaves no result.

@@ -37,6 +37,10 @@ Concentrations are whole numbers in one unit of your choice. A run lives in memo
 thread at a time. A `kind` that isn't one of the header's constants aborts the process, unless the
 call is inside `director_TRY`. NOTES.md has the rules for reruns, rinses and dilutions.
 
+If a result is flagged, its entry in the journal or one of its checks' has `may_carry_traces` or
+`is_calibration_in_doubt`. Never show `too_low_to_trust` as a low result: that sample may be the
+strongest on the tray.
+
 ## What's proved
 
 These hold for any tray, method, readings and deadlines. rules.stet has their exact terms. The
