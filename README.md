@@ -104,8 +104,9 @@ its header says so.
 - A whole calibration is one that was measured in full. Only the checks show that its curve is good,
   and the library can't see a fault that comes and goes between two passing checks.
 - A calibration that isn't in doubt can still carry some traces. A rinse is read by the curve before
-  it, and a curve that's in doubt reads low, so it can call a needle clean that isn't. A restart can
-  carry traces of the broken calibration's standards. No result is flagged for either.
+  it, and a curve that's in doubt reads low, so it can call a needle clean that isn't. On a
+  simulated instrument that washes out slowly, 248 ng/L was released as 52 that way. A restart can
+  also carry traces of the broken calibration's standards. No result is flagged for either.
 - A reading that's wrongly low is only caught if it's far below zero, or contradicts the reading
   before its dilution. A first reading of 3 is released, whatever is really in the vial.
 
@@ -121,5 +122,7 @@ its header says so.
 - Which fault is named when a setup is refused.
 - Accuracy. Over 3,000 simulated nights with drift, clogs, carryover and lost readings, each
   released result is compared with what was really in the vial. One more night has 10,000 samples.
+  Another 1,000 have traces that wash out slowly. They leave out the results that come after a
+  calibration in doubt has been replaced, for the limit that's given above.
 - Speed. A call's time grows with the tray, and so a night's grows with its square. A night of
   10,000 samples takes a few seconds of computing at most, whichever solution runs out.

@@ -17,6 +17,9 @@ static const director_Contents supplies[] = {
 
 enum { SUPPLY_COUNT = sizeof supplies / sizeof supplies[0] };
 
+// From this washout up, the rinses may give up before a recalibration.
+static const double slow_washout = 0.4;
+
 // Returns a number from 0 up to 1, in the same order on every machine.
 static double chance(void) {
   static uint64_t state = 1;
@@ -33,6 +36,15 @@ static double known_lead(director_Contents contents) {
 // blank standard, and dilution multiplies those.
 static bool is_accurate(director_Result result, double lead) {
   return fabs((double)result.concentration - lead) <= 0.11 * lead + 2.0 * lead_method.clean_within * result.dilution;
+}
+
+// A calibration in doubt had been replaced by the time of this result. Its curve read the rinses
+// before the next one, so with a slow washout the library can't promise accuracy (see README.md).
+static bool outlived_doubt(director_EntrySlice journal, director_Result result) {
+  for (int64_t at = 1; at <= result.measured_at; at++) {
+    if (journal.data[at - 1].is_calibration_in_doubt && !journal.data[at].is_calibration_in_doubt) return true;
+  }
+  return false;
 }
 
 // Returns how many results were released.
@@ -65,6 +77,7 @@ static int run_night(int samples, Instrument instrument) {
     if (outcome.kind != director_Outcome_released) continue;
     released++;
     if (is_accurate(outcome.released, instrument.vials[i].lead)) continue;
+    if (instrument.washout >= slow_washout && outlived_doubt(director_Run_journal(&made.ok), outcome.released)) continue;
     fprintf(stderr, "Released %.0f for a sample of %.0f.\n", (double)outcome.released.concentration, instrument.vials[i].lead);
     exit(1);
   }
@@ -84,13 +97,23 @@ int main(int argc, char **argv) {
     for (int night = 0; night < 3000; night++) {
       Instrument instrument = {.sensitivity = 1};
       instrument.drift = 0.004 * chance() - 0.002;
-      instrument.washout = 0.4 * chance();
+      instrument.washout = slow_washout * chance();
       instrument.clogs_at = (int64_t)(8 * 3600 * chance());
       // The last nights lose one of their first ten readings, which include the standards.
       if (night >= 2000) instrument.loses_at = (1 + night % 10) * lead_method.seconds_per_step;
       released += run_night(60, instrument);
       samples += 60;
     }
+
+    // More is flagged on these nights, so they're counted apart.
+    int despite_traces = 0;
+    for (int night = 0; night < 1000; night++) {
+      Instrument instrument = {.sensitivity = 1, .washout = slow_washout + 0.5 * chance()};
+      instrument.clogs_at = (int64_t)(8 * 3600 * chance());
+      despite_traces += run_night(60, instrument);
+    }
+    printf("Released %d of %d samples with a slow washout.\n", despite_traces, 1000 * 60);
+    if (despite_traces < 0.8 * 1000 * 60) return 1;
   }
 
   // A library that released nothing would never be wrong.
