@@ -22,7 +22,7 @@ type Progress {
   dilution: Dilution = 1,
   // It read too high or too low at this dilution, but may have carried traces. So if the one that's
   // due can't be made, a clean rerun is still worth a try.
-  doubted: Dilution? = none,
+  fallback: Dilution? = none,
 }
 
 type Sample {
@@ -61,7 +61,7 @@ pub fn Worklist.next_step(
   most_diluent = tray.most_diluent()
   dose = method.dose_microliters
   for vial, sample in @samples {
-    Progress { need, dilution, doubted } = sample.progress
+    Progress { need, dilution, fallback } = sample.progress
     if need is :nothing or sample.is_set_aside != is_set_aside { continue }
     if sample.tries >= method.max_tries or (need is :clean_rerun and not can_rerun_cleanly) {
       continue
@@ -70,7 +70,7 @@ pub fn Worklist.next_step(
     if except == vial { continue }
     if sample_step(tray, vial, dose, dilution, most_diluent) is some(step) { return step }
     if not can_rerun_cleanly { continue }
-    same = doubted else continue
+    same = fallback else continue
     if sample_step(tray, vial, dose, same, most_diluent) is some(step) { return step }
   }
 
@@ -108,8 +108,8 @@ pub fn Worklist.observe(edit self, method: Method, entry: Entry) {
   }
 
   if called_for is some(next) {
-    doubted = if entry.is_suspect() { dilution } else { none }
-    sample.progress = Progress { need: :measurement, dilution: next, doubted }
+    fallback = if entry.is_suspect() { dilution } else { none }
+    sample.progress = Progress { need: :measurement, dilution: next, fallback }
   } else {
     need: Need = if entry.is_suspect() { :clean_rerun } else { :nothing }
     sample.progress = Progress { need, dilution }

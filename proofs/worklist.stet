@@ -15,7 +15,7 @@ pub spec fn Worklist.tracks_tries(self, log: Journal, loaded: [Vial]) -> Bool {
 }
 
 spec fn Progress.is_within_limit(self, method: Method) -> Bool {
-  @dilution <= method.max_dilution and if @doubted is some(same) { same <= method.max_dilution }
+  @dilution <= method.max_dilution and if @fallback is some(same) { same <= method.max_dilution }
 }
 
 // The step measures a sample that has a try left, at a dilution that's due.
@@ -24,7 +24,7 @@ pub spec fn Worklist.expects(self, method: Method, step: Step) -> Bool {
     and sample.tries < method.max_tries
     and sample.progress.need is not :nothing
     and (sample.progress.dilution == step.dilution
-      or sample.progress.doubted is some(same) and same == step.dilution)
+      or sample.progress.fallback is some(same) and same == step.dilution)
 }
 
 // This is what the entry makes of the worklist `before`, apart from setting a sample aside.
@@ -61,12 +61,12 @@ spec fn Progress.comes_from(self, method: Method, entry: Entry, is_suspect: Bool
   if rules.calls_for_another_try(method, entry) {
     return @need is :measurement
       and @dilution == rules.dilution_after(method, entry)
-      and (@doubted is not none) == entry.is_suspect()
-      and if @doubted is some(same) { same == entry.step.dilution }
+      and (@fallback is not none) == entry.is_suspect()
+      and if @fallback is some(same) { same == entry.step.dilution }
   }
 
   @dilution == entry.step.dilution
-    and @doubted is none
+    and @fallback is none
     and @need == if is_suspect { :clean_rerun } else { :nothing }
 }
 
@@ -199,7 +199,7 @@ spec fn Sample.is_due(
     and (@progress.need is :measurement or (@progress.need is :clean_rerun and can_rerun_cleanly))
     and (rules.can_mix(vials, vial, method.dose_microliters, @progress.dilution)
       or (can_rerun_cleanly
-        and @progress.doubted is some(same)
+        and @progress.fallback is some(same)
         and rules.can_mix(vials, vial, method.dose_microliters, same)))
 }
 
