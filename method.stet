@@ -105,7 +105,6 @@ pub fn Method.dilution_before(self, dilution: u16) -> u16 {
 
   var before: u16 = 1
   while Int(before) * @dilution_step < dilution {
-    invariant before >= 1
     invariant rules.dilution_before(self, dilution)
       == before * rules.dilution_before(self, Int(dilution).ceil_div(before))
     decreases Int(dilution) - before

@@ -20,14 +20,6 @@ pub proof fn doubt_advances(method: Method, before: [Entry], after: [Entry]) {
     } else {
       was_in_doubt
     }
-
-  prove every at in 0..=last {
-    rules.follows_traces(method, after, at) == rules.follows_traces(method, before, at)
-  }
-
-  prove every at in 0..=last {
-    rules.follows_a_break(after, at) == rules.follows_a_break(before, at)
-  }
 }
 
 // No check has been made since the position `at`.

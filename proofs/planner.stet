@@ -228,9 +228,6 @@ pub proof fn work_is_known(plan: Planner, log: Journal, loaded: [Vial], left: [V
       == rules.is_whole_calibration(log.entries, loaded, first)
   }
 
-  prove rules.is_calibrated(log, left, log.entries.size)
-    == rules.is_calibrated(log, loaded, log.entries.size)
-
   if plan.batch_size == 0 { worklist.work_is_known(plan.worklist, log, left) }
 }
 
