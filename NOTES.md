@@ -38,8 +38,8 @@
 - A calibration is in doubt if its first standard goes on a needle that may carry traces. A restart
   after a lost or saturated standard is the exception, since its rinses can't be read: it's in doubt
   only if the broken one was too. If such a rinse is reported as clean anyway, that ends the doubt.
-- A sample that's read under a calibration in doubt counts as one that may carry traces, whatever the
-  rinses have read since. Its entry in the journal has `is_calibration_in_doubt`.
+- A sample that's read under a calibration in doubt counts as one that may carry traces, whatever
+  the rinses have read since. Its entry in the journal has `is_calibration_in_doubt`.
 - Under a calibration in doubt, first readings, dilutions, rinses and checks go on as usual, but no
   sample is rerun for traces, and the run can end as complete. Doubt orders no extra calibration.
 - The range can't reach above the highest standard.

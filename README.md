@@ -37,9 +37,9 @@ Concentrations are whole numbers in one unit of your choice. A run lives in memo
 thread at a time. A `kind` that isn't one of the header's constants aborts the process, unless the
 call is inside `director_TRY`. NOTES.md has the rules for reruns, rinses and dilutions.
 
-If a result is flagged, its entry in the journal or one of its checks' has `may_carry_traces` or
-`is_calibration_in_doubt`. Never show `too_low_to_trust` as a low result: that sample may be the
-strongest on the tray.
+If a result is flagged, the journal shows why: its entry has `is_calibration_in_doubt`, or it or one
+of its checks has `may_carry_traces`. Never show `too_low_to_trust` as a low result, since that
+sample may be the strongest on the tray.
 
 ## What's proved
 

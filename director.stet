@@ -214,9 +214,14 @@ fn Run.take_reading(edit self, step: Step, reading: Reading) {
   @log.record(step, reading)
   @plan.observe(@log.entries[@log.entries.size - 1])
   proof {
+    // This is quicker to prove before the lemmas have added their facts.
+    prove rules.is_within_limits(@log)
     release.results_stay(old @log, @log)
     planner.calibrations_stay(old @log, @log, @loaded)
     planner.calibration_advances(old @plan, old @log, @log, @loaded)
+
+    // The lemmas below need this, and without it they take a long search.
+    prove @plan.tracks_calibration(@log, @loaded)
     planner.batch_stays_open(old @plan, old @log, @log)
     planner.worklist_advances(old @plan, @plan, old @log, @log, @loaded)
     planner.payments_advance(old @plan, @plan, old @log, @log, @loaded)

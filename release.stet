@@ -57,7 +57,8 @@ fn first_clean_result(log: Journal, vial: Size) -> Result? {
   for at in 0..log.entries.size {
     found = result_at(log, vial, at) else continue
     Bracket { opening_check, closing_check } = found.confirmed_by
-    if not [opening_check, at, closing_check].any(each => log.entries[each].is_suspect()) {
+    if log.entries[at].is_suspect() { continue }
+    if not [opening_check, closing_check].any(each => log.entries[each].may_carry_traces) {
       return found
     }
   }
