@@ -1,14 +1,17 @@
 # Notes
 
 ## Open questions
-- When a calibration in doubt fails a check, and only reruns for traces are left, is another
-  calibration "extra"? It's made, since the failed check ordered it and it can clear those flags
-  (rule 7). The alternative is to end as complete, with the flags.
-- What if a dilution that's too low to trust may carry traces, and the step back lacks the sample
-  for it? It can't be flagged, so to keep rule 2 the same dilution is rerun cleanly, though the
-  ticket asks for the earlier one. The alternative is to pass the sample over, which saves a try.
+- What if a standard gives no number for copper alone, and no other calibration can be begun? Copper
+  counts as having failed and is dropped, and the calibration is finished for lead, since bad copper
+  mustn't end the night. So the instrument has to fit each analyte's curve by itself. The alternative
+  is to end the run there.
+- A sample can follow an extra check that may itself carry traces, for another analyte. If it's a
+  rerun for that analyte, it's still made, though it uses a try and can't be released. Another check
+  follows at once, and then another rerun. The alternative is a second extra check.
 
 ## Rules that must always hold
+Each of these holds for each analyte, by its own readings, checks, traces and doubt.
+
 1. **Between checks.** A result is released only when it lies between two passing checks under the
    same calibration, which was a whole one.
 2. **No hidden traces.** A sample that may carry traces of an earlier vial is rerun or flagged.
@@ -22,9 +25,45 @@
    of replacing a calibration in doubt. Any other ending names something that has really run out.
 8. **No doubtful curves.** No result is released from a calibration in doubt.
 9. **No false lows.** No result, released or flagged, comes from a reading that's too low to trust.
+10. **No vouching.** One analyte's passing check or clean rinse never counts for another.
+11. **Only its own draws.** A result comes only from a draw that was for its analyte, so it's never
+    diluted for another's sake.
+
+## Several analytes
+- A run follows 1 to 32 analytes, numbered from 0. Each has its own unit, top of range, check
+  tolerance, strong level and clean level, and the other settings are shared.
+- Each standard and check has a known concentration of every analyte. A setup is refused for a wrong
+  count of either, or for two standards where one is stronger in one analyte and weaker in another.
+  A refusal that's about one analyte names it.
+- A report has a reading for every analyte. One with the wrong count is refused and changes nothing.
+- A sample has an outcome for each analyte. A reason describes the last draw that was for it.
+- Each analyte of a sample needs the measurement that the other rules give it. The sample is drawn
+  at the least of those dilutions that can be made, for all the analytes that need that one now.
+- For any other analyte, that draw gives no result and calls for nothing, but it can leave traces.
+- A draw is one try of the sample, however many analytes it's for.
+- A standard, a check or a rinse is for every analyte that hasn't been dropped.
+- The needle is dirty or clean for each analyte. A standard or a diluted sample dirties it for all,
+  and a strong, saturated or lost reading for that analyte.
+- A rinse is due while it's dirty for any, and clears each that reads clean. The limit on rinses in
+  a row is shared.
+- A sample's traces have outlasted the rinses if it dirtied the needle for some analyte, and no
+  rinse after it read clean for that one. The whole sample then waits for the others.
+- A check that may carry traces gets one extra check at most before the next sample. It's made if
+  the needle is then clean for any analyte that the first may have carried traces of.
+- A check passes or fails for each analyte. Its batch stands for those that passed, and is discarded
+  for the others. A failure in any orders a recalibration of all.
+- A standard that gives no number for any one analyte starts the calibration again. That's a restart
+  for all of them, as far as doubt goes.
+- If the calibrations or a standard have run out, so that none can be begun, the analytes that
+  failed are dropped and the run goes on with the rest. No draw is for a dropped analyte, and its
+  later checks and traces order nothing. What it has had released stands.
+- The run ends once nothing more can be done for any analyte that's left. If a dropped one has work
+  that the tries and the solutions would then still allow, the run ends as if it needed a
+  calibration: for lack of time, check solution, calibrations or a standard, in that order.
 
 ## Other rules
-- A measurement has one reading, so a run follows one analyte.
+These are written for one analyte.
+
 - The instrument fits the curve. The library says which standards to measure, and is then told
   concentrations.
 - The instrument mixes sample and diluent as it draws them, afresh for each measurement, with no vial
@@ -42,6 +81,7 @@
   the rinses have read since. Its entry in the journal has `is_calibration_in_doubt`.
 - Under a calibration in doubt, first readings, dilutions, rinses and checks go on as usual, but no
   sample is rerun for traces, and the run can end as complete. Doubt orders no extra calibration.
+- When a calibration in doubt fails a check, another is made even if only reruns for traces are left.
 - The range can't reach above the highest standard.
 - Each calibration is followed by a rinse and a check before any sample.
 - A lost or saturated check has failed. A failed check isn't repeated: it orders a recalibration.
@@ -68,7 +108,8 @@
 - An undiluted reading below minus `clean_within` is too low to trust as well. It uses a try, and
   the sample is measured again, undiluted. There's no other lower limit.
 - A sample that reads too high is diluted, and one that reads too low steps back, even if it may
-  carry traces. If it may, and that can't be done, the same measurement is rerun cleanly.
+  carry traces. If it may, and that can't be done, the same measurement is rerun cleanly. That goes
+  for a step back that lacks the sample for it, too.
 - A sample whose last try was confirmed, but too low to trust, is to be measured again as
   `too_low_to_trust`. The morning report says that its lead may be high.
 - A sample that lacks the volume, the diluent or the tries for its next measurement is passed over.
