@@ -81,6 +81,9 @@ export fn Run.new(method: Method, vials: [Vial]) -> Run fails SetupError {
   }
 
   if method.setup_error(vials) is some(problem) { fail problem }
+
+  // The journal and the planner don't follow a second analyte yet.
+  if method.analytes.size > 1 { fail :wrong_analyte_count }
   Run {
     tray: Tray(vials),
     log: Journal(method),
@@ -297,12 +300,12 @@ export fn Run.outcome(self, vial: Int) -> Outcome? {
   // Whatever counts as too low, a sample that's reported from a dilution never looks like clean
   // water.
   claim if result is some(:released(found) | :flagged(found)) and found.dilution > 1 {
-    2 * found.concentration >= @log.method.top_of_range
+    2 * found.concentration >= @log.method.analytes[0].top_of_range
   }
 
   // And no result at all is further below zero than a clean blank can read.
   claim if result is some(:released(found) | :flagged(found)) {
-    found.concentration >= -@log.method.clean_within
+    found.concentration >= -@log.method.analytes[0].clean_within
   }
 
   // Nothing that could be released is held back.

@@ -25,7 +25,7 @@ fn Run.play(edit self, surprises: [(Str, Reading)] = [], minutes: Int = 600) -> 
 
 fn name_of(step: Step) -> Text {
   match step.purpose {
-    :standard(point) => "std{point.known}"
+    :standard(point) => "std{point.known[0]}"
     :check(_) => "check"
     :rinse => "rinse"
     :sample if step.dilution > 1 => "s{step.draw.vial}/{step.dilution}"
@@ -35,8 +35,8 @@ fn name_of(step: Step) -> Text {
 
 fn usual_reading(step: Step) -> Reading {
   match step.purpose {
-    :standard(point) => :value(point.known)
-    :check(known) => :value(known)
+    :standard(point) => :value(point.known[0])
+    :check(known) => :value(known[0])
     :rinse => :value(0)
     :sample if step.dilution > 1 => :value(200)
     :sample => :value(20)
@@ -90,7 +90,7 @@ test "a calibration starts over if a standard gives no number" {
 }
 
 fn tray_with_five_standards() -> List<Vial> {
-  tray_of(1) + [full(:standard(500)), full(:standard(10)), full(:standard(100))]
+  tray_of(1) + [full(:standard([500])), full(:standard([10])), full(:standard([100]))]
 }
 
 const five_standards = "std0 std10 std100 std500 std1000"
@@ -129,8 +129,8 @@ test "a sample with too little left isn't rerun" {
 
 test "a spare check vial is used, and no sample is started without a check to follow it" {
   scant = [
-    Vial { contents: :check(500), microliters: 199 },
-    Vial { contents: :check(90), microliters: 100 },
+    Vial { contents: :check([500]), microliters: 199 },
+    Vial { contents: :check([90]), microliters: 100 },
   ]
   var run = Run(usual, tray_of(3).filter(vial => vial.contents is not :check(_)) + scant)
   expect run.play() == "{start} s0 s1 check"
@@ -139,7 +139,7 @@ test "a spare check vial is used, and no sample is started without a check to fo
 }
 
 test "a calibration isn't begun if one of its standards is short" {
-  var run = Run(usual, tray_of(1) + [Vial { contents: :standard(2000), microliters: 99 }])
+  var run = Run(usual, tray_of(1) + [Vial { contents: :standard([2000]), microliters: 99 }])
   expect run.next(all_night) == :finished(:out_of_standard)
 }
 
@@ -279,12 +279,12 @@ test "the largest dose and dilution ask for no more than a vial holds" {
   most = u32.max_value()
   method = Method { ..usual, dose_microliters: most, dilution_step: 65_534, max_dilution: 65_535 }
   kinds: List<Contents> = [
-    :standard(1000),
+    :standard([1000]),
     :diluent,
     :rinse,
     :rinse,
-    :check(500),
-    :check(500),
+    :check([500]),
+    :check([500]),
     :sample,
   ]
   var run = Run(method, kinds.map(contents => Vial { contents, microliters: most }))
@@ -389,7 +389,7 @@ test "only a sample has an outcome" {
   expect run.outcome(0) == :pending and run.outcome(each(-1, 1, 99)) is none
 }
 
-expect Run(usual, [full(:standard(1000))]) fails :no_check_vial
+expect Run(usual, [full(:standard([1000]))]) fails :no_check_vial
 
 // The rest of these nights use the demo's method and tray.
 

@@ -1,18 +1,22 @@
 // A method, a tray and journals for the other tests to start from.
 
 import ./journal { Journal }
-import ./method { Method }
+import ./method { Analyte, Method }
 import ./step { Point, Purpose, Reading, Step }
 import ./tray { Contents, Draw, Vial }
 
-pub const usual = Method {
-  dose_microliters: 100,
-  seconds_per_step: 60,
+pub const usual_limits = Analyte {
   top_of_range: 1000,
   check_tolerance_percent: 10,
-  samples_between_checks: 2,
   strong_above: 600,
   clean_within: 5,
+}
+
+pub const usual = Method {
+  analytes: [usual_limits],
+  dose_microliters: 100,
+  seconds_per_step: 60,
+  samples_between_checks: 2,
   max_rinses: 3,
   dilution_step: 10,
   max_dilution: 100,
@@ -24,19 +28,37 @@ pub fn full(contents: Contents) -> Vial { Vial { contents, microliters: 10_000 }
 
 // The samples come first, so they are vials 0, 1, 2 and so on.
 pub fn tray_of(samples: Size) -> List<Vial> {
-  List.filled(samples, full(:sample))
-    + [full(:standard(1000)), full(:standard(0)), full(:check(500)), full(:rinse), full(:diluent)]
+  List.filled(samples, full(:sample)) + [
+    full(:standard([1000])),
+    full(:standard([0])),
+    full(:check([500])),
+    full(:rinse),
+    full(:diluent),
+  ]
 }
 
-// The method of the C demo, in ng/L.
-pub const demo = Method {
-  dose_microliters: 1000,
-  seconds_per_step: 180,
+// These are in ng/L.
+pub const lead_limits = Analyte {
   top_of_range: 50_000,
   check_tolerance_percent: 10,
-  samples_between_checks: 5,
   strong_above: 20_000,
   clean_within: 50,
+}
+
+// These are in µg/L.
+pub const copper_limits = Analyte {
+  top_of_range: 2000,
+  check_tolerance_percent: 15,
+  strong_above: 1000,
+  clean_within: 5,
+}
+
+// The method of the C demo, for lead alone.
+pub const demo = Method {
+  analytes: [lead_limits],
+  dose_microliters: 1000,
+  seconds_per_step: 180,
+  samples_between_checks: 5,
   max_rinses: 3,
   dilution_step: 10,
   max_dilution: 100,
@@ -47,17 +69,34 @@ pub const demo = Method {
 // The samples come first here too, and there's plenty of everything.
 pub fn demo_tray(samples: Size) -> List<Vial> {
   supplies: List<Contents> = [
-    :standard(0),
-    :standard(5000),
-    :standard(50_000),
-    :check(15_000),
+    :standard([0]),
+    :standard([5000]),
+    :standard([50_000]),
+    :check([15_000]),
     :rinse,
     :diluent,
   ]
-  (List.filled(samples, Contents.sample) + supplies).map(contents => Vial {
-    contents,
-    microliters: 100_000,
-  })
+  plenty_of(List.filled(samples, Contents.sample) + supplies)
+}
+
+pub const lead = 0
+pub const copper = 1
+pub const metals = Method { ..demo, analytes: [lead_limits, copper_limits] }
+
+pub fn metals_tray(samples: Size) -> List<Vial> {
+  supplies: List<Contents> = [
+    :standard([0, 0]),
+    :standard([5000, 200]),
+    :standard([50_000, 2000]),
+    :check([15_000, 600]),
+    :rinse,
+    :diluent,
+  ]
+  plenty_of(List.filled(samples, Contents.sample) + supplies)
+}
+
+fn plenty_of(kinds: [Contents]) -> List<Vial> {
+  kinds.map(contents => Vial { contents, microliters: 100_000 })
 }
 
 pub type Measurement = (Step, Reading)
@@ -66,11 +105,11 @@ fn step_for(purpose: Purpose, vial: Size) -> Step {
   Step { purpose, draw: Draw { vial, microliters: 100 } }
 }
 
-pub const passed: Measurement = (step_for(:check(500), 90), :value(500))
-pub const failed: Measurement = (step_for(:check(500), 90), :value(300))
+pub const passed: Measurement = (step_for(:check([500]), 90), :value(500))
+pub const failed: Measurement = (step_for(:check([500]), 90), :value(300))
 
 pub const calibrated: Measurement =
-  (step_for(:standard(Point { known: 1000, is_first: true, is_last: true }), 91), :value(1000))
+  (step_for(:standard(Point { known: [1000], is_first: true, is_last: true }), 91), :value(1000))
 
 pub fn rinse(reading: Reading) -> Measurement { (step_for(:rinse, 92), reading) }
 

@@ -86,12 +86,14 @@ fn has_broken_off(entries: [Entry]) -> Bool {
 // needle is never taken to be clean on the word of an earlier calibration. So does a diluted
 // sample, since the needle has been in the strong original.
 pub fn leaves_traces(method: Method, step: Step, reading: Reading) -> Bool {
-  step.purpose is :standard(_) or step.dilution > 1 or reading.at_most(method.strong_above) is none
+  step.purpose is :standard(_)
+    or step.dilution > 1
+    or reading.at_most(method.analytes[0].strong_above) is none
 }
 
 // A blank that reads far below zero shows a baseline that's too low, which could be hiding traces.
 fn reads_clean(method: Method, reading: Reading) -> Bool {
-  reading is :value(found) and Int(found).abs() <= method.clean_within
+  reading is :value(found) and Int(found).abs() <= method.analytes[0].clean_within
 }
 
 // Noise can take a sample only as far below zero as a clean blank. And one is only diluted once it
@@ -102,8 +104,9 @@ pub fn is_too_low(method: Method, entry: Entry) -> Bool {
 
   :value(found) = entry.reading else return false
   dilution = entry.step.dilution
-  if dilution <= 1 { return found < -method.clean_within }
-  2 * Int(found) * dilution < Int(method.top_of_range) * method.dilution_before(dilution)
+  if dilution <= 1 { return found < -method.analytes[0].clean_within }
+  2 * Int(found) * dilution
+    < Int(method.analytes[0].top_of_range) * method.dilution_before(dilution)
 }
 
 // Returns the checks that confirm the measurement at this position, if there are any yet.
@@ -136,10 +139,10 @@ fn Journal.is_passed_check(self, at: Size) -> Bool {
   require at < @entries.size
 
   entry = @entries[at]
-  entry.step.purpose is :check(known) and check_passes(@method, known, entry.reading)
+  entry.step.purpose is :check(known) and check_passes(@method, known[0], entry.reading)
 }
 
 pub fn check_passes(method: Method, known: Concentration, reading: Reading) -> Bool {
   :value(found) = reading else return false
-  (Int(found) - known).abs() * 100 <= Int(known) * method.check_tolerance_percent
+  (Int(found) - known).abs() * 100 <= Int(known) * method.analytes[0].check_tolerance_percent
 }

@@ -70,8 +70,8 @@ fn Night.first_with(self, microliters: Int, is_wanted: fn(Contents) -> Bool) -> 
 
 // Calibrations
 
-fn Night.standards(self) -> List<(i32, Size)> {
-  var found = List<(i32, Size)>()
+fn Night.standards(self) -> List<(List<i32>, Size)> {
+  var found = List<(List<i32>, Size)>()
   for vial, held in @vials {
     if held.contents is :standard(known) { found.push((known, vial)) }
   }
@@ -137,8 +137,8 @@ fn Night.check(self) -> Step? {
 fn Night.passed(self, at: Size) -> Bool {
   :check(known) = @purpose(at) else return false
   found = @number(at) else return false
-  margin = Int(known) * @method.check_tolerance_percent / 100
-  known - margin <= found <= known + margin
+  margin = Int(known[0]) * @method.analytes[0].check_tolerance_percent / 100
+  known[0] - margin <= found <= known[0] + margin
 }
 
 // The latest check under this calibration.
@@ -160,13 +160,15 @@ fn Night.batch_size(self) -> Int {
 
 fn Night.is_strong(self, at: Size) -> Bool {
   found = @number(at) else return true
-  found > @method.strong_above or @purpose(at) is :standard(_) or @history[at].0.diluent is not none
+  found > @method.analytes[0].strong_above
+    or @purpose(at) is :standard(_)
+    or @history[at].0.diluent is not none
 }
 
 fn Night.is_clean(self, at: Size) -> Bool {
   for earlier in reverse 0..at {
     if @is_strong(earlier) { return false }
-    is_blank = @number(earlier) is some(found) and found.abs() <= @method.clean_within
+    is_blank = @number(earlier) is some(found) and found.abs() <= @method.analytes[0].clean_within
     if @purpose(earlier) is :rinse and is_blank { return true }
   }
 
@@ -212,13 +214,16 @@ fn Night.helpful_dilutions(self, tries: [Size]) -> List<Int> {
   at = standing.last() else return [1]
   dilution = Int(@history[at].0.dilution)
   may_carry_traces = not @is_clean(at) or @is_in_doubt(at)
-  is_in_range = @number(at) is some(found) and found <= @method.top_of_range
+  is_in_range = @number(at) is some(found) and found <= @method.analytes[0].top_of_range
   ladder = @dilutions()
   rung = ladder.find(dilution) else panic("a dilution is one of the method's")
-  if rung == 0 and @number(at) is some(found) and found < -@method.clean_within { return [1] }
+  if rung == 0 and @number(at) is some(found) and found < -@method.analytes[0].clean_within {
+    return [1]
+  }
+
   is_too_low = rung > 0
     and @number(at) is some(found)
-    and 2 * found * dilution < @method.top_of_range * ladder[rung - 1]
+    and 2 * found * dilution < @method.analytes[0].top_of_range * ladder[rung - 1]
   due = if is_too_low {
     ladder.get(rung - 1)
   } else if is_in_range {

@@ -25,9 +25,9 @@ fn draw_method(edit rng: random.Rng) -> Method {
 
 fn draw_tray(edit rng: random.Rng) -> List<Vial> {
   var supplies: List<Contents> = [
-    :standard(1000),
-    :check(500),
-    :check(800),
+    :standard([1000]),
+    :check([500]),
+    :check([800]),
     :rinse,
     :rinse,
     :diluent,
@@ -35,7 +35,7 @@ fn draw_tray(edit rng: random.Rng) -> List<Vial> {
   ]
 
   // That makes up to six standards, and some may be equally strong.
-  for _ in 0..rng.below(6) { supplies.push(:standard(i32(250 * rng.below(6)))) }
+  for _ in 0..rng.below(6) { supplies.push(:standard([i32(250 * rng.below(6))])) }
 
   var vials = List<Vial>()
   for contents in supplies {
@@ -68,8 +68,8 @@ fn draw_reading(edit rng: random.Rng, step: Step, trouble: Int) -> Reading {
   }
 
   match step.purpose {
-    :standard(point) => :value(point.known)
-    :check(known) => :value(known)
+    :standard(point) => :value(point.known[0])
+    :check(known) => :value(known[0])
     :rinse => :value(0)
     :sample => :value(i32(rng.below(600)))
   }
@@ -113,7 +113,8 @@ fn Auditor.watch(edit self, step: Step, reading: Reading) {
       expect contents == :standard(point.known) and not @is_checked
       @watch_standard(step.draw.vial, point, was_read: found is not none)
     }
-    :check(known) => @watch_check(found is some(value) and 9 * known <= 10 * value <= 11 * known)
+    :check(known) =>
+      @watch_check(found is some(value) and 9 * known[0] <= 10 * value <= 11 * known[0])
     :rinse => expect not @is_clean and @rinses <= @method.max_rinses
     :sample => {
       expect contents == :sample
@@ -130,7 +131,7 @@ fn Auditor.watch(edit self, step: Step, reading: Reading) {
 fn Auditor.missing_standards(self) -> List<(Size, Int)> {
   var missing = List<(Size, Int)>()
   for vial, held in @vials {
-    if held.contents is :standard(known) and not @curve.has(vial) { missing.push((vial, known)) }
+    if held.contents is :standard(known) and not @curve.has(vial) { missing.push((vial, known[0])) }
   }
 
   missing
@@ -138,7 +139,8 @@ fn Auditor.missing_standards(self) -> List<(Size, Int)> {
 
 fn Auditor.watch_standard(edit self, vial: Size, point: Point, was_read: Bool) {
   missing = @missing_standards()
-  expect missing.has((vial, point.known)) and missing.all(((_, known)) => known >= point.known)
+  expect missing.has((vial, point.known[0]))
+    and missing.all(((_, known)) => known >= point.known[0])
   expect point.is_first == @curve.is_empty() and point.is_last == (missing.size == 1)
   if point.is_first { @calibrations += 1 }
   expect @calibrations <= @method.max_calibrations

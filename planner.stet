@@ -26,7 +26,7 @@ const no_deadline = Int.max_value()
 
 type Stage = calibrating | awaiting_first_check | measuring
 
-type Standard { vial: Size, known: Concentration }
+type Standard { vial: Size, known: List<Concentration> }
 
 pub type Planner {
   pub readonly method: Method,
@@ -58,7 +58,8 @@ pub fn Planner.new(method: Method, vials: [Vial]) -> Planner {
     if vial.contents is :standard(known) { standards.push(Standard { vial: position, known }) }
   }
 
-  standards.sort_by(standard => standard.known)
+  // No two standards cross, so the one that has less in all is the weaker in each analyte.
+  standards.sort_by(standard => standard.known.sum(level => Int(level)))
   Planner { method, standards, worklist: Worklist(vials) }
 }
 
@@ -166,7 +167,7 @@ pub fn Planner.observe(edit self, entry: Entry) {
   if entry.step.purpose is not :rinse { @end_rinsing(is_still_dirty: entry.may_carry_traces) }
   match entry.step.purpose {
     :standard(point) => @observe_standard(point, entry.reading)
-    :check(known) => @observe_check(known, entry)
+    :check(known) => @observe_check(known[0], entry)
     :rinse => @rinses_in_a_row += 1
     :sample => {
       @worklist.observe(@method, entry)

@@ -89,7 +89,7 @@ fn result_at(log: Journal, vial: Size, at: Size) -> Result? {
 
   entry = log.entries[at]
   if not entry.step.measures_sample(vial) { return none }
-  found = try entry.reading.at_most(log.method.top_of_range)
+  found = try entry.reading.at_most(log.method.analytes[0].top_of_range)
   if is_too_low(log.method, entry) { return none }
   confirmed_by = try log.bracket(at)
   dilution = entry.step.dilution

@@ -6,42 +6,84 @@ import ./method { Method }
 import ./planner { Ending }
 import ./release { Reason, Result }
 import ./step { Purpose, Step }
-import ./tray { Contents, Vial }
+import ./tray { Concentration, Contents, Vial }
 
-// Each setting is within the limits that Method gives for it.
+// Each setting is within the limits that Method and Analyte give for it.
 pub spec fn is_sound_method(method: Method) -> Bool {
-  method.dose_microliters >= 1
+  1 <= method.analytes.size <= 32
+    and method.dose_microliters >= 1
     and method.seconds_per_step >= 1
-    and method.top_of_range >= 1
-    and method.check_tolerance_percent < 100
     and method.samples_between_checks >= 1
-    and 0 <= method.clean_within <= method.strong_above <= method.top_of_range
     and method.max_rinses >= 1
     and method.dilution_step >= 2
     and method.max_dilution >= 1
     and method.max_tries >= 1
     and method.max_calibrations >= 1
+    and every limits in method.analytes {
+      limits.top_of_range >= 1
+        and limits.check_tolerance_percent < 100
+        and 0 <= limits.clean_within <= limits.strong_above <= limits.top_of_range
+    }
 }
 
-// The standards cover the range, the checks lie within it, and there's a check and a rinse.
+// The standards can be put in order and cover each range, the checks lie within those, and there's
+// a check and a rinse.
 pub spec fn is_sound_tray(method: Method, vials: [Vial]) -> Bool {
-  (any vial in vials {
-    vial.contents is :standard(known) and known >= method.top_of_range
-  })
+  has_every_concentration(method, vials)
+    and has_possible_concentrations(method, vials)
+    and covers_every_range(method, vials)
+    and has_ordered_standards(vials)
     and (any vial in vials { vial.contents is :check(_) })
-    and (any vial in vials { vial.contents is :rinse })
-    and every vial in vials {
-      (if vial.contents is :standard(known) { known >= 0 })
-        and (if vial.contents is :check(known) { 1 <= known <= method.top_of_range })
+    and any vial in vials { vial.contents is :rinse }
+}
+
+pub spec fn has_every_concentration(method: Method, vials: [Vial]) -> Bool {
+  every vial in vials {
+    if vial.contents is :standard(known) | :check(known) { known.size == method.analytes.size }
+  }
+}
+
+pub spec fn has_possible_concentrations(method: Method, vials: [Vial]) -> Bool {
+  every vial in vials {
+    every analyte, limits in method.analytes {
+      (if vial.contents is :standard(known) { known.get(analyte) is some(level) and level >= 0 })
+        and if vial.contents is :check(known) {
+          known.get(analyte) is some(level) and 1 <= level <= limits.top_of_range
+        }
     }
+  }
+}
+
+pub spec fn covers_every_range(method: Method, vials: [Vial]) -> Bool {
+  every analyte, limits in method.analytes {
+    any vial in vials {
+      vial.contents is :standard(known)
+        and known.get(analyte) is some(level)
+        and level >= limits.top_of_range
+    }
+  }
+}
+
+pub spec fn has_ordered_standards(vials: [Vial]) -> Bool {
+  every second in 0..vials.size {
+    every first in 0..second {
+      if vials[first].contents is :standard(one) and vials[second].contents is :standard(other) {
+        is_no_stronger(one, other) or is_no_stronger(other, one)
+      }
+    }
+  }
+}
+
+pub spec fn is_no_stronger(one: [Concentration], other: [Concentration]) -> Bool {
+  one.size == other.size and every analyte in 0..one.size { one[analyte] <= other[analyte] }
 }
 
 // The entry is a check whose recovery is within the tolerance of 100%.
 pub spec fn is_passing_check(method: Method, entry: Entry) -> Bool {
   :check(known) = entry.step.purpose else return false
   :value(found) = entry.reading else return false
-  tolerance = Int(method.check_tolerance_percent)
-  known * (100 - tolerance) <= Int(found) * 100 <= known * (100 + tolerance)
+  tolerance = Int(method.analytes[0].check_tolerance_percent)
+  known[0] * (100 - tolerance) <= Int(found) * 100 <= known[0] * (100 + tolerance)
 }
 
 // **Between checks.** The measurement `at` lies between two passing checks. No standard was
@@ -76,7 +118,8 @@ pub spec fn is_whole_calibration(entries: [Entry], loaded: [Vial], first: Int) -
         and point.is_last == (at == end - 1)
         and entries[at].reading is :value(_)
         and (at == first
-          or entries[at - 1].step.purpose is :standard(weaker) and weaker.known <= point.known)
+          or entries[at - 1].step.purpose is :standard(weaker)
+            and is_no_stronger(weaker.known, point.known))
     })
     and every vial in 0..loaded.size {
       if loaded[vial].contents is :standard(_) {
@@ -112,13 +155,15 @@ pub spec fn is_always_calibrated(log: Journal, loaded: [Vial]) -> Bool {
 // been strong.
 pub spec fn may_be_strong(method: Method, entry: Entry) -> Bool {
   :value(found) = entry.reading else return true
-  found > method.strong_above or entry.step.purpose is :standard(_) or entry.step.dilution > 1
+  found > method.analytes[0].strong_above
+    or entry.step.purpose is :standard(_)
+    or entry.step.dilution > 1
 }
 
 pub spec fn is_clean_rinse(method: Method, entry: Entry) -> Bool {
   entry.step.purpose is :rinse
     and entry.reading is :value(found)
-    and -method.clean_within <= found <= method.clean_within
+    and -method.analytes[0].clean_within <= found <= method.analytes[0].clean_within
 }
 
 // Something strong came before the position `at`, with no clean rinse in between.
@@ -178,8 +223,8 @@ pub spec fn dilution_before(method: Method, dilution: Int) -> Int {
 pub spec fn is_too_low(method: Method, entry: Entry) -> Bool {
   :value(found) = entry.reading else return false
   dilution = Int(entry.step.dilution)
-  if dilution <= 1 { return found < -method.clean_within }
-  2 * found * dilution < method.top_of_range * dilution_before(method, dilution)
+  if dilution <= 1 { return found < -method.analytes[0].clean_within }
+  2 * found * dilution < method.analytes[0].top_of_range * dilution_before(method, dilution)
 }
 
 // The entry `at` is a reading of this sample, no higher than the top of the range and not too low
@@ -189,7 +234,7 @@ pub spec fn is_reading_of(log: Journal, vial: Int, at: Int) -> Bool {
   entry.step.purpose is :sample
     and entry.step.draw.vial == vial
     and entry.reading is :value(found)
-    and found <= log.method.top_of_range
+    and found <= log.method.analytes[0].top_of_range
     and not is_too_low(log.method, entry)
 }
 
@@ -487,7 +532,7 @@ pub spec fn can_mix(vials: [Vial], vial: Int, dose: Int, dilution: Int) -> Bool 
 pub spec fn calls_for_another_try(method: Method, entry: Entry) -> Bool {
   if is_too_low(method, entry) { return true }
   entry.step.dilution < method.max_dilution
-    and (entry.reading is not :value(found) or found > method.top_of_range)
+    and (entry.reading is not :value(found) or found > method.analytes[0].top_of_range)
 }
 
 pub spec fn dilution_after(method: Method, entry: Entry) -> Int {

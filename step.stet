@@ -2,12 +2,12 @@
 
 import ./tray { Concentration, Draw }
 
-// One standard of a calibration. The instrument forgets its old curve at the first point, and fits
-// the new one after the last.
-pub data Point { known: Concentration, is_first: Bool, is_last: Bool }
+// One standard of a calibration. The instrument forgets its old curves at the first point, and fits
+// the new ones after the last.
+pub data Point { known: List<Concentration>, is_first: Bool, is_last: Bool }
 
-// A check comes with its known concentration.
-pub type Purpose = standard(Point) | check(Concentration) | rinse | sample
+// A check comes with its known concentration of each analyte.
+pub type Purpose = standard(Point) | check(List<Concentration>) | rinse | sample
 
 // One measurement for the instrument to make.
 pub data Step {

@@ -1,14 +1,15 @@
 // The vials on the tray, and how much each has left.
 
-// A whole number, in one unit of the lab's choice such as ng/L. Noise can make a reading negative.
+// A whole number, in a unit that the lab chooses for each analyte, such as ng/L. Noise can make a
+// reading negative.
 pub type Concentration = i32
 
-// A standard or a check comes with its known concentration.
+// A standard or a check comes with its known concentration of each analyte.
 pub type Contents =
   | empty
   | sample
-  | standard(Concentration)
-  | check(Concentration)
+  | standard(List<Concentration>)
+  | check(List<Concentration>)
   | rinse
   | diluent
 

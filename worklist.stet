@@ -98,7 +98,7 @@ pub fn Worklist.observe(edit self, method: Method, entry: Entry) {
   if entry.reading is :lost { return }
 
   dilution = Dilution.of(entry.step.dilution) else panic("sample steps come from the worklist")
-  is_too_high = entry.reading.at_most(method.top_of_range) is none
+  is_too_high = entry.reading.at_most(method.analytes[0].top_of_range) is none
   called_for = if is_too_low(method, entry) {
     Dilution.of(method.dilution_before(dilution))
   } else if is_too_high {

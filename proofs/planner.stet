@@ -5,8 +5,9 @@ part of planner
 
 // `standards` has each of the tray's standards once, weakest first.
 pub spec fn Planner.lists_standards_of(self, loaded: [Vial]) -> Bool {
-  are_standards_of(@standards, loaded)
-    and every i in 1..@standards.size { @standards[i - 1].known <= @standards[i].known }
+  are_standards_of(@standards, loaded) and every i in 1..@standards.size {
+    rules.is_no_stronger(@standards[i - 1].known, @standards[i].known)
+  }
 }
 
 spec fn are_standards_of(standards: [Standard], loaded: [Vial]) -> Bool {

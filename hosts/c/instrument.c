@@ -7,14 +7,18 @@
 static const double saturates_at = 200000;
 static const double share_left_behind = 0.001;
 
-const director_Method lead_method = {
-  .dose_microliters = 1000,
-  .seconds_per_step = 180,
+static director_Analyte lead_limits = {
   .top_of_range = 50000,
   .check_tolerance_percent = 10,
-  .samples_between_checks = 5,
   .strong_above = 20000,
   .clean_within = 50,
+};
+
+const director_Method lead_method = {
+  .analytes = {&lead_limits, 1, 0},
+  .dose_microliters = 1000,
+  .seconds_per_step = 180,
+  .samples_between_checks = 5,
   .max_rinses = 3,
   .dilution_step = 10,
   .max_dilution = 100,
@@ -37,10 +41,10 @@ static double draw(Instrument *instrument, director_Draw wanted) {
 static void add_point(Instrument *it, director_Point point, double signal) {
   if (point.is_first) it->n = it->x = it->y = it->xx = it->xy = 0;
   it->n += 1;
-  it->x += point.known;
+  it->x += point.known.data[0];
   it->y += signal;
-  it->xx += (double)point.known * point.known;
-  it->xy += point.known * signal;
+  it->xx += (double)point.known.data[0] * point.known.data[0];
+  it->xy += point.known.data[0] * signal;
   if (!point.is_last) return;
   it->slope = (it->n * it->xy - it->x * it->y) / (it->n * it->xx - it->x * it->x);
   it->offset = (it->y - it->slope * it->x) / it->n;
@@ -67,7 +71,7 @@ director_Reading instrument_measure(Instrument *it, const director_Step *step) {
   if (signal > saturates_at) return (director_Reading){.kind = director_Reading_saturated};
   if (is_standard) {
     add_point(it, step->purpose.standard, signal);
-    return (director_Reading){.kind = director_Reading_value, .value = step->purpose.standard.known};
+    return (director_Reading){.kind = director_Reading_value, .value = step->purpose.standard.known.data[0]};
   }
 
   // A rinse can follow a calibration that has broken off.

@@ -24,6 +24,9 @@ typedef struct {
   double n, x, y, xx, xy;  // The sums that it's fitted from.
 } Instrument;
 
+// A list of known concentrations, one for each analyte. The library copies what it keeps.
+#define KNOWN(...) {(int32_t[]){__VA_ARGS__}, sizeof (int32_t[]){__VA_ARGS__} / sizeof(int32_t), 0}
+
 // A method that suits this instrument.
 extern const director_Method lead_method;
 

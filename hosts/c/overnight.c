@@ -7,8 +7,8 @@
 
 enum { NIGHT_SECONDS = 8 * 3600 };
 
-#define STANDARD(known) {.kind = director_Contents_standard, .standard = known}
-#define CHECK(known) {.kind = director_Contents_check, .check = known}
+#define STANDARD(...) {.kind = director_Contents_standard, .standard = KNOWN(__VA_ARGS__)}
+#define CHECK(...) {.kind = director_Contents_check, .check = KNOWN(__VA_ARGS__)}
 #define PLAIN(what) {.kind = director_Contents_##what}
 
 static const struct {
@@ -93,6 +93,7 @@ static bool run_tray(director_Run *run, Instrument *instrument) {
 
     director_Reading reading = instrument_measure(instrument, &next.ok.measure);
     print_step(now, &next.ok.measure, reading);
+    director_drop_Next(&next.ok);  // A step owns its list of known concentrations.
     if (director_Run_report(run, &reading).kind != director_NothingOrOutOfTurn_ok) return false;
   }
 }

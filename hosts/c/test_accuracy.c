@@ -8,9 +8,9 @@
 #include "instrument.h"
 
 static const director_Contents supplies[] = {
-  {.kind = director_Contents_standard, .standard = 0},
-  {.kind = director_Contents_standard, .standard = 50000},
-  {.kind = director_Contents_check, .check = 15000},
+  {.kind = director_Contents_standard, .standard = KNOWN(0)},
+  {.kind = director_Contents_standard, .standard = KNOWN(50000)},
+  {.kind = director_Contents_check, .check = KNOWN(15000)},
   {.kind = director_Contents_rinse},
   {.kind = director_Contents_diluent},
 };
@@ -28,14 +28,14 @@ static double chance(void) {
 }
 
 static double known_lead(director_Contents contents) {
-  if (contents.kind == director_Contents_standard) return contents.standard;
-  return contents.kind == director_Contents_check ? contents.check : 0;
+  if (contents.kind == director_Contents_standard) return contents.standard.data[0];
+  return contents.kind == director_Contents_check ? contents.check.data[0] : 0;
 }
 
 // The checks allow 10%. On top of that come traces too small to rinse for, in the sample or in the
 // blank standard, and dilution multiplies those.
 static bool is_accurate(director_Result result, double lead) {
-  return fabs((double)result.concentration - lead) <= 0.11 * lead + 2.0 * lead_method.clean_within * result.dilution;
+  return fabs((double)result.concentration - lead) <= 0.11 * lead + 2.0 * lead_method.analytes.data[0].clean_within * result.dilution;
 }
 
 // A calibration in doubt had been replaced by the time of this result. Its curve read the rinses
@@ -69,6 +69,7 @@ static int run_night(int samples, Instrument instrument) {
     if (next.kind != director_NextOrOutOfTurn_ok) abort();
     if (next.ok.kind == director_Next_finished) break;
     director_Reading reading = instrument_measure(&instrument, &next.ok.measure);
+    director_drop_Next(&next.ok);
     director_Run_report(&made.ok, &reading);
   }
 

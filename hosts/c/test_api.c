@@ -19,14 +19,13 @@ _Static_assert(director_Reason_not_measured == 0 && director_Reason_reading_lost
                  director_Reason_too_low_to_trust == 4,
                "a reason's value has changed");
 
+static director_Analyte limits = {.top_of_range = 1000, .check_tolerance_percent = 10, .strong_above = 600, .clean_within = 5};
+
 static const director_Method usual = {
+  .analytes = {&limits, 1, 0},
   .dose_microliters = 100,
   .seconds_per_step = 60,
-  .top_of_range = 1000,
-  .check_tolerance_percent = 10,
   .samples_between_checks = 10,
-  .strong_above = 600,
-  .clean_within = 5,
   .max_rinses = 3,
   .dilution_step = 10,
   .max_dilution = 100,
@@ -37,8 +36,8 @@ static const director_Method usual = {
 enum { STANDARD, CHECK, RINSE, DILUENT, SAMPLE, VIAL_COUNT };
 
 static const director_Vial small_tray[VIAL_COUNT] = {
-  [STANDARD] = {{.kind = director_Contents_standard, .standard = 1000}, 5000},
-  [CHECK] = {{.kind = director_Contents_check, .check = 500}, 5000},
+  [STANDARD] = {{.kind = director_Contents_standard, .standard = {(int32_t[]){1000}, 1, 0}}, 5000},
+  [CHECK] = {{.kind = director_Contents_check, .check = {(int32_t[]){500}, 1, 0}}, 5000},
   [RINSE] = {{.kind = director_Contents_rinse}, 5000},
   [DILUENT] = {{.kind = director_Contents_diluent}, 5000},
   [SAMPLE] = {{.kind = director_Contents_sample}, 5000},
@@ -61,7 +60,8 @@ static void report(director_Run *run, int32_t value) {
   EXPECT(director_Run_report(run, &reading).kind == director_NothingOrOutOfTurn_ok);
 }
 
-// Expects the next step to draw from `vial`, and reports `value` for it.
+// Expects the next step to draw from `vial`, and reports `value` for it. The step has to be freed
+// if it's a standard or a check.
 static director_Step measure(director_Run *run, int64_t vial, int32_t value) {
   director_Next chosen = next(run);
   EXPECT(chosen.kind == director_Next_measure && chosen.measure.draw.vial == vial);
@@ -69,23 +69,30 @@ static director_Step measure(director_Run *run, int64_t vial, int32_t value) {
   return chosen.measure;
 }
 
+static void check(director_Run *run, int32_t value) {
+  director_Step step = measure(run, CHECK, value);
+  director_drop_Step(&step);
+}
+
 static void calibrate(director_Run *run) {
-  director_Point point = measure(run, STANDARD, 1000).purpose.standard;
-  EXPECT(point.known == 1000 && point.is_first && point.is_last);
+  director_Step step = measure(run, STANDARD, 1000);
+  director_Point point = step.purpose.standard;
+  EXPECT(point.known.size == 1 && point.known.data[0] == 1000 && point.is_first && point.is_last);
+  director_drop_Step(&step);
   measure(run, RINSE, 0);
-  measure(run, CHECK, 500);
+  check(run, 500);
 }
 
 static void test_a_failed_check_means_a_rerun(void) {
   director_Run run = start(small_tray, VIAL_COUNT);
   calibrate(&run);
   measure(&run, SAMPLE, 32);
-  measure(&run, CHECK, 400);
+  check(&run, 400);
   EXPECT(director_Run_outcome(&run, SAMPLE).value.kind == director_Outcome_pending);
 
   calibrate(&run);
   measure(&run, SAMPLE, 40);
-  measure(&run, CHECK, 510);
+  check(&run, 510);
   director_Next last = next(&run);
   EXPECT(last.kind == director_Next_finished && last.finished == director_Ending_complete);
 
@@ -107,7 +114,7 @@ static void test_a_high_sample_is_diluted(void) {
   EXPECT(diluted.dilution == 10 && diluted.draw.microliters == 10 && diluted.diluent.is_some);
   EXPECT(diluted.diluent.value.vial == DILUENT && diluted.diluent.value.microliters == 90);
   measure(&run, RINSE, 0);
-  measure(&run, CHECK, 500);
+  check(&run, 500);
 
   director_Outcome outcome = director_Run_outcome(&run, SAMPLE).value;
   EXPECT(outcome.kind == director_Outcome_released && outcome.released.concentration == 2600);
@@ -115,7 +122,7 @@ static void test_a_high_sample_is_diluted(void) {
 }
 
 static void test_mistakes_are_answered_without_a_crash(void) {
-  director_Method blank = {0};
+  director_Method blank = {.analytes = usual.analytes};
   director_RunOrSetupError made = director_Run_new(&blank, (director_VialSlice){small_tray, VIAL_COUNT});
   EXPECT(made.kind == director_RunOrSetupError_failed && made.failed.kind == director_SetupError_bad_setting);
   made = director_Run_new(&usual, (director_VialSlice){NULL, 0});
@@ -124,7 +131,8 @@ static void test_mistakes_are_answered_without_a_crash(void) {
   director_Run run = start(small_tray, VIAL_COUNT);
   director_Reading lost = {.kind = director_Reading_lost};
   EXPECT(director_Run_report(&run, &lost).kind == director_NothingOrOutOfTurn_failed);
-  next(&run);
+  director_Next due = next(&run);
+  director_drop_Next(&due);
   EXPECT(director_Run_next(&run, NO_DEADLINE).kind == director_NextOrOutOfTurn_failed);
   EXPECT(!director_Run_outcome(&run, -1).is_some && !director_Run_outcome(&run, INT64_MAX).is_some);
   director_drop_Run(&run);

@@ -38,8 +38,8 @@ static const director_Reading sample_readings[] = {
 static director_Run start(Stock stock) {
   static director_Vial vials[VIAL_COUNT];
   for (int i = 0; i < SAMPLES; i++) vials[i] = (director_Vial){{.kind = director_Contents_sample}, stock.sample};
-  vials[STANDARD] = (director_Vial){{.kind = director_Contents_standard, .standard = 50000}, PLENTY};
-  vials[CHECK] = (director_Vial){{.kind = director_Contents_check, .check = 15000}, PLENTY};
+  vials[STANDARD] = (director_Vial){{.kind = director_Contents_standard, .standard = KNOWN(50000)}, PLENTY};
+  vials[CHECK] = (director_Vial){{.kind = director_Contents_check, .check = KNOWN(15000)}, PLENTY};
   vials[RINSE] = (director_Vial){{.kind = director_Contents_rinse}, stock.rinse};
   vials[DILUENT] = (director_Vial){{.kind = director_Contents_diluent}, stock.diluent};
 
@@ -64,8 +64,9 @@ static bool is_quick(Stock stock, director_Reading of_samples) {
 
     director_Purpose purpose = next.ok.measure.purpose;
     director_Reading reading = {.kind = director_Reading_value, .value = 0};
-    if (purpose.kind == director_Purpose_check) reading.value = purpose.check;
+    if (purpose.kind == director_Purpose_check) reading.value = purpose.check.data[0];
     if (purpose.kind == director_Purpose_sample) reading = of_samples;
+    director_drop_Next(&next.ok);
     director_Run_report(&run, &reading);
   }
 
