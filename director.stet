@@ -1,5 +1,5 @@
 // Directs an overnight run of water samples. The instrument program asks `next` what to measure,
-// measures it, and calls `report` with the reading, until the run has finished. `outcome` says
+// measures it, and calls `report` with the readings, until the run has finished. `outcome` says
 // which results can be released.
 
 must only panic explicitly
@@ -13,7 +13,13 @@ import ./step { Reading, Step }
 import ./tray { Tray, Vial }
 
 // `next` and `report` take turns. A call out of turn changes nothing.
-pub type OutOfTurn = reading_is_due | no_step_to_report
+pub type OutOfTurn = reading_is_due
+
+// A report that's refused changes nothing.
+pub type ReportError =
+  | no_step_to_report
+  // It doesn't have one reading for each analyte. The step's readings are still due.
+  | wrong_reading_count
 
 type State = ready | awaiting(Step) | finished(Ending)
 
@@ -36,7 +42,7 @@ pub type Run {
   claim @plan.tracks_needs(@log)
   claim @plan.tracks_doubt(@log)
   claim @plan.has_paid_for(@log.entries)
-  claim if @state is :awaiting(step) { @plan.expects(step, @log.is_dirty) }
+  claim if @state is :awaiting(step) { @plan.expects(step, @log.dirty.has(0)) }
   // **Between checks.** The calibration that they share is a whole one.
   claim rules.is_always_calibrated(@log, @loaded)
   // **Done by morning.** Each reading adds an entry, so the run ends.
@@ -61,7 +67,11 @@ spec fn needs_a_check(state: State, log: Journal) -> Bool {
 // out. As a `claim every method`, it would be proved too, but director.h would say that it isn't.
 spec fn Run.keeps_results_of(self, before: Run) -> Bool {
   every vial: Int {
-    if before.outcome(vial) is some(:released(found)) { @outcome(vial) == :released(found) }
+    every analyte: Int {
+      if before.outcome(vial, analyte) is some(:released(found)) {
+        @outcome(vial, analyte) == :released(found)
+      }
+    }
   }
 }
 
@@ -82,7 +92,7 @@ export fn Run.new(method: Method, vials: [Vial]) -> Run fails SetupError {
 
   if method.setup_error(vials) is some(problem) { fail problem }
 
-  // The journal and the planner don't follow a second analyte yet.
+  // The planner doesn't follow a second analyte yet.
   if method.analytes.size > 1 { fail :wrong_analyte_count }
   Run {
     tray: Tray(vials),
@@ -148,13 +158,13 @@ export fn Run.next(edit self, seconds_left: Int) -> Next fails OutOfTurn {
   // **No hidden traces.** A complete run has rerun each sample that may carry them, if it could.
   claim if old @state is :ready and @state is :finished(:complete) {
     every vial, held in @tray.vials {
-      if held.contents is :sample { not rules.is_owed_a_rerun(@log, @tray.vials, vial) }
+      if held.contents is :sample { not rules.is_owed_a_rerun(@log, 0, @tray.vials, vial) }
     }
   }
 
   // **No hidden traces.** A sample only goes on a dirty needle once the rinses give up or run out.
-  claim if succeeds and result is :measure(step) and step.purpose is :sample and @log.is_dirty {
-    not rules.can_be_clean(@log, old @tray.vials)
+  claim if succeeds and result is :measure(step) and step.purpose is :sample and @log.dirty.has(0) {
+    not rules.can_be_clean(@log, 0, old @tray.vials)
   }
 
   // Nor does a check or a calibration, which would put a whole batch in doubt.
@@ -170,7 +180,7 @@ export fn Run.next(edit self, seconds_left: Int) -> Next fails OutOfTurn {
 
   proof planner.work_is_known(@plan, @log, @loaded, @tray.vials)
   proof planner.complete_means_no_work(@plan, @log, @tray, seconds_left)
-  chosen = @plan.choose(@tray, @log.is_dirty, seconds_left)
+  chosen = @plan.choose(@tray, @log.dirty.has(0), seconds_left)
   match chosen {
     :measure(step) => {
       @tray.withdraw(step.draw)
@@ -183,23 +193,17 @@ export fn Run.next(edit self, seconds_left: Int) -> Next fails OutOfTurn {
   chosen
 }
 
-// Gives the reading for the step that `next` last returned.
-export fn Run.report(edit self, reading: Reading) fails OutOfTurn {
+// Gives the readings for the step that `next` last returned. There's one for each of the method's
+// analytes, in order, even for those that the step wasn't for.
+export fn Run.report(edit self, readings: [Reading]) fails ReportError {
   claim never panics
   claim terminates
-  claim fails == (old @state is not :awaiting(_))
+  claim fails == (old @state is not :awaiting(_) or readings.size != @log.method.analytes.size)
   claim if fails { identical(self, old self) }
   claim @log.method == old @log.method and @tray == old @tray and @loaded == old @loaded
-  claim if old @state is :awaiting(step) {
+  claim if succeeds and old @state is :awaiting(step) {
     @log.entries
-        == old @log.entries + [
-          Entry {
-            step,
-            reading,
-            may_carry_traces: old @log.is_dirty,
-            is_calibration_in_doubt: @log.is_in_doubt,
-          },
-        ]
+        == old @log.entries + [Entry { step, readings, traces: old @log.dirty, doubt: @log.doubt }]
       and @state is :ready
   }
 
@@ -207,19 +211,20 @@ export fn Run.report(edit self, reading: Reading) fails OutOfTurn {
   claim @keeps_results_of(old self)
 
   :awaiting(step) = @state else fail :no_step_to_report
-  @take_reading(step, reading)
+  if readings.size != @log.method.analytes.size { fail :wrong_reading_count }
+  @take_readings(step, readings)
 }
 
-fn Run.take_reading(edit self, step: Step, reading: Reading) {
-  proved require @state == :awaiting(step)
+fn Run.take_readings(edit self, step: Step, readings: [Reading]) {
+  proved require @state == :awaiting(step) and readings.size == @log.method.analytes.size
   claim @keeps_results_of(old self)
 
-  @log.record(step, reading)
+  @log.record(step, readings)
   @plan.observe(@log.entries[@log.entries.size - 1])
   proof {
     // This is quicker to prove before the lemmas have added their facts.
     prove rules.is_within_limits(@log)
-    release.results_stay(old @log, @log)
+    release.results_stay(old @log, @log, 0)
     planner.calibrations_stay(old @log, @log, @loaded)
     planner.calibration_advances(old @plan, old @log, @log, @loaded)
 
@@ -235,8 +240,8 @@ fn Run.take_reading(edit self, step: Step, reading: Reading) {
   @state = :ready
 }
 
-// Ends the run at once, as after an instrument fault. A reading that's due is recorded as lost, and
-// samples since the last check go unconfirmed.
+// Ends the run at once, as after an instrument fault. Readings that are due are recorded as lost,
+// and samples since the last check go unconfirmed.
 export fn Run.stop(edit self) {
   claim never panics
   claim terminates
@@ -246,12 +251,7 @@ export fn Run.stop(edit self) {
   claim @log.entries
     == old @log.entries + match old @state {
       :awaiting(step) => [
-        Entry {
-          step,
-          reading: :lost,
-          may_carry_traces: old @log.is_dirty,
-          is_calibration_in_doubt: @log.is_in_doubt,
-        },
+        Entry { step, readings: all_lost(@log.method), traces: old @log.dirty, doubt: @log.doubt },
       ]
       :ready | :finished(_) => []
     }
@@ -259,58 +259,64 @@ export fn Run.stop(edit self) {
   // **No taking back.**
   claim @keeps_results_of(old self)
 
-  if @state is :awaiting(step) { @take_reading(step, :lost) }
+  if @state is :awaiting(step) { @take_readings(step, all_lost(@log.method)) }
   if @state is not :finished(_) { @state = :finished(:stopped) }
 }
 
-// Says what has become of a sample so far. Returns none if there's no sample at that position.
-export fn Run.outcome(self, vial: Int) -> Outcome? {
+fn all_lost(method: Method) -> List<Reading> { List.filled(method.analytes.size, Reading.lost) }
+
+// Says what has become of one analyte of a sample so far. Returns none if there's no sample at that
+// position, or no such analyte.
+export fn Run.outcome(self, vial: Int, analyte: Int) -> Outcome? {
   claim never panics
   claim terminates
-  claim (result is not none) == (@tray.vials.get(vial) is some(held) and held.contents is :sample)
+  claim (result is not none)
+    == (0 <= analyte < @log.method.analytes.size
+      and @tray.vials.get(vial) is some(held)
+      and held.contents is :sample)
 
-  // **Between checks,** and **the right number.**
+  // **Between checks,** **the right number** and **only its own draws.**
   claim if result is some(:released(found) | :flagged(found)) {
-    rules.is_supported(@log, vial, found)
-      and rules.is_calibrated(@log, @loaded, found.confirmed_by.opening_check)
+    rules.is_supported(@log, analyte, vial, found)
+      and rules.is_calibrated(@log, analyte, @loaded, found.confirmed_by.opening_check)
   }
 
   // **No hidden traces.**
-  claim if result is some(:released(found)) { rules.is_free_of_traces(@log, found) }
+  claim if result is some(:released(found)) { rules.is_free_of_traces(@log, analyte, found) }
 
   // **No doubtful curves.**
   claim if result is some(:released(found)) {
-    not rules.is_in_doubt(@log.method, @log.entries, found.measured_at)
+    not rules.is_in_doubt(@log.method, analyte, @log.entries, found.measured_at)
   }
 
   // Whatever counts as doubt, no sample or check has left known traces in a result's standards.
   claim if result is some(:released(found)) {
     every first in 0..found.measured_at {
-      if rules.is_calibrated_from(@log, @loaded, first, found.measured_at) {
-        rules.follows_only_standards(@log, first)
+      if rules.is_calibrated_from(@log, analyte, @loaded, first, found.measured_at) {
+        rules.follows_only_standards(@log, analyte, first)
       }
     }
   }
 
   // **No false lows.**
   claim if result is some(:released(found) | :flagged(found)) {
-    not rules.is_too_low(@log.method, @log.entries[found.measured_at])
+    not rules.is_too_low(@log.method, analyte, @log.entries[found.measured_at])
   }
 
   // Whatever counts as too low, a sample that's reported from a dilution never looks like clean
   // water.
   claim if result is some(:released(found) | :flagged(found)) and found.dilution > 1 {
-    2 * found.concentration >= @log.method.analytes[0].top_of_range
+    2 * found.concentration >= rules.limits_of(@log.method, analyte).top_of_range
   }
 
   // And no result at all is further below zero than a clean blank can read.
   claim if result is some(:released(found) | :flagged(found)) {
-    found.concentration >= -@log.method.analytes[0].clean_within
+    found.concentration >= -rules.limits_of(@log.method, analyte).clean_within
   }
 
   // Nothing that could be released is held back.
   claim if result is some(judged) {
-    (judged is :released(_)) == rules.has_clean_result(@log, vial)
+    (judged is :released(_)) == rules.has_clean_result(@log, analyte, vial)
   }
 
   // A sample is pending until it's released or the run ends, and no longer.
@@ -320,16 +326,17 @@ export fn Run.outcome(self, vial: Int) -> Outcome? {
 
   // So at the end, a sample that may carry traces and got no clean rerun is flagged.
   claim if result is some(:flagged(found)) {
-    rules.is_latest_confirmed(@log, vial, found.measured_at)
-      and not rules.is_free_of_traces(@log, found)
+    rules.is_latest_confirmed(@log, analyte, vial, found.measured_at)
+      and not rules.is_free_of_traces(@log, analyte, found)
   }
 
   claim if result is some(:measure_again(reason)) {
-    not rules.has_result(@log, vial) and rules.is_true_reason(@log, vial, reason)
+    not rules.has_result(@log, analyte, vial) and rules.is_true_reason(@log, analyte, vial, reason)
   }
 
   if (try @tray.vials.get(vial)).contents is not :sample { return none }
-  release.outcome(@log, vial, is_run_over: @state is :finished(_))
+  if not 0 <= analyte < @log.method.analytes.size { return none }
+  release.outcome(@log, analyte, vial, is_run_over: @state is :finished(_))
 }
 
 // The vials, with what each has left. This is only valid until the run is next changed.

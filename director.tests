@@ -10,10 +10,10 @@ fn Run.play(edit self, surprises: [(Str, Reading)] = [], minutes: Int = 600) -> 
   while @next((minutes - names.size) * 60) is :measure(step) {
     name = name_of(step)
     if surprises.get(used) is some((surprised, reading)) and surprised == name {
-      @report(reading)
+      @report([reading])
       used += 1
     } else {
-      @report(usual_reading(step))
+      @report([usual_reading(step)])
     }
 
     names.push(name)
@@ -44,7 +44,7 @@ fn usual_reading(step: Step) -> Reading {
 }
 
 fn Run.released(self, vial: Int) -> Int? {
-  if @outcome(vial) is some(:released(found)) { found.concentration } else { none }
+  if @outcome(vial, 0) is some(:released(found)) { found.concentration } else { none }
 }
 
 const all_night = 36_000
@@ -80,7 +80,7 @@ test "no sample is measured under a calibration that can't pass a check" {
   var run = Run(usual, tray_of(1))
   expect run.play([bad_check, bad_check, bad_check]) == "{start} {start} {start}"
   expect run.next(all_night) == :finished(:out_of_calibrations)
-  expect run.outcome(0) == :measure_again(:not_measured)
+  expect run.outcome(0, 0) == :measure_again(:not_measured)
 }
 
 test "a calibration starts over if a standard gives no number" {
@@ -116,7 +116,7 @@ test "a calibration starts over from its first standard, however far it had got"
 test "a sample that's never read uses up its tries, and the others go on" {
   var run = Run(Method { ..usual, max_tries: 2 }, tray_of(2))
   expect run.play([("s0", :lost), ("s0", :lost)]) == "{start} s0 rinse s0 rinse check s1 check"
-  expect run.outcome(0) == :measure_again(:reading_lost) and run.released(1) == 20
+  expect run.outcome(0, 0) == :measure_again(:reading_lost) and run.released(1) == 20
 }
 
 test "a sample with too little left isn't rerun" {
@@ -124,7 +124,7 @@ test "a sample with too little left isn't rerun" {
   vials[0].microliters = 199
   var run = Run(usual, vials)
   expect run.play([good_check, bad_check]) == "{start} s0 s1 check {start} s1 check"
-  expect run.outcome(0) == :measure_again(:not_confirmed)
+  expect run.outcome(0, 0) == :measure_again(:not_confirmed)
 }
 
 test "a spare check vial is used, and no sample is started without a check to follow it" {
@@ -135,7 +135,7 @@ test "a spare check vial is used, and no sample is started without a check to fo
   var run = Run(usual, tray_of(3).filter(vial => vial.contents is not :check(_)) + scant)
   expect run.play() == "{start} s0 s1 check"
   expect run.next(all_night) == :finished(:out_of_check_solution)
-  expect run.released(1) == 20 and run.outcome(2) == :measure_again(:not_measured)
+  expect run.released(1) == 20 and run.outcome(2, 0) == :measure_again(:not_measured)
 }
 
 test "a calibration isn't begun if one of its standards is short" {
@@ -173,7 +173,7 @@ test "a sample that may carry traces is flagged if there's none left to rerun" {
   expect run.play([("s0", :value(900)), dirty_rinse, ("s1", :value(45))])
     == "{start} s0 rinse s1 rinse check"
   expect run.released(0) == 900
-  expect run.outcome(1) is some(:flagged(Result { concentration: 45, .. }))
+  expect run.outcome(1, 0) is some(:flagged(Result { concentration: 45, .. }))
 }
 
 test "a batch whose closing check may carry traces is rerun after a clean one" {
@@ -188,7 +188,7 @@ test "a sample that outlasts the rinses goes last, and spoils no second batch" {
   sticky: [(Str, Reading); 2] = [("s1", :value(900)), dirty_rinse]
   expect run.play(sticky[..] + sticky)
     == "{start} s0 s1 rinse check rinse check s0 s2 check s1 rinse check"
-  expect run.released(0) == 20 and run.released(2) == 20 and run.outcome(1) is some(:flagged(_))
+  expect run.released(0) == 20 and run.released(2) == 20 and run.outcome(1, 0) is some(:flagged(_))
 }
 
 test "a diluted sample that outlasts the rinses goes last too" {
@@ -216,7 +216,7 @@ test "when the rinse runs out, the rest are measured once and flagged" {
   vials.push(Vial { contents: :rinse, microliters: 100 })
   var run = Run(Method { ..usual, samples_between_checks: 1 }, vials)
   expect run.play([("s1", :value(900))]) == "{start} s0 check s1 check s2 check"
-  expect run.released(0) == 20 and run.outcome(each(1, 2)) is some(:flagged(_))
+  expect run.released(0) == 20 and run.outcome(each(1, 2), 0) is some(:flagged(_))
 }
 
 test "a sample that reads too high is diluted until it's in range" {
@@ -239,7 +239,7 @@ test "dilution stops at the method's limit" {
   var run = Run(Method { ..usual, max_dilution: 25 }, tray_of(1))
   expect run.play([("s0", :saturated), ("s0/10", :saturated), ("s0/25", :value(1001))])
     == "{start} s0 rinse s0/10 rinse check s0/25 rinse check"
-  expect run.outcome(0) == :measure_again(:above_range)
+  expect run.outcome(0, 0) == :measure_again(:above_range)
 }
 
 test "without enough diluent, a high sample has no result and the others go on" {
@@ -247,7 +247,7 @@ test "without enough diluent, a high sample has no result and the others go on" 
   vials[6].microliters = 89
   var run = Run(usual, vials)
   expect run.play([("s0", :value(1001))]) == "{start} s0 rinse s1 check"
-  expect run.outcome(0) == :measure_again(:above_range) and run.released(1) == 20
+  expect run.outcome(0, 0) == :measure_again(:above_range) and run.released(1) == 20
 }
 
 test "a sample that traces may have pushed too high is rerun, if it can't be diluted" {
@@ -289,7 +289,7 @@ test "the largest dose and dilution ask for no more than a vial holds" {
   ]
   var run = Run(method, kinds.map(contents => Vial { contents, microliters: most }))
   expect run.play([("s6", :saturated)]) == "std1000 rinse check s6 rinse check"
-  expect run.outcome(6) == :measure_again(:above_range)
+  expect run.outcome(6, 0) == :measure_again(:above_range)
 }
 
 test "the last batch is closed early, so that its results are ready in time" {
@@ -297,7 +297,7 @@ test "the last batch is closed early, so that its results are ready in time" {
   expect run.play([("s2", :value(900)), dirty_rinse, dirty_rinse], minutes: 11)
     == "{start} s0 s1 s2 rinse rinse rinse check"
   expect run.next(all_night) == :finished(:out_of_time)
-  expect run.released(2) == 900 and run.outcome(3) == :measure_again(:not_measured)
+  expect run.released(2) == 900 and run.outcome(3, 0) == :measure_again(:not_measured)
 }
 
 test "a calibration is only begun if a sample could be confirmed after it" {
@@ -309,7 +309,7 @@ test "a calibration is only begun if a sample could be confirmed after it" {
 test "a calibration's check is only made if a sample could be confirmed after it" {
   var run = Run(usual, tray_of(1))
   for _ in 0..3 {
-    if run.next(all_night) is :measure(step) { run.report(usual_reading(step)) }
+    if run.next(all_night) is :measure(step) { run.report([usual_reading(step)]) }
   }
 
   // The check, the sample, three rinses and the closing check take six minutes.
@@ -321,7 +321,7 @@ test "a calibration's check is only made if a sample could be confirmed after it
 test "with no deadline, even the longest steps and rinsing don't run out of time" {
   most = u32.max_value()
   var run = Run(Method { ..usual, seconds_per_step: most, max_rinses: most }, tray_of(1))
-  while run.next(Int.max_value()) is :measure(step) { run.report(usual_reading(step)) }
+  while run.next(Int.max_value()) is :measure(step) { run.report([usual_reading(step)]) }
   expect run.next(Int.max_value()) == :finished(:complete) and run.released(0) == 20
 }
 
@@ -329,7 +329,7 @@ test "with no deadline, even the longest steps and rinsing don't run out of time
 fn run_with_an_open_batch(method: Method = usual, samples: Size = 2) -> Run {
   var run = Run(method, tray_of(samples))
   while run.next(all_night) is :measure(step) {
-    run.report(if step.purpose is :sample { :value(900) } else { usual_reading(step) })
+    run.report([if step.purpose is :sample { :value(900) } else { usual_reading(step) }])
     if step.purpose is :sample { break }
   }
 
@@ -339,21 +339,21 @@ fn run_with_an_open_batch(method: Method = usual, samples: Size = 2) -> Run {
 test "if time runs short, the check comes before the rinse" {
   var run = run_with_an_open_batch()
   expect run.play(minutes: 1) == "check"
-  expect run.outcome(0) is some(:flagged(_))
+  expect run.outcome(0, 0) is some(:flagged(_))
 }
 
 test "a run that lacks only the time for a rerun doesn't call itself complete" {
   var run = run_with_an_open_batch(one_rinse, samples: 1)
   expect run.next(102) is :measure(Step { purpose: :check(_), .. })
-  run.report(:value(500))
+  run.report([:value(500)])
   expect run.next(each(42, 119, 120, 179)) == :finished(:out_of_time)
-  expect run.outcome(0) is some(:flagged(_))
+  expect run.outcome(0, 0) is some(:flagged(_))
 }
 
 test "once the time is up, nothing more is measured" {
   var run = run_with_an_open_batch()
   expect run.next(each(59, 0, Int.min_value())) == :finished(:out_of_time)
-  expect run.outcome(0) == :measure_again(:not_confirmed)
+  expect run.outcome(0, 0) == :measure_again(:not_confirmed)
 }
 
 test "stopping a run leaves its open batch unconfirmed, and its last reading lost" {
@@ -361,8 +361,8 @@ test "stopping a run leaves its open batch unconfirmed, and its last reading los
   _ = run.next(all_night)
   run.stop()
   expect run.next(all_night) == :finished(:stopped)
-  expect run.journal().last()?.reading == :lost
-  expect run.outcome(0) == :measure_again(:not_confirmed)
+  expect run.journal().last()?.readings == [Reading.lost]
+  expect run.outcome(0, 0) == :measure_again(:not_confirmed)
 }
 
 test "stopping a finished run keeps its ending" {
@@ -379,14 +379,24 @@ test "a tray with no samples uses nothing" {
 
 test "calls out of turn are refused" {
   var run = Run(usual, tray_of(1))
-  expect run.report(:value(1)) fails :no_step_to_report
+  expect run.report([:value(1)]) fails :no_step_to_report
   _ = run.next(all_night)
   expect run.next(all_night) fails :reading_is_due
 }
 
+test "a report with the wrong count of readings is refused, and they're still due" {
+  var run = Run(usual, tray_of(1))
+  _ = run.next(all_night)
+  expect run.report(List.filled(each(0, 2), Reading.lost)) fails :wrong_reading_count
+  expect run.journal().is_empty()
+  expect run.next(all_night) fails :reading_is_due
+  run.report([:value(0)])
+}
+
 test "only a sample has an outcome" {
   run = Run(usual, tray_of(1))
-  expect run.outcome(0) == :pending and run.outcome(each(-1, 1, 99)) is none
+  expect run.outcome(0, 0) == :pending and run.outcome(each(-1, 1, 99), 0) is none
+  expect run.outcome(0, each(-1, 1)) is none
 }
 
 expect Run(usual, [full(:standard([1000]))]) fails :no_check_vial
@@ -398,7 +408,7 @@ fn Run.verdicts(edit self) -> List<Text> {
   expect @next(all_night) == :finished(:complete)
   var verdicts = List<Text>()
   for vial in 0..@vials().size {
-    verdicts.push(match @outcome(vial) else continue {
+    verdicts.push(match @outcome(vial, 0) else continue {
       :released(found) => "released {found.concentration}"
       :flagged(found) => "flagged {found.concentration}"
       :measure_again(reason) => reason.name
@@ -469,9 +479,9 @@ test "a calibration in doubt is still in doubt when it starts again" {
 test "the journal shows that it's the calibration that's in doubt, and not the needle" {
   var run = Run(demo, demo_tray(1))
   _ = run.play(into_doubt)
-  :flagged(found) = run.outcome(0) else panic("it's flagged")
+  :flagged(found) = run.outcome(0, 0) else panic("it's flagged")
   entry = run.journal()[found.measured_at]
-  expect entry.is_calibration_in_doubt and not entry.may_carry_traces
+  expect entry.doubt.has(0) and not entry.traces.has(0)
 }
 
 test "first readings and dilutions go on in tray order under a calibration in doubt" {
@@ -528,7 +538,7 @@ test "a diluted result of exactly half the range is trusted, and no less" {
   expect less.play([("s0", :value(50_001)), ("s0/10", :value(2499)), ("s0", :value(24_990))])
     == "{demo_start} s0 rinse s0/10 rinse s0 rinse check"
   expect less.verdicts() == ["released 24990"]
-  expect less.outcome(0) is some(:released(Result { dilution: 1, .. }))
+  expect less.outcome(0, 0) is some(:released(Result { dilution: 1, .. }))
 }
 
 test "a dilution that was cut short is judged by the one before it, and goes back to that" {

@@ -1,5 +1,6 @@
 // A method, a tray and journals for the other tests to start from.
 
+import ./analytes { AnalyteSet }
 import ./journal { Journal }
 import ./method { Analyte, Method }
 import ./step { Point, Purpose, Reading, Step }
@@ -99,24 +100,29 @@ fn plenty_of(kinds: [Contents]) -> List<Vial> {
   kinds.map(contents => Vial { contents, microliters: 100_000 })
 }
 
-pub type Measurement = (Step, Reading)
+pub type Measurement = (Step, List<Reading>)
 
 fn step_for(purpose: Purpose, vial: Size) -> Step {
-  Step { purpose, draw: Draw { vial, microliters: 100 } }
+  Step { purpose, draw: Draw { vial, microliters: 100 }, analytes: AnalyteSet { bits: 1 } }
 }
 
-pub const passed: Measurement = (step_for(:check([500]), 90), :value(500))
-pub const failed: Measurement = (step_for(:check([500]), 90), :value(300))
+pub const passed: Measurement = (step_for(:check([500]), 90), [:value(500)])
+pub const failed: Measurement = (step_for(:check([500]), 90), [:value(300)])
 
 pub const calibrated: Measurement =
-  (step_for(:standard(Point { known: [1000], is_first: true, is_last: true }), 91), :value(1000))
+  (step_for(:standard(Point { known: [1000], is_first: true, is_last: true }), 91), [:value(1000)])
 
-pub fn rinse(reading: Reading) -> Measurement { (step_for(:rinse, 92), reading) }
+pub fn rinse(reading: Reading) -> Measurement { (step_for(:rinse, 92), [reading]) }
 
-pub fn sample(vial: Size, reading: Reading) -> Measurement { (step_for(:sample, vial), reading) }
+pub fn sample(vial: Size, reading: Reading) -> Measurement { (step_for(:sample, vial), [reading]) }
 
-pub fn journal_of(measurements: [Measurement]) -> Journal {
-  var log = Journal(usual)
-  for (step, reading) in measurements { log.record(step, reading) }
+// A measurement of lead and copper, which is for both.
+pub fn of_metals(purpose: Purpose, of_lead: Reading, of_copper: Reading) -> Measurement {
+  (Step { ..step_for(purpose, 0), analytes: AnalyteSet { bits: 3 } }, [of_lead, of_copper])
+}
+
+pub fn journal_of(measurements: [Measurement], method: Method = usual) -> Journal {
+  var log = Journal(method)
+  for (step, readings) in measurements { log.record(step, readings) }
   log
 }

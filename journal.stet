@@ -3,23 +3,25 @@
 
 part proofs/journal
 
-import ./method { Method }
+import ./analytes { AnalyteSet }
+import ./method { Analyte, Method }
 import ./rules
 import ./step { Reading, Step }
 import ./tray { Concentration }
 
 pub data Entry {
   step: Step,
-  reading: Reading,
-  // An earlier vial may have left traces, and no rinse since had read clean.
-  may_carry_traces: Bool,
-  // The calibration was begun on a needle that may have carried traces. A sample that's read under
-  // it counts as carrying them too, whatever the rinses have read since.
-  is_calibration_in_doubt: Bool,
+  // One for each analyte, whether or not the step was for it.
+  readings: List<Reading>,
+  // The analytes that an earlier vial may have left traces of, with no clean rinse since.
+  traces: AnalyteSet,
+  // Those whose calibration is in doubt, as it was begun on a needle that may have carried traces.
+  // A sample that's read under it counts as carrying them too, whatever the rinses have read since.
+  doubt: AnalyteSet,
 }
 
 // The reading can't be released, for traces on the needle or in the calibration.
-pub fn Entry.is_suspect(self) -> Bool { @may_carry_traces or @is_calibration_in_doubt }
+pub fn Entry.is_suspect(self, analyte: Size) -> Bool { @traces.has(analyte) or @doubt.has(analyte) }
 
 // The positions in the journal of the passing checks before and after a measurement.
 pub data Bracket { opening_check: Size, closing_check: Size }
@@ -27,20 +29,31 @@ pub data Bracket { opening_check: Size, closing_check: Size }
 pub type Journal {
   pub readonly method: Method,
   pub readonly entries: List<Entry> = [],
-  // Whether the next measurement may carry traces.
-  pub readonly is_dirty: Bool = false,
-  // Whether the latest calibration is in doubt.
-  pub readonly is_in_doubt: Bool = false,
+  // The analytes that the next measurement may carry traces of.
+  pub readonly dirty: AnalyteSet = AnalyteSet {},
+  // Those whose latest calibration is in doubt.
+  pub readonly doubt: AnalyteSet = AnalyteSet {},
 }
   claim rules.is_sound_method(@method)
-  claim @is_dirty == rules.follows_traces(@method, @entries, @entries.size)
-  claim every at, entry in @entries {
-    entry.may_carry_traces == rules.follows_traces(@method, @entries, at)
+  claim every entry in @entries { rules.has_every_reading(@method, entry) }
+  claim every analyte in 0..@method.analytes.size {
+    tracks_traces(@method, analyte, @entries, @dirty)
+      and tracks_doubt(@method, analyte, @entries, @doubt)
   }
-  claim @is_in_doubt == rules.is_in_doubt(@method, @entries, @entries.size - 1)
-  claim every at, entry in @entries {
-    entry.is_calibration_in_doubt == rules.is_in_doubt(@method, @entries, at)
-  }
+
+spec fn tracks_traces(method: Method, analyte: Int, entries: [Entry], dirty: AnalyteSet) -> Bool {
+  dirty.has(analyte) == rules.follows_traces(method, analyte, entries, entries.size)
+    and every at, entry in entries {
+      entry.traces.has(analyte) == rules.follows_traces(method, analyte, entries, at)
+    }
+}
+
+spec fn tracks_doubt(method: Method, analyte: Int, entries: [Entry], doubt: AnalyteSet) -> Bool {
+  doubt.has(analyte) == rules.is_in_doubt(method, analyte, entries, entries.size - 1)
+    and every at, entry in entries {
+      entry.doubt.has(analyte) == rules.is_in_doubt(method, analyte, entries, at)
+    }
+}
 
 // This journal is `before` with one more entry.
 pub spec fn Journal.follows(self, before: Journal) -> Bool {
@@ -55,72 +68,79 @@ pub fn Journal.new(method: Method) -> Journal {
   Journal { method }
 }
 
-pub fn Journal.record(edit self, step: Step, reading: Reading) {
+pub fn Journal.record(edit self, step: Step, readings: [Reading]) {
+  proved require readings.size == @method.analytes.size
+  proved require if step.purpose is :check(known) { known.size == @method.analytes.size }
+
+  count = @method.analytes.size
+  var entry = Entry { step, readings, traces: @dirty, doubt: @doubt }
   if step.purpose is :standard(point) and point.is_first {
     // The rinses before a restart can't be read, so they put nothing in doubt that wasn't already.
-    @is_in_doubt = @is_dirty and (@is_in_doubt or not has_broken_off(@entries))
+    is_restart = has_broken_off(@entries)
+    entry.doubt = AnalyteSet.of(count, analyte => {
+      @dirty.has(analyte) and (@doubt.has(analyte) or not is_restart)
+    })
   }
 
-  @entries.push(Entry {
-    step,
-    reading,
-    may_carry_traces: @is_dirty,
-    is_calibration_in_doubt: @is_in_doubt,
-  })
-
-  proof doubt_advances(@method, old @entries, @entries)
-  if leaves_traces(@method, step, reading) {
-    @is_dirty = true
-  } else if step.purpose is :rinse and reads_clean(@method, reading) {
-    @is_dirty = false
-  }
+  @doubt = entry.doubt
+  @dirty = AnalyteSet.of(count, analyte => is_dirty_after(@method, analyte, entry))
+  @entries.push(entry)
 }
 
-// Apart from rinses, the last entry is a standard that gave no number.
+// Apart from rinses, the last entry is a standard that gave no number for some analyte.
 fn has_broken_off(entries: [Entry]) -> Bool {
   last = entries.last_where(entry => entry.step.purpose is not :rinse) else return false
-  last.step.purpose is :standard(_) and last.reading is not :value(_)
+  last.step.purpose is :standard(_) and last.readings.any(reading => reading is not :value(_))
+}
+
+fn is_dirty_after(method: Method, analyte: Size, entry: Entry) -> Bool {
+  if leaves_traces(method, analyte, entry) { return true }
+  is_cleared =
+    entry.step.purpose is :rinse and reads_clean(method.analytes[analyte], entry.readings[analyte])
+  entry.traces.has(analyte) and not is_cleared
 }
 
 // Every standard counts, whatever it reads. So each calibration is followed by a rinse, and the
 // needle is never taken to be clean on the word of an earlier calibration. So does a diluted
 // sample, since the needle has been in the strong original.
-pub fn leaves_traces(method: Method, step: Step, reading: Reading) -> Bool {
-  step.purpose is :standard(_)
-    or step.dilution > 1
-    or reading.at_most(method.analytes[0].strong_above) is none
+pub fn leaves_traces(method: Method, analyte: Size, entry: Entry) -> Bool {
+  entry.step.purpose is :standard(_)
+    or entry.step.dilution > 1
+    or entry.readings[analyte].at_most(method.analytes[analyte].strong_above) is none
 }
 
 // A blank that reads far below zero shows a baseline that's too low, which could be hiding traces.
-fn reads_clean(method: Method, reading: Reading) -> Bool {
-  reading is :value(found) and Int(found).abs() <= method.analytes[0].clean_within
+fn reads_clean(limits: Analyte, reading: Reading) -> Bool {
+  reading is :value(found) and Int(found).abs() <= limits.clean_within
 }
 
 // Noise can take a sample only as far below zero as a clean blank. And one is only diluted once it
 // has read above the range, so a result far below that contradicts the reading before it.
-pub fn is_too_low(method: Method, entry: Entry) -> Bool {
-  proved require rules.is_sound_method(method)
-  claim result == rules.is_too_low(method, entry)
+pub fn is_too_low(method: Method, analyte: Size, entry: Entry) -> Bool {
+  proved require rules.is_sound_method(method) and rules.has_every_reading(method, entry)
+  proved require analyte < method.analytes.size
+  claim result == rules.is_too_low(method, analyte, entry)
 
-  :value(found) = entry.reading else return false
+  :value(found) = entry.readings[analyte] else return false
+  limits = method.analytes[analyte]
   dilution = entry.step.dilution
-  if dilution <= 1 { return found < -method.analytes[0].clean_within }
-  2 * Int(found) * dilution
-    < Int(method.analytes[0].top_of_range) * method.dilution_before(dilution)
+  if dilution <= 1 { return found < -limits.clean_within }
+  2 * Int(found) * dilution < Int(limits.top_of_range) * method.dilution_before(dilution)
 }
 
-// Returns the checks that confirm the measurement at this position, if there are any yet.
-pub fn Journal.bracket(self, at: Size) -> Bracket? {
-  require at < @entries.size and not ends_a_batch(@entries[at])
+// Returns the checks that confirm this analyte's reading at this position, if there are any yet.
+pub fn Journal.bracket(self, analyte: Size, at: Size) -> Bracket? {
+  require analyte < @method.analytes.size, at < @entries.size and not ends_a_batch(@entries[at])
   claim if result is some(bracket) {
-    rules.lies_between(self, bracket.opening_check, at, bracket.closing_check)
+    rules.lies_between(self, analyte, bracket.opening_check, at, bracket.closing_check)
   }
 
-  claim (result is not none) == rules.is_confirmed(self, at)
+  claim (result is not none) == rules.is_confirmed(self, analyte, at)
 
   opening_check = try @entries[..at].find_last_where(ends_a_batch)
   closing_check = try @next_end_of_batch(at)
-  if not (@is_passed_check(opening_check) and @is_passed_check(closing_check)) { return none }
+  if not is_passed_check(@method, analyte, @entries[opening_check]) { return none }
+  if not is_passed_check(@method, analyte, @entries[closing_check]) { return none }
   Bracket { opening_check, closing_check }
 }
 
@@ -135,14 +155,12 @@ fn Journal.next_end_of_batch(self, at: Size) -> Size? {
   none
 }
 
-fn Journal.is_passed_check(self, at: Size) -> Bool {
-  require at < @entries.size
-
-  entry = @entries[at]
-  entry.step.purpose is :check(known) and check_passes(@method, known[0], entry.reading)
+pub fn is_passed_check(method: Method, analyte: Size, entry: Entry) -> Bool {
+  entry.step.purpose is :check(known)
+    and check_passes(method.analytes[analyte], known[analyte], entry.readings[analyte])
 }
 
-pub fn check_passes(method: Method, known: Concentration, reading: Reading) -> Bool {
+fn check_passes(limits: Analyte, known: Concentration, reading: Reading) -> Bool {
   :value(found) = reading else return false
-  (Int(found) - known).abs() * 100 <= Int(known) * method.analytes[0].check_tolerance_percent
+  (Int(found) - known).abs() * 100 <= Int(known) * limits.check_tolerance_percent
 }

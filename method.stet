@@ -1,9 +1,8 @@
 // The lab's settings for a run, and the tests that they and the tray must pass before it starts.
 
+import ./analytes { max_analytes }
 import ./rules
 import ./tray { Concentration, Contents, Vial }
-
-export const max_analytes = 32
 
 // The settings for one of the things that a run measures, such as lead. Its concentrations are in a
 // unit of its own.

@@ -1,6 +1,7 @@
 // A slow, plain model of NOTES.md, which says what a run should do next. It works everything out
 // afresh from the measurements so far, and shares no code with the planner.
 
+import ./analytes { AnalyteSet }
 import ./fixtures { Measurement }
 import ./method { Method }
 import ./planner { Next }
@@ -50,7 +51,7 @@ fn Night.steps_before_a_sample(self) -> Int {
 fn Night.purpose(self, at: Size) -> Purpose { @history[at].0.purpose }
 
 fn Night.number(self, at: Size) -> Int? {
-  if @history[at].1 is :value(found) { Int(found) } else { none }
+  if @history[at].1[0] is :value(found) { Int(found) } else { none }
 }
 
 // The positions of the measurements that pass a test.
@@ -112,7 +113,7 @@ fn Night.next_standard(self) -> Next {
   (known, vial) = to_come[0]
   point = Point { known, is_first: done == 0, is_last: to_come.size == 1 }
   draw = Draw { vial, microliters: @method.dose_microliters }
-  :measure(Step { purpose: :standard(point), draw })
+  :measure(Step { purpose: :standard(point), draw, analytes: AnalyteSet { bits: 1 } })
 }
 
 // The last calibration before `at` was begun on a dirty needle. If it was a restart, the broken one
@@ -131,7 +132,7 @@ fn Night.is_in_doubt(self, at: Size) -> Bool {
 fn Night.check(self) -> Step? {
   draw = try @first_with(@method.dose_microliters, contents => contents is :check(_))
   :check(known) = @vials[draw.vial].contents else return none
-  Step { purpose: :check(known), draw }
+  Step { purpose: :check(known), draw, analytes: AnalyteSet { bits: 1 } }
 }
 
 fn Night.passed(self, at: Size) -> Bool {
@@ -179,7 +180,7 @@ fn Night.rinse(self) -> Step? {
   latest = @history.last_items(@method.max_rinses)
   if latest.count(((step, _)) => step.purpose is :rinse) == @method.max_rinses { return none }
   draw = try @first_with(@method.dose_microliters, contents => contents is :rinse)
-  Step { purpose: :rinse, draw }
+  Step { purpose: :rinse, draw, analytes: AnalyteSet { bits: 1 } }
 }
 
 fn Night.can_be_clean(self) -> Bool { @is_clean(@history.size) or @rinse() is not none }
@@ -210,7 +211,7 @@ fn Night.next_sample(self) -> Step? {
 
 // The latest reading that no check has thrown out decides what would help. The best comes first.
 fn Night.helpful_dilutions(self, tries: [Size]) -> List<Int> {
-  standing = tries.filter(at => @history[at].1 is not :lost and not @is_thrown_out(at))
+  standing = tries.filter(at => @history[at].1[0] is not :lost and not @is_thrown_out(at))
   at = standing.last() else return [1]
   dilution = Int(@history[at].0.dilution)
   may_carry_traces = not @is_clean(at) or @is_in_doubt(at)
@@ -263,7 +264,16 @@ fn Night.mix(self, vial: Size, dilution: Int) -> Step? {
   share = (@method.dose_microliters + dilution - 1) / dilution
   if @vials[vial].microliters < share { return none }
   draw = Draw { vial, microliters: u32(share) }
-  if dilution == 1 { return Step { purpose: :sample, draw } }
+  if dilution == 1 {
+    return Step { purpose: :sample, draw, analytes: AnalyteSet { bits: 1 } }
+  }
+
   diluent = try @first_with(share * dilution - share, contents => contents is :diluent)
-  Step { purpose: :sample, draw, diluent, dilution: u16(dilution) }
+  Step {
+    purpose: :sample,
+    draw,
+    diluent,
+    dilution: u16(dilution),
+    analytes: AnalyteSet { bits: 1 },
+  }
 }

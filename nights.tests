@@ -186,7 +186,12 @@ fn is_too_low(method: Method, step: Step, found: Int) -> Bool {
 fn Auditor.compare(self, run: Run) {
   expect run.vials() == @vials
   for vial in 0..@vials.size {
-    released = if run.outcome(vial) is some(:released(found)) { found.concentration } else { none }
+    released = if run.outcome(vial, 0) is some(:released(found)) {
+      found.concentration
+    } else {
+      none
+    }
+
     expect @released.get(vial) == released
   }
 }
@@ -194,11 +199,12 @@ fn Auditor.compare(self, run: Run) {
 // A run that calls itself complete has an excuse for each sample that it didn't release.
 fn Auditor.expect_nothing_left_to_do(self, run: Run) {
   for vial, held in @vials {
-    outcome = run.outcome(vial) else continue
+    outcome = run.outcome(vial, 0) else continue
     is_used_up = (@tries.get(vial) else 0) == @method.max_tries or held.microliters < 100
     if is_used_up or outcome is :released(_) { continue }
     if outcome is :flagged(_) and (not @is_clean or (@is_in_doubt and @is_checked)) { continue }
-    expect run.journal().any(entry => entry.step.draw.vial == vial and is_too_high(entry.reading))
+    expect run.journal()
+      .any(entry => entry.step.draw.vial == vial and is_too_high(entry.readings[0]))
   }
 }
 
@@ -223,8 +229,8 @@ fn audited_night(seed: u64, is_punctual: Bool = true) -> (Run, Ending) {
     match next {
       :measure(step) => {
         reading = draw_reading(edit rng, step, trouble)
-        run.report(reading)
-        history.push((step, reading))
+        run.report([reading])
+        history.push((step, [reading]))
         auditor.watch(step, reading)
         auditor.compare(run)
         seconds_left -= draw_seconds(edit rng, is_punctual)
@@ -232,7 +238,7 @@ fn audited_night(seed: u64, is_punctual: Bool = true) -> (Run, Ending) {
       :finished(ending) => {
         auditor.compare(run)
         if is_punctual { expect seconds_left >= 0 and auditor.since_check == 0 }
-        expect every vial in 0..vials.size { run.outcome(vial) is not some(:pending) }
+        expect every vial in 0..vials.size { run.outcome(vial, 0) is not some(:pending) }
         if ending is :complete { auditor.expect_nothing_left_to_do(run) }
         return (run, ending)
       }
@@ -257,7 +263,7 @@ test "the nights reach every ending and outcome" {
     (run, ending) = audited_night(u64(seed))
     seen.add(ending.name)
     for vial in 0..run.vials().size {
-      match run.outcome(vial) else continue {
+      match run.outcome(vial, 0) else continue {
         :released(found) => seen.add(if found.dilution > 1 { "diluted" } else { "released" })
         :flagged(_) => seen.add("flagged")
         :measure_again(reason) => seen.add(reason.name)

@@ -3,7 +3,8 @@
 
 part proofs/planner
 
-import ./journal { Entry, Journal, check_passes, leaves_traces }
+import ./analytes { AnalyteSet }
+import ./journal { Entry, Journal, is_passed_check, leaves_traces }
 import ./method { Method }
 import ./rules
 import ./step { Point, Reading, Step }
@@ -128,13 +129,13 @@ fn Planner.sample_step(self, tray: Tray, can_be_clean: Bool) -> Step? {
 fn Planner.rinse_step(self, tray: Tray) -> Step? {
   if @rinses_in_a_row >= @method.max_rinses { return none }
   draw = try tray.find(@method.dose_microliters, contents => contents is :rinse)
-  Step { purpose: :rinse, draw }
+  Step { purpose: :rinse, draw, analytes: AnalyteSet { bits: 1 } }
 }
 
 fn Planner.check_step(self, tray: Tray) -> Step? {
   draw = try tray.find(@method.dose_microliters, contents => contents is :check(_))
   :check(known) = tray.vials[draw.vial].contents else panic("a check vial was found")
-  Step { purpose: :check(known), draw }
+  Step { purpose: :check(known), draw, analytes: AnalyteSet { bits: 1 } }
 }
 
 fn Planner.calibrate(self, tray: Tray) -> Next {
@@ -151,7 +152,11 @@ fn Planner.calibrate(self, tray: Tray) -> Next {
 
   is_last = @standards_done + 1 == @standards.size
   point = Point { known: standard.known, is_first, is_last }
-  :measure(Step { purpose: :standard(point), draw: @dose_of(standard) })
+  :measure(Step {
+    purpose: :standard(point),
+    draw: @dose_of(standard),
+    analytes: AnalyteSet { bits: 1 },
+  })
 }
 
 fn Planner.dose_of(self, standard: Standard) -> Draw {
@@ -164,20 +169,20 @@ pub fn Planner.observe(edit self, entry: Entry) {
   claim @worklist_follows(old self, entry)
   claim @pays_for(old self, entry)
 
-  if entry.step.purpose is not :rinse { @end_rinsing(is_still_dirty: entry.may_carry_traces) }
+  if entry.step.purpose is not :rinse { @end_rinsing(is_still_dirty: entry.traces.has(0)) }
   match entry.step.purpose {
-    :standard(point) => @observe_standard(point, entry.reading)
-    :check(known) => @observe_check(known[0], entry)
+    :standard(point) => @observe_standard(point, entry.readings[0])
+    :check(_) => @observe_check(entry)
     :rinse => @rinses_in_a_row += 1
     :sample => {
       @worklist.observe(@method, entry)
       @batch_size += 1
-      if leaves_traces(@method, entry.step, entry.reading) { @strong_sample = entry.step.draw.vial }
+      if leaves_traces(@method, 0, entry) { @strong_sample = entry.step.draw.vial }
     }
   }
 
   // A failed check takes a calibration out of use, and the next one may be sound.
-  @is_in_doubt = entry.is_calibration_in_doubt and @stage is not :calibrating
+  @is_in_doubt = entry.doubt.has(0) and @stage is not :calibrating
 }
 
 fn Planner.end_rinsing(edit self, is_still_dirty: Bool) {
@@ -194,10 +199,10 @@ fn Planner.observe_standard(edit self, point: Point, reading: Reading) {
   }
 }
 
-fn Planner.observe_check(edit self, known: Concentration, entry: Entry) {
+fn Planner.observe_check(edit self, entry: Entry) {
   @batch_size = 0
-  @is_check_suspect = entry.may_carry_traces
-  if check_passes(@method, known, entry.reading) {
+  @is_check_suspect = entry.traces.has(0)
+  if is_passed_check(@method, 0, entry) {
     @worklist.confirm_batch(@is_check_suspect)
     @stage = :measuring
   } else {

@@ -8,7 +8,7 @@ import ./step { Reading }
 import ./tray { Vial }
 
 // What the instrument does with one step.
-pub data Turn { reading: Reading, seconds: u32 }
+pub data Turn { readings: List<Reading>, seconds: u32 }
 
 // **Done by morning.** This is a caller's loop, with an instrument that gives any readings at all.
 // If no step takes longer than the method says, the run ends by itself within `rules.step_limit`
@@ -21,7 +21,10 @@ pub fn is_done_by_morning(
 ) -> ProofOnly<Bool> {
   proved require rules.is_sound_method(method) and rules.is_sound_tray(method, vials)
   proved require seconds >= 0 and turns.size >= rules.step_limit(method, vials)
-  proved require every turn in turns { turn.seconds <= method.seconds_per_step }
+  proved require every turn in turns {
+    turn.seconds <= method.seconds_per_step and turn.readings.size == method.analytes.size
+  }
+
   claim never panics
   claim terminates
   claim succeeds and result
@@ -35,7 +38,7 @@ pub fn is_done_by_morning(
       return proof_only(seconds_left >= 0 and rules.unchecked_samples(run.journal()) == 0)
     }
 
-    run.report(turn.reading)
+    run.report(turn.readings)
     seconds_left -= turn.seconds
   }
 

@@ -1,4 +1,4 @@
-// Judges each sample from the journal.
+// Judges each analyte of each sample from the journal.
 
 import ./journal { Bracket, Journal, is_too_low }
 import ./rules
@@ -12,7 +12,8 @@ pub data Result {
   confirmed_by: Bracket,
 }
 
-// Why a sample has no result. This describes the last try, if there was one.
+// Why a sample has no result for an analyte. This describes the last draw that was for that
+// analyte, if there was one.
 pub type Reason =
   | not_measured
   | reading_lost
@@ -34,31 +35,31 @@ pub type Outcome =
   | flagged(Result)
   | measure_again(Reason)
 
-pub fn outcome(log: Journal, vial: Size, is_run_over: Bool) -> Outcome {
-  if first_clean_result(log, vial) is some(found) { return :released(found) }
+pub fn outcome(log: Journal, analyte: Size, vial: Size, is_run_over: Bool) -> Outcome {
+  if first_clean_result(log, analyte, vial) is some(found) { return :released(found) }
 
   // Until the end, a rerun may still replace a result that would be flagged.
   if not is_run_over { return :pending }
-  if latest_result(log, vial) is some(found) { return :flagged(found) }
-  :measure_again(reason_for_no_result(log, vial))
+  if latest_result(log, analyte, vial) is some(found) { return :flagged(found) }
+  :measure_again(reason_for_no_result(log, analyte, vial))
 }
 
 // Taking the first, and not the last, means that later entries can't change a released result.
-fn first_clean_result(log: Journal, vial: Size) -> Result? {
+fn first_clean_result(log: Journal, analyte: Size, vial: Size) -> Result? {
   claim if result is some(found) {
-    rules.is_supported(log, vial, found) and rules.is_free_of_traces(log, found)
+    rules.is_supported(log, analyte, vial, found) and rules.is_free_of_traces(log, analyte, found)
   }
 
-  claim (result is not none) == rules.has_clean_result(log, vial)
+  claim (result is not none) == rules.has_clean_result(log, analyte, vial)
   claim if result is some(found) {
-    every earlier in 0..found.measured_at { not rules.is_releasable(log, vial, earlier) }
+    every earlier in 0..found.measured_at { not rules.is_releasable(log, analyte, vial, earlier) }
   }
 
   for at in 0..log.entries.size {
-    found = result_at(log, vial, at) else continue
+    found = result_at(log, analyte, vial, at) else continue
     Bracket { opening_check, closing_check } = found.confirmed_by
-    if log.entries[at].is_suspect() { continue }
-    if not [opening_check, closing_check].any(each => log.entries[each].may_carry_traces) {
+    if log.entries[at].is_suspect(analyte) { continue }
+    if not [opening_check, closing_check].any(each => log.entries[each].traces.has(analyte)) {
       return found
     }
   }
@@ -68,66 +69,78 @@ fn first_clean_result(log: Journal, vial: Size) -> Result? {
 
 // The latest confirmed reading decides, so a sample that has since read too high or too low has no
 // result.
-fn latest_result(log: Journal, vial: Size) -> Result? {
+fn latest_result(log: Journal, analyte: Size, vial: Size) -> Result? {
   claim if result is some(found) {
-    rules.is_supported(log, vial, found) and rules.is_latest_confirmed(log, vial, found.measured_at)
+    rules.is_supported(log, analyte, vial, found)
+      and rules.is_latest_confirmed(log, analyte, vial, found.measured_at)
   }
 
-  claim (result is not none) == rules.has_result(log, vial)
+  claim (result is not none) == rules.has_result(log, analyte, vial)
 
   for at, entry in reverse log.entries {
-    if not entry.step.measures_sample(vial) or entry.reading is :lost { continue }
-    if log.bracket(at) is not none { return result_at(log, vial, at) }
+    if not entry.step.measures_sample(vial, analyte) or entry.readings[analyte] is :lost {
+      continue
+    }
+
+    if log.bracket(analyte, at) is not none { return result_at(log, analyte, vial, at) }
   }
 
   none
 }
 
 // Returns what this entry says of the sample, if it's in range and confirmed.
-fn result_at(log: Journal, vial: Size, at: Size) -> Result? {
-  require at < log.entries.size
+fn result_at(log: Journal, analyte: Size, vial: Size, at: Size) -> Result? {
+  require analyte < log.method.analytes.size, at < log.entries.size
 
   entry = log.entries[at]
-  if not entry.step.measures_sample(vial) { return none }
-  found = try entry.reading.at_most(log.method.analytes[0].top_of_range)
-  if is_too_low(log.method, entry) { return none }
-  confirmed_by = try log.bracket(at)
+  if not entry.step.measures_sample(vial, analyte) { return none }
+  found = try entry.readings[analyte].at_most(log.method.analytes[analyte].top_of_range)
+  if is_too_low(log.method, analyte, entry) { return none }
+  confirmed_by = try log.bracket(analyte, at)
   dilution = entry.step.dilution
   Result { concentration: Int(found) * dilution, dilution, measured_at: at, confirmed_by }
 }
 
-fn reason_for_no_result(log: Journal, vial: Size) -> Reason {
-  claim if not rules.has_result(log, vial) { rules.is_true_reason(log, vial, result) }
+fn reason_for_no_result(log: Journal, analyte: Size, vial: Size) -> Reason {
+  claim if not rules.has_result(log, analyte, vial) {
+    rules.is_true_reason(log, analyte, vial, result)
+  }
 
-  last_try =
-    log.entries.find_last_where(entry => entry.step.measures_sample(vial)) else return :not_measured
-  if log.entries[last_try].reading is :lost { return :reading_lost }
-  if log.bracket(last_try) is none { return :not_confirmed }
-  if is_too_low(log.method, log.entries[last_try]) { :too_low_to_trust } else { :above_range }
+  last_try = log.entries.find_last_where(entry => entry.step.measures_sample(vial, analyte))
+    else return :not_measured
+  if log.entries[last_try].readings[analyte] is :lost { return :reading_lost }
+  if log.bracket(analyte, last_try) is none { return :not_confirmed }
+  if is_too_low(log.method, analyte, log.entries[last_try]) {
+    :too_low_to_trust
+  } else {
+    :above_range
+  }
 }
 
 // **No taking back.** One more entry in the journal changes no released result.
-pub proof fn results_stay(before: Journal, after: Journal) {
-  require after.follows(before)
+pub proof fn results_stay(before: Journal, after: Journal, analyte: Size) {
+  require after.follows(before), analyte < after.method.analytes.size
   claim every vial: Size {
-    if first_clean_result(before, vial) is some(found) { first_clean_result(after, vial) == found }
+    if first_clean_result(before, analyte, vial) is some(found) {
+      first_clean_result(after, analyte, vial) == found
+    }
   } by {
-    result_stays(before, after, vial)
+    result_stays(before, after, analyte, vial)
   }
 }
 
-proof fn result_stays(before: Journal, after: Journal, vial: Size) {
-  require after.follows(before)
-  claim if first_clean_result(before, vial) is some(found) {
-    first_clean_result(after, vial) == found
+proof fn result_stays(before: Journal, after: Journal, analyte: Size, vial: Size) {
+  require after.follows(before), analyte < after.method.analytes.size
+  claim if first_clean_result(before, analyte, vial) is some(found) {
+    first_clean_result(after, analyte, vial) == found
   }
 
   // The result is still releasable, so the longer journal's first one comes no later.
-  found = first_clean_result(before, vial) else return
-  prove rules.is_releasable(after, vial, found.measured_at)
+  found = first_clean_result(before, analyte, vial) else return
+  prove rules.is_releasable(after, analyte, vial, found.measured_at)
 
   // And that one was already releasable, so it comes no earlier.
-  later = first_clean_result(after, vial) else return
-  prove rules.is_supported(before, vial, later)
-  prove rules.is_free_of_traces(before, later)
+  later = first_clean_result(after, analyte, vial) else return
+  prove rules.is_supported(before, analyte, vial, later)
+  prove rules.is_free_of_traces(before, analyte, later)
 }

@@ -1,14 +1,16 @@
+import ./analytes { AnalyteSet }
 import ./fixtures { Measurement, calibrated, failed, journal_of, passed, rinse, sample }
+import ./fixtures { copper, lead, metals, of_metals }
 import ./step { Step }
 
 fn final_outcome(measurements: [Measurement]) -> Outcome {
-  outcome(journal_of(measurements), 0, is_run_over: true)
+  outcome(journal_of(measurements), 0, 0, is_run_over: true)
 }
 
 test "a result is released as soon as its closing check passes" {
   measured = [passed, sample(1, :value(9)), sample(0, :value(7)), passed]
-  expect outcome(journal_of(measured[..3]), 0, is_run_over: false) == :pending
-  expect outcome(journal_of(measured), 0, is_run_over: false) == :released(Result {
+  expect outcome(journal_of(measured[..3]), 0, 0, is_run_over: false) == :pending
+  expect outcome(journal_of(measured), 0, 0, is_run_over: false) == :released(Result {
     concentration: 7,
     dilution: 1,
     measured_at: 2,
@@ -56,7 +58,7 @@ test "traces in the sample or in either check flag the result, once the run is o
     [passed, clean, water, strong, passed],
   )
 
-  expect outcome(journal_of(measured), 0, is_run_over: false) == :pending
+  expect outcome(journal_of(measured), 0, 0, is_run_over: false) == :pending
   expect final_outcome(measured) is :flagged(Result { concentration: 7, .. })
 }
 
@@ -68,7 +70,7 @@ test "a flagged result outlasts a rerun that's lost or unconfirmed, but not one 
     == :measure_again(:above_range)
 }
 
-fn diluted(found: i32) -> Measurement { (Step { ..water.0, dilution: 10 }, :value(found)) }
+fn diluted(found: i32) -> Measurement { (Step { ..water.0, dilution: 10 }, [:value(found)]) }
 
 test "a dilution that's too low to trust isn't flagged, and leaves no result if it's confirmed" {
   suspect = [passed, strong, diluted(50), clean, passed]
@@ -84,4 +86,24 @@ test "a reading far below zero isn't flagged either, and leaves no result if it'
   expect final_outcome([passed, strong, far_below, passed]) == :measure_again(:too_low_to_trust)
   expect final_outcome([passed, strong, water, clean, far_below, passed])
     == :measure_again(:too_low_to_trust)
+}
+
+fn check_of(of_copper: i32) -> Measurement {
+  of_metals(:check([15_000, 600]), :value(15_000), :value(of_copper))
+}
+
+const tap_water = of_metals(:sample, :value(300), :value(120))
+
+test "one analyte's passing check doesn't confirm another" {
+  log = journal_of([check_of(600), tap_water, check_of(691)], metals)
+  expect outcome(log, lead, 0, is_run_over: false) is :released(Result { concentration: 300, .. })
+  expect outcome(log, copper, 0, is_run_over: false) == :pending
+  expect outcome(log, copper, 0, is_run_over: true) == :measure_again(:not_confirmed)
+}
+
+test "a draw gives neither a result nor a reason to an analyte that it wasn't for" {
+  for_copper = (Step { ..tap_water.0, analytes: AnalyteSet { bits: 2 } }, tap_water.1)
+  log = journal_of([check_of(600), for_copper, check_of(600)], metals)
+  expect outcome(log, lead, 0, is_run_over: true) == :measure_again(:not_measured)
+  expect outcome(log, copper, 0, is_run_over: true) is :released(Result { concentration: 120, .. })
 }

@@ -2,10 +2,10 @@
 // that they judge, so that one slip can't change both.
 
 import ./journal { Entry, Journal }
-import ./method { Method }
+import ./method { Analyte, Method }
 import ./planner { Ending }
 import ./release { Reason, Result }
-import ./step { Purpose, Step }
+import ./step { Purpose, Reading, Step }
 import ./tray { Concentration, Contents, Vial }
 
 // Each setting is within the limits that Method and Analyte give for it.
@@ -78,28 +78,46 @@ pub spec fn is_no_stronger(one: [Concentration], other: [Concentration]) -> Bool
   one.size == other.size and every analyte in 0..one.size { one[analyte] <= other[analyte] }
 }
 
+// The entry has a reading of each analyte, and if it's a check, something to compare each with.
+pub spec fn has_every_reading(method: Method, entry: Entry) -> Bool {
+  entry.readings.size == method.analytes.size
+    and if entry.step.purpose is :check(known) { known.size == method.analytes.size }
+}
+
+// **No vouching.** These two are how the rules for an analyte see its settings and its readings,
+// and so they see no other's. The claims only ask about analytes that the method has.
+pub spec fn limits_of(method: Method, analyte: Int) -> Analyte {
+  method.analytes.get(analyte)
+    else Analyte { top_of_range: 0, check_tolerance_percent: 0, strong_above: 0, clean_within: 0 }
+}
+
+pub spec fn reading_of(entry: Entry, analyte: Int) -> Reading {
+  entry.readings.get(analyte) else :lost
+}
+
 // The entry is a check whose recovery is within the tolerance of 100%.
-pub spec fn is_passing_check(method: Method, entry: Entry) -> Bool {
-  :check(known) = entry.step.purpose else return false
-  :value(found) = entry.reading else return false
-  tolerance = Int(method.analytes[0].check_tolerance_percent)
-  known[0] * (100 - tolerance) <= Int(found) * 100 <= known[0] * (100 + tolerance)
+pub spec fn is_passing_check(method: Method, analyte: Int, entry: Entry) -> Bool {
+  :check(levels) = entry.step.purpose else return false
+  known = levels.get(analyte) else return false
+  :value(found) = reading_of(entry, analyte) else return false
+  tolerance = Int(limits_of(method, analyte).check_tolerance_percent)
+  known * (100 - tolerance) <= Int(found) * 100 <= known * (100 + tolerance)
 }
 
 // **Between checks.** The measurement `at` lies between two passing checks. No standard was
 // measured between them, so the calibration is the same, and no other check, so none failed.
-pub spec fn lies_between(log: Journal, opening: Int, at: Int, closing: Int) -> Bool {
+pub spec fn lies_between(log: Journal, analyte: Int, opening: Int, at: Int, closing: Int) -> Bool {
   0 <= opening < at < closing < log.entries.size
-    and is_passing_check(log.method, log.entries[opening])
-    and is_passing_check(log.method, log.entries[closing])
+    and is_passing_check(log.method, analyte, log.entries[opening])
+    and is_passing_check(log.method, analyte, log.entries[closing])
     and every i in opening + 1..closing {
       log.entries[i].step.purpose is not :standard(_) | :check(_)
     }
 }
 
-pub spec fn is_confirmed(log: Journal, at: Int) -> Bool {
+pub spec fn is_confirmed(log: Journal, analyte: Int, at: Int) -> Bool {
   any opening in 0..log.entries.size {
-    any closing in 0..log.entries.size { lies_between(log, opening, at, closing) }
+    any closing in 0..log.entries.size { lies_between(log, analyte, opening, at, closing) }
   }
 }
 
@@ -109,14 +127,19 @@ pub spec fn standard_count(loaded: [Vial]) -> Int {
 
 // From `first` on, every standard vial on the tray was measured once, weakest first, with nothing
 // in between. Each gave a number, and the instrument was told which was the first and the last.
-pub spec fn is_whole_calibration(entries: [Entry], loaded: [Vial], first: Int) -> Bool {
+pub spec fn is_whole_calibration(
+  entries: [Entry],
+  analyte: Int,
+  loaded: [Vial],
+  first: Int,
+) -> Bool {
   end = first + standard_count(loaded)
   0 <= first < end <= entries.size
     and (every at in first..end {
       entries[at].step.purpose is :standard(point)
         and point.is_first == (at == first)
         and point.is_last == (at == end - 1)
-        and entries[at].reading is :value(_)
+        and reading_of(entries[at], analyte) is :value(_)
         and (at == first
           or entries[at - 1].step.purpose is :standard(weaker)
             and is_no_stronger(weaker.known, point.known))
@@ -130,47 +153,54 @@ pub spec fn is_whole_calibration(entries: [Entry], loaded: [Vial], first: Int) -
 
 // A whole calibration came before the position `at`. Since then, no other has been begun and no
 // check has failed.
-pub spec fn is_calibrated(log: Journal, loaded: [Vial], at: Int) -> Bool {
-  at <= log.entries.size and any first in 0..at { is_calibrated_from(log, loaded, first, at) }
+pub spec fn is_calibrated(log: Journal, analyte: Int, loaded: [Vial], at: Int) -> Bool {
+  at <= log.entries.size
+    and any first in 0..at { is_calibrated_from(log, analyte, loaded, first, at) }
 }
 
-pub spec fn is_calibrated_from(log: Journal, loaded: [Vial], first: Int, at: Int) -> Bool {
+pub spec fn is_calibrated_from(
+  log: Journal,
+  analyte: Int,
+  loaded: [Vial],
+  first: Int,
+  at: Int,
+) -> Bool {
   end = first + standard_count(loaded)
-  is_whole_calibration(log.entries, loaded, first)
+  is_whole_calibration(log.entries, analyte, loaded, first)
     and end <= at <= log.entries.size
     and every i in end..at {
       log.entries[i].step.purpose is :rinse | :sample
-        or is_passing_check(log.method, log.entries[i])
+        or is_passing_check(log.method, analyte, log.entries[i])
     }
 }
 
 // Every check and every sample was read under a whole calibration.
 pub spec fn is_always_calibrated(log: Journal, loaded: [Vial]) -> Bool {
   every at in 0..log.entries.size {
-    if log.entries[at].step.purpose is :check(_) | :sample { is_calibrated(log, loaded, at) }
+    if log.entries[at].step.purpose is :check(_) | :sample { is_calibrated(log, 0, loaded, at) }
   }
 }
 
 // The entry is a standard, or needed diluting, or read strong, or gave no number and so may have
 // been strong.
-pub spec fn may_be_strong(method: Method, entry: Entry) -> Bool {
-  :value(found) = entry.reading else return true
-  found > method.analytes[0].strong_above
+pub spec fn may_be_strong(method: Method, analyte: Int, entry: Entry) -> Bool {
+  :value(found) = reading_of(entry, analyte) else return true
+  found > limits_of(method, analyte).strong_above
     or entry.step.purpose is :standard(_)
     or entry.step.dilution > 1
 }
 
-pub spec fn is_clean_rinse(method: Method, entry: Entry) -> Bool {
+pub spec fn is_clean_rinse(method: Method, analyte: Int, entry: Entry) -> Bool {
   entry.step.purpose is :rinse
-    and entry.reading is :value(found)
-    and -method.analytes[0].clean_within <= found <= method.analytes[0].clean_within
+    and reading_of(entry, analyte) is :value(found)
+    and -limits_of(method, analyte).clean_within <= found <= limits_of(method, analyte).clean_within
 }
 
 // Something strong came before the position `at`, with no clean rinse in between.
-pub spec fn follows_traces(method: Method, entries: [Entry], at: Int) -> Bool {
+pub spec fn follows_traces(method: Method, analyte: Int, entries: [Entry], at: Int) -> Bool {
   at <= entries.size and any strong in 0..at {
-    may_be_strong(method, entries[strong])
-      and every i in strong + 1..at { not is_clean_rinse(method, entries[i]) }
+    may_be_strong(method, analyte, entries[strong])
+      and every i in strong + 1..at { not is_clean_rinse(method, analyte, entries[i]) }
   }
 }
 
@@ -178,32 +208,33 @@ pub spec fn begins_a_calibration(entry: Entry) -> Bool {
   entry.step.purpose is :standard(point) and point.is_first
 }
 
-// A standard gave no number, and only rinses came between it and the position `at`.
+// A standard gave no number for some analyte, and only rinses came between it and the position
+// `at`.
 pub spec fn follows_a_break(entries: [Entry], at: Int) -> Bool {
   at <= entries.size and any broken in 0..at {
     entries[broken].step.purpose is :standard(_)
-      and entries[broken].reading is not :value(_)
+      and (any reading in entries[broken].readings { reading is not :value(_) })
       and every i in broken + 1..at { entries[i].step.purpose is :rinse }
   }
 }
 
 // The entry `at` belongs to a calibration in doubt. Doubt starts with a calibration that's begun on
 // a dirty needle, unless it's a restart, and lasts until one is begun on a clean needle.
-pub spec fn is_in_doubt(method: Method, entries: [Entry], at: Int) -> Bool {
+pub spec fn is_in_doubt(method: Method, analyte: Int, entries: [Entry], at: Int) -> Bool {
   at < entries.size and any first in 0..=at {
     begins_a_calibration(entries[first])
       and not follows_a_break(entries, first)
       and every i in first..=at {
-        if begins_a_calibration(entries[i]) { follows_traces(method, entries, i) }
+        if begins_a_calibration(entries[i]) { follows_traces(method, analyte, entries, i) }
       }
   }
 }
 
 // Before the position `at`, the needle has been in nothing but standards and rinses since it was
 // last clean.
-pub spec fn follows_only_standards(log: Journal, at: Int) -> Bool {
+pub spec fn follows_only_standards(log: Journal, analyte: Int, at: Int) -> Bool {
   at <= log.entries.size and any since in 0..=at {
-    is_clean(log, since)
+    is_clean(log, analyte, since)
       and every i in since..at { log.entries[i].step.purpose is :standard(_) | :rinse }
   }
 }
@@ -220,106 +251,115 @@ pub spec fn dilution_before(method: Method, dilution: Int) -> Int {
 
 // The entry is further below zero than a clean blank, or it's a dilution whose result is under half
 // of what the one before it could have read.
-pub spec fn is_too_low(method: Method, entry: Entry) -> Bool {
-  :value(found) = entry.reading else return false
+pub spec fn is_too_low(method: Method, analyte: Int, entry: Entry) -> Bool {
+  :value(found) = reading_of(entry, analyte) else return false
   dilution = Int(entry.step.dilution)
-  if dilution <= 1 { return found < -method.analytes[0].clean_within }
-  2 * found * dilution < method.analytes[0].top_of_range * dilution_before(method, dilution)
+  if dilution <= 1 { return found < -limits_of(method, analyte).clean_within }
+  2 * found * dilution < limits_of(method, analyte).top_of_range * dilution_before(method, dilution)
 }
 
-// The entry `at` is a reading of this sample, no higher than the top of the range and not too low
-// to trust.
-pub spec fn is_reading_of(log: Journal, vial: Int, at: Int) -> Bool {
+// **Only its own draws.** The entry `at` is a reading of this sample that was drawn for this
+// analyte, no higher than the top of the range and not too low to trust.
+pub spec fn is_reading_of(log: Journal, analyte: Int, vial: Int, at: Int) -> Bool {
   entry = log.entries.get(at) else return false
   entry.step.purpose is :sample
     and entry.step.draw.vial == vial
-    and entry.reading is :value(found)
-    and found <= log.method.analytes[0].top_of_range
-    and not is_too_low(log.method, entry)
+    and entry.step.analytes.has(analyte)
+    and reading_of(entry, analyte) is :value(found)
+    and found <= limits_of(log.method, analyte).top_of_range
+    and not is_too_low(log.method, analyte, entry)
 }
 
 // **The right number,** from a measurement that lies between the checks that the result names.
-pub spec fn is_supported(log: Journal, vial: Int, found: Result) -> Bool {
+pub spec fn is_supported(log: Journal, analyte: Int, vial: Int, found: Result) -> Bool {
   at = found.measured_at
-  is_reading_of(log, vial, at)
-    and log.entries[at].reading is :value(reading)
+  is_reading_of(log, analyte, vial, at)
+    and reading_of(log.entries[at], analyte) is :value(reading)
     and found.dilution == log.entries[at].step.dilution
     and found.concentration == Int(reading) * found.dilution
-    and lies_between(log, found.confirmed_by.opening_check, at, found.confirmed_by.closing_check)
+    and lies_between(
+      log, analyte, found.confirmed_by.opening_check, at, found.confirmed_by.closing_check,
+    )
 }
 
 // **No hidden traces.** Nothing strong can have reached the result or its calibration, or lifted a
 // check into passing.
-pub spec fn is_free_of_traces(log: Journal, found: Result) -> Bool {
-  is_clean(log, found.confirmed_by.opening_check)
-    and not is_suspect(log, found.measured_at)
-    and is_clean(log, found.confirmed_by.closing_check)
+pub spec fn is_free_of_traces(log: Journal, analyte: Int, found: Result) -> Bool {
+  is_clean(log, analyte, found.confirmed_by.opening_check)
+    and not is_suspect(log, analyte, found.measured_at)
+    and is_clean(log, analyte, found.confirmed_by.closing_check)
 }
 
-spec fn is_clean(log: Journal, at: Int) -> Bool { not follows_traces(log.method, log.entries, at) }
+spec fn is_clean(log: Journal, analyte: Int, at: Int) -> Bool {
+  not follows_traces(log.method, analyte, log.entries, at)
+}
 
 // The entry `at` may carry traces, or counts as if it did since its calibration is in doubt.
-spec fn is_suspect(log: Journal, at: Int) -> Bool {
-  not is_clean(log, at) or is_in_doubt(log.method, log.entries, at)
+spec fn is_suspect(log: Journal, analyte: Int, at: Int) -> Bool {
+  not is_clean(log, analyte, at) or is_in_doubt(log.method, analyte, log.entries, at)
 }
 
 // The entry `at` has all that it takes to be released as this sample's result.
-pub spec fn is_releasable(log: Journal, vial: Int, at: Int) -> Bool {
-  is_reading_of(log, vial, at) and is_trusted(log, at)
+pub spec fn is_releasable(log: Journal, analyte: Int, vial: Int, at: Int) -> Bool {
+  is_reading_of(log, analyte, vial, at) and is_trusted(log, analyte, at)
 }
 
 // The entry `at` lies between two passing checks, and none of the three may carry traces.
-pub spec fn is_trusted(log: Journal, at: Int) -> Bool {
-  not is_suspect(log, at) and any opening in 0..at {
-    is_clean(log, opening) and any closing in at..log.entries.size {
-      is_clean(log, closing) and lies_between(log, opening, at, closing)
+pub spec fn is_trusted(log: Journal, analyte: Int, at: Int) -> Bool {
+  not is_suspect(log, analyte, at) and any opening in 0..at {
+    is_clean(log, analyte, opening) and any closing in at..log.entries.size {
+      is_clean(log, analyte, closing) and lies_between(log, analyte, opening, at, closing)
     }
   }
 }
 
-pub spec fn has_clean_result(log: Journal, vial: Int) -> Bool {
-  any at in 0..log.entries.size { is_releasable(log, vial, at) }
+pub spec fn has_clean_result(log: Journal, analyte: Int, vial: Int) -> Bool {
+  any at in 0..log.entries.size { is_releasable(log, analyte, vial, at) }
 }
 
-// The entry `at` is a measurement of this sample, whatever it read.
-pub spec fn is_try_of(log: Journal, vial: Int, at: Int) -> Bool {
+// The entry `at` is a draw of this sample for this analyte, whatever it read.
+pub spec fn is_try_of(log: Journal, analyte: Int, vial: Int, at: Int) -> Bool {
   log.entries.get(at) is some(entry)
     and entry.step.purpose is :sample
     and entry.step.draw.vial == vial
+    and entry.step.analytes.has(analyte)
 }
 
 // The entry `at` gave a reading for this sample, though perhaps too high or too low a one, between
 // two passing checks.
-pub spec fn is_confirmed_try(log: Journal, vial: Int, at: Int) -> Bool {
-  is_try_of(log, vial, at) and log.entries[at].reading is not :lost and is_confirmed(log, at)
+pub spec fn is_confirmed_try(log: Journal, analyte: Int, vial: Int, at: Int) -> Bool {
+  is_try_of(log, analyte, vial, at)
+    and reading_of(log.entries[at], analyte) is not :lost
+    and is_confirmed(log, analyte, at)
 }
 
-pub spec fn is_latest_confirmed(log: Journal, vial: Int, at: Int) -> Bool {
-  is_confirmed_try(log, vial, at)
-    and every later in at + 1..log.entries.size { not is_confirmed_try(log, vial, later) }
+pub spec fn is_latest_confirmed(log: Journal, analyte: Int, vial: Int, at: Int) -> Bool {
+  is_confirmed_try(log, analyte, vial, at)
+    and every later in at + 1..log.entries.size { not is_confirmed_try(log, analyte, vial, later) }
 }
 
 // The sample's latest confirmed reading is within the range.
-pub spec fn has_result(log: Journal, vial: Int) -> Bool {
+pub spec fn has_result(log: Journal, analyte: Int, vial: Int) -> Bool {
   any at in 0..log.entries.size {
-    is_latest_confirmed(log, vial, at) and is_reading_of(log, vial, at)
+    is_latest_confirmed(log, analyte, vial, at) and is_reading_of(log, analyte, vial, at)
   }
 }
 
 // The reason is what went wrong with the sample's last try.
-pub spec fn is_true_reason(log: Journal, vial: Int, reason: Reason) -> Bool {
+pub spec fn is_true_reason(log: Journal, analyte: Int, vial: Int, reason: Reason) -> Bool {
   if reason is :not_measured {
-    return every at in 0..log.entries.size { not is_try_of(log, vial, at) }
+    return every at in 0..log.entries.size { not is_try_of(log, analyte, vial, at) }
   }
 
   any at in 0..log.entries.size {
-    is_try_of(log, vial, at)
-      and (every later in at + 1..log.entries.size { not is_try_of(log, vial, later) })
-      and (reason is :reading_lost) == (log.entries[at].reading is :lost)
-      and (reason is :above_range | :too_low_to_trust) == is_confirmed_try(log, vial, at)
+    is_try_of(log, analyte, vial, at)
+      and (every later in at + 1..log.entries.size { not is_try_of(log, analyte, vial, later) })
+      and (reason is :reading_lost) == (reading_of(log.entries[at], analyte) is :lost)
+      and (reason is :above_range | :too_low_to_trust) == is_confirmed_try(log, analyte, vial, at)
       and (reason is :too_low_to_trust)
-        == (is_confirmed_try(log, vial, at) and is_too_low(log.method, log.entries[at]))
-      and not (reason is :above_range and is_reading_of(log, vial, at))
+        == (is_confirmed_try(log, analyte, vial, at)
+          and is_too_low(log.method, analyte, log.entries[at]))
+      and not (reason is :above_range and is_reading_of(log, analyte, vial, at))
   }
 }
 
@@ -399,7 +439,7 @@ pub spec fn unchecked_samples(entries: [Entry]) -> Int {
 pub spec fn points_read(entries: [Entry]) -> Int {
   last = entries.last() else return 0
   :standard(point) = last.step.purpose else return 0
-  if point.is_last or last.reading is not :value(_) { return 0 }
+  if point.is_last or reading_of(last, 0) is not :value(_) { return 0 }
   points_read(entries[..entries.size - 1]) + 1
 }
 
@@ -419,8 +459,13 @@ pub spec fn follows_a_standard(entries: [Entry]) -> Bool {
 
 // There's time for one more sample, all the rinses that it could need, and its check. That comes
 // after the rest of any calibration that's needed, with a rinse and a check of its own.
-pub spec fn has_time_for_a_sample(log: Journal, loaded: [Vial], seconds_left: Int) -> Bool {
-  before_it = if not is_calibrated(log, loaded, log.entries.size) {
+pub spec fn has_time_for_a_sample(
+  log: Journal,
+  analyte: Int,
+  loaded: [Vial],
+  seconds_left: Int,
+) -> Bool {
+  before_it = if not is_calibrated(log, analyte, loaded, log.entries.size) {
     standard_count(loaded) - points_read(log.entries) + 2
   } else if follows_a_standard(log.entries) {
     1
@@ -449,7 +494,7 @@ pub spec fn fits_the_night(step: Step, log: Journal, loaded: [Vial], seconds_lef
   match step.purpose {
     :rinse => 2 * one_step <= seconds_left
     :check(_) if unchecked_samples(log.entries) > 0 => one_step <= seconds_left
-    :check(_) | :standard(_) | :sample => has_time_for_a_sample(log, loaded, seconds_left)
+    :check(_) | :standard(_) | :sample => has_time_for_a_sample(log, 0, loaded, seconds_left)
       and has_time_for(log.method, Int(log.method.max_rinses) + 2, seconds_left)
   }
 }
@@ -492,8 +537,8 @@ pub spec fn step_limit(method: Method, loaded: [Vial]) -> Int {
 pub spec fn sample_count(loaded: [Vial]) -> Int { loaded.count(vial => vial.contents is :sample) }
 
 // The needle is clean, or the method allows another rinse and there's solution for it.
-pub spec fn can_be_clean(log: Journal, vials: [Vial]) -> Bool {
-  is_clean(log, log.entries.size)
+pub spec fn can_be_clean(log: Journal, analyte: Int, vials: [Vial]) -> Bool {
+  is_clean(log, analyte, log.entries.size)
     or (rinses_in_a_row(log.entries) < log.method.max_rinses and any vial in vials {
       vial.contents is :rinse and vial.microliters >= log.method.dose_microliters
     })
@@ -501,18 +546,19 @@ pub spec fn can_be_clean(log: Journal, vials: [Vial]) -> Bool {
 
 // A rerun could be free of traces. It can't under a calibration in doubt, but once that has failed
 // a check, the next one may be sound.
-pub spec fn can_rerun_cleanly(log: Journal, left: [Vial]) -> Bool {
+pub spec fn can_rerun_cleanly(log: Journal, analyte: Int, left: [Vial]) -> Bool {
   end = log.entries.size
-  can_be_clean(log, left)
-    and not (is_calibrated(log, left, end) and is_in_doubt(log.method, log.entries, end - 1))
+  can_be_clean(log, analyte, left)
+    and not (is_calibrated(log, analyte, left, end)
+      and is_in_doubt(log.method, analyte, log.entries, end - 1))
 }
 
 // The step is a rinse exactly when there may be traces and another rinse is allowed. But no rinse
 // interrupts a calibration, or takes the place of a check that there's only just the time for.
 pub spec fn rinses_when_due(step: Step, log: Journal, vials: [Vial], seconds_left: Int) -> Bool {
   (step.purpose is :rinse)
-    == (not is_clean(log, log.entries.size)
-      and can_be_clean(log, vials)
+    == (not is_clean(log, 0, log.entries.size)
+      and can_be_clean(log, 0, vials)
       and points_read(log.entries) == 0
       and has_time_for(log.method, 2, seconds_left))
 }
@@ -529,50 +575,52 @@ pub spec fn can_mix(vials: [Vial], vial: Int, dose: Int, dilution: Int) -> Bool 
 }
 
 // The entry read too low to trust, or else too high where the method allows a greater dilution.
-pub spec fn calls_for_another_try(method: Method, entry: Entry) -> Bool {
-  if is_too_low(method, entry) { return true }
+pub spec fn calls_for_another_try(method: Method, analyte: Int, entry: Entry) -> Bool {
+  if is_too_low(method, analyte, entry) { return true }
   entry.step.dilution < method.max_dilution
-    and (entry.reading is not :value(found) or found > method.analytes[0].top_of_range)
+    and (reading_of(entry, analyte) is not :value(found)
+      or found > limits_of(method, analyte).top_of_range)
 }
 
-pub spec fn dilution_after(method: Method, entry: Entry) -> Int {
-  if is_too_low(method, entry) { return dilution_before(method, entry.step.dilution) }
+pub spec fn dilution_after(method: Method, analyte: Int, entry: Entry) -> Int {
+  if is_too_low(method, analyte, entry) { return dilution_before(method, entry.step.dilution) }
   min(Int(entry.step.dilution) * method.dilution_step, Int(method.max_dilution))
 }
 
 // The sample has the tries and the volume for a measurement that would help it. It has no confirmed
 // reading yet, or its latest one calls for another, or may carry traces that could be rinsed away.
-pub spec fn can_do_more_for(log: Journal, left: [Vial], vial: Int) -> Bool {
+pub spec fn can_do_more_for(log: Journal, analyte: Int, left: [Vial], vial: Int) -> Bool {
   if tries_of(log.entries, vial) >= log.method.max_tries { return false }
-  if every at in 0..log.entries.size { not is_confirmed_try(log, vial, at) } {
+  if every at in 0..log.entries.size { not is_confirmed_try(log, analyte, vial, at) } {
     return can_mix(left, vial, log.method.dose_microliters, 1)
   }
 
   any at in 0..log.entries.size {
-    is_latest_confirmed(log, vial, at) and can_improve_on(log, left, vial, at)
+    is_latest_confirmed(log, analyte, vial, at) and can_improve_on(log, analyte, left, vial, at)
   }
 }
 
-pub spec fn can_improve_on(log: Journal, left: [Vial], vial: Int, at: Int) -> Bool {
+pub spec fn can_improve_on(log: Journal, analyte: Int, left: [Vial], vial: Int, at: Int) -> Bool {
   entry = log.entries.get(at) else return false
   dose = log.method.dose_microliters
-  can_rerun = can_rerun_cleanly(log, left) and can_mix(left, vial, dose, entry.step.dilution)
-  if calls_for_another_try(log.method, entry) {
-    can_mix(left, vial, dose, dilution_after(log.method, entry))
-      or (can_rerun and is_suspect(log, at))
+  can_rerun =
+    can_rerun_cleanly(log, analyte, left) and can_mix(left, vial, dose, entry.step.dilution)
+  if calls_for_another_try(log.method, analyte, entry) {
+    can_mix(left, vial, dose, dilution_after(log.method, analyte, entry))
+      or (can_rerun and is_suspect(log, analyte, at))
   } else {
-    can_rerun and not is_trusted(log, at)
+    can_rerun and not is_trusted(log, analyte, at)
   }
 }
 
 // **No hidden traces.** The sample's latest confirmed reading may carry traces, whatever it read,
 // and the same measurement could be made again on a clean needle.
-pub spec fn is_owed_a_rerun(log: Journal, left: [Vial], vial: Int) -> Bool {
+pub spec fn is_owed_a_rerun(log: Journal, analyte: Int, left: [Vial], vial: Int) -> Bool {
   tries_of(log.entries, vial) < log.method.max_tries
-    and can_rerun_cleanly(log, left)
+    and can_rerun_cleanly(log, analyte, left)
     and any at in 0..log.entries.size {
-      is_latest_confirmed(log, vial, at)
-        and is_suspect(log, at)
+      is_latest_confirmed(log, analyte, vial, at)
+        and is_suspect(log, analyte, at)
         and can_mix(left, vial, log.method.dose_microliters, log.entries[at].step.dilution)
     }
 }
@@ -581,7 +629,7 @@ pub spec fn is_owed_a_rerun(log: Journal, left: [Vial], vial: Int) -> Bool {
 // there is.
 pub spec fn is_complete(log: Journal, left: [Vial]) -> Bool {
   unchecked_samples(log.entries) == 0 and every vial in 0..left.size {
-    if left[vial].contents is :sample { not can_do_more_for(log, left, vial) }
+    if left[vial].contents is :sample { not can_do_more_for(log, 0, left, vial) }
   }
 }
 
@@ -593,10 +641,10 @@ pub spec fn is_true_ending(
   left: [Vial],
   seconds_left: Int,
 ) -> Bool {
-  needs_calibrating = not is_calibrated(log, loaded, log.entries.size)
+  needs_calibrating = not is_calibrated(log, 0, loaded, log.entries.size)
   match ending {
     :complete => is_complete(log, left)
-    :out_of_time => not has_time_for_a_sample(log, loaded, seconds_left)
+    :out_of_time => not has_time_for_a_sample(log, 0, loaded, seconds_left)
     :out_of_calibrations => needs_calibrating
       and points_read(log.entries) == 0
       and calibrations_begun(log.entries) == log.method.max_calibrations

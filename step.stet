@@ -1,5 +1,6 @@
 // What the library asks of the instrument, and what the instrument answers.
 
+import ./analytes { AnalyteSet }
 import ./tray { Concentration, Draw }
 
 // One standard of a calibration. The instrument forgets its old curves at the first point, and fits
@@ -13,14 +14,19 @@ pub type Purpose = standard(Point) | check(List<Concentration>) | rinse | sample
 pub data Step {
   purpose: Purpose,
   draw: Draw,
+  // The analytes that it's for. Every analyte is read, but the others get no result from it.
+  analytes: AnalyteSet,
   // What to mix with a sample that read too high. Draw it first, to keep the diluent clean.
   diluent: Draw? = none,
   // The mixture's volume divided by the sample's. It's 1 when there's no diluent.
   dilution: u16 = 1,
 }
 
-pub fn Step.measures_sample(self, vial: Size) -> Bool { @purpose is :sample and @draw.vial == vial }
+pub fn Step.measures_sample(self, vial: Size, analyte: Size) -> Bool {
+  @purpose is :sample and @draw.vial == vial and @analytes.has(analyte)
+}
 
+// What the instrument found of one analyte.
 pub type Reading =
   // The measurement went wrong, as when the needle draws air. Report this too for a rinse that
   // follows a broken calibration, if there's no curve to read it by.

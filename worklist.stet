@@ -2,6 +2,7 @@
 
 part proofs/worklist
 
+import ./analytes { AnalyteSet }
 import ./journal { Entry, Journal, is_too_low }
 import ./method { Method }
 import ./rules
@@ -82,12 +83,14 @@ fn sample_step(tray: Tray, vial: Size, dose: u32, dilution: Dilution, most_dilue
   draw = Draw { vial, microliters: dose.ceil_div(dilution) }
   if not tray.can_supply(draw) { return none }
   if tray.vials[vial].contents is not :sample { panic("the worklist holds only samples") }
-  if dilution == 1 { return Step { purpose: :sample, draw } }
+  if dilution == 1 {
+    return Step { purpose: :sample, draw, analytes: AnalyteSet { bits: 1 } }
+  }
 
   microliters = Int(draw.microliters) * (dilution - 1)
   if microliters > most_diluent { return none }
   diluent = try tray.find(u32(microliters), contents => contents is :diluent)
-  Step { purpose: :sample, draw, diluent, dilution }
+  Step { purpose: :sample, draw, diluent, dilution, analytes: AnalyteSet { bits: 1 } }
 }
 
 pub fn Worklist.observe(edit self, method: Method, entry: Entry) {
@@ -95,11 +98,11 @@ pub fn Worklist.observe(edit self, method: Method, entry: Entry) {
 
   edit sample = @samples.get(entry.step.draw.vial) else panic("sample steps come from the worklist")
   sample.tries += 1
-  if entry.reading is :lost { return }
+  if entry.readings[0] is :lost { return }
 
   dilution = Dilution.of(entry.step.dilution) else panic("sample steps come from the worklist")
-  is_too_high = entry.reading.at_most(method.analytes[0].top_of_range) is none
-  called_for = if is_too_low(method, entry) {
+  is_too_high = entry.readings[0].at_most(method.analytes[0].top_of_range) is none
+  called_for = if is_too_low(method, 0, entry) {
     Dilution.of(method.dilution_before(dilution))
   } else if is_too_high {
     next_dilution(method, dilution)
@@ -108,10 +111,10 @@ pub fn Worklist.observe(edit self, method: Method, entry: Entry) {
   }
 
   if called_for is some(next) {
-    fallback = if entry.is_suspect() { dilution } else { none }
+    fallback = if entry.is_suspect(0) { dilution } else { none }
     sample.progress = Progress { need: :measurement, dilution: next, fallback }
   } else {
-    need: Need = if entry.is_suspect() { :clean_rerun } else { :nothing }
+    need: Need = if entry.is_suspect(0) { :clean_rerun } else { :nothing }
     sample.progress = Progress { need, dilution }
   }
 }

@@ -4,18 +4,18 @@
 part of journal
 
 // Only a first standard begins or ends doubt, and it changes nothing about the entries before it.
-pub proof fn doubt_advances(method: Method, before: [Entry], after: [Entry]) {
+pub proof fn doubt_advances(method: Method, analyte: Int, before: [Entry], after: [Entry]) {
   require after.size == before.size + 1, after[..before.size] == before
 
   spec last = before.size
-  spec was_in_doubt = rules.is_in_doubt(method, before, last - 1)
+  spec was_in_doubt = rules.is_in_doubt(method, analyte, before, last - 1)
   claim every at in 0..last {
-    rules.is_in_doubt(method, after, at) == rules.is_in_doubt(method, before, at)
+    rules.is_in_doubt(method, analyte, after, at) == rules.is_in_doubt(method, analyte, before, at)
   }
 
-  claim rules.is_in_doubt(method, after, last)
+  claim rules.is_in_doubt(method, analyte, after, last)
     == if rules.begins_a_calibration(after[last]) {
-      rules.follows_traces(method, before, last)
+      rules.follows_traces(method, analyte, before, last)
         and (was_in_doubt or not rules.follows_a_break(before, last))
     } else {
       was_in_doubt
@@ -41,84 +41,92 @@ pub proof fn all_are_checked(entries: [Entry]) {
 
 // A passing check has opened a batch that's still open. If that check may carry traces, so may
 // each sample since.
-pub spec fn Journal.has_open_batch(self, is_check_suspect: Bool) -> Bool {
+pub spec fn Journal.has_open_batch(self, analyte: Size, is_check_suspect: Bool) -> Bool {
   any opening in 0..@entries.size {
-    @is_open_from(opening) and @entries[opening].may_carry_traces == is_check_suspect
+    @is_open_from(analyte, opening) and @entries[opening].traces.has(analyte) == is_check_suspect
   }
 }
 
-spec fn Journal.is_open_from(self, opening: Int) -> Bool {
+spec fn Journal.is_open_from(self, analyte: Size, opening: Int) -> Bool {
   0 <= opening < @entries.size
-    and rules.is_passing_check(@method, @entries[opening])
+    and rules.is_passing_check(@method, analyte, @entries[opening])
     and every at in opening + 1..@entries.size {
       @entries[at].step.purpose is :rinse
         or (@entries[at].step.purpose is :sample
-          and (@entries[at].may_carry_traces or not @entries[opening].may_carry_traces))
+          and (@entries[at].traces.has(analyte) or not @entries[opening].traces.has(analyte)))
     }
 }
 
 // If the latest entry is a passing check, it confirms the samples that were waiting for one. It
 // changes nothing else about any sample.
-pub spec fn Journal.settles_batch_of(self, before: Journal) -> Bool {
+pub spec fn Journal.settles_batch_of(self, before: Journal, analyte: Size) -> Bool {
   @follows(before) and every at in 0..before.entries.size {
-    if before.entries[at].step.purpose is :sample { @settles(before, at) }
+    if before.entries[at].step.purpose is :sample { @settles(before, analyte, at) }
   }
 }
 
-spec fn Journal.settles(self, before: Journal, at: Int) -> Bool {
+spec fn Journal.settles(self, before: Journal, analyte: Size, at: Int) -> Bool {
   last = @entries.last() else return false
   entry = @entries.get(at) else return false
-  if rules.is_passing_check(@method, last) and before.is_unchecked(at) {
-    rules.is_confirmed(self, at)
-      and rules.is_trusted(self, at) == not (entry.is_suspect() or last.may_carry_traces)
+  if rules.is_passing_check(@method, analyte, last) and before.is_unchecked(at) {
+    rules.is_confirmed(self, analyte, at)
+      and rules.is_trusted(self, analyte, at)
+        == not (entry.is_suspect(analyte) or last.traces.has(analyte))
   } else {
-    rules.is_confirmed(self, at) == rules.is_confirmed(before, at)
-      and rules.is_trusted(self, at) == rules.is_trusted(before, at)
+    rules.is_confirmed(self, analyte, at) == rules.is_confirmed(before, analyte, at)
+      and rules.is_trusted(self, analyte, at) == rules.is_trusted(before, analyte, at)
   }
 }
 
-pub proof fn batch_settles(before: Journal, after: Journal, is_check_suspect: Bool) {
+pub proof fn batch_settles(before: Journal, after: Journal, analyte: Size, is_check_suspect: Bool) {
   require after.follows(before)
-  require rules.unchecked_samples(before.entries) == 0 or before.has_open_batch(is_check_suspect)
-  claim after.settles_batch_of(before)
+  require rules.unchecked_samples(before.entries) == 0
+    or before.has_open_batch(analyte, is_check_suspect)
+  claim after.settles_batch_of(before, analyte)
 
   if rules.unchecked_samples(before.entries) == 0 { all_are_checked(before.entries) }
   prove every at in 0..before.entries.size {
-    if before.entries[at].step.purpose is :sample { after.settles(before, at) }
+    if before.entries[at].step.purpose is :sample { after.settles(before, analyte, at) }
   } by {
-    if rules.is_passing_check(after.method, after.entries[before.entries.size])
+    if rules.is_passing_check(after.method, analyte, after.entries[before.entries.size])
         and before.is_unchecked(at) {
-      sample_is_confirmed(before, after, is_check_suspect, at)
+      sample_is_confirmed(before, after, analyte, is_check_suspect, at)
     } else {
-      sample_is_unchanged(before, after, at)
+      sample_is_unchanged(before, after, analyte, at)
     }
   }
 }
 
-proof fn sample_is_confirmed(before: Journal, after: Journal, is_check_suspect: Bool, at: Int) {
+proof fn sample_is_confirmed(
+  before: Journal,
+  after: Journal,
+  analyte: Size,
+  is_check_suspect: Bool,
+  at: Int,
+) {
   require after.follows(before),
-    before.has_open_batch(is_check_suspect),
+    before.has_open_batch(analyte, is_check_suspect),
     0 <= at < before.entries.size
   require before.entries[at].step.purpose is :sample, before.is_unchecked(at)
-  require rules.is_passing_check(after.method, after.entries[before.entries.size])
-  claim after.settles(before, at)
+  require rules.is_passing_check(after.method, analyte, after.entries[before.entries.size])
+  claim after.settles(before, analyte, at)
 }
 
-proof fn sample_is_unchanged(before: Journal, after: Journal, at: Int) {
+proof fn sample_is_unchanged(before: Journal, after: Journal, analyte: Size, at: Int) {
   require after.follows(before), 0 <= at < before.entries.size
-  require not (rules.is_passing_check(after.method, after.entries[before.entries.size])
+  require not (rules.is_passing_check(after.method, analyte, after.entries[before.entries.size])
     and before.is_unchecked(at))
-  claim after.settles(before, at)
+  claim after.settles(before, analyte, at)
 
   prove every opening in 0..after.entries.size {
     every closing in 0..after.entries.size {
-      rules.lies_between(after, opening, at, closing)
-        == rules.lies_between(before, opening, at, closing)
+      rules.lies_between(after, analyte, opening, at, closing)
+        == rules.lies_between(before, analyte, opening, at, closing)
     }
   }
 
   prove every each in 0..before.entries.size {
-    rules.follows_traces(after.method, after.entries, each)
-      == rules.follows_traces(before.method, before.entries, each)
+    rules.follows_traces(after.method, analyte, after.entries, each)
+      == rules.follows_traces(before.method, analyte, before.entries, each)
   }
 }

@@ -56,14 +56,14 @@ spec fn Planner.is_point(self, step: Step, index: Int) -> Bool {
 spec fn Planner.has_read_points(self, entries: [Entry], count: Int) -> Bool {
   first = entries.size - count
   first >= 0 and every at in first..entries.size {
-    @is_point(entries[at].step, at - first) and entries[at].reading is :value(_)
+    @is_point(entries[at].step, at - first) and entries[at].readings[0] is :value(_)
   }
 }
 
 pub spec fn Planner.tracks_calibration(self, log: Journal, loaded: [Vial]) -> Bool {
-  (@stage is not :calibrating) == rules.is_calibrated(log, loaded, log.entries.size)
+  (@stage is not :calibrating) == rules.is_calibrated(log, 0, loaded, log.entries.size)
     and (@stage is :calibrating or @standards_done == 0)
-    and @is_in_doubt == (log.is_in_doubt and @stage is not :calibrating)
+    and @is_in_doubt == (log.doubt.has(0) and @stage is not :calibrating)
     and @standards_done < @standards.size
     and @standards_done == rules.points_read(log.entries)
     and @has_read_points(log.entries, @standards_done)
@@ -88,13 +88,13 @@ pub proof fn calibrations_stay(before: Journal, after: Journal, loaded: [Vial]) 
   require after.follows(before)
   claim every first in 0..before.entries.size {
     if first + rules.standard_count(loaded) <= before.entries.size {
-      rules.is_whole_calibration(after.entries, loaded, first)
-        == rules.is_whole_calibration(before.entries, loaded, first)
+      rules.is_whole_calibration(after.entries, 0, loaded, first)
+        == rules.is_whole_calibration(before.entries, 0, loaded, first)
     }
   }
 
   claim every at in 0..=before.entries.size {
-    rules.is_calibrated(after, loaded, at) == rules.is_calibrated(before, loaded, at)
+    rules.is_calibrated(after, 0, loaded, at) == rules.is_calibrated(before, 0, loaded, at)
   }
 }
 
@@ -103,17 +103,17 @@ pub proof fn calibration_advances(plan: Planner, before: Journal, after: Journal
   require after.follows(before),
     plan.lists_standards_of(loaded),
     plan.tracks_calibration(before, loaded)
-  require plan.expects(after.entries[before.entries.size].step, before.is_dirty)
+  require plan.expects(after.entries[before.entries.size].step, before.dirty.has(0))
 
   spec entry = after.entries[before.entries.size]
-  claim rules.is_calibrated(after, loaded, after.entries.size) == match entry.step.purpose {
-    :standard(point) => point.is_last and entry.reading is :value(_)
-    :check(_) => rules.is_passing_check(after.method, entry)
+  claim rules.is_calibrated(after, 0, loaded, after.entries.size) == match entry.step.purpose {
+    :standard(point) => point.is_last and entry.readings[0] is :value(_)
+    :check(_) => rules.is_passing_check(after.method, 0, entry)
     :rinse | :sample => plan.stage is not :calibrating
   }
 
   calibrations_stay(before, after, loaded)
-  if entry.step.purpose is :standard(point) and point.is_last and entry.reading is :value(_) {
+  if entry.step.purpose is :standard(point) and point.is_last and entry.readings[0] is :value(_) {
     points_are_whole(plan, after.entries, loaded)
   }
 }
@@ -123,7 +123,7 @@ proof fn points_are_whole(plan: Planner, entries: [Entry], loaded: [Vial]) {
   require plan.has_read_points(entries, plan.standards.size)
 
   spec first = entries.size - plan.standards.size
-  claim rules.is_whole_calibration(entries, loaded, first)
+  claim rules.is_whole_calibration(entries, 0, loaded, first)
 }
 
 // Each calibration that isn't in doubt was begun with no traces of a sample or a check. If the
@@ -131,30 +131,30 @@ proof fn points_are_whole(plan: Planner, entries: [Entry], loaded: [Vial]) {
 pub spec fn Planner.tracks_doubt(self, log: Journal) -> Bool {
   end = log.entries.size
   (every at, entry in log.entries {
-    if rules.begins_a_calibration(entry) and not entry.is_calibration_in_doubt {
-      rules.follows_only_standards(log, at)
+    if rules.begins_a_calibration(entry) and not entry.doubt.has(0) {
+      rules.follows_only_standards(log, 0, at)
     }
   })
-    and if not log.is_in_doubt
+    and if not log.doubt.has(0)
         and (@standards_done > 0 or rules.follows_a_break(log.entries, end)) {
-          rules.follows_only_standards(log, end)
+          rules.follows_only_standards(log, 0, end)
         }
 }
 
 pub proof fn doubt_is_tracked(was: Planner, now: Planner, before: Journal, after: Journal) {
   require after.follows(before), was.tracks_doubt(before)
-  require was.expects(after.entries[before.entries.size].step, before.is_dirty)
+  require was.expects(after.entries[before.entries.size].step, before.dirty.has(0))
   require now.standards_done == rules.points_read(after.entries)
   claim now.tracks_doubt(after)
 
-  journal.doubt_advances(after.method, before.entries, after.entries)
+  journal.doubt_advances(after.method, 0, before.entries, after.entries)
   prove every at in 0..=before.entries.size {
-    rules.follows_traces(after.method, after.entries, at)
-      == rules.follows_traces(before.method, before.entries, at)
+    rules.follows_traces(after.method, 0, after.entries, at)
+      == rules.follows_traces(before.method, 0, before.entries, at)
   }
 
   prove every at in 0..=before.entries.size {
-    rules.follows_only_standards(after, at) == rules.follows_only_standards(before, at)
+    rules.follows_only_standards(after, 0, at) == rules.follows_only_standards(before, 0, at)
   }
 }
 
@@ -162,7 +162,7 @@ pub proof fn doubt_is_tracked(was: Planner, now: Planner, before: Journal, after
 
 pub spec fn Planner.tracks_needs(self, log: Journal) -> Bool {
   @worklist.tracks_needs(log)
-    and (@stage is not :measuring or log.has_open_batch(@is_check_suspect))
+    and (@stage is not :measuring or log.has_open_batch(0, @is_check_suspect))
 }
 
 // A passing check opens a batch, and rinses and samples leave it open.
@@ -171,14 +171,14 @@ pub proof fn batch_stays_open(plan: Planner, before: Journal, after: Journal) {
 
   spec entry = after.entries[before.entries.size]
 
-  require plan.expects(entry.step, entry.may_carry_traces)
+  require plan.expects(entry.step, entry.traces.has(0))
 
-  claim if rules.is_passing_check(after.method, entry) {
-    after.has_open_batch(entry.may_carry_traces)
+  claim if rules.is_passing_check(after.method, 0, entry) {
+    after.has_open_batch(0, entry.traces.has(0))
   }
 
   claim if plan.stage is :measuring and entry.step.purpose is not :check(_) {
-    after.has_open_batch(plan.is_check_suspect)
+    after.has_open_batch(0, plan.is_check_suspect)
   }
 }
 
@@ -202,13 +202,13 @@ pub proof fn worklist_advances(
 
   spec entry = after.entries[before.entries.size]
 
-  require was.expects(entry.step, before.is_dirty), now.worklist_follows(was, entry)
+  require was.expects(entry.step, before.dirty.has(0)), now.worklist_follows(was, entry)
   require was.tracks_counts(before, loaded), was.tracks_needs(before)
 
   claim now.worklist.tracks_tries(after, loaded) and now.worklist.tracks_needs(after)
 
   worklist.tries_advance(was.worklist, now.worklist, before, after, loaded)
-  journal.batch_settles(before, after, was.is_check_suspect)
+  journal.batch_settles(before, after, 0, was.is_check_suspect)
   worklist.needs_advance(was.worklist, now.worklist, before, after)
 }
 
@@ -221,12 +221,12 @@ pub proof fn work_is_known(plan: Planner, log: Journal, loaded: [Vial], left: [V
   require plan.tracks_calibration(log, loaded)
   require left.size == loaded.size,
     every vial in 0..left.size { left[vial].contents == loaded[vial].contents }
-  claim plan.has_work(left, rules.can_be_clean(log, left)) == not rules.is_complete(log, left)
+  claim plan.has_work(left, rules.can_be_clean(log, 0, left)) == not rules.is_complete(log, left)
 
   prove rules.standard_count(left) == rules.standard_count(loaded)
   prove every first in 0..log.entries.size {
-    rules.is_whole_calibration(log.entries, left, first)
-      == rules.is_whole_calibration(log.entries, loaded, first)
+    rules.is_whole_calibration(log.entries, 0, left, first)
+      == rules.is_whole_calibration(log.entries, 0, loaded, first)
   }
 
   if plan.batch_size == 0 { worklist.work_is_known(plan.worklist, log, left) }
@@ -236,8 +236,8 @@ pub proof fn complete_means_no_work(plan: Planner, log: Journal, tray: Tray, sec
   require plan.method == log.method, plan.rinses_in_a_row == rules.rinses_in_a_row(log.entries)
   require plan.strong_sample is none or plan.batch_size > 0
 
-  spec can_be_clean = rules.can_be_clean(log, tray.vials)
-  claim if plan.choose(tray, log.is_dirty, seconds_left) returns next {
+  spec can_be_clean = rules.can_be_clean(log, 0, tray.vials)
+  claim if plan.choose(tray, log.dirty.has(0), seconds_left) returns next {
     (next is :finished(:complete)) == not plan.has_work(tray.vials, can_be_clean)
   }
 
@@ -282,7 +282,7 @@ spec fn Planner.pays_for(self, before: Planner, entry: Entry) -> Bool {
   step = entry.step
   is_possible =
     before.batch_size >= 0 and (before.stage is :calibrating or before.standards_done == 0)
-  if not is_possible or not before.expects(step, entry.may_carry_traces) { return true }
+  if not is_possible or not before.expects(step, entry.traces.has(0)) { return true }
 
   payment = match step.purpose {
     :standard(point) if point.is_first => @standards.size + 2
@@ -307,7 +307,7 @@ pub proof fn payments_advance(
     was.rinses_in_a_row <= was.method.max_rinses
   require was.has_paid_for(before.entries), now.pays_for(was, after.entries[before.entries.size])
   require was.tracks_calibration(before, loaded),
-    was.expects(after.entries[before.entries.size].step, before.is_dirty)
+    was.expects(after.entries[before.entries.size].step, before.dirty.has(0))
   claim now.has_paid_for(after.entries)
 
   prove after.entries == before.entries + [after.entries[before.entries.size]]

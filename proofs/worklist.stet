@@ -40,8 +40,8 @@ pub spec fn Worklist.follows(self, before: Worklist, method: Method, entry: Entr
 spec fn Sample.follows(self, was: Sample, method: Method, vial: Size, entry: Entry) -> Bool {
   is_try = entry.step.purpose is :sample and entry.step.draw.vial == vial
   if @tries != was.tries + if is_try { 1 } else { 0 } { return false }
-  if is_try and entry.reading is not :lost {
-    return @confirmed == was.confirmed and @progress.comes_from(method, entry, entry.is_suspect())
+  if is_try and entry.readings[0] is not :lost {
+    return @confirmed == was.confirmed and @progress.comes_from(method, entry, entry.is_suspect(0))
   }
 
   if entry.step.purpose is not :check(_) {
@@ -49,19 +49,19 @@ spec fn Sample.follows(self, was: Sample, method: Method, vial: Size, entry: Ent
   }
 
   if @progress != @confirmed { return false }
-  if not rules.is_passing_check(method, entry) { return @confirmed == was.confirmed }
+  if not rules.is_passing_check(method, 0, entry) { return @confirmed == was.confirmed }
   is_spoiled =
-    entry.may_carry_traces and was.progress.need is :nothing and was.confirmed.need is not :nothing
+    entry.traces.has(0) and was.progress.need is :nothing and was.confirmed.need is not :nothing
   @confirmed
     == if is_spoiled { Progress { ..was.progress, need: :clean_rerun } } else { was.progress }
 }
 
 // This is what a sample needs after this reading of it.
 spec fn Progress.comes_from(self, method: Method, entry: Entry, is_suspect: Bool) -> Bool {
-  if rules.calls_for_another_try(method, entry) {
+  if rules.calls_for_another_try(method, 0, entry) {
     return @need is :measurement
-      and @dilution == rules.dilution_after(method, entry)
-      and (@fallback is not none) == entry.is_suspect()
+      and @dilution == rules.dilution_after(method, 0, entry)
+      and (@fallback is not none) == entry.is_suspect(0)
       and if @fallback is some(same) { same == entry.step.dilution }
   }
 
@@ -92,10 +92,10 @@ pub spec fn Worklist.tracks_needs(self, log: Journal) -> Bool {
 // `confirmed` comes from the sample's latest confirmed reading.
 spec fn Sample.tracks_confirmed(self, log: Journal, vial: Size) -> Bool {
   (@confirmed == Progress {}
-      and every at in 0..log.entries.size { not rules.is_confirmed_try(log, vial, at) })
+      and every at in 0..log.entries.size { not rules.is_confirmed_try(log, 0, vial, at) })
     or any at in 0..log.entries.size {
-      rules.is_latest_confirmed(log, vial, at)
-        and @confirmed.comes_from(log.method, log.entries[at], not rules.is_trusted(log, at))
+      rules.is_latest_confirmed(log, 0, vial, at)
+        and @confirmed.comes_from(log.method, log.entries[at], not rules.is_trusted(log, 0, at))
     }
 }
 
@@ -105,12 +105,14 @@ spec fn Sample.tracks_progress(self, log: Journal, vial: Size) -> Bool {
       and every at in 0..log.entries.size { not is_unchecked_try(log, vial, at) })
     or (@confirmed.need is not :nothing and any at in 0..log.entries.size {
       is_latest_unchecked(log, vial, at)
-        and @progress.comes_from(log.method, log.entries[at], log.entries[at].is_suspect())
+        and @progress.comes_from(log.method, log.entries[at], log.entries[at].is_suspect(0))
     })
 }
 
 spec fn is_unchecked_try(log: Journal, vial: Size, at: Int) -> Bool {
-  rules.is_try_of(log, vial, at) and log.entries[at].reading is not :lost and log.is_unchecked(at)
+  rules.is_try_of(log, 0, vial, at)
+    and log.entries[at].readings[0] is not :lost
+    and log.is_unchecked(at)
 }
 
 spec fn is_latest_unchecked(log: Journal, vial: Size, at: Int) -> Bool {
@@ -119,7 +121,7 @@ spec fn is_latest_unchecked(log: Journal, vial: Size, at: Int) -> Bool {
 }
 
 pub proof fn needs_advance(was: Worklist, now: Worklist, before: Journal, after: Journal) {
-  require after.follows(before), after.settles_batch_of(before), was.tracks_needs(before)
+  require after.follows(before), after.settles_batch_of(before, 0), was.tracks_needs(before)
 
   spec entry = after.entries[before.entries.size]
 
@@ -137,7 +139,7 @@ pub proof fn needs_advance(was: Worklist, now: Worklist, before: Journal, after:
 }
 
 proof fn confirmed_advances(was: Sample, now: Sample, vial: Size, before: Journal, after: Journal) {
-  require after.follows(before), after.settles_batch_of(before)
+  require after.follows(before), after.settles_batch_of(before, 0)
 
   spec entry = after.entries[before.entries.size]
 
@@ -148,9 +150,9 @@ proof fn confirmed_advances(was: Sample, now: Sample, vial: Size, before: Journa
   claim now.tracks_confirmed(after, vial)
 
   prove every at in 0..after.entries.size {
-    rules.is_confirmed_try(after, vial, at)
-      == (rules.is_confirmed_try(before, vial, at)
-        or (rules.is_passing_check(after.method, entry) and is_unchecked_try(before, vial, at)))
+    rules.is_confirmed_try(after, 0, vial, at)
+      == (rules.is_confirmed_try(before, 0, vial, at)
+        or (rules.is_passing_check(after.method, 0, entry) and is_unchecked_try(before, vial, at)))
   }
 }
 
@@ -160,7 +162,8 @@ proof fn progress_advances(was: Sample, now: Sample, vial: Size, before: Journal
   spec entry = after.entries[before.entries.size]
 
   require was.tracks_progress(before, vial), now.follows(was, after.method, vial, entry)
-  require not rules.is_try_of(after, vial, before.entries.size) or was.progress.need is not :nothing
+  require not rules.is_try_of(after, 0, vial, before.entries.size)
+    or was.progress.need is not :nothing
 
   claim now.tracks_progress(after, vial)
 }
@@ -209,13 +212,13 @@ pub proof fn work_is_known(list: Worklist, log: Journal, left: [Vial]) {
     list.tracks_needs(log),
     rules.unchecked_samples(log.entries) == 0
 
-  spec can_rerun_cleanly = rules.can_rerun_cleanly(log, left)
+  spec can_rerun_cleanly = rules.can_rerun_cleanly(log, 0, left)
   claim list.has_work(log.method, left, can_rerun_cleanly) == not rules.is_complete(log, left)
 
   journal.all_are_checked(log.entries)
   prove every vial, sample in list.samples {
     sample.is_due(log.method, left, vial, can_rerun_cleanly)
-      == rules.can_do_more_for(log, left, vial)
+      == rules.can_do_more_for(log, 0, left, vial)
   }
 }
 

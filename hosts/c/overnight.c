@@ -94,7 +94,7 @@ static bool run_tray(director_Run *run, Instrument *instrument) {
     director_Reading reading = instrument_measure(instrument, &next.ok.measure);
     print_step(now, &next.ok.measure, reading);
     director_drop_Next(&next.ok);  // A step owns its list of known concentrations.
-    if (director_Run_report(run, &reading).kind != director_NothingOrOutOfTurn_ok) return false;
+    if (director_Run_report(run, (director_ReadingSlice){&reading, 1}).kind != director_NothingOrReportError_ok) return false;
   }
 }
 
@@ -117,7 +117,7 @@ int main(void) {
   if (!has_finished) director_Run_stop(&made.ok);
 
   for (int i = 0; i < VIAL_COUNT; i++) {
-    director_OutcomeOrNone outcome = director_Run_outcome(&made.ok, i);
+    director_OutcomeOrNone outcome = director_Run_outcome(&made.ok, i, 0);
     if (outcome.is_some) print_outcome(tray[i].name, outcome.value);
   }
   director_drop_Run(&made.ok);

@@ -42,7 +42,7 @@ static bool is_accurate(director_Result result, double lead) {
 // before the next one, so with a slow washout the library can't promise accuracy (see README.md).
 static bool outlived_doubt(director_EntrySlice journal, director_Result result) {
   for (int64_t at = 1; at <= result.measured_at; at++) {
-    if (journal.data[at - 1].is_calibration_in_doubt && !journal.data[at].is_calibration_in_doubt) return true;
+    if (journal.data[at - 1].doubt.bits && !journal.data[at].doubt.bits) return true;
   }
   return false;
 }
@@ -70,11 +70,11 @@ static int run_night(int samples, Instrument instrument) {
     if (next.ok.kind == director_Next_finished) break;
     director_Reading reading = instrument_measure(&instrument, &next.ok.measure);
     director_drop_Next(&next.ok);
-    director_Run_report(&made.ok, &reading);
+    director_Run_report(&made.ok, (director_ReadingSlice){&reading, 1});
   }
 
   for (int i = SUPPLY_COUNT; i < count; i++) {
-    director_Outcome outcome = director_Run_outcome(&made.ok, i).value;
+    director_Outcome outcome = director_Run_outcome(&made.ok, i, 0).value;
     if (outcome.kind != director_Outcome_released) continue;
     released++;
     if (is_accurate(outcome.released, instrument.vials[i].lead)) continue;

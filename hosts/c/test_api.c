@@ -57,7 +57,7 @@ static director_Next next(director_Run *run) {
 
 static void report(director_Run *run, int32_t value) {
   director_Reading reading = {.kind = director_Reading_value, .value = value};
-  EXPECT(director_Run_report(run, &reading).kind == director_NothingOrOutOfTurn_ok);
+  EXPECT(director_Run_report(run, (director_ReadingSlice){&reading, 1}).kind == director_NothingOrReportError_ok);
 }
 
 // Expects the next step to draw from `vial`, and reports `value` for it. The step has to be freed
@@ -88,7 +88,7 @@ static void test_a_failed_check_means_a_rerun(void) {
   calibrate(&run);
   measure(&run, SAMPLE, 32);
   check(&run, 400);
-  EXPECT(director_Run_outcome(&run, SAMPLE).value.kind == director_Outcome_pending);
+  EXPECT(director_Run_outcome(&run, SAMPLE, 0).value.kind == director_Outcome_pending);
 
   calibrate(&run);
   measure(&run, SAMPLE, 40);
@@ -96,10 +96,10 @@ static void test_a_failed_check_means_a_rerun(void) {
   director_Next last = next(&run);
   EXPECT(last.kind == director_Next_finished && last.finished == director_Ending_complete);
 
-  director_Outcome outcome = director_Run_outcome(&run, SAMPLE).value;
+  director_Outcome outcome = director_Run_outcome(&run, SAMPLE, 0).value;
   EXPECT(outcome.kind == director_Outcome_released && outcome.released.concentration == 40);
   director_EntrySlice journal = director_Run_journal(&run);
-  EXPECT(journal.data[outcome.released.confirmed_by.closing_check].reading.value == 510);
+  EXPECT(journal.data[outcome.released.confirmed_by.closing_check].readings.data[0].value == 510);
   EXPECT(director_Run_vials(&run).data[SAMPLE].microliters == 4800);
   director_drop_Run(&run);
 }
@@ -116,7 +116,7 @@ static void test_a_high_sample_is_diluted(void) {
   measure(&run, RINSE, 0);
   check(&run, 500);
 
-  director_Outcome outcome = director_Run_outcome(&run, SAMPLE).value;
+  director_Outcome outcome = director_Run_outcome(&run, SAMPLE, 0).value;
   EXPECT(outcome.kind == director_Outcome_released && outcome.released.concentration == 2600);
   director_drop_Run(&run);
 }
@@ -130,11 +130,11 @@ static void test_mistakes_are_answered_without_a_crash(void) {
 
   director_Run run = start(small_tray, VIAL_COUNT);
   director_Reading lost = {.kind = director_Reading_lost};
-  EXPECT(director_Run_report(&run, &lost).kind == director_NothingOrOutOfTurn_failed);
+  EXPECT(director_Run_report(&run, (director_ReadingSlice){&lost, 1}).kind == director_NothingOrReportError_failed);
   director_Next due = next(&run);
   director_drop_Next(&due);
   EXPECT(director_Run_next(&run, NO_DEADLINE).kind == director_NextOrOutOfTurn_failed);
-  EXPECT(!director_Run_outcome(&run, -1).is_some && !director_Run_outcome(&run, INT64_MAX).is_some);
+  EXPECT(!director_Run_outcome(&run, -1, 0).is_some && !director_Run_outcome(&run, INT64_MAX, 0).is_some);
   director_drop_Run(&run);
 }
 

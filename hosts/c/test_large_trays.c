@@ -67,11 +67,11 @@ static bool is_quick(Stock stock, director_Reading of_samples) {
     if (purpose.kind == director_Purpose_check) reading.value = purpose.check.data[0];
     if (purpose.kind == director_Purpose_sample) reading = of_samples;
     director_drop_Next(&next.ok);
-    director_Run_report(&run, &reading);
+    director_Run_report(&run, (director_ReadingSlice){&reading, 1});
   }
 
   for (int i = 0; i < SAMPLES; i++) {
-    if (!director_Run_outcome(&run, i).is_some) abort();
+    if (!director_Run_outcome(&run, i, 0).is_some) abort();
   }
   director_drop_Run(&run);
   return clock() <= limit;
