@@ -26,6 +26,28 @@ pub fn AnalyteSet.of(count: Size, is_member: pure fn(Size) -> Bool) -> AnalyteSe
   set
 }
 
+pub fn AnalyteSet.is_empty(self) -> Bool {
+  claim result == every analyte in 0..max_analytes { not @has(analyte) }
+
+  @bits == 0
+}
+
+pub fn AnalyteSet.within(self, other: AnalyteSet) -> AnalyteSet {
+  claim every analyte in 0..max_analytes {
+    result.has(analyte) == (@has(analyte) and other.has(analyte))
+  }
+
+  AnalyteSet { bits: @bits & other.bits }
+}
+
+pub fn AnalyteSet.without(self, other: AnalyteSet) -> AnalyteSet {
+  claim every analyte in 0..max_analytes {
+    result.has(analyte) == (@has(analyte) and not other.has(analyte))
+  }
+
+  AnalyteSet { bits: @bits & ~other.bits }
+}
+
 fn AnalyteSet.add(edit self, analyte: Size) {
   proved require analyte < max_analytes
   claim every other in 0..max_analytes {

@@ -5,3 +5,9 @@ test "a set has a bit for each analyte, up to the last" {
 }
 
 expect AnalyteSet.of(2, _ => true).bits == 3
+
+test "one set can be cut down by another" {
+  (one, other) = (AnalyteSet { bits: 0b011 }, AnalyteSet { bits: 0b110 })
+  expect one.within(other).bits == 0b010 and one.without(other).bits == 0b001
+  expect one.without(one).is_empty() and not one.is_empty()
+}

@@ -91,9 +91,6 @@ export fn Run.new(method: Method, vials: [Vial]) -> Run fails SetupError {
   }
 
   if method.setup_error(vials) is some(problem) { fail problem }
-
-  // The planner doesn't follow a second analyte yet.
-  if method.analytes.size > 1 { fail :wrong_analyte_count }
   Run {
     tray: Tray(vials),
     log: Journal(method),
@@ -180,7 +177,7 @@ export fn Run.next(edit self, seconds_left: Int) -> Next fails OutOfTurn {
 
   proof planner.work_is_known(@plan, @log, @loaded, @tray.vials)
   proof planner.complete_means_no_work(@plan, @log, @tray, seconds_left)
-  chosen = @plan.choose(@tray, @log.dirty.has(0), seconds_left)
+  chosen = @plan.choose(@tray, @log.dirty, seconds_left)
   match chosen {
     :measure(step) => {
       @tray.withdraw(step.draw)

@@ -9,7 +9,7 @@ import ./method { Method }
 import ./rules
 import ./step { Point, Reading, Step }
 import ./tray { Concentration, Draw, Tray, Vial }
-import ./worklist { Worklist }
+import ./worklist { Mixture, Worklist }
 
 pub type Ending =
   // Nothing more can be done for any sample, though some may have no result.
@@ -33,7 +33,10 @@ pub type Planner {
   pub readonly method: Method,
   // From the weakest to the strongest, so that traces of one matter least to the next.
   standards: List<Standard>,
-  worklist: Worklist,
+  // One for each analyte.
+  worklists: List<Worklist>,
+  // The analytes that the run is measuring.
+  followed: AnalyteSet,
   stage: Stage = :calibrating,
   calibrations: Int = 0,
   // How far the calibration that's under way has got.
@@ -41,12 +44,15 @@ pub type Planner {
   // The sample measurements since the last check.
   batch_size: Int = 0,
   rinses_in_a_row: Int = 0,
-  // The last check may have carried traces, so every result after it would be flagged.
-  is_check_suspect: Bool = false,
-  // The calibration in use is in doubt, so a rerun for traces would only be flagged again.
-  is_in_doubt: Bool = false,
-  // The strong sample whose traces are being rinsed away, if any.
-  strong_sample: Size? = none,
+  // The last check may have carried traces of these, so their results after it would be flagged.
+  check_traces: AnalyteSet = AnalyteSet {},
+  // The calibration in use is in doubt for these, so a rerun for traces would only be flagged
+  // again.
+  doubt: AnalyteSet = AnalyteSet {},
+  // The latest sample, until the rinses after it are over.
+  last_sample: Size? = none,
+  // The analytes that it left traces of, which no rinse is yet known to have cleared.
+  sample_traces: AnalyteSet = AnalyteSet {},
 }
 
 pub fn Planner.new(method: Method, vials: [Vial]) -> Planner {
@@ -61,14 +67,17 @@ pub fn Planner.new(method: Method, vials: [Vial]) -> Planner {
 
   // No two standards cross, so the one that has less in all is the weaker in each analyte.
   standards.sort_by(standard => standard.known.sum(level => Int(level)))
-  Planner { method, standards, worklist: Worklist(vials) }
+  count = method.analytes.size
+  worklists = List.filled(count, Worklist(vials))
+  Planner { method, standards, worklists, followed: AnalyteSet.of(count, _ => true) }
 }
 
-pub fn Planner.choose(self, tray: Tray, is_dirty: Bool, seconds_left: Int) -> Next {
+// `dirty` has the analytes that the needle may carry traces of.
+pub fn Planner.choose(self, tray: Tray, dirty: AnalyteSet, seconds_left: Int) -> Next {
   // This leaves time out of it, or a rerun that lacks only time would look impossible.
-  rinse = if is_dirty { @rinse_step(tray) } else { none }
-  can_be_clean = not is_dirty or rinse is not none
-  wanted = @choose_after_rinsing(tray, can_be_clean, seconds_left)
+  rinse = if dirty.is_empty() { none } else { @rinse_step(tray) }
+  stays_dirty = if rinse is none { dirty } else { AnalyteSet {} }
+  wanted = @choose_after_rinsing(tray, stays_dirty, seconds_left)
 
   // Halfway through a calibration there's no curve to read a rinse by.
   if @standards_done > 0 { return wanted }
@@ -79,8 +88,13 @@ pub fn Planner.choose(self, tray: Tray, is_dirty: Bool, seconds_left: Int) -> Ne
 }
 
 // Chooses as if the rinses that are still allowed will work. It's asked again after each of them.
-fn Planner.choose_after_rinsing(self, tray: Tray, can_be_clean: Bool, seconds_left: Int) -> Next {
-  sample = @sample_step(tray, can_be_clean)
+fn Planner.choose_after_rinsing(
+  self,
+  tray: Tray,
+  stays_dirty: AnalyteSet,
+  seconds_left: Int,
+) -> Next {
+  sample = @sample_step(tray, stays_dirty)
   if sample is none and @batch_size == 0 { return :finished(:complete) }
 
   has_time_for_sample = @has_time_for(@steps_to_confirm_a_sample(), seconds_left)
@@ -94,7 +108,7 @@ fn Planner.choose_after_rinsing(self, tray: Tray, can_be_clean: Bool, seconds_le
     :awaiting_first_check => :measure(check)
     :measuring if not has_time_for_sample => :measure(check)
     :measuring if @batch_size >= @method.samples_between_checks => :measure(check)
-    :measuring if @is_check_suspect and can_be_clean => :measure(check)
+    :measuring if not @check_traces.without(stays_dirty).is_empty() => :measure(check)
     :measuring => :measure(sample else check)
   }
 }
@@ -117,25 +131,53 @@ fn Planner.steps_to_confirm_a_sample(self) -> Int {
 
 // A sample whose traces outlast the rinses would spoil every batch that it shared. So it waits for
 // the others, and then starts a batch of its own.
-fn Planner.sample_step(self, tray: Tray, can_be_clean: Bool) -> Step? {
+fn Planner.sample_step(self, tray: Tray, stays_dirty: AnalyteSet) -> Step? {
   // One that has just outlasted them is only set aside with the next reading, but waits already.
-  except = if can_be_clean { none } else { @strong_sample }
-  can_rerun_cleanly = can_be_clean and not @is_in_doubt
-  ordinary = @worklist.next_step(@method, tray, can_rerun_cleanly, is_set_aside: false, except)
+  except = if @sample_traces.within(stays_dirty).is_empty() { none } else { @last_sample }
+  ordinary = @first_draw(tray, stays_dirty, is_set_aside: false, except)
   if ordinary is not none or @batch_size > 0 { return ordinary }
-  @worklist.next_step(@method, tray, can_rerun_cleanly, is_set_aside: true)
+  @first_draw(tray, stays_dirty, is_set_aside: true)
+}
+
+// Each analyte asks for its own next measurement. The first sample that any asks for is drawn at
+// the least of their dilutions, and the draw is for all those that asked for just that.
+fn Planner.first_draw(
+  self,
+  tray: Tray,
+  stays_dirty: AnalyteSet,
+  is_set_aside: Bool,
+  except: Size? = none,
+) -> Step? {
+  asked = List.filled_by(@worklists.size, analyte => {
+    can_rerun_cleanly = not stays_dirty.has(analyte) and not @doubt.has(analyte)
+    @worklists[analyte].next_mixture(@method, tray, can_rerun_cleanly, is_set_aside, except)
+  })
+
+  first = try first_of(asked)
+  analytes = AnalyteSet.of(asked.size, analyte => asked[analyte] == first)
+  Step {
+    purpose: :sample,
+    draw: first.draw,
+    analytes,
+    diluent: first.diluent,
+    dilution: first.dilution,
+  }
+}
+
+fn first_of(asked: [Mixture?]) -> Mixture? {
+  asked.filter_map(mixture => mixture).min_by(mixture => (mixture.draw.vial, mixture.dilution))
 }
 
 fn Planner.rinse_step(self, tray: Tray) -> Step? {
   if @rinses_in_a_row >= @method.max_rinses { return none }
   draw = try tray.find(@method.dose_microliters, contents => contents is :rinse)
-  Step { purpose: :rinse, draw, analytes: AnalyteSet { bits: 1 } }
+  Step { purpose: :rinse, draw, analytes: @followed }
 }
 
 fn Planner.check_step(self, tray: Tray) -> Step? {
   draw = try tray.find(@method.dose_microliters, contents => contents is :check(_))
   :check(known) = tray.vials[draw.vial].contents else panic("a check vial was found")
-  Step { purpose: :check(known), draw, analytes: AnalyteSet { bits: 1 } }
+  Step { purpose: :check(known), draw, analytes: @followed }
 }
 
 fn Planner.calibrate(self, tray: Tray) -> Next {
@@ -152,61 +194,66 @@ fn Planner.calibrate(self, tray: Tray) -> Next {
 
   is_last = @standards_done + 1 == @standards.size
   point = Point { known: standard.known, is_first, is_last }
-  :measure(Step {
-    purpose: :standard(point),
-    draw: @dose_of(standard),
-    analytes: AnalyteSet { bits: 1 },
-  })
+  :measure(Step { purpose: :standard(point), draw: @dose_of(standard), analytes: @followed })
 }
 
 fn Planner.dose_of(self, standard: Standard) -> Draw {
   Draw { vial: standard.vial, microliters: @method.dose_microliters }
 }
 
-// Takes in the reading for the step that `choose` last gave.
+// Takes in the readings for the step that `choose` last gave.
 pub fn Planner.observe(edit self, entry: Entry) {
   proved require rules.is_sound_method(@method)
   claim @worklist_follows(old self, entry)
   claim @pays_for(old self, entry)
 
-  if entry.step.purpose is not :rinse { @end_rinsing(is_still_dirty: entry.traces.has(0)) }
+  @sample_traces = @sample_traces.within(entry.traces)
+  if entry.step.purpose is not :rinse { @end_rinsing() }
+  for analyte, edit worklist in @worklists { worklist.observe(@method, analyte, entry) }
   match entry.step.purpose {
-    :standard(point) => @observe_standard(point, entry.readings[0])
+    :standard(point) => @observe_standard(point, entry)
     :check(_) => @observe_check(entry)
     :rinse => @rinses_in_a_row += 1
-    :sample => {
-      @worklist.observe(@method, entry)
-      @batch_size += 1
-      if leaves_traces(@method, 0, entry) { @strong_sample = entry.step.draw.vial }
-    }
+    :sample => @observe_sample(entry)
   }
 
   // A failed check takes a calibration out of use, and the next one may be sound.
-  @is_in_doubt = entry.doubt.has(0) and @stage is not :calibrating
+  @doubt = if @stage is :calibrating { AnalyteSet {} } else { entry.doubt }
 }
 
-fn Planner.end_rinsing(edit self, is_still_dirty: Bool) {
-  if is_still_dirty and @strong_sample is some(vial) { @worklist.set_aside(vial) }
-  (@strong_sample, @rinses_in_a_row) = (none, 0)
-}
-
-fn Planner.observe_standard(edit self, point: Point, reading: Reading) {
-  if point.is_first { @calibrations += 1 }
-  match reading {
-    :lost | :saturated => @standards_done = 0
-    :value(_) if point.is_last => (@stage, @standards_done) = (:awaiting_first_check, 0)
-    :value(_) => @standards_done += 1
+fn Planner.end_rinsing(edit self) {
+  if not @sample_traces.is_empty() and @last_sample is some(vial) {
+    for edit worklist in @worklists { worklist.set_aside(vial) }
   }
+
+  (@last_sample, @sample_traces, @rinses_in_a_row) = (none, AnalyteSet {}, 0)
+}
+
+fn Planner.observe_sample(edit self, entry: Entry) {
+  @batch_size += 1
+  @last_sample = entry.step.draw.vial
+  @sample_traces = AnalyteSet.of(@worklists.size, analyte => leaves_traces(@method, analyte, entry))
+}
+
+fn Planner.observe_standard(edit self, point: Point, entry: Entry) {
+  if point.is_first { @calibrations += 1 }
+  if point.is_last {
+    (@stage, @standards_done) = (:awaiting_first_check, 0)
+  } else {
+    @standards_done += 1
+  }
+
+  failed = AnalyteSet.of(@worklists.size, analyte => entry.readings[analyte] is not :value(_))
+  @recalibrate_for(failed)
 }
 
 fn Planner.observe_check(edit self, entry: Entry) {
-  @batch_size = 0
-  @is_check_suspect = entry.traces.has(0)
-  if is_passed_check(@method, 0, entry) {
-    @worklist.confirm_batch(@is_check_suspect)
-    @stage = :measuring
-  } else {
-    @worklist.reject_batch()
-    @stage = :calibrating
-  }
+  (@stage, @batch_size, @check_traces) = (:measuring, 0, entry.traces)
+  failed = AnalyteSet.of(@worklists.size, analyte => not is_passed_check(@method, analyte, entry))
+  @recalibrate_for(failed)
+}
+
+// A failure in any analyte orders a recalibration of all.
+fn Planner.recalibrate_for(edit self, failed: AnalyteSet) {
+  if not failed.is_empty() { (@stage, @standards_done) = (:calibrating, 0) }
 }

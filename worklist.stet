@@ -1,9 +1,8 @@
-// What's still to be done for each sample.
+// What's still to be done for each sample, for one analyte.
 
 part proofs/worklist
 
-import ./analytes { AnalyteSet }
-import ./journal { Entry, Journal, is_too_low }
+import ./journal { Entry, Journal, is_passed_check, is_too_low }
 import ./method { Method }
 import ./rules
 import ./step { Step }
@@ -27,14 +26,18 @@ type Progress {
 }
 
 type Sample {
+  // Every draw counts, whichever analytes it was for.
   tries: Int = 0,
   progress: Progress = Progress {},
   // Where it stood at the last passing check. A failed check puts it back to this, since a reading
   // that can't be trusted is no reason to change the dilution.
   confirmed: Progress = Progress {},
-  // Its traces have outlasted the rinses.
+  // Its traces of some analyte have outlasted the rinses.
   is_set_aside: Bool = false,
 }
+
+// What to draw for one measurement of a sample.
+pub data Mixture { draw: Draw, diluent: Draw? = none, dilution: u16 = 1 }
 
 // The samples are keyed by vial, in the tray's order.
 pub type Worklist { samples: Map<Size, Sample> }
@@ -48,16 +51,16 @@ pub fn Worklist.new(vials: [Vial]) -> Worklist {
   Worklist { samples }
 }
 
-// Returns a step for the first sample that needs one, and has the tries and the volume for it. It
-// looks either at the samples that were set aside, or at the others.
-pub fn Worklist.next_step(
+// Returns the mixture for the first sample that needs one, and has the tries and the volume for it.
+// It looks either at the samples that were set aside, or at the others.
+pub fn Worklist.next_mixture(
   self,
   method: Method,
   tray: Tray,
   can_rerun_cleanly: Bool,
   is_set_aside: Bool,
   except: Size? = none,
-) -> Step? {
+) -> Mixture? {
   // This saves searching the tray again for each sample that's waiting for diluent.
   most_diluent = tray.most_diluent()
   dose = method.dose_microliters
@@ -69,40 +72,47 @@ pub fn Worklist.next_step(
     }
 
     if except == vial { continue }
-    if sample_step(tray, vial, dose, dilution, most_diluent) is some(step) { return step }
+    if mix(tray, vial, dose, dilution, most_diluent) is some(mixture) { return mixture }
     if not can_rerun_cleanly { continue }
     same = fallback else continue
-    if sample_step(tray, vial, dose, same, most_diluent) is some(step) { return step }
+    if mix(tray, vial, dose, same, most_diluent) is some(mixture) { return mixture }
   }
 
   none
 }
 
 // The sample's share is rounded up, and the diluent follows from it, so the dilution is exact.
-fn sample_step(tray: Tray, vial: Size, dose: u32, dilution: Dilution, most_diluent: u32) -> Step? {
+fn mix(tray: Tray, vial: Size, dose: u32, dilution: Dilution, most_diluent: u32) -> Mixture? {
   draw = Draw { vial, microliters: dose.ceil_div(dilution) }
   if not tray.can_supply(draw) { return none }
   if tray.vials[vial].contents is not :sample { panic("the worklist holds only samples") }
-  if dilution == 1 {
-    return Step { purpose: :sample, draw, analytes: AnalyteSet { bits: 1 } }
-  }
+  if dilution == 1 { return Mixture { draw } }
 
   microliters = Int(draw.microliters) * (dilution - 1)
   if microliters > most_diluent { return none }
   diluent = try tray.find(u32(microliters), contents => contents is :diluent)
-  Step { purpose: :sample, draw, diluent, dilution, analytes: AnalyteSet { bits: 1 } }
+  Mixture { draw, diluent, dilution }
 }
 
-pub fn Worklist.observe(edit self, method: Method, entry: Entry) {
-  proved require rules.is_sound_method(method)
+pub fn Worklist.observe(edit self, method: Method, analyte: Size, entry: Entry) {
+  match entry.step.purpose {
+    :sample => @observe_sample(method, analyte, entry)
+    :check(_) if is_passed_check(method, analyte, entry) =>
+      @confirm_batch(entry.traces.has(analyte))
+    :check(_) => @reject_batch()
+    :standard(_) | :rinse => {}
+  }
+}
 
+fn Worklist.observe_sample(edit self, method: Method, analyte: Size, entry: Entry) {
   edit sample = @samples.get(entry.step.draw.vial) else panic("sample steps come from the worklist")
   sample.tries += 1
-  if entry.readings[0] is :lost { return }
+  reading = entry.readings[analyte]
+  if not entry.step.analytes.has(analyte) or reading is :lost { return }
 
   dilution = Dilution.of(entry.step.dilution) else panic("sample steps come from the worklist")
-  is_too_high = entry.readings[0].at_most(method.analytes[0].top_of_range) is none
-  called_for = if is_too_low(method, 0, entry) {
+  is_too_high = reading.at_most(method.analytes[analyte].top_of_range) is none
+  called_for = if is_too_low(method, analyte, entry) {
     Dilution.of(method.dilution_before(dilution))
   } else if is_too_high {
     next_dilution(method, dilution)
@@ -111,10 +121,10 @@ pub fn Worklist.observe(edit self, method: Method, entry: Entry) {
   }
 
   if called_for is some(next) {
-    fallback = if entry.is_suspect(0) { dilution } else { none }
+    fallback = if entry.is_suspect(analyte) { dilution } else { none }
     sample.progress = Progress { need: :measurement, dilution: next, fallback }
   } else {
-    need: Need = if entry.is_suspect(0) { :clean_rerun } else { :nothing }
+    need: Need = if entry.is_suspect(analyte) { :clean_rerun } else { :nothing }
     sample.progress = Progress { need, dilution }
   }
 }
@@ -130,7 +140,7 @@ pub fn Worklist.set_aside(edit self, vial: Size) {
   sample.is_set_aside = true
 }
 
-pub fn Worklist.confirm_batch(edit self, is_check_suspect: Bool) {
+fn Worklist.confirm_batch(edit self, is_check_suspect: Bool) {
   for _, edit sample in @samples {
     is_newly_done = sample.progress.need is :nothing and sample.confirmed.need is not :nothing
     if is_newly_done and is_check_suspect { sample.progress.need = :clean_rerun }
@@ -138,6 +148,6 @@ pub fn Worklist.confirm_batch(edit self, is_check_suspect: Bool) {
   }
 }
 
-pub fn Worklist.reject_batch(edit self) {
+fn Worklist.reject_batch(edit self) {
   for _, edit sample in @samples { sample.progress = sample.confirmed }
 }

@@ -34,11 +34,11 @@ pub spec fn Planner.expects(self, step: Step, is_dirty: Bool) -> Bool {
       and (not point.is_first or @calibrations < @method.max_calibrations)
     :rinse => @standards_done == 0 and @rinses_in_a_row < @method.max_rinses
     :check(_) => @stage is :awaiting_first_check
-      or (@stage is :measuring and (@batch_size > 0 or (@is_check_suspect and not is_dirty)))
+      or (@stage is :measuring and (@batch_size > 0 or (@check_traces.has(0) and not is_dirty)))
     :sample => @stage is :measuring
       and @batch_size < @method.samples_between_checks
-      and (is_dirty or not @is_check_suspect)
-      and @worklist.expects(@method, step)
+      and (is_dirty or not @check_traces.has(0))
+      and @worklists[0].expects(@method, step)
   }
 }
 
@@ -63,7 +63,7 @@ spec fn Planner.has_read_points(self, entries: [Entry], count: Int) -> Bool {
 pub spec fn Planner.tracks_calibration(self, log: Journal, loaded: [Vial]) -> Bool {
   (@stage is not :calibrating) == rules.is_calibrated(log, 0, loaded, log.entries.size)
     and (@stage is :calibrating or @standards_done == 0)
-    and @is_in_doubt == (log.doubt.has(0) and @stage is not :calibrating)
+    and @doubt.has(0) == (log.doubt.has(0) and @stage is not :calibrating)
     and @standards_done < @standards.size
     and @standards_done == rules.points_read(log.entries)
     and @has_read_points(log.entries, @standards_done)
@@ -76,9 +76,9 @@ pub spec fn Planner.tracks_counts(self, log: Journal, loaded: [Vial]) -> Bool {
     and (@batch_size == 0 or @stage is :measuring)
     and @calibrations == rules.calibrations_begun(log.entries)
     and @rinses_in_a_row == rules.rinses_in_a_row(log.entries)
-    and @worklist.tracks_tries(log, loaded)
+    and @worklists[0].tracks_tries(log, loaded)
     and draws_only_samples(log.entries, loaded)
-    and if @strong_sample is some(vial) {
+    and if @last_sample is some(vial) {
       @batch_size > 0 and vial < loaded.size and loaded[vial].contents is :sample
     }
 }
@@ -161,8 +161,8 @@ pub proof fn doubt_is_tracked(was: Planner, now: Planner, before: Journal, after
 // Why the ending is true. The worklist knows what each sample needs, since it follows the journal.
 
 pub spec fn Planner.tracks_needs(self, log: Journal) -> Bool {
-  @worklist.tracks_needs(log)
-    and (@stage is not :measuring or log.has_open_batch(0, @is_check_suspect))
+  @worklists[0].tracks_needs(log)
+    and (@stage is not :measuring or log.has_open_batch(0, @check_traces.has(0)))
 }
 
 // A passing check opens a batch, and rinses and samples leave it open.
@@ -178,13 +178,13 @@ pub proof fn batch_stays_open(plan: Planner, before: Journal, after: Journal) {
   }
 
   claim if plan.stage is :measuring and entry.step.purpose is not :check(_) {
-    after.has_open_batch(0, plan.is_check_suspect)
+    after.has_open_batch(0, plan.check_traces.has(0))
   }
 }
 
 spec fn Planner.worklist_follows(self, before: Planner, entry: Entry) -> Bool {
-  if entry.step.purpose is not :sample or before.worklist.expects(@method, entry.step) {
-    @worklist.follows(before.worklist, @method, entry)
+  if entry.step.purpose is not :sample or before.worklists[0].expects(@method, entry.step) {
+    @worklists[0].follows(before.worklists[0], @method, entry)
   }
 }
 
@@ -205,15 +205,15 @@ pub proof fn worklist_advances(
   require was.expects(entry.step, before.dirty.has(0)), now.worklist_follows(was, entry)
   require was.tracks_counts(before, loaded), was.tracks_needs(before)
 
-  claim now.worklist.tracks_tries(after, loaded) and now.worklist.tracks_needs(after)
+  claim now.worklists[0].tracks_tries(after, loaded) and now.worklists[0].tracks_needs(after)
 
-  worklist.tries_advance(was.worklist, now.worklist, before, after, loaded)
-  journal.batch_settles(before, after, 0, was.is_check_suspect)
-  worklist.needs_advance(was.worklist, now.worklist, before, after)
+  worklist.tries_advance(was.worklists[0], now.worklists[0], before, after, loaded)
+  journal.batch_settles(before, after, 0, was.check_traces.has(0))
+  worklist.needs_advance(was.worklists[0], now.worklists[0], before, after)
 }
 
 pub spec fn Planner.has_work(self, vials: [Vial], can_be_clean: Bool) -> Bool {
-  @batch_size != 0 or @worklist.has_work(@method, vials, can_be_clean and not @is_in_doubt)
+  @batch_size != 0 or @worklists[0].has_work(@method, vials, can_be_clean and not @doubt.has(0))
 }
 
 pub proof fn work_is_known(plan: Planner, log: Journal, loaded: [Vial], left: [Vial]) {
@@ -229,25 +229,37 @@ pub proof fn work_is_known(plan: Planner, log: Journal, loaded: [Vial], left: [V
       == rules.is_whole_calibration(log.entries, 0, loaded, first)
   }
 
-  if plan.batch_size == 0 { worklist.work_is_known(plan.worklist, log, left) }
+  if plan.batch_size == 0 { worklist.work_is_known(plan.worklists[0], log, left) }
 }
 
 pub proof fn complete_means_no_work(plan: Planner, log: Journal, tray: Tray, seconds_left: Int) {
   require plan.method == log.method, plan.rinses_in_a_row == rules.rinses_in_a_row(log.entries)
-  require plan.strong_sample is none or plan.batch_size > 0
+  require plan.last_sample is none or plan.batch_size > 0
 
   spec can_be_clean = rules.can_be_clean(log, 0, tray.vials)
-  claim if plan.choose(tray, log.dirty.has(0), seconds_left) returns next {
+  claim if plan.choose(tray, log.dirty, seconds_left) returns next {
     (next is :finished(:complete)) == not plan.has_work(tray.vials, can_be_clean)
   }
 
-  spec can_rerun_cleanly = can_be_clean and not plan.is_in_doubt
+  spec can_rerun_cleanly = can_be_clean and not plan.doubt.has(0)
 
   // Between batches, the planner looks at the ordinary samples and then at those set aside.
-  worklist.work_is_found(plan.worklist, plan.method, tray, can_rerun_cleanly, is_set_aside: false)
+  worklist.work_is_found(
+    plan.worklists[0],
+    plan.method,
+    tray,
+    can_rerun_cleanly,
+    is_set_aside: false,
+  )
 
   // Neither search misses one that's due.
-  worklist.work_is_found(plan.worklist, plan.method, tray, can_rerun_cleanly, is_set_aside: true)
+  worklist.work_is_found(
+    plan.worklists[0],
+    plan.method,
+    tray,
+    can_rerun_cleanly,
+    is_set_aside: true,
+  )
 }
 
 // Why a run ends. Each calibration and each try pays in advance for the checks after it.
@@ -267,7 +279,7 @@ spec fn Planner.steps_paid_for(self) -> Int {
     :calibrating => @standards.size - @standards_done + 2
     :awaiting_first_check => 2
     :measuring if @batch_size > 0 => 2
-    :measuring => if @is_check_suspect { 1 } else { 0 }
+    :measuring => if @check_traces.has(0) { 1 } else { 0 }
   }
 }
 

@@ -229,7 +229,7 @@ pub proof fn work_is_found(
   can_rerun_cleanly: Bool,
   is_set_aside: Bool,
 ) {
-  claim if list.next_step(method, tray, can_rerun_cleanly, is_set_aside) returns step {
+  claim if list.next_mixture(method, tray, can_rerun_cleanly, is_set_aside) returns step {
     (step is not none) == list.has_work_among(method, tray.vials, can_rerun_cleanly, is_set_aside)
   }
 }

@@ -1,0 +1,214 @@
+// Nights that measure lead and copper together. A pair of numbers is always lead and then copper.
+
+import ./director { Run }
+import ./fixtures { copper, full, lead, metals, metals_tray }
+import ./method { Method }
+import ./release { Result }
+import ./step { Reading, Step }
+
+type Surprise = (Str, List<Reading>)
+
+fn reads(name: Str, of_lead: i32, of_copper: i32) -> Surprise {
+  (name, [:value(of_lead), :value(of_copper)])
+}
+
+fn three_rinses(of_lead: i32, of_copper: i32) -> List<Surprise> {
+  List.filled(3, reads("rinse", of_lead, of_copper))
+}
+
+const no_deadline = Int.max_value()
+const start = "std0 std5000 std50000 rinse check"
+const check_each = Method { ..metals, samples_between_checks: 1 }
+
+// Makes up to `steps` steps, and returns them in short. Each of `surprises` has the readings for
+// the next step of that name. The others read as they should.
+fn play(edit run: Run, surprises: [Surprise] = [], steps: Int = 100) -> Text {
+  var names = List<Text>(), used = 0
+  while names.size < steps and run.next(no_deadline) is :measure(step) {
+    name = name_of(step)
+    if surprises.get(used) is some((surprised, readings)) and surprised == name {
+      run.report(readings)
+      used += 1
+    } else {
+      run.report(usual_readings(step))
+    }
+
+    names.push(name)
+  }
+
+  expect used == surprises.size
+  names.join(" ")
+}
+
+// "A" is the first sample, drawn for both. "A/10:Cu" is drawn at ten times, for copper alone.
+fn name_of(step: Step) -> Text {
+  what = match step.purpose {
+    :standard(point) => "std{point.known[lead]}"
+    :check(_) => "check"
+    :rinse => "rinse"
+    :sample => "{["A", "B", "C"][step.draw.vial]}"
+  }
+
+  dilution = if step.dilution > 1 { "/{step.dilution}" } else { "" }
+  "{what}{dilution}{[":none", ":Pb", ":Cu", ""][step.analytes.bits]}"
+}
+
+fn usual_readings(step: Step) -> List<Reading> {
+  match step.purpose {
+    :standard(point) => point.known.map(level => Reading.value(level))
+    :check(known) => known.map(level => Reading.value(level))
+    :rinse => [:value(0), :value(0)]
+    :sample => [:value(20), :value(10)]
+  }
+}
+
+// A released result is just its number, as in "300/flagged 90".
+fn verdict(run: Run, vial: Size) -> Text {
+  [lead, copper]
+    .map(analyte => match run.outcome(vial, analyte) else panic("it's a sample") {
+      :released(found) => "{found.concentration}"
+      :flagged(found) => "flagged {found.concentration}"
+      :measure_again(reason) => "{reason.name}"
+      :pending => "pending"
+    })
+    .join("/")
+}
+
+fn is_complete(edit run: Run) -> Bool { run.next(no_deadline) == :finished(:complete) }
+
+test "one draw gives a result for each analyte" {
+  var run = Run(metals, metals_tray(2))
+  expect play(edit run, [reads("A", 300, 120), reads("B", 4200, 80)]) == "{start} A B check"
+  expect verdict(run, 0) == "300/120" and verdict(run, 1) == "4200/80"
+  expect is_complete(edit run)
+}
+
+test "a report with one reading or with three is refused, and the sample's are still due" {
+  var run = Run(metals, metals_tray(1))
+  expect play(edit run, steps: 5) == start
+  _ = run.next(no_deadline)
+  expect run.report(List.filled(each(1, 3), Reading.value(999))) fails :wrong_reading_count
+  expect run.next(no_deadline) fails :reading_is_due
+  run.report([:value(300), :value(120)])
+  expect play(edit run) == "check" and verdict(run, 0) == "300/120"
+}
+
+test "a lost reading is made again for that analyte alone" {
+  var run = Run(metals, metals_tray(2))
+  expect play(edit run, [("A", [:value(300), :lost]), reads("A:Cu", 999, 120)])
+    == "{start} A rinse A:Cu B check"
+  expect verdict(run, 0) == "300/120" and is_complete(edit run)
+}
+
+test "diluting for copper doesn't blur the lead, whatever that then reads" {
+  var run = Run(metals, metals_tray(1))
+  diluted: Surprise = ("A/10:Cu", [each(Reading.value(41), Reading.saturated), :value(510)])
+  expect play(edit run, [reads("A", 300, 5000), diluted]) == "{start} A rinse A/10:Cu rinse check"
+  expect verdict(run, 0) == "300/5100" and is_complete(edit run)
+  expect run.outcome(0, lead) is some(:released(Result { dilution: 1, .. }))
+}
+
+test "a check that fails for copper releases the lead at once, and reruns the copper" {
+  var run = Run(metals, metals_tray(1))
+  expect play(edit run, [reads("A", 300, 120), reads("check", 15_000, 691)], steps: 7)
+    == "{start} A check"
+  expect verdict(run, 0) == "300/pending"
+  expect play(edit run, [reads("A:Cu", 999, 130)]) == "{start} A:Cu check"
+  expect verdict(run, 0) == "300/130" and is_complete(edit run)
+}
+
+test "a check has its own tolerance for each analyte" {
+  var run = Run(metals, metals_tray(1))
+  expect play(edit run, [reads("A", 300, 120), reads("check", 15_000, 690)]) == "{start} A check"
+  expect verdict(run, 0) == "300/120" and is_complete(edit run)
+}
+
+fn copper_traces_in_b() -> List<Surprise> {
+  [reads("A", 300, 1500)] + three_rinses(0, 40) + [reads("B", 700, 90)]
+}
+
+test "traces of copper order a rerun for copper alone" {
+  var run = Run(metals, metals_tray(2))
+  expect play(edit run, copper_traces_in_b() + [reads("B:Cu", 720, 60)])
+    == "{start} A rinse rinse rinse B rinse B:Cu check"
+  expect verdict(run, 0) == "300/1500" and verdict(run, 1) == "700/60" and is_complete(edit run)
+}
+
+test "with no sample left for that rerun, only the copper is flagged" {
+  var vials = metals_tray(2)
+  vials[1].microliters = 1000
+  var run = Run(metals, vials)
+  expect play(edit run, copper_traces_in_b()) == "{start} A rinse rinse rinse B rinse check"
+  expect verdict(run, 1) == "700/flagged 90" and is_complete(edit run)
+}
+
+test "a calibration can be in doubt for copper alone" {
+  var run = Run(check_each, metals_tray(2))
+  expect play(
+    edit run,
+    [reads("A", 300, 120), reads("check", 15_000, 1100)]
+      + three_rinses(0, 40)
+      + [reads("A:Cu", 310, 85), reads("B", 700, 55)],
+  ) == "{start} A check rinse rinse rinse {start} A:Cu check B check"
+  expect verdict(run, 0) == "300/flagged 85" and verdict(run, 1) == "700/flagged 55"
+  expect is_complete(edit run)
+}
+
+fn parting_ways() -> List<Surprise> {
+  [
+    ("A", [:saturated, :value(5000)]),
+    ("A/10", [:saturated, :value(3)]),
+    ("A:Cu", [:saturated, :value(1900)]),
+  ]
+}
+
+test "analytes that need different dilutions get them in turn, the least first" {
+  var run = Run(metals, metals_tray(1))
+  expect play(edit run, parting_ways() + [reads("A/100:Pb", 36_000, 19)])
+    == "{start} A rinse A/10 rinse A:Cu rinse A/100:Pb rinse check"
+  expect verdict(run, 0) == "3600000/1900" and is_complete(edit run)
+}
+
+test "the analytes share a sample's tries" {
+  var run = Run(Method { ..metals, max_tries: 3 }, metals_tray(1))
+  expect play(edit run, parting_ways()) == "{start} A rinse A/10 rinse A:Cu rinse check"
+  expect verdict(run, 0) == "above_range/1900" and is_complete(edit run)
+}
+
+test "a dilution that can't be made doesn't hold up a greater one that can" {
+  var vials = metals_tray(1)
+  vials[0].microliters = 1999
+  var run = Run(metals, vials)
+  expect play(edit run, [("A", [:saturated, :lost]), reads("A/10:Pb", 8300, 12)])
+    == "{start} A rinse A/10:Pb rinse check"
+  expect verdict(run, 0) == "83000/reading_lost" and is_complete(edit run)
+}
+
+test "a standard that gives no number for copper starts the calibration again, in no doubt" {
+  var run = Run(metals, metals_tray(1))
+  broken: Surprise = ("std5000", [:value(5000), :saturated])
+  unread: Surprise = ("rinse", [:lost, :lost])
+  expect play(edit run, [broken, unread, unread, unread, reads("A", 300, 120)])
+    == "std0 std5000 rinse rinse rinse {start} A check"
+  expect verdict(run, 0) == "300/120" and is_complete(edit run)
+}
+
+test "standards that tie in lead go in the order of their copper" {
+  var run = Run(metals, [full(:standard([5000, 300]))] + metals_tray(1))
+  _ = play(edit run, steps: 4)
+  expect run.journal().map(entry => entry.step.draw.vial) == [2, 3, 0, 4]
+}
+
+test "a sample waits for the others if its own traces outlast the rinses, and only then" {
+  var run = Run(Method { ..metals, max_rinses: 1, samples_between_checks: 9 }, metals_tray(3))
+  copper_left = reads("rinse", 0, 40)
+  expect play(edit run, [
+    reads("A", 300, 5000),
+    copper_left,
+    reads("B", 60_000, 90),
+    copper_left,
+    reads("B/10:Pb", 6000, 9),
+    reads("A/10:Cu", 30, 500),
+  ]) == "{start} A rinse B rinse B/10:Pb rinse B:Cu C check A/10:Cu rinse check"
+  expect verdict(run, 0) == "300/5000" and verdict(run, 1) == "60000/10"
+}
