@@ -212,3 +212,36 @@ test "a sample waits for the others if its own traces outlast the rinses, and on
   ]) == "{start} A rinse B rinse B/10:Pb rinse B:Cu C check A/10:Cu rinse check"
   expect verdict(run, 0) == "300/5000" and verdict(run, 1) == "60000/10"
 }
+
+const one_rinse = Method { ..metals, max_rinses: 1 }
+
+// A's check may carry traces of both, and the extra check still may of copper.
+fn two_suspect_checks() -> List<Surprise> {
+  [reads("A", 25_000, 1500), reads("rinse", 100, 40), reads("rinse", 0, 40)]
+}
+
+test "a check that may carry traces gets one extra check at most before the next sample" {
+  var run = Run(Method { ..one_rinse, samples_between_checks: 1 }, metals_tray(2))
+  expect play(edit run, two_suspect_checks() + [reads("B", 700, 90)], steps: 13)
+    == "{start} A rinse check rinse check rinse B check"
+
+  // The needle was clean for B, but the check before it doesn't count for copper.
+  expect verdict(run, 1) == "700/pending"
+  expect play(edit run, [reads("B:Cu", 720, 60)]) == "B:Cu check A check"
+  expect verdict(run, 1) == "700/60" and is_complete(edit run)
+}
+
+test "a rerun that follows a suspect extra check is checked at once, and made again" {
+  var run = Run(one_rinse, metals_tray(1))
+  expect play(edit run, two_suspect_checks() + [reads("A", 300, 90), reads("A:Cu", 310, 60)])
+    == "{start} A rinse check rinse check rinse A check A:Cu check"
+  expect verdict(run, 0) == "300/60" and is_complete(edit run)
+}
+
+test "rinses that clear one analyte and lose the other don't keep the checks going" {
+  var run = Run(Method { ..one_rinse, samples_between_checks: 1 }, metals_tray(2))
+  lose_lead: Surprise = ("rinse", [:lost, :value(0)])
+  lose_copper: Surprise = ("rinse", [:value(0), :lost])
+  expect play(edit run, [reads("A", 300, 1500), lose_copper, lose_lead, lose_copper], steps: 12)
+    == "{start} A rinse check rinse check rinse B"
+}

@@ -46,6 +46,8 @@ pub type Planner {
   rinses_in_a_row: Int = 0,
   // The last check may have carried traces of these, so their results after it would be flagged.
   check_traces: AnalyteSet = AnalyteSet {},
+  // It followed another check, with no sample or standard in between.
+  was_check_extra: Bool = false,
   // The calibration in use is in doubt for these, so a rerun for traces would only be flagged
   // again.
   doubt: AnalyteSet = AnalyteSet {},
@@ -108,9 +110,15 @@ fn Planner.choose_after_rinsing(
     :awaiting_first_check => :measure(check)
     :measuring if not has_time_for_sample => :measure(check)
     :measuring if @batch_size >= @method.samples_between_checks => :measure(check)
-    :measuring if not @check_traces.without(stays_dirty).is_empty() => :measure(check)
+    :measuring if @wants_a_cleaner_check(stays_dirty) => :measure(check)
     :measuring => :measure(sample else check)
   }
+}
+
+// Rinses that clear one analyte can dirty another, so without a limit the checks might never end.
+fn Planner.wants_a_cleaner_check(self, stays_dirty: AnalyteSet) -> Bool {
+  if @was_check_extra and @batch_size == 0 { return false }
+  not @check_traces.without(stays_dirty).is_empty()
 }
 
 fn Planner.has_time_for(self, steps: Int, seconds_left: Int) -> Bool {
@@ -209,7 +217,10 @@ pub fn Planner.observe(edit self, entry: Entry) {
 
   @sample_traces = @sample_traces.within(entry.traces)
   if entry.step.purpose is not :rinse { @end_rinsing() }
-  for analyte, edit worklist in @worklists { worklist.observe(@method, analyte, entry) }
+  for analyte, edit worklist in @worklists {
+    worklist.observe(@method, analyte, entry, is_opening_suspect: @check_traces.has(analyte))
+  }
+
   match entry.step.purpose {
     :standard(point) => @observe_standard(point, entry)
     :check(_) => @observe_check(entry)
@@ -248,6 +259,7 @@ fn Planner.observe_standard(edit self, point: Point, entry: Entry) {
 }
 
 fn Planner.observe_check(edit self, entry: Entry) {
+  @was_check_extra = @stage is :measuring and @batch_size == 0
   (@stage, @batch_size, @check_traces) = (:measuring, 0, entry.traces)
   failed = AnalyteSet.of(@worklists.size, analyte => not is_passed_check(@method, analyte, entry))
   @recalibrate_for(failed)

@@ -94,11 +94,18 @@ fn mix(tray: Tray, vial: Size, dose: u32, dilution: Dilution, most_diluent: u32)
   Mixture { draw, diluent, dilution }
 }
 
-pub fn Worklist.observe(edit self, method: Method, analyte: Size, entry: Entry) {
+// `is_opening_suspect` says that the check before this entry may have carried traces.
+pub fn Worklist.observe(
+  edit self,
+  method: Method,
+  analyte: Size,
+  entry: Entry,
+  is_opening_suspect: Bool,
+) {
   match entry.step.purpose {
     :sample => @observe_sample(method, analyte, entry)
     :check(_) if is_passed_check(method, analyte, entry) =>
-      @confirm_batch(entry.traces.has(analyte))
+      @confirm_batch(is_check_suspect: is_opening_suspect or entry.traces.has(analyte))
     :check(_) => @reject_batch()
     :standard(_) | :rinse => {}
   }
