@@ -91,12 +91,9 @@ export fn Run.new(method: Method, vials: [Vial]) -> Run fails SetupError {
   }
 
   if method.setup_error(vials) is some(problem) { fail problem }
-  Run {
-    tray: Tray(vials),
-    log: Journal(method),
-    plan: Planner(method, vials),
-    loaded: proof_only(vials),
-  }
+  tray = Tray(vials)
+  plan = Planner(method, tray)
+  Run { tray, log: Journal(method), plan, loaded: proof_only(vials) }
 }
 
 // Says what to measure now, and counts its microliters as used. Once the run has finished, it goes
@@ -217,7 +214,7 @@ fn Run.take_readings(edit self, step: Step, readings: [Reading]) {
   claim @keeps_results_of(old self)
 
   @log.record(step, readings)
-  @plan.observe(@log.entries[@log.entries.size - 1])
+  @plan.observe(@log.entries[@log.entries.size - 1], @tray)
   proof {
     // This is quicker to prove before the lemmas have added their facts.
     prove rules.is_within_limits(@log)

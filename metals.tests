@@ -245,3 +245,76 @@ test "rinses that clear one analyte and lose the other don't keep the checks goi
   expect play(edit run, [reads("A", 300, 1500), lose_copper, lose_lead, lose_copper], steps: 12)
     == "{start} A rinse check rinse check rinse B"
 }
+
+const one_calibration = Method { ..check_each, max_calibrations: 1 }
+const bad_copper = reads("check", 15_000, 700)
+
+test "with no calibration left, copper is dropped and the lead goes on" {
+  var run = Run(one_calibration, metals_tray(2))
+  expect play(edit run, [reads("A", 300, 120), bad_copper, reads("B:Pb", 4200, 1500)])
+    == "{start} A check B:Pb check:Pb"
+  expect verdict(run, 0) == "300/not_confirmed" and verdict(run, 1) == "4200/not_measured"
+  expect run.next(no_deadline) == :finished(:out_of_calibrations)
+}
+
+test "it's the same if a standard has run out" {
+  var vials = metals_tray(2)
+  vials[3].microliters = 1999
+  var run = Run(check_each, vials)
+  expect play(edit run, [reads("A", 300, 120), bad_copper]) == "{start} A check B:Pb check:Pb"
+  expect run.next(no_deadline) == :finished(:out_of_standard)
+}
+
+test "a dropped analyte's checks and traces order nothing, and what it had released stands" {
+  var run = Run(one_calibration, metals_tray(3))
+  lost_copper: Surprise = ("check:Pb", [:value(15_000), :lost])
+  expect play(edit run, [
+    reads("B", 700, 1500),
+    reads("rinse", 0, 0),
+    reads("check", 15_000, 1100),
+    lost_copper,
+  ]) == "{start} A check B rinse check C:Pb check:Pb"
+  expect [0, 1, 2].map(vial => verdict(run, vial))
+    == ["20/10", "700/not_confirmed", "20/not_measured"]
+}
+
+test "the run ends once every analyte is dropped" {
+  var run = Run(one_calibration, metals_tray(3))
+  expect play(edit run, [reads("A", 300, 120), bad_copper, reads("check:Pb", 10_000, 600)])
+    == "{start} A check B:Pb check:Pb"
+  expect verdict(run, 1) == "not_confirmed/not_measured"
+  expect run.next(no_deadline) == :finished(:out_of_calibrations)
+}
+
+test "a run is complete if the dropped analyte had no work left" {
+  var run = Run(one_calibration, metals_tray(1))
+  expect play(edit run, [reads("A", 60_000, 120), reads("A/10:Pb", 6000, 12), bad_copper])
+    == "{start} A rinse check A/10:Pb rinse check"
+  expect verdict(run, 0) == "60000/120" and is_complete(edit run)
+}
+
+test "a dropped analyte's work may lack the time or the check solution first" {
+  var vials = metals_tray(1)
+  vials[4].microliters = 2000
+  var run = Run(one_calibration, vials)
+  expect play(edit run, [reads("A", 300, 120), bad_copper], steps: 7) == "{start} A check"
+
+  // A calibration, its rinse and check, the sample, three rinses and a check take ten steps.
+  var late = copy run
+  expect late.next(1799) == :finished(:out_of_time)
+  expect run.next(1800) == :finished(:out_of_check_solution)
+}
+
+test "a last calibration that gives no number for copper is finished for lead" {
+  var run = Run(one_calibration, metals_tray(1))
+  expect play(edit run, [("std5000", [:value(5000), :saturated]), reads("A:Pb", 300, 120)])
+    == "std0 std5000 std50000:Pb rinse:Pb check:Pb A:Pb check:Pb"
+  expect verdict(run, 0) == "300/not_measured"
+  expect run.next(no_deadline) == :finished(:out_of_calibrations)
+}
+
+test "but not if it gives no number for either" {
+  var run = Run(one_calibration, metals_tray(1))
+  expect play(edit run, [("std5000", [:lost, :lost])]) == "std0 std5000"
+  expect run.next(no_deadline) == :finished(:out_of_calibrations)
+}

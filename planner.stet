@@ -35,7 +35,7 @@ pub type Planner {
   standards: List<Standard>,
   // One for each analyte.
   worklists: List<Worklist>,
-  // The analytes that the run is measuring.
+  // The analytes that haven't been dropped.
   followed: AnalyteSet,
   stage: Stage = :calibrating,
   calibrations: Int = 0,
@@ -57,9 +57,10 @@ pub type Planner {
   sample_traces: AnalyteSet = AnalyteSet {},
 }
 
-pub fn Planner.new(method: Method, vials: [Vial]) -> Planner {
-  claim result.lists_standards_of(vials)
+pub fn Planner.new(method: Method, tray: Tray) -> Planner {
+  claim result.lists_standards_of(tray.vials)
 
+  vials = tray.vials
   var standards = List<Standard>()
   for position, vial in vials {
     invariant are_standards_of(standards, vials[..position])
@@ -71,7 +72,10 @@ pub fn Planner.new(method: Method, vials: [Vial]) -> Planner {
   standards.sort_by(standard => standard.known.sum(level => Int(level)))
   count = method.analytes.size
   worklists = List.filled(count, Worklist(vials))
-  Planner { method, standards, worklists, followed: AnalyteSet.of(count, _ => true) }
+  all = AnalyteSet.of(count, _ => true)
+  var plan = Planner { method, standards, worklists, followed: all }
+  plan.recalibrate_or_drop(all, tray)
+  plan
 }
 
 // `dirty` has the analytes that the needle may carry traces of.
@@ -86,6 +90,7 @@ pub fn Planner.choose(self, tray: Tray, dirty: AnalyteSet, seconds_left: Int) ->
 
   // A rinse never takes the place of the last check.
   if not @has_time_for(2, seconds_left) { return wanted }
+  if dirty.within(@followed).is_empty() { return wanted }
   if wanted is :measure(_) and rinse is some(step) { :measure(step) } else { wanted }
 }
 
@@ -96,17 +101,19 @@ fn Planner.choose_after_rinsing(
   stays_dirty: AnalyteSet,
   seconds_left: Int,
 ) -> Next {
-  sample = @sample_step(tray, stays_dirty)
-  if sample is none and @batch_size == 0 { return :finished(:complete) }
+  sample = @sample_step(tray, @followed, stays_dirty)
+  if sample is none and @batch_size == 0 {
+    return :finished(@ending(tray, stays_dirty, seconds_left))
+  }
 
-  has_time_for_sample = @has_time_for(@steps_to_confirm_a_sample(), seconds_left)
+  has_time_for_sample = @has_time_for_a_sample(@steps_before_a_sample(), seconds_left)
   has_time_to_close = @batch_size > 0 and @has_time_for(1, seconds_left)
   if not has_time_for_sample and not has_time_to_close { return :finished(:out_of_time) }
 
   // Nothing is worth measuring unless a check can follow it.
   check = @check_step(tray) else return :finished(:out_of_check_solution)
   match @stage {
-    :calibrating => @calibrate(tray)
+    :calibrating => :measure(@standard_step())
     :awaiting_first_check => :measure(check)
     :measuring if not has_time_for_sample => :measure(check)
     :measuring if @batch_size >= @method.samples_between_checks => :measure(check)
@@ -115,48 +122,62 @@ fn Planner.choose_after_rinsing(
   }
 }
 
+// Nothing more can be done for the analytes that are left. But a dropped one may have work, which
+// would take a whole calibration.
+fn Planner.ending(self, tray: Tray, stays_dirty: AnalyteSet, seconds_left: Int) -> Ending {
+  dropped = AnalyteSet.of(@worklists.size, analyte => not @followed.has(analyte))
+  if @sample_step(tray, dropped, stays_dirty) is none { return :complete }
+  if not @has_time_for_a_sample(@standards.size + 2, seconds_left) { return :out_of_time }
+  if @check_step(tray) is none { return :out_of_check_solution }
+  if @calibrations >= @method.max_calibrations { :out_of_calibrations } else { :out_of_standard }
+}
+
 // Rinses that clear one analyte can dirty another, so without a limit the checks might never end.
 fn Planner.wants_a_cleaner_check(self, stays_dirty: AnalyteSet) -> Bool {
   if @was_check_extra and @batch_size == 0 { return false }
-  not @check_traces.without(stays_dirty).is_empty()
+  not @check_traces.within(@followed).without(stays_dirty).is_empty()
 }
 
 fn Planner.has_time_for(self, steps: Int, seconds_left: Int) -> Bool {
   seconds_left == no_deadline or i128(steps) * @method.seconds_per_step <= seconds_left
 }
 
-// Counts the steps up to one more sample, then the sample, all the rinses that it could need, and
-// its closing check. A calibration is followed by at least a rinse and a check.
-fn Planner.steps_to_confirm_a_sample(self) -> Int {
-  before_the_sample = match @stage {
+// After the steps before it come the sample, all the rinses that it could need, and its check.
+fn Planner.has_time_for_a_sample(self, steps_before: Int, seconds_left: Int) -> Bool {
+  @has_time_for(steps_before + 1 + Int(@method.max_rinses) + 1, seconds_left)
+}
+
+// A calibration is followed by at least a rinse and a check.
+fn Planner.steps_before_a_sample(self) -> Int {
+  match @stage {
     :calibrating => @standards.size - @standards_done + 2
     :awaiting_first_check => 1
     :measuring => 0
   }
-
-  before_the_sample + 1 + Int(@method.max_rinses) + 1
 }
 
 // A sample whose traces outlast the rinses would spoil every batch that it shared. So it waits for
 // the others, and then starts a batch of its own.
-fn Planner.sample_step(self, tray: Tray, stays_dirty: AnalyteSet) -> Step? {
+fn Planner.sample_step(self, tray: Tray, among: AnalyteSet, stays_dirty: AnalyteSet) -> Step? {
   // One that has just outlasted them is only set aside with the next reading, but waits already.
   except = if @sample_traces.within(stays_dirty).is_empty() { none } else { @last_sample }
-  ordinary = @first_draw(tray, stays_dirty, is_set_aside: false, except)
+  ordinary = @first_draw(tray, among, stays_dirty, is_set_aside: false, except)
   if ordinary is not none or @batch_size > 0 { return ordinary }
-  @first_draw(tray, stays_dirty, is_set_aside: true)
+  @first_draw(tray, among, stays_dirty, is_set_aside: true)
 }
 
-// Each analyte asks for its own next measurement. The first sample that any asks for is drawn at
-// the least of their dilutions, and the draw is for all those that asked for just that.
+// Each analyte of `among` asks for its own next measurement. The first sample that any asks for is
+// drawn at the least of their dilutions, and the draw is for all those that asked for just that.
 fn Planner.first_draw(
   self,
   tray: Tray,
+  among: AnalyteSet,
   stays_dirty: AnalyteSet,
   is_set_aside: Bool,
   except: Size? = none,
 ) -> Step? {
   asked = List.filled_by(@worklists.size, analyte => {
+    if not among.has(analyte) { return none }
     can_rerun_cleanly = not stays_dirty.has(analyte) and not @doubt.has(analyte)
     @worklists[analyte].next_mixture(@method, tray, can_rerun_cleanly, is_set_aside, except)
   })
@@ -188,29 +209,25 @@ fn Planner.check_step(self, tray: Tray) -> Step? {
   Step { purpose: :check(known), draw, analytes: @followed }
 }
 
-fn Planner.calibrate(self, tray: Tray) -> Next {
-  is_first = @standards_done == 0
-  if is_first and @calibrations >= @method.max_calibrations {
-    return :finished(:out_of_calibrations)
-  }
-
-  // Part of a calibration is of no use, so every standard that's still to come must have enough.
+fn Planner.standard_step(self) -> Step {
   standard = @standards.get(@standards_done) else panic("a calibration ends with its last standard")
-  if not @standards[@standards_done..].all(each => tray.can_supply(@dose_of(each))) {
-    return :finished(:out_of_standard)
-  }
-
   is_last = @standards_done + 1 == @standards.size
-  point = Point { known: standard.known, is_first, is_last }
-  :measure(Step { purpose: :standard(point), draw: @dose_of(standard), analytes: @followed })
+  point = Point { known: standard.known, is_first: @standards_done == 0, is_last }
+  Step { purpose: :standard(point), draw: @dose_of(standard), analytes: @followed }
+}
+
+// Part of a calibration is of no use, so every standard must have enough.
+fn Planner.can_calibrate(self, tray: Tray) -> Bool {
+  @calibrations < @method.max_calibrations
+    and @standards.all(standard => tray.can_supply(@dose_of(standard)))
 }
 
 fn Planner.dose_of(self, standard: Standard) -> Draw {
   Draw { vial: standard.vial, microliters: @method.dose_microliters }
 }
 
-// Takes in the readings for the step that `choose` last gave.
-pub fn Planner.observe(edit self, entry: Entry) {
+// Takes in the readings for the step that `choose` last gave, and that the tray has supplied.
+pub fn Planner.observe(edit self, entry: Entry, tray: Tray) {
   proved require rules.is_sound_method(@method)
   claim @worklist_follows(old self, entry)
   claim @pays_for(old self, entry)
@@ -222,14 +239,14 @@ pub fn Planner.observe(edit self, entry: Entry) {
   }
 
   match entry.step.purpose {
-    :standard(point) => @observe_standard(point, entry)
-    :check(_) => @observe_check(entry)
+    :standard(point) => @observe_standard(point, entry, tray)
+    :check(_) => @observe_check(entry, tray)
     :rinse => @rinses_in_a_row += 1
     :sample => @observe_sample(entry)
   }
 
   // A failed check takes a calibration out of use, and the next one may be sound.
-  @doubt = if @stage is :calibrating { AnalyteSet {} } else { entry.doubt }
+  @doubt = if @stage is :calibrating { AnalyteSet {} } else { entry.doubt.within(@followed) }
 }
 
 fn Planner.end_rinsing(edit self) {
@@ -243,10 +260,12 @@ fn Planner.end_rinsing(edit self) {
 fn Planner.observe_sample(edit self, entry: Entry) {
   @batch_size += 1
   @last_sample = entry.step.draw.vial
-  @sample_traces = AnalyteSet.of(@worklists.size, analyte => leaves_traces(@method, analyte, entry))
+  @sample_traces = AnalyteSet
+    .of(@worklists.size, analyte => leaves_traces(@method, analyte, entry))
+    .within(@followed)
 }
 
-fn Planner.observe_standard(edit self, point: Point, entry: Entry) {
+fn Planner.observe_standard(edit self, point: Point, entry: Entry, tray: Tray) {
   if point.is_first { @calibrations += 1 }
   if point.is_last {
     (@stage, @standards_done) = (:awaiting_first_check, 0)
@@ -255,17 +274,23 @@ fn Planner.observe_standard(edit self, point: Point, entry: Entry) {
   }
 
   failed = AnalyteSet.of(@worklists.size, analyte => entry.readings[analyte] is not :value(_))
-  @recalibrate_for(failed)
+  @recalibrate_or_drop(failed, tray)
 }
 
-fn Planner.observe_check(edit self, entry: Entry) {
+fn Planner.observe_check(edit self, entry: Entry, tray: Tray) {
   @was_check_extra = @stage is :measuring and @batch_size == 0
   (@stage, @batch_size, @check_traces) = (:measuring, 0, entry.traces)
   failed = AnalyteSet.of(@worklists.size, analyte => not is_passed_check(@method, analyte, entry))
-  @recalibrate_for(failed)
+  @recalibrate_or_drop(failed, tray)
 }
 
-// A failure in any analyte orders a recalibration of all.
-fn Planner.recalibrate_for(edit self, failed: AnalyteSet) {
-  if not failed.is_empty() { (@stage, @standards_done) = (:calibrating, 0) }
+// A failure in any analyte orders a recalibration of all. If none can be begun now, none ever can,
+// so the run goes on without the analytes that failed.
+fn Planner.recalibrate_or_drop(edit self, failed: AnalyteSet, tray: Tray) {
+  if failed.is_empty() { return }
+  if @can_calibrate(tray) {
+    (@stage, @standards_done) = (:calibrating, 0)
+  } else {
+    @followed = @followed.without(failed)
+  }
 }
