@@ -5,15 +5,24 @@
 import random
 import ./director { Run }
 import ./fixtures { Measurement, usual }
-import ./method { Method }
+import ./method { Analyte, Method }
 import ./model { Night }
 import ./planner { Ending }
 import ./step { Point, Reading, Step }
 import ./tray { Contents, Vial }
 
-fn draw_method(edit rng: random.Rng) -> Method {
+// Analyte 0 has the usual limits. Each of the others has a smaller unit, and a wider tolerance.
+fn scaled(level: Int, analyte: Size) -> i32 { i32(level * (analyte + 1)) }
+
+fn draw_method(edit rng: random.Rng, count: Size) -> Method {
   Method {
     ..usual,
+    analytes: List.filled_by(count, analyte => Analyte {
+      top_of_range: scaled(1000, analyte),
+      check_tolerance_percent: u8(10 + analyte),
+      strong_above: scaled(600, analyte),
+      clean_within: scaled(5, analyte),
+    }),
     samples_between_checks: u32(1 + rng.below(5)),
     max_rinses: u32(1 + rng.below(3)),
     dilution_step: u16(2 + rng.below(9)),
@@ -23,19 +32,28 @@ fn draw_method(edit rng: random.Rng) -> Method {
   }
 }
 
-fn draw_tray(edit rng: random.Rng) -> List<Vial> {
+fn known_levels(level: Int, count: Size) -> List<i32> {
+  List.filled_by(count, analyte => scaled(level, analyte))
+}
+
+fn draw_tray(edit rng: random.Rng, count: Size) -> List<Vial> {
   var supplies: List<Contents> = [
-    :standard([1000]),
-    :check([500]),
-    :check([800]),
+    :standard(known_levels(1000, count)),
+    :check(known_levels(500, count)),
+    :check(known_levels(800, count)),
     :rinse,
     :rinse,
     :diluent,
     :empty,
   ]
 
-  // That makes up to six standards, and some may be equally strong.
-  for _ in 0..rng.below(6) { supplies.push(:standard([i32(250 * rng.below(6))])) }
+  // That makes up to six standards, and some may be equally strong, in all analytes or in the last.
+  for _ in 0..rng.below(6) {
+    level = 250 * rng.below(6)
+    var known = known_levels(level, count)
+    if count > 1 { known[count - 1] = scaled(level.round_up(500), count - 1) }
+    supplies.push(:standard(known))
+  }
 
   var vials = List<Vial>()
   for contents in supplies {
@@ -52,34 +70,36 @@ fn draw_tray(edit rng: random.Rng) -> List<Vial> {
 }
 
 // Reads as it should, except for `trouble` times in 100.
-fn draw_reading(edit rng: random.Rng, step: Step, trouble: Int) -> Reading {
+fn draw_reading(edit rng: random.Rng, step: Step, analyte: Size, trouble: Int) -> Reading {
   if rng.below(100) < trouble {
     surprises: List<Reading> = [
       :lost,
       :saturated,
-      :value(-6),
-      :value(-5),
-      :value(6),
-      :value(601),
-      :value(1000),
-      :value(1001),
+      :value(scaled(-5, analyte) - 1),
+      :value(scaled(-5, analyte)),
+      :value(scaled(5, analyte) + 1),
+      :value(scaled(600, analyte) + 1),
+      :value(scaled(1000, analyte)),
+      :value(scaled(1000, analyte) + 1),
     ]
     return surprises[rng.below(surprises.size)]
   }
 
   match step.purpose {
-    :standard(point) => :value(point.known[0])
-    :check(known) => :value(known[0])
+    :standard(point) => :value(point.known[analyte])
+    :check(known) => :value(known[analyte])
     :rinse => :value(0)
-    :sample => :value(i32(rng.below(600)))
+    :sample => :value(scaled(rng.below(600), analyte))
   }
 }
 
 // An in-range reading that's waiting for its closing check.
 type Candidate { vial: Size, concentration: Int, is_clean: Bool }
 
+// Each analyte has an auditor of its own.
 type Auditor {
   method: Method,
+  analyte: Size,
   vials: List<Vial>,
   // The standard vials that the latest calibration has read, in order.
   curve: List<Size> = [],
@@ -90,6 +110,10 @@ type Auditor {
   // The latest calibration began on a dirty needle, and wasn't just restarting a sound one.
   is_in_doubt: Bool = false,
   has_broken_off: Bool = false,
+  is_dropped: Bool = false,
+  checks_in_a_row: Int = 0,
+  // The samples that have read too high in a draw for this analyte.
+  high: Set<Size> = Set(),
   rinses: Int = 0,
   since_check: Int = 0,
   tries: Map<Size, Int> = Map(),
@@ -97,7 +121,12 @@ type Auditor {
   released: Map<Size, Int> = Map(),
 }
 
-fn Auditor.watch(edit self, step: Step, reading: Reading) {
+fn Auditor.limits(self) -> Analyte { @method.analytes[@analyte] }
+
+fn Auditor.watch(edit self, step: Step, readings: [Reading]) {
+  is_for_it = step.analytes.has(@analyte)
+  expect if @is_dropped { not is_for_it } else { is_for_it or step.purpose is :sample }
+
   contents = @vials[step.draw.vial].contents
   expect 1 <= step.draw.microliters <= @vials[step.draw.vial].microliters
   @vials[step.draw.vial].microliters -= step.draw.microliters
@@ -106,87 +135,116 @@ fn Auditor.watch(edit self, step: Step, reading: Reading) {
     @vials[draw.vial].microliters -= draw.microliters
   }
 
-  found: Int? = if reading is :value(value) { Int(value) } else { none }
+  reading = readings[@analyte]
   @rinses = if step.purpose is :rinse { @rinses + 1 } else { 0 }
+  if step.purpose is :standard(_) | :sample { @checks_in_a_row = 0 }
   match step.purpose {
     :standard(point) => {
       expect contents == :standard(point.known) and not @is_checked
-      @watch_standard(step.draw.vial, point, was_read: found is not none)
+      @watch_standard(step.draw.vial, point, readings)
     }
-    :check(known) =>
-      @watch_check(found is some(value) and 9 * known[0] <= 10 * value <= 11 * known[0])
-    :rinse => expect not @is_clean and @rinses <= @method.max_rinses
+    :check(known) => @watch_check(List.filled_by(known.size, analyte => {
+      readings[analyte] is :value(value)
+        and 100 * Int(value - known[analyte]).abs() <= known[analyte] * (10 + analyte)
+    }))
+    :rinse => expect @rinses <= @method.max_rinses
     :sample => {
       expect contents == :sample
-      @watch_sample(step, found)
+      @watch_sample(step, reading)
     }
   }
 
-  is_weak = found is some(value) and value <= 600 and step.dilution == 1
+  is_weak = reading is :value(value) and value <= @limits().strong_above and step.dilution == 1
   if not is_weak or contents is :standard(_) { @is_clean = false }
-  if contents is :rinse and found is some(value) and -5 <= value <= 5 { @is_clean = true }
+  is_blank = reading is :value(value) and Int(value).abs() <= @limits().clean_within
+  if contents is :rinse and is_blank { @is_clean = true }
+}
+
+// A failure in any analyte calls for a new calibration, or else drops those that failed.
+fn Auditor.watch_for_failure(edit self, has_passed: [Bool]) {
+  if not has_passed.has(false) { return }
+  is_short = @vials.any(held => held.contents is :standard(_) and held.microliters < 100)
+  if @calibrations < @method.max_calibrations and not is_short {
+    (@curve, @is_checked) = ([], false)
+  } else if not has_passed[@analyte] {
+    @is_dropped = true
+  }
 }
 
 // The standard vials that the latest calibration still lacks, with their concentrations.
 fn Auditor.missing_standards(self) -> List<(Size, Int)> {
   var missing = List<(Size, Int)>()
   for vial, held in @vials {
-    if held.contents is :standard(known) and not @curve.has(vial) { missing.push((vial, known[0])) }
+    if held.contents is :standard(known) and not @curve.has(vial) {
+      missing.push((vial, known[@analyte]))
+    }
   }
 
   missing
 }
 
-fn Auditor.watch_standard(edit self, vial: Size, point: Point, was_read: Bool) {
+fn Auditor.watch_standard(edit self, vial: Size, point: Point, readings: [Reading]) {
   missing = @missing_standards()
-  expect missing.has((vial, point.known[0]))
-    and missing.all(((_, known)) => known >= point.known[0])
+  level = point.known[@analyte]
+  expect missing.has((vial, level)) and missing.all(((_, known)) => known >= level)
   expect point.is_first == @curve.is_empty() and point.is_last == (missing.size == 1)
   if point.is_first { @calibrations += 1 }
   expect @calibrations <= @method.max_calibrations
   if point.is_first and (@is_clean or not @has_broken_off) { @is_in_doubt = not @is_clean }
-  @has_broken_off = not was_read
-  if was_read { @curve.push(vial) } else { @curve = [] }
+  was_read = readings.map(reading => reading is :value(_))
+  @has_broken_off = was_read.has(false)
+  @curve.push(vial)
+  @watch_for_failure(was_read)
 }
 
-fn Auditor.watch_check(edit self, has_passed: Bool) {
-  expect @missing_standards().is_empty()
+fn Auditor.watch_check(edit self, has_passed: [Bool]) {
+  @checks_in_a_row += 1
+  expect @missing_standards().is_empty() and @checks_in_a_row <= 2
   for each in @batch {
-    if has_passed and each.is_clean and @is_clean { @released[each.vial] = each.concentration }
+    if has_passed[@analyte] and each.is_clean and @is_clean {
+      @released[each.vial] = each.concentration
+    }
   }
 
-  (@is_checked, @is_check_clean) = (has_passed, @is_clean)
+  (@is_checked, @is_check_clean) = (true, @is_clean)
   (@batch, @since_check) = ([], 0)
-  if not has_passed { @curve = [] }
+  @watch_for_failure(has_passed)
 }
 
-fn Auditor.watch_sample(edit self, step: Step, found: Int?) {
+fn Auditor.watch_sample(edit self, step: Step, reading: Reading) {
   vial = step.draw.vial
   @tries.increment(vial)
   @since_check += 1
   expect @is_checked and @since_check <= @method.samples_between_checks
   expect @tries.get(vial) is some(tries) and tries <= @method.max_tries
   expect step.dilution <= @method.max_dilution
+  if not step.analytes.has(@analyte) { return }
 
-  // No sample is wasted on a measurement that it doesn't need.
+  // No sample is wasted on a measurement that it doesn't need, or diluted for another's sake.
   expect not @released.has(vial) and not @batch.any(each => each.vial == vial and each.is_clean)
   expect not (@is_in_doubt and @batch.any(each => each.vial == vial))
-  if found is some(value) and value <= 1000 and not is_too_low(@method, step, value) {
-    is_clean = @is_clean and @is_check_clean and not @is_in_doubt
-    @batch.push(Candidate { vial, concentration: value * step.dilution, is_clean })
+  expect step.dilution == 1 or @high.has(vial)
+  match reading {
+    :value(value) if value <= @limits().top_of_range => if not @is_too_low(step, value) {
+      is_clean = @is_clean and @is_check_clean and not @is_in_doubt
+      @batch.push(Candidate { vial, concentration: Int(value) * step.dilution, is_clean })
+    }
+    :value(_) | :saturated => @high.add(vial)
+    :lost => {}
   }
 }
 
-fn is_too_low(method: Method, step: Step, found: Int) -> Bool {
-  ladder = List.filled_by(8, steps => Int(method.dilution_step).pow(steps))
-  before = ladder.last_where(dilution => dilution < step.dilution) else return found < -5
-  found * step.dilution < 500 * before
+fn Auditor.is_too_low(self, step: Step, found: Int) -> Bool {
+  ladder = List.filled_by(8, steps => Int(@method.dilution_step).pow(steps))
+  before =
+    ladder.last_where(dilution => dilution < step.dilution) else return found < scaled(-5, @analyte)
+  found * step.dilution < scaled(500, @analyte) * before
 }
 
 fn Auditor.compare(self, run: Run) {
   expect run.vials() == @vials
   for vial in 0..@vials.size {
-    released = if run.outcome(vial, 0) is some(:released(found)) {
+    released = if run.outcome(vial, @analyte) is some(:released(found)) {
       found.concentration
     } else {
       none
@@ -199,16 +257,14 @@ fn Auditor.compare(self, run: Run) {
 // A run that calls itself complete has an excuse for each sample that it didn't release.
 fn Auditor.expect_nothing_left_to_do(self, run: Run) {
   for vial, held in @vials {
-    outcome = run.outcome(vial, 0) else continue
+    outcome = run.outcome(vial, @analyte) else continue
     is_used_up = (@tries.get(vial) else 0) == @method.max_tries or held.microliters < 100
     if is_used_up or outcome is :released(_) { continue }
-    if outcome is :flagged(_) and (not @is_clean or (@is_in_doubt and @is_checked)) { continue }
-    expect run.journal()
-      .any(entry => entry.step.draw.vial == vial and is_too_high(entry.readings[0]))
+    is_under_doubt = @is_in_doubt and @is_checked and not @is_dropped
+    if outcome is :flagged(_) and (not @is_clean or is_under_doubt) { continue }
+    expect @high.has(vial)
   }
 }
-
-fn is_too_high(reading: Reading) -> Bool { reading is :saturated | :value(1001) }
 
 // With `is_punctual`, no step takes longer than the method allows. Otherwise some overrun, and now
 // and then the deadline is put back.
@@ -216,30 +272,45 @@ fn draw_seconds(edit rng: random.Rng, is_punctual: Bool) -> Int {
   if is_punctual or rng.below(4) > 0 { 30 + rng.below(31) } else { rng.below(400) - 100 }
 }
 
-fn audited_night(seed: u64, is_punctual: Bool = true) -> (Run, Ending) {
+fn audited_night(seed: u64, is_punctual: Bool = true, count: Size = 1) -> (Run, Ending) {
   var rng = random.new(seed)
-  method = draw_method(edit rng)
-  vials = draw_tray(edit rng)
-  trouble = rng.below(50)
-  var run = Run(method, vials), auditor = Auditor { method, vials }, history = List<Measurement>()
+  method = draw_method(edit rng, count)
+  vials = draw_tray(edit rng, count)
+  trouble = rng.below(50).ceil_div(count)
+  var run = Run(method, vials), history = List<Measurement>()
+  var auditors = List.filled_by(count, analyte => Auditor { method, analyte, vials })
   var seconds_left = rng.below(if rng.below(3) == 0 { 1500 } else { 9000 })
   loop {
     next = run.next(seconds_left)
-    expect next == Night { method, vials: auditor.vials, history }.due(seconds_left)
+    expect next == Night { method, vials: auditors[0].vials, history }.due(seconds_left)
     match next {
       :measure(step) => {
-        reading = draw_reading(edit rng, step, trouble)
-        run.report([reading])
-        history.push((step, [reading]))
-        auditor.watch(step, reading)
-        auditor.compare(run)
+        readings = List.filled_by(count, analyte => draw_reading(edit rng, step, analyte, trouble))
+        run.report(readings)
+        history.push((step, readings))
+        expect step.analytes.bits != 0
+        expect step.purpose is not :rinse
+          or auditors.any(each => not each.is_clean and not each.is_dropped)
+        for edit auditor in auditors {
+          auditor.watch(step, readings)
+          auditor.compare(run)
+        }
+
         seconds_left -= draw_seconds(edit rng, is_punctual)
       }
       :finished(ending) => {
-        auditor.compare(run)
-        if is_punctual { expect seconds_left >= 0 and auditor.since_check == 0 }
-        expect every vial in 0..vials.size { run.outcome(vial, 0) is not some(:pending) }
-        if ending is :complete { auditor.expect_nothing_left_to_do(run) }
+        for analyte, auditor in auditors {
+          auditor.compare(run)
+          if is_punctual { expect seconds_left >= 0 and auditor.since_check == 0 }
+          expect every vial in 0..vials.size { run.outcome(vial, analyte) is not some(:pending) }
+
+          // One analyte's trouble doesn't end the night for another.
+          is_left_over = ending is :out_of_calibrations | :out_of_standard
+            and auditor.calibrations > 0
+            and not auditor.is_dropped
+          if ending is :complete or is_left_over { auditor.expect_nothing_left_to_do(run) }
+        }
+
         return (run, ending)
       }
     }
@@ -257,13 +328,30 @@ test "thousands of such nights pass it" {
   for seed in 0..5000 { _ = audited_night(u64(seed), is_punctual: false) }
 }
 
+test "any night with several analytes passes the audit" (seed: u64, is_punctual: Bool) {
+  _ = audited_night(seed, is_punctual, count: 2 + Int(seed % 3))
+}
+
+test "so do thousands with two or three" {
+  set_time_limit(120s)
+  for seed in 0..4000 {
+    _ = audited_night(u64(seed), is_punctual: false, count: 2 + seed % 2)
+  }
+}
+
+test "and some with 32" {
+  set_time_limit(120s)
+  for seed in 0..40 { _ = audited_night(u64(seed), count: 32) }
+}
+
 test "the nights reach every ending and outcome" {
+  count = each(1, 2)
   var seen = Set<Text>()
   for seed in 0..500 {
-    (run, ending) = audited_night(u64(seed))
+    (run, ending) = audited_night(u64(seed), count: count)
     seen.add(ending.name)
     for vial in 0..run.vials().size {
-      match run.outcome(vial, 0) else continue {
+      match run.outcome(vial, count - 1) else continue {
         :released(found) => seen.add(if found.dilution > 1 { "diluted" } else { "released" })
         :flagged(_) => seen.add("flagged")
         :measure_again(reason) => seen.add(reason.name)
