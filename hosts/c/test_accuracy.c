@@ -8,9 +8,9 @@
 #include "instrument.h"
 
 static const director_Contents supplies[] = {
-  {.kind = director_Contents_standard, .standard = KNOWN(0)},
-  {.kind = director_Contents_standard, .standard = KNOWN(50000)},
-  {.kind = director_Contents_check, .check = KNOWN(15000)},
+  {.kind = director_Contents_standard, .standard = KNOWN(0, 0)},
+  {.kind = director_Contents_standard, .standard = KNOWN(50000, 2000)},
+  {.kind = director_Contents_check, .check = KNOWN(15000, 600)},
   {.kind = director_Contents_rinse},
   {.kind = director_Contents_diluent},
 };
@@ -27,28 +27,36 @@ static double chance(void) {
   return (double)(state >> 11) / 0x1p53;
 }
 
-static double known_lead(director_Contents contents) {
-  if (contents.kind == director_Contents_standard) return contents.standard.data[0];
-  return contents.kind == director_Contents_check ? contents.check.data[0] : 0;
+// The known concentrations of a standard or a check, and otherwise NULL.
+static director_I32List *known_of(director_Contents *contents) {
+  if (contents->kind == director_Contents_standard) return &contents->standard;
+  return contents->kind == director_Contents_check ? &contents->check : NULL;
 }
 
-// The checks allow 10%. On top of that come traces too small to rinse for, in the sample or in the
-// blank standard, and dilution multiplies those.
-static bool is_accurate(director_Result result, double lead) {
-  return fabs((double)result.concentration - lead) <= 0.11 * lead + 2.0 * lead_method.analytes.data[0].clean_within * result.dilution;
+// Most are within the range, and one in twenty is far above it.
+static double draw_level(director_Analyte limits) {
+  return pow(10, chance() < 0.05 ? 5 + 2 * chance() : 1 + 3.5 * chance()) * (limits.top_of_range / 50000.0);
+}
+
+// The checks allow their tolerance. On top of that come traces too small to rinse for, in the sample
+// or in the blank standard, and dilution multiplies those.
+static bool is_accurate(director_Result result, director_Analyte limits, double level) {
+  double share = (limits.check_tolerance_percent + 1) / 100.0;
+  return fabs((double)result.concentration - level) <= share * level + 2.0 * limits.clean_within * result.dilution;
 }
 
 // A calibration in doubt had been replaced by the time of this result. Its curve read the rinses
 // before the next one, so with a slow washout the library can't promise accuracy (see README.md).
-static bool outlived_doubt(director_EntrySlice journal, director_Result result) {
+static bool outlived_doubt(director_EntrySlice journal, size_t metal, director_Result result) {
   for (int64_t at = 1; at <= result.measured_at; at++) {
-    if (journal.data[at - 1].doubt.bits && !journal.data[at].doubt.bits) return true;
+    if (director_AnalyteSet_has(&journal.data[at - 1].doubt, metal) && !director_AnalyteSet_has(&journal.data[at].doubt, metal)) return true;
   }
   return false;
 }
 
 // Returns how many results were released.
-static int run_night(int samples, Instrument instrument) {
+static int run_night(const director_Method *method, int samples, Instrument instrument) {
+  director_AnalyteList analytes = method->analytes;
   int count = SUPPLY_COUNT + samples, released = 0;
   director_Vial *vials = calloc(count, sizeof *vials);
   instrument.vials = calloc(count, sizeof *instrument.vials);
@@ -58,29 +66,37 @@ static int run_night(int samples, Instrument instrument) {
     bool is_sample = i >= SUPPLY_COUNT;
     vials[i].contents = is_sample ? (director_Contents){.kind = director_Contents_sample} : supplies[i];
     vials[i].microliters = is_sample ? 2000 + (uint32_t)(3000 * chance()) : 3000u * samples;
-    double lead = is_sample ? pow(10, chance() < 0.05 ? 5 + 2 * chance() : 1 + 3.5 * chance()) : known_lead(supplies[i]);
-    instrument.vials[i] = (RealVial){lead, vials[i].microliters};
+    instrument.vials[i].microliters = vials[i].microliters;
+    director_I32List *known = known_of(&vials[i].contents);
+    if (known) known->size = analytes.size;
+    for (size_t metal = 0; metal < analytes.size; metal++) {
+      instrument.vials[i].metals[metal] = is_sample ? draw_level(analytes.data[metal]) : known ? known->data[metal] : 0;
+    }
   }
 
-  director_RunOrSetupError made = director_Run_new(&lead_method, (director_VialSlice){vials, count});
+  director_RunOrSetupError made = director_Run_new(method, (director_VialSlice){vials, count});
   if (made.kind != director_RunOrSetupError_ok) abort();
   for (;;) {
     director_NextOrOutOfTurn next = director_Run_next(&made.ok, INT64_MAX);
     if (next.kind != director_NextOrOutOfTurn_ok) abort();
     if (next.ok.kind == director_Next_finished) break;
-    director_Reading reading = instrument_measure(&instrument, &next.ok.measure);
+    director_Reading readings[METAL_COUNT];
+    instrument_measure(&instrument, &next.ok.measure, readings);
     director_drop_Next(&next.ok);
-    director_Run_report(&made.ok, (director_ReadingSlice){&reading, 1});
+    director_Run_report(&made.ok, (director_ReadingSlice){readings, analytes.size});
   }
 
   for (int i = SUPPLY_COUNT; i < count; i++) {
-    director_Outcome outcome = director_Run_outcome(&made.ok, i, 0).value;
-    if (outcome.kind != director_Outcome_released) continue;
-    released++;
-    if (is_accurate(outcome.released, instrument.vials[i].lead)) continue;
-    if (instrument.washout >= slow_washout && outlived_doubt(director_Run_journal(&made.ok), outcome.released)) continue;
-    fprintf(stderr, "Released %.0f for a sample of %.0f.\n", (double)outcome.released.concentration, instrument.vials[i].lead);
-    exit(1);
+    for (size_t metal = 0; metal < analytes.size; metal++) {
+      director_Outcome outcome = director_Run_outcome(&made.ok, i, metal).value;
+      if (outcome.kind != director_Outcome_released) continue;
+      released++;
+      double level = instrument.vials[i].metals[metal];
+      if (is_accurate(outcome.released, analytes.data[metal], level)) continue;
+      if (instrument.washout >= slow_washout && outlived_doubt(director_Run_journal(&made.ok), metal, outcome.released)) continue;
+      fprintf(stderr, "Released %.0f of metal %zu for a sample of %.0f.\n", (double)outcome.released.concentration, metal, level);
+      exit(1);
+    }
   }
 
   director_drop_Run(&made.ok);
@@ -89,11 +105,12 @@ static int run_night(int samples, Instrument instrument) {
   return released;
 }
 
-int main(int argc, char **argv) {
-  int samples = 0, released = 0;
-  if (argc > 1) {
-    samples = atoi(argv[1]);
-    released = run_night(samples, (Instrument){.sensitivity = 1, .washout = 0.1});
+// Returns whether enough was released, since a library that released nothing would never be wrong.
+static bool releases_most(const director_Method *method, int samples_on_one_tray) {
+  int results = 0, released = 0, metals = (int)method->analytes.size;
+  if (samples_on_one_tray) {
+    results = samples_on_one_tray * metals;
+    released = run_night(method, samples_on_one_tray, (Instrument){.sensitivity = 1, .washout = 0.1});
   } else {
     for (int night = 0; night < 3000; night++) {
       Instrument instrument = {.sensitivity = 1};
@@ -101,9 +118,9 @@ int main(int argc, char **argv) {
       instrument.washout = slow_washout * chance();
       instrument.clogs_at = (int64_t)(8 * 3600 * chance());
       // The last nights lose one of their first ten readings, which include the standards.
-      if (night >= 2000) instrument.loses_at = (1 + night % 10) * lead_method.seconds_per_step;
-      released += run_night(60, instrument);
-      samples += 60;
+      if (night >= 2000) instrument.loses_at = (1 + night % 10) * method->seconds_per_step;
+      released += run_night(method, 60, instrument);
+      results += 60 * metals;
     }
 
     // More is flagged on these nights, so they're counted apart.
@@ -111,13 +128,17 @@ int main(int argc, char **argv) {
     for (int night = 0; night < 1000; night++) {
       Instrument instrument = {.sensitivity = 1, .washout = slow_washout + 0.5 * chance()};
       instrument.clogs_at = (int64_t)(8 * 3600 * chance());
-      despite_traces += run_night(60, instrument);
+      despite_traces += run_night(method, 60, instrument);
     }
-    printf("Released %d of %d samples with a slow washout.\n", despite_traces, 1000 * 60);
-    if (despite_traces < 0.8 * 1000 * 60) return 1;
+    printf("Released %d of %d results with a slow washout.\n", despite_traces, 1000 * 60 * metals);
+    if (despite_traces < 0.8 * 1000 * 60 * metals) return false;
   }
 
-  // A library that released nothing would never be wrong.
-  printf("Released %d of %d samples.\n", released, samples);
-  return released >= 0.9 * samples ? 0 : 1;
+  printf("Released %d of %d results.\n", released, results);
+  return released >= 0.9 * results;
+}
+
+int main(int argc, char **argv) {
+  int samples = argc > 1 ? atoi(argv[1]) : 0;
+  return releases_most(&lead_method, samples) && releases_most(&metals_method, samples) ? 0 : 1;
 }

@@ -138,7 +138,50 @@ static void test_mistakes_are_answered_without_a_crash(void) {
   director_drop_Run(&run);
 }
 
+static void test_each_analyte_has_its_own_outcome(void) {
+  director_Method method = usual;
+  method.analytes = (director_AnalyteList){(director_Analyte[]){limits, limits}, 2, 0};
+  director_Vial vials[VIAL_COUNT];
+  for (int i = 0; i < VIAL_COUNT; i++) vials[i] = small_tray[i];
+  vials[STANDARD].contents.standard = (director_I32List){(int32_t[]){1000, 999}, 2, 0};
+  vials[CHECK].contents.check = (director_I32List){(int32_t[]){500, 500}, 2, 0};
+  director_RunOrSetupError made = director_Run_new(&method, (director_VialSlice){vials, VIAL_COUNT});
+  EXPECT(made.kind == director_RunOrSetupError_failed && made.failed.kind == director_SetupError_range_not_covered);
+  EXPECT(made.failed.range_not_covered == 1);
+
+  vials[STANDARD].contents.standard.data[1] = 1000;
+  made = director_Run_new(&method, (director_VialSlice){vials, VIAL_COUNT});
+  EXPECT(made.kind == director_RunOrSetupError_ok);
+
+  // These are the standard, a rinse, a check, the sample, and a check that fails for analyte 1.
+  const int32_t values[][2] = {{1000, 1000}, {0, 0}, {500, 500}, {32, 64}, {500, 700}};
+  for (int i = 0; i < 5; i++) {
+    director_Next due = next(&made.ok);
+    EXPECT(due.kind == director_Next_measure && due.measure.analytes.bits == 3);
+    director_drop_Next(&due);
+    director_Reading readings[] = {{.kind = director_Reading_value, .value = values[i][0]},
+                                   {.kind = director_Reading_value, .value = values[i][1]}};
+    director_NothingOrReportError too_few = director_Run_report(&made.ok, (director_ReadingSlice){readings, 1});
+    EXPECT(too_few.kind == director_NothingOrReportError_failed && too_few.failed == director_ReportError_wrong_reading_count);
+    EXPECT(director_Run_report(&made.ok, (director_ReadingSlice){readings, 2}).kind == director_NothingOrReportError_ok);
+  }
+
+  director_Outcome first = director_Run_outcome(&made.ok, SAMPLE, 0).value;
+  EXPECT(first.kind == director_Outcome_released && first.released.concentration == 32);
+  EXPECT(director_Run_outcome(&made.ok, SAMPLE, 1).value.kind == director_Outcome_pending);
+  EXPECT(!director_Run_outcome(&made.ok, SAMPLE, 2).is_some);
+
+  // Stopping records the rinse that's due as lost for both.
+  EXPECT(next(&made.ok).measure.purpose.kind == director_Purpose_rinse);
+  director_Run_stop(&made.ok);
+  const director_Entry *rinse = &director_Run_journal(&made.ok).data[5];
+  EXPECT(rinse->readings.size == 2 && rinse->readings.data[1].kind == director_Reading_lost);
+  EXPECT(!director_AnalyteSet_has(&rinse->traces, 0) && director_AnalyteSet_has(&rinse->traces, 1));
+  director_drop_Run(&made.ok);
+}
+
 int main(void) {
+  test_each_analyte_has_its_own_outcome();
   test_a_failed_check_means_a_rerun();
   test_a_high_sample_is_diluted();
   test_mistakes_are_answered_without_a_crash();

@@ -5,6 +5,7 @@
 
 int main(void) {
   for (director_Reason reason = 0; reason <= director_Reason_too_low_to_trust; reason++) {
-    print_outcome("farm well", (director_Outcome){.kind = director_Outcome_measure_again, .measure_again = reason});
+    director_Outcome outcome = {.kind = director_Outcome_measure_again, .measure_again = reason};
+    for (int metal = 0; metal < METAL_COUNT; metal++) print_outcome("farm well", metal, outcome);
   }
 }
