@@ -29,12 +29,16 @@ pub data Bracket { opening_check: Size, closing_check: Size }
 pub type Journal {
   pub readonly method: Method,
   pub readonly entries: List<Entry> = [],
+  // Each entry's vial. Every outcome looks through the whole journal, and this is far less to read.
+  vials: List<Size> = [],
   // The analytes that the next measurement may carry traces of.
   pub readonly dirty: AnalyteSet = AnalyteSet {},
   // Those whose latest calibration is in doubt.
   pub readonly doubt: AnalyteSet = AnalyteSet {},
 }
   claim rules.is_sound_method(@method)
+  claim @vials.size == @entries.size
+    and every at, entry in @entries { @vials[at] == entry.step.draw.vial }
   claim every entry in @entries { rules.has_every_reading(@method, entry) }
   claim every analyte in 0..@method.analytes.size {
     tracks_traces(@method, analyte, @entries, @dirty)
@@ -84,7 +88,18 @@ pub fn Journal.record(edit self, step: Step, readings: [Reading]) {
 
   @doubt = entry.doubt
   @dirty = AnalyteSet.of(count, analyte => is_dirty_after(@method, analyte, entry))
+  @vials.push(step.draw.vial)
   @entries.push(entry)
+}
+
+// The entry at this position is a draw of this sample, for this analyte.
+pub fn Journal.is_try_of(self, analyte: Size, vial: Size, at: Size) -> Bool {
+  require at < @entries.size
+  claim result == rules.is_try_of(self, analyte, vial, at)
+
+  if @vials[at] != vial { return false }
+  step = @entries[at].step
+  step.purpose is :sample and step.analytes.has(analyte)
 }
 
 // Apart from rinses, the last entry is a standard that gave no number for some analyte.

@@ -56,7 +56,8 @@ fn first_clean_result(log: Journal, analyte: Size, vial: Size) -> Result? {
   }
 
   for at in 0..log.entries.size {
-    found = result_at(log, analyte, vial, at) else continue
+    if not log.is_try_of(analyte, vial, at) { continue }
+    found = result_at(log, analyte, at) else continue
     Bracket { opening_check, closing_check } = found.confirmed_by
     if log.entries[at].is_suspect(analyte) { continue }
     if not [opening_check, closing_check].any(each => log.entries[each].traces.has(analyte)) {
@@ -77,23 +78,20 @@ fn latest_result(log: Journal, analyte: Size, vial: Size) -> Result? {
 
   claim (result is not none) == rules.has_result(log, analyte, vial)
 
-  for at, entry in reverse log.entries {
-    if not entry.step.measures_sample(vial, analyte) or entry.readings[analyte] is :lost {
-      continue
-    }
-
-    if log.bracket(analyte, at) is not none { return result_at(log, analyte, vial, at) }
+  for at in reverse 0..log.entries.size {
+    if not log.is_try_of(analyte, vial, at) { continue }
+    if log.entries[at].readings[analyte] is :lost { continue }
+    if log.bracket(analyte, at) is not none { return result_at(log, analyte, at) }
   }
 
   none
 }
 
-// Returns what this entry says of the sample, if it's in range and confirmed.
-fn result_at(log: Journal, analyte: Size, vial: Size, at: Size) -> Result? {
+// Returns what this try says of its sample, if it's in range and confirmed.
+fn result_at(log: Journal, analyte: Size, at: Size) -> Result? {
   require analyte < log.method.analytes.size, at < log.entries.size
 
   entry = log.entries[at]
-  if not entry.step.measures_sample(vial, analyte) { return none }
   found = try entry.readings[analyte].at_most(log.method.analytes[analyte].top_of_range)
   if is_too_low(log.method, analyte, entry) { return none }
   confirmed_by = try log.bracket(analyte, at)
@@ -106,8 +104,7 @@ fn reason_for_no_result(log: Journal, analyte: Size, vial: Size) -> Reason {
     rules.is_true_reason(log, analyte, vial, result)
   }
 
-  last_try = log.entries.find_last_where(entry => entry.step.measures_sample(vial, analyte))
-    else return :not_measured
+  last_try = find_last_try(log, analyte, vial) else return :not_measured
   if log.entries[last_try].readings[analyte] is :lost { return :reading_lost }
   if log.bracket(analyte, last_try) is none { return :not_confirmed }
   if is_too_low(log.method, analyte, log.entries[last_try]) {
@@ -115,6 +112,14 @@ fn reason_for_no_result(log: Journal, analyte: Size, vial: Size) -> Reason {
   } else {
     :above_range
   }
+}
+
+fn find_last_try(log: Journal, analyte: Size, vial: Size) -> Size? {
+  for at in reverse 0..log.entries.size {
+    if log.is_try_of(analyte, vial, at) { return at }
+  }
+
+  none
 }
 
 // **No taking back.** One more entry in the journal changes no released result.

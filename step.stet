@@ -22,10 +22,6 @@ pub data Step {
   dilution: u16 = 1,
 }
 
-pub fn Step.measures_sample(self, vial: Size, analyte: Size) -> Bool {
-  @purpose is :sample and @draw.vial == vial and @analytes.has(analyte)
-}
-
 // What the instrument found of one analyte.
 pub type Reading =
   // The measurement went wrong, as when the needle draws air. Report this too for a rinse that

@@ -1,5 +1,5 @@
 // Tests that the library keeps up with a tray of 10,000 samples, whatever they read and whichever
-// solution runs out.
+// solution runs out. With an argument, it follows that many analytes in place of one.
 #include <stdio.h>
 #include <stdlib.h>
 #include <time.h>
@@ -11,7 +11,7 @@
 enum { SAMPLES = 10000, STANDARD = SAMPLES, CHECK, RINSE, DILUENT, VIAL_COUNT };
 
 // A night takes a few seconds at most if each call looks through the tray a few times, and several
-// minutes if it does so for each sample.
+// minutes if it does so for each sample. That's for each analyte.
 enum { MOST_SECONDS = 20 };
 
 #define PLENTY UINT32_MAX
@@ -35,15 +35,26 @@ static const director_Reading sample_readings[] = {
   {.kind = director_Reading_saturated},
 };
 
+static size_t analyte_count = 1;
+
 static director_Run start(Stock stock) {
+  director_Analyte analytes[director_max_analytes];
+  int32_t standard[director_max_analytes], check[director_max_analytes];
+  for (size_t i = 0; i < analyte_count; i++) {
+    analytes[i] = lead_method.analytes.data[LEAD];
+    standard[i] = 50000;
+    check[i] = 15000;
+  }
+
   static director_Vial vials[VIAL_COUNT];
   for (int i = 0; i < SAMPLES; i++) vials[i] = (director_Vial){{.kind = director_Contents_sample}, stock.sample};
-  vials[STANDARD] = (director_Vial){{.kind = director_Contents_standard, .standard = KNOWN(50000)}, PLENTY};
-  vials[CHECK] = (director_Vial){{.kind = director_Contents_check, .check = KNOWN(15000)}, PLENTY};
+  vials[STANDARD] = (director_Vial){{.kind = director_Contents_standard, .standard = {standard, analyte_count, 0}}, PLENTY};
+  vials[CHECK] = (director_Vial){{.kind = director_Contents_check, .check = {check, analyte_count, 0}}, PLENTY};
   vials[RINSE] = (director_Vial){{.kind = director_Contents_rinse}, stock.rinse};
   vials[DILUENT] = (director_Vial){{.kind = director_Contents_diluent}, stock.diluent};
 
   director_Method method = lead_method;
+  method.analytes = (director_AnalyteList){analytes, analyte_count, 0};
   method.max_tries = 2;
   director_RunOrSetupError made = director_Run_new(&method, (director_VialSlice){vials, VIAL_COUNT});
   if (made.kind != director_RunOrSetupError_ok) abort();
@@ -52,7 +63,7 @@ static director_Run start(Stock stock) {
 
 // Runs a night to its end, and asks for every outcome.
 static bool is_quick(Stock stock, director_Reading of_samples) {
-  clock_t limit = clock() + (clock_t)MOST_SECONDS * CLOCKS_PER_SEC;
+  clock_t limit = clock() + (clock_t)(MOST_SECONDS * analyte_count) * CLOCKS_PER_SEC;
   director_Run run = start(stock);
   while (clock() <= limit) {
     director_NextOrOutOfTurn next = director_Run_next(&run, INT64_MAX);
@@ -67,17 +78,22 @@ static bool is_quick(Stock stock, director_Reading of_samples) {
     if (purpose.kind == director_Purpose_check) reading.value = purpose.check.data[0];
     if (purpose.kind == director_Purpose_sample) reading = of_samples;
     director_drop_Next(&next.ok);
-    director_Run_report(&run, (director_ReadingSlice){&reading, 1});
+    director_Reading readings[director_max_analytes];
+    for (size_t i = 0; i < analyte_count; i++) readings[i] = reading;
+    director_Run_report(&run, (director_ReadingSlice){readings, analyte_count});
   }
 
   for (int i = 0; i < SAMPLES; i++) {
-    if (!director_Run_outcome(&run, i, 0).is_some) abort();
+    for (size_t analyte = 0; analyte < analyte_count; analyte++) {
+      if (!director_Run_outcome(&run, i, analyte).is_some) abort();
+    }
   }
   director_drop_Run(&run);
   return clock() <= limit;
 }
 
-int main(void) {
+int main(int argc, char **argv) {
+  if (argc > 1) analyte_count = (size_t)atoi(argv[1]);
   int status = 0;
   for (int stock = 0; stock < COUNT(stocks); stock++) {
     for (int reading = 0; reading < COUNT(sample_readings); reading++) {
