@@ -10,10 +10,8 @@ export fn AnalyteSet.has(self, analyte: Int) -> Bool {
 }
 
 // Those of the first `count` analytes that pass the test.
-pub fn AnalyteSet.of(count: Size, is_member: pure fn(Size) -> Bool) -> AnalyteSet {
-  proved require count <= max_analytes
-  claim every analyte in 0..count { result.has(analyte) == is_member(analyte) }
-  claim every analyte in count..max_analytes { not result.has(analyte) }
+pub inline fn AnalyteSet.of(count: Size, is_member: pure fn(Size) -> Bool) -> AnalyteSet {
+  require count <= max_analytes
 
   var set = AnalyteSet {}
   for analyte in 0..count {

@@ -37,14 +37,14 @@ pub type Run {
 }
   claim @plan.method == @log.method and rules.is_sound_method(@log.method)
   // The planner agrees with the tray and the journal. proofs/planner.stet has these terms.
-  claim @plan.lists_standards_of(@loaded) and @plan.tracks_calibration(@log, @loaded)
-  claim @plan.tracks_counts(@log, @loaded)
-  claim @plan.tracks_needs(@log)
-  claim @plan.tracks_doubt(@log)
-  claim @plan.has_paid_for(@log.entries)
-  claim if @state is :awaiting(step) { @plan.expects(step, @log.dirty.has(0)) }
+  claim @plan.tracks(@log, @loaded) and @plan.tracks_stock(@tray.vials, @state.step_due())
+  claim if @state is :awaiting(step) { @plan.expects(step) }
   // **Between checks.** The calibration that they share is a whole one.
-  claim rules.is_always_calibrated(@log, @loaded)
+  claim every analyte in 0..@log.method.analytes.size {
+    rules.is_always_calibrated(@log, analyte, @loaded)
+  }
+  // **Only its own draws.**
+  claim every analyte in 0..@log.method.analytes.size { rules.is_diluted_for_itself(@log, analyte) }
   // **Done by morning.** Each reading adds an entry, so the run ends.
   claim rules.is_within_limits(@log)
   claim @log.entries.size < rules.step_limit(@log.method, @loaded)
@@ -93,7 +93,10 @@ export fn Run.new(method: Method, vials: [Vial]) -> Run fails SetupError {
   if method.setup_error(vials) is some(problem) { fail problem }
   tray = Tray(vials)
   plan = Planner(method, tray)
-  Run { tray, log: Journal(method), plan, loaded: proof_only(vials) }
+  log = Journal(method)
+  proof planner.tracking_starts(plan, log, vials)
+  proof planner.journal_is_sound(plan, log, vials)
+  Run { tray, log, plan, loaded: proof_only(vials) }
 }
 
 // Says what to measure now, and counts its microliters as used. Once the run has finished, it goes
@@ -122,9 +125,14 @@ export fn Run.next(edit self, seconds_left: Int) -> Next fails OutOfTurn {
     rules.is_as_labeled(step, @log.method, old @tray.vials)
   }
 
+  // No step is for an analyte that's been dropped.
+  claim if succeeds and result is :measure(step) {
+    rules.is_for_those_followed(step, @log, old @tray.vials)
+  }
+
   // **Done by morning.**
   claim if succeeds and result is :measure(step) {
-    rules.fits_the_night(step, @log, @loaded, seconds_left)
+    rules.fits_the_night(step, @log, old @tray.vials, seconds_left)
       and (step.purpose is not :sample or rules.has_a_check_left(@log.method, @tray.vials))
   }
 
@@ -136,7 +144,7 @@ export fn Run.next(edit self, seconds_left: Int) -> Next fails OutOfTurn {
 
   // **The true ending.**
   claim if old @state is :ready and @state is :finished(ending) {
-    rules.is_true_ending(ending, @log, @loaded, @tray.vials, seconds_left)
+    rules.is_true_ending(ending, @log, @tray.vials, seconds_left)
   }
 
   // With no deadline, time never runs out.
@@ -149,16 +157,23 @@ export fn Run.next(edit self, seconds_left: Int) -> Next fails OutOfTurn {
     @state == :finished(:complete)
   }
 
+  // Nor does it go on for the sake of an analyte that's been dropped.
+  claim if old @state is :ready and rules.is_done_with_the_rest(@log, old @tray.vials) {
+    @state is :finished(_)
+  }
+
   // **No hidden traces.** A complete run has rerun each sample that may carry them, if it could.
   claim if old @state is :ready and @state is :finished(:complete) {
     every vial, held in @tray.vials {
-      if held.contents is :sample { not rules.is_owed_a_rerun(@log, 0, @tray.vials, vial) }
+      every analyte in 0..@log.method.analytes.size {
+        if held.contents is :sample { not rules.is_owed_a_rerun(@log, analyte, @tray.vials, vial) }
+      }
     }
   }
 
   // **No hidden traces.** A sample only goes on a dirty needle once the rinses give up or run out.
-  claim if succeeds and result is :measure(step) and step.purpose is :sample and @log.dirty.has(0) {
-    not rules.can_be_clean(@log, 0, old @tray.vials)
+  claim if succeeds and result is :measure(step) and step.purpose is :sample {
+    not (rules.is_dirty(@log, old @tray.vials) and rules.can_rinse(@log, old @tray.vials))
   }
 
   // Nor does a check or a calibration, which would put a whole batch in doubt.
@@ -172,13 +187,13 @@ export fn Run.next(edit self, seconds_left: Int) -> Next fails OutOfTurn {
     :ready => {}
   }
 
-  proof planner.work_is_known(@plan, @log, @loaded, @tray.vials)
-  proof planner.complete_means_no_work(@plan, @log, @tray, seconds_left)
-  chosen = @plan.choose(@tray, @log.dirty, seconds_left)
+  proof planner.planner_agrees(@plan, @log, @loaded, @tray.vials)
+  chosen = @plan.choose(@tray, @log, seconds_left)
   match chosen {
     :measure(step) => {
       @tray.withdraw(step.draw)
       if step.diluent is some(draw) { @tray.withdraw(draw) }
+      proof planner.stock_is_drawn(@plan, step, old @tray.vials, @tray.vials)
       @state = :awaiting(step)
     }
     :finished(ending) => @state = :finished(ending)
@@ -214,21 +229,13 @@ fn Run.take_readings(edit self, step: Step, readings: [Reading]) {
   claim @keeps_results_of(old self)
 
   @log.record(step, readings)
-  @plan.observe(@log.entries[@log.entries.size - 1], @tray)
+  entry = @log.entries[@log.entries.size - 1]
+  proof planner.entry_is_taken(@plan, old @log, entry, @loaded, @tray.vials)
+  @plan.observe(entry, @tray)
   proof {
-    // This is quicker to prove before the lemmas have added their facts.
-    prove rules.is_within_limits(@log)
-    release.results_stay(old @log, @log, 0)
-    planner.calibrations_stay(old @log, @log, @loaded)
-    planner.calibration_advances(old @plan, old @log, @log, @loaded)
-
-    // The lemmas below need this, and without it they take a long search.
-    prove @plan.tracks_calibration(@log, @loaded)
-    planner.batch_stays_open(old @plan, old @log, @log)
-    planner.worklist_advances(old @plan, @plan, old @log, @log, @loaded)
-    planner.payments_advance(old @plan, @plan, old @log, @log, @loaded)
-    planner.steps_are_limited(@plan, @log, @loaded)
-    planner.doubt_is_tracked(old @plan, @plan, old @log, @log)
+    planner.tracking_advances(old @plan, @plan, old @log, @log, @loaded, @tray.vials)
+    planner.journal_is_sound(@plan, @log, @loaded)
+    release.results_stay(old @log, @log)
   }
 
   @state = :ready
@@ -273,6 +280,11 @@ export fn Run.outcome(self, vial: Int, analyte: Int) -> Outcome? {
   claim if result is some(:released(found) | :flagged(found)) {
     rules.is_supported(@log, analyte, vial, found)
       and rules.is_calibrated(@log, analyte, @loaded, found.confirmed_by.opening_check)
+  }
+
+  // Whichever analytes a draw is said to be for, no result is diluted for another's sake.
+  claim if result is some(:released(found) | :flagged(found)) and found.dilution > 1 {
+    rules.has_read_too_high(@log, analyte, vial, found.measured_at)
   }
 
   // **No hidden traces.**
@@ -330,7 +342,12 @@ export fn Run.outcome(self, vial: Int, analyte: Int) -> Outcome? {
 
   if (try @tray.vials.get(vial)).contents is not :sample { return none }
   if not 0 <= analyte < @log.method.analytes.size { return none }
-  release.outcome(@log, analyte, vial, is_run_over: @state is :finished(_))
+  judged = release.outcome(@log, analyte, vial, is_run_over: @state is :finished(_))
+  proof if judged is :released(found) | :flagged(found) {
+    planner.result_is_sound(@plan, @log, analyte, @loaded, vial, found)
+  }
+
+  judged
 }
 
 // The vials, with what each has left. This is only valid until the run is next changed.

@@ -75,6 +75,8 @@ pub fn Journal.new(method: Method) -> Journal {
 pub fn Journal.record(edit self, step: Step, readings: [Reading]) {
   proved require readings.size == @method.analytes.size
   proved require if step.purpose is :check(known) { known.size == @method.analytes.size }
+  claim @method == old @method
+  claim @entries == old @entries + [Entry { step, readings, traces: old @dirty, doubt: @doubt }]
 
   count = @method.analytes.size
   var entry = Entry { step, readings, traces: @dirty, doubt: @doubt }
@@ -90,6 +92,13 @@ pub fn Journal.record(edit self, step: Step, readings: [Reading]) {
   @dirty = AnalyteSet.of(count, analyte => is_dirty_after(@method, analyte, entry))
   @vials.push(step.draw.vial)
   @entries.push(entry)
+  prove every analyte in 0..count {
+    tracks_traces(@method, analyte, @entries, @dirty)
+      and tracks_doubt(@method, analyte, @entries, @doubt)
+  } by {
+    traces_advance(@method, analyte, old @entries, @entries)
+    doubt_advances(@method, analyte, old @entries, @entries)
+  }
 }
 
 // The entry at this position is a draw of this sample, for this analyte.
@@ -109,6 +118,8 @@ fn has_broken_off(entries: [Entry]) -> Bool {
 }
 
 fn is_dirty_after(method: Method, analyte: Size, entry: Entry) -> Bool {
+  proved require rules.has_every_reading(method, entry) and analyte < method.analytes.size
+
   if leaves_traces(method, analyte, entry) { return true }
   is_cleared =
     entry.step.purpose is :rinse and reads_clean(method.analytes[analyte], entry.readings[analyte])
@@ -119,6 +130,8 @@ fn is_dirty_after(method: Method, analyte: Size, entry: Entry) -> Bool {
 // needle is never taken to be clean on the word of an earlier calibration. So does a diluted
 // sample, since the needle has been in the strong original.
 pub fn leaves_traces(method: Method, analyte: Size, entry: Entry) -> Bool {
+  proved require rules.has_every_reading(method, entry) and analyte < method.analytes.size
+
   entry.step.purpose is :standard(_)
     or entry.step.dilution > 1
     or entry.readings[analyte].at_most(method.analytes[analyte].strong_above) is none
@@ -145,7 +158,8 @@ pub fn is_too_low(method: Method, analyte: Size, entry: Entry) -> Bool {
 
 // Returns the checks that confirm this analyte's reading at this position, if there are any yet.
 pub fn Journal.bracket(self, analyte: Size, at: Size) -> Bracket? {
-  require analyte < @method.analytes.size, at < @entries.size and not ends_a_batch(@entries[at])
+  proved require analyte < @method.analytes.size
+  require at < @entries.size and not ends_a_batch(@entries[at])
   claim if result is some(bracket) {
     rules.lies_between(self, analyte, bracket.opening_check, at, bracket.closing_check)
   }
@@ -171,6 +185,9 @@ fn Journal.next_end_of_batch(self, at: Size) -> Size? {
 }
 
 pub fn is_passed_check(method: Method, analyte: Size, entry: Entry) -> Bool {
+  proved require rules.has_every_reading(method, entry) and analyte < method.analytes.size
+  claim result == rules.is_passing_check(method, analyte, entry)
+
   entry.step.purpose is :check(known)
     and check_passes(method.analytes[analyte], known[analyte], entry.readings[analyte])
 }

@@ -76,6 +76,8 @@ pub type SetupError =
   | crossed_standards(Size, Size)
 
 pub fn Method.setup_error(self, vials: [Vial]) -> SetupError? {
+  claim (result is none) == (rules.is_sound_method(self) and rules.is_sound_tray(self, vials))
+
   if not 1 <= @analytes.size <= max_analytes { return :wrong_analyte_count }
   if @bad_setting() is some(bad) { return :bad_setting(bad) }
   if vials.find_where(vial => @has_wrong_count(vial.contents)) is some(vial) {
@@ -84,7 +86,7 @@ pub fn Method.setup_error(self, vials: [Vial]) -> SetupError? {
 
   if @bad_concentration(vials) is some(bad) { return :bad_concentration(bad) }
   if @uncovered_analyte(vials) is some(analyte) { return :range_not_covered(analyte) }
-  if crossed_standards(vials) is some((first, second)) { return :crossed_standards(first, second) }
+  if @crossed_standards(vials) is some((first, second)) { return :crossed_standards(first, second) }
   if not vials.any(vial => vial.contents is :check(_)) { return :no_check_vial }
   if not vials.any(vial => vial.contents is :rinse) { return :no_rinse_vial }
   none
@@ -123,6 +125,9 @@ fn Method.has_wrong_count(self, contents: Contents) -> Bool {
 }
 
 fn Method.bad_concentration(self, vials: [Vial]) -> BadConcentration? {
+  proved require rules.has_every_concentration(self, vials)
+  claim (result is none) == rules.has_possible_concentrations(self, vials)
+
   for vial, held in vials {
     for analyte, limits in @analytes {
       is_bad = match held.contents {
@@ -139,6 +144,9 @@ fn Method.bad_concentration(self, vials: [Vial]) -> BadConcentration? {
 }
 
 fn Method.uncovered_analyte(self, vials: [Vial]) -> Size? {
+  proved require rules.has_every_concentration(self, vials)
+  claim (result is none) == rules.covers_every_range(self, vials)
+
   for analyte, limits in @analytes {
     top = limits.top_of_range
     if not vials.any(vial => vial.contents is :standard(known) and known[analyte] >= top) {
@@ -149,7 +157,10 @@ fn Method.uncovered_analyte(self, vials: [Vial]) -> Size? {
   none
 }
 
-fn crossed_standards(vials: [Vial]) -> (Size, Size)? {
+fn Method.crossed_standards(self, vials: [Vial]) -> (Size, Size)? {
+  proved require rules.has_every_concentration(self, vials)
+  claim (result is none) == rules.has_ordered_standards(vials)
+
   for second, vial in vials {
     :standard(known) = vial.contents else continue
     first = vials[..second].find_where(earlier => {
@@ -164,6 +175,9 @@ fn crossed_standards(vials: [Vial]) -> (Size, Size)? {
 
 // One standard is stronger than the other in some analyte.
 fn exceeds(one: [Concentration], other: [Concentration]) -> Bool {
+  proved require one.size == other.size
+  claim result == not rules.is_no_stronger(one, other)
+
   any analyte in 0..one.size { one[analyte] > other[analyte] }
 }
 

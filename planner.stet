@@ -3,9 +3,10 @@
 
 part proofs/planner
 
-import ./analytes { AnalyteSet }
+import ./analytes { AnalyteSet, max_analytes }
 import ./journal { Entry, Journal, is_passed_check, leaves_traces }
 import ./method { Method }
+import ./release { Result }
 import ./rules
 import ./step { Point, Reading, Step }
 import ./tray { Concentration, Draw, Tray, Vial }
@@ -58,7 +59,8 @@ pub type Planner {
 }
 
 pub fn Planner.new(method: Method, tray: Tray) -> Planner {
-  claim result.lists_standards_of(tray.vials)
+  proved require rules.is_sound_method(method) and rules.is_sound_tray(method, tray.vials)
+  claim result.method == method and result.is_new(tray.vials)
 
   vials = tray.vials
   var standards = List<Standard>()
@@ -69,7 +71,13 @@ pub fn Planner.new(method: Method, tray: Tray) -> Planner {
   }
 
   // No two standards cross, so the one that has less in all is the weaker in each analyte.
-  standards.sort_by(standard => standard.known.sum(level => Int(level)))
+  standards.sort_by(standard => standard.known.sum(level => i128(level)))
+  prove every i in 1..standards.size {
+    rules.is_no_stronger(standards[i - 1].known, standards[i].known)
+  } by {
+    less_in_all_is_weaker(standards[i - 1].known, standards[i].known)
+  }
+
   count = method.analytes.size
   worklists = List.filled(count, Worklist(vials))
   all = AnalyteSet.of(count, _ => true)
@@ -78,11 +86,15 @@ pub fn Planner.new(method: Method, tray: Tray) -> Planner {
   plan
 }
 
-// `dirty` has the analytes that the needle may carry traces of.
-pub fn Planner.choose(self, tray: Tray, dirty: AnalyteSet, seconds_left: Int) -> Next {
+pub fn Planner.choose(self, tray: Tray, log: Journal, seconds_left: Int) -> Next {
+  proved require @agrees_with(log, tray.vials)
+  claim never panics
+  claim if result is :measure(step) { @may_give(step, log, tray, seconds_left) }
+  claim if result is :finished(ending) { may_end(ending, log, tray.vials, seconds_left) }
+
   // This leaves time out of it, or a rerun that lacks only time would look impossible.
-  rinse = if dirty.is_empty() { none } else { @rinse_step(tray) }
-  stays_dirty = if rinse is none { dirty } else { AnalyteSet {} }
+  rinse = if log.dirty.is_empty() { none } else { @rinse_step(tray) }
+  stays_dirty = if rinse is none { log.dirty } else { AnalyteSet {} }
   wanted = @choose_after_rinsing(tray, stays_dirty, seconds_left)
 
   // Halfway through a calibration there's no curve to read a rinse by.
@@ -90,7 +102,8 @@ pub fn Planner.choose(self, tray: Tray, dirty: AnalyteSet, seconds_left: Int) ->
 
   // A rinse never takes the place of the last check.
   if not @has_time_for(2, seconds_left) { return wanted }
-  if dirty.within(@followed).is_empty() { return wanted }
+  prove rules.is_dirty(log, tray.vials) == not log.dirty.within(@followed).is_empty()
+  if log.dirty.within(@followed).is_empty() { return wanted }
   if wanted is :measure(_) and rinse is some(step) { :measure(step) } else { wanted }
 }
 
@@ -101,6 +114,8 @@ fn Planner.choose_after_rinsing(
   stays_dirty: AnalyteSet,
   seconds_left: Int,
 ) -> Next {
+  proved require @is_made_for(tray.vials)
+
   sample = @sample_step(tray, @followed, stays_dirty)
   if sample is none and @batch_size == 0 {
     return :finished(@ending(tray, stays_dirty, seconds_left))
@@ -125,6 +140,8 @@ fn Planner.choose_after_rinsing(
 // Nothing more can be done for the analytes that are left. But a dropped one may have work, which
 // would take a whole calibration.
 fn Planner.ending(self, tray: Tray, stays_dirty: AnalyteSet, seconds_left: Int) -> Ending {
+  proved require @is_made_for(tray.vials)
+
   dropped = AnalyteSet.of(@worklists.size, analyte => not @followed.has(analyte))
   if @sample_step(tray, dropped, stays_dirty) is none { return :complete }
   if not @has_time_for_a_sample(@standards.size + 2, seconds_left) { return :out_of_time }
@@ -159,6 +176,15 @@ fn Planner.steps_before_a_sample(self) -> Int {
 // A sample whose traces outlast the rinses would spoil every batch that it shared. So it waits for
 // the others, and then starts a batch of its own.
 fn Planner.sample_step(self, tray: Tray, among: AnalyteSet, stays_dirty: AnalyteSet) -> Step? {
+  proved require @is_made_for(tray.vials)
+  claim never panics
+  claim if result is some(step) { @is_draw_among(among, step, tray.vials) }
+  claim if @batch_size == 0 and @last_sample is none {
+    (result is not none) == any analyte in 0..@worklists.size {
+      among.has(analyte) and @has_work(analyte, tray.vials, stays_dirty)
+    }
+  }
+
   // One that has just outlasted them is only set aside with the next reading, but waits already.
   except = if @sample_traces.within(stays_dirty).is_empty() { none } else { @last_sample }
   ordinary = @first_draw(tray, among, stays_dirty, is_set_aside: false, except)
@@ -176,9 +202,24 @@ fn Planner.first_draw(
   is_set_aside: Bool,
   except: Size? = none,
 ) -> Step? {
+  proved require @is_made_for(tray.vials)
+  claim never panics
+  claim if result is some(step) { @is_draw_among(among, step, tray.vials) }
+  claim if except is none {
+    (result is not none) == any analyte in 0..@worklists.size {
+      among.has(analyte)
+        and @worklists[analyte].has_work_among(
+          @method,
+          tray.vials,
+          @can_rerun_cleanly(analyte, stays_dirty),
+          is_set_aside,
+        )
+    }
+  }
+
   asked = List.filled_by(@worklists.size, analyte => {
     if not among.has(analyte) { return none }
-    can_rerun_cleanly = not stays_dirty.has(analyte) and not @doubt.has(analyte)
+    can_rerun_cleanly = @can_rerun_cleanly(analyte, stays_dirty)
     @worklists[analyte].next_mixture(@method, tray, can_rerun_cleanly, is_set_aside, except)
   })
 
@@ -193,7 +234,19 @@ fn Planner.first_draw(
   }
 }
 
+fn Planner.can_rerun_cleanly(self, analyte: Size, stays_dirty: AnalyteSet) -> Bool {
+  not stays_dirty.has(analyte) and not @doubt.has(analyte)
+}
+
 fn first_of(asked: [Mixture?]) -> Mixture? {
+  claim if result is some(first) {
+    any mixture in asked { mixture == first }
+  }
+
+  claim if result is none {
+    every mixture in asked { mixture is none }
+  }
+
   asked.filter_map(mixture => mixture).min_by(mixture => (mixture.draw.vial, mixture.dilution))
 }
 
@@ -218,6 +271,8 @@ fn Planner.standard_step(self) -> Step {
 
 // Part of a calibration is of no use, so every standard must have enough.
 fn Planner.can_calibrate(self, tray: Tray) -> Bool {
+  claim result == @has_a_calibration_left(tray.vials)
+
   @calibrations < @method.max_calibrations
     and @standards.all(standard => tray.can_supply(@dose_of(standard)))
 }
@@ -228,36 +283,51 @@ fn Planner.dose_of(self, standard: Standard) -> Draw {
 
 // Takes in the readings for the step that `choose` last gave, and that the tray has supplied.
 pub fn Planner.observe(edit self, entry: Entry, tray: Tray) {
-  proved require rules.is_sound_method(@method)
-  claim @worklist_follows(old self, entry)
-  claim @pays_for(old self, entry)
+  proved require @is_made_for(tray.vials) and @can_take(entry)
+  claim never panics
+  claim @counts_follow(old self, entry) and @stage_follows(old self, entry, tray.vials)
+  claim @worklists_follow(old self, entry)
 
   @sample_traces = @sample_traces.within(entry.traces)
-  if entry.step.purpose is not :rinse { @end_rinsing() }
-  for analyte, edit worklist in @worklists {
-    worklist.observe(@method, analyte, entry, is_opening_suspect: @check_traces.has(analyte))
+  is_rinse = entry.step.purpose is :rinse
+  has_outlasted_rinses = not is_rinse and not @sample_traces.is_empty()
+  @update_worklists(entry, to_set_aside: if has_outlasted_rinses { @last_sample } else { none })
+  if not is_rinse {
+    (@last_sample, @sample_traces, @rinses_in_a_row) = (none, AnalyteSet {}, 0)
   }
 
   match entry.step.purpose {
-    :standard(point) => @observe_standard(point, entry, tray)
-    :check(_) => @observe_check(entry, tray)
+    :standard(point) => @observe_standard(point)
+    :check(_) => @observe_check(entry)
     :rinse => @rinses_in_a_row += 1
     :sample => @observe_sample(entry)
   }
+
+  failed = failures_in(@method, entry)
+  prove failed.is_empty()
+    == not any analyte in 0..@worklists.size { is_failure(@method, analyte, entry) }
+  @recalibrate_or_drop(failed, tray)
 
   // A failed check takes a calibration out of use, and the next one may be sound.
   @doubt = if @stage is :calibrating { AnalyteSet {} } else { entry.doubt.within(@followed) }
 }
 
-fn Planner.end_rinsing(edit self) {
-  if not @sample_traces.is_empty() and @last_sample is some(vial) {
-    for edit worklist in @worklists { worklist.set_aside(vial) }
-  }
+fn Planner.update_worklists(edit self, entry: Entry, to_set_aside: Size?) {
+  proved require @has_a_worklist_each() and @can_take(entry)
+  proved require to_set_aside is none or to_set_aside == @last_sample
+  claim never panics
+  claim @worklists_follow(old self, entry)
+  claim identical(self, Planner { ..old self, worklists: @worklists })
 
-  (@last_sample, @sample_traces, @rinses_in_a_row) = (none, AnalyteSet {}, 0)
+  for analyte, edit worklist in @worklists {
+    if to_set_aside is some(vial) { worklist.set_aside(vial) }
+    worklist.observe(@method, analyte, entry, is_opening_suspect: @check_traces.has(analyte))
+  }
 }
 
 fn Planner.observe_sample(edit self, entry: Entry) {
+  proved require @has_a_worklist_each() and rules.has_every_reading(@method, entry)
+
   @batch_size += 1
   @last_sample = entry.step.draw.vial
   @sample_traces = AnalyteSet
@@ -265,23 +335,32 @@ fn Planner.observe_sample(edit self, entry: Entry) {
     .within(@followed)
 }
 
-fn Planner.observe_standard(edit self, point: Point, entry: Entry, tray: Tray) {
+fn Planner.observe_standard(edit self, point: Point) {
   if point.is_first { @calibrations += 1 }
   if point.is_last {
     (@stage, @standards_done) = (:awaiting_first_check, 0)
   } else {
     @standards_done += 1
   }
-
-  failed = AnalyteSet.of(@worklists.size, analyte => entry.readings[analyte] is not :value(_))
-  @recalibrate_or_drop(failed, tray)
 }
 
-fn Planner.observe_check(edit self, entry: Entry, tray: Tray) {
+fn Planner.observe_check(edit self, entry: Entry) {
   @was_check_extra = @stage is :measuring and @batch_size == 0
   (@stage, @batch_size, @check_traces) = (:measuring, 0, entry.traces)
-  failed = AnalyteSet.of(@worklists.size, analyte => not is_passed_check(@method, analyte, entry))
-  @recalibrate_or_drop(failed, tray)
+}
+
+// The analytes that a standard gave no number for, or that a check failed for.
+fn failures_in(method: Method, entry: Entry) -> AnalyteSet {
+  proved require rules.is_sound_method(method) and rules.has_every_reading(method, entry)
+  claim every analyte in 0..max_analytes {
+    result.has(analyte) == (analyte < method.analytes.size and is_failure(method, analyte, entry))
+  }
+
+  AnalyteSet.of(entry.readings.size, analyte => match entry.step.purpose {
+    :standard(_) => entry.readings[analyte] is not :value(_)
+    :check(_) => not is_passed_check(method, analyte, entry)
+    :rinse | :sample => false
+  })
 }
 
 // A failure in any analyte orders a recalibration of all. If none can be begun now, none ever can,

@@ -36,6 +36,8 @@ pub type Outcome =
   | measure_again(Reason)
 
 pub fn outcome(log: Journal, analyte: Size, vial: Size, is_run_over: Bool) -> Outcome {
+  proved require analyte < log.method.analytes.size
+
   if first_clean_result(log, analyte, vial) is some(found) { return :released(found) }
 
   // Until the end, a rerun may still replace a result that would be flagged.
@@ -46,6 +48,7 @@ pub fn outcome(log: Journal, analyte: Size, vial: Size, is_run_over: Bool) -> Ou
 
 // Taking the first, and not the last, means that later entries can't change a released result.
 fn first_clean_result(log: Journal, analyte: Size, vial: Size) -> Result? {
+  proved require analyte < log.method.analytes.size
   claim if result is some(found) {
     rules.is_supported(log, analyte, vial, found) and rules.is_free_of_traces(log, analyte, found)
   }
@@ -71,6 +74,7 @@ fn first_clean_result(log: Journal, analyte: Size, vial: Size) -> Result? {
 // The latest confirmed reading decides, so a sample that has since read too high or too low has no
 // result.
 fn latest_result(log: Journal, analyte: Size, vial: Size) -> Result? {
+  proved require analyte < log.method.analytes.size
   claim if result is some(found) {
     rules.is_supported(log, analyte, vial, found)
       and rules.is_latest_confirmed(log, analyte, vial, found.measured_at)
@@ -89,7 +93,8 @@ fn latest_result(log: Journal, analyte: Size, vial: Size) -> Result? {
 
 // Returns what this try says of its sample, if it's in range and confirmed.
 fn result_at(log: Journal, analyte: Size, at: Size) -> Result? {
-  require analyte < log.method.analytes.size, at < log.entries.size
+  proved require analyte < log.method.analytes.size
+  require at < log.entries.size and log.entries[at].step.purpose is :sample
 
   entry = log.entries[at]
   found = try entry.readings[analyte].at_most(log.method.analytes[analyte].top_of_range)
@@ -100,6 +105,7 @@ fn result_at(log: Journal, analyte: Size, at: Size) -> Result? {
 }
 
 fn reason_for_no_result(log: Journal, analyte: Size, vial: Size) -> Reason {
+  proved require analyte < log.method.analytes.size
   claim if not rules.has_result(log, analyte, vial) {
     rules.is_true_reason(log, analyte, vial, result)
   }
@@ -123,11 +129,13 @@ fn find_last_try(log: Journal, analyte: Size, vial: Size) -> Size? {
 }
 
 // **No taking back.** One more entry in the journal changes no released result.
-pub proof fn results_stay(before: Journal, after: Journal, analyte: Size) {
-  require after.follows(before), analyte < after.method.analytes.size
-  claim every vial: Size {
-    if first_clean_result(before, analyte, vial) is some(found) {
-      first_clean_result(after, analyte, vial) == found
+pub proof fn results_stay(before: Journal, after: Journal) {
+  require after.follows(before)
+  claim every analyte in 0..after.method.analytes.size {
+    every vial: Size {
+      if first_clean_result(before, analyte, vial) is some(found) {
+        first_clean_result(after, analyte, vial) == found
+      }
     }
   } by {
     result_stays(before, after, analyte, vial)

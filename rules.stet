@@ -174,10 +174,12 @@ pub spec fn is_calibrated_from(
     }
 }
 
-// Every check and every sample was read under a whole calibration.
-pub spec fn is_always_calibrated(log: Journal, loaded: [Vial]) -> Bool {
-  every at in 0..log.entries.size {
-    if log.entries[at].step.purpose is :check(_) | :sample { is_calibrated(log, 0, loaded, at) }
+// Every check and every sample was read under a whole calibration of each analyte that it was for.
+pub spec fn is_always_calibrated(log: Journal, analyte: Int, loaded: [Vial]) -> Bool {
+  every at, entry in log.entries {
+    if entry.step.purpose is :check(_) | :sample and entry.step.analytes.has(analyte) {
+      is_calibrated(log, analyte, loaded, at)
+    }
   }
 }
 
@@ -325,6 +327,26 @@ pub spec fn is_try_of(log: Journal, analyte: Int, vial: Int, at: Int) -> Bool {
     and entry.step.analytes.has(analyte)
 }
 
+// Before the position `at`, this sample read above the range in a draw for this analyte.
+pub spec fn has_read_too_high(log: Journal, analyte: Int, vial: Int, at: Int) -> Bool {
+  any high in 0..at {
+    is_try_of(log, analyte, vial, high) and match reading_of(log.entries[high], analyte) {
+      :value(found) => found > limits_of(log.method, analyte).top_of_range
+      :saturated => true
+      :lost => false
+    }
+  }
+}
+
+// **Only its own draws.** No draw that's for this analyte was diluted for another's sake.
+pub spec fn is_diluted_for_itself(log: Journal, analyte: Int) -> Bool {
+  every at, entry in log.entries {
+    if is_try_of(log, analyte, entry.step.draw.vial, at) and entry.step.dilution > 1 {
+      has_read_too_high(log, analyte, entry.step.draw.vial, at)
+    }
+  }
+}
+
 // The entry `at` gave a reading for this sample, though perhaps too high or too low a one, between
 // two passing checks.
 pub spec fn is_confirmed_try(log: Journal, analyte: Int, vial: Int, at: Int) -> Bool {
@@ -435,19 +457,77 @@ pub spec fn unchecked_samples(entries: [Entry]) -> Int {
   unchecked_samples(entries[..entries.size - 1]) + if last.step.purpose is :sample { 1 } else { 0 }
 }
 
-// How many standards an unfinished calibration has read.
-pub spec fn points_read(entries: [Entry]) -> Int {
+// The checks since the last sample or standard.
+pub spec fn checks_in_a_row(entries: [Entry]) -> Int {
   last = entries.last() else return 0
-  :standard(point) = last.step.purpose else return 0
-  if point.is_last or reading_of(last, 0) is not :value(_) { return 0 }
-  points_read(entries[..entries.size - 1]) + 1
+  if last.step.purpose is :sample | :standard(_) { return 0 }
+  checks_in_a_row(entries[..entries.size - 1]) + if last.step.purpose is :check(_) { 1 } else { 0 }
 }
 
-// An unfinished calibration has read this vial already, and so needs no more of it.
-spec fn is_on_the_curve(entries: [Entry], vial: Int) -> Bool {
-  any at in 0..entries.size {
-    at >= entries.size - points_read(entries) and entries[at].step.draw.vial == vial
+// If the journal ends partway through a calibration, how many standards that has read.
+pub spec fn points_read(entries: [Entry]) -> Int {
+  claim 0 <= result <= entries.size
+
+  last = entries.last() else return 0
+  :standard(point) = last.step.purpose else return 0
+  if point.is_last { return 0 }
+  if point.is_first { 1 } else { points_read(entries[..entries.size - 1]) + 1 }
+}
+
+// Each of the last `count` entries gave a number for this analyte.
+pub spec fn ends_with_numbers(entries: [Entry], analyte: Int, count: Int) -> Bool {
+  0 <= count <= entries.size and every at in entries.size - count..entries.size {
+    reading_of(entries[at], analyte) is :value(_)
   }
+}
+
+// The analyte isn't calibrated, and won't be by finishing a calibration that's under way.
+pub spec fn lacks_a_curve(log: Journal, analyte: Int, vials: [Vial]) -> Bool {
+  points = points_read(log.entries)
+  not is_calibrated(log, analyte, vials, log.entries.size)
+    and not (points > 0 and ends_with_numbers(log.entries, analyte, points))
+}
+
+pub spec fn is_short_of_a_standard(method: Method, left: [Vial]) -> Bool {
+  any vial in left {
+    vial.contents is :standard(_) and vial.microliters < method.dose_microliters
+  }
+}
+
+pub spec fn can_calibrate(log: Journal, left: [Vial]) -> Bool {
+  calibrations_begun(log.entries) < log.method.max_calibrations
+    and not is_short_of_a_standard(log.method, left)
+}
+
+// A failure in any analyte orders a calibration of all, if one can be begun.
+pub spec fn is_calibration_due(log: Journal, left: [Vial]) -> Bool {
+  can_calibrate(log, left)
+    and any analyte in 0..log.method.analytes.size { lacks_a_curve(log, analyte, left) }
+}
+
+// If none can, the analytes that failed are dropped.
+pub spec fn is_dropped(log: Journal, analyte: Int, left: [Vial]) -> Bool {
+  lacks_a_curve(log, analyte, left) and not can_calibrate(log, left)
+}
+
+pub spec fn is_followed(log: Journal, analyte: Int, left: [Vial]) -> Bool {
+  0 <= analyte < log.method.analytes.size and not is_dropped(log, analyte, left)
+}
+
+// The step is for some analyte, and for none that's been dropped. Unless it's a sample, it's for
+// all the others.
+pub spec fn is_for_those_followed(step: Step, log: Journal, left: [Vial]) -> Bool {
+  (any analyte in 0..32 { step.analytes.has(analyte) }) and every analyte in 0..32 {
+    if step.analytes.has(analyte) {
+      is_followed(log, analyte, left)
+    } else {
+      step.purpose is :sample or not is_followed(log, analyte, left)
+    }
+  }
+}
+
+pub spec fn is_halfway_calibrated(log: Journal, left: [Vial]) -> Bool {
+  points_read(log.entries) > 0 and not is_calibration_due(log, left)
 }
 
 // Nothing but rinses has been measured since the last standard.
@@ -457,23 +537,17 @@ pub spec fn follows_a_standard(entries: [Entry]) -> Bool {
   last.step.purpose is :standard(_)
 }
 
-// There's time for one more sample, all the rinses that it could need, and its check. That comes
-// after the rest of any calibration that's needed, with a rinse and a check of its own.
-pub spec fn has_time_for_a_sample(
-  log: Journal,
-  analyte: Int,
-  loaded: [Vial],
-  seconds_left: Int,
-) -> Bool {
-  before_it = if not is_calibrated(log, analyte, loaded, log.entries.size) {
-    standard_count(loaded) - points_read(log.entries) + 2
-  } else if follows_a_standard(log.entries) {
-    1
-  } else {
-    0
-  }
+// The rest of any calibration that's needed, with a rinse and a check of its own.
+pub spec fn steps_before_a_sample(log: Journal, left: [Vial]) -> Int {
+  if is_calibration_due(log, left) { return standard_count(left) + 2 }
+  if points_read(log.entries) > 0 { return standard_count(left) - points_read(log.entries) + 2 }
+  if follows_a_standard(log.entries) { 1 } else { 0 }
+}
 
-  has_time_for(log.method, before_it + 1 + log.method.max_rinses + 1, seconds_left)
+// After those steps, there's time for one more sample, all the rinses that it could need, and its
+// check.
+spec fn has_time_for_a_sample(method: Method, steps_before: Int, seconds_left: Int) -> Bool {
+  has_time_for(method, steps_before + 1 + method.max_rinses + 1, seconds_left)
 }
 
 // The largest number of seconds means that there's no deadline.
@@ -489,13 +563,16 @@ pub spec fn has_a_check_left(method: Method, vials: [Vial]) -> Bool {
 
 // **Done by morning.** The step ends in time, and a sample or a rinse leaves time for a check. Only
 // a rinse, or the check that closes a batch, is made without the time to confirm another sample.
-pub spec fn fits_the_night(step: Step, log: Journal, loaded: [Vial], seconds_left: Int) -> Bool {
+pub spec fn fits_the_night(step: Step, log: Journal, left: [Vial], seconds_left: Int) -> Bool {
   one_step = Int(log.method.seconds_per_step)
   match step.purpose {
     :rinse => 2 * one_step <= seconds_left
     :check(_) if unchecked_samples(log.entries) > 0 => one_step <= seconds_left
-    :check(_) | :standard(_) | :sample => has_time_for_a_sample(log, 0, loaded, seconds_left)
-      and has_time_for(log.method, Int(log.method.max_rinses) + 2, seconds_left)
+    :check(_) | :standard(_) | :sample => has_time_for_a_sample(
+      log.method,
+      steps_before_a_sample(log, left),
+      seconds_left,
+    ) and has_time_for(log.method, Int(log.method.max_rinses) + 2, seconds_left)
   }
 }
 
@@ -514,11 +591,13 @@ pub spec fn rinses_in_a_row(entries: [Entry]) -> Int {
   if last.step.purpose is :rinse { rinses_in_a_row(entries[..entries.size - 1]) + 1 } else { 0 }
 }
 
-// The journal keeps each of the method's limits. A run claims this after every reading.
+// The journal keeps each of the method's limits, and has one extra check at most before a sample. A
+// run claims this after every reading.
 pub spec fn is_within_limits(log: Journal) -> Bool {
   calibrations_begun(log.entries) <= log.method.max_calibrations
     and unchecked_samples(log.entries) <= log.method.samples_between_checks
     and rinses_in_a_row(log.entries) <= log.method.max_rinses
+    and checks_in_a_row(log.entries) <= 2
     and (every entry in log.entries {
       tries_of(log.entries, entry.step.draw.vial) <= log.method.max_tries
     })
@@ -536,30 +615,44 @@ pub spec fn step_limit(method: Method, loaded: [Vial]) -> Int {
 
 pub spec fn sample_count(loaded: [Vial]) -> Int { loaded.count(vial => vial.contents is :sample) }
 
-// The needle is clean, or the method allows another rinse and there's solution for it.
-pub spec fn can_be_clean(log: Journal, analyte: Int, vials: [Vial]) -> Bool {
-  is_clean(log, analyte, log.entries.size)
-    or (rinses_in_a_row(log.entries) < log.method.max_rinses and any vial in vials {
-      vial.contents is :rinse and vial.microliters >= log.method.dose_microliters
-    })
+// The method allows another rinse, and there's solution for it.
+pub spec fn can_rinse(log: Journal, vials: [Vial]) -> Bool {
+  rinses_in_a_row(log.entries) < log.method.max_rinses and any vial in vials {
+    vial.contents is :rinse and vial.microliters >= log.method.dose_microliters
+  }
 }
 
-// A rerun could be free of traces. It can't under a calibration in doubt, but once that has failed
-// a check, the next one may be sound.
-pub spec fn can_rerun_cleanly(log: Journal, analyte: Int, left: [Vial]) -> Bool {
+pub spec fn can_be_clean(log: Journal, analyte: Int, vials: [Vial]) -> Bool {
+  is_clean(log, analyte, log.entries.size) or can_rinse(log, vials)
+}
+
+// The analyte's calibration is in doubt, and no failure has ordered another, which may be sound.
+pub spec fn stays_in_doubt(log: Journal, analyte: Int, left: [Vial]) -> Bool {
   end = log.entries.size
-  can_be_clean(log, analyte, left)
-    and not (is_calibrated(log, analyte, left, end)
-      and is_in_doubt(log.method, analyte, log.entries, end - 1))
+  is_calibrated(log, analyte, left, end)
+    and is_in_doubt(log.method, analyte, log.entries, end - 1)
+    and not is_calibration_due(log, left)
+}
+
+// A rerun could be free of traces.
+pub spec fn can_rerun_cleanly(log: Journal, analyte: Int, left: [Vial]) -> Bool {
+  can_be_clean(log, analyte, left) and not stays_in_doubt(log, analyte, left)
+}
+
+// The needle may carry traces of an analyte that hasn't been dropped.
+pub spec fn is_dirty(log: Journal, left: [Vial]) -> Bool {
+  any analyte in 0..log.method.analytes.size {
+    is_followed(log, analyte, left) and not is_clean(log, analyte, log.entries.size)
+  }
 }
 
 // The step is a rinse exactly when there may be traces and another rinse is allowed. But no rinse
 // interrupts a calibration, or takes the place of a check that there's only just the time for.
 pub spec fn rinses_when_due(step: Step, log: Journal, vials: [Vial], seconds_left: Int) -> Bool {
   (step.purpose is :rinse)
-    == (not is_clean(log, 0, log.entries.size)
-      and can_be_clean(log, 0, vials)
-      and points_read(log.entries) == 0
+    == (is_dirty(log, vials)
+      and can_rinse(log, vials)
+      and not is_halfway_calibrated(log, vials)
       and has_time_for(log.method, 2, seconds_left))
 }
 
@@ -625,34 +718,42 @@ pub spec fn is_owed_a_rerun(log: Journal, analyte: Int, left: [Vial], vial: Int)
     }
 }
 
-// No sample is waiting for its check, and nothing more can be done for any, however much time
-// there is.
-pub spec fn is_complete(log: Journal, left: [Vial]) -> Bool {
-  unchecked_samples(log.entries) == 0 and every vial in 0..left.size {
-    if left[vial].contents is :sample { not can_do_more_for(log, 0, left, vial) }
+pub spec fn has_work(log: Journal, analyte: Int, left: [Vial]) -> Bool {
+  any vial in 0..left.size {
+    left[vial].contents is :sample and can_do_more_for(log, analyte, left, vial)
   }
 }
 
-// **The true ending.** The run is complete, or what's said to have run out really has.
-pub spec fn is_true_ending(
-  ending: Ending,
-  log: Journal,
-  loaded: [Vial],
-  left: [Vial],
-  seconds_left: Int,
-) -> Bool {
-  needs_calibrating = not is_calibrated(log, 0, loaded, log.entries.size)
+// No sample is waiting for its check, and nothing more can be done for any analyte of any sample,
+// however much time there is.
+pub spec fn is_complete(log: Journal, left: [Vial]) -> Bool {
+  unchecked_samples(log.entries) == 0
+    and every analyte in 0..log.method.analytes.size { not has_work(log, analyte, left) }
+}
+
+// The same, but leaving out the analytes that have been dropped.
+pub spec fn is_done_with_the_rest(log: Journal, left: [Vial]) -> Bool {
+  unchecked_samples(log.entries) == 0 and every analyte in 0..log.method.analytes.size {
+    is_dropped(log, analyte, left) or not has_work(log, analyte, left)
+  }
+}
+
+// **The true ending.** The run is complete, or what's said to have run out really has. A lack of
+// calibrations or of a standard only holds up the analytes that failed.
+pub spec fn is_true_ending(ending: Ending, log: Journal, left: [Vial], seconds_left: Int) -> Bool {
+  is_stalled = is_done_with_the_rest(log, left) and not is_complete(log, left)
+  steps_before = if is_stalled {
+    standard_count(left) + 2
+  } else {
+    steps_before_a_sample(log, left)
+  }
+
   match ending {
     :complete => is_complete(log, left)
-    :out_of_time => not has_time_for_a_sample(log, 0, loaded, seconds_left)
-    :out_of_calibrations => needs_calibrating
-      and points_read(log.entries) == 0
-      and calibrations_begun(log.entries) == log.method.max_calibrations
-    :out_of_standard => needs_calibrating and any vial in 0..left.size {
-      left[vial].contents is :standard(_)
-        and left[vial].microliters < log.method.dose_microliters
-        and not is_on_the_curve(log.entries, vial)
-    }
+    :out_of_time => not has_time_for_a_sample(log.method, steps_before, seconds_left)
+    :out_of_calibrations =>
+      is_stalled and calibrations_begun(log.entries) == log.method.max_calibrations
+    :out_of_standard => is_stalled and is_short_of_a_standard(log.method, left)
     :out_of_check_solution => not has_a_check_left(log.method, left)
     :stopped => false
   }

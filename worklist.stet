@@ -43,6 +43,8 @@ pub data Mixture { draw: Draw, diluent: Draw? = none, dilution: u16 = 1 }
 pub type Worklist { samples: Map<Size, Sample> }
 
 pub fn Worklist.new(vials: [Vial]) -> Worklist {
+  claim result.has_samples_of(vials) and result.is_new()
+
   var samples = Map<Size, Sample>()
   for position, vial in vials {
     if vial.contents is :sample { samples[position] = Sample {} }
@@ -61,6 +63,17 @@ pub fn Worklist.next_mixture(
   is_set_aside: Bool,
   except: Size? = none,
 ) -> Mixture? {
+  proved require @has_samples_of(tray.vials)
+  claim never panics
+  claim if result is some(mixture) {
+    @expects(method, mixture.draw.vial, mixture.dilution)
+      and mixture.can_be_made(method.dose_microliters, tray.vials)
+  }
+
+  claim if except is none {
+    (result is not none) == @has_work_among(method, tray.vials, can_rerun_cleanly, is_set_aside)
+  }
+
   // This saves searching the tray again for each sample that's waiting for diluent.
   most_diluent = tray.most_diluent()
   dose = method.dose_microliters
@@ -102,6 +115,11 @@ pub fn Worklist.observe(
   entry: Entry,
   is_opening_suspect: Bool,
 ) {
+  proved require rules.is_sound_method(method) and rules.has_every_reading(method, entry)
+  proved require analyte < method.analytes.size and @can_count(method, entry.step)
+  claim never panics
+  claim @follows(old self, method, analyte, entry, is_opening_suspect)
+
   match entry.step.purpose {
     :sample => @observe_sample(method, analyte, entry)
     :check(_) if is_passed_check(method, analyte, entry) =>
@@ -112,6 +130,9 @@ pub fn Worklist.observe(
 }
 
 fn Worklist.observe_sample(edit self, method: Method, analyte: Size, entry: Entry) {
+  proved require rules.is_sound_method(method) and rules.has_every_reading(method, entry)
+  proved require analyte < method.analytes.size
+
   edit sample = @samples.get(entry.step.draw.vial) else panic("sample steps come from the worklist")
   sample.tries += 1
   reading = entry.readings[analyte]

@@ -1,7 +1,22 @@
-// What one more entry does to the doubt in a calibration, and to the samples that are waiting for a
-// check.
+// What one more entry does to an analyte's traces, to the doubt in its calibration, and to the
+// samples that are waiting for a check.
 
 part of journal
+
+pub proof fn traces_advance(method: Method, analyte: Int, before: [Entry], after: [Entry]) {
+  require after.size == before.size + 1, after[..before.size] == before
+
+  spec last = before.size
+  claim every at in 0..=last {
+    rules.follows_traces(method, analyte, after, at)
+      == rules.follows_traces(method, analyte, before, at)
+  }
+
+  claim rules.follows_traces(method, analyte, after, last + 1)
+    == (rules.may_be_strong(method, analyte, after[last])
+      or (rules.follows_traces(method, analyte, before, last)
+        and not rules.is_clean_rinse(method, analyte, after[last])))
+}
 
 // Only a first standard begins or ends doubt, and it changes nothing about the entries before it.
 pub proof fn doubt_advances(method: Method, analyte: Int, before: [Entry], after: [Entry]) {
@@ -39,8 +54,18 @@ pub proof fn all_are_checked(entries: [Entry]) {
   if last.step.purpose is not :check(_) { all_are_checked(entries[..entries.size - 1]) }
 }
 
-// A passing check has opened a batch that's still open. If that check may carry traces, so may
-// each sample since.
+// The entry `at` is a draw of a sample for this analyte.
+spec fn Journal.is_draw_for(self, analyte: Size, at: Int) -> Bool {
+  @entries.get(at) is some(entry)
+    and entry.step.purpose is :sample
+    and entry.step.analytes.has(analyte)
+}
+
+pub spec fn Journal.has_no_unchecked_draw(self, analyte: Size) -> Bool {
+  every at in 0..@entries.size { not (@is_draw_for(analyte, at) and @is_unchecked(at)) }
+}
+
+// A passing check has opened a batch that's still open.
 pub spec fn Journal.has_open_batch(self, analyte: Size, is_check_suspect: Bool) -> Bool {
   any opening in 0..@entries.size {
     @is_open_from(analyte, opening) and @entries[opening].traces.has(analyte) == is_check_suspect
@@ -50,28 +75,35 @@ pub spec fn Journal.has_open_batch(self, analyte: Size, is_check_suspect: Bool) 
 spec fn Journal.is_open_from(self, analyte: Size, opening: Int) -> Bool {
   0 <= opening < @entries.size
     and rules.is_passing_check(@method, analyte, @entries[opening])
-    and every at in opening + 1..@entries.size {
-      @entries[at].step.purpose is :rinse
-        or (@entries[at].step.purpose is :sample
-          and (@entries[at].traces.has(analyte) or not @entries[opening].traces.has(analyte)))
-    }
+    and every at in opening + 1..@entries.size { @entries[at].step.purpose is :rinse | :sample }
 }
 
-// If the latest entry is a passing check, it confirms the samples that were waiting for one. It
-// changes nothing else about any sample.
-pub spec fn Journal.settles_batch_of(self, before: Journal, analyte: Size) -> Bool {
+// If the latest entry is a passing check, it confirms the draws that were waiting for one. It
+// changes nothing else about any draw.
+pub spec fn Journal.settles_batch_of(
+  self,
+  before: Journal,
+  analyte: Size,
+  is_check_suspect: Bool,
+) -> Bool {
   @follows(before) and every at in 0..before.entries.size {
-    if before.entries[at].step.purpose is :sample { @settles(before, analyte, at) }
+    if before.is_draw_for(analyte, at) { @settles(before, analyte, is_check_suspect, at) }
   }
 }
 
-spec fn Journal.settles(self, before: Journal, analyte: Size, at: Int) -> Bool {
+spec fn Journal.settles(
+  self,
+  before: Journal,
+  analyte: Size,
+  is_check_suspect: Bool,
+  at: Int,
+) -> Bool {
   last = @entries.last() else return false
   entry = @entries.get(at) else return false
   if rules.is_passing_check(@method, analyte, last) and before.is_unchecked(at) {
     rules.is_confirmed(self, analyte, at)
       and rules.is_trusted(self, analyte, at)
-        == not (entry.is_suspect(analyte) or last.traces.has(analyte))
+        == not (is_check_suspect or entry.is_suspect(analyte) or last.traces.has(analyte))
   } else {
     rules.is_confirmed(self, analyte, at) == rules.is_confirmed(before, analyte, at)
       and rules.is_trusted(self, analyte, at) == rules.is_trusted(before, analyte, at)
@@ -79,20 +111,18 @@ spec fn Journal.settles(self, before: Journal, analyte: Size, at: Int) -> Bool {
 }
 
 pub proof fn batch_settles(before: Journal, after: Journal, analyte: Size, is_check_suspect: Bool) {
-  require after.follows(before)
-  require rules.unchecked_samples(before.entries) == 0
-    or before.has_open_batch(analyte, is_check_suspect)
-  claim after.settles_batch_of(before, analyte)
+  require after.follows(before), analyte < after.method.analytes.size
+  require before.has_no_unchecked_draw(analyte) or before.has_open_batch(analyte, is_check_suspect)
+  claim after.settles_batch_of(before, analyte, is_check_suspect)
 
-  if rules.unchecked_samples(before.entries) == 0 { all_are_checked(before.entries) }
   prove every at in 0..before.entries.size {
-    if before.entries[at].step.purpose is :sample { after.settles(before, analyte, at) }
+    if before.is_draw_for(analyte, at) { after.settles(before, analyte, is_check_suspect, at) }
   } by {
     if rules.is_passing_check(after.method, analyte, after.entries[before.entries.size])
         and before.is_unchecked(at) {
       sample_is_confirmed(before, after, analyte, is_check_suspect, at)
     } else {
-      sample_is_unchanged(before, after, analyte, at)
+      sample_is_unchanged(before, after, analyte, is_check_suspect, at)
     }
   }
 }
@@ -104,19 +134,24 @@ proof fn sample_is_confirmed(
   is_check_suspect: Bool,
   at: Int,
 ) {
-  require after.follows(before),
-    before.has_open_batch(analyte, is_check_suspect),
-    0 <= at < before.entries.size
+  require after.follows(before), analyte < after.method.analytes.size
+  require before.has_open_batch(analyte, is_check_suspect), 0 <= at < before.entries.size
   require before.entries[at].step.purpose is :sample, before.is_unchecked(at)
   require rules.is_passing_check(after.method, analyte, after.entries[before.entries.size])
-  claim after.settles(before, analyte, at)
+  claim after.settles(before, analyte, is_check_suspect, at)
 }
 
-proof fn sample_is_unchanged(before: Journal, after: Journal, analyte: Size, at: Int) {
+proof fn sample_is_unchanged(
+  before: Journal,
+  after: Journal,
+  analyte: Size,
+  is_check_suspect: Bool,
+  at: Int,
+) {
   require after.follows(before), 0 <= at < before.entries.size
   require not (rules.is_passing_check(after.method, analyte, after.entries[before.entries.size])
     and before.is_unchecked(at))
-  claim after.settles(before, analyte, at)
+  claim after.settles(before, analyte, is_check_suspect, at)
 
   prove every opening in 0..after.entries.size {
     every closing in 0..after.entries.size {
@@ -125,8 +160,6 @@ proof fn sample_is_unchanged(before: Journal, after: Journal, analyte: Size, at:
     }
   }
 
-  prove every each in 0..before.entries.size {
-    rules.follows_traces(after.method, analyte, after.entries, each)
-      == rules.follows_traces(before.method, analyte, before.entries, each)
-  }
+  traces_advance(after.method, analyte, before.entries, after.entries)
+  doubt_advances(after.method, analyte, before.entries, after.entries)
 }

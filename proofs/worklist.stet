@@ -2,46 +2,101 @@
 
 part of worklist
 
-// It has each of the tray's samples, with the number of times that it has been measured.
+pub spec fn Worklist.has_sample(self, vial: Size) -> Bool { @samples.has(vial) }
+
+pub spec fn Worklist.has_samples_of(self, vials: [Vial]) -> Bool {
+  every vial: Size {
+    @samples.has(vial) == (vial < vials.size and vials[vial].contents is :sample)
+  }
+}
+
+pub spec fn Worklist.is_new(self) -> Bool {
+  every _, sample in @samples { sample == Sample {} }
+}
+
+// It has each of the tray's samples, with the number of times that it has been drawn.
 pub spec fn Worklist.tracks_tries(self, log: Journal, loaded: [Vial]) -> Bool {
-  (every vial: Size {
-    @samples.has(vial) == (vial < loaded.size and loaded[vial].contents is :sample)
-  })
-    and every vial, sample in @samples {
-      sample.tries == rules.tries_of(log.entries, vial)
-        and sample.progress.is_within_limit(log.method)
-        and sample.confirmed.is_within_limit(log.method)
-    }
+  @has_samples_of(loaded) and every vial, sample in @samples {
+    sample.tries == rules.tries_of(log.entries, vial)
+      and sample.progress.is_within_limit(log.method.max_dilution)
+      and sample.confirmed.is_within_limit(log.method.max_dilution)
+  }
 }
 
-spec fn Progress.is_within_limit(self, method: Method) -> Bool {
-  @dilution <= method.max_dilution and if @fallback is some(same) { same <= method.max_dilution }
+spec fn Progress.is_within_limit(self, most: Int) -> Bool {
+  @dilution <= most and if @fallback is some(same) { same <= most }
 }
 
-// The step measures a sample that has a try left, at a dilution that's due.
-pub spec fn Worklist.expects(self, method: Method, step: Step) -> Bool {
-  @samples.get(step.draw.vial) is some(sample)
+// The tray has what the mixture takes, and that makes a dose at exactly its dilution.
+pub spec fn Mixture.can_be_made(self, dose: Int, vials: [Vial]) -> Bool {
+  held = vials.get(@draw.vial) else return false
+  if held.contents is not :sample or held.microliters < @draw.microliters { return false }
+
+  total = Int(@draw.microliters) * @dilution
+  if not dose <= total < dose + @dilution { return false }
+
+  diluent = @diluent else return @dilution == 1
+  total == Int(@draw.microliters) + diluent.microliters
+    and vials.get(diluent.vial) is some(other)
+    and other.contents is :diluent
+    and other.microliters >= diluent.microliters
+}
+
+// The sample has a try left, and this dilution is due.
+pub spec fn Worklist.expects(self, method: Method, vial: Size, dilution: u16) -> Bool {
+  @samples.get(vial) is some(sample)
     and sample.tries < method.max_tries
     and sample.progress.need is not :nothing
-    and (sample.progress.dilution == step.dilution
-      or sample.progress.fallback is some(same) and same == step.dilution)
+    and (sample.progress.dilution == dilution
+      or sample.progress.fallback is some(same) and same == dilution)
+}
+
+// If the step is a sample, it's one that has a try left, whichever analytes it's for.
+pub spec fn Worklist.can_count(self, method: Method, step: Step) -> Bool {
+  if step.purpose is not :sample { return true }
+  step.dilution >= 1
+    and @samples.get(step.draw.vial) is some(sample)
+    and sample.tries < method.max_tries
+}
+
+// If the step is a sample that's drawn for this analyte, it's one that was due.
+pub spec fn Worklist.allows(self, method: Method, analyte: Size, step: Step) -> Bool {
+  if step.purpose is :sample and step.analytes.has(analyte) {
+    @expects(method, step.draw.vial, step.dilution)
+  }
 }
 
 // This is what the entry makes of the worklist `before`, apart from setting a sample aside.
-pub spec fn Worklist.follows(self, before: Worklist, method: Method, entry: Entry) -> Bool {
+pub spec fn Worklist.follows(
+  self,
+  before: Worklist,
+  method: Method,
+  analyte: Size,
+  entry: Entry,
+  is_opening_suspect: Bool,
+) -> Bool {
   every vial: Size {
     @samples.has(vial) == before.samples.has(vial)
       and if before.samples.get(vial) is some(was) and @samples.get(vial) is some(sample) {
-        sample.follows(was, method, vial, entry)
+        sample.follows(was, method, analyte, vial, entry, is_opening_suspect)
       }
   }
 }
 
-spec fn Sample.follows(self, was: Sample, method: Method, vial: Size, entry: Entry) -> Bool {
+spec fn Sample.follows(
+  self,
+  was: Sample,
+  method: Method,
+  analyte: Size,
+  vial: Size,
+  entry: Entry,
+  is_opening_suspect: Bool,
+) -> Bool {
   is_try = entry.step.purpose is :sample and entry.step.draw.vial == vial
   if @tries != was.tries + if is_try { 1 } else { 0 } { return false }
-  if is_try and entry.readings[0] is not :lost {
-    return @confirmed == was.confirmed and @progress.comes_from(method, entry, entry.is_suspect(0))
+  if is_try and entry.step.analytes.has(analyte) and rules.reading_of(entry, analyte) is not :lost {
+    return @confirmed == was.confirmed
+      and @progress.comes_from(method, analyte, entry, entry.is_suspect(analyte))
   }
 
   if entry.step.purpose is not :check(_) {
@@ -49,19 +104,26 @@ spec fn Sample.follows(self, was: Sample, method: Method, vial: Size, entry: Ent
   }
 
   if @progress != @confirmed { return false }
-  if not rules.is_passing_check(method, 0, entry) { return @confirmed == was.confirmed }
-  is_spoiled =
-    entry.traces.has(0) and was.progress.need is :nothing and was.confirmed.need is not :nothing
+  if not rules.is_passing_check(method, analyte, entry) { return @confirmed == was.confirmed }
+  is_spoiled = (is_opening_suspect or entry.traces.has(analyte))
+    and was.progress.need is :nothing
+    and was.confirmed.need is not :nothing
   @confirmed
     == if is_spoiled { Progress { ..was.progress, need: :clean_rerun } } else { was.progress }
 }
 
 // This is what a sample needs after this reading of it.
-spec fn Progress.comes_from(self, method: Method, entry: Entry, is_suspect: Bool) -> Bool {
-  if rules.calls_for_another_try(method, 0, entry) {
+spec fn Progress.comes_from(
+  self,
+  method: Method,
+  analyte: Size,
+  entry: Entry,
+  is_suspect: Bool,
+) -> Bool {
+  if rules.calls_for_another_try(method, analyte, entry) {
     return @need is :measurement
-      and @dilution == rules.dilution_after(method, 0, entry)
-      and (@fallback is not none) == entry.is_suspect(0)
+      and @dilution == rules.dilution_after(method, analyte, entry)
+      and (@fallback is not none) == entry.is_suspect(analyte)
       and if @fallback is some(same) { same == entry.step.dilution }
   }
 
@@ -75,97 +137,173 @@ pub proof fn tries_advance(
   now: Worklist,
   before: Journal,
   after: Journal,
+  analyte: Size,
   loaded: [Vial],
+  is_opening_suspect: Bool,
 ) {
-  require after.follows(before), now.follows(was, after.method, after.entries[before.entries.size])
-  require was.tracks_tries(before, loaded),
-    after.entries[before.entries.size].step.dilution <= after.method.max_dilution
+  require after.follows(before), was.tracks_tries(before, loaded)
+
+  spec entry = after.entries[before.entries.size]
+
+  require now.follows(was, after.method, analyte, entry, is_opening_suspect)
+  require was.allows(after.method, analyte, entry.step)
+
   claim now.tracks_tries(after, loaded)
+
+  prove after.entries == before.entries + [entry]
 }
 
-pub spec fn Worklist.tracks_needs(self, log: Journal) -> Bool {
+// A dilution is only ever due once this analyte has read too high.
+pub spec fn Worklist.tracks_dilutions(self, log: Journal, analyte: Size) -> Bool {
+  rules.is_diluted_for_itself(log, analyte) and every vial, sample in @samples {
+    (sample.progress.is_within_limit(1) and sample.confirmed.is_within_limit(1))
+      or rules.has_read_too_high(log, analyte, vial, log.entries.size)
+  }
+}
+
+pub proof fn dilutions_advance(
+  was: Worklist,
+  now: Worklist,
+  before: Journal,
+  after: Journal,
+  analyte: Size,
+  is_opening_suspect: Bool,
+) {
+  require after.follows(before), was.tracks_dilutions(before, analyte)
+
+  spec entry = after.entries[before.entries.size]
+
+  require now.follows(was, after.method, analyte, entry, is_opening_suspect)
+  require was.allows(after.method, analyte, entry.step)
+
+  claim now.tracks_dilutions(after, analyte)
+
+  prove every vial: Size {
+    every at in 0..=before.entries.size {
+      if rules.has_read_too_high(before, analyte, vial, at) {
+        rules.has_read_too_high(after, analyte, vial, at)
+      }
+    }
+  }
+}
+
+pub spec fn Worklist.tracks_needs(self, log: Journal, analyte: Size) -> Bool {
   every vial, sample in @samples {
-    sample.tracks_confirmed(log, vial) and sample.tracks_progress(log, vial)
+    sample.tracks_confirmed(log, analyte, vial) and sample.tracks_progress(log, analyte, vial)
   }
 }
 
 // `confirmed` comes from the sample's latest confirmed reading.
-spec fn Sample.tracks_confirmed(self, log: Journal, vial: Size) -> Bool {
+spec fn Sample.tracks_confirmed(self, log: Journal, analyte: Size, vial: Size) -> Bool {
   (@confirmed == Progress {}
-      and every at in 0..log.entries.size { not rules.is_confirmed_try(log, 0, vial, at) })
+      and every at in 0..log.entries.size { not rules.is_confirmed_try(log, analyte, vial, at) })
     or any at in 0..log.entries.size {
-      rules.is_latest_confirmed(log, 0, vial, at)
-        and @confirmed.comes_from(log.method, log.entries[at], not rules.is_trusted(log, 0, at))
+      rules.is_latest_confirmed(log, analyte, vial, at)
+        and @confirmed.comes_from(
+          log.method,
+          analyte,
+          log.entries[at],
+          not rules.is_trusted(log, analyte, at),
+        )
     }
 }
 
 // `progress` comes from its latest reading since the last check.
-spec fn Sample.tracks_progress(self, log: Journal, vial: Size) -> Bool {
+spec fn Sample.tracks_progress(self, log: Journal, analyte: Size, vial: Size) -> Bool {
   (@progress == @confirmed
-      and every at in 0..log.entries.size { not is_unchecked_try(log, vial, at) })
+      and every at in 0..log.entries.size { not is_unchecked_try(log, analyte, vial, at) })
     or (@confirmed.need is not :nothing and any at in 0..log.entries.size {
-      is_latest_unchecked(log, vial, at)
-        and @progress.comes_from(log.method, log.entries[at], log.entries[at].is_suspect(0))
+      is_latest_unchecked(log, analyte, vial, at)
+        and @progress.comes_from(
+          log.method,
+          analyte,
+          log.entries[at],
+          log.entries[at].is_suspect(analyte),
+        )
     })
 }
 
-spec fn is_unchecked_try(log: Journal, vial: Size, at: Int) -> Bool {
-  rules.is_try_of(log, 0, vial, at)
-    and log.entries[at].readings[0] is not :lost
+spec fn is_unchecked_try(log: Journal, analyte: Size, vial: Size, at: Int) -> Bool {
+  rules.is_try_of(log, analyte, vial, at)
+    and rules.reading_of(log.entries[at], analyte) is not :lost
     and log.is_unchecked(at)
 }
 
-spec fn is_latest_unchecked(log: Journal, vial: Size, at: Int) -> Bool {
-  is_unchecked_try(log, vial, at)
-    and every later in at + 1..log.entries.size { not is_unchecked_try(log, vial, later) }
+spec fn is_latest_unchecked(log: Journal, analyte: Size, vial: Size, at: Int) -> Bool {
+  is_unchecked_try(log, analyte, vial, at)
+    and every later in at + 1..log.entries.size { not is_unchecked_try(log, analyte, vial, later) }
 }
 
-pub proof fn needs_advance(was: Worklist, now: Worklist, before: Journal, after: Journal) {
-  require after.follows(before), after.settles_batch_of(before, 0), was.tracks_needs(before)
+pub proof fn needs_advance(
+  was: Worklist,
+  now: Worklist,
+  before: Journal,
+  after: Journal,
+  analyte: Size,
+  is_opening_suspect: Bool,
+) {
+  require after.follows(before), after.settles_batch_of(before, analyte, is_opening_suspect)
+  require was.tracks_needs(before, analyte)
 
   spec entry = after.entries[before.entries.size]
 
-  require now.follows(was, after.method, entry)
-  require entry.step.purpose is not :sample or was.expects(after.method, entry.step)
+  require now.follows(was, after.method, analyte, entry, is_opening_suspect)
+  require was.allows(after.method, analyte, entry.step)
 
-  claim now.tracks_needs(after)
+  claim now.tracks_needs(after, analyte)
 
   prove every vial, sample in now.samples {
-    sample.tracks_confirmed(after, vial) and sample.tracks_progress(after, vial)
+    sample.tracks_confirmed(after, analyte, vial) and sample.tracks_progress(after, analyte, vial)
   } by {
-    confirmed_advances(was.samples[vial], sample, vial, before, after)
-    progress_advances(was.samples[vial], sample, vial, before, after)
+    confirmed_advances(was.samples[vial], sample, vial, before, after, analyte, is_opening_suspect)
+    progress_advances(was.samples[vial], sample, vial, before, after, analyte, is_opening_suspect)
   }
 }
 
-proof fn confirmed_advances(was: Sample, now: Sample, vial: Size, before: Journal, after: Journal) {
-  require after.follows(before), after.settles_batch_of(before, 0)
+proof fn confirmed_advances(
+  was: Sample,
+  now: Sample,
+  vial: Size,
+  before: Journal,
+  after: Journal,
+  analyte: Size,
+  is_opening_suspect: Bool,
+) {
+  require after.follows(before), after.settles_batch_of(before, analyte, is_opening_suspect)
 
   spec entry = after.entries[before.entries.size]
 
-  require was.tracks_confirmed(before, vial),
-    was.tracks_progress(before, vial),
-    now.follows(was, after.method, vial, entry)
+  require was.tracks_confirmed(before, analyte, vial), was.tracks_progress(before, analyte, vial)
+  require now.follows(was, after.method, analyte, vial, entry, is_opening_suspect)
 
-  claim now.tracks_confirmed(after, vial)
+  claim now.tracks_confirmed(after, analyte, vial)
 
   prove every at in 0..after.entries.size {
-    rules.is_confirmed_try(after, 0, vial, at)
-      == (rules.is_confirmed_try(before, 0, vial, at)
-        or (rules.is_passing_check(after.method, 0, entry) and is_unchecked_try(before, vial, at)))
+    rules.is_confirmed_try(after, analyte, vial, at)
+      == (rules.is_confirmed_try(before, analyte, vial, at)
+        or (rules.is_passing_check(after.method, analyte, entry)
+          and is_unchecked_try(before, analyte, vial, at)))
   }
 }
 
-proof fn progress_advances(was: Sample, now: Sample, vial: Size, before: Journal, after: Journal) {
-  require after.follows(before)
+proof fn progress_advances(
+  was: Sample,
+  now: Sample,
+  vial: Size,
+  before: Journal,
+  after: Journal,
+  analyte: Size,
+  is_opening_suspect: Bool,
+) {
+  require after.follows(before), was.tracks_progress(before, analyte, vial)
 
   spec entry = after.entries[before.entries.size]
 
-  require was.tracks_progress(before, vial), now.follows(was, after.method, vial, entry)
-  require not rules.is_try_of(after, 0, vial, before.entries.size)
+  require now.follows(was, after.method, analyte, vial, entry, is_opening_suspect)
+  require not rules.is_try_of(after, analyte, vial, before.entries.size)
     or was.progress.need is not :nothing
 
-  claim now.tracks_progress(after, vial)
+  claim now.tracks_progress(after, analyte, vial)
 }
 
 // Some sample needs a measurement, and has the tries and the volume for it.
@@ -179,7 +317,7 @@ pub spec fn Worklist.has_work(
     or @has_work_among(method, vials, can_rerun_cleanly, is_set_aside: true)
 }
 
-spec fn Worklist.has_work_among(
+pub spec fn Worklist.has_work_among(
   self,
   method: Method,
   vials: [Vial],
@@ -206,30 +344,17 @@ spec fn Sample.is_due(
         and rules.can_mix(vials, vial, method.dose_microliters, same)))
 }
 
-// Between batches, the worklist has work exactly when the run isn't complete.
-pub proof fn work_is_known(list: Worklist, log: Journal, left: [Vial]) {
-  require list.tracks_tries(log, left),
-    list.tracks_needs(log),
-    rules.unchecked_samples(log.entries) == 0
+// Between batches, the worklist has work exactly when its analyte does.
+pub proof fn work_is_known(list: Worklist, log: Journal, analyte: Size, left: [Vial]) {
+  require list.tracks_tries(log, left), list.tracks_needs(log, analyte)
+  require rules.unchecked_samples(log.entries) == 0, analyte < log.method.analytes.size
 
-  spec can_rerun_cleanly = rules.can_rerun_cleanly(log, 0, left)
-  claim list.has_work(log.method, left, can_rerun_cleanly) == not rules.is_complete(log, left)
+  spec can_rerun_cleanly = rules.can_rerun_cleanly(log, analyte, left)
+  claim list.has_work(log.method, left, can_rerun_cleanly) == rules.has_work(log, analyte, left)
 
   journal.all_are_checked(log.entries)
   prove every vial, sample in list.samples {
     sample.is_due(log.method, left, vial, can_rerun_cleanly)
-      == rules.can_do_more_for(log, 0, left, vial)
-  }
-}
-
-pub proof fn work_is_found(
-  list: Worklist,
-  method: Method,
-  tray: Tray,
-  can_rerun_cleanly: Bool,
-  is_set_aside: Bool,
-) {
-  claim if list.next_mixture(method, tray, can_rerun_cleanly, is_set_aside) returns step {
-    (step is not none) == list.has_work_among(method, tray.vials, can_rerun_cleanly, is_set_aside)
+      == rules.can_do_more_for(log, analyte, left, vial)
   }
 }
