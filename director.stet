@@ -95,12 +95,12 @@ export fn Run.new(method: Method, vials: [Vial]) -> Run fails SetupError {
   plan = Planner(method, tray)
   log = Journal(method)
   proof planner.tracking_starts(plan, log, vials)
-  proof planner.journal_is_sound(plan, log, vials)
   Run { tray, log, plan, loaded: proof_only(vials) }
 }
 
 // Says what to measure now, and counts its microliters as used. Once the run has finished, it goes
 // on saying so. `seconds_left` is the time until results are due, or INT64_MAX for no deadline.
+// A step owns its known concentrations, so C has to free it, with `director_drop_Next`.
 export fn Run.next(edit self, seconds_left: Int) -> Next fails OutOfTurn {
   claim never panics
   claim terminates
@@ -264,7 +264,11 @@ export fn Run.stop(edit self) {
   if @state is not :finished(_) { @state = :finished(:stopped) }
 }
 
-fn all_lost(method: Method) -> List<Reading> { List.filled(method.analytes.size, Reading.lost) }
+fn all_lost(method: Method) -> List<Reading> {
+  claim result.size == method.analytes.size and every reading in result { reading is :lost }
+
+  List.filled(method.analytes.size, Reading.lost)
+}
 
 // Says what has become of one analyte of a sample so far. Returns none if there's no sample at that
 // position, or no such analyte.

@@ -16,6 +16,7 @@ pub type Ending =
   // Nothing more can be done for any sample, though some may have no result.
   | complete
   | out_of_time
+  // With this and the next, the analytes that failed were dropped, and the others were finished.
   | out_of_calibrations
   | out_of_standard
   | out_of_check_solution
@@ -304,8 +305,6 @@ pub fn Planner.observe(edit self, entry: Entry, tray: Tray) {
   }
 
   failed = failures_in(@method, entry)
-  prove failed.is_empty()
-    == not any analyte in 0..@worklists.size { is_failure(@method, analyte, entry) }
   @recalibrate_or_drop(failed, tray)
 
   // A failed check takes a calibration out of use, and the next one may be sound.

@@ -33,7 +33,6 @@ proof fn less_in_all_is_weaker(one: [Concentration], other: [Concentration]) {
 
   if rules.is_no_stronger(one, other) { return }
   last = one.size - 1
-  prove other[..last].sum(level => i128(level)) <= one[..last].sum(level => i128(level))
   less_in_all_is_weaker(one[..last], other[..last])
 }
 
@@ -327,7 +326,6 @@ proof fn calibration_advances(
       :rinse | :sample => was_calibrated
     }
 
-  calibrations_stay(before, after, analyte, loaded)
   if entry.step.purpose is :standard(point)
       and point.is_last
       and rules.ends_with_numbers(after.entries, analyte, plan.standards.size) {
@@ -384,6 +382,8 @@ proof fn curve_advances(
   calibrations_stay(before, after, analyte, loaded)
   prove rules.is_always_calibrated(after, analyte, loaded)
   calibration_advances(was, before, after, analyte, loaded)
+
+  // An analyte is only dropped for a failure, and no calibration is begun after that.
   curve_is_lost(was, before, after, analyte, loaded)
 }
 
@@ -578,7 +578,6 @@ pub proof fn tracking_starts(plan: Planner, log: Journal, loaded: [Vial]) {
   require rules.has_every_concentration(plan.method, loaded)
   claim plan.tracks(log, loaded)
 
-  unfold plan.tracks(log, loaded)
   prove rules.lacks_a_curve(log, 0, loaded)
 }
 
@@ -600,7 +599,6 @@ pub proof fn entry_is_taken(
   claim plan.is_made_for(left) and plan.can_take(entry)
   claim entry.step.purpose is not :sample or is_allowed_try(entry.step, log, loaded)
 
-  unfold plan.tracks(log, loaded)
   prove every list in plan.worklists { list.tracks_tries(log, loaded) }
 }
 
@@ -623,8 +621,6 @@ pub proof fn tracking_advances(
   claim now.tracks(after, loaded) and now.tracks_stock(left, none)
 
   entry_is_taken(was, before, entry, loaded, left)
-  unfold was.tracks(before, loaded)
-  prove now.has_observed(was, before, after, left)
   stock_advances(was, now, entry, left)
   stage_advances(was, now, before, after, left)
   failure_advances(was, now, before, after, loaded, left)
@@ -633,8 +629,6 @@ pub proof fn tracking_advances(
   prove every analyte in 0..now.worklists.size { now.tracks_analyte(after, analyte, loaded) } by {
     analyte_advances(was, now, before, after, analyte, loaded, left)
   }
-
-  unfold now.tracks(after, loaded)
 }
 
 // What a Run claims of its journal.
@@ -648,7 +642,6 @@ pub proof fn journal_is_sound(plan: Planner, log: Journal, loaded: [Vial]) {
       and is_sound_unless_in_doubt(log, analyte)
   }
 
-  unfold plan.tracks(log, loaded)
   steps_are_limited(plan, log, loaded)
 }
 
@@ -709,12 +702,6 @@ proof fn only_contents_count(log: Journal, analyte: Size, loaded: [Vial], left: 
   require has_same_contents(left, loaded)
   claim rules.is_calibrated(log, analyte, left, log.entries.size)
     == rules.is_calibrated(log, analyte, loaded, log.entries.size)
-
-  prove rules.standard_count(left) == rules.standard_count(loaded)
-  prove every first in 0..log.entries.size {
-    rules.is_whole_calibration(log.entries, analyte, left, first)
-      == rules.is_whole_calibration(log.entries, analyte, loaded, first)
-  }
 }
 
 proof fn curve_is_known(plan: Planner, log: Journal, analyte: Size, loaded: [Vial], left: [Vial]) {
@@ -741,20 +728,11 @@ proof fn calibration_is_known(plan: Planner, log: Journal, loaded: [Vial], left:
   require every analyte in 0..plan.worklists.size { plan.tracks_curve(log, analyte, loaded) }
   claim plan.agrees_on_calibration(log, left)
 
-  prove plan.has_a_calibration_left(left) == rules.can_calibrate(log, left)
   prove every analyte in 0..plan.worklists.size {
     rules.lacks_a_curve(log, analyte, left) == rules.lacks_a_curve(log, analyte, loaded)
       and plan.followed.has(analyte) == not rules.is_dropped(log, analyte, left)
       and (rules.lacks_a_curve(log, analyte, left) == not plan.followed.has(analyte)
         or plan.is_between_calibrations())
-  } by {
-    curve_is_known(plan, log, analyte, loaded, left)
-  }
-
-  prove (plan.is_between_calibrations() and plan.follows_any())
-    == rules.is_calibration_due(log, left)
-  prove every analyte in 0..plan.worklists.size {
-    plan.doubt.has(analyte) == rules.stays_in_doubt(log, analyte, left)
   } by {
     curve_is_known(plan, log, analyte, loaded, left)
   }
@@ -792,17 +770,14 @@ pub proof fn planner_agrees(plan: Planner, log: Journal, loaded: [Vial], left: [
   require plan.tracks(log, loaded), plan.tracks_stock(left, none), has_same_contents(left, loaded)
   claim plan.agrees_with(log, left)
 
-  unfold plan.tracks(log, loaded)
-  prove rules.standard_count(left) == rules.standard_count(loaded)
   prove plan.lists_standards_of(left) and plan.is_made_for(left)
+
   calibration_is_known(plan, log, loaded, left)
   if plan.batch_size > 0 { return }
   spec stays_dirty = if rules.can_rinse(log, left) { AnalyteSet {} } else { log.dirty }
   prove every analyte in 0..plan.worklists.size {
     plan.has_work(analyte, left, stays_dirty) == rules.has_work(log, analyte, left)
   } by {
-    prove plan.can_rerun_cleanly(analyte, stays_dirty)
-      == rules.can_rerun_cleanly(log, analyte, left)
     worklist.work_is_known(plan.worklists[analyte], log, analyte, left)
   }
 }
