@@ -2,8 +2,9 @@
 
 A library for the C program of a water testing instrument. It chooses each vial of an overnight run,
 inserts calibrations, checks, rinses and dilutions, reruns what a failed check puts in doubt, and
-says which results can be released by morning. Your program moves the needle, fits the calibration
-curve and keeps the clock.
+says which results can be released by morning. A run reads up to 32 analytes, such as lead and
+copper, from each draw. Your program moves the needle, fits the calibration curves and keeps the
+clock.
 
 ## Try it
 
@@ -12,12 +13,15 @@ curve and keeps the clock.
       dist/c/director_rt.c dist/c/libdirector.a -pthread -lm -o dist/overnight
     dist/overnight
 
-That runs a tray on a simulated instrument that partly clogs in the night. It prints each step, and
-then the morning's report, which includes:
+That measures lead and copper on a simulated instrument that partly clogs in the night. It prints
+each step, and then the morning's report, which includes:
 
-    old service line  released    82690 ng/L
-    farm well         MEASURE AGAIN: no passing check after it
-    pipe scale        FLAGGED   3515400 ng/L, may carry traces
+    old service line  lead    released    82690 ng/L
+    old service line  copper  released      150 µg/L
+    farm well         lead    MEASURE AGAIN: no passing check after it
+    farm well         copper  MEASURE AGAIN: no passing check after it
+    pipe scale        lead    FLAGGED   3519000 ng/L, may carry traces
+    pipe scale        copper  released      895 µg/L
 
 ## Call it
 
@@ -25,21 +29,24 @@ Start from hosts/c/overnight.c. dist/c/director.h explains each type and setting
 
 | Call | What it does |
 |-|-|
-| `director_Run_new(&method, vials)` | Starts a run, or says what's wrong with the setup. The tray needs standards, a check and a rinse, and diluent for any dilutions. |
-| `director_Run_next(&run, seconds_left)` | Gives the next step (a vial, its microliters and any diluent), or why the run has finished. |
-| `director_Run_report(&run, &reading)` | Takes that step's reading: a value, saturated or lost. Don't correct it for dilution. |
-| `director_Run_outcome(&run, vial)` | Says whether a sample is pending, released, flagged or to be measured again. |
+| `director_Run_new(&method, vials)` | Starts a run, or says what's wrong with the setup. The method lists the analytes. The tray needs standards and a check, each with a concentration of every analyte, a rinse, and diluent for any dilutions. |
+| `director_Run_next(&run, seconds_left)` | Gives the next step (a vial, its microliters, any diluent and the analytes that it's for), or why the run has finished. Free it with `director_drop_Next`. |
+| `director_Run_report(&run, readings)` | Takes that step's reading of every analyte: a value, saturated or lost. Don't correct them for dilution. |
+| `director_Run_outcome(&run, vial, analyte)` | Says whether one analyte of a sample is pending, released, flagged or to be measured again. |
 | `director_Run_stop(&run)` | Ends the run early. |
 | `director_Run_journal(&run)`, `director_Run_vials(&run)` | Show every measurement, and what each vial has left. A result names its measurement and its two checks in the journal. |
+| `director_AnalyteSet_has(&set, analyte)` | Reads a step's `analytes`, or a journal entry's `traces` or `doubt`. |
 | `director_drop_Run(&run)` | Frees the run. |
 
-Concentrations are whole numbers in one unit of your choice. A run lives in memory, and is for one
-thread at a time. A `kind` that isn't one of the header's constants aborts the process, unless the
-call is inside `director_TRY`. NOTES.md has the rules for reruns, rinses and dilutions.
+Concentrations are whole numbers, in a unit that you choose for each analyte. Fit each analyte's
+curve by itself, since the last calibration may be finished for some after others have been dropped.
+A run lives in memory, and is for one thread at a time. A `kind` that isn't one of the header's
+constants aborts the process, unless the call is inside `director_TRY`. NOTES.md has the rules for
+reruns, rinses and dilutions.
 
-If a result is flagged, the journal shows why: its entry has `is_calibration_in_doubt`, or it or one
-of its checks has `may_carry_traces`. Never show `too_low_to_trust` as a low result, since that
-sample may be the strongest on the tray.
+If a result is flagged, the journal shows why: its analyte is in its entry's `doubt`, or in the
+`traces` of that entry or of one of its checks. Never show `too_low_to_trust` as a low result, since
+that sample may be the strongest on the tray.
 
 ## What's proved
 
@@ -48,32 +55,42 @@ director.h that `stet release` writes lists the claims as proved. `stet build` p
 its header says so.
 
 **Results**
+
+Each of these holds for each analyte, by its own readings and limits. So one analyte's passing check
+or clean rinse never counts for another.
 - A released or flagged result lies between two passing checks, with no standard and no other check
   between them.
-- Every check and sample is read under a whole calibration: each standard vial once, weakest first,
-  each giving a number. No check has failed since, and no other calibration has been begun.
+- Every check and sample that's for the analyte is read under a whole calibration: each standard
+  vial once, weakest first, each giving a number. No check has failed since, and no other
+  calibration has been begun.
 - A result is a reading from that sample's vial, no higher than the top of the range, times the
   dilution. The microliters that were asked for make exactly that dilution.
+- A result comes only from a draw that was for its analyte. It's only diluted if that analyte had
+  read above the range, in an earlier draw of that sample that was for it too.
 - No result, released or flagged, is too low to trust. None is below minus `clean_within`, and a
   diluted one is at least half the top of the range, times the dilution one step before its own.
 - A result isn't released if it, or either of its checks, came after a strong vial with no clean
   rinse in between.
 - Nor is it released from a calibration in doubt, which is one that was begun after a strong vial
-  with no clean rinse in between. A restart after a lost or saturated standard is let off, if the
-  broken calibration wasn't in doubt. So any such vial before a released result's calibration was
-  a standard or a rinse, and never a sample or a check.
+  with no clean rinse in between. A restart is let off if it follows a standard that gave no number
+  for any one analyte, and the broken calibration wasn't in doubt. So any such vial before a
+  released result's calibration was a standard or a rinse, and never a sample or a check.
 - A sample that has a reading which meets all of those is released, and its result never changes.
 - Any other sample is pending until the run ends, and no longer. It's then flagged if its latest
   confirmed reading is neither too high nor too low. Otherwise its reason is what went wrong with
-  its last try.
+  the last draw that was for the analyte.
 
 **Steps**
-- Each step draws from a vial of the kind and the concentration that it names.
+- Each step draws from a vial of the kind and the concentrations that it names.
 - No vial is asked for more microliters than it has left, counting from the volumes that you gave.
+- Each step is for at least one analyte, and for none that's been dropped. An analyte is dropped
+  exactly when it has no good calibration, in use or under way, and no other can be begun.
 - A sample only goes on a needle that may carry traces once the rinses give up or run out. So does
   a check or the start of a calibration, unless there's only the time for that check. A clean
-  needle is never rinsed, and no rinse interrupts a calibration.
-- The method's limits on calibrations, batches, rinses, tries and dilution are kept.
+  needle is never rinsed, and no rinse interrupts a calibration. Traces of any analyte count here,
+  unless it's been dropped.
+- The method's limits on calibrations, batches, rinses, tries and dilution are kept. There are never
+  more than two checks with no sample or standard between them.
 
 **The ending**
 - A run starts exactly when its method and tray are sound. It ends within a number of steps that
@@ -85,14 +102,16 @@ its header says so.
   step takes longer than `seconds_per_step`, the time is always there, and the run ends by the
   deadline (proved.stet).
 - Unless you stop it, a run ends as `complete` exactly when no sample is waiting for a check, and
-  none has the tries and the solutions for the measurement that it needs: a first reading, a
+  none has the tries and the solutions for a measurement that any analyte needs: a first reading, a
   dilution, another after one that's too low, or a clean rerun. On a dirty needle, a clean rerun
   also takes a rinse that `max_rinses` still allows, and there can be none while a calibration in
   doubt is in use. If it ends for lack of time, calibrations, a standard or check solution, it
   really lacks that. With no deadline, it never lacks time.
-- A run isn't `complete` while a sample's latest confirmed reading may carry traces, even one that's
-  too high or too low, and there are the tries, the solutions and a rinse to repeat that
-  measurement, unless the calibration in use is in doubt.
+- A run ends once nothing more can be done for the analytes that haven't been dropped, and it never
+  ends sooner for lack of calibrations or of a standard.
+- A run isn't `complete` while a sample's latest confirmed reading of an analyte may carry traces,
+  even one that's too high or too low, and there are the tries, the solutions and a rinse to repeat
+  that measurement, unless that analyte's calibration in use is in doubt.
 - `next`, `report`, `stop` and `outcome` return, and don't panic.
 
 ## Where the proofs stop
@@ -113,16 +132,20 @@ its header says so.
 ## What's only tested
 
 - Which of the allowed steps comes next: that samples go in tray order, that one whose traces
-  outlast the rinses goes last, that each dilution is the next one up or one step back, and that no
-  sample is rerun without need, or for traces under a calibration in doubt. The same goes for which
-  spare vial is used, and which ending is given when two are true. Examples test these. So do
-  thousands of generated nights, with up to six standards and steps that overrun, in which each step
-  has to pass an auditor and match a plain model (model.tests).
+  outlast the rinses goes last, that each dilution is the next one up or one step back, that a draw
+  is at the least dilution that's needed and for all the analytes that need it, that a failure in
+  one analyte recalibrates before the others go on, when an extra check is made, and that no sample
+  is rerun without need, or for traces under a calibration in doubt. The same goes for which spare
+  vial is used, and which ending is given when two are true. Examples test these. So do thousands of
+  generated nights, with one to four analytes (a few have 32), up to six standards and steps that
+  overrun, in which each step has to pass an auditor and match a plain model (model.tests).
   A rinse or a calibration can still be wasted, if the time or the check solution then runs out.
-- Which fault is named when a setup is refused.
+- Which fault and which analyte are named when a setup is refused.
 - Accuracy. Over 3,000 simulated nights with drift, clogs, carryover and lost readings, each
   released result is compared with what was really in the vial. One more night has 10,000 samples.
   Another 1,000 have traces that wash out slowly. They leave out the results that come after a
-  calibration in doubt has been replaced, for the limit that's given above.
-- Speed. A call's time grows with the tray, and so a night's grows with its square. A night of
-  10,000 samples takes a few seconds of computing at most, whichever solution runs out.
+  calibration in doubt has been replaced, for the limit that's given above. All of that is done for
+  lead alone, and again for lead and copper.
+- Speed. A call's time grows with the tray and the analytes, and so a night's grows with the square
+  of the tray. A night of 10,000 samples takes a few seconds of computing at most for each analyte,
+  whichever solution runs out. slow/largest.sh tries that with 32.

@@ -4,7 +4,7 @@ import ./analytes { AnalyteSet }
 import ./tray { Concentration, Draw }
 
 // One standard of a calibration. The instrument forgets its old curves at the first point, and fits
-// the new ones after the last.
+// the new ones after the last. It fits each analyte's by itself, since one may have been dropped.
 pub data Point { known: List<Concentration>, is_first: Bool, is_last: Bool }
 
 // A check comes with its known concentration of each analyte.
