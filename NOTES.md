@@ -3,8 +3,8 @@
 ## Open questions
 - What if a standard gives no number for copper alone, and no other calibration can be begun? Copper
   counts as having failed and is dropped, and the calibration is finished for lead, since bad copper
-  mustn't end the night. So the instrument has to fit each analyte's curve by itself. The alternative
-  is to end the run there.
+  mustn't end the night. So the instrument has to fit each analyte's curve by itself. The
+  alternative is to end the run there.
 - A sample can follow an extra check that may itself carry traces, for another analyte. If it's a
   rerun for that analyte, it's still made, though it uses a try and can't be released. Another check
   follows at once, and then another rerun. The alternative is a second extra check.
@@ -81,7 +81,8 @@ These are written for one analyte.
   the rinses have read since. Its entry in the journal has `is_calibration_in_doubt`.
 - Under a calibration in doubt, first readings, dilutions, rinses and checks go on as usual, but no
   sample is rerun for traces, and the run can end as complete. Doubt orders no extra calibration.
-- When a calibration in doubt fails a check, another is made even if only reruns for traces are left.
+- When a calibration in doubt fails a check, another is made even if only reruns for traces are
+  left.
 - The range can't reach above the highest standard.
 - Each calibration is followed by a rinse and a check before any sample.
 - A lost or saturated check has failed. A failed check isn't repeated: it orders a recalibration.

@@ -778,8 +778,33 @@ pub proof fn planner_agrees(plan: Planner, log: Journal, loaded: [Vial], left: [
   prove every analyte in 0..plan.worklists.size {
     plan.has_work(analyte, left, stays_dirty) == rules.has_work(log, analyte, left)
   } by {
-    worklist.work_is_known(plan.worklists[analyte], log, analyte, left)
+    work_is_known(plan, log, analyte, loaded, left, stays_dirty)
   }
+}
+
+// This is a lemma of its own since, among all that the planner tracks, it takes a long search.
+proof fn work_is_known(
+  plan: Planner,
+  log: Journal,
+  analyte: Size,
+  loaded: [Vial],
+  left: [Vial],
+  stays_dirty: AnalyteSet,
+) {
+  require plan.method == log.method,
+    analyte < log.method.analytes.size,
+    analyte < plan.worklists.size
+  require has_same_contents(left, loaded), rules.unchecked_samples(log.entries) == 0
+
+  spec list = plan.worklists[analyte]
+
+  require list.tracks_tries(log, loaded), list.tracks_needs(log, analyte)
+  require plan.can_rerun_cleanly(analyte, stays_dirty)
+    == rules.can_rerun_cleanly(log, analyte, left)
+
+  claim plan.has_work(analyte, left, stays_dirty) == rules.has_work(log, analyte, left)
+
+  worklist.work_is_known(list, log, analyte, left)
 }
 
 // All that a Run claims of a step that it gives.
