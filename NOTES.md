@@ -1,13 +1,7 @@
 # Notes
 
 ## Open questions
-- What if a standard gives no number for copper alone, and no other calibration can be begun? Copper
-  counts as having failed and is dropped, and the calibration is finished for lead, since bad copper
-  mustn't end the night. So the instrument has to fit each analyte's curve by itself. The
-  alternative is to end the run there.
-- A sample can follow an extra check that may itself carry traces, for another analyte. If it's a
-  rerun for that analyte, it's still made, though it uses a try and can't be released. Another check
-  follows at once, and then another rerun. The alternative is a second extra check.
+None.
 
 ## Rules that must always hold
 Each of these holds for each analyte, by its own readings, checks, traces and doubt.
@@ -28,6 +22,23 @@ Each of these holds for each analyte, by its own readings, checks, traces and do
 10. **No vouching.** One analyte's passing check or clean rinse never counts for another.
 11. **Only its own draws.** A result comes only from a draw that was for its analyte, so it's never
     diluted for another's sake.
+12. **Only what was ordered.** A sample is never drawn for an analyte that it didn't order, and
+    never gets a result, a flag or a request to measure again for one.
+13. **No order means all.** Ordering every analyte gives the same steps and outcomes as giving no
+    order.
+
+## Orders
+- A sample may come with an order, which is the analytes that it's to be tested for.
+- A setup is refused if an order is empty, or names an analyte that the run doesn't follow. The
+  refusal names the vial.
+- A sample's outcome for an analyte that it didn't order is *not ordered*, from the start of the run
+  and however it ends.
+- What wasn't ordered isn't work that's left to do. So a run can end as complete after dropping an
+  analyte, if no sample that ordered it still needs it.
+- A sample can leave traces of an analyte that it didn't order, and they could reach a check or the
+  next sample. So they're rinsed away, and if they outlast the rinses, it waits for the others.
+- Standards and checks take no account of orders. Even an analyte that no sample ordered can call
+  for a recalibration or an extra check.
 
 ## Several analytes
 - A run follows 1 to 32 analytes, numbered from 0. Each has its own unit, top of range, check
@@ -37,8 +48,9 @@ Each of these holds for each analyte, by its own readings, checks, traces and do
   A refusal that's about one analyte names it.
 - A report has a reading for every analyte. One with the wrong count is refused and changes nothing.
 - A sample has an outcome for each analyte. A reason describes the last draw that was for it.
-- Each analyte of a sample needs the measurement that the other rules give it. The sample is drawn
-  at the least of those dilutions that can be made, for all the analytes that need that one now.
+- Each analyte that a sample ordered needs the measurement that the other rules give it. The sample
+  is drawn at the least of those dilutions that can be made, for all the analytes that need that one
+  now.
 - For any other analyte, that draw gives no result and calls for nothing, but it can leave traces.
 - A draw is one try of the sample, however many analytes it's for.
 - A standard, a check or a rinse is for every analyte that hasn't been dropped.
@@ -50,6 +62,8 @@ Each of these holds for each analyte, by its own readings, checks, traces and do
   rinse after it read clean for that one. The whole sample then waits for the others.
 - A check that may carry traces gets one extra check at most before the next sample. It's made if
   the needle is then clean for any analyte that the first may have carried traces of.
+- The extra check may itself carry traces of another analyte. A rerun for that analyte is still
+  made, though it uses a try and can't be released. A check follows at once, and then another rerun.
 - A check passes or fails for each analyte. Its batch stands for those that passed, and is discarded
   for the others. A failure in any orders a recalibration of all.
 - A standard that gives no number for any one analyte starts the calibration again. That's a restart
@@ -57,12 +71,14 @@ Each of these holds for each analyte, by its own readings, checks, traces and do
 - If the calibrations or a standard have run out, so that none can be begun, the analytes that
   failed are dropped and the run goes on with the rest. No draw is for a dropped analyte, and its
   later checks and traces order nothing. What it has had released stands.
+- That goes for a standard that gives no number for some analytes, too: they're dropped, and the
+  calibration is finished for the rest. So the instrument has to fit each analyte's curve by itself.
 - The run ends once nothing more can be done for any analyte that's left. If a dropped one has work
   that the tries and the solutions would then still allow, the run ends as if it needed a
   calibration: for lack of time, check solution, calibrations or a standard, in that order.
 
 ## Other rules
-These are written for one analyte.
+These are written for one analyte, and the samples that ordered it.
 
 - The instrument fits the curve. The library says which standards to measure, and is then told
   concentrations.
