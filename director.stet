@@ -166,7 +166,9 @@ export fn Run.next(edit self, seconds_left: Int) -> Next fails OutOfTurn {
   claim if old @state is :ready and @state is :finished(:complete) {
     every vial, held in @tray.vials {
       every analyte in 0..@log.method.analytes.size {
-        if held.contents is :sample { not rules.is_owed_a_rerun(@log, analyte, @tray.vials, vial) }
+        if held.contents is :sample(_) {
+          not rules.is_owed_a_rerun(@log, analyte, @tray.vials, vial)
+        }
       }
     }
   }
@@ -278,7 +280,7 @@ export fn Run.outcome(self, vial: Int, analyte: Int) -> Outcome? {
   claim (result is not none)
     == (0 <= analyte < @log.method.analytes.size
       and @tray.vials.get(vial) is some(held)
-      and held.contents is :sample)
+      and held.contents is :sample(_))
 
   // **Between checks,** **the right number** and **only its own draws.**
   claim if result is some(:released(found) | :flagged(found)) {
@@ -344,7 +346,7 @@ export fn Run.outcome(self, vial: Int, analyte: Int) -> Outcome? {
     not rules.has_result(@log, analyte, vial) and rules.is_true_reason(@log, analyte, vial, reason)
   }
 
-  if (try @tray.vials.get(vial)).contents is not :sample { return none }
+  if (try @tray.vials.get(vial)).contents is not :sample(_) { return none }
   if not 0 <= analyte < @log.method.analytes.size { return none }
   judged = release.outcome(@log, analyte, vial, is_run_over: @state is :finished(_))
   proof if judged is :released(found) | :flagged(found) {

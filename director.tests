@@ -285,7 +285,7 @@ test "the largest dose and dilution ask for no more than a vial holds" {
     :rinse,
     :check([500]),
     :check([500]),
-    :sample,
+    :sample(none),
   ]
   var run = Run(method, kinds.map(contents => Vial { contents, microliters: most }))
   expect run.play([("s6", :saturated)]) == "std1000 rinse check s6 rinse check"

@@ -29,7 +29,7 @@ pub fn full(contents: Contents) -> Vial { Vial { contents, microliters: 10_000 }
 
 // The samples come first, so they are vials 0, 1, 2 and so on.
 pub fn tray_of(samples: Size) -> List<Vial> {
-  List.filled(samples, full(:sample)) + [
+  List.filled(samples, full(:sample(none))) + [
     full(:standard([1000])),
     full(:standard([0])),
     full(:check([500])),
@@ -77,7 +77,7 @@ pub fn demo_tray(samples: Size) -> List<Vial> {
     :rinse,
     :diluent,
   ]
-  plenty_of(List.filled(samples, Contents.sample) + supplies)
+  plenty_of(List.filled(samples, Contents.sample(none)) + supplies)
 }
 
 pub const lead = 0
@@ -93,8 +93,16 @@ pub fn metals_tray(samples: Size) -> List<Vial> {
     :rinse,
     :diluent,
   ]
-  plenty_of(List.filled(samples, Contents.sample) + supplies)
+  plenty_of(List.filled(samples, Contents.sample(none)) + supplies)
 }
+
+// A sample that's to be tested for just these analytes.
+pub fn ordering(analytes: [Int]) -> Contents {
+  :sample(AnalyteSet.of(32, analyte => analytes.has(analyte)))
+}
+
+// Here the samples come last, from vial 6 on.
+pub fn metals_tray_with(samples: [Contents]) -> List<Vial> { metals_tray(0) + plenty_of(samples) }
 
 fn plenty_of(kinds: [Contents]) -> List<Vial> {
   kinds.map(contents => Vial { contents, microliters: 100_000 })

@@ -59,6 +59,8 @@ pub data BadSetting { setting: Setting, analyte: Size? = none }
 
 pub data BadConcentration { vial: Size, analyte: Size }
 
+pub data UnknownAnalyte { vial: Size, analyte: Size }
+
 // Why a run can't start.
 pub type SetupError =
   | bad_setting(BadSetting)
@@ -74,6 +76,10 @@ pub type SetupError =
   | wrong_concentration_count(Size)
   // Each of these two standard vials is the stronger in some analyte, so neither can go first.
   | crossed_standards(Size, Size)
+  // This vial is a sample whose order has no analytes in it.
+  | empty_order(Size)
+  // The vial is a sample whose order names an analyte that the method doesn't have.
+  | unknown_analyte(UnknownAnalyte)
 
 pub fn Method.setup_error(self, vials: [Vial]) -> SetupError? {
   claim (result is none) == (rules.is_sound_method(self) and rules.is_sound_tray(self, vials))
@@ -89,7 +95,7 @@ pub fn Method.setup_error(self, vials: [Vial]) -> SetupError? {
   if @crossed_standards(vials) is some((first, second)) { return :crossed_standards(first, second) }
   if not vials.any(vial => vial.contents is :check(_)) { return :no_check_vial }
   if not vials.any(vial => vial.contents is :rinse) { return :no_rinse_vial }
-  none
+  @bad_order(vials)
 }
 
 fn Method.bad_setting(self) -> BadSetting? {
@@ -133,7 +139,7 @@ fn Method.bad_concentration(self, vials: [Vial]) -> BadConcentration? {
       is_bad = match held.contents {
         :standard(known) => known[analyte] < 0
         :check(known) => not 1 <= known[analyte] <= limits.top_of_range
-        :empty | :sample | :rinse | :diluent => false
+        :empty | :sample(_) | :rinse | :diluent => false
       }
 
       if is_bad { return BadConcentration { vial, analyte } }
@@ -168,6 +174,20 @@ fn Method.crossed_standards(self, vials: [Vial]) -> (Size, Size)? {
     })
 
     if first is some(found) { return (found, second) }
+  }
+
+  none
+}
+
+fn Method.bad_order(self, vials: [Vial]) -> SetupError? {
+  claim (result is none) == rules.has_possible_orders(self, vials)
+
+  for vial, held in vials {
+    :sample(some(order)) = held.contents else continue
+    if order.is_empty() { return :empty_order(vial) }
+    for analyte in @analytes.size..max_analytes {
+      if order.has(analyte) { return :unknown_analyte(UnknownAnalyte { vial, analyte }) }
+    }
   }
 
   none

@@ -1,5 +1,5 @@
 import ./fixtures { copper, copper_limits, full, lead, lead_limits, metals, metals_tray }
-import ./fixtures { tray_of, usual, usual_limits }
+import ./fixtures { metals_tray_with, ordering, tray_of, usual, usual_limits }
 
 expect usual.setup_error(tray_of(3)) is none
 expect usual.setup_error(tray_of(0)) is none
@@ -92,6 +92,25 @@ test "no standard is stronger than another in one analyte and weaker in a second
   // They may be equally strong in either.
   vials[2].contents = :standard([50_000, 2000])
   expect metals.setup_error(vials) is none
+}
+
+fn setup_error_ordering(analytes: [Int]) -> SetupError? {
+  metals.setup_error(metals_tray_with([ordering([lead]), ordering(analytes)]))
+}
+
+test "an order may have any of the run's analytes" {
+  expect setup_error_ordering([copper]) is none and setup_error_ordering([lead, copper]) is none
+}
+
+test "an empty order is refused, and its vial is named" {
+  expect setup_error_ordering([]) == :empty_order(7)
+}
+
+test "so is one that names an analyte that the run doesn't follow" {
+  analyte = each(2, 31)
+  expect setup_error_ordering([lead, analyte])
+    == :unknown_analyte(UnknownAnalyte { vial: 7, analyte })
+  expect setup_error_ordering([analyte]) == :unknown_analyte(UnknownAnalyte { vial: 7, analyte })
 }
 
 test "the dilution before another is the step that it was reached from" {

@@ -252,7 +252,7 @@ fn Night.has_outlasted_the_rinses(self, analyte: Size, at: Size) -> Bool {
 fn Night.next_sample(self, analytes: [Size]) -> Step? {
   var last_resort: Step? = none
   for vial, held in @vials {
-    if held.contents is not :sample { continue }
+    if held.contents is not :sample(_) { continue }
     tries = @positions(step => step.purpose is :sample and step.draw.vial == vial)
     if tries.size == @method.max_tries { continue }
     step = @next_draw(vial, tries, analytes) else continue

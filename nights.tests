@@ -62,7 +62,7 @@ fn draw_tray(edit rng: random.Rng, count: Size) -> List<Vial> {
   }
 
   for _ in 0..rng.below(12) {
-    vials.push(Vial { contents: :sample, microliters: u32(rng.below(700)) })
+    vials.push(Vial { contents: :sample(none), microliters: u32(rng.below(700)) })
   }
 
   rng.shuffle(edit vials)
@@ -149,7 +149,7 @@ fn Auditor.watch(edit self, step: Step, readings: [Reading]) {
     }))
     :rinse => expect @rinses <= @method.max_rinses
     :sample => {
-      expect contents == :sample
+      expect contents is :sample(_)
       @watch_sample(step, reading)
     }
   }

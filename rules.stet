@@ -26,13 +26,14 @@ pub spec fn is_sound_method(method: Method) -> Bool {
     }
 }
 
-// The standards can be put in order and cover each range, the checks lie within those, and there's
-// a check and a rinse.
+// The standards can be put in order and cover each range, the checks lie within those, there's a
+// check and a rinse, and each order can be met.
 pub spec fn is_sound_tray(method: Method, vials: [Vial]) -> Bool {
   has_every_concentration(method, vials)
     and has_possible_concentrations(method, vials)
     and covers_every_range(method, vials)
     and has_ordered_standards(vials)
+    and has_possible_orders(method, vials)
     and (any vial in vials { vial.contents is :check(_) })
     and any vial in vials { vial.contents is :rinse }
 }
@@ -76,6 +77,16 @@ pub spec fn has_ordered_standards(vials: [Vial]) -> Bool {
 
 pub spec fn is_no_stronger(one: [Concentration], other: [Concentration]) -> Bool {
   one.size == other.size and every analyte in 0..one.size { one[analyte] <= other[analyte] }
+}
+
+// Each order names some analyte, and only those that the method has.
+pub spec fn has_possible_orders(method: Method, vials: [Vial]) -> Bool {
+  every vial in vials {
+    if vial.contents is :sample(some(order)) {
+      (any analyte in 0..32 { order.has(analyte) })
+        and every analyte in method.analytes.size..32 { not order.has(analyte) }
+    }
+  }
 }
 
 // The entry has a reading of each analyte, and if it's a check, something to compare each with.
@@ -400,7 +411,7 @@ pub spec fn microliters_asked(step: Step, vial: Int) -> Int {
 // will do, at exactly its dilution. Only a sample is diluted.
 pub spec fn is_as_labeled(step: Step, method: Method, vials: [Vial]) -> Bool {
   vial = vials.get(step.draw.vial) else return false
-  if vial.contents != contents_for(step.purpose) { return false }
+  if not is_right_for(vial.contents, step.purpose) { return false }
 
   mixture = Int(step.draw.microliters) * step.dilution
   if not method.dose_microliters <= mixture < method.dose_microliters + Int(step.dilution) {
@@ -414,12 +425,12 @@ pub spec fn is_as_labeled(step: Step, method: Method, vials: [Vial]) -> Bool {
     and other.contents is :diluent
 }
 
-spec fn contents_for(purpose: Purpose) -> Contents {
+spec fn is_right_for(contents: Contents, purpose: Purpose) -> Bool {
   match purpose {
-    :standard(point) => :standard(point.known)
-    :check(known) => :check(known)
-    :rinse => :rinse
-    :sample => :sample
+    :standard(point) => contents == :standard(point.known)
+    :check(known) => contents == :check(known)
+    :rinse => contents is :rinse
+    :sample => contents is :sample(_)
   }
 }
 
@@ -613,7 +624,9 @@ pub spec fn step_limit(method: Method, loaded: [Vial]) -> Int {
   (for_calibrations + for_samples + 1) * (Int(method.max_rinses) + 1)
 }
 
-pub spec fn sample_count(loaded: [Vial]) -> Int { loaded.count(vial => vial.contents is :sample) }
+pub spec fn sample_count(loaded: [Vial]) -> Int {
+  loaded.count(vial => vial.contents is :sample(_))
+}
 
 // The method allows another rinse, and there's solution for it.
 pub spec fn can_rinse(log: Journal, vials: [Vial]) -> Bool {
@@ -720,7 +733,7 @@ pub spec fn is_owed_a_rerun(log: Journal, analyte: Int, left: [Vial], vial: Int)
 
 pub spec fn has_work(log: Journal, analyte: Int, left: [Vial]) -> Bool {
   any vial in 0..left.size {
-    left[vial].contents is :sample and can_do_more_for(log, analyte, left, vial)
+    left[vial].contents is :sample(_) and can_do_more_for(log, analyte, left, vial)
   }
 }
 

@@ -1,5 +1,7 @@
 // The vials on the tray, and how much each has left.
 
+import ./analytes { AnalyteSet }
+
 // A whole number, in a unit that the lab chooses for each analyte, such as ng/L. Noise can make a
 // reading negative.
 pub type Concentration = i32
@@ -7,7 +9,9 @@ pub type Concentration = i32
 // A standard or a check comes with its known concentration of each analyte.
 pub type Contents =
   | empty
-  | sample
+  // A sample comes with its order, which is the analytes that it's to be tested for. With none,
+  // it's tested for all of them.
+  | sample(AnalyteSet?)
   | standard(List<Concentration>)
   | check(List<Concentration>)
   | rinse

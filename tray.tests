@@ -1,6 +1,6 @@
 fn tray_with_a_spare_rinse() -> Tray {
   Tray.new([
-    Vial { contents: :sample, microliters: 900 },
+    Vial { contents: :sample(none), microliters: 900 },
     Vial { contents: :rinse, microliters: 500 },
     Vial { contents: :rinse, microliters: 300 },
   ])

@@ -47,7 +47,7 @@ pub fn Worklist.new(vials: [Vial]) -> Worklist {
 
   var samples = Map<Size, Sample>()
   for position, vial in vials {
-    if vial.contents is :sample { samples[position] = Sample {} }
+    if vial.contents is :sample(_) { samples[position] = Sample {} }
   }
 
   Worklist { samples }
@@ -98,7 +98,7 @@ pub fn Worklist.next_mixture(
 fn mix(tray: Tray, vial: Size, dose: u32, dilution: Dilution, most_diluent: u32) -> Mixture? {
   draw = Draw { vial, microliters: dose.ceil_div(dilution) }
   if not tray.can_supply(draw) { return none }
-  if tray.vials[vial].contents is not :sample { panic("the worklist holds only samples") }
+  if tray.vials[vial].contents is not :sample(_) { panic("the worklist holds only samples") }
   if dilution == 1 { return Mixture { draw } }
 
   microliters = Int(draw.microliters) * (dilution - 1)

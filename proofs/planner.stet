@@ -463,14 +463,14 @@ spec fn Planner.tracks_counts(self, log: Journal, loaded: [Vial]) -> Bool {
     and (@stage is :calibrating or checks == rules.checks_in_a_row(log.entries))
     and draws_only_samples(log.entries, loaded)
     and if @last_sample is some(vial) {
-      @batch_size > 0 and vial < loaded.size and loaded[vial].contents is :sample
+      @batch_size > 0 and vial < loaded.size and loaded[vial].contents is :sample(_)
     }
 }
 
 // The step is a sample on the tray, with a try left and at a dilution that the method allows.
 spec fn is_allowed_try(step: Step, log: Journal, loaded: [Vial]) -> Bool {
   step.draw.vial < loaded.size
-    and loaded[step.draw.vial].contents is :sample
+    and loaded[step.draw.vial].contents is :sample(_)
     and rules.tries_of(log.entries, step.draw.vial) < log.method.max_tries
     and 1 <= step.dilution <= log.method.max_dilution
 }
@@ -922,7 +922,7 @@ proof fn tries_are_limited(log: Journal, loaded: [Vial], end: Int) {
 spec fn draws_only_samples(entries: [Entry], loaded: [Vial]) -> Bool {
   every entry in entries {
     if entry.step.purpose is :sample {
-      loaded.get(entry.step.draw.vial) is some(vial) and vial.contents is :sample
+      loaded.get(entry.step.draw.vial) is some(vial) and vial.contents is :sample(_)
     }
   }
 }

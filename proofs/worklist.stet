@@ -6,7 +6,7 @@ pub spec fn Worklist.has_sample(self, vial: Size) -> Bool { @samples.has(vial) }
 
 pub spec fn Worklist.has_samples_of(self, vials: [Vial]) -> Bool {
   every vial: Size {
-    @samples.has(vial) == (vial < vials.size and vials[vial].contents is :sample)
+    @samples.has(vial) == (vial < vials.size and vials[vial].contents is :sample(_))
   }
 }
 
@@ -30,7 +30,7 @@ spec fn Progress.is_within_limit(self, most: Int) -> Bool {
 // The tray has what the mixture takes, and that makes a dose at exactly its dilution.
 pub spec fn Mixture.can_be_made(self, dose: Int, vials: [Vial]) -> Bool {
   held = vials.get(@draw.vial) else return false
-  if held.contents is not :sample or held.microliters < @draw.microliters { return false }
+  if held.contents is not :sample(_) or held.microliters < @draw.microliters { return false }
 
   total = Int(@draw.microliters) * @dilution
   if not dose <= total < dose + @dilution { return false }
