@@ -346,8 +346,10 @@ export fn Run.outcome(self, vial: Int, analyte: Int) -> Outcome? {
     not rules.has_result(@log, analyte, vial) and rules.is_true_reason(@log, analyte, vial, reason)
   }
 
-  if (try @tray.vials.get(vial)).contents is not :sample(_) { return none }
+  contents = (try @tray.vials.get(vial)).contents
+  if contents is not :sample(_) { return none }
   if not 0 <= analyte < @log.method.analytes.size { return none }
+  if not contents.has_ordered(analyte) { return :not_ordered }
   judged = release.outcome(@log, analyte, vial, is_run_over: @state is :finished(_))
   proof if judged is :released(found) | :flagged(found) {
     planner.result_is_sound(@plan, @log, analyte, @loaded, vial, found)

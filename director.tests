@@ -413,6 +413,7 @@ fn Run.verdicts(edit self) -> List<Text> {
       :flagged(found) => "flagged {found.concentration}"
       :measure_again(reason) => reason.name
       :pending => "pending"
+      :not_ordered => "not_ordered"
     })
   }
 

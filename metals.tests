@@ -1,10 +1,11 @@
 // Nights that measure lead and copper together. A pair of numbers is always lead and then copper.
 
 import ./director { Run }
-import ./fixtures { copper, full, lead, metals, metals_tray }
+import ./fixtures { copper, full, lead, metals, metals_tray, metals_tray_with, ordering }
 import ./method { Method }
 import ./release { Result }
 import ./step { Reading, Step }
+import ./tray { Vial }
 
 type Surprise = (Str, List<Reading>)
 
@@ -25,7 +26,7 @@ const check_each = Method { ..metals, samples_between_checks: 1 }
 fn play(edit run: Run, surprises: [Surprise] = [], steps: Int = 100) -> Text {
   var names = List<Text>(), used = 0
   while names.size < steps and run.next(no_deadline) is :measure(step) {
-    name = name_of(step)
+    name = name_of(step, run.vials())
     if surprises.get(used) is some((surprised, readings)) and surprised == name {
       run.report(readings)
       used += 1
@@ -41,12 +42,13 @@ fn play(edit run: Run, surprises: [Surprise] = [], steps: Int = 100) -> Text {
 }
 
 // "A" is the first sample, drawn for both. "A/10:Cu" is drawn at ten times, for copper alone.
-fn name_of(step: Step) -> Text {
+fn name_of(step: Step, vials: [Vial]) -> Text {
+  samples_before = vials[..step.draw.vial].count(vial => vial.contents is :sample(_))
   what = match step.purpose {
     :standard(point) => "std{point.known[lead]}"
     :check(_) => "check"
     :rinse => "rinse"
-    :sample => "{["A", "B", "C"][step.draw.vial]}"
+    :sample => "{["A", "B", "C"][samples_before]}"
   }
 
   dilution = if step.dilution > 1 { "/{step.dilution}" } else { "" }
@@ -70,6 +72,7 @@ fn verdict(run: Run, vial: Size) -> Text {
       :flagged(found) => "flagged {found.concentration}"
       :measure_again(reason) => "{reason.name}"
       :pending => "pending"
+      :not_ordered => "not_ordered"
     })
     .join("/")
 }
@@ -317,4 +320,106 @@ test "but not if it gives no number for either" {
   var run = Run(one_calibration, metals_tray(1))
   expect play(edit run, [("std5000", [:lost, :lost])]) == "std0 std5000"
   expect run.next(no_deadline) == :finished(:out_of_calibrations)
+}
+
+// Orders. On these trays, A is vial 6 and B is vial 7.
+
+const for_lead = ordering([lead])
+const for_copper = ordering([copper])
+
+test "each sample is drawn for what it ordered, and for everything if it has no order" {
+  var run = Run(metals, metals_tray_with([for_lead, for_copper, :sample(none)]))
+  expect play(edit run, [reads("A:Pb", 300, 120), reads("B:Cu", 4200, 80), reads("C", 700, 90)])
+    == "{start} A:Pb B:Cu C check"
+  expect [6, 7, 8].map(vial => verdict(run, vial))
+    == ["300/not_ordered", "not_ordered/80", "700/90"]
+  expect run.journal()[5].readings == [:value(300), :value(120)] and is_complete(edit run)
+}
+
+test "a sample isn't diluted or drawn again for what it didn't order, whatever that reads" {
+  // Copper that may be strong is still rinsed away.
+  (of_copper, after) = each(
+    (Reading.value(5000), "rinse check"),
+    (Reading.value(-40), "check"),
+    (Reading.saturated, "rinse check"),
+    (Reading.lost, "rinse check"),
+  )
+
+  var run = Run(metals, metals_tray_with([for_lead]))
+  expect play(edit run, [("A:Pb", [:value(300), of_copper])]) == "{start} A:Pb {after}"
+  expect run.vials()[5].microliters == 100_000 and run.vials()[6].microliters == 99_000
+  expect verdict(run, 6) == "300/not_ordered" and is_complete(edit run)
+}
+
+test "it's diluted for what it did order" {
+  var run = Run(metals, metals_tray_with([for_copper]))
+  expect play(edit run, [reads("A:Cu", 300, 5000), reads("A/10:Cu", 30, 510)])
+    == "{start} A:Cu rinse A/10:Cu rinse check"
+  expect verdict(run, 6) == "not_ordered/5100" and is_complete(edit run)
+}
+
+test "a check that fails for copper reruns only the samples that ordered it" {
+  var run = Run(metals, metals_tray_with([for_lead, ordering([lead, copper])]))
+  batch = [reads("A:Pb", 300, 120), reads("B", 700, 90), reads("check", 15_000, 691)]
+  expect play(edit run, batch, steps: 8) == "{start} A:Pb B check"
+  expect verdict(run, 6) == "300/not_ordered" and verdict(run, 7) == "700/pending"
+  expect play(edit run, [reads("B:Cu", 720, 95)]) == "{start} B:Cu check"
+  expect verdict(run, 6) == "300/not_ordered" and verdict(run, 7) == "700/95"
+  expect is_complete(edit run)
+}
+
+test "a run is complete after dropping an analyte that no sample ordered" {
+  var run = Run(one_calibration, metals_tray_with([for_lead, for_lead]))
+  expect play(edit run, [reads("A:Pb", 300, 120), bad_copper, reads("B:Pb", 4200, 80)])
+    == "{start} A:Pb check B:Pb check:Pb"
+  expect verdict(run, 6) == "300/not_ordered" and verdict(run, 7) == "4200/not_ordered"
+  expect is_complete(edit run)
+}
+
+test "a sample that ordered only a dropped analyte is never drawn" {
+  var run = Run(one_calibration, metals_tray_with([for_lead, for_copper]))
+  expect play(edit run, [reads("A:Pb", 300, 120), bad_copper]) == "{start} A:Pb check"
+  expect verdict(run, 6) == "300/not_ordered" and verdict(run, 7) == "not_ordered/not_measured"
+  expect run.next(no_deadline) == :finished(:out_of_calibrations)
+}
+
+test "what wasn't ordered is known from the start, and however the run ends" {
+  var run = Run(metals, metals_tray_with([for_lead]))
+  expect verdict(run, 6) == "pending/not_ordered"
+  run.stop()
+  expect verdict(run, 6) == "not_measured/not_ordered"
+  expect run.outcome(6, 2) is none and run.outcome(4, each(lead, copper)) is none
+}
+
+test "traces of what one sample didn't order still count against the next" {
+  var run = Run(metals, metals_tray_with([for_lead, for_copper]))
+  traces = [reads("A:Pb", 300, 1500)] + three_rinses(0, 40)
+  expect play(edit run, traces + [reads("B:Cu", 700, 90), reads("B:Cu", 720, 60)])
+    == "{start} A:Pb rinse rinse rinse B:Cu rinse B:Cu check"
+  expect verdict(run, 7) == "not_ordered/60" and is_complete(edit run)
+}
+
+test "but not against one that didn't order it either" {
+  var run = Run(metals, metals_tray_with([for_lead, for_lead]))
+  traces = [reads("A:Pb", 300, 1500)] + three_rinses(0, 40)
+  expect play(edit run, traces + [reads("B:Pb", 700, 90)])
+    == "{start} A:Pb rinse rinse rinse B:Pb rinse check"
+  expect verdict(run, 7) == "700/not_ordered" and is_complete(edit run)
+}
+
+test "a sample waits for the others if its traces outlast the rinses, ordered or not" {
+  var run = Run(one_rinse, metals_tray_with([for_lead, for_lead]))
+  expect play(edit run, [
+    reads("A:Pb", 60_000, 1500),
+    reads("rinse", 0, 40),
+    reads("A/10:Pb", 6000, 150),
+  ]) == "{start} A:Pb rinse B:Pb rinse check A/10:Pb rinse check"
+  expect verdict(run, 6) == "60000/not_ordered" and is_complete(edit run)
+}
+
+test "a check that fails for what no sample ordered still calls for a recalibration" {
+  var run = Run(check_each, metals_tray_with([for_lead, for_lead]))
+  expect play(edit run, [reads("A:Pb", 300, 120), bad_copper])
+    == "{start} A:Pb check {start} B:Pb check"
+  expect is_complete(edit run)
 }

@@ -356,6 +356,7 @@ test "the nights reach every ending and outcome" {
         :flagged(_) => seen.add("flagged")
         :measure_again(reason) => seen.add(reason.name)
         :pending => seen.add("pending")
+        :not_ordered => seen.add("not_ordered")
       }
     }
   }

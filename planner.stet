@@ -80,7 +80,7 @@ pub fn Planner.new(method: Method, tray: Tray) -> Planner {
   }
 
   count = method.analytes.size
-  worklists = List.filled(count, Worklist(vials))
+  worklists = List.filled_by(count, analyte => Worklist(vials, analyte))
   all = AnalyteSet.of(count, _ => true)
   var plan = Planner { method, standards, worklists, followed: all }
   plan.recalibrate_or_drop(all, tray)

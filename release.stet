@@ -34,6 +34,8 @@ pub type Outcome =
   // its calibration is in doubt, and no clean rerun could be had.
   | flagged(Result)
   | measure_again(Reason)
+  // The sample's order leaves this analyte out, so there's nothing to report or to measure again.
+  | not_ordered
 
 pub fn outcome(log: Journal, analyte: Size, vial: Size, is_run_over: Bool) -> Outcome {
   proved require analyte < log.method.analytes.size

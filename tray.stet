@@ -17,6 +17,12 @@ pub type Contents =
   | rinse
   | diluent
 
+// It's a sample that's to be tested for this analyte, which is one of the run's.
+pub fn Contents.has_ordered(self, analyte: Size) -> Bool {
+  :sample(order) = self else return false
+  order is not some(analytes) or analytes.has(analyte)
+}
+
 // `microliters` is what the needle can reach, so leave out the vial's dead volume.
 pub data Vial { contents: Contents, microliters: u32 }
 

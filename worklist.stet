@@ -26,6 +26,8 @@ type Progress {
 }
 
 type Sample {
+  // If it didn't order this analyte, it's never drawn for it.
+  is_ordered: Bool,
   // Every draw counts, whichever analytes it was for.
   tries: Int = 0,
   progress: Progress = Progress {},
@@ -42,12 +44,14 @@ pub data Mixture { draw: Draw, diluent: Draw? = none, dilution: u16 = 1 }
 // The samples are keyed by vial, in the tray's order.
 pub type Worklist { samples: Map<Size, Sample> }
 
-pub fn Worklist.new(vials: [Vial]) -> Worklist {
+pub fn Worklist.new(vials: [Vial], analyte: Size) -> Worklist {
   claim result.has_samples_of(vials) and result.is_new()
 
   var samples = Map<Size, Sample>()
   for position, vial in vials {
-    if vial.contents is :sample(_) { samples[position] = Sample {} }
+    if vial.contents is :sample(_) {
+      samples[position] = Sample { is_ordered: vial.contents.has_ordered(analyte) }
+    }
   }
 
   Worklist { samples }
@@ -84,7 +88,7 @@ pub fn Worklist.next_mixture(
       continue
     }
 
-    if except == vial { continue }
+    if not sample.is_ordered or except == vial { continue }
     if mix(tray, vial, dose, dilution, most_diluent) is some(mixture) { return mixture }
     if not can_rerun_cleanly { continue }
     same = fallback else continue

@@ -11,7 +11,7 @@ pub spec fn Worklist.has_samples_of(self, vials: [Vial]) -> Bool {
 }
 
 pub spec fn Worklist.is_new(self) -> Bool {
-  every _, sample in @samples { sample == Sample {} }
+  every _, sample in @samples { sample == Sample { is_ordered: sample.is_ordered } }
 }
 
 // It has each of the tray's samples, with the number of times that it has been drawn.
