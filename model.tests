@@ -252,10 +252,11 @@ fn Night.has_outlasted_the_rinses(self, analyte: Size, at: Size) -> Bool {
 fn Night.next_sample(self, analytes: [Size]) -> Step? {
   var last_resort: Step? = none
   for vial, held in @vials {
-    if held.contents is not :sample(_) { continue }
+    :sample(order) = held.contents else continue
+    ordered = analytes.filter(analyte => (order else set_of(@analytes())).has(analyte))
     tries = @positions(step => step.purpose is :sample and step.draw.vial == vial)
     if tries.size == @method.max_tries { continue }
-    step = @next_draw(vial, tries, analytes) else continue
+    step = @next_draw(vial, tries, ordered) else continue
     is_sticky = tries.any(at => @analytes().any(analyte => @has_outlasted_the_rinses(analyte, at)))
     if not is_sticky { return step }
     if last_resort is none and @batch_size() == 0 { last_resort = step }

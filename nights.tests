@@ -3,6 +3,7 @@
 // model's.
 
 import random
+import ./analytes { AnalyteSet }
 import ./director { Run }
 import ./fixtures { Measurement, usual }
 import ./method { Analyte, Method }
@@ -36,7 +37,23 @@ fn known_levels(level: Int, count: Size) -> List<i32> {
   List.filled_by(count, analyte => scaled(level, analyte))
 }
 
-fn draw_tray(edit rng: random.Rng, count: Size) -> List<Vial> {
+// What a night's samples order.
+type Orders = not_given | everything | assorted
+
+fn draw_order(edit rng: random.Rng, count: Size, orders: Orders) -> AnalyteSet? {
+  all_bits = 2.pow(count) - 1
+  match orders {
+    :not_given => none
+    :everything => AnalyteSet { bits: u32(all_bits) }
+    :assorted => match rng.below(4) {
+      0 => none
+      1 => AnalyteSet { bits: u32(2.pow(rng.below(count))) }
+      else => AnalyteSet { bits: u32(1 + rng.below(all_bits)) }
+    }
+  }
+}
+
+fn draw_tray(edit rng: random.Rng, count: Size, orders: Orders) -> List<Vial> {
   var supplies: List<Contents> = [
     :standard(known_levels(1000, count)),
     :check(known_levels(500, count)),
@@ -62,7 +79,8 @@ fn draw_tray(edit rng: random.Rng, count: Size) -> List<Vial> {
   }
 
   for _ in 0..rng.below(12) {
-    vials.push(Vial { contents: :sample(none), microliters: u32(rng.below(700)) })
+    order = draw_order(edit rng, count, orders)
+    vials.push(Vial { contents: :sample(order), microliters: u32(rng.below(700)) })
   }
 
   rng.shuffle(edit vials)
@@ -122,6 +140,10 @@ type Auditor {
 }
 
 fn Auditor.limits(self) -> Analyte { @method.analytes[@analyte] }
+
+fn Auditor.is_left_out_by(self, vial: Size) -> Bool {
+  @vials[vial].contents is :sample(some(order)) and not order.has(@analyte)
+}
 
 fn Auditor.watch(edit self, step: Step, readings: [Reading]) {
   is_for_it = step.analytes.has(@analyte)
@@ -221,6 +243,7 @@ fn Auditor.watch_sample(edit self, step: Step, reading: Reading) {
   if not step.analytes.has(@analyte) { return }
 
   // No sample is wasted on a measurement that it doesn't need, or diluted for another's sake.
+  expect not @is_left_out_by(vial)
   expect not @released.has(vial) and not @batch.any(each => each.vial == vial and each.is_clean)
   expect not (@is_in_doubt and @batch.any(each => each.vial == vial))
   expect step.dilution == 1 or @high.has(vial)
@@ -244,13 +267,10 @@ fn Auditor.is_too_low(self, step: Step, found: Int) -> Bool {
 fn Auditor.compare(self, run: Run) {
   expect run.vials() == @vials
   for vial in 0..@vials.size {
-    released = if run.outcome(vial, @analyte) is some(:released(found)) {
-      found.concentration
-    } else {
-      none
-    }
-
+    outcome = run.outcome(vial, @analyte)
+    released = if outcome is some(:released(found)) { found.concentration } else { none }
     expect @released.get(vial) == released
+    expect (outcome is some(:not_ordered)) == @is_left_out_by(vial)
   }
 }
 
@@ -259,7 +279,7 @@ fn Auditor.expect_nothing_left_to_do(self, run: Run) {
   for vial, held in @vials {
     outcome = run.outcome(vial, @analyte) else continue
     is_used_up = (@tries.get(vial) else 0) == @method.max_tries or held.microliters < 100
-    if is_used_up or outcome is :released(_) { continue }
+    if is_used_up or outcome is :released(_) | :not_ordered { continue }
     is_under_doubt = @is_in_doubt and @is_checked and not @is_dropped
     if outcome is :flagged(_) and (not @is_clean or is_under_doubt) { continue }
     expect @high.has(vial)
@@ -272,10 +292,15 @@ fn draw_seconds(edit rng: random.Rng, is_punctual: Bool) -> Int {
   if is_punctual or rng.below(4) > 0 { 30 + rng.below(31) } else { rng.below(400) - 100 }
 }
 
-fn audited_night(seed: u64, is_punctual: Bool = true, count: Size = 1) -> (Run, Ending) {
+fn audited_night(
+  seed: u64,
+  is_punctual: Bool = true,
+  count: Size = 1,
+  orders: Orders = :not_given,
+) -> (Run, Ending) {
   var rng = random.new(seed)
   method = draw_method(edit rng, count)
-  vials = draw_tray(edit rng, count)
+  vials = draw_tray(edit rng, count, orders)
   trouble = rng.below(50).ceil_div(count)
   var run = Run(method, vials), history = List<Measurement>()
   var auditors = List.filled_by(count, analyte => Auditor { method, analyte, vials })
@@ -344,11 +369,35 @@ test "and some with 32" {
   for seed in 0..40 { _ = audited_night(u64(seed), count: 32) }
 }
 
+test "any night with assorted orders passes the audit" (seed: u64, is_punctual: Bool) {
+  _ = audited_night(seed, is_punctual, count: 2 + Int(seed % 3), orders: :assorted)
+}
+
+test "so do thousands of those, and some with 32 analytes" {
+  set_time_limit(120s)
+  for seed in 0..3000 {
+    count = if seed < 20 { 32 } else { 2 + seed % 2 }
+    _ = audited_night(u64(seed), is_punctual: false, count: count, orders: :assorted)
+  }
+}
+
+test "ordering every analyte is the same as giving no order" (seed: u64, is_punctual: Bool) {
+  count = 1 + Int(seed % 4)
+  (plain, plain_ending) = audited_night(seed, is_punctual, count)
+  (ordered, ending) = audited_night(seed, is_punctual, count, orders: :everything)
+  expect ordered.journal() == plain.journal() and ending == plain_ending
+  for vial in 0..plain.vials().size {
+    for analyte in 0..count {
+      expect ordered.outcome(vial, analyte) == plain.outcome(vial, analyte)
+    }
+  }
+}
+
 test "the nights reach every ending and outcome" {
-  count = each(1, 2)
+  (count, orders) = each((1, Orders.not_given), (2, Orders.not_given), (2, Orders.assorted))
   var seen = Set<Text>()
   for seed in 0..500 {
-    (run, ending) = audited_night(u64(seed), count: count)
+    (run, ending) = audited_night(u64(seed), count: count, orders: orders)
     seen.add(ending.name)
     for vial in 0..run.vials().size {
       match run.outcome(vial, count - 1) else continue {
@@ -361,7 +410,8 @@ test "the nights reach every ending and outcome" {
     }
   }
 
-  expect seen.keys().sorted() == [
+  expect seen.has("not_ordered") == (orders is :assorted)
+  expect seen.keys().filter(name => name != "not_ordered").sorted() == [
     "above_range", "complete", "diluted", "flagged", "not_confirmed", "not_measured",
     "out_of_calibrations", "out_of_check_solution", "out_of_standard", "out_of_time",
     "reading_lost", "released", "too_low_to_trust",
