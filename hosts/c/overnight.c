@@ -12,6 +12,9 @@ enum { NIGHT_SECONDS = 8 * 3600 };
 #define CHECK(...) {.kind = director_Contents_check, .check = KNOWN(__VA_ARGS__)}
 #define PLAIN(what) {.kind = director_Contents_##what}
 
+// A plain sample is tested for every metal. An order has a bit for each metal that it asks for.
+#define SAMPLE_FOR(wanted) {.kind = director_Contents_sample, .sample = {.is_some = true, .value = {.bits = wanted}}}
+
 static const struct {
   const char *name;
   director_Vial vial;
@@ -24,7 +27,7 @@ static const struct {
   {"rinse", {PLAIN(rinse), 50000}, 0, 0},
   {"diluent", {PLAIN(diluent), 20000}, 0, 0},
   {"reservoir", {PLAIN(sample), 5000}, 310, 12},
-  {"school fountain", {PLAIN(sample), 5000}, 4200, 480},
+  {"school fountain", {SAMPLE_FOR(1u << LEAD), 5000}, 4200, 480},
   {"old service line", {PLAIN(sample), 5000}, 83000, 150},
   {"library tap", {PLAIN(sample), 5000}, 1150, 95},
   {"clinic", {PLAIN(sample), 5000}, 640, 60},
@@ -74,6 +77,7 @@ static void print_step(int64_t seconds, const director_Step *step, const directo
 }
 
 static void print_outcome(const char *name, int metal, director_Outcome outcome) {
+  if (outcome.kind == director_Outcome_not_ordered) return;
   printf("%-17s %-7s ", name, metals[metal].name);
   switch (outcome.kind) {
     case director_Outcome_released:

@@ -5,7 +5,7 @@
 0:09  rinse                    50         2
 0:12  check                 14993       600
 0:15  reservoir               326        13
-0:18  school fountain        4194       479
+0:18  school fountain        4194       479  not for copper
 0:21  old service line      82790       150
 0:24  rinse                    83         0
 0:27  rinse                    16         0
@@ -81,7 +81,6 @@ The run ended because there was nothing more to do.
 reservoir         lead    released      326 ng/L
 reservoir         copper  released       13 µg/L
 school fountain   lead    released     4194 ng/L
-school fountain   copper  released      479 µg/L
 old service line  lead    released    82690 ng/L
 old service line  copper  released      150 µg/L
 library tap       lead    released     1146 ng/L

@@ -18,6 +18,9 @@ _Static_assert(director_Reason_not_measured == 0 && director_Reason_reading_lost
                  director_Reason_not_confirmed == 2 && director_Reason_above_range == 3 &&
                  director_Reason_too_low_to_trust == 4,
                "a reason's value has changed");
+_Static_assert(director_Outcome_pending == 0 && director_Outcome_released == 1 && director_Outcome_flagged == 2 &&
+                 director_Outcome_measure_again == 3 && director_Outcome_not_ordered == 4,
+               "an outcome's value has changed");
 
 static director_Analyte limits = {.top_of_range = 1000, .check_tolerance_percent = 10, .strong_above = 600, .clean_within = 5};
 
@@ -180,7 +183,51 @@ static void test_each_analyte_has_its_own_outcome(void) {
   director_drop_Run(&made.ok);
 }
 
+static void test_a_sample_is_tested_for_its_order(void) {
+  director_Method method = usual;
+  method.analytes = (director_AnalyteList){(director_Analyte[]){limits, limits}, 2, 0};
+  director_Vial vials[VIAL_COUNT];
+  for (int i = 0; i < VIAL_COUNT; i++) vials[i] = small_tray[i];
+  vials[STANDARD].contents.standard = (director_I32List){(int32_t[]){1000, 1000}, 2, 0};
+  vials[CHECK].contents.check = (director_I32List){(int32_t[]){500, 500}, 2, 0};
+
+  director_AnalyteSetOrNone *order = &vials[SAMPLE].contents.sample;
+  order->is_some = true;
+  director_RunOrSetupError made = director_Run_new(&method, (director_VialSlice){vials, VIAL_COUNT});
+  EXPECT(made.kind == director_RunOrSetupError_failed && made.failed.kind == director_SetupError_empty_order);
+  EXPECT(made.failed.empty_order == SAMPLE);
+
+  order->value.bits = 1u << 0 | 1u << 2;
+  made = director_Run_new(&method, (director_VialSlice){vials, VIAL_COUNT});
+  EXPECT(made.kind == director_RunOrSetupError_failed && made.failed.kind == director_SetupError_unknown_analyte);
+  EXPECT(made.failed.unknown_analyte.vial == SAMPLE && made.failed.unknown_analyte.analyte == 2);
+
+  order->value.bits = 1u << 0;
+  made = director_Run_new(&method, (director_VialSlice){vials, VIAL_COUNT});
+  EXPECT(made.kind == director_RunOrSetupError_ok);
+
+  // These are the standard, a rinse, a check, the sample, a rinse and a check.
+  const int32_t values[][2] = {{1000, 1000}, {0, 0}, {500, 500}, {32, 2500}, {0, 0}, {500, 500}};
+  for (int i = 0; i < 6; i++) {
+    director_Next due = next(&made.ok);
+    EXPECT(due.kind == director_Next_measure && due.measure.analytes.bits == (i == 3 ? 1 : 3));
+    director_drop_Next(&due);
+    director_Reading readings[] = {{.kind = director_Reading_value, .value = values[i][0]},
+                                   {.kind = director_Reading_value, .value = values[i][1]}};
+    EXPECT(director_Run_report(&made.ok, (director_ReadingSlice){readings, 2}).kind == director_NothingOrReportError_ok);
+  }
+
+  director_Next last = next(&made.ok);
+  EXPECT(last.kind == director_Next_finished && last.finished == director_Ending_complete);
+  director_Outcome first = director_Run_outcome(&made.ok, SAMPLE, 0).value;
+  EXPECT(first.kind == director_Outcome_released && first.released.concentration == 32);
+  director_OutcomeOrNone second = director_Run_outcome(&made.ok, SAMPLE, 1);
+  EXPECT(second.is_some && second.value.kind == director_Outcome_not_ordered);
+  director_drop_Run(&made.ok);
+}
+
 int main(void) {
+  test_a_sample_is_tested_for_its_order();
   test_each_analyte_has_its_own_outcome();
   test_a_failed_check_means_a_rerun();
   test_a_high_sample_is_diluted();

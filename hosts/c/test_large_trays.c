@@ -1,5 +1,6 @@
 // Tests that the library keeps up with a tray of 10,000 samples, whatever they read and whichever
-// solution runs out. With an argument, it follows that many analytes in place of one.
+// solution runs out, and with orders too. With an argument, it follows that many analytes in place
+// of one.
 #include <stdio.h>
 #include <stdlib.h>
 #include <time.h>
@@ -37,7 +38,8 @@ static const director_Reading sample_readings[] = {
 
 static size_t analyte_count = 1;
 
-static director_Run start(Stock stock) {
+// With `has_orders`, each sample orders the first analyte alone.
+static director_Run start(Stock stock, bool has_orders) {
   director_Analyte analytes[director_max_analytes];
   int32_t standard[director_max_analytes], check[director_max_analytes];
   for (size_t i = 0; i < analyte_count; i++) {
@@ -47,7 +49,8 @@ static director_Run start(Stock stock) {
   }
 
   static director_Vial vials[VIAL_COUNT];
-  for (int i = 0; i < SAMPLES; i++) vials[i] = (director_Vial){{.kind = director_Contents_sample}, stock.sample};
+  director_Contents sample = {.kind = director_Contents_sample, .sample = {.is_some = has_orders, .value = {.bits = 1}}};
+  for (int i = 0; i < SAMPLES; i++) vials[i] = (director_Vial){sample, stock.sample};
   vials[STANDARD] = (director_Vial){{.kind = director_Contents_standard, .standard = {standard, analyte_count, 0}}, PLENTY};
   vials[CHECK] = (director_Vial){{.kind = director_Contents_check, .check = {check, analyte_count, 0}}, PLENTY};
   vials[RINSE] = (director_Vial){{.kind = director_Contents_rinse}, stock.rinse};
@@ -62,9 +65,9 @@ static director_Run start(Stock stock) {
 }
 
 // Runs a night to its end, and asks for every outcome.
-static bool is_quick(Stock stock, director_Reading of_samples) {
+static bool is_quick(Stock stock, director_Reading of_samples, bool has_orders) {
   clock_t limit = clock() + (clock_t)(MOST_SECONDS * analyte_count) * CLOCKS_PER_SEC;
-  director_Run run = start(stock);
+  director_Run run = start(stock, has_orders);
   while (clock() <= limit) {
     director_NextOrOutOfTurn next = director_Run_next(&run, INT64_MAX);
     if (next.kind != director_NextOrOutOfTurn_ok) abort();
@@ -97,10 +100,18 @@ int main(int argc, char **argv) {
   int status = 0;
   for (int stock = 0; stock < COUNT(stocks); stock++) {
     for (int reading = 0; reading < COUNT(sample_readings); reading++) {
-      if (is_quick(stocks[stock], sample_readings[reading])) continue;
+      if (is_quick(stocks[stock], sample_readings[reading], false)) continue;
       fprintf(stderr, "Too slow with stocks[%d] and sample_readings[%d].\n", stock, reading);
       status = 1;
     }
+  }
+
+  // It takes two analytes for an order to leave one out.
+  if (analyte_count == 1) analyte_count = 2;
+  for (int reading = 0; reading < COUNT(sample_readings); reading++) {
+    if (is_quick(stocks[0], sample_readings[reading], true)) continue;
+    fprintf(stderr, "Too slow with orders and sample_readings[%d].\n", reading);
+    status = 1;
   }
   return status;
 }
