@@ -45,6 +45,10 @@ pub type Run {
   }
   // **Only its own draws.**
   claim every analyte in 0..@log.method.analytes.size { rules.is_diluted_for_itself(@log, analyte) }
+  // **Only what was ordered.**
+  claim every analyte in 0..@log.method.analytes.size {
+    rules.is_always_as_ordered(@log, analyte, @loaded)
+  }
   // **Done by morning.** Each reading adds an entry, so the run ends.
   claim rules.is_within_limits(@log)
   claim @log.entries.size < rules.step_limit(@log.method, @loaded)
@@ -130,6 +134,11 @@ export fn Run.next(edit self, seconds_left: Int) -> Next fails OutOfTurn {
     rules.is_for_those_followed(step, @log, old @tray.vials)
   }
 
+  // **Only what was ordered.**
+  claim if succeeds and result is :measure(step) {
+    every analyte in 0..32 { rules.is_as_ordered(step, analyte, @loaded) }
+  }
+
   // **Done by morning.**
   claim if succeeds and result is :measure(step) {
     rules.fits_the_night(step, @log, old @tray.vials, seconds_left)
@@ -193,6 +202,7 @@ export fn Run.next(edit self, seconds_left: Int) -> Next fails OutOfTurn {
   chosen = @plan.choose(@tray, @log, seconds_left)
   match chosen {
     :measure(step) => {
+      proof planner.step_is_as_ordered(@plan, @log, @loaded, step)
       @tray.withdraw(step.draw)
       if step.diluent is some(draw) { @tray.withdraw(draw) }
       proof planner.stock_is_drawn(@plan, step, old @tray.vials, @tray.vials)
@@ -282,6 +292,11 @@ export fn Run.outcome(self, vial: Int, analyte: Int) -> Outcome? {
       and @tray.vials.get(vial) is some(held)
       and held.contents is :sample(_))
 
+  // **Only what was ordered** has any other outcome, at any time.
+  claim if result is some(judged) {
+    (judged is :not_ordered) == not rules.is_ordered(@loaded, vial, analyte)
+  }
+
   // **Between checks,** **the right number** and **only its own draws.**
   claim if result is some(:released(found) | :flagged(found)) {
     rules.is_supported(@log, analyte, vial, found)
@@ -331,8 +346,8 @@ export fn Run.outcome(self, vial: Int, analyte: Int) -> Outcome? {
     (judged is :released(_)) == rules.has_clean_result(@log, analyte, vial)
   }
 
-  // A sample is pending until it's released or the run ends, and no longer.
-  claim if result is some(judged) and judged is not :released(_) {
+  // What was ordered is pending until it's released or the run ends, and no longer.
+  claim if result is some(judged) and judged is not :released(_) | :not_ordered {
     (judged is :pending) == (@state is not :finished(_))
   }
 

@@ -358,6 +358,23 @@ pub spec fn is_diluted_for_itself(log: Journal, analyte: Int) -> Bool {
   }
 }
 
+// The vial is a sample that either was given no order, or has this analyte in its order.
+pub spec fn is_ordered(vials: [Vial], vial: Int, analyte: Int) -> Bool {
+  held = vials.get(vial) else return false
+  held.contents is :sample(none) or (held.contents is :sample(some(order)) and order.has(analyte))
+}
+
+// **Only what was ordered.** If the step is a sample that's drawn for this analyte, it ordered it.
+pub spec fn is_as_ordered(step: Step, analyte: Int, vials: [Vial]) -> Bool {
+  if step.purpose is :sample and step.analytes.has(analyte) {
+    is_ordered(vials, step.draw.vial, analyte)
+  }
+}
+
+pub spec fn is_always_as_ordered(log: Journal, analyte: Int, loaded: [Vial]) -> Bool {
+  every entry in log.entries { is_as_ordered(entry.step, analyte, loaded) }
+}
+
 // The entry `at` gave a reading for this sample, though perhaps too high or too low a one, between
 // two passing checks.
 pub spec fn is_confirmed_try(log: Journal, analyte: Int, vial: Int, at: Int) -> Bool {
@@ -731,14 +748,15 @@ pub spec fn is_owed_a_rerun(log: Journal, analyte: Int, left: [Vial], vial: Int)
     }
 }
 
+// What wasn't ordered isn't work.
 pub spec fn has_work(log: Journal, analyte: Int, left: [Vial]) -> Bool {
   any vial in 0..left.size {
-    left[vial].contents is :sample(_) and can_do_more_for(log, analyte, left, vial)
+    is_ordered(left, vial, analyte) and can_do_more_for(log, analyte, left, vial)
   }
 }
 
-// No sample is waiting for its check, and nothing more can be done for any analyte of any sample,
-// however much time there is.
+// No sample is waiting for its check, and nothing more can be done for any analyte that a sample
+// ordered, however much time there is.
 pub spec fn is_complete(log: Journal, left: [Vial]) -> Bool {
   unchecked_samples(log.entries) == 0
     and every analyte in 0..log.method.analytes.size { not has_work(log, analyte, left) }

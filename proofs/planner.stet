@@ -58,7 +58,7 @@ pub spec fn Planner.is_new(self, vials: [Vial]) -> Bool {
     and @rinses_in_a_row == 0
     and @doubt.is_empty()
     and @last_sample is none
-    and every list in @worklists { list.is_new() }
+    and every analyte, list in @worklists { list.is_new() and list.has_orders_of(vials, analyte) }
 }
 
 spec fn Planner.is_between_calibrations(self) -> Bool {
@@ -526,6 +526,7 @@ spec fn Planner.tracks_analyte(self, log: Journal, analyte: Size, loaded: [Vial]
     and @tracks_batch(log, analyte)
     and is_sound_unless_in_doubt(log, analyte)
     and list.tracks_tries(log, loaded)
+    and list.tracks_orders(log, analyte, loaded)
     and list.tracks_needs(log, analyte)
     and list.tracks_dilutions(log, analyte)
 }
@@ -552,6 +553,7 @@ proof fn analyte_advances(
   batch_advances(was, now, before, after, analyte, left)
   doubt_is_tracked(before, after, analyte)
   worklist.tries_advance(old_list, list, before, after, analyte, loaded, is_opening_suspect)
+  worklist.orders_advance(old_list, list, before, after, analyte, loaded, is_opening_suspect)
   worklist.dilutions_advance(old_list, list, before, after, analyte, is_opening_suspect)
   journal.batch_settles(before, after, analyte, is_opening_suspect)
   worklist.needs_advance(old_list, list, before, after, analyte, is_opening_suspect)
@@ -602,6 +604,12 @@ pub proof fn entry_is_taken(
   prove every list in plan.worklists { list.tracks_tries(log, loaded) }
 }
 
+// It's also for nothing that its sample didn't order.
+pub proof fn step_is_as_ordered(plan: Planner, log: Journal, loaded: [Vial], step: Step) {
+  require plan.tracks(log, loaded), plan.expects(step)
+  claim every analyte in 0..32 { rules.is_as_ordered(step, analyte, loaded) }
+}
+
 pub proof fn tracking_advances(
   was: Planner,
   now: Planner,
@@ -639,6 +647,7 @@ pub proof fn journal_is_sound(plan: Planner, log: Journal, loaded: [Vial]) {
   claim every analyte in 0..log.method.analytes.size {
     rules.is_always_calibrated(log, analyte, loaded)
       and rules.is_diluted_for_itself(log, analyte)
+      and rules.is_always_as_ordered(log, analyte, loaded)
       and is_sound_unless_in_doubt(log, analyte)
   }
 
@@ -799,6 +808,7 @@ proof fn work_is_known(
   spec list = plan.worklists[analyte]
 
   require list.tracks_tries(log, loaded), list.tracks_needs(log, analyte)
+  require list.has_orders_of(loaded, analyte)
   require plan.can_rerun_cleanly(analyte, stays_dirty)
     == rules.can_rerun_cleanly(log, analyte, left)
 

@@ -10,6 +10,10 @@ pub spec fn Worklist.has_samples_of(self, vials: [Vial]) -> Bool {
   }
 }
 
+pub spec fn Worklist.has_orders_of(self, vials: [Vial], analyte: Size) -> Bool {
+  every vial, sample in @samples { sample.is_ordered == rules.is_ordered(vials, vial, analyte) }
+}
+
 pub spec fn Worklist.is_new(self) -> Bool {
   every _, sample in @samples { sample == Sample { is_ordered: sample.is_ordered } }
 }
@@ -42,9 +46,10 @@ pub spec fn Mixture.can_be_made(self, dose: Int, vials: [Vial]) -> Bool {
     and other.microliters >= diluent.microliters
 }
 
-// The sample has a try left, and this dilution is due.
+// The sample ordered this analyte and has a try left, and this dilution is due.
 pub spec fn Worklist.expects(self, method: Method, vial: Size, dilution: u16) -> Bool {
   @samples.get(vial) is some(sample)
+    and sample.is_ordered
     and sample.tries < method.max_tries
     and sample.progress.need is not :nothing
     and (sample.progress.dilution == dilution
@@ -92,6 +97,8 @@ spec fn Sample.follows(
   entry: Entry,
   is_opening_suspect: Bool,
 ) -> Bool {
+  if @is_ordered != was.is_ordered { return false }
+
   is_try = entry.step.purpose is :sample and entry.step.draw.vial == vial
   if @tries != was.tries + if is_try { 1 } else { 0 } { return false }
   if is_try and entry.step.analytes.has(analyte) and rules.reading_of(entry, analyte) is not :lost {
@@ -151,6 +158,30 @@ pub proof fn tries_advance(
   claim now.tracks_tries(after, loaded)
 
   prove after.entries == before.entries + [entry]
+}
+
+// It knows what each sample ordered, and has never had one drawn for anything else.
+pub spec fn Worklist.tracks_orders(self, log: Journal, analyte: Size, loaded: [Vial]) -> Bool {
+  @has_orders_of(loaded, analyte) and rules.is_always_as_ordered(log, analyte, loaded)
+}
+
+pub proof fn orders_advance(
+  was: Worklist,
+  now: Worklist,
+  before: Journal,
+  after: Journal,
+  analyte: Size,
+  loaded: [Vial],
+  is_opening_suspect: Bool,
+) {
+  require after.follows(before), was.tracks_orders(before, analyte, loaded)
+
+  spec entry = after.entries[before.entries.size]
+
+  require now.follows(was, after.method, analyte, entry, is_opening_suspect)
+  require was.allows(after.method, analyte, entry.step)
+
+  claim now.tracks_orders(after, analyte, loaded)
 }
 
 // A dilution is only ever due once this analyte has read too high.
@@ -336,7 +367,8 @@ spec fn Sample.is_due(
   vial: Size,
   can_rerun_cleanly: Bool,
 ) -> Bool {
-  @tries < method.max_tries
+  @is_ordered
+    and @tries < method.max_tries
     and (@progress.need is :measurement or (@progress.need is :clean_rerun and can_rerun_cleanly))
     and (rules.can_mix(vials, vial, method.dose_microliters, @progress.dilution)
       or (can_rerun_cleanly
@@ -347,6 +379,7 @@ spec fn Sample.is_due(
 // Between batches, the worklist has work exactly when its analyte does.
 pub proof fn work_is_known(list: Worklist, log: Journal, analyte: Size, left: [Vial]) {
   require list.tracks_tries(log, left), list.tracks_needs(log, analyte)
+  require list.has_orders_of(left, analyte)
   require rules.unchecked_samples(log.entries) == 0, analyte < log.method.analytes.size
 
   spec can_rerun_cleanly = rules.can_rerun_cleanly(log, analyte, left)
@@ -355,6 +388,6 @@ pub proof fn work_is_known(list: Worklist, log: Journal, analyte: Size, left: [V
   journal.all_are_checked(log.entries)
   prove every vial, sample in list.samples {
     sample.is_due(log.method, left, vial, can_rerun_cleanly)
-      == rules.can_do_more_for(log, analyte, left, vial)
+      == (rules.is_ordered(left, vial, analyte) and rules.can_do_more_for(log, analyte, left, vial))
   }
 }
