@@ -361,6 +361,7 @@ proof fn curve_is_lost(
     rules.lacks_a_curve(after, analyte, loaded)
   }
 
+  // Only a calibration's last point gives a curve, and only if every point gave a number.
   calibration_advances(plan, before, after, analyte, loaded)
 }
 
@@ -380,7 +381,6 @@ proof fn curve_advances(
   claim now.tracks_curve(after, analyte, loaded)
 
   calibrations_stay(before, after, analyte, loaded)
-  prove rules.is_always_calibrated(after, analyte, loaded)
   calibration_advances(was, before, after, analyte, loaded)
 
   // An analyte is only dropped for a failure, and no calibration is begun after that.
