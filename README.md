@@ -3,8 +3,8 @@
 A library for the C program of a water testing instrument. It chooses each vial of an overnight run,
 inserts calibrations, checks, rinses and dilutions, reruns what a failed check puts in doubt, and
 says which results can be released by morning. A run reads up to 32 analytes, such as lead and
-copper, from each draw. Your program moves the needle, fits the calibration curves and keeps the
-clock.
+copper, from each draw, and tests each sample for those that it ordered. Your program moves the
+needle, fits the calibration curves and keeps the clock.
 
 ## Try it
 
@@ -14,8 +14,10 @@ clock.
     dist/overnight
 
 That measures lead and copper on a simulated instrument that partly clogs in the night. It prints
-each step, and then the morning's report, which includes:
+each step, and then the morning's report. The school fountain ordered lead alone, so it has no line
+for copper. The report includes:
 
+    school fountain   lead    released     4194 ng/L
     old service line  lead    released    82690 ng/L
     old service line  copper  released      150 µg/L
     farm well         lead    MEASURE AGAIN: no passing check after it
@@ -32,11 +34,16 @@ Start from hosts/c/overnight.c. dist/c/director.h explains each type and setting
 | `director_Run_new(&method, vials)` | Starts a run, or says what's wrong with the setup. The method lists the analytes. The tray needs standards and a check, each with a concentration of every analyte, a rinse, and diluent for any dilutions. |
 | `director_Run_next(&run, seconds_left)` | Gives the next step (a vial, its microliters, any diluent and the analytes that it's for), or why the run has finished. Free it with `director_drop_Next`. |
 | `director_Run_report(&run, readings)` | Takes that step's reading of every analyte: a value, saturated or lost. Don't correct them for dilution. |
-| `director_Run_outcome(&run, vial, analyte)` | Says whether one analyte of a sample is pending, released, flagged or to be measured again. |
+| `director_Run_outcome(&run, vial, analyte)` | Says whether one analyte of a sample is pending, released, flagged, to be measured again or not ordered. There's no outcome if there's no such sample or analyte. |
 | `director_Run_stop(&run)` | Ends the run early. |
 | `director_Run_journal(&run)`, `director_Run_vials(&run)` | Show every measurement, and what each vial has left. A result names its measurement and its two checks in the journal. |
 | `director_AnalyteSet_has(&set, analyte)` | Reads a step's `analytes`, or a journal entry's `traces` or `doubt`. |
 | `director_drop_Run(&run)` | Frees the run. |
+
+A sample's order is in its contents, with a bit for each analyte. Leave `is_some` false to test
+the sample for all of them. This one orders analytes 0 and 2:
+
+    {.kind = director_Contents_sample, .sample = {.is_some = true, .value = {.bits = 0x5}}}
 
 Concentrations are whole numbers, in a unit that you choose for each analyte. Fit each analyte's
 curve by itself, since the last calibration may be finished for some after others have been dropped.
@@ -76,15 +83,19 @@ or clean rinse never counts for another.
   for any one analyte, and the broken calibration wasn't in doubt. So any such vial before a
   released result's calibration was a standard or a rinse, and never a sample or a check.
 - A sample that has a reading which meets all of those is released, and its result never changes.
-- Any other sample is pending until the run ends, and no longer. It's then flagged if its latest
-  confirmed reading is neither too high nor too low. Otherwise its reason is what went wrong with
-  the last draw that was for the analyte.
+- Any other sample that ordered the analyte is pending until the run ends, and no longer. It's then
+  flagged if its latest confirmed reading is neither too high nor too low. Otherwise its reason is
+  what went wrong with the last draw that was for the analyte.
+- A sample's outcome is `not_ordered` exactly when it has an order that leaves the analyte out, from
+  the start of the run and however it ends. So it never gets a result, a flag or a request to
+  measure again for that analyte.
 
 **Steps**
 - Each step draws from a vial of the kind and the concentrations that it names.
 - No vial is asked for more microliters than it has left, counting from the volumes that you gave.
 - Each step is for at least one analyte, and for none that's been dropped. An analyte is dropped
   exactly when it has no good calibration, in use or under way, and no other can be begun.
+- No draw of a sample is for an analyte that it didn't order.
 - A sample only goes on a needle that may carry traces once the rinses give up or run out. So does
   a check or the start of a calibration, unless there's only the time for that check. A clean
   needle is never rinsed, and no rinse interrupts a calibration. Traces of any analyte count here,
@@ -93,8 +104,9 @@ or clean rinse never counts for another.
   more than two checks with no sample or standard between them.
 
 **The ending**
-- A run starts exactly when its method and tray are sound. It ends within a number of steps that
-  those fix (`step_limit`), which is a worst case and far more than a usual night takes.
+- A run starts exactly when its method and tray are sound, which rules out an order that's empty or
+  names an analyte that the run doesn't follow. It ends within a number of steps that those fix
+  (`step_limit`), which is a worst case and far more than a usual night takes.
 - No step is asked for without the time to make it. A sample also needs the time for its rinses and
   a check, and a dose of check solution. A standard or an opening check needs the time for a sample
   after it.
@@ -102,11 +114,11 @@ or clean rinse never counts for another.
   step takes longer than `seconds_per_step`, the time is always there, and the run ends by the
   deadline (proved.stet).
 - Unless you stop it, a run ends as `complete` exactly when no sample is waiting for a check, and
-  none has the tries and the solutions for a measurement that any analyte needs: a first reading, a
-  dilution, another after one that's too low, or a clean rerun. On a dirty needle, a clean rerun
-  also takes a rinse that `max_rinses` still allows, and there can be none while a calibration in
-  doubt is in use. If it ends for lack of time, calibrations, a standard or check solution, it
-  really lacks that. With no deadline, it never lacks time.
+  none has the tries and the solutions for a measurement that's needed by an analyte that it
+  ordered: a first reading, a dilution, another after one that's too low, or a clean rerun. On a
+  dirty needle, a clean rerun also takes a rinse that `max_rinses` still allows, and there can be
+  none while a calibration in doubt is in use. If it ends for lack of time, calibrations, a standard
+  or check solution, it really lacks that. With no deadline, it never lacks time.
 - A run ends once nothing more can be done for the analytes that haven't been dropped, and it never
   ends sooner for lack of calibrations or of a standard.
 - A run isn't `complete` while a sample's latest confirmed reading of an analyte may carry traces,
@@ -137,10 +149,12 @@ or clean rinse never counts for another.
   one analyte recalibrates before the others go on, when an extra check is made, and that no sample
   is rerun without need, or for traces under a calibration in doubt. The same goes for which spare
   vial is used, and which ending is given when two are true. Examples test these. So do thousands of
-  generated nights, with one to four analytes (a few have 32), up to six standards and steps that
-  overrun, in which each step has to pass an auditor and match a plain model (model.tests).
+  generated nights, with one to four analytes (a few have 32), assorted orders, up to six standards
+  and steps that overrun, in which each step has to pass an auditor and match a plain model
+  (model.tests).
   A rinse or a calibration can still be wasted, if the time or the check solution then runs out.
-- Which fault and which analyte are named when a setup is refused.
+- That ordering every analyte gives the same steps and outcomes as giving no order.
+- Which fault, vial and analyte are named when a setup is refused.
 - Accuracy. Over 3,000 simulated nights with drift, clogs, carryover and lost readings, each
   released result is compared with what was really in the vial. One more night has 10,000 samples.
   Another 1,000 have traces that wash out slowly. They leave out the results that come after a
