@@ -61,12 +61,20 @@ These hold for any tray, method, readings and deadlines. rules.stet has their ex
 director.h that `stet release` writes lists the claims as proved. `stet build` proves nothing, and
 its header says so.
 
+The library knows only the readings, so these words are about what was read, and not about what's
+really on the needle:
+- A vial is *strong* if it's a standard, was diluted, read above `strong_above` or gave no number.
+- The needle is *dirty* after a strong vial, until a rinse reads within `clean_within` of zero.
+- A reading is *confirmed* if it lies between two passing checks, with no standard and no other
+  check between them.
+- A calibration is *in doubt* if it was begun on a dirty needle. The exception is a restart after a
+  standard gave no number for any one analyte, which is in doubt only if the broken one was too.
+
 **Results**
 
 Each of these holds for each analyte, by its own readings and limits. So one analyte's passing check
 or clean rinse never counts for another.
-- A released or flagged result lies between two passing checks, with no standard and no other check
-  between them.
+- A released or flagged result is always confirmed.
 - Every check and sample that's for the analyte is read under a whole calibration: each standard
   vial once, weakest first, each giving a number. No check has failed since, and no other
   calibration has been begun.
@@ -76,16 +84,13 @@ or clean rinse never counts for another.
   read above the range, in an earlier draw of that sample that was for it too.
 - No result, released or flagged, is too low to trust. None is below minus `clean_within`, and a
   diluted one is at least half the top of the range, times the dilution one step before its own.
-- A result isn't released if it, or either of its checks, came after a strong vial with no clean
-  rinse in between.
-- Nor is it released from a calibration in doubt, which is one that was begun after a strong vial
-  with no clean rinse in between. A restart is let off if it follows a standard that gave no number
-  for any one analyte, and the broken calibration wasn't in doubt. So any such vial before a
-  released result's calibration was a standard or a rinse, and never a sample or a check.
+- A result isn't released if it, or either of its checks, was read on a dirty needle.
+- Nor is it released from a calibration in doubt. If its calibration was begun on a dirty needle,
+  only standards and rinses had been drawn since the needle was last clean.
 - A sample that has a reading which meets all of those is released, and its result never changes.
 - Any other sample that ordered the analyte is pending until the run ends, and no longer. It's then
-  flagged if its latest confirmed reading is neither too high nor too low. Otherwise its reason is
-  what went wrong with the last draw that was for the analyte.
+  flagged if its latest confirmed reading is neither too high nor too low. Otherwise it's to be
+  measured again, and the reason describes the last draw that was for the analyte, if any.
 - A sample's outcome is `not_ordered` exactly when it has an order that leaves the analyte out, from
   the start of the run and however it ends. So it never gets a result, a flag or a request to
   measure again for that analyte.
@@ -93,37 +98,38 @@ or clean rinse never counts for another.
 **Steps**
 - Each step draws from a vial of the kind and the concentrations that it names.
 - No vial is asked for more microliters than it has left, counting from the volumes that you gave.
-- Each step is for at least one analyte, and for none that's been dropped. An analyte is dropped
-  exactly when it has no good calibration, in use or under way, and no other can be begun.
+- An analyte is dropped exactly when it has no good calibration, in use or under way, and no other
+  can be begun. Each step is for at least one analyte, and for none that's been dropped.
 - No draw of a sample is for an analyte that it didn't order.
-- A sample only goes on a needle that may carry traces once the rinses give up or run out. So does
-  a check or the start of a calibration, unless there's only the time for that check. A clean
-  needle is never rinsed, and no rinse interrupts a calibration. Traces of any analyte count here,
-  unless it's been dropped.
+- A needle that's dirty for any analyte that hasn't been dropped is rinsed before the next vial,
+  until it's clean, `max_rinses` is reached or the rinse runs out. No other rinse is made. But no
+  rinse interrupts a calibration, or takes the place of a check that there's only just the time for.
 - The method's limits on calibrations, batches, rinses, tries and dilution are kept. There are never
   more than two checks with no sample or standard between them.
 
 **The ending**
-- A run starts exactly when its method and tray are sound, which rules out an order that's empty or
-  names an analyte that the run doesn't follow. It ends within a number of steps that those fix
-  (`step_limit`), which is a worst case and far more than a usual night takes.
-- No step is asked for without the time to make it. A sample also needs the time for its rinses and
-  a check, and a dose of check solution. A standard or an opening check needs the time for a sample
-  after it.
+- A run starts exactly when its method and tray meet the conditions in director.h. Those rule out an
+  order that's empty, or names an analyte that the run doesn't follow. They don't ask that any vial
+  holds enough.
+- A run ends within a number of steps that its method and tray fix (`step_limit`). That's a worst
+  case, and far more than a usual night takes.
+- No step is asked for without the time to make it. A sample also needs the time for `max_rinses`
+  rinses and a check, and a dose of check solution. A standard or an opening check needs the time
+  for a sample after it.
 - The last batch gets its check, unless you stop the run or less than one step's time is left. If no
   step takes longer than `seconds_per_step`, the time is always there, and the run ends by the
   deadline (proved.stet).
-- Unless you stop it, a run ends as `complete` exactly when no sample is waiting for a check, and
-  none has the tries and the solutions for a measurement that's needed by an analyte that it
-  ordered: a first reading, a dilution, another after one that's too low, or a clean rerun. On a
-  dirty needle, a clean rerun also takes a rinse that `max_rinses` still allows, and there can be
-  none while a calibration in doubt is in use. If it ends for lack of time, calibrations, a standard
-  or check solution, it really lacks that. With no deadline, it never lacks time.
-- A run ends once nothing more can be done for the analytes that haven't been dropped, and it never
-  ends sooner for lack of calibrations or of a standard.
-- A run isn't `complete` while a sample's latest confirmed reading of an analyte may carry traces,
-  even one that's too high or too low, and there are the tries, the solutions and a rinse to repeat
-  that measurement, unless that analyte's calibration in use is in doubt.
+- Unless you stop it, a run ends as `complete` exactly when no sample is waiting for a check, and no
+  work is left. Work is a measurement that a sample needs for an analyte that it ordered, and has
+  the tries, the volume and the diluent for: a first reading, a dilution, another after one that's
+  too low, or a rerun for traces. So a complete run can still have samples with no result.
+- A reading from a dirty needle or a calibration in doubt calls for that rerun, even if it was too
+  high or too low. But no such rerun counts as work while the calibration in use is in doubt, or
+  while the needle is dirty and can't be rinsed, for `max_rinses` or for lack of rinse.
+- A run that ends for lack of time, calibrations, a standard or check solution really lacks that.
+  With no deadline, it never lacks time.
+- A run ends once no work is left for the analytes that haven't been dropped, and their last batch
+  has had its check. It never ends sooner for lack of calibrations or of a standard.
 - `next`, `report`, `stop` and `outcome` return, and don't panic.
 
 ## Where the proofs stop
@@ -134,12 +140,18 @@ or clean rinse never counts for another.
 - The arguments that C passes are checked at run time, as described above.
 - A whole calibration is one that was measured in full. Only the checks show that its curve is good,
   and the library can't see a fault that comes and goes between two passing checks.
-- A calibration that isn't in doubt can still carry some traces. A rinse is read by the curve before
-  it, and a curve that's in doubt reads low, so it can call a needle clean that isn't. On a
-  simulated instrument that washes out slowly, 248 ng/L was released as 52 that way. A restart can
-  also carry traces of the broken calibration's standards. No result is flagged for either.
-- A reading that's wrongly low is only caught if it's far below zero, or contradicts the reading
-  before its dilution. A first reading of 3 is released, whatever is really in the vial.
+- A rinse that reads clean can still hold traces, since it's read by the curve in use, and that may
+  read low. This can happen if the curve is in doubt, has failed a check, or passes its checks but
+  reads a blank far below zero. Wrong results can then be released with no flag. On a simulated
+  instrument, 248 ng/L was released as 52, and 1,000 as 226 (REVIEWS.md, bug 1).
+- A restart can carry traces of the broken calibration's standards, and no result is flagged for it.
+- A reading that's wrongly low is only caught if it's too low to trust, as given above. A first
+  reading of 3 is released, whatever is really in the vial. So is a diluted result of 26,000, in a
+  range of 50,000, after an undiluted reading of 190,000. A sample that reads far below zero doesn't
+  count as strong, so no rinse is made for it.
+- `complete` doesn't prove that more time couldn't have cleared a flag. Rinses count toward
+  `max_rinses` even when there's no curve to read them by. So if only reruns are left, one lost
+  standard can end the run with them still flagged (REVIEWS.md, bug 2).
 
 ## What's only tested
 
@@ -159,7 +171,8 @@ or clean rinse never counts for another.
   released result is compared with what was really in the vial. One more night has 10,000 samples.
   Another 1,000 have traces that wash out slowly. They leave out the results that come after a
   calibration in doubt has been replaced, for the limit that's given above. All of that is done for
-  lead alone, and again for lead and copper.
+  lead alone, and again for lead and copper. Those trays have two standards. With the demo's three,
+  the comparison fails (REVIEWS.md, bug 1).
 - Speed. A call's time grows with the tray and the analytes, and so a night's grows with the square
   of the tray. A night of 10,000 samples takes a few seconds of computing at most for each analyte,
   whichever solution runs out. slow/largest.sh tries that with 32.
