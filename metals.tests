@@ -322,6 +322,41 @@ test "but not if it gives no number for either" {
   expect run.next(no_deadline) == :finished(:out_of_calibrations)
 }
 
+// Rinses that show a bad curve.
+
+fn low_rinse_after_a(of_lead: i32) -> List<Surprise> {
+  [reads("A", 30_000, 120), reads("rinse", of_lead, 0)]
+}
+
+test "a rinse far below zero fails the next check for that analyte, even after a clean one" {
+  var run = Run(metals, metals_tray(1))
+  expect play(edit run, low_rinse_after_a(each(-101, i32.min_value())), steps: 9)
+    == "{start} A rinse rinse check"
+  expect verdict(run, 0) == "pending/120"
+  expect play(edit run, [reads("A:Pb", 31_000, 130)]) == "{start} A:Pb rinse check"
+  expect verdict(run, 0) == "31000/120" and is_complete(edit run)
+}
+
+test "with no calibration left, that analyte is dropped" {
+  var run = Run(Method { ..metals, max_calibrations: 1 }, metals_tray(1))
+  expect play(edit run, low_rinse_after_a(-101)) == "{start} A rinse rinse check"
+  expect verdict(run, 0) == "not_confirmed/120"
+  expect run.next(no_deadline) == :finished(:out_of_calibrations)
+}
+
+test "a rinse at just twice the clean level below zero fails no check" {
+  var run = Run(metals, metals_tray(1))
+  expect play(edit run, low_rinse_after_a(-100)) == "{start} A rinse rinse check"
+  expect verdict(run, 0) == "30000/120" and is_complete(edit run)
+}
+
+test "nor does a lower one, if a standard comes first" {
+  var run = Run(metals, metals_tray(1))
+  surprises = [reads("A", 300, 120), reads("check", 25_000, 600), reads("rinse", -830, -40)]
+  expect play(edit run, surprises) == "{start} A check rinse rinse {start} A:Pb check"
+  expect verdict(run, 0) == "20/120" and is_complete(edit run)
+}
+
 // Orders. On these trays, A is vial 6 and B is vial 7.
 
 const for_lead = ordering([lead])
