@@ -316,6 +316,12 @@ export fn Run.outcome(self, vial: Int, analyte: Int) -> Outcome? {
     not rules.is_in_doubt(@log.method, analyte, @log.entries, found.measured_at)
   }
 
+  // **No bad curves.** No rinse had shown the result's curve to be bad by its closing check,
+  // whether that rinse came between its checks or before them.
+  claim if result is some(:released(found) | :flagged(found)) {
+    not rules.is_curve_bad(@log.method, analyte, @log.entries, found.confirmed_by.closing_check)
+  }
+
   // Whatever counts as doubt, no sample or check has left known traces in a result's standards.
   claim if result is some(:released(found)) {
     every first in 0..found.measured_at {

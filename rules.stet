@@ -106,6 +106,21 @@ pub spec fn reading_of(entry: Entry, analyte: Int) -> Reading {
   entry.readings.get(analyte) else :lost
 }
 
+// The entry is a rinse that read more than twice the clean level below zero.
+pub spec fn shows_a_bad_curve(method: Method, analyte: Int, entry: Entry) -> Bool {
+  entry.step.purpose is :rinse
+    and reading_of(entry, analyte) is :value(found)
+    and found < -2 * limits_of(method, analyte).clean_within
+}
+
+// Such a rinse came before the position `at`, with no standard in between.
+pub spec fn is_curve_bad(method: Method, analyte: Int, entries: [Entry], at: Int) -> Bool {
+  at <= entries.size and any rinse in 0..at {
+    shows_a_bad_curve(method, analyte, entries[rinse])
+      and every i in rinse + 1..at { entries[i].step.purpose is not :standard(_) }
+  }
+}
+
 // The entry is a check whose recovery is within the tolerance of 100%.
 pub spec fn is_passing_check(method: Method, analyte: Int, entry: Entry) -> Bool {
   :check(levels) = entry.step.purpose else return false

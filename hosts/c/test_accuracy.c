@@ -13,9 +13,12 @@ static const director_Contents supplies[] = {
   {.kind = director_Contents_check, .check = KNOWN(15000, 600)},
   {.kind = director_Contents_rinse},
   {.kind = director_Contents_diluent},
+  {.kind = director_Contents_standard, .standard = KNOWN(5000, 200)},
 };
 
-enum { SUPPLY_COUNT = sizeof supplies / sizeof supplies[0] };
+// A tray has all of those, as the demo's does, or all but the last. It takes that third standard for
+// a clog to pull the curve away from the blank.
+enum { MOST_SUPPLIES = sizeof supplies / sizeof supplies[0] };
 
 // From this washout up, the rinses may give up before a recalibration.
 static const double slow_washout = 0.4;
@@ -55,15 +58,15 @@ static bool outlived_doubt(director_EntrySlice journal, size_t metal, director_R
 }
 
 // Returns how many results were released.
-static int run_night(const director_Method *method, int samples, Instrument instrument) {
+static int run_night(const director_Method *method, int supply_count, int samples, Instrument instrument) {
   director_AnalyteList analytes = method->analytes;
-  int count = SUPPLY_COUNT + samples, released = 0;
+  int count = supply_count + samples, released = 0;
   director_Vial *vials = calloc(count, sizeof *vials);
   instrument.vials = calloc(count, sizeof *instrument.vials);
   if (!vials || !instrument.vials) abort();
 
   for (int i = 0; i < count; i++) {
-    bool is_sample = i >= SUPPLY_COUNT;
+    bool is_sample = i >= supply_count;
     vials[i].contents = is_sample ? (director_Contents){.kind = director_Contents_sample} : supplies[i];
     vials[i].microliters = is_sample ? 2000 + (uint32_t)(3000 * chance()) : 3000u * samples;
     instrument.vials[i].microliters = vials[i].microliters;
@@ -86,7 +89,7 @@ static int run_night(const director_Method *method, int samples, Instrument inst
     director_Run_report(&made.ok, (director_ReadingSlice){readings, analytes.size});
   }
 
-  for (int i = SUPPLY_COUNT; i < count; i++) {
+  for (int i = supply_count; i < count; i++) {
     for (size_t metal = 0; metal < analytes.size; metal++) {
       director_Outcome outcome = director_Run_outcome(&made.ok, i, metal).value;
       if (outcome.kind != director_Outcome_released) continue;
@@ -106,11 +109,11 @@ static int run_night(const director_Method *method, int samples, Instrument inst
 }
 
 // Returns whether enough was released, since a library that released nothing would never be wrong.
-static bool releases_most(const director_Method *method, int samples_on_one_tray) {
+static bool releases_most(const director_Method *method, int supply_count, int samples_on_one_tray) {
   int results = 0, released = 0, metals = (int)method->analytes.size;
   if (samples_on_one_tray) {
     results = samples_on_one_tray * metals;
-    released = run_night(method, samples_on_one_tray, (Instrument){.sensitivity = 1, .washout = 0.1});
+    released = run_night(method, supply_count, samples_on_one_tray, (Instrument){.sensitivity = 1, .washout = 0.1});
   } else {
     for (int night = 0; night < 3000; night++) {
       Instrument instrument = {.sensitivity = 1};
@@ -119,7 +122,7 @@ static bool releases_most(const director_Method *method, int samples_on_one_tray
       instrument.clogs_at = (int64_t)(8 * 3600 * chance());
       // The last nights lose one of their first ten readings, which include the standards.
       if (night >= 2000) instrument.loses_at = (1 + night % 10) * method->seconds_per_step;
-      released += run_night(method, 60, instrument);
+      released += run_night(method, supply_count, 60, instrument);
       results += 60 * metals;
     }
 
@@ -128,7 +131,7 @@ static bool releases_most(const director_Method *method, int samples_on_one_tray
     for (int night = 0; night < 1000; night++) {
       Instrument instrument = {.sensitivity = 1, .washout = slow_washout + 0.5 * chance()};
       instrument.clogs_at = (int64_t)(8 * 3600 * chance());
-      despite_traces += run_night(method, 60, instrument);
+      despite_traces += run_night(method, supply_count, 60, instrument);
     }
     printf("Released %d of %d results with a slow washout.\n", despite_traces, 1000 * 60 * metals);
     if (despite_traces < 0.8 * 1000 * 60 * metals) return false;
@@ -140,5 +143,8 @@ static bool releases_most(const director_Method *method, int samples_on_one_tray
 
 int main(int argc, char **argv) {
   int samples = argc > 1 ? atoi(argv[1]) : 0;
-  return releases_most(&lead_method, samples) && releases_most(&metals_method, samples) ? 0 : 1;
+  for (int supply_count = MOST_SUPPLIES - 1; supply_count <= MOST_SUPPLIES; supply_count++) {
+    if (!releases_most(&lead_method, supply_count, samples) || !releases_most(&metals_method, supply_count, samples)) return 1;
+  }
+  return 0;
 }
