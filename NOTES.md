@@ -26,6 +26,8 @@ Each of these holds for each analyte, by its own readings, checks, traces and do
     never gets a result, a flag or a request to measure again for one.
 13. **No order means all.** Ordering every analyte gives the same steps and outcomes as giving no
     order.
+14. **No bad curves.** No result is released if a rinse between its two checks showed a bad curve,
+    or if one did before them, under the same calibration.
 
 ## Orders
 - A sample may come with an order, which is the analytes that it's to be tested for.
@@ -94,7 +96,7 @@ These are written for one analyte, and the samples that ordered it.
   after a lost or saturated standard is the exception, since its rinses can't be read: it's in doubt
   only if the broken one was too. If such a rinse is reported as clean anyway, that ends the doubt.
 - A sample that's read under a calibration in doubt counts as one that may carry traces, whatever
-  the rinses have read since. Its entry in the journal has `is_calibration_in_doubt`.
+  the rinses have read since. Its entry in the journal has the analyte in `doubt`.
 - Under a calibration in doubt, first readings, dilutions, rinses and checks go on as usual, but no
   sample is rerun for traces, and the run can end as complete. Doubt orders no extra calibration.
 - When a calibration in doubt fails a check, another is made even if only reruns for traces are
@@ -102,6 +104,9 @@ These are written for one analyte, and the samples that ordered it.
 - The range can't reach above the highest standard.
 - Each calibration is followed by a rinse and a check before any sample.
 - A lost or saturated check has failed. A failed check isn't repeated: it orders a recalibration.
+- A rinse that reads more than twice `clean_within` below zero shows a bad curve. The next check
+  then fails, whatever it reads, unless a standard comes first. That check isn't brought forward.
+  Its entry in the journal has the analyte in `bad_curve`.
 - A check that may carry traces doesn't count, since they could lift a low one into passing. The
   results on both sides of it are rerun or flagged.
 - A failed check discards its batch's readings, along with the dilutions and steps back that they

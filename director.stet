@@ -224,7 +224,15 @@ export fn Run.report(edit self, readings: [Reading]) fails ReportError {
   claim @log.method == old @log.method and @tray == old @tray and @loaded == old @loaded
   claim if succeeds and old @state is :awaiting(step) {
     @log.entries
-        == old @log.entries + [Entry { step, readings, traces: old @log.dirty, doubt: @log.doubt }]
+        == old @log.entries + [
+          Entry {
+            step,
+            readings,
+            traces: old @log.dirty,
+            doubt: @log.doubt,
+            bad_curve: old @log.bad_curve,
+          },
+        ]
       and @state is :ready
   }
 
@@ -264,7 +272,13 @@ export fn Run.stop(edit self) {
   claim @log.entries
     == old @log.entries + match old @state {
       :awaiting(step) => [
-        Entry { step, readings: all_lost(@log.method), traces: old @log.dirty, doubt: @log.doubt },
+        Entry {
+          step,
+          readings: all_lost(@log.method),
+          traces: old @log.dirty,
+          doubt: @log.doubt,
+          bad_curve: old @log.bad_curve,
+        },
       ]
       :ready | :finished(_) => []
     }

@@ -18,6 +18,9 @@ pub data Entry {
   // Those whose calibration is in doubt, as it was begun on a needle that may have carried traces.
   // A sample that's read under it counts as carrying them too, whatever the rinses have read since.
   doubt: AnalyteSet,
+  // Those that a rinse has read more than twice `clean_within` below zero for, between the last
+  // standard and this measurement. A check fails for them, whatever it reads.
+  bad_curve: AnalyteSet,
 }
 
 // The reading can't be released, for traces on the needle or in the calibration.
@@ -35,6 +38,8 @@ pub type Journal {
   pub readonly dirty: AnalyteSet = AnalyteSet {},
   // Those whose latest calibration is in doubt.
   pub readonly doubt: AnalyteSet = AnalyteSet {},
+  // Those whose curve a rinse has shown to be bad, since the last standard.
+  pub readonly bad_curve: AnalyteSet = AnalyteSet {},
 }
   claim rules.is_sound_method(@method)
   claim @vials.size == @entries.size
@@ -43,6 +48,7 @@ pub type Journal {
   claim every analyte in 0..@method.analytes.size {
     tracks_traces(@method, analyte, @entries, @dirty)
       and tracks_doubt(@method, analyte, @entries, @doubt)
+      and tracks_bad_curves(@method, analyte, @entries, @bad_curve)
   }
 
 spec fn tracks_traces(method: Method, analyte: Int, entries: [Entry], dirty: AnalyteSet) -> Bool {
@@ -56,6 +62,13 @@ spec fn tracks_doubt(method: Method, analyte: Int, entries: [Entry], doubt: Anal
   doubt.has(analyte) == rules.is_in_doubt(method, analyte, entries, entries.size - 1)
     and every at, entry in entries {
       entry.doubt.has(analyte) == rules.is_in_doubt(method, analyte, entries, at)
+    }
+}
+
+spec fn tracks_bad_curves(method: Method, analyte: Int, entries: [Entry], bad: AnalyteSet) -> Bool {
+  bad.has(analyte) == rules.is_curve_bad(method, analyte, entries, entries.size)
+    and every at, entry in entries {
+      entry.bad_curve.has(analyte) == rules.is_curve_bad(method, analyte, entries, at)
     }
 }
 
@@ -76,10 +89,12 @@ pub fn Journal.record(edit self, step: Step, readings: [Reading]) {
   proved require readings.size == @method.analytes.size
   proved require if step.purpose is :check(known) { known.size == @method.analytes.size }
   claim @method == old @method
-  claim @entries == old @entries + [Entry { step, readings, traces: old @dirty, doubt: @doubt }]
+  claim @entries
+    == old @entries
+      + [Entry { step, readings, traces: old @dirty, doubt: @doubt, bad_curve: old @bad_curve }]
 
   count = @method.analytes.size
-  var entry = Entry { step, readings, traces: @dirty, doubt: @doubt }
+  var entry = Entry { step, readings, traces: @dirty, doubt: @doubt, bad_curve: @bad_curve }
   if step.purpose is :standard(point) and point.is_first {
     // The rinses before a restart can't be read, so they put nothing in doubt that wasn't already.
     is_restart = has_broken_off(@entries)
@@ -90,11 +105,13 @@ pub fn Journal.record(edit self, step: Step, readings: [Reading]) {
 
   @doubt = entry.doubt
   @dirty = AnalyteSet.of(count, analyte => is_dirty_after(@method, analyte, entry))
+  @bad_curve = AnalyteSet.of(count, analyte => is_curve_bad_after(@method, analyte, entry))
   @vials.push(step.draw.vial)
   @entries.push(entry)
   prove every analyte in 0..count {
     tracks_traces(@method, analyte, @entries, @dirty)
       and tracks_doubt(@method, analyte, @entries, @doubt)
+      and tracks_bad_curves(@method, analyte, @entries, @bad_curve)
   } by {
     traces_advance(@method, analyte, old @entries, @entries)
     doubt_advances(@method, analyte, old @entries, @entries)
@@ -140,6 +157,18 @@ pub fn leaves_traces(method: Method, analyte: Size, entry: Entry) -> Bool {
 // A blank that reads far below zero shows a baseline that's too low, which could be hiding traces.
 fn reads_clean(limits: Analyte, reading: Reading) -> Bool {
   reading is :value(found) and Int(found).abs() <= limits.clean_within
+}
+
+// Traces only raise a reading, so a blank this far below zero can only be the curve's fault. Such a
+// curve may still read the check well, but it reads weak samples low, and dirty rinses as clean.
+fn is_curve_bad_after(method: Method, analyte: Size, entry: Entry) -> Bool {
+  proved require rules.has_every_reading(method, entry) and analyte < method.analytes.size
+
+  if entry.step.purpose is :standard(_) { return false }
+  if entry.bad_curve.has(analyte) { return true }
+  entry.step.purpose is :rinse
+    and entry.readings[analyte] is :value(found)
+    and found < -2 * Int(method.analytes[analyte].clean_within)
 }
 
 // Noise can take a sample only as far below zero as a clean blank. And one is only diluted once it
@@ -189,6 +218,7 @@ pub fn is_passed_check(method: Method, analyte: Size, entry: Entry) -> Bool {
   claim result == rules.is_passing_check(method, analyte, entry)
 
   entry.step.purpose is :check(known)
+    and not entry.bad_curve.has(analyte)
     and check_passes(method.analytes[analyte], known[analyte], entry.readings[analyte])
 }
 

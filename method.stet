@@ -14,7 +14,8 @@ pub data Analyte {
   // A reading above this may leave traces. From 0 to `top_of_range`.
   strong_above: Concentration,
   // A rinse that reads this close to zero shows that the traces are gone, and a sample that reads
-  // further below zero is too low to trust. From 0 to `strong_above`.
+  // further below zero is too low to trust. A rinse that reads more than twice as far below zero
+  // fails the next check. From 0 to `strong_above`.
   clean_within: Concentration,
 }
 

@@ -176,9 +176,23 @@ fn Night.check(self) -> Step? {
 fn Night.passed(self, analyte: Size, at: Size) -> Bool {
   :check(levels) = @purpose(at) else return false
   found = @number(analyte, at) else return false
+  if @is_bound_to_fail(analyte, at) { return false }
   known = Int(levels[analyte])
   margin = known * @method.analytes[analyte].check_tolerance_percent / 100
   known - margin <= found <= known + margin
+}
+
+// A rinse has shown a bad curve since the check or the standard before this check.
+fn Night.is_bound_to_fail(self, analyte: Size, check: Size) -> Bool {
+  for at in reverse 0..check {
+    if @purpose(at) is :standard(_) | :check(_) { break }
+    found = @number(analyte, at) else continue
+    if @purpose(at) is :rinse and -found > 2 * @method.analytes[analyte].clean_within {
+      return true
+    }
+  }
+
+  false
 }
 
 // Apart from rinses, the last two measurements were checks.

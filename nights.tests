@@ -93,6 +93,8 @@ fn draw_reading(edit rng: random.Rng, step: Step, analyte: Size, trouble: Int) -
     surprises: List<Reading> = [
       :lost,
       :saturated,
+      :value(scaled(-10, analyte) - 1),
+      :value(scaled(-10, analyte)),
       :value(scaled(-5, analyte) - 1),
       :value(scaled(-5, analyte)),
       :value(scaled(5, analyte) + 1),
@@ -128,6 +130,8 @@ type Auditor {
   // The latest calibration began on a dirty needle, and wasn't just restarting a sound one.
   is_in_doubt: Bool = false,
   has_broken_off: Bool = false,
+  // Every analyte that a rinse has read far below zero for, since the last standard or check.
+  bad_curves: Set<Size> = Set(),
   is_dropped: Bool = false,
   checks_in_a_row: Int = 0,
   // The samples that have read too high in a draw for this analyte.
@@ -166,16 +170,18 @@ fn Auditor.watch(edit self, step: Step, readings: [Reading]) {
       @watch_standard(step.draw.vial, point, readings)
     }
     :check(known) => @watch_check(List.filled_by(known.size, analyte => {
-      readings[analyte] is :value(value)
+      not @bad_curves.has(analyte)
+        and readings[analyte] is :value(value)
         and 100 * Int(value - known[analyte]).abs() <= known[analyte] * (10 + analyte)
     }))
-    :rinse => expect @rinses <= @method.max_rinses
+    :rinse => @watch_rinse(readings)
     :sample => {
       expect contents is :sample(_)
       @watch_sample(step, reading)
     }
   }
 
+  if contents is :standard(_) | :check(_) { @bad_curves = Set() }
   is_weak = reading is :value(value) and value <= @limits().strong_above and step.dilution == 1
   if not is_weak or contents is :standard(_) { @is_clean = false }
   is_blank = reading is :value(value) and Int(value).abs() <= @limits().clean_within
@@ -231,6 +237,13 @@ fn Auditor.watch_check(edit self, has_passed: [Bool]) {
   (@is_checked, @is_check_clean) = (true, @is_clean)
   (@batch, @since_check) = ([], 0)
   @watch_for_failure(has_passed)
+}
+
+fn Auditor.watch_rinse(edit self, readings: [Reading]) {
+  expect @rinses <= @method.max_rinses
+  for analyte, reading in readings {
+    if reading is :value(value) and value < scaled(-10, analyte) { @bad_curves.add(analyte) }
+  }
 }
 
 fn Auditor.watch_sample(edit self, step: Step, reading: Reading) {

@@ -121,8 +121,10 @@ pub spec fn is_curve_bad(method: Method, analyte: Int, entries: [Entry], at: Int
   }
 }
 
-// The entry is a check whose recovery is within the tolerance of 100%.
+// The entry is a check whose recovery is within the tolerance of 100%, and whose curve isn't bad. A
+// Journal claims that each entry's `bad_curve` is just what `is_curve_bad` says.
 pub spec fn is_passing_check(method: Method, analyte: Int, entry: Entry) -> Bool {
+  if entry.bad_curve.has(analyte) { return false }
   :check(levels) = entry.step.purpose else return false
   known = levels.get(analyte) else return false
   :value(found) = reading_of(entry, analyte) else return false

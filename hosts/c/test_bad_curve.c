@@ -65,7 +65,7 @@ int main(void) {
   // The opening check is within its tolerance, but three rinses and a calibration in doubt follow.
   const director_Entry *entries = director_Run_journal(&made.ok).data;
   EXPECT(is_entry(entries[3], RINSE, -784) && is_entry(entries[4], RINSE, -826) && is_entry(entries[5], RINSE, -834));
-  EXPECT(is_entry(entries[6], CHECK, 14386));
+  EXPECT(is_entry(entries[6], CHECK, 14386) && director_AnalyteSet_has(&entries[6].bad_curve, LEAD));
   EXPECT(is_entry(entries[10], BLANK, 0) && director_AnalyteSet_has(&entries[10].doubt, LEAD));
   director_drop_Run(&made.ok);
   return 0;
