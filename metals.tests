@@ -357,6 +357,54 @@ test "nor does a lower one, if a standard comes first" {
   expect verdict(run, 0) == "20/120" and is_complete(edit run)
 }
 
+// Rinses that are made for one analyte, and don't read clean for the other.
+
+const strong_in_copper = reads("A", 19_000, 1500)
+
+test "a rinse for copper that doesn't read clean for lead is followed by another" {
+  (of_lead, rinses) = each((15_021, "rinse rinse"), (51, "rinse rinse"), (50, "rinse"))
+  var run = Run(metals, metals_tray(2))
+  expect play(edit run, [strong_in_copper, reads("rinse", i32(of_lead), 2), reads("B", 305, 100)])
+    == "{start} A {rinses} B check"
+  expect verdict(run, 0) == "19000/1500" and verdict(run, 1) == "305/100" and is_complete(edit run)
+}
+
+fn lead_in_the_rinses() -> List<Surprise> {
+  [reads("rinse", 15_021, 2), reads("rinse", 3000, 0), reads("rinse", 600, 0)]
+}
+
+fn lead_traces_in_b() -> List<Surprise> {
+  [strong_in_copper] + lead_in_the_rinses() + [reads("B", 340, 100)]
+}
+
+test "if those rinses give up, the next sample is rerun for lead" {
+  var run = Run(metals, metals_tray(2))
+  expect play(edit run, lead_traces_in_b() + [reads("B:Pb", 305, 90)])
+    == "{start} A rinse rinse rinse B rinse B:Pb check"
+  expect run.journal()[9].traces.has(lead) and not run.journal()[9].traces.has(copper)
+  expect verdict(run, 0) == "19000/1500" and verdict(run, 1) == "305/100" and is_complete(edit run)
+}
+
+test "or its lead is flagged, if there's none of it left" {
+  var vials = metals_tray(2)
+  vials[1].microliters = 1000
+  var run = Run(metals, vials)
+  expect play(edit run, lead_traces_in_b()) == "{start} A rinse rinse rinse B rinse check"
+  expect verdict(run, 1) == "flagged 340/100" and is_complete(edit run)
+}
+
+test "the sample before those rinses doesn't wait for the others" {
+  // Either it wasn't strong in lead, or the first rinse read clean for that.
+  before = each(
+    [reads("A", 19_000, 5000)] + lead_in_the_rinses(),
+    [reads("A", 25_000, 5000), reads("rinse", 40, 20)] + lead_in_the_rinses()[..2],
+  )
+
+  var run = Run(metals, metals_tray(2))
+  expect play(edit run, before + [reads("A/10:Cu", 1900, 500)])
+    == "{start} A rinse rinse rinse A/10:Cu rinse B check"
+}
+
 // Orders. On these trays, A is vial 6 and B is vial 7.
 
 const for_lead = ordering([lead])
