@@ -325,6 +325,13 @@ export fn Run.outcome(self, vial: Int, analyte: Int) -> Outcome? {
   // **No hidden traces.**
   claim if result is some(:released(found)) { rules.is_free_of_traces(@log, analyte, found) }
 
+  // **Every rinse is heeded,** whichever analyte it was made for, and whatever counts as traces.
+  claim if result is some(:released(found)) {
+    rules.was_last_rinse_clean(@log, analyte, found.confirmed_by.opening_check)
+      and rules.was_last_rinse_clean(@log, analyte, found.measured_at)
+      and rules.was_last_rinse_clean(@log, analyte, found.confirmed_by.closing_check)
+  }
+
   // **No doubtful curves.**
   claim if result is some(:released(found)) {
     not rules.is_in_doubt(@log.method, analyte, @log.entries, found.measured_at)

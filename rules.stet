@@ -226,6 +226,16 @@ pub spec fn is_clean_rinse(method: Method, analyte: Int, entry: Entry) -> Bool {
     and -limits_of(method, analyte).clean_within <= found <= limits_of(method, analyte).clean_within
 }
 
+// The last rinse before the position `at`, if there's been one, read clean.
+pub spec fn was_last_rinse_clean(log: Journal, analyte: Int, at: Int) -> Bool {
+  at <= log.entries.size and every last in 0..at {
+    if log.entries[last].step.purpose is :rinse
+        and every i in last + 1..at { log.entries[i].step.purpose is not :rinse } {
+      is_clean_rinse(log.method, analyte, log.entries[last])
+    }
+  }
+}
+
 // Something strong came before the position `at`, with no clean rinse in between.
 pub spec fn follows_traces(method: Method, analyte: Int, entries: [Entry], at: Int) -> Bool {
   at <= entries.size and any strong in 0..at {
