@@ -28,6 +28,7 @@ Each of these holds for each analyte, by its own readings, checks, traces and do
     order.
 14. **No bad curves.** No result is released if a rinse between its two checks showed a bad curve,
     or if one did before them, under the same calibration.
+15. **Every rinse is heeded.** No result is released if the last rinse before it didn't read clean.
 
 ## Orders
 - A sample may come with an order, which is the analytes that it's to be tested for.
@@ -58,10 +59,11 @@ Each of these holds for each analyte, by its own readings, checks, traces and do
 - A standard, a check or a rinse is for every analyte that hasn't been dropped.
 - The needle is dirty or clean for each analyte. A standard or a diluted sample dirties it for all,
   and a strong, saturated or lost reading for that analyte.
-- A rinse is due while it's dirty for any, and clears each that reads clean. The limit on rinses in
-  a row is shared.
+- A rinse is due while it's dirty for any. It clears each that reads clean, and leaves it dirty for
+  each that doesn't, even one that was clean before. The limit on rinses in a row is shared.
 - A sample's traces have outlasted the rinses if it dirtied the needle for some analyte, and no
-  rinse after it read clean for that one. The whole sample then waits for the others.
+  rinse after it read clean for that one. The whole sample then waits for the others. It doesn't
+  wait for traces that only a rinse has shown.
 - A check that may carry traces gets one extra check at most before the next sample. It's made if
   the needle is then clean for any analyte that the first may have carried traces of.
 - The extra check may itself carry traces of another analyte. A rerun for that analyte is still

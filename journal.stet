@@ -138,9 +138,10 @@ fn is_dirty_after(method: Method, analyte: Size, entry: Entry) -> Bool {
   proved require rules.has_every_reading(method, entry) and analyte < method.analytes.size
 
   if leaves_traces(method, analyte, entry) { return true }
-  is_cleared =
-    entry.step.purpose is :rinse and reads_clean(method.analytes[analyte], entry.readings[analyte])
-  entry.traces.has(analyte) and not is_cleared
+  if entry.step.purpose is not :rinse { return entry.traces.has(analyte) }
+
+  // Even on a needle that was clean, since a rinse that's made for one analyte can find another.
+  not reads_clean(method.analytes[analyte], entry.readings[analyte])
 }
 
 // Every standard counts, whatever it reads. So each calibration is followed by a rinse, and the

@@ -53,12 +53,15 @@ test "the needle is dirty for each analyte until a rinse reads clean for that on
       of_metals(:rinse, :value(50), :value(6)),
       of_metals(:rinse, :lost, :value(5)),
       of_metals(:rinse, :value(0), :value(40)),
+      of_metals(:rinse, :value(51), :value(0)),
+      of_metals(:rinse, :value(0), :value(0)),
     ],
     metals,
   )
 
-  expect log.entries.map(entry => entry.traces.has(lead)) == [false, true, false, true]
-  expect log.entries.map(entry => entry.traces.has(copper)) == [false, true, true, false]
+  expect log.entries.map(entry => entry.traces.has(lead)) == [false, true, false, true, false, true]
+  expect log.entries.map(entry => entry.traces.has(copper))
+    == [false, true, true, false, true, false]
   expect log.dirty == AnalyteSet {}
 }
 

@@ -233,7 +233,7 @@ fn Night.is_clean_rinse(self, analyte: Size, at: Size) -> Bool {
 fn Night.is_clean(self, analyte: Size, at: Size) -> Bool {
   for earlier in reverse 0..at {
     if @is_strong(analyte, earlier) { return false }
-    if @is_clean_rinse(analyte, earlier) { return true }
+    if @purpose(earlier) is :rinse { return @is_clean_rinse(analyte, earlier) }
   }
 
   true

@@ -185,7 +185,7 @@ fn Auditor.watch(edit self, step: Step, readings: [Reading]) {
   is_weak = reading is :value(value) and value <= @limits().strong_above and step.dilution == 1
   if not is_weak or contents is :standard(_) { @is_clean = false }
   is_blank = reading is :value(value) and Int(value).abs() <= @limits().clean_within
-  if contents is :rinse and is_blank { @is_clean = true }
+  if contents is :rinse { @is_clean = is_blank }
 }
 
 // A failure in any analyte calls for a new calibration, or else drops those that failed.

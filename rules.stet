@@ -236,11 +236,16 @@ pub spec fn was_last_rinse_clean(log: Journal, analyte: Int, at: Int) -> Bool {
   }
 }
 
-// Something strong came before the position `at`, with no clean rinse in between.
+pub spec fn dirties_the_needle(method: Method, analyte: Int, entry: Entry) -> Bool {
+  may_be_strong(method, analyte, entry)
+    or (entry.step.purpose is :rinse and not is_clean_rinse(method, analyte, entry))
+}
+
+// Something dirtied the needle before the position `at`, with no clean rinse in between.
 pub spec fn follows_traces(method: Method, analyte: Int, entries: [Entry], at: Int) -> Bool {
-  at <= entries.size and any strong in 0..at {
-    may_be_strong(method, analyte, entries[strong])
-      and every i in strong + 1..at { not is_clean_rinse(method, analyte, entries[i]) }
+  at <= entries.size and any dirty in 0..at {
+    dirties_the_needle(method, analyte, entries[dirty])
+      and every i in dirty + 1..at { not is_clean_rinse(method, analyte, entries[i]) }
   }
 }
 

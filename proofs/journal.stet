@@ -13,7 +13,7 @@ pub proof fn traces_advance(method: Method, analyte: Int, before: [Entry], after
   }
 
   claim rules.follows_traces(method, analyte, after, last + 1)
-    == (rules.may_be_strong(method, analyte, after[last])
+    == (rules.dirties_the_needle(method, analyte, after[last])
       or (rules.follows_traces(method, analyte, before, last)
         and not rules.is_clean_rinse(method, analyte, after[last])))
 }
