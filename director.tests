@@ -590,13 +590,25 @@ test "a reading is released down to minus `clean_within`, and measured again bel
   var noise = Run(demo, demo_tray(1)), lower = Run(demo, demo_tray(1))
   expect noise.play([("s0", :value(-50))]) == "{demo_start} s0 check"
   expect noise.verdicts() == ["released -50"]
-  expect lower.play([("s0", :value(-51)), ("s0", :value(12))]) == "{demo_start} s0 s0 check"
-  expect lower.verdicts() == ["released 12"]
+  expect lower.play([("s0", :value(-51)), ("s0", :value(20))]) == "{demo_start} s0 rinse s0 check"
+  expect lower.verdicts() == ["released 20"]
 }
 
 test "a sample that always reads far below zero uses up its tries, and has no result" {
   far_below: (Str, Reading) = ("s0", :value(each(-40_000, i32.min_value())))
+  var run = Run(demo, demo_tray(2))
+  expect run.play(List.filled(6, far_below) + [("s1", :value(300))])
+    == "{demo_start} {"s0 rinse ".repeat(5)}check s0 rinse s1 check"
+  expect run.verdicts() == ["too_low_to_trust", "released 300"]
+}
+
+test "it waits for the others if its traces outlast the rinses, as a strong one does" {
+  var run = Run(Method { ..demo, max_rinses: 1 }, demo_tray(2))
+  expect run.play([("s0", :value(-40_000)), ("rinse", :value(400))])
+    == "{demo_start} s0 rinse s1 rinse s1 check s0 check"
+}
+
+test "a check that reads far below zero is rinsed away before the next calibration" {
   var run = Run(demo, demo_tray(1))
-  expect run.play(List.filled(6, far_below)) == "{demo_start} s0 s0 s0 s0 s0 check s0 check"
-  expect run.verdicts() == ["too_low_to_trust"]
+  expect run.play([("check", :value(-51))]) == "{demo_start} rinse {demo_start} s0 check"
 }

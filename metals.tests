@@ -423,7 +423,8 @@ test "a sample isn't diluted or drawn again for what it didn't order, whatever t
   // Copper that may be strong is still rinsed away.
   (of_copper, after) = each(
     (Reading.value(5000), "rinse check"),
-    (Reading.value(-40), "check"),
+    (Reading.value(-5), "check"),
+    (Reading.value(-40), "rinse check"),
     (Reading.saturated, "rinse check"),
     (Reading.lost, "rinse check"),
   )
@@ -432,6 +433,13 @@ test "a sample isn't diluted or drawn again for what it didn't order, whatever t
   expect play(edit run, [("A:Pb", [:value(300), of_copper])]) == "{start} A:Pb {after}"
   expect run.vials()[5].microliters == 100_000 and run.vials()[6].microliters == 99_000
   expect verdict(run, 6) == "300/not_ordered" and is_complete(edit run)
+}
+
+test "a reading far below zero is rinsed away, even if the draw wasn't for that analyte" {
+  var run = Run(metals, metals_tray_with([for_lead, :sample(none)]))
+  expect play(edit run, [reads("A:Pb", 300, -40)]) == "{start} A:Pb rinse B check"
+  expect verdict(run, 6) == "300/not_ordered" and verdict(run, 7) == "20/10"
+  expect is_complete(edit run)
 }
 
 test "it's diluted for what it did order" {
