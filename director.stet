@@ -325,6 +325,12 @@ export fn Run.outcome(self, vial: Int, analyte: Int) -> Outcome? {
   // **No hidden traces.**
   claim if result is some(:released(found)) { rules.is_free_of_traces(@log, analyte, found) }
 
+  // Whatever counts as strong, a vial that the instrument couldn't measure is rinsed off before
+  // anything is released. It may be the strongest on the tray.
+  claim if result is some(:released(found)) {
+    rules.has_rinsed_off_unknowns(@log, analyte, found.measured_at)
+  }
+
   // **Every rinse is heeded,** whichever analyte it was made for, and whatever counts as traces.
   claim if result is some(:released(found)) {
     rules.was_last_rinse_clean(@log, analyte, found.confirmed_by.opening_check)

@@ -303,6 +303,21 @@ pub spec fn is_too_low(method: Method, analyte: Int, entry: Entry) -> Bool {
   2 * found * dilution < limits_of(method, analyte).top_of_range * dilution_before(method, dilution)
 }
 
+// The entry's reading says nothing of how much its vial holds.
+spec fn is_of_unknown_strength(method: Method, analyte: Int, entry: Entry) -> Bool {
+  :value(found) = reading_of(entry, analyte) else return true
+  found > limits_of(method, analyte).top_of_range or is_too_low(method, analyte, entry)
+}
+
+// Each such vial before the position `at` has had a clean rinse since.
+pub spec fn has_rinsed_off_unknowns(log: Journal, analyte: Int, at: Int) -> Bool {
+  at <= log.entries.size and every unknown in 0..at {
+    if is_of_unknown_strength(log.method, analyte, log.entries[unknown]) {
+      any rinse in unknown + 1..at { is_clean_rinse(log.method, analyte, log.entries[rinse]) }
+    }
+  }
+}
+
 // **Only its own draws.** The entry `at` is a reading of this sample that was drawn for this
 // analyte, no higher than the top of the range and not too low to trust.
 pub spec fn is_reading_of(log: Journal, analyte: Int, vial: Int, at: Int) -> Bool {
