@@ -58,7 +58,8 @@ Each of these holds for each analyte, by its own readings, checks, traces and do
 - A draw is one try of the sample, however many analytes it's for.
 - A standard, a check or a rinse is for every analyte that hasn't been dropped.
 - The needle is dirty or clean for each analyte. A standard or a diluted sample dirties it for all,
-  and a strong, saturated or lost reading for that analyte.
+  and a strong, saturated or lost reading for that analyte. So does one below minus `clean_within`,
+  whether or not the draw was for it.
 - A rinse is due while it's dirty for any. It clears each that reads clean, and leaves it dirty for
   each that doesn't, even one that was clean before. The limit on rinses in a row is shared.
 - A sample's traces have outlasted the rinses if it dirtied the needle for some analyte, and no
@@ -116,8 +117,9 @@ These are written for one analyte, and the samples that ordered it.
 - Samples go in tray order, so a rerun or a dilution comes before the samples that are still waiting.
 - A sample whose traces outlast the rinses waits for all the others, even for its next dilution, and
   then starts its own batch.
-- A vial is taken to leave traces if it's a standard, was diluted, reads above `strong_above` or gives
-  no number. Only a rinse that reads within `clean_within` of zero, on either side, clears them.
+- A vial is taken to leave traces if it's a standard, was diluted, reads above `strong_above` or
+  below minus `clean_within`, or gives no number. Only a rinse that reads within `clean_within` of
+  zero, on either side, clears them.
 - When the rinses give up or run out, the run goes on. What it measures then is rerun once a rinse
   reads clean and the calibration isn't in doubt, or else flagged.
 - No rinse is saved for the end. A dilution is made even with no rinse to follow it, which flags its

@@ -146,13 +146,15 @@ fn is_dirty_after(method: Method, analyte: Size, entry: Entry) -> Bool {
 
 // Every standard counts, whatever it reads. So each calibration is followed by a rinse, and the
 // needle is never taken to be clean on the word of an earlier calibration. So does a diluted
-// sample, since the needle has been in the strong original.
+// sample, since the needle has been in the strong original, and a reading far below zero, which may
+// come from the strongest vial on the tray.
 pub fn leaves_traces(method: Method, analyte: Size, entry: Entry) -> Bool {
   proved require rules.has_every_reading(method, entry) and analyte < method.analytes.size
 
-  entry.step.purpose is :standard(_)
-    or entry.step.dilution > 1
-    or entry.readings[analyte].at_most(method.analytes[analyte].strong_above) is none
+  if entry.step.purpose is :standard(_) or entry.step.dilution > 1 { return true }
+  limits = method.analytes[analyte]
+  found = entry.readings[analyte].at_most(limits.strong_above) else return true
+  found < -Int(limits.clean_within)
 }
 
 // A blank that reads far below zero shows a baseline that's too low, which could be hiding traces.

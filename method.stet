@@ -13,9 +13,9 @@ pub data Analyte {
   check_tolerance_percent: u8,
   // A reading above this may leave traces. From 0 to `top_of_range`.
   strong_above: Concentration,
-  // A rinse that reads this close to zero shows that the traces are gone, and a sample that reads
-  // further below zero is too low to trust. A rinse that reads more than twice as far below zero
-  // fails the next check. From 0 to `strong_above`.
+  // A rinse that reads this close to zero shows that the traces are gone. A sample that reads
+  // further below zero is too low to trust, and may leave traces. A rinse that reads more than
+  // twice as far below zero fails the next check. From 0 to `strong_above`.
   clean_within: Concentration,
 }
 

@@ -221,6 +221,7 @@ fn Night.batch_size(self) -> Int {
 fn Night.is_strong(self, analyte: Size, at: Size) -> Bool {
   found = @number(analyte, at) else return true
   found > @method.analytes[analyte].strong_above
+    or -found > @method.analytes[analyte].clean_within
     or @purpose(at) is :standard(_)
     or @history[at].0.diluent is not none
 }

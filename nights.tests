@@ -182,7 +182,9 @@ fn Auditor.watch(edit self, step: Step, readings: [Reading]) {
   }
 
   if contents is :standard(_) | :check(_) { @bad_curves = Set() }
-  is_weak = reading is :value(value) and value <= @limits().strong_above and step.dilution == 1
+  is_weak = reading is :value(value)
+    and -@limits().clean_within <= value <= @limits().strong_above
+    and step.dilution == 1
   if not is_weak or contents is :standard(_) { @is_clean = false }
   is_blank = reading is :value(value) and Int(value).abs() <= @limits().clean_within
   if contents is :rinse { @is_clean = is_blank }

@@ -211,11 +211,12 @@ pub spec fn is_always_calibrated(log: Journal, analyte: Int, loaded: [Vial]) -> 
   }
 }
 
-// The entry is a standard, or needed diluting, or read strong, or gave no number and so may have
-// been strong.
+// The entry is a standard, or needed diluting, or read strong. Or it gave no number or one far
+// below zero, and so may have been strong.
 pub spec fn may_be_strong(method: Method, analyte: Int, entry: Entry) -> Bool {
   :value(found) = reading_of(entry, analyte) else return true
   found > limits_of(method, analyte).strong_above
+    or found < -limits_of(method, analyte).clean_within
     or entry.step.purpose is :standard(_)
     or entry.step.dilution > 1
 }
