@@ -612,3 +612,57 @@ test "a check that reads far below zero is rinsed away before the next calibrati
   var run = Run(demo, demo_tray(1))
   expect run.play([("check", :value(-51))]) == "{demo_start} rinse {demo_start} s0 check"
 }
+
+// Rinses that give up during a calibration, when only reruns are left.
+
+fn rinses_of(readings: [i32]) -> Surprises { readings.map(found => ("rinse", :value(found))) }
+
+const both_samples: Surprises = [("s0", :value(300)), ("s1", :value(45_000))]
+
+// Their check may carry traces, so both need a rerun. Then the extra check fails.
+fn only_reruns_left() -> Surprises {
+  checks: Surprises = [("check", :value(15_000)), ("check", :value(10_000))]
+  both_samples + rinses_of([900, 400, 100]) + checks
+}
+
+const until_reruns = "{demo_start} s0 s1 rinse rinse rinse check rinse check"
+const the_reruns = "s0 check s1 rinse check"
+
+test "a broken calibration starts again for reruns alone" {
+  var broken = lost_standard
+  broken[0].1 = each(Reading.lost, Reading.saturated)
+  var run = Run(demo, demo_tray(2))
+  expect run.play(only_reruns_left() + broken + both_samples)
+    == "{until_reruns} {broken_start} {demo_start} {the_reruns}"
+  expect run.verdicts() == ["released 300", "released 45000"]
+}
+
+test "but not if the rinse has run out" {
+  var vials = demo_tray(2)
+  vials[6].microliters = each(8000, 8999)
+  var run = Run(demo, vials)
+  expect run.play(only_reruns_left() + lost_standard) == "{until_reruns} {broken_start}"
+  expect run.verdicts() == ["flagged 300", "flagged 45000"]
+}
+
+const slow_start = "std0 std5000 std50000 rinse rinse rinse check"
+
+test "a whole calibration whose rinses give up gets its check, and then more rinses" {
+  var run = Run(demo, demo_tray(2))
+  expect run.play(only_reruns_left() + rinses_of([400, 200, 100]) + both_samples)
+    == "{until_reruns} {slow_start} rinse check {the_reruns}"
+  expect run.verdicts() == ["released 300", "released 45000"]
+}
+
+test "the run ends if those give up too" {
+  var run = Run(demo, demo_tray(2))
+  expect run.play(only_reruns_left() + rinses_of([400, 200, 100, 400, 200, 100]))
+    == "{until_reruns} {slow_start} rinse rinse rinse"
+  expect run.verdicts() == ["flagged 300", "flagged 45000"]
+}
+
+test "a run that lacks only the time to go on with its calibration says so" {
+  var run = Run(demo, demo_tray(2))
+  _ = run.play(only_reruns_left() + lost_standard, minutes: 47)
+  expect run.next(all_night) == :finished(:out_of_time)
+}

@@ -405,6 +405,33 @@ test "the sample before those rinses doesn't wait for the others" {
     == "{start} A rinse rinse rinse A/10:Cu rinse B check"
 }
 
+// Rinses that give up during a calibration, when only reruns are left.
+
+// A needs a rerun for both, and the second calibration is in doubt for lead alone.
+fn into_doubt_for_lead() -> List<Surprise> {
+  [reads("A", 45_000, 1500)]
+    + three_rinses(400, 40)
+    + [reads("check", 15_000, 600), reads("check", 25_000, 600)]
+    + three_rinses(400, 0)
+}
+
+const until_doubt = "{start} A rinse rinse rinse check rinse check rinse rinse rinse"
+
+test "a broken calibration starts again for just the reruns that it isn't in doubt for" {
+  var run = Run(metals, metals_tray(1))
+  broken = ["std5000", "rinse", "rinse", "rinse"].map(name => (name, List.filled(2, Reading.lost)))
+  expect play(edit run, into_doubt_for_lead() + broken)
+    == "{until_doubt} std0 std5000 rinse rinse rinse {start} A:Cu check"
+  expect verdict(run, 0) == "flagged 45000/10" and is_complete(edit run)
+}
+
+test "a calibration gets no check if it's in doubt for all the reruns that are left" {
+  var run = Run(Method { ..metals, max_calibrations: 2 }, metals_tray(1))
+  expect play(edit run, into_doubt_for_lead() + [("std5000", [:value(5000), :lost])])
+    == "{until_doubt} std0 std5000 std50000:Pb"
+  expect verdict(run, 0) == "flagged 45000/flagged 1500"
+}
+
 // Orders. On these trays, A is vial 6 and B is vial 7.
 
 const for_lead = ordering([lead])
