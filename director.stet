@@ -182,6 +182,18 @@ export fn Run.next(edit self, seconds_left: Int) -> Next fails OutOfTurn {
     }
   }
 
+  // **No stopping halfway.** Whatever counts as work, a run isn't complete in the middle of a
+  // calibration that could still clear a flag.
+  claim if old @state is :ready and @state is :finished(:complete) {
+    every vial in 0..@tray.vials.size {
+      every analyte in 0..@log.method.analytes.size {
+        if @outcome(vial, analyte) is some(:flagged(found)) {
+          not rules.could_redo_after_calibrating(@log, analyte, @tray.vials, vial, found)
+        }
+      }
+    }
+  }
+
   // **No hidden traces.** A sample only goes on a dirty needle once the rinses give up or run out.
   claim if succeeds and result is :measure(step) and step.purpose is :sample {
     not (rules.is_dirty(@log, old @tray.vials) and rules.can_rinse(@log, old @tray.vials))

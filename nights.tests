@@ -124,6 +124,8 @@ type Auditor {
   // The standard vials that the latest calibration has read, in order.
   curve: List<Size> = [],
   calibrations: Int = 0,
+  // A standard has been measured since the last check.
+  awaits_opening_check: Bool = false,
   is_checked: Bool = false,
   is_check_clean: Bool = false,
   is_clean: Bool = true,
@@ -181,7 +183,10 @@ fn Auditor.watch(edit self, step: Step, readings: [Reading]) {
     }
   }
 
-  if contents is :standard(_) | :check(_) { @bad_curves = Set() }
+  if contents is :standard(_) | :check(_) {
+    (@bad_curves, @awaits_opening_check) = (Set(), contents is :standard(_))
+  }
+
   is_weak = reading is :value(value)
     and -@limits().clean_within <= value <= @limits().strong_above
     and step.dilution == 1
@@ -289,6 +294,12 @@ fn Auditor.compare(self, run: Run) {
   }
 }
 
+// The needle is dirty, and no sound calibration is under way to bring more rinses.
+fn Auditor.stays_dirty(self) -> Bool {
+  has_rinse = @vials.any(held => held.contents is :rinse and held.microliters >= 100)
+  not @is_clean and not (@awaits_opening_check and has_rinse and not @is_in_doubt)
+}
+
 // A run that calls itself complete has an excuse for each sample that it didn't release.
 fn Auditor.expect_nothing_left_to_do(self, run: Run) {
   for vial, held in @vials {
@@ -296,7 +307,7 @@ fn Auditor.expect_nothing_left_to_do(self, run: Run) {
     is_used_up = (@tries.get(vial) else 0) == @method.max_tries or held.microliters < 100
     if is_used_up or outcome is :released(_) | :not_ordered { continue }
     is_under_doubt = @is_in_doubt and @is_checked and not @is_dropped
-    if outcome is :flagged(_) and (not @is_clean or is_under_doubt) { continue }
+    if outcome is :flagged(_) and (@stays_dirty() or is_under_doubt) { continue }
     expect @high.has(vial)
   }
 }
@@ -312,6 +323,7 @@ fn audited_night(
   is_punctual: Bool = true,
   count: Size = 1,
   orders: Orders = :not_given,
+  has_slow_rinses: Bool = false,
 ) -> (Run, Ending) {
   var rng = random.new(seed)
   method = draw_method(edit rng, count)
@@ -325,7 +337,12 @@ fn audited_night(
     expect next == Night { method, vials: auditors[0].vials, history }.due(seconds_left)
     match next {
       :measure(step) => {
-        readings = List.filled_by(count, analyte => draw_reading(edit rng, step, analyte, trouble))
+        is_slow = has_slow_rinses and step.purpose is :rinse
+        readings = List.filled_by(count, analyte => {
+          if is_slow and rng.below(2 * count) == 0 { return :value(scaled(40, analyte)) }
+          draw_reading(edit rng, step, analyte, trouble)
+        })
+
         run.report(readings)
         history.push((step, readings))
         expect step.analytes.bits != 0
@@ -382,6 +399,14 @@ test "so do thousands with two or three" {
 test "and some with 32" {
   set_time_limit(120s)
   for seed in 0..40 { _ = audited_night(u64(seed), count: 32) }
+}
+
+// The others seldom come to a calibration with only reruns left.
+test "so do thousands whose rinses often give up" {
+  set_time_limit(120s)
+  for seed in 0..6000 {
+    _ = audited_night(u64(seed), count: 1 + seed % 2, has_slow_rinses: true)
+  }
 }
 
 test "any night with assorted orders passes the audit" (seed: u64, is_punctual: Bool) {

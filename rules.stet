@@ -695,9 +695,11 @@ pub spec fn sample_count(loaded: [Vial]) -> Int {
 
 // The method allows another rinse, and there's solution for it.
 pub spec fn can_rinse(log: Journal, vials: [Vial]) -> Bool {
-  rinses_in_a_row(log.entries) < log.method.max_rinses and any vial in vials {
-    vial.contents is :rinse and vial.microliters >= log.method.dose_microliters
-  }
+  rinses_in_a_row(log.entries) < log.method.max_rinses and has_a_rinse_left(log.method, vials)
+}
+
+pub spec fn has_a_rinse_left(method: Method, vials: [Vial]) -> Bool {
+  any vial in vials { vial.contents is :rinse and vial.microliters >= method.dose_microliters }
 }
 
 pub spec fn can_be_clean(log: Journal, analyte: Int, vials: [Vial]) -> Bool {
@@ -794,6 +796,22 @@ pub spec fn is_owed_a_rerun(log: Journal, analyte: Int, left: [Vial], vial: Int)
         and is_suspect(log, analyte, at)
         and can_mix(left, vial, log.method.dose_microliters, log.entries[at].step.dilution)
     }
+}
+
+// A calibration has been begun, and hasn't had its opening check. It isn't in doubt, and there's
+// the rinse, a try and enough of this sample to make this measurement again under it.
+pub spec fn could_redo_after_calibrating(
+  log: Journal,
+  analyte: Int,
+  left: [Vial],
+  vial: Int,
+  found: Result,
+) -> Bool {
+  follows_a_standard(log.entries)
+    and not is_in_doubt(log.method, analyte, log.entries, log.entries.size - 1)
+    and has_a_rinse_left(log.method, left)
+    and tries_of(log.entries, vial) < log.method.max_tries
+    and can_mix(left, vial, log.method.dose_microliters, found.dilution)
 }
 
 // What wasn't ordered isn't work.
