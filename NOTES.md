@@ -16,7 +16,8 @@ Each of these holds for each analyte, by its own readings, checks, traces and do
 6. **Done by morning.** The run ends, and no sample is started without the time and the check
    solution to confirm it. The last batch gets its check, if there's time for one step.
 7. **The true ending.** A run is complete only if more time would do nothing for any sample, short
-   of replacing a calibration in doubt. Any other ending names something that has really run out.
+   of replacing a calibration in doubt, or of rinsing past `max_rinses` outside a calibration. Any
+   other ending names something that has really run out.
 8. **No doubtful curves.** No result is released from a calibration in doubt.
 9. **No false lows.** No result, released or flagged, comes from a reading that's too low to trust.
 10. **No vouching.** One analyte's passing check or clean rinse never counts for another.
@@ -29,6 +30,8 @@ Each of these holds for each analyte, by its own readings, checks, traces and do
 14. **No bad curves.** No result is released if a rinse between its two checks showed a bad curve,
     or if one did before them, under the same calibration.
 15. **Every rinse is heeded.** No result is released if the last rinse before it didn't read clean.
+16. **No stopping halfway.** A run isn't complete between a calibration's first standard and its
+    opening check while it could still release a rerun.
 
 ## Orders
 - A sample may come with an order, which is the analytes that it's to be tested for.
@@ -122,6 +125,10 @@ These are written for one analyte, and the samples that ordered it.
   zero, on either side, clears them.
 - When the rinses give up or run out, the run goes on. What it measures then is rerun once a rinse
   reads clean and the calibration isn't in doubt, or else flagged.
+- With only reruns for traces left, rinses that give up end the run. But between a calibration's
+  first standard and its opening check, it goes on as it would for a new sample: a broken
+  calibration starts again, and a whole one gets its check and then more rinses. It still ends if
+  that calibration is in doubt for those reruns, or the rinse has run out.
 - No rinse is saved for the end. A dilution is made even with no rinse to follow it, which flags its
   batch and all later ones.
 - A sample is pending until it's released or the run ends, so flags only appear at the end. The

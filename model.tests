@@ -355,7 +355,12 @@ fn Night.dilutions(self) -> List<Int> {
 }
 
 fn Night.would_a_rerun_help(self, analyte: Size) -> Bool {
-  if not @can_be_clean(analyte) { return false }
+  if not @can_be_clean(analyte) {
+    is_unopened = not @first_points().is_empty() and @last_check() is none
+    has_rinse = @first_with(@method.dose_microliters, contents => contents is :rinse) is not none
+    return is_unopened and has_rinse and not @is_in_doubt(analyte, @history.size)
+  }
+
   not @is_in_doubt(analyte, @history.size) or @is_calibrating() or @dropped_at(analyte) is not none
 }
 

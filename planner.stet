@@ -43,6 +43,8 @@ pub type Planner {
   calibrations: Int = 0,
   // How far the calibration that's under way has got.
   standards_done: Size = 0,
+  // A standard has been measured since the last check, so a calibration has yet to be put to use.
+  follows_a_standard: Bool = false,
   // The sample measurements since the last check.
   batch_size: Int = 0,
   rinses_in_a_row: Int = 0,
@@ -95,7 +97,7 @@ pub fn Planner.choose(self, tray: Tray, log: Journal, seconds_left: Int) -> Next
 
   // This leaves time out of it, or a rerun that lacks only time would look impossible.
   rinse = if log.dirty.is_empty() { none } else { @rinse_step(tray) }
-  stays_dirty = if rinse is none { log.dirty } else { AnalyteSet {} }
+  stays_dirty = if rinse is none { @lasting_traces(tray, log) } else { AnalyteSet {} }
   wanted = @choose_after_rinsing(tray, stays_dirty, seconds_left)
 
   // Halfway through a calibration there's no curve to read a rinse by.
@@ -106,6 +108,14 @@ pub fn Planner.choose(self, tray: Tray, log: Journal, seconds_left: Int) -> Next
   prove rules.is_dirty(log, tray.vials) == not log.dirty.within(@followed).is_empty()
   if log.dirty.within(@followed).is_empty() { return wanted }
   if wanted is :measure(_) and rinse is some(step) { :measure(step) } else { wanted }
+}
+
+// The analytes whose reruns are held up by traces, when no rinse can be made now. In a calibration
+// that's only for a while, since more rinses follow its restart or its opening check. Those are of
+// no use where it's in doubt.
+fn Planner.lasting_traces(self, tray: Tray, log: Journal) -> AnalyteSet {
+  has_rinses_to_come = @follows_a_standard and @dose_of_rinse(tray) is not none
+  if has_rinses_to_come { log.dirty.within(log.doubt) } else { log.dirty }
 }
 
 // Chooses as if the rinses that are still allowed will work. It's asked again after each of them.
@@ -253,8 +263,11 @@ fn first_of(asked: [Mixture?]) -> Mixture? {
 
 fn Planner.rinse_step(self, tray: Tray) -> Step? {
   if @rinses_in_a_row >= @method.max_rinses { return none }
-  draw = try tray.find(@method.dose_microliters, contents => contents is :rinse)
-  Step { purpose: :rinse, draw, analytes: @followed }
+  Step { purpose: :rinse, draw: try @dose_of_rinse(tray), analytes: @followed }
+}
+
+fn Planner.dose_of_rinse(self, tray: Tray) -> Draw? {
+  tray.find(@method.dose_microliters, contents => contents is :rinse)
 }
 
 fn Planner.check_step(self, tray: Tray) -> Step? {
@@ -295,6 +308,7 @@ pub fn Planner.observe(edit self, entry: Entry, tray: Tray) {
   @update_worklists(entry, to_set_aside: if has_outlasted_rinses { @last_sample } else { none })
   if not is_rinse {
     (@last_sample, @sample_traces, @rinses_in_a_row) = (none, AnalyteSet {}, 0)
+    @follows_a_standard = entry.step.purpose is :standard(_)
   }
 
   match entry.step.purpose {

@@ -699,11 +699,19 @@ pub spec fn can_rinse(log: Journal, vials: [Vial]) -> Bool {
 }
 
 pub spec fn has_a_rinse_left(method: Method, vials: [Vial]) -> Bool {
-  any vial in vials { vial.contents is :rinse and vial.microliters >= method.dose_microliters }
+  any vial in vials {
+    vial.contents is :rinse and vial.microliters >= method.dose_microliters
+  }
 }
 
+// Between a calibration's first standard and its opening check, rinses that give up aren't the
+// last. But none that come later can help if it's in doubt.
 pub spec fn can_be_clean(log: Journal, analyte: Int, vials: [Vial]) -> Bool {
-  is_clean(log, analyte, log.entries.size) or can_rinse(log, vials)
+  is_clean(log, analyte, log.entries.size)
+    or can_rinse(log, vials)
+    or (follows_a_standard(log.entries)
+      and has_a_rinse_left(log.method, vials)
+      and not is_in_doubt(log.method, analyte, log.entries, log.entries.size - 1))
 }
 
 // The analyte's calibration is in doubt, and no failure has ordered another, which may be sound.
