@@ -541,3 +541,41 @@ test "a check that fails for what no sample ordered still calls for a recalibrat
     == "{start} A:Pb check {start} B:Pb check"
   expect is_complete(edit run)
 }
+
+// Copper, when no sample ordered it.
+
+const start_for_lead = "std0:Pb std5000:Pb std50000:Pb rinse:Pb check:Pb"
+
+test "a metal that nobody ordered doesn't cost the night, whatever it reads" {
+  var vials = metals_tray_with([for_lead])
+  vials[3].microliters = 4000
+  top: Surprise = ("std50000:Pb", [:value(50_000), each(Reading.value(2000), :saturated, :lost)])
+  check = reads("check:Pb", 15_000, 900)
+  var run = Run(metals, vials)
+  expect play(edit run, [top, check, reads("A:Pb", 300, 1500), check])
+    == "{start_for_lead} A:Pb check:Pb"
+  expect verdict(run, 6) == "300/not_ordered" and is_complete(edit run)
+  expect run.journal()[5].readings == [:value(300), :value(1500)]
+}
+
+test "it's followed if even one sample ordered it" {
+  var run = Run(metals, metals_tray_with([for_lead, :sample(none)]))
+  expect play(edit run, [reads("A:Pb", 300, 1500), reads("B", 700, 90)])
+    == "{start} A:Pb rinse B check"
+  expect verdict(run, 6) == "300/not_ordered" and verdict(run, 7) == "700/90"
+  expect is_complete(edit run)
+}
+
+test "the setup and the reports still have to cover it" {
+  vials = metals_tray_with([for_lead])
+  expect Run(metals, vials + [full(:check([15_000, 0]))]) fails :bad_concentration(_)
+  var run = Run(metals, vials)
+  _ = run.next(no_deadline)
+  expect run.report([:value(0)]) fails :wrong_reading_count
+}
+
+test "it doesn't decide which of two standards goes first" {
+  var run = Run(metals, [full(:standard([5000, 300]))] + metals_tray_with([for_lead]))
+  _ = play(edit run, steps: 4)
+  expect run.journal().map(entry => entry.step.draw.vial) == [1, 0, 2, 3]
+}
