@@ -139,6 +139,11 @@ export fn Run.next(edit self, seconds_left: Int) -> Next fails OutOfTurn {
     every analyte in 0..32 { rules.is_as_ordered(step, analyte, @loaded) }
   }
 
+  // **Nothing for nobody.**
+  claim if succeeds and result is :measure(step) {
+    rules.serves_an_order(step, @log, old @tray.vials)
+  }
+
   // **Done by morning.**
   claim if succeeds and result is :measure(step) {
     rules.fits_the_night(step, @log, old @tray.vials, seconds_left)

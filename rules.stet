@@ -412,6 +412,24 @@ pub spec fn is_ordered(vials: [Vial], vial: Int, analyte: Int) -> Bool {
   held.contents is :sample(none) or (held.contents is :sample(some(order)) and order.has(analyte))
 }
 
+// Some sample on the tray ordered this analyte.
+pub spec fn is_wanted(vials: [Vial], analyte: Int) -> Bool {
+  any vial in 0..vials.size { is_ordered(vials, vial, analyte) }
+}
+
+// The step is for nothing that no sample ordered. If it's a rinse or begins a calibration, an
+// analyte that some sample ordered needs that.
+pub spec fn serves_an_order(step: Step, log: Journal, left: [Vial]) -> Bool {
+  (every analyte in 0..32 { not step.analytes.has(analyte) or is_wanted(left, analyte) })
+    and any analyte in 0..log.method.analytes.size {
+      is_wanted(left, analyte) and match step.purpose {
+        :rinse => not is_clean(log, analyte, log.entries.size)
+        :standard(point) => not point.is_first or lacks_a_curve(log, analyte, left)
+        :check(_) | :sample => true
+      }
+    }
+}
+
 // **Only what was ordered.** If the step is a sample that's drawn for this analyte, it ordered it.
 pub spec fn is_as_ordered(step: Step, analyte: Int, vials: [Vial]) -> Bool {
   if step.purpose is :sample and step.analytes.has(analyte) {
