@@ -32,6 +32,8 @@ Each of these holds for each analyte, by its own readings, checks, traces and do
 15. **Every rinse is heeded.** No result is released if the last rinse before it didn't read clean.
 16. **No stopping halfway.** A run isn't complete between a calibration's first standard and its
     opening check while it could still release a rerun.
+17. **Nothing for nobody.** An analyte that no sample ordered changes no draw, no ending and no
+    other analyte's outcome.
 
 ## Orders
 - A sample may come with an order, which is the analytes that it's to be tested for.
@@ -41,10 +43,16 @@ Each of these holds for each analyte, by its own readings, checks, traces and do
   and however it ends.
 - What wasn't ordered isn't work that's left to do. So a run can end as complete after dropping an
   analyte, if no sample that ordered it still needs it.
-- A sample can leave traces of an analyte that it didn't order, and they could reach a check or the
-  next sample. So they're rinsed away, and if they outlast the rinses, it waits for the others.
-- Standards and checks take no account of orders. Even an analyte that no sample ordered can call
-  for a recalibration or an extra check.
+- An analyte that no sample on the tray ordered is dropped from the start. No step is for it, and
+  nothing that it reads orders anything, not even a standard that gives no number. The setup's rules
+  and each report still cover it, and the journal shows its readings.
+- Nor does it decide which standard goes first. Those that tie in all that was ordered go in tray
+  order.
+- If even one sample ordered an analyte, it's followed all night, even if that sample is done with
+  or can't be drawn. So it can call for rinses, a recalibration or an extra check.
+- A sample can leave traces of such an analyte without having ordered it, and they could reach a
+  check or the next sample. So they're rinsed away, and if they outlast the rinses, it waits for the
+  others.
 
 ## Several analytes
 - A run follows 1 to 32 analytes, numbered from 0. Each has its own unit, top of range, check
@@ -73,9 +81,9 @@ Each of these holds for each analyte, by its own readings, checks, traces and do
 - The extra check may itself carry traces of another analyte. A rerun for that analyte is still
   made, though it uses a try and can't be released. A check follows at once, and then another rerun.
 - A check passes or fails for each analyte. Its batch stands for those that passed, and is discarded
-  for the others. A failure in any orders a recalibration of all.
-- A standard that gives no number for any one analyte starts the calibration again. That's a restart
-  for all of them, as far as doubt goes.
+  for the others. A failure in any that a sample ordered calls for a recalibration of all.
+- A standard that gives no number for any one of those starts the calibration again. That's a
+  restart for all of them, as far as doubt goes.
 - If the calibrations or a standard have run out, so that none can be begun, the analytes that
   failed are dropped and the run goes on with the rest. No draw is for a dropped analyte, and its
   later checks and traces order nothing. What it has had released stands.

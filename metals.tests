@@ -5,7 +5,7 @@ import ./fixtures { copper, full, lead, metals, metals_tray, metals_tray_with, o
 import ./method { Method }
 import ./release { Result }
 import ./step { Reading, Step }
-import ./tray { Vial }
+import ./tray { Contents, Vial }
 
 type Surprise = (Str, List<Reading>)
 
@@ -437,6 +437,12 @@ test "a calibration gets no check if it's in doubt for all the reruns that are l
 const for_lead = ordering([lead])
 const for_copper = ordering([copper])
 
+// After these samples comes one that orders both metals, so both are followed. It's empty, and is
+// never drawn.
+fn tray_following_both(samples: [Contents]) -> List<Vial> {
+  metals_tray_with(samples) + [Vial { contents: :sample(none), microliters: 0 }]
+}
+
 test "each sample is drawn for what it ordered, and for everything if it has no order" {
   var run = Run(metals, metals_tray_with([for_lead, for_copper, :sample(none)]))
   expect play(edit run, [reads("A:Pb", 300, 120), reads("B:Cu", 4200, 80), reads("C", 700, 90)])
@@ -456,7 +462,7 @@ test "a sample isn't diluted or drawn again for what it didn't order, whatever t
     (Reading.lost, "rinse check"),
   )
 
-  var run = Run(metals, metals_tray_with([for_lead]))
+  var run = Run(metals, tray_following_both([for_lead]))
   expect play(edit run, [("A:Pb", [:value(300), of_copper])]) == "{start} A:Pb {after}"
   expect run.vials()[5].microliters == 100_000 and run.vials()[6].microliters == 99_000
   expect verdict(run, 6) == "300/not_ordered" and is_complete(edit run)
@@ -470,7 +476,7 @@ test "a reading far below zero is rinsed away, even if the draw wasn't for that 
 }
 
 test "it's diluted for what it did order" {
-  var run = Run(metals, metals_tray_with([for_copper]))
+  var run = Run(metals, tray_following_both([for_copper]))
   expect play(edit run, [reads("A:Cu", 300, 5000), reads("A/10:Cu", 30, 510)])
     == "{start} A:Cu rinse A/10:Cu rinse check"
   expect verdict(run, 6) == "not_ordered/5100" and is_complete(edit run)
@@ -486,8 +492,8 @@ test "a check that fails for copper reruns only the samples that ordered it" {
   expect is_complete(edit run)
 }
 
-test "a run is complete after dropping an analyte that no sample ordered" {
-  var run = Run(one_calibration, metals_tray_with([for_lead, for_lead]))
+test "a run is complete after dropping an analyte that no sample still needs" {
+  var run = Run(one_calibration, tray_following_both([for_lead, for_lead]))
   expect play(edit run, [reads("A:Pb", 300, 120), bad_copper, reads("B:Pb", 4200, 80)])
     == "{start} A:Pb check B:Pb check:Pb"
   expect verdict(run, 6) == "300/not_ordered" and verdict(run, 7) == "4200/not_ordered"
@@ -518,7 +524,7 @@ test "traces of what one sample didn't order still count against the next" {
 }
 
 test "but not against one that didn't order it either" {
-  var run = Run(metals, metals_tray_with([for_lead, for_lead]))
+  var run = Run(metals, tray_following_both([for_lead, for_lead]))
   traces = [reads("A:Pb", 300, 1500)] + three_rinses(0, 40)
   expect play(edit run, traces + [reads("B:Pb", 700, 90)])
     == "{start} A:Pb rinse rinse rinse B:Pb rinse check"
@@ -526,7 +532,7 @@ test "but not against one that didn't order it either" {
 }
 
 test "a sample waits for the others if its traces outlast the rinses, ordered or not" {
-  var run = Run(one_rinse, metals_tray_with([for_lead, for_lead]))
+  var run = Run(one_rinse, tray_following_both([for_lead, for_lead]))
   expect play(edit run, [
     reads("A:Pb", 60_000, 1500),
     reads("rinse", 0, 40),
@@ -535,8 +541,8 @@ test "a sample waits for the others if its traces outlast the rinses, ordered or
   expect verdict(run, 6) == "60000/not_ordered" and is_complete(edit run)
 }
 
-test "a check that fails for what no sample ordered still calls for a recalibration" {
-  var run = Run(check_each, metals_tray_with([for_lead, for_lead]))
+test "a check that fails for what its batch didn't order still calls for a recalibration" {
+  var run = Run(check_each, tray_following_both([for_lead, for_lead]))
   expect play(edit run, [reads("A:Pb", 300, 120), bad_copper])
     == "{start} A:Pb check {start} B:Pb check"
   expect is_complete(edit run)

@@ -66,6 +66,13 @@ fn Night.number(self, analyte: Size, at: Size) -> Int? {
 
 fn Night.analytes(self) -> List<Size> { List.filled_by(@method.analytes.size, analyte => analyte) }
 
+// The analytes that at least one sample ordered.
+fn Night.ordered(self) -> List<Size> {
+  @analytes().filter(analyte => @vials.any(held => {
+    held.contents is :sample(order) and (order is not some(set) or set.has(analyte))
+  }))
+}
+
 fn set_of(analytes: [Size]) -> AnalyteSet {
   AnalyteSet { bits: u32(analytes.sum(analyte => 2.pow(analyte))) }
 }
@@ -97,7 +104,8 @@ fn Night.standards(self) -> List<(List<i32>, Size)> {
     if held.contents is :standard(known) { found.push((known, vial)) }
   }
 
-  found.sorted()
+  ordered = @ordered()
+  found.sorted_by(((known, _)) => ordered.map(analyte => known[analyte]))
 }
 
 fn Night.first_points(self) -> List<Size> {
@@ -124,6 +132,7 @@ fn Night.can_begin_a_calibration(self) -> Bool {
 }
 
 fn Night.dropped_at(self, analyte: Size) -> Size? {
+  if not @ordered().has(analyte) { return 0 }
   at = try @failed_at(analyte)
   if @can_begin_a_calibration() { none } else { at }
 }
@@ -133,7 +142,7 @@ fn Night.remaining(self) -> List<Size> {
 }
 
 fn Night.must_begin_a_calibration(self) -> Bool {
-  @analytes().any(analyte => @failed_at(analyte) is not none) and @can_begin_a_calibration()
+  @ordered().any(analyte => @failed_at(analyte) is not none) and @can_begin_a_calibration()
 }
 
 // How many standards the calibration that's under way has read.
@@ -161,7 +170,7 @@ fn Night.is_in_doubt(self, analyte: Size, at: Size) -> Bool {
   before = @positions(step => step.purpose is not :rinse).last_where(earlier => earlier < first)
   is_restart = before is some(broken)
     and @purpose(broken) is :standard(_)
-    and @analytes().any(each => @number(each, broken) is none)
+    and @ordered().any(each => @number(each, broken) is none)
   not is_restart or @is_in_doubt(analyte, first)
 }
 

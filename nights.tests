@@ -121,6 +121,8 @@ type Auditor {
   method: Method,
   analyte: Size,
   vials: List<Vial>,
+  // The analytes that some sample ordered. What the others read calls for nothing.
+  ordered: List<Size>,
   // The standard vials that the latest calibration has read, in order.
   curve: List<Size> = [],
   calibrations: Int = 0,
@@ -143,6 +145,15 @@ type Auditor {
   tries: Map<Size, Int> = Map(),
   batch: List<Candidate> = [],
   released: Map<Size, Int> = Map(),
+}
+
+fn Auditor.new(method: Method, analyte: Size, vials: [Vial]) -> Auditor {
+  all: List<Size> = List.filled_by(method.analytes.size, each => each)
+  ordered = all.filter(each => {
+    vials.any(held => held.contents is :sample(order) and (order is not some(set) or set.has(each)))
+  })
+
+  Auditor { method, analyte, vials, ordered, is_dropped: not ordered.has(analyte) }
 }
 
 fn Auditor.limits(self) -> Analyte { @method.analytes[@analyte] }
@@ -197,7 +208,7 @@ fn Auditor.watch(edit self, step: Step, readings: [Reading]) {
 
 // A failure in any analyte calls for a new calibration, or else drops those that failed.
 fn Auditor.watch_for_failure(edit self, has_passed: [Bool]) {
-  if not has_passed.has(false) { return }
+  if @ordered.all(analyte => has_passed[analyte]) { return }
   is_short = @vials.any(held => held.contents is :standard(_) and held.microliters < 100)
   if @calibrations < @method.max_calibrations and not is_short {
     (@curve, @is_checked) = ([], false)
@@ -221,13 +232,14 @@ fn Auditor.missing_standards(self) -> List<(Size, Int)> {
 fn Auditor.watch_standard(edit self, vial: Size, point: Point, readings: [Reading]) {
   missing = @missing_standards()
   level = point.known[@analyte]
-  expect missing.has((vial, level)) and missing.all(((_, known)) => known >= level)
+  expect missing.has((vial, level))
+  expect not @ordered.has(@analyte) or missing.all(((_, known)) => known >= level)
   expect point.is_first == @curve.is_empty() and point.is_last == (missing.size == 1)
   if point.is_first { @calibrations += 1 }
   expect @calibrations <= @method.max_calibrations
   if point.is_first and (@is_clean or not @has_broken_off) { @is_in_doubt = not @is_clean }
   was_read = readings.map(reading => reading is :value(_))
-  @has_broken_off = was_read.has(false)
+  @has_broken_off = @ordered.any(analyte => not was_read[analyte])
   @curve.push(vial)
   @watch_for_failure(was_read)
 }
@@ -330,7 +342,7 @@ fn audited_night(
   vials = draw_tray(edit rng, count, orders)
   trouble = rng.below(50).ceil_div(count)
   var run = Run(method, vials), history = List<Measurement>()
-  var auditors = List.filled_by(count, analyte => Auditor { method, analyte, vials })
+  var auditors = List.filled_by(count, analyte => Auditor(method, analyte, vials))
   var seconds_left = rng.below(if rng.below(3) == 0 { 1500 } else { 9000 })
   loop {
     next = run.next(seconds_left)

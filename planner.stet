@@ -33,11 +33,12 @@ type Standard { vial: Size, known: List<Concentration> }
 
 pub type Planner {
   pub readonly method: Method,
-  // From the weakest to the strongest, so that traces of one matter least to the next.
+  // From the weakest to the strongest in what was ordered, so that traces of one matter least to
+  // the next.
   standards: List<Standard>,
   // One for each analyte.
   worklists: List<Worklist>,
-  // The analytes that haven't been dropped.
+  // The analytes that haven't been dropped. One that no sample ordered is dropped from the start.
   followed: AnalyteSet,
   stage: Stage = :calibrating,
   calibrations: Int = 0,
@@ -65,7 +66,8 @@ pub fn Planner.new(method: Method, tray: Tray) -> Planner {
   proved require rules.is_sound_method(method) and rules.is_sound_tray(method, tray.vials)
   claim result.method == method and result.is_new(tray.vials)
 
-  vials = tray.vials
+  (vials, count) = (tray.vials, method.analytes.size)
+  ordered = AnalyteSet.of(count, analyte => vials.any(vial => vial.contents.has_ordered(analyte)))
   var standards = List<Standard>()
   for position, vial in vials {
     invariant are_standards_of(standards, vials[..position])
@@ -74,19 +76,22 @@ pub fn Planner.new(method: Method, tray: Tray) -> Planner {
   }
 
   // No two standards cross, so the one that has less in all is the weaker in each analyte.
-  standards.sort_by(standard => standard.known.sum(level => i128(level)))
+  standards.sort_by(standard => levels_among(ordered, standard.known).sum(level => i128(level)))
   prove every i in 1..standards.size {
     rules.is_no_stronger(standards[i - 1].known, standards[i].known)
   } by {
     less_in_all_is_weaker(standards[i - 1].known, standards[i].known)
   }
 
-  count = method.analytes.size
   worklists = List.filled_by(count, analyte => Worklist(vials, analyte))
-  all = AnalyteSet.of(count, _ => true)
-  var plan = Planner { method, standards, worklists, followed: all }
-  plan.recalibrate_or_drop(all, tray)
+  var plan = Planner { method, standards, worklists, followed: ordered }
+  plan.recalibrate_or_drop(ordered, tray)
   plan
+}
+
+// The concentrations of these analytes, with zero for the others.
+fn levels_among(analytes: AnalyteSet, known: [Concentration]) -> List<Concentration> {
+  List.filled_by(known.size, analyte => if analytes.has(analyte) { known[analyte] } else { 0 })
 }
 
 pub fn Planner.choose(self, tray: Tray, log: Journal, seconds_left: Int) -> Next {
@@ -318,7 +323,7 @@ pub fn Planner.observe(edit self, entry: Entry, tray: Tray) {
     :sample => @observe_sample(entry)
   }
 
-  failed = failures_in(@method, entry)
+  failed = failures_in(@method, entry).within(@followed)
   @recalibrate_or_drop(failed, tray)
 
   // A failed check takes a calibration out of use, and the next one may be sound.

@@ -153,6 +153,13 @@ pub spec fn standard_count(loaded: [Vial]) -> Int {
   loaded.count(vial => vial.contents is :standard(_))
 }
 
+// One standard has no more than the other of any analyte that a sample ordered.
+pub spec fn may_come_before(one: [Concentration], other: [Concentration], loaded: [Vial]) -> Bool {
+  one.size == other.size and every analyte in 0..one.size {
+    if is_wanted(loaded, analyte) { one[analyte] <= other[analyte] }
+  }
+}
+
 // From `first` on, every standard vial on the tray was measured once, weakest first, with nothing
 // in between. Each gave a number, and the instrument was told which was the first and the last.
 pub spec fn is_whole_calibration(
@@ -170,7 +177,7 @@ pub spec fn is_whole_calibration(
         and reading_of(entries[at], analyte) is :value(_)
         and (at == first
           or entries[at - 1].step.purpose is :standard(weaker)
-            and is_no_stronger(weaker.known, point.known))
+            and may_come_before(weaker.known, point.known, loaded))
     })
     and every vial in 0..loaded.size {
       if loaded[vial].contents is :standard(_) {
@@ -593,15 +600,17 @@ pub spec fn can_calibrate(log: Journal, left: [Vial]) -> Bool {
     and not is_short_of_a_standard(log.method, left)
 }
 
-// A failure in any analyte orders a calibration of all, if one can be begun.
+// A failure in any analyte that a sample ordered calls for a calibration, if one can be begun.
 pub spec fn is_calibration_due(log: Journal, left: [Vial]) -> Bool {
-  can_calibrate(log, left)
-    and any analyte in 0..log.method.analytes.size { lacks_a_curve(log, analyte, left) }
+  can_calibrate(log, left) and any analyte in 0..log.method.analytes.size {
+    is_wanted(left, analyte) and lacks_a_curve(log, analyte, left)
+  }
 }
 
-// If none can, the analytes that failed are dropped.
+// If none can, the analytes that failed are dropped. One that no sample ordered always is.
 pub spec fn is_dropped(log: Journal, analyte: Int, left: [Vial]) -> Bool {
-  lacks_a_curve(log, analyte, left) and not can_calibrate(log, left)
+  not is_wanted(left, analyte)
+    or (lacks_a_curve(log, analyte, left) and not can_calibrate(log, left))
 }
 
 pub spec fn is_followed(log: Journal, analyte: Int, left: [Vial]) -> Bool {

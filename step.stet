@@ -14,7 +14,8 @@ pub type Purpose = standard(Point) | check(List<Concentration>) | rinse | sample
 pub data Step {
   purpose: Purpose,
   draw: Draw,
-  // The analytes that it's for. Every analyte is read, but the others get no result from it.
+  // The analytes that it's for. Every analyte is read, but the others get no result from it. No
+  // step is for one that no sample ordered.
   analytes: AnalyteSet,
   // What to mix with a sample that read too high. Draw it first, to keep the diluent clean.
   diluent: Draw? = none,

@@ -206,11 +206,12 @@ static void test_a_sample_is_tested_for_its_order(void) {
   made = director_Run_new(&method, (director_VialSlice){vials, VIAL_COUNT});
   EXPECT(made.kind == director_RunOrSetupError_ok);
 
-  // These are the standard, a rinse, a check, the sample, a rinse and a check.
-  const int32_t values[][2] = {{1000, 1000}, {0, 0}, {500, 500}, {32, 2500}, {0, 0}, {500, 500}};
-  for (int i = 0; i < 6; i++) {
+  // These are the standard, a rinse, a check, the sample and a check. No sample ordered the second
+  // analyte, so no step is for it, and it isn't rinsed away.
+  const int32_t values[][2] = {{1000, 1000}, {0, 0}, {500, 500}, {32, 2500}, {500, 500}};
+  for (int i = 0; i < 5; i++) {
     director_Next due = next(&made.ok);
-    EXPECT(due.kind == director_Next_measure && due.measure.analytes.bits == (i == 3 ? 1 : 3));
+    EXPECT(due.kind == director_Next_measure && due.measure.analytes.bits == 1);
     director_drop_Next(&due);
     director_Reading readings[] = {{.kind = director_Reading_value, .value = values[i][0]},
                                    {.kind = director_Reading_value, .value = values[i][1]}};
