@@ -115,6 +115,7 @@ pub fn Journal.record(edit self, step: Step, readings: [Reading]) {
   } by {
     traces_advance(@method, analyte, old @entries, @entries)
     doubt_advances(@method, analyte, old @entries, @entries)
+    bad_curves_advance(@method, analyte, old @entries, @entries)
   }
 }
 

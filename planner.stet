@@ -38,6 +38,8 @@ pub type Planner {
   standards: List<Standard>,
   // One for each analyte.
   worklists: List<Worklist>,
+  // The analytes that some sample ordered.
+  ordered: ProofOnly<AnalyteSet>,
   // The analytes that haven't been dropped. One that no sample ordered is dropped from the start.
   followed: AnalyteSet,
   stage: Stage = :calibrating,
@@ -78,13 +80,23 @@ pub fn Planner.new(method: Method, tray: Tray) -> Planner {
   // No two standards cross, so the one that has less in all is the weaker in each analyte.
   standards.sort_by(standard => levels_among(ordered, standard.known).sum(level => i128(level)))
   prove every i in 1..standards.size {
-    rules.is_no_stronger(standards[i - 1].known, standards[i].known)
+    rules.may_come_before(standards[i - 1].known, standards[i].known, vials)
   } by {
-    less_in_all_is_weaker(standards[i - 1].known, standards[i].known)
+    less_in_all_is_weaker(
+      levels_among(ordered, standards[i - 1].known),
+      levels_among(ordered, standards[i].known),
+    )
   }
 
   worklists = List.filled_by(count, analyte => Worklist(vials, analyte))
-  var plan = Planner { method, standards, worklists, followed: ordered }
+  var plan = Planner {
+    method,
+    standards,
+    worklists,
+    ordered: proof_only(ordered),
+    followed: ordered,
+  }
+
   plan.recalibrate_or_drop(ordered, tray)
   plan
 }
@@ -103,6 +115,7 @@ pub fn Planner.choose(self, tray: Tray, log: Journal, seconds_left: Int) -> Next
   // This leaves time out of it, or a rerun that lacks only time would look impossible.
   rinse = if log.dirty.is_empty() { none } else { @rinse_step(tray) }
   stays_dirty = if rinse is none { @lasting_traces(tray, log) } else { AnalyteSet {} }
+  prove stays_dirty == @stays_dirty(log, tray.vials)
   wanted = @choose_after_rinsing(tray, stays_dirty, seconds_left)
 
   // Halfway through a calibration there's no curve to read a rinse by.

@@ -1,5 +1,5 @@
-// What one more entry does to an analyte's traces, to the doubt in its calibration, and to the
-// samples that are waiting for a check.
+// What one more entry does to an analyte's traces, to the doubt in its calibration, to what's known
+// of its curve, and to the samples that are waiting for a check.
 
 part of journal
 
@@ -35,6 +35,21 @@ pub proof fn doubt_advances(method: Method, analyte: Int, before: [Entry], after
     } else {
       was_in_doubt
     }
+}
+
+pub proof fn bad_curves_advance(method: Method, analyte: Int, before: [Entry], after: [Entry]) {
+  require after.size == before.size + 1, after[..before.size] == before
+
+  spec last = before.size
+  claim every at in 0..=last {
+    rules.is_curve_bad(method, analyte, after, at)
+      == rules.is_curve_bad(method, analyte, before, at)
+  }
+
+  claim rules.is_curve_bad(method, analyte, after, last + 1)
+    == (rules.shows_a_bad_curve(method, analyte, after[last])
+      or (rules.is_curve_bad(method, analyte, before, last)
+        and after[last].step.purpose is not :standard(_)))
 }
 
 // No check has been made since the position `at`.

@@ -6,7 +6,7 @@ part of planner
 // `standards` has each of the tray's standards once, weakest first.
 pub spec fn Planner.lists_standards_of(self, loaded: [Vial]) -> Bool {
   are_standards_of(@standards, loaded) and every i in 1..@standards.size {
-    rules.is_no_stronger(@standards[i - 1].known, @standards[i].known)
+    rules.may_come_before(@standards[i - 1].known, @standards[i].known, loaded)
   }
 }
 
@@ -36,6 +36,10 @@ proof fn less_in_all_is_weaker(one: [Concentration], other: [Concentration]) {
   less_in_all_is_weaker(one[..last], other[..last])
 }
 
+spec fn Planner.has_orders_of(self, vials: [Vial]) -> Bool {
+  every analyte in 0..@worklists.size { @ordered.has(analyte) == rules.is_wanted(vials, analyte) }
+}
+
 spec fn Planner.has_a_worklist_each(self) -> Bool {
   rules.is_sound_method(@method) and @worklists.size == @method.analytes.size
 }
@@ -45,12 +49,15 @@ pub spec fn Planner.is_made_for(self, vials: [Vial]) -> Bool {
   @has_a_worklist_each()
     and @standards_done < @standards.size
     and (every analyte in @worklists.size..32 { not @followed.has(analyte) })
+    and (every analyte in 0..32 { not @followed.has(analyte) or @ordered.has(analyte) })
     and every list in @worklists { list.has_samples_of(vials) }
 }
 
 pub spec fn Planner.is_new(self, vials: [Vial]) -> Bool {
   @is_made_for(vials)
     and @lists_standards_of(vials)
+    and @has_orders_of(vials)
+    and (not @follows_a_standard)
     and @tracks_stock(vials, none)
     and @is_between_calibrations()
     and @calibrations == 0
@@ -69,8 +76,8 @@ spec fn Planner.follows_any(self) -> Bool {
   any analyte in 0..@worklists.size { @followed.has(analyte) }
 }
 
-spec fn Planner.follows_all(self) -> Bool {
-  every analyte in 0..@worklists.size { @followed.has(analyte) }
+spec fn Planner.follows_all_ordered(self) -> Bool {
+  every analyte in 0..@worklists.size { @followed.has(analyte) == @ordered.has(analyte) }
 }
 
 // The steps that the planner gives, and what it makes of their readings.
@@ -97,7 +104,8 @@ pub spec fn Planner.expects(self, step: Step) -> Bool {
   match step.purpose {
     :standard(point) => @stage is :calibrating
       and @is_point(step, @standards_done)
-      and (not point.is_first or (@calibrations < @method.max_calibrations and @follows_all()))
+      and (not point.is_first
+        or (@calibrations < @method.max_calibrations and @follows_all_ordered()))
     :rinse => @standards_done == 0 and @rinses_in_a_row < @method.max_rinses
     :check(known) => known.size == @method.analytes.size
       and (@stage is :awaiting_first_check
@@ -135,6 +143,9 @@ pub spec fn Planner.counts_follow(self, was: Planner, entry: Entry) -> Bool {
   is_check = purpose is :check(_)
   @method == was.method
     and @standards == was.standards
+    and @ordered == was.ordered
+    and @follows_a_standard
+      == (if purpose is :rinse { was.follows_a_standard } else { purpose is :standard(_) })
     and @worklists.size == was.worklists.size
     and @calibrations == was.calibrations + (if rules.begins_a_calibration(entry) { 1 } else { 0 })
     and @rinses_in_a_row == (if purpose is :rinse { was.rinses_in_a_row + 1 } else { 0 })
@@ -163,8 +174,10 @@ spec fn is_failure(method: Method, analyte: Int, entry: Entry) -> Bool {
 }
 
 pub spec fn Planner.stage_follows(self, was: Planner, entry: Entry, left: [Vial]) -> Bool {
-  is_ordered = @has_a_calibration_left(left)
-    and any analyte in 0..@worklists.size { is_failure(@method, analyte, entry) }
+  is_ordered = @has_a_calibration_left(left) and any analyte in 0..@worklists.size {
+    was.followed.has(analyte) and is_failure(@method, analyte, entry)
+  }
+
   is_stage_right = if is_ordered {
     @is_between_calibrations()
   } else {
@@ -208,7 +221,7 @@ spec fn Planner.has_a_calibration_left(self, left: [Vial]) -> Bool {
 // A step that's `due` has been drawn already.
 pub spec fn Planner.tracks_stock(self, left: [Vial], due: Step?) -> Bool {
   drawn = if due is some(step) and step.purpose is :standard(_) { 1 } else { 0 }
-  (@follows_all() or not @has_a_calibration_left(left))
+  (@follows_all_ordered() or not @has_a_calibration_left(left))
     and if @stage is :calibrating and @follows_any() {
       @has_doses_from(@standards_done + drawn, left)
         and (@standards_done > 0 or @calibrations < @method.max_calibrations)
@@ -240,8 +253,8 @@ spec fn Planner.tracks_stage(self, log: Journal) -> Bool {
     and @standards_done < @standards.size
     and (@is_between_calibrations() or @standards_done == rules.points_read(log.entries))
     and @has_read_points(log.entries, @standards_done)
-    and (@stage is :calibrating
-      or (@stage is :awaiting_first_check) == rules.follows_a_standard(log.entries))
+    and @follows_a_standard == rules.follows_a_standard(log.entries)
+    and (@stage is :calibrating or (@stage is :awaiting_first_check) == @follows_a_standard)
 }
 
 spec fn Planner.tracks_curve(self, log: Journal, analyte: Size, loaded: [Vial]) -> Bool {
@@ -253,14 +266,16 @@ spec fn Planner.tracks_curve(self, log: Journal, analyte: Size, loaded: [Vial]) 
     } else if @followed.has(analyte) {
       rules.ends_with_numbers(log.entries, analyte, @standards_done)
     } else {
-      rules.lacks_a_curve(log, analyte, loaded)
+      not @ordered.has(analyte) or rules.lacks_a_curve(log, analyte, loaded)
     }
 }
 
 // A calibration is only ordered when some analyte needs it.
 spec fn Planner.tracks_failure(self, log: Journal, loaded: [Vial]) -> Bool {
-  if @is_between_calibrations() {
-    any analyte in 0..@worklists.size { rules.lacks_a_curve(log, analyte, loaded) }
+  if @is_between_calibrations() and @follows_any() {
+    any analyte in 0..@worklists.size {
+      @followed.has(analyte) and rules.lacks_a_curve(log, analyte, loaded)
+    }
   }
 }
 
@@ -567,6 +582,7 @@ pub spec fn Planner.tracks(self, log: Journal, loaded: [Vial]) -> Bool {
     and @is_made_for(loaded)
     and rules.has_every_concentration(@method, loaded)
     and @lists_standards_of(loaded)
+    and @has_orders_of(loaded)
     and @tracks_stage(log)
     and @tracks_failure(log, loaded)
     and @tracks_counts(log, loaded)
@@ -580,7 +596,7 @@ pub proof fn tracking_starts(plan: Planner, log: Journal, loaded: [Vial]) {
   require rules.has_every_concentration(plan.method, loaded)
   claim plan.tracks(log, loaded)
 
-  prove rules.lacks_a_curve(log, 0, loaded)
+  prove every analyte in 0..plan.worklists.size { rules.lacks_a_curve(log, analyte, loaded) }
 }
 
 pub spec fn has_same_contents(left: [Vial], loaded: [Vial]) -> Bool {
@@ -703,7 +719,8 @@ spec fn Planner.agrees_on_calibration(self, log: Journal, left: [Vial]) -> Bool 
     and (@is_between_calibrations() and @follows_any()) == rules.is_calibration_due(log, left)
     and every analyte in 0..@worklists.size {
       @followed.has(analyte) == not rules.is_dropped(log, analyte, left)
-        and @doubt.has(analyte) == rules.stays_in_doubt(log, analyte, left)
+        and (not @ordered.has(analyte)
+          or @doubt.has(analyte) == rules.stays_in_doubt(log, analyte, left))
     }
 }
 
@@ -711,6 +728,15 @@ proof fn only_contents_count(log: Journal, analyte: Size, loaded: [Vial], left: 
   require has_same_contents(left, loaded)
   claim rules.is_calibrated(log, analyte, left, log.entries.size)
     == rules.is_calibrated(log, analyte, loaded, log.entries.size)
+
+  orders_stay(loaded, left)
+}
+
+proof fn orders_stay(loaded: [Vial], left: [Vial]) {
+  require has_same_contents(left, loaded)
+  claim every analyte: Int {
+    rules.is_wanted(left, analyte) == rules.is_wanted(loaded, analyte)
+  }
 }
 
 proof fn curve_is_known(plan: Planner, log: Journal, analyte: Size, loaded: [Vial], left: [Vial]) {
@@ -721,7 +747,10 @@ proof fn curve_is_known(plan: Planner, log: Journal, analyte: Size, loaded: [Via
   spec is_calibrated = rules.is_calibrated(log, analyte, left, log.entries.size)
   spec lacks_a_curve = rules.lacks_a_curve(log, analyte, left)
   claim lacks_a_curve == rules.lacks_a_curve(log, analyte, loaded)
-  claim if not plan.followed.has(analyte) { lacks_a_curve and not is_calibrated }
+  claim if plan.ordered.has(analyte) and not plan.followed.has(analyte) {
+    lacks_a_curve and not is_calibrated
+  }
+
   claim if plan.followed.has(analyte) and not plan.is_between_calibrations() {
     not lacks_a_curve and is_calibrated == (plan.stage is not :calibrating)
   }
@@ -730,8 +759,9 @@ proof fn curve_is_known(plan: Planner, log: Journal, analyte: Size, loaded: [Via
 }
 
 proof fn calibration_is_known(plan: Planner, log: Journal, loaded: [Vial], left: [Vial]) {
-  require plan.method == log.method, plan.has_a_worklist_each(), has_same_contents(left, loaded)
+  require plan.method == log.method, has_same_contents(left, loaded)
   require plan.lists_standards_of(left), plan.tracks_stock(left, none)
+  require plan.is_made_for(left), plan.has_orders_of(left)
   require plan.calibrations == rules.calibrations_begun(log.entries)
   require plan.tracks_stage(log), plan.tracks_failure(log, loaded)
   require every analyte in 0..plan.worklists.size { plan.tracks_curve(log, analyte, loaded) }
@@ -741,14 +771,22 @@ proof fn calibration_is_known(plan: Planner, log: Journal, loaded: [Vial], left:
     rules.lacks_a_curve(log, analyte, left) == rules.lacks_a_curve(log, analyte, loaded)
       and plan.followed.has(analyte) == not rules.is_dropped(log, analyte, left)
       and (rules.lacks_a_curve(log, analyte, left) == not plan.followed.has(analyte)
+        or not plan.ordered.has(analyte)
         or plan.is_between_calibrations())
   } by {
     curve_is_known(plan, log, analyte, loaded, left)
   }
 }
 
+// The analytes whose traces no rinse can clear in time for a rerun.
+spec fn Planner.stays_dirty(self, log: Journal, left: [Vial]) -> AnalyteSet {
+  if rules.can_rinse(log, left) { return AnalyteSet {} }
+  has_rinses_to_come = @follows_a_standard and rules.has_a_rinse_left(@method, left)
+  if has_rinses_to_come { log.dirty.within(log.doubt) } else { log.dirty }
+}
+
 pub spec fn Planner.agrees_with(self, log: Journal, left: [Vial]) -> Bool {
-  stays_dirty = if rules.can_rinse(log, left) { AnalyteSet {} } else { log.dirty }
+  stays_dirty = @stays_dirty(log, left)
   @method == log.method
     and @is_made_for(left)
     and @lists_standards_of(left)
@@ -762,6 +800,7 @@ pub spec fn Planner.agrees_with(self, log: Journal, left: [Vial]) -> Bool {
     and @calibrations == rules.calibrations_begun(log.entries)
     and @calibrations <= @method.max_calibrations
     and @has_a_calibration_left(left) == rules.can_calibrate(log, left)
+    and (@is_between_calibrations() and @follows_any()) == rules.is_calibration_due(log, left)
     and (if @follows_any() {
       @steps_before_a_sample() == rules.steps_before_a_sample(log, left)
         and (@standards_done > 0) == rules.is_halfway_calibrated(log, left)
@@ -779,11 +818,12 @@ pub proof fn planner_agrees(plan: Planner, log: Journal, loaded: [Vial], left: [
   require plan.tracks(log, loaded), plan.tracks_stock(left, none), has_same_contents(left, loaded)
   claim plan.agrees_with(log, left)
 
+  orders_stay(loaded, left)
   prove plan.lists_standards_of(left) and plan.is_made_for(left)
 
   calibration_is_known(plan, log, loaded, left)
   if plan.batch_size > 0 { return }
-  spec stays_dirty = if rules.can_rinse(log, left) { AnalyteSet {} } else { log.dirty }
+  spec stays_dirty = plan.stays_dirty(log, left)
   prove every analyte in 0..plan.worklists.size {
     plan.has_work(analyte, left, stays_dirty) == rules.has_work(log, analyte, left)
   } by {
@@ -809,8 +849,8 @@ proof fn work_is_known(
 
   require list.tracks_tries(log, loaded), list.tracks_needs(log, analyte)
   require list.has_orders_of(loaded, analyte)
-  require plan.can_rerun_cleanly(analyte, stays_dirty)
-    == rules.can_rerun_cleanly(log, analyte, left)
+  require not rules.is_wanted(left, analyte)
+    or plan.can_rerun_cleanly(analyte, stays_dirty) == rules.can_rerun_cleanly(log, analyte, left)
 
   claim plan.has_work(analyte, left, stays_dirty) == rules.has_work(log, analyte, left)
 
@@ -831,6 +871,7 @@ pub spec fn Planner.may_give(
     and rules.has_a_check_left(log.method, tray.vials)
     and rules.is_as_labeled(step, log.method, tray.vials)
     and rules.is_for_those_followed(step, log, tray.vials)
+    and rules.serves_an_order(step, log, tray.vials)
     and rules.fits_the_night(step, log, tray.vials, seconds_left)
     and rules.rinses_when_due(step, log, tray.vials, seconds_left)
     and not rules.is_done_with_the_rest(log, tray.vials)
