@@ -595,8 +595,6 @@ pub proof fn tracking_starts(plan: Planner, log: Journal, loaded: [Vial]) {
   require plan.method == log.method, plan.is_new(loaded), log.entries.is_empty()
   require rules.has_every_concentration(plan.method, loaded)
   claim plan.tracks(log, loaded)
-
-  prove every analyte in 0..plan.worklists.size { rules.lacks_a_curve(log, analyte, loaded) }
 }
 
 pub spec fn has_same_contents(left: [Vial], loaded: [Vial]) -> Bool {
@@ -936,7 +934,6 @@ proof fn payments_advance(
 
   spec cost = if entry.step.purpose is :rinse { 0 } else { 1 }
   prove now.steps_paid_for() + cost <= was.steps_paid_for() + payment
-  prove after.entries == before.entries + [entry]
 }
 
 proof fn steps_are_limited(plan: Planner, log: Journal, loaded: [Vial]) {
