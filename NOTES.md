@@ -48,8 +48,8 @@ Each of these holds for each analyte, by its own readings, checks, traces and do
   and each report still cover it, and the journal shows its readings.
 - Nor does it decide which standard goes first. Those that tie in all that was ordered go in tray
   order.
-- If even one sample ordered an analyte, it's followed all night, even if that sample is done with
-  or can't be drawn. So it can call for rinses, a recalibration or an extra check.
+- If even one sample ordered an analyte, it's followed like any other, even if that sample is done
+  with or can't be drawn. So it can call for rinses, a recalibration or an extra check.
 - A sample can leave traces of such an analyte without having ordered it, and they could reach a
   check or the next sample. So they're rinsed away, and if they outlast the rinses, it waits for the
   others.
@@ -133,10 +133,10 @@ These are written for one analyte, and the samples that ordered it.
   zero, on either side, clears them.
 - When the rinses give up or run out, the run goes on. What it measures then is rerun once a rinse
   reads clean and the calibration isn't in doubt, or else flagged.
-- With only reruns for traces left, rinses that give up end the run. But between a calibration's
-  first standard and its opening check, it goes on as it would for a new sample: a broken
-  calibration starts again, and a whole one gets its check and then more rinses. It still ends if
-  that calibration is in doubt for those reruns, or the rinse has run out.
+- With only reruns for traces left, and no batch waiting for its check, rinses that give up end the
+  run. But between a calibration's first standard and its opening check, it goes on as it would for
+  a new sample: a broken calibration starts again, and a whole one gets its check and then more
+  rinses. It still ends if that calibration is in doubt for those reruns, or the rinse has run out.
 - No rinse is saved for the end. A dilution is made even with no rinse to follow it, which flags its
   batch and all later ones.
 - A sample is pending until it's released or the run ends, so flags only appear at the end. The

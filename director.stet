@@ -84,7 +84,8 @@ pub spec fn Run.is_ready(self, method: Method, vials: [Vial]) -> Bool {
   @state is :ready and @log.method == method and @loaded == vials
 }
 
-// Starts a run. Each vial is known from then on by its position in `vials`.
+// Starts a run, on a needle that has to be clean. Each vial is known from then on by its position
+// in `vials`.
 export fn Run.new(method: Method, vials: [Vial]) -> Run fails SetupError {
   claim succeeds == (rules.is_sound_method(method) and rules.is_sound_tray(method, vials))
   claim if succeeds {

@@ -163,7 +163,7 @@ fn reads_clean(limits: Analyte, reading: Reading) -> Bool {
   reading is :value(found) and Int(found).abs() <= limits.clean_within
 }
 
-// Traces only raise a reading, so a blank this far below zero can only be the curve's fault. Such a
+// Traces only raise a reading, so a blank this far below zero is put down to the curve. Such a
 // curve may still read the check well, but it reads weak samples low, and dirty rinses as clean.
 fn is_curve_bad_after(method: Method, analyte: Size, entry: Entry) -> Bool {
   proved require rules.has_every_reading(method, entry) and analyte < method.analytes.size

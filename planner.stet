@@ -77,7 +77,7 @@ pub fn Planner.new(method: Method, tray: Tray) -> Planner {
     if vial.contents is :standard(known) { standards.push(Standard { vial: position, known }) }
   }
 
-  // No two standards cross, so the one that has less in all is the weaker in each analyte.
+  // No two standards cross, so the one that has less in all is the weaker in each that counts.
   standards.sort_by(standard => levels_among(ordered, standard.known).sum(level => i128(level)))
   prove every i in 1..standards.size {
     rules.may_come_before(standards[i - 1].known, standards[i].known, vials)
