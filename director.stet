@@ -43,7 +43,7 @@ pub type Run {
   claim every analyte in 0..@log.method.analytes.size {
     rules.is_always_calibrated(@log, analyte, @loaded)
   }
-  // **Only its own draws.**
+  // **The right number.** No draw is diluted for another analyte's sake.
   claim every analyte in 0..@log.method.analytes.size { rules.is_diluted_for_itself(@log, analyte) }
   // **Only what was ordered.**
   claim every analyte in 0..@log.method.analytes.size {
@@ -140,7 +140,7 @@ export fn Run.next(edit self, seconds_left: Int) -> Next fails OutOfTurn {
     every analyte in 0..32 { rules.is_as_ordered(step, analyte, @loaded) }
   }
 
-  // **Nothing for nobody.**
+  // **Only what was ordered.** No step is for an analyte that no sample ordered.
   claim if succeeds and result is :measure(step) {
     rules.serves_an_order(step, @log, old @tray.vials)
   }
@@ -188,7 +188,7 @@ export fn Run.next(edit self, seconds_left: Int) -> Next fails OutOfTurn {
     }
   }
 
-  // **No stopping halfway.** Whatever counts as work, a run isn't complete in the middle of a
+  // **The true ending.** Whatever counts as work, a run isn't complete in the middle of a
   // calibration that could still clear a flag.
   claim if old @state is :ready and @state is :finished(:complete) {
     every vial in 0..@tray.vials.size {
@@ -329,7 +329,7 @@ export fn Run.outcome(self, vial: Int, analyte: Int) -> Outcome? {
     (judged is :not_ordered) == not rules.is_ordered(@loaded, vial, analyte)
   }
 
-  // **Between checks,** **the right number** and **only its own draws.**
+  // **Between checks** and **the right number.**
   claim if result is some(:released(found) | :flagged(found)) {
     rules.is_supported(@log, analyte, vial, found)
       and rules.is_calibrated(@log, analyte, @loaded, found.confirmed_by.opening_check)
@@ -349,19 +349,19 @@ export fn Run.outcome(self, vial: Int, analyte: Int) -> Outcome? {
     rules.has_rinsed_off_unknowns(@log, analyte, found.measured_at)
   }
 
-  // **Every rinse is heeded,** whichever analyte it was made for, and whatever counts as traces.
+  // Every rinse is heeded, whichever analyte it was made for, and whatever counts as traces.
   claim if result is some(:released(found)) {
     rules.was_last_rinse_clean(@log, analyte, found.confirmed_by.opening_check)
       and rules.was_last_rinse_clean(@log, analyte, found.measured_at)
       and rules.was_last_rinse_clean(@log, analyte, found.confirmed_by.closing_check)
   }
 
-  // **No doubtful curves.**
+  // **No hidden traces.** Nothing is released from a calibration in doubt.
   claim if result is some(:released(found)) {
     not rules.is_in_doubt(@log.method, analyte, @log.entries, found.measured_at)
   }
 
-  // **No bad curves.** No rinse had shown the result's curve to be bad by its closing check,
+  // **Between checks.** No rinse had shown the result's curve to be bad by its closing check,
   // whether that rinse came between its checks or before them.
   claim if result is some(:released(found) | :flagged(found)) {
     not rules.is_curve_bad(@log.method, analyte, @log.entries, found.confirmed_by.closing_check)

@@ -326,7 +326,7 @@ pub spec fn has_rinsed_off_unknowns(log: Journal, analyte: Int, at: Int) -> Bool
   }
 }
 
-// **Only its own draws.** The entry `at` is a reading of this sample that was drawn for this
+// **The right number.** The entry `at` is a reading of this sample that was drawn for this
 // analyte, no higher than the top of the range and not too low to trust.
 pub spec fn is_reading_of(log: Journal, analyte: Int, vial: Int, at: Int) -> Bool {
   entry = log.entries.get(at) else return false
@@ -404,7 +404,7 @@ pub spec fn has_read_too_high(log: Journal, analyte: Int, vial: Int, at: Int) ->
   }
 }
 
-// **Only its own draws.** No draw that's for this analyte was diluted for another's sake.
+// **The right number.** No draw that's for this analyte was diluted for another's sake.
 pub spec fn is_diluted_for_itself(log: Journal, analyte: Int) -> Bool {
   every at, entry in log.entries {
     if is_try_of(log, analyte, entry.step.draw.vial, at) and entry.step.dilution > 1 {
