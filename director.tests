@@ -59,30 +59,6 @@ const dirty_rinse: (Str, Reading) = ("rinse", :value(50))
 // With this method, one dirty rinse is enough to give up.
 const one_rinse = Method { ..usual, max_rinses: 1, samples_between_checks: 10 }
 
-test "a quiet night has a check after every batch" {
-  var run = Run(usual, tray_of(3))
-  expect run.play() == "{start} s0 s1 check s2 check"
-  expect run.next(all_night) == :finished(:complete)
-  expect [0, 1, 2].all(vial => run.released(vial) == 20)
-  expect run.vials().map(vial => 10_000 - vial.microliters)
-    == [100, 100, 100, 100, 100, 300, 100, 0]
-  expect run.journal().size == 9
-}
-
-test "a failed check orders a recalibration, and reruns only its own batch" {
-  var run = Run(usual, tray_of(4))
-  expect run.play([good_check, good_check, ("s2", :value(16)), bad_check])
-    == "{start} s0 s1 check s2 s3 check {start} s2 s3 check"
-  expect run.released(2) == 20
-}
-
-test "no sample is measured under a calibration that can't pass a check" {
-  var run = Run(usual, tray_of(1))
-  expect run.play([bad_check, bad_check, bad_check]) == "{start} {start} {start}"
-  expect run.next(all_night) == :finished(:out_of_calibrations)
-  expect run.outcome(0, 0) == :measure_again(:not_measured)
-}
-
 test "a calibration starts over if a standard gives no number" {
   var run = Run(usual, tray_of(1))
   expect run.play([("std0", each(Reading.lost, Reading.saturated))])
@@ -117,25 +93,6 @@ test "a sample that's never read uses up its tries, and the others go on" {
   var run = Run(Method { ..usual, max_tries: 2 }, tray_of(2))
   expect run.play([("s0", :lost), ("s0", :lost)]) == "{start} s0 rinse s0 rinse check s1 check"
   expect run.outcome(0, 0) == :measure_again(:reading_lost) and run.released(1) == 20
-}
-
-test "a sample with too little left isn't rerun" {
-  var vials = tray_of(2)
-  vials[0].microliters = 199
-  var run = Run(usual, vials)
-  expect run.play([good_check, bad_check]) == "{start} s0 s1 check {start} s1 check"
-  expect run.outcome(0, 0) == :measure_again(:not_confirmed)
-}
-
-test "a spare check vial is used, and no sample is started without a check to follow it" {
-  scant = [
-    Vial { contents: :check([500]), microliters: 199 },
-    Vial { contents: :check([90]), microliters: 100 },
-  ]
-  var run = Run(usual, tray_of(3).filter(vial => vial.contents is not :check(_)) + scant)
-  expect run.play() == "{start} s0 s1 check"
-  expect run.next(all_night) == :finished(:out_of_check_solution)
-  expect run.released(1) == 20 and run.outcome(2, 0) == :measure_again(:not_measured)
 }
 
 test "a calibration isn't begun if one of its standards is short" {

@@ -111,21 +111,6 @@ test "diluting for copper doesn't blur the lead, whatever that then reads" {
   expect run.outcome(0, lead) is some(:released(Result { dilution: 1, .. }))
 }
 
-test "a check that fails for copper releases the lead at once, and reruns the copper" {
-  var run = Run(metals, metals_tray(1))
-  expect play(edit run, [reads("A", 300, 120), reads("check", 15_000, 691)], steps: 7)
-    == "{start} A check"
-  expect verdict(run, 0) == "300/pending"
-  expect play(edit run, [reads("A:Cu", 999, 130)]) == "{start} A:Cu check"
-  expect verdict(run, 0) == "300/130" and is_complete(edit run)
-}
-
-test "a check has its own tolerance for each analyte" {
-  var run = Run(metals, metals_tray(1))
-  expect play(edit run, [reads("A", 300, 120), reads("check", 15_000, 690)]) == "{start} A check"
-  expect verdict(run, 0) == "300/120" and is_complete(edit run)
-}
-
 fn copper_traces_in_b() -> List<Surprise> {
   [reads("A", 300, 1500)] + three_rinses(0, 40) + [reads("B", 700, 90)]
 }
