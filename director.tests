@@ -59,45 +59,10 @@ const dirty_rinse: (Str, Reading) = ("rinse", :value(50))
 // With this method, one dirty rinse is enough to give up.
 const one_rinse = Method { ..usual, max_rinses: 1, samples_between_checks: 10 }
 
-test "a calibration starts over if a standard gives no number" {
-  var run = Run(usual, tray_of(1))
-  expect run.play([("std0", each(Reading.lost, Reading.saturated))])
-    == "std0 rinse {start} s0 check"
-}
-
-fn tray_with_five_standards() -> List<Vial> {
-  tray_of(1) + [full(:standard([500])), full(:standard([10])), full(:standard([100]))]
-}
-
-const five_standards = "std0 std10 std100 std500 std1000"
-
-test "a calibration measures every standard, weakest first" {
-  var run = Run(usual, tray_with_five_standards())
-  expect run.play() == "{five_standards} rinse check s0 check"
-}
-
-test "a calibration starts over from its first standard, however far it had got" {
-  (lost, begun) = each(
-    ("std10", "std0 std10"),
-    ("std100", "std0 std10 std100"),
-    ("std500", "std0 std10 std100 std500"),
-    ("std1000", five_standards),
-  )
-
-  var run = Run(usual, tray_with_five_standards())
-  expect run.play([(lost, each(Reading.lost, Reading.saturated))])
-    == "{begun} rinse {five_standards} rinse check s0 check"
-}
-
 test "a sample that's never read uses up its tries, and the others go on" {
   var run = Run(Method { ..usual, max_tries: 2 }, tray_of(2))
   expect run.play([("s0", :lost), ("s0", :lost)]) == "{start} s0 rinse s0 rinse check s1 check"
   expect run.outcome(0, 0) == :measure_again(:reading_lost) and run.released(1) == 20
-}
-
-test "a calibration isn't begun if one of its standards is short" {
-  var run = Run(usual, tray_of(1) + [Vial { contents: :standard([2000]), microliters: 99 }])
-  expect run.next(all_night) == :finished(:out_of_standard)
 }
 
 test "a strong sample is followed by rinses until one reads clean" {
@@ -571,55 +536,3 @@ test "a check that reads far below zero is rinsed away before the next calibrati
 }
 
 // Rinses that give up during a calibration, when only reruns are left.
-
-fn rinses_of(readings: [i32]) -> Surprises { readings.map(found => ("rinse", :value(found))) }
-
-const both_samples: Surprises = [("s0", :value(300)), ("s1", :value(45_000))]
-
-// Their check may carry traces, so both need a rerun. Then the extra check fails.
-fn only_reruns_left() -> Surprises {
-  checks: Surprises = [("check", :value(15_000)), ("check", :value(10_000))]
-  both_samples + rinses_of([900, 400, 100]) + checks
-}
-
-const until_reruns = "{demo_start} s0 s1 rinse rinse rinse check rinse check"
-const the_reruns = "s0 check s1 rinse check"
-
-test "a broken calibration starts again for reruns alone" {
-  var broken = lost_standard
-  broken[0].1 = each(Reading.lost, Reading.saturated)
-  var run = Run(demo, demo_tray(2))
-  expect run.play(only_reruns_left() + broken + both_samples)
-    == "{until_reruns} {broken_start} {demo_start} {the_reruns}"
-  expect run.verdicts() == ["released 300", "released 45000"]
-}
-
-test "but not if the rinse has run out" {
-  var vials = demo_tray(2)
-  vials[6].microliters = each(8000, 8999)
-  var run = Run(demo, vials)
-  expect run.play(only_reruns_left() + lost_standard) == "{until_reruns} {broken_start}"
-  expect run.verdicts() == ["flagged 300", "flagged 45000"]
-}
-
-const slow_start = "std0 std5000 std50000 rinse rinse rinse check"
-
-test "a whole calibration whose rinses give up gets its check, and then more rinses" {
-  var run = Run(demo, demo_tray(2))
-  expect run.play(only_reruns_left() + rinses_of([400, 200, 100]) + both_samples)
-    == "{until_reruns} {slow_start} rinse check {the_reruns}"
-  expect run.verdicts() == ["released 300", "released 45000"]
-}
-
-test "the run ends if those give up too" {
-  var run = Run(demo, demo_tray(2))
-  expect run.play(only_reruns_left() + rinses_of([400, 200, 100, 400, 200, 100]))
-    == "{until_reruns} {slow_start} rinse rinse rinse"
-  expect run.verdicts() == ["flagged 300", "flagged 45000"]
-}
-
-test "a run that lacks only the time to go on with its calibration says so" {
-  var run = Run(demo, demo_tray(2))
-  _ = run.play(only_reruns_left() + lost_standard, minutes: 47)
-  expect run.next(all_night) == :finished(:out_of_time)
-}

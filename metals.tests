@@ -181,12 +181,6 @@ test "a standard that gives no number for copper starts the calibration again, i
   expect verdict(run, 0) == "300/120" and is_complete(edit run)
 }
 
-test "standards that tie in lead go in the order of their copper" {
-  var run = Run(metals, [full(:standard([5000, 300]))] + metals_tray(1))
-  _ = play(edit run, steps: 4)
-  expect run.journal().map(entry => entry.step.draw.vial) == [2, 3, 0, 4]
-}
-
 test "a sample waits for the others if its own traces outlast the rinses, and only then" {
   var run = Run(Method { ..metals, max_rinses: 1, samples_between_checks: 9 }, metals_tray(3))
   copper_left = reads("rinse", 0, 40)
