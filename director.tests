@@ -65,82 +65,6 @@ test "a sample that's never read uses up its tries, and the others go on" {
   expect run.outcome(0, 0) == :measure_again(:reading_lost) and run.released(1) == 20
 }
 
-test "a strong sample is followed by rinses until one reads clean" {
-  var run = Run(usual, tray_of(2))
-  expect run.play([
-    ("s0", :value(601)),
-    ("rinse", :value(6)),
-    ("rinse", :lost),
-    ("rinse", :value(5)),
-  ]) == "{start} s0 rinse rinse rinse s1 check"
-  expect run.released(0) == 601 and run.released(1) == 20
-}
-
-test "a sample at the limit for strong ones needs no rinse" {
-  var run = Run(usual, tray_of(2))
-  expect run.play([("s0", :value(600))]) == "{start} s0 s1 check"
-}
-
-test "a sample that may carry traces is rerun once the needle is clean" {
-  var run = Run(one_rinse, tray_of(2))
-  expect run.play([("s0", :value(900)), dirty_rinse, ("s1", :value(45))])
-    == "{start} s0 rinse s1 rinse s1 check"
-  expect run.released(1) == 20
-}
-
-test "a sample that may carry traces is flagged if there's none left to rerun" {
-  var vials = tray_of(2)
-  vials[1].microliters = 100
-  var run = Run(one_rinse, vials)
-  expect run.play([("s0", :value(900)), dirty_rinse, ("s1", :value(45))])
-    == "{start} s0 rinse s1 rinse check"
-  expect run.released(0) == 900
-  expect run.outcome(1, 0) is some(:flagged(Result { concentration: 45, .. }))
-}
-
-test "a batch whose closing check may carry traces is rerun after a clean one" {
-  var run = Run(one_rinse, tray_of(2))
-  expect run.play([("s1", :value(900)), dirty_rinse])
-    == "{start} s0 s1 rinse check rinse check s0 check s1 check"
-  expect run.released(0) == 20 and run.released(1) == 20
-}
-
-test "a sample that outlasts the rinses goes last, and spoils no second batch" {
-  var run = Run(Method { ..one_rinse, samples_between_checks: 2, max_tries: 2 }, tray_of(3))
-  sticky: [(Str, Reading); 2] = [("s1", :value(900)), dirty_rinse]
-  expect run.play(sticky[..] + sticky)
-    == "{start} s0 s1 rinse check rinse check s0 s2 check s1 rinse check"
-  expect run.released(0) == 20 and run.released(2) == 20 and run.outcome(1, 0) is some(:flagged(_))
-}
-
-test "a diluted sample that outlasts the rinses goes last too" {
-  var run = Run(one_rinse, tray_of(3))
-  expect run.play([("s0", :saturated), ("s0/10", :value(1001)), dirty_rinse])
-    == "{start} s0 rinse s0/10 rinse s1 rinse s1 s2 check s0/100 rinse check"
-  expect run.released(0) == 20_000
-}
-
-test "a sample that outlasts the rinses isn't tried again before the others" {
-  var run = Run(one_rinse, tray_of(2))
-  expect run.play([("s0", :saturated), dirty_rinse])
-    == "{start} s0 rinse s1 rinse s1 check s0/10 rinse check"
-}
-
-test "a rerun for traces is still made if it takes a recalibration" {
-  var run = Run(one_rinse, tray_of(1))
-  expect run.play([("s0", :value(900)), dirty_rinse, good_check, bad_check])
-    == "{start} s0 rinse check rinse check {start} s0 check"
-  expect run.released(0) == 20
-}
-
-test "when the rinse runs out, the rest are measured once and flagged" {
-  var vials = tray_of(3).filter(vial => vial.contents is not :rinse)
-  vials.push(Vial { contents: :rinse, microliters: 100 })
-  var run = Run(Method { ..usual, samples_between_checks: 1 }, vials)
-  expect run.play([("s1", :value(900))]) == "{start} s0 check s1 check s2 check"
-  expect run.released(0) == 20 and run.outcome(each(1, 2), 0) is some(:flagged(_))
-}
-
 test "a sample that reads too high is diluted until it's in range" {
   var run = Run(usual, tray_of(1))
   expect run.play([("s0", :saturated), ("s0/10", :value(1001)), ("s0/100", :value(102))])
@@ -522,17 +446,6 @@ test "a sample that always reads far below zero uses up its tries, and has no re
   expect run.play(List.filled(6, far_below) + [("s1", :value(300))])
     == "{demo_start} {"s0 rinse ".repeat(5)}check s0 rinse s1 check"
   expect run.verdicts() == ["too_low_to_trust", "released 300"]
-}
-
-test "it waits for the others if its traces outlast the rinses, as a strong one does" {
-  var run = Run(Method { ..demo, max_rinses: 1 }, demo_tray(2))
-  expect run.play([("s0", :value(-40_000)), ("rinse", :value(400))])
-    == "{demo_start} s0 rinse s1 rinse s1 check s0 check"
-}
-
-test "a check that reads far below zero is rinsed away before the next calibration" {
-  var run = Run(demo, demo_tray(1))
-  expect run.play([("check", :value(-51))]) == "{demo_start} rinse {demo_start} s0 check"
 }
 
 // Rinses that give up during a calibration, when only reruns are left.

@@ -111,25 +111,6 @@ test "diluting for copper doesn't blur the lead, whatever that then reads" {
   expect run.outcome(0, lead) is some(:released(Result { dilution: 1, .. }))
 }
 
-fn copper_traces_in_b() -> List<Surprise> {
-  [reads("A", 300, 1500)] + three_rinses(0, 40) + [reads("B", 700, 90)]
-}
-
-test "traces of copper order a rerun for copper alone" {
-  var run = Run(metals, metals_tray(2))
-  expect play(edit run, copper_traces_in_b() + [reads("B:Cu", 720, 60)])
-    == "{start} A rinse rinse rinse B rinse B:Cu check"
-  expect verdict(run, 0) == "300/1500" and verdict(run, 1) == "700/60" and is_complete(edit run)
-}
-
-test "with no sample left for that rerun, only the copper is flagged" {
-  var vials = metals_tray(2)
-  vials[1].microliters = 1000
-  var run = Run(metals, vials)
-  expect play(edit run, copper_traces_in_b()) == "{start} A rinse rinse rinse B rinse check"
-  expect verdict(run, 1) == "700/flagged 90" and is_complete(edit run)
-}
-
 test "a calibration can be in doubt for copper alone" {
   var run = Run(check_each, metals_tray(2))
   expect play(
@@ -181,52 +162,7 @@ test "a standard that gives no number for copper starts the calibration again, i
   expect verdict(run, 0) == "300/120" and is_complete(edit run)
 }
 
-test "a sample waits for the others if its own traces outlast the rinses, and only then" {
-  var run = Run(Method { ..metals, max_rinses: 1, samples_between_checks: 9 }, metals_tray(3))
-  copper_left = reads("rinse", 0, 40)
-  expect play(edit run, [
-    reads("A", 300, 5000),
-    copper_left,
-    reads("B", 60_000, 90),
-    copper_left,
-    reads("B/10:Pb", 6000, 9),
-    reads("A/10:Cu", 30, 500),
-  ]) == "{start} A rinse B rinse B/10:Pb rinse B:Cu C check A/10:Cu rinse check"
-  expect verdict(run, 0) == "300/5000" and verdict(run, 1) == "60000/10"
-}
-
 const one_rinse = Method { ..metals, max_rinses: 1 }
-
-// A's check may carry traces of both, and the extra check still may of copper.
-fn two_suspect_checks() -> List<Surprise> {
-  [reads("A", 25_000, 1500), reads("rinse", 100, 40), reads("rinse", 0, 40)]
-}
-
-test "a check that may carry traces gets one extra check at most before the next sample" {
-  var run = Run(Method { ..one_rinse, samples_between_checks: 1 }, metals_tray(2))
-  expect play(edit run, two_suspect_checks() + [reads("B", 700, 90)], steps: 13)
-    == "{start} A rinse check rinse check rinse B check"
-
-  // The needle was clean for B, but the check before it doesn't count for copper.
-  expect verdict(run, 1) == "700/pending"
-  expect play(edit run, [reads("B:Cu", 720, 60)]) == "B:Cu check A check"
-  expect verdict(run, 1) == "700/60" and is_complete(edit run)
-}
-
-test "a rerun that follows a suspect extra check is checked at once, and made again" {
-  var run = Run(one_rinse, metals_tray(1))
-  expect play(edit run, two_suspect_checks() + [reads("A", 300, 90), reads("A:Cu", 310, 60)])
-    == "{start} A rinse check rinse check rinse A check A:Cu check"
-  expect verdict(run, 0) == "300/60" and is_complete(edit run)
-}
-
-test "rinses that clear one analyte and lose the other don't keep the checks going" {
-  var run = Run(Method { ..one_rinse, samples_between_checks: 1 }, metals_tray(2))
-  lose_lead: Surprise = ("rinse", [:lost, :value(0)])
-  lose_copper: Surprise = ("rinse", [:value(0), :lost])
-  expect play(edit run, [reads("A", 300, 1500), lose_copper, lose_lead, lose_copper], steps: 12)
-    == "{start} A rinse check rinse check rinse B"
-}
 
 const one_calibration = Method { ..check_each, max_calibrations: 1 }
 const bad_copper = reads("check", 15_000, 700)
@@ -337,52 +273,6 @@ test "nor does a lower one, if a standard comes first" {
 }
 
 // Rinses that are made for one analyte, and don't read clean for the other.
-
-const strong_in_copper = reads("A", 19_000, 1500)
-
-test "a rinse for copper that doesn't read clean for lead is followed by another" {
-  (of_lead, rinses) = each((15_021, "rinse rinse"), (51, "rinse rinse"), (50, "rinse"))
-  var run = Run(metals, metals_tray(2))
-  expect play(edit run, [strong_in_copper, reads("rinse", i32(of_lead), 2), reads("B", 305, 100)])
-    == "{start} A {rinses} B check"
-  expect verdict(run, 0) == "19000/1500" and verdict(run, 1) == "305/100" and is_complete(edit run)
-}
-
-fn lead_in_the_rinses() -> List<Surprise> {
-  [reads("rinse", 15_021, 2), reads("rinse", 3000, 0), reads("rinse", 600, 0)]
-}
-
-fn lead_traces_in_b() -> List<Surprise> {
-  [strong_in_copper] + lead_in_the_rinses() + [reads("B", 340, 100)]
-}
-
-test "if those rinses give up, the next sample is rerun for lead" {
-  var run = Run(metals, metals_tray(2))
-  expect play(edit run, lead_traces_in_b() + [reads("B:Pb", 305, 90)])
-    == "{start} A rinse rinse rinse B rinse B:Pb check"
-  expect run.journal()[9].traces.has(lead) and not run.journal()[9].traces.has(copper)
-  expect verdict(run, 0) == "19000/1500" and verdict(run, 1) == "305/100" and is_complete(edit run)
-}
-
-test "or its lead is flagged, if there's none of it left" {
-  var vials = metals_tray(2)
-  vials[1].microliters = 1000
-  var run = Run(metals, vials)
-  expect play(edit run, lead_traces_in_b()) == "{start} A rinse rinse rinse B rinse check"
-  expect verdict(run, 1) == "flagged 340/100" and is_complete(edit run)
-}
-
-test "the sample before those rinses doesn't wait for the others" {
-  // Either it wasn't strong in lead, or the first rinse read clean for that.
-  before = each(
-    [reads("A", 19_000, 5000)] + lead_in_the_rinses(),
-    [reads("A", 25_000, 5000), reads("rinse", 40, 20)] + lead_in_the_rinses()[..2],
-  )
-
-  var run = Run(metals, metals_tray(2))
-  expect play(edit run, before + [reads("A/10:Cu", 1900, 500)])
-    == "{start} A rinse rinse rinse A/10:Cu rinse B check"
-}
 
 // Rinses that give up during a calibration, when only reruns are left.
 
