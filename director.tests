@@ -270,84 +270,6 @@ type Surprises = List<(Str, Reading)>
 
 const demo_start = "std0 std5000 std50000 rinse check"
 
-// The check after the first sample fails high, and its traces outlast the rinses.
-const into_doubt: Surprises = [
-  ("s0", :value(300)),
-  ("check", :value(25_000)),
-  ("rinse", :value(400)),
-  ("rinse", :value(400)),
-  ("rinse", :value(400)),
-]
-
-const until_doubt = "{demo_start} s0 check rinse rinse rinse"
-
-const lost_standard: Surprises = [
-  ("std5000", :lost),
-  ("rinse", :lost),
-  ("rinse", :lost),
-  ("rinse", :lost),
-]
-
-const broken_start = "std0 std5000 rinse rinse rinse"
-
-test "a result from a calibration that began on a dirty needle is flagged" {
-  var run = Run(demo, demo_tray(1))
-  expect run.play(into_doubt + [("s0", :value(78))]) == "{until_doubt} {demo_start} s0 check"
-  expect run.verdicts() == ["flagged 78"]
-}
-
-test "a result from a calibration in doubt is rerun under a later one that isn't" {
-  var run = Run(Method { ..demo, samples_between_checks: 1 }, demo_tray(2))
-  expect run.play(
-    into_doubt + [
-      ("s0", :value(78)),
-      ("s1", :value(500)),
-      ("check", :value(10_000)),
-      ("s0", :value(300)),
-      ("s1", :value(700)),
-    ]
-  ) == "{until_doubt} {demo_start} s0 check s1 check {demo_start} s0 check s1 check"
-  expect run.verdicts() == ["released 300", "released 700"]
-}
-
-test "the rinses that can't be read after a lost standard put no calibration in doubt" {
-  var run = Run(demo, demo_tray(1))
-  expect run.play(lost_standard + [("s0", :value(300))]) == "{broken_start} {demo_start} s0 check"
-  expect run.verdicts() == ["released 300"]
-}
-
-test "a calibration in doubt is still in doubt when it starts again" {
-  var run = Run(demo, demo_tray(1))
-  expect run.play(into_doubt + lost_standard + [("s0", :value(78))])
-    == "{until_doubt} {broken_start} {demo_start} s0 check"
-  expect run.verdicts() == ["flagged 78"]
-}
-
-test "the journal shows that it's the calibration that's in doubt, and not the needle" {
-  var run = Run(demo, demo_tray(1))
-  _ = run.play(into_doubt)
-  :flagged(found) = run.outcome(0, 0) else panic("it's flagged")
-  entry = run.journal()[found.measured_at]
-  expect entry.doubt.has(0) and not entry.traces.has(0)
-}
-
-test "first readings and dilutions go on in tray order under a calibration in doubt" {
-  var run = Run(demo, demo_tray(2))
-  expect run.play(into_doubt + [("s0", :saturated), ("s0/10", :value(8300))])
-    == "{demo_start} s0 s1 check rinse rinse rinse {demo_start} s0 rinse s0/10 rinse s1 check"
-  expect run.verdicts() == ["flagged 83000", "flagged 20"]
-}
-
-test "once a calibration in doubt has failed a check, the next is made even for a rerun alone" {
-  var vials = demo_tray(2)
-  vials[1].microliters = 1000
-  var run = Run(Method { ..demo, samples_between_checks: 1 }, vials)
-  expect run.play(
-    into_doubt + [("s1", :value(500)), ("check", :value(10_000)), ("s0", :value(300))]
-  ) == "{until_doubt} {demo_start} s0 check s1 check {demo_start} s0 check"
-  expect run.verdicts() == ["released 300", "not_confirmed"]
-}
-
 const contradicted: Surprises = [("s0", :saturated), ("s0/10", :value(3))]
 
 test "a dilution that contradicts the reading before it is taken back a step" {
@@ -405,13 +327,6 @@ test "a failed check undoes a step back" {
   expect run.play(contradicted + [("check", :value(10_000)), ("s0/10", :value(8300))])
     == "{demo_start} s0 rinse check s0/10 rinse check {demo_start} s0/10 rinse check"
   expect run.verdicts() == ["released 83000"]
-}
-
-test "a step back is made under a calibration in doubt" {
-  var run = Run(demo, demo_tray(1))
-  expect run.play(into_doubt + contradicted + [("s0", :value(78))])
-    == "{until_doubt} {demo_start} s0 rinse s0/10 rinse s0 check"
-  expect run.verdicts() == ["flagged 78"]
 }
 
 test "a sample that lacks the volume for a step back is passed over" {

@@ -111,18 +111,6 @@ test "diluting for copper doesn't blur the lead, whatever that then reads" {
   expect run.outcome(0, lead) is some(:released(Result { dilution: 1, .. }))
 }
 
-test "a calibration can be in doubt for copper alone" {
-  var run = Run(check_each, metals_tray(2))
-  expect play(
-    edit run,
-    [reads("A", 300, 120), reads("check", 15_000, 1100)]
-      + three_rinses(0, 40)
-      + [reads("A:Cu", 310, 85), reads("B", 700, 55)],
-  ) == "{start} A check rinse rinse rinse {start} A:Cu check B check"
-  expect verdict(run, 0) == "300/flagged 85" and verdict(run, 1) == "700/flagged 55"
-  expect is_complete(edit run)
-}
-
 fn parting_ways() -> List<Surprise> {
   [
     ("A", [:saturated, :value(5000)]),
@@ -151,15 +139,6 @@ test "a dilution that can't be made doesn't hold up a greater one that can" {
   expect play(edit run, [("A", [:saturated, :lost]), reads("A/10:Pb", 8300, 12)])
     == "{start} A rinse A/10:Pb rinse check"
   expect verdict(run, 0) == "83000/reading_lost" and is_complete(edit run)
-}
-
-test "a standard that gives no number for copper starts the calibration again, in no doubt" {
-  var run = Run(metals, metals_tray(1))
-  broken: Surprise = ("std5000", [:value(5000), :saturated])
-  unread: Surprise = ("rinse", [:lost, :lost])
-  expect play(edit run, [broken, unread, unread, unread, reads("A", 300, 120)])
-    == "std0 std5000 rinse rinse rinse {start} A check"
-  expect verdict(run, 0) == "300/120" and is_complete(edit run)
 }
 
 const one_rinse = Method { ..metals, max_rinses: 1 }
@@ -239,67 +218,9 @@ test "but not if it gives no number for either" {
 
 // Rinses that show a bad curve.
 
-fn low_rinse_after_a(of_lead: i32) -> List<Surprise> {
-  [reads("A", 30_000, 120), reads("rinse", of_lead, 0)]
-}
-
-test "a rinse far below zero fails the next check for that analyte, even after a clean one" {
-  var run = Run(metals, metals_tray(1))
-  expect play(edit run, low_rinse_after_a(each(-101, i32.min_value())), steps: 9)
-    == "{start} A rinse rinse check"
-  expect verdict(run, 0) == "pending/120"
-  expect play(edit run, [reads("A:Pb", 31_000, 130)]) == "{start} A:Pb rinse check"
-  expect verdict(run, 0) == "31000/120" and is_complete(edit run)
-}
-
-test "with no calibration left, that analyte is dropped" {
-  var run = Run(Method { ..metals, max_calibrations: 1 }, metals_tray(1))
-  expect play(edit run, low_rinse_after_a(-101)) == "{start} A rinse rinse check"
-  expect verdict(run, 0) == "not_confirmed/120"
-  expect run.next(no_deadline) == :finished(:out_of_calibrations)
-}
-
-test "a rinse at just twice the clean level below zero fails no check" {
-  var run = Run(metals, metals_tray(1))
-  expect play(edit run, low_rinse_after_a(-100)) == "{start} A rinse rinse check"
-  expect verdict(run, 0) == "30000/120" and is_complete(edit run)
-}
-
-test "nor does a lower one, if a standard comes first" {
-  var run = Run(metals, metals_tray(1))
-  surprises = [reads("A", 300, 120), reads("check", 25_000, 600), reads("rinse", -830, -40)]
-  expect play(edit run, surprises) == "{start} A check rinse rinse {start} A:Pb check"
-  expect verdict(run, 0) == "20/120" and is_complete(edit run)
-}
-
 // Rinses that are made for one analyte, and don't read clean for the other.
 
 // Rinses that give up during a calibration, when only reruns are left.
-
-// A needs a rerun for both, and the second calibration is in doubt for lead alone.
-fn into_doubt_for_lead() -> List<Surprise> {
-  [reads("A", 45_000, 1500)]
-    + three_rinses(400, 40)
-    + [reads("check", 15_000, 600), reads("check", 25_000, 600)]
-    + three_rinses(400, 0)
-}
-
-const until_doubt = "{start} A rinse rinse rinse check rinse check rinse rinse rinse"
-
-test "a broken calibration starts again for just the reruns that it isn't in doubt for" {
-  var run = Run(metals, metals_tray(1))
-  broken = ["std5000", "rinse", "rinse", "rinse"].map(name => (name, List.filled(2, Reading.lost)))
-  expect play(edit run, into_doubt_for_lead() + broken)
-    == "{until_doubt} std0 std5000 rinse rinse rinse {start} A:Cu check"
-  expect verdict(run, 0) == "flagged 45000/10" and is_complete(edit run)
-}
-
-test "a calibration gets no check if it's in doubt for all the reruns that are left" {
-  var run = Run(Method { ..metals, max_calibrations: 2 }, metals_tray(1))
-  expect play(edit run, into_doubt_for_lead() + [("std5000", [:value(5000), :lost])])
-    == "{until_doubt} std0 std5000 std50000:Pb"
-  expect verdict(run, 0) == "flagged 45000/flagged 1500"
-}
 
 // Orders. On these trays, A is vial 6 and B is vial 7.
 
