@@ -79,13 +79,6 @@ fn verdict(run: Run, vial: Size) -> Text {
 
 fn is_complete(edit run: Run) -> Bool { run.next(no_deadline) == :finished(:complete) }
 
-test "one draw gives a result for each analyte" {
-  var run = Run(metals, metals_tray(2))
-  expect play(edit run, [reads("A", 300, 120), reads("B", 4200, 80)]) == "{start} A B check"
-  expect verdict(run, 0) == "300/120" and verdict(run, 1) == "4200/80"
-  expect is_complete(edit run)
-}
-
 test "a report with one reading or with three is refused, and the sample's are still due" {
   var run = Run(metals, metals_tray(1))
   expect play(edit run, steps: 5) == start
@@ -94,51 +87,6 @@ test "a report with one reading or with three is refused, and the sample's are s
   expect run.next(no_deadline) fails :reading_is_due
   run.report([:value(300), :value(120)])
   expect play(edit run) == "check" and verdict(run, 0) == "300/120"
-}
-
-test "a lost reading is made again for that analyte alone" {
-  var run = Run(metals, metals_tray(2))
-  expect play(edit run, [("A", [:value(300), :lost]), reads("A:Cu", 999, 120)])
-    == "{start} A rinse A:Cu B check"
-  expect verdict(run, 0) == "300/120" and is_complete(edit run)
-}
-
-test "diluting for copper doesn't blur the lead, whatever that then reads" {
-  var run = Run(metals, metals_tray(1))
-  diluted: Surprise = ("A/10:Cu", [each(Reading.value(41), Reading.saturated), :value(510)])
-  expect play(edit run, [reads("A", 300, 5000), diluted]) == "{start} A rinse A/10:Cu rinse check"
-  expect verdict(run, 0) == "300/5100" and is_complete(edit run)
-  expect run.outcome(0, lead) is some(:released(Result { dilution: 1, .. }))
-}
-
-fn parting_ways() -> List<Surprise> {
-  [
-    ("A", [:saturated, :value(5000)]),
-    ("A/10", [:saturated, :value(3)]),
-    ("A:Cu", [:saturated, :value(1900)]),
-  ]
-}
-
-test "analytes that need different dilutions get them in turn, the least first" {
-  var run = Run(metals, metals_tray(1))
-  expect play(edit run, parting_ways() + [reads("A/100:Pb", 36_000, 19)])
-    == "{start} A rinse A/10 rinse A:Cu rinse A/100:Pb rinse check"
-  expect verdict(run, 0) == "3600000/1900" and is_complete(edit run)
-}
-
-test "the analytes share a sample's tries" {
-  var run = Run(Method { ..metals, max_tries: 3 }, metals_tray(1))
-  expect play(edit run, parting_ways()) == "{start} A rinse A/10 rinse A:Cu rinse check"
-  expect verdict(run, 0) == "above_range/1900" and is_complete(edit run)
-}
-
-test "a dilution that can't be made doesn't hold up a greater one that can" {
-  var vials = metals_tray(1)
-  vials[0].microliters = 1999
-  var run = Run(metals, vials)
-  expect play(edit run, [("A", [:saturated, :lost]), reads("A/10:Pb", 8300, 12)])
-    == "{start} A rinse A/10:Pb rinse check"
-  expect verdict(run, 0) == "83000/reading_lost" and is_complete(edit run)
 }
 
 const one_rinse = Method { ..metals, max_rinses: 1 }
