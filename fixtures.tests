@@ -27,7 +27,7 @@ pub const usual = Method {
 
 pub fn full(contents: Contents) -> Vial { Vial { contents, microliters: 10_000 } }
 
-// The samples come first, so they are vials 0, 1, 2 and so on.
+// On each of these trays the samples come first, so they are vials 0, 1, 2 and so on.
 pub fn tray_of(samples: Size) -> List<Vial> {
   List.filled(samples, full(:sample(none))) + [
     full(:standard([1000])),
@@ -67,7 +67,7 @@ pub const demo = Method {
   max_calibrations: 4,
 }
 
-// The samples come first here too, and there's plenty of everything.
+// This tray and the next have plenty of everything.
 pub fn demo_tray(samples: Size) -> List<Vial> {
   supplies: List<Contents> = [
     :standard([0]),
@@ -85,6 +85,10 @@ pub const copper = 1
 pub const metals = Method { ..demo, analytes: [lead_limits, copper_limits] }
 
 pub fn metals_tray(samples: Size) -> List<Vial> {
+  metals_tray_with(List.filled(samples, Contents.sample(none)))
+}
+
+pub fn metals_tray_with(samples: [Contents]) -> List<Vial> {
   supplies: List<Contents> = [
     :standard([0, 0]),
     :standard([5000, 200]),
@@ -93,16 +97,13 @@ pub fn metals_tray(samples: Size) -> List<Vial> {
     :rinse,
     :diluent,
   ]
-  plenty_of(List.filled(samples, Contents.sample(none)) + supplies)
+  plenty_of(samples + supplies)
 }
 
 // A sample that's to be tested for just these analytes.
 pub fn ordering(analytes: [Int]) -> Contents {
   :sample(AnalyteSet.of(32, analyte => analytes.has(analyte)))
 }
-
-// Here the samples come last, from vial 6 on.
-pub fn metals_tray_with(samples: [Contents]) -> List<Vial> { metals_tray(0) + plenty_of(samples) }
 
 fn plenty_of(kinds: [Contents]) -> List<Vial> {
   kinds.map(contents => Vial { contents, microliters: 100_000 })

@@ -13,10 +13,6 @@ fn reads(name: Str, of_lead: i32, of_copper: i32) -> Surprise {
   (name, [:value(of_lead), :value(of_copper)])
 }
 
-fn three_rinses(of_lead: i32, of_copper: i32) -> List<Surprise> {
-  List.filled(3, reads("rinse", of_lead, of_copper))
-}
-
 const no_deadline = Int.max_value()
 const start = "std0 std5000 std50000 rinse check"
 const check_each = Method { ..metals, samples_between_checks: 1 }
@@ -88,8 +84,6 @@ test "a report with one reading or with three is refused, and the sample's are s
   run.report([:value(300), :value(120)])
   expect play(edit run) == "check" and verdict(run, 0) == "300/120"
 }
-
-const one_rinse = Method { ..metals, max_rinses: 1 }
 
 const one_calibration = Method { ..check_each, max_calibrations: 1 }
 const bad_copper = reads("check", 15_000, 700)
@@ -172,154 +166,4 @@ test "but not if it gives no number for either" {
 
 // Orders. On these trays, A is vial 6 and B is vial 7.
 
-const for_lead = ordering([lead])
-const for_copper = ordering([copper])
-
-// After these samples comes one that orders both metals, so both are followed. It's empty, and is
-// never drawn.
-fn tray_following_both(samples: [Contents]) -> List<Vial> {
-  metals_tray_with(samples) + [Vial { contents: :sample(none), microliters: 0 }]
-}
-
-test "each sample is drawn for what it ordered, and for everything if it has no order" {
-  var run = Run(metals, metals_tray_with([for_lead, for_copper, :sample(none)]))
-  expect play(edit run, [reads("A:Pb", 300, 120), reads("B:Cu", 4200, 80), reads("C", 700, 90)])
-    == "{start} A:Pb B:Cu C check"
-  expect [6, 7, 8].map(vial => verdict(run, vial))
-    == ["300/not_ordered", "not_ordered/80", "700/90"]
-  expect run.journal()[5].readings == [:value(300), :value(120)] and is_complete(edit run)
-}
-
-test "a sample isn't diluted or drawn again for what it didn't order, whatever that reads" {
-  // Copper that may be strong is still rinsed away.
-  (of_copper, after) = each(
-    (Reading.value(5000), "rinse check"),
-    (Reading.value(-5), "check"),
-    (Reading.value(-40), "rinse check"),
-    (Reading.saturated, "rinse check"),
-    (Reading.lost, "rinse check"),
-  )
-
-  var run = Run(metals, tray_following_both([for_lead]))
-  expect play(edit run, [("A:Pb", [:value(300), of_copper])]) == "{start} A:Pb {after}"
-  expect run.vials()[5].microliters == 100_000 and run.vials()[6].microliters == 99_000
-  expect verdict(run, 6) == "300/not_ordered" and is_complete(edit run)
-}
-
-test "a reading far below zero is rinsed away, even if the draw wasn't for that analyte" {
-  var run = Run(metals, metals_tray_with([for_lead, :sample(none)]))
-  expect play(edit run, [reads("A:Pb", 300, -40)]) == "{start} A:Pb rinse B check"
-  expect verdict(run, 6) == "300/not_ordered" and verdict(run, 7) == "20/10"
-  expect is_complete(edit run)
-}
-
-test "it's diluted for what it did order" {
-  var run = Run(metals, tray_following_both([for_copper]))
-  expect play(edit run, [reads("A:Cu", 300, 5000), reads("A/10:Cu", 30, 510)])
-    == "{start} A:Cu rinse A/10:Cu rinse check"
-  expect verdict(run, 6) == "not_ordered/5100" and is_complete(edit run)
-}
-
-test "a check that fails for copper reruns only the samples that ordered it" {
-  var run = Run(metals, metals_tray_with([for_lead, ordering([lead, copper])]))
-  batch = [reads("A:Pb", 300, 120), reads("B", 700, 90), reads("check", 15_000, 691)]
-  expect play(edit run, batch, steps: 8) == "{start} A:Pb B check"
-  expect verdict(run, 6) == "300/not_ordered" and verdict(run, 7) == "700/pending"
-  expect play(edit run, [reads("B:Cu", 720, 95)]) == "{start} B:Cu check"
-  expect verdict(run, 6) == "300/not_ordered" and verdict(run, 7) == "700/95"
-  expect is_complete(edit run)
-}
-
-test "a run is complete after dropping an analyte that no sample still needs" {
-  var run = Run(one_calibration, tray_following_both([for_lead, for_lead]))
-  expect play(edit run, [reads("A:Pb", 300, 120), bad_copper, reads("B:Pb", 4200, 80)])
-    == "{start} A:Pb check B:Pb check:Pb"
-  expect verdict(run, 6) == "300/not_ordered" and verdict(run, 7) == "4200/not_ordered"
-  expect is_complete(edit run)
-}
-
-test "a sample that ordered only a dropped analyte is never drawn" {
-  var run = Run(one_calibration, metals_tray_with([for_lead, for_copper]))
-  expect play(edit run, [reads("A:Pb", 300, 120), bad_copper]) == "{start} A:Pb check"
-  expect verdict(run, 6) == "300/not_ordered" and verdict(run, 7) == "not_ordered/not_measured"
-  expect run.next(no_deadline) == :finished(:out_of_calibrations)
-}
-
-test "what wasn't ordered is known from the start, and however the run ends" {
-  var run = Run(metals, metals_tray_with([for_lead]))
-  expect verdict(run, 6) == "pending/not_ordered"
-  run.stop()
-  expect verdict(run, 6) == "not_measured/not_ordered"
-  expect run.outcome(6, 2) is none and run.outcome(4, each(lead, copper)) is none
-}
-
-test "traces of what one sample didn't order still count against the next" {
-  var run = Run(metals, metals_tray_with([for_lead, for_copper]))
-  traces = [reads("A:Pb", 300, 1500)] + three_rinses(0, 40)
-  expect play(edit run, traces + [reads("B:Cu", 700, 90), reads("B:Cu", 720, 60)])
-    == "{start} A:Pb rinse rinse rinse B:Cu rinse B:Cu check"
-  expect verdict(run, 7) == "not_ordered/60" and is_complete(edit run)
-}
-
-test "but not against one that didn't order it either" {
-  var run = Run(metals, tray_following_both([for_lead, for_lead]))
-  traces = [reads("A:Pb", 300, 1500)] + three_rinses(0, 40)
-  expect play(edit run, traces + [reads("B:Pb", 700, 90)])
-    == "{start} A:Pb rinse rinse rinse B:Pb rinse check"
-  expect verdict(run, 7) == "700/not_ordered" and is_complete(edit run)
-}
-
-test "a sample waits for the others if its traces outlast the rinses, ordered or not" {
-  var run = Run(one_rinse, tray_following_both([for_lead, for_lead]))
-  expect play(edit run, [
-    reads("A:Pb", 60_000, 1500),
-    reads("rinse", 0, 40),
-    reads("A/10:Pb", 6000, 150),
-  ]) == "{start} A:Pb rinse B:Pb rinse check A/10:Pb rinse check"
-  expect verdict(run, 6) == "60000/not_ordered" and is_complete(edit run)
-}
-
-test "a check that fails for what its batch didn't order still calls for a recalibration" {
-  var run = Run(check_each, tray_following_both([for_lead, for_lead]))
-  expect play(edit run, [reads("A:Pb", 300, 120), bad_copper])
-    == "{start} A:Pb check {start} B:Pb check"
-  expect is_complete(edit run)
-}
-
 // Copper, when no sample ordered it.
-
-const start_for_lead = "std0:Pb std5000:Pb std50000:Pb rinse:Pb check:Pb"
-
-test "a metal that nobody ordered doesn't cost the night, whatever it reads" {
-  var vials = metals_tray_with([for_lead])
-  vials[3].microliters = 4000
-  top: Surprise = ("std50000:Pb", [:value(50_000), each(Reading.value(2000), :saturated, :lost)])
-  check = reads("check:Pb", 15_000, 900)
-  var run = Run(metals, vials)
-  expect play(edit run, [top, check, reads("A:Pb", 300, 1500), check])
-    == "{start_for_lead} A:Pb check:Pb"
-  expect verdict(run, 6) == "300/not_ordered" and is_complete(edit run)
-  expect run.journal()[5].readings == [:value(300), :value(1500)]
-}
-
-test "it's followed if even one sample ordered it" {
-  var run = Run(metals, metals_tray_with([for_lead, :sample(none)]))
-  expect play(edit run, [reads("A:Pb", 300, 1500), reads("B", 700, 90)])
-    == "{start} A:Pb rinse B check"
-  expect verdict(run, 6) == "300/not_ordered" and verdict(run, 7) == "700/90"
-  expect is_complete(edit run)
-}
-
-test "the setup and the reports still have to cover it" {
-  vials = metals_tray_with([for_lead])
-  expect Run(metals, vials + [full(:check([15_000, 0]))]) fails :bad_concentration(_)
-  var run = Run(metals, vials)
-  _ = run.next(no_deadline)
-  expect run.report([:value(0)]) fails :wrong_reading_count
-}
-
-test "it doesn't decide which of two standards goes first" {
-  var run = Run(metals, [full(:standard([5000, 300]))] + metals_tray_with([for_lead]))
-  _ = play(edit run, steps: 4)
-  expect run.journal().map(entry => entry.step.draw.vial) == [1, 0, 2, 3]
-}

@@ -103,14 +103,14 @@ test "an order may have any of the run's analytes" {
 }
 
 test "an empty order is refused, and its vial is named" {
-  expect setup_error_ordering([]) == :empty_order(7)
+  expect setup_error_ordering([]) == :empty_order(1)
 }
 
 test "so is one that names an analyte that the run doesn't follow" {
   analyte = each(2, 31)
   expect setup_error_ordering([lead, analyte])
-    == :unknown_analyte(UnknownAnalyte { vial: 7, analyte })
-  expect setup_error_ordering([analyte]) == :unknown_analyte(UnknownAnalyte { vial: 7, analyte })
+    == :unknown_analyte(UnknownAnalyte { vial: 1, analyte })
+  expect setup_error_ordering([analyte]) == :unknown_analyte(UnknownAnalyte { vial: 1, analyte })
 }
 
 test "the dilution before another is the step that it was reached from" {
