@@ -20,7 +20,7 @@ test "a setting that makes no sense is named" {
   expect method.setup_error(tray_of(1)) == :bad_setting(BadSetting { setting })
 }
 
-test "so is an analyte's setting, along with the analyte" {
+test "an analyte's setting that makes no sense is named, along with the analyte" {
   (limits, setting) = each(
     (Analyte { ..usual_limits, top_of_range: 0 }, Setting.top_of_range),
     (Analyte { ..usual_limits, check_tolerance_percent: 100 }, Setting.check_tolerance_percent),
@@ -68,7 +68,7 @@ test "a known solution with an impossible concentration is named" {
     == :bad_concentration(BadConcentration { vial: tray_of(1).size, analyte: 0 })
 }
 
-test "so is the analyte that it's impossible for" {
+test "the analyte that a concentration is impossible for is named" {
   (vial, analyte) = each(
     (full(:check([50_001, 600])), lead),
     (full(:check([15_000, 2001])), copper),
@@ -106,7 +106,7 @@ test "an empty order is refused, and its vial is named" {
   expect setup_error_ordering([]) == :empty_order(1)
 }
 
-test "so is one that names an analyte that the run doesn't follow" {
+test "an order for an analyte that the run doesn't follow is refused, and both are named" {
   analyte = each(2, 31)
   expect setup_error_ordering([lead, analyte])
     == :unknown_analyte(UnknownAnalyte { vial: 1, analyte })
