@@ -1,7 +1,7 @@
 // Checks, and the batches between them.
 
 import ../director { Run }
-import ../fixtures { metals, metals_tray, tray_of, usual }
+import ../fixtures { demo, demo_tray, metals, metals_tray, tray_of, usual }
 import ../tray { Vial }
 import ./script { play, start, usual_start, verdicts, with_volume }
 
@@ -19,6 +19,13 @@ test "a failed check calls for a recalibration, and reruns only its own batch" {
   expect play(edit run, "C 16, check 400")
     == "{usual_start} A B check C D check {usual_start} C D check"
   expect verdicts(run) == "20, 20, 20, 20"
+}
+
+test "a check that gives no number has failed, and is rinsed away" {
+  var run = Run(demo, demo_tray(1))
+  expect play(edit run, "A 300, check {each("lost", "saturated")}, A 320")
+    == "{start} A check rinse {start} A check"
+  expect verdicts(run) == "320"
 }
 
 test "no sample is measured under a calibration that can't pass a check" {

@@ -1,7 +1,7 @@
 // Curves that can't be trusted: calibrations in doubt, and those that a rinse shows to be bad.
 
 import ../director { Run }
-import ../fixtures { demo, demo_tray, metals, metals_tray }
+import ../fixtures { copper, demo, demo_tray, lead, metals, metals_tray }
 import ../method { Method }
 import ./script { play, start, verdicts, with_volume }
 
@@ -124,6 +124,28 @@ test "a rinse at just twice the clean level below zero fails no check" {
   var run = Run(metals, metals_tray(1))
   expect play(edit run, "A 30000/120, rinse -100/0") == "{start} A rinse rinse check"
   expect verdicts(run) == "30000/120"
+}
+
+test "a bad curve for copper fails only copper's check, and the journal says why" {
+  var run = Run(metals, metals_tray(1))
+  expect play(edit run, "A 300/1500, rinse 0/-11, rinse 0/0, A:Cu 310/1400")
+    == "{start} A rinse rinse check {start} A:Cu rinse check"
+  expect run.journal()[8].bad_curve.has(copper) and not run.journal()[8].bad_curve.has(lead)
+  expect verdicts(run) == "300/1400"
+}
+
+test "a rinse is judged for a bad curve by copper's own clean level" {
+  var run = Run(metals, metals_tray(1))
+  expect play(edit run, "A 300/1500, rinse 0/-10, rinse 0/0") == "{start} A rinse rinse check"
+  expect verdicts(run) == "300/1500"
+}
+
+test "a bad curve doesn't bring the next check forward, or cost the batch before" {
+  first_batch = "A 100, B 200, C 300, D 400, E 500"
+  var run = Run(demo, demo_tray(7))
+  expect play(edit run, "{first_batch}, F 30000, rinse -101, rinse 0, G 700, F 31000, G 720")
+    == "{start} A B C D E check F rinse rinse G check {start} F rinse G check"
+  expect verdicts(run) == "100, 200, 300, 400, 500, 31000, 720"
 }
 
 test "a rinse far below zero fails no check if a standard comes first" {

@@ -1,14 +1,23 @@
-// Runs that are ended by their deadline, or by the caller.
+// Runs that are ended by what has run out, by their deadline or by the caller.
 
 import ../director { Run }
-import ../fixtures { tray_of, usual }
+import ../fixtures { demo, demo_tray, tray_of, usual }
 import ../method { Method }
 import ../step { Reading, Step }
-import ./script { no_deadline, play, usual_readings, usual_start, verdicts }
+import ./script { no_deadline, play, start, usual_readings, usual_start, verdicts, with_volume }
 
 test "a tray with no samples uses nothing" {
   var run = Run(usual, tray_of(0))
   expect play(edit run) == ""
+}
+
+test "if the calibrations and the standards have both run out, the ending names the calibrations" {
+  (max_calibrations, ending) = each((u32(1), "out_of_calibrations"), (u32(2), "out_of_standard"))
+  var vials = demo_tray(1)
+  for standard in ["std0", "std5000", "std50000"] { vials = with_volume(vials, standard, 1000) }
+  var run = Run(Method { ..demo, max_calibrations }, vials)
+  expect play(edit run, "A 300, check 10000") == "{start} A check ({ending})"
+  expect verdicts(run) == "not_confirmed"
 }
 
 // Deadlines
@@ -80,6 +89,16 @@ test "stopping a run leaves its open batch unconfirmed, and its last reading los
   expect play(edit run) == "(stopped)"
   expect run.journal().last()?.readings == [Reading.lost]
   expect verdicts(run) == "not_confirmed, not_measured"
+}
+
+test "stopping a run keeps what was released, and settles what was pending" {
+  var run = Run(Method { ..demo, samples_between_checks: 1 }, demo_tray(3))
+  expect play(edit run, "A 300, B 45000, rinse 900, rinse 400, rinse 100", steps: 12)
+    == "{start} A check B rinse rinse rinse check ..."
+  expect verdicts(run) == "300, pending, pending"
+  run.stop()
+  expect play(edit run) == "(stopped)"
+  expect verdicts(run) == "300, flagged 45000, not_measured"
 }
 
 test "stopping a finished run keeps its ending" {

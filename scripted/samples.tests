@@ -4,7 +4,7 @@ import ../director { Run }
 import ../fixtures { demo, demo_tray, lead, metals, metals_tray, tray_of, usual }
 import ../method { Method }
 import ../release { Result }
-import ../tray { Contents, Vial }
+import ../tray { Contents, Draw, Vial }
 import ./script { play, start, usual_start, verdicts, volume_left, with_volume }
 
 test "one draw gives a result for each analyte" {
@@ -56,6 +56,31 @@ test "without enough diluent, a high sample has no result and the others go on" 
   var run = Run(usual, with_volume(tray_of(2), "diluent", 89))
   expect play(edit run, "A 1001") == "{usual_start} A rinse B check"
   expect verdicts(run) == "above_range, 20"
+}
+
+// The first diluent vial is just short of the 900 µL that a dilution takes. The spare is vial 7.
+fn tray_with_spare_diluent(microliters: u32) -> List<Vial> {
+  with_volume(demo_tray(1), "diluent", 899) + [Vial { contents: :diluent, microliters }]
+}
+
+test "diluent comes from the first vial that has enough, and may empty it" {
+  var run = Run(demo, tray_with_spare_diluent(900))
+  expect play(edit run, "A 60000, A/10 6000") == "{start} A rinse A/10 rinse check"
+  diluted = run.journal()[7].step
+  expect diluted.draw.microliters == 100 and diluted.diluent == Draw { vial: 7, microliters: 900 }
+  expect verdicts(run) == "60000"
+}
+
+test "a draw of diluent is never split between two vials" {
+  var run = Run(demo, tray_with_spare_diluent(899))
+  expect play(edit run, "A 60000") == "{start} A rinse check"
+  expect verdicts(run) == "above_range"
+}
+
+test "with dilution turned off, the top of the range is released and nothing above it" {
+  var run = Run(Method { ..demo, max_dilution: 1 }, demo_tray(2))
+  expect play(edit run, "A 50001, B 50000") == "{start} A rinse B rinse check"
+  expect verdicts(run) == "above_range, 50000" and volume_left(run, "diluent") == 100_000
 }
 
 test "the largest dose and dilution ask for no more than a vial holds" {
