@@ -200,7 +200,7 @@ or clean rinse never counts for another.
   vial is used, and which ending is given when two are true. Examples test these. So do thousands of
   generated nights, with one to four analytes (a few have 32), assorted orders, up to six standards,
   slow rinses and steps that overrun, in which each step has to pass an auditor and match a plain
-  model (model.tests).
+  model (generated/model.tests).
   A rinse or a calibration can still be wasted, if the time or the check solution then runs out.
 - That ordering every analyte gives the same steps and outcomes as giving no order.
 - That an analyte that no sample ordered changes no draw, no ending and no other analyte's outcome.

@@ -1,4 +1,4 @@
-// The calls that a run refuses. Whole nights are in scripted/ and in nights.tests.
+// The calls that a run refuses. Whole nights are in scripted/ and generated/.
 
 import ./fixtures { full, metals, metals_tray, tray_of, usual }
 import ./scripted/script { no_deadline, play, start, verdicts }

@@ -1,12 +1,12 @@
-// A slow, plain model of NOTES.md, which says what a run should do next. It works everything out
+// A slow, plain model of the rules, which says what a run should do next. It works everything out
 // afresh from the measurements so far, and shares no code with the planner.
 
-import ./analytes { AnalyteSet }
-import ./fixtures { Measurement }
-import ./method { Method }
-import ./planner { Next }
-import ./step { Point, Purpose, Reading, Step }
-import ./tray { Contents, Draw, Vial }
+import ../analytes { AnalyteSet }
+import ../fixtures { Measurement }
+import ../method { Method }
+import ../planner { Next }
+import ../step { Point, Purpose, Reading, Step }
+import ../tray { Contents, Draw, Vial }
 
 // `vials` has what's left in each.
 pub data Night { method: Method, vials: List<Vial>, history: List<Measurement> }
