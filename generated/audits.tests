@@ -6,7 +6,7 @@ import ../director { Run }
 import ../fixtures { Measurement }
 import ../planner { Ending }
 import ./auditor { Auditor }
-import ./generator { Orders, draw_method, draw_reading, draw_seconds, draw_tray, scaled }
+import ./generator { Orders, draw_method, draw_readings, draw_seconds, draw_tray }
 import ./model { Night }
 
 pub fn audited_night(
@@ -20,45 +20,23 @@ pub fn audited_night(
   method = draw_method(edit rng, count)
   vials = draw_tray(edit rng, count, orders)
   trouble = rng.below(50).ceil_div(count)
-  var run = Run(method, vials), history = List<Measurement>()
-  var auditors = List.filled_by(count, analyte => Auditor(method, analyte, vials))
+  var run = Run(method, vials), auditor = Auditor(method, vials), history = List<Measurement>()
   var seconds_left = rng.below(if rng.below(3) == 0 { 1500 } else { 9000 })
   loop {
     next = run.next(seconds_left)
-    expect next == Night { method, vials: auditors[0].vials, history }.due(seconds_left)
+    expect next == Night { method, vials: auditor.vials, history }.due(seconds_left)
     match next {
       :measure(step) => {
-        is_slow = has_slow_rinses and step.purpose is :rinse
-        readings = List.filled_by(count, analyte => {
-          if is_slow and rng.below(2 * count) == 0 { return :value(scaled(40, analyte)) }
-          draw_reading(edit rng, step, analyte, trouble)
-        })
-
+        readings = draw_readings(edit rng, step, count, trouble, has_slow_rinses)
         run.report(readings)
         history.push((step, readings))
-        expect step.analytes.bits != 0
-        expect step.purpose is not :rinse
-          or auditors.any(each => not each.is_clean and not each.is_dropped)
-        for edit auditor in auditors {
-          auditor.watch(step, readings)
-          auditor.compare(run)
-        }
-
+        auditor.watch(step, readings)
+        auditor.compare(run)
         seconds_left -= draw_seconds(edit rng, is_punctual)
       }
       :finished(ending) => {
-        for analyte, auditor in auditors {
-          auditor.compare(run)
-          if is_punctual { expect seconds_left >= 0 and auditor.since_check == 0 }
-          expect every vial in 0..vials.size { run.outcome(vial, analyte) is not some(:pending) }
-
-          // One analyte's trouble doesn't end the night for another.
-          is_left_over = ending is :out_of_calibrations | :out_of_standard
-            and auditor.calibrations > 0
-            and not auditor.is_dropped
-          if ending is :complete or is_left_over { auditor.expect_nothing_left_to_do(run) }
-        }
-
+        auditor.watch_ending(run, ending)
+        if is_punctual { expect seconds_left >= 0 and auditor.since_check == 0 }
         return (run, ending)
       }
     }

@@ -9,7 +9,7 @@ import ../step { Reading, Step }
 import ../tray { Contents, Vial }
 
 // Analyte 0 has the usual limits. Each of the others has a smaller unit, and a wider tolerance.
-pub fn scaled(level: Int, analyte: Size) -> i32 { i32(level * (analyte + 1)) }
+fn scaled(level: Int, analyte: Size) -> i32 { i32(level * (analyte + 1)) }
 
 pub fn draw_method(edit rng: random.Rng, count: Size) -> Method {
   Method {
@@ -107,6 +107,21 @@ pub fn draw_reading(edit rng: random.Rng, step: Step, analyte: Size, trouble: In
     :rinse => :value(0)
     :sample => :value(scaled(rng.below(600), analyte))
   }
+}
+
+// With `has_slow_rinses`, a rinse often still shows traces.
+pub fn draw_readings(
+  edit rng: random.Rng,
+  step: Step,
+  count: Size,
+  trouble: Int,
+  has_slow_rinses: Bool,
+) -> List<Reading> {
+  is_slow = has_slow_rinses and step.purpose is :rinse
+  List.filled_by(count, analyte => {
+    if is_slow and rng.below(2 * count) == 0 { return :value(scaled(40, analyte)) }
+    draw_reading(edit rng, step, analyte, trouble)
+  })
 }
 
 // With `is_punctual`, no step takes longer than the method allows. Otherwise some overrun, and now
