@@ -19,10 +19,10 @@ compile hosts/c/test_report.c hosts/c/instrument.c -o dist/test_report
 dist/test_report > dist/report.txt
 diff hosts/c/test_report.expected dist/report.txt
 
-compile hosts/c/test_bad_curve.c hosts/c/instrument.c -o dist/test_bad_curve
+compile hosts/c/test_bad_curve.c hosts/c/night.c hosts/c/instrument.c -o dist/test_bad_curve
 dist/test_bad_curve
 
-compile hosts/c/test_accuracy.c hosts/c/instrument.c -o dist/test_accuracy
+compile hosts/c/test_accuracy.c hosts/c/night.c hosts/c/instrument.c -o dist/test_accuracy
 dist/test_accuracy
 dist/test_accuracy 10000
 

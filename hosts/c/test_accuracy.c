@@ -6,19 +6,7 @@
 
 #include "director.h"
 #include "instrument.h"
-
-static const director_Contents supplies[] = {
-  {.kind = director_Contents_standard, .standard = KNOWN(0, 0)},
-  {.kind = director_Contents_standard, .standard = KNOWN(50000, 2000)},
-  {.kind = director_Contents_check, .check = KNOWN(15000, 600)},
-  {.kind = director_Contents_rinse},
-  {.kind = director_Contents_diluent},
-  {.kind = director_Contents_standard, .standard = KNOWN(5000, 200)},
-};
-
-// A tray has all of those, as the demo's does, or all but the last. It takes that third standard for
-// a clog to pull the curve away from the blank.
-enum { MOST_SUPPLIES = sizeof supplies / sizeof supplies[0] };
+#include "night.h"
 
 // From this washout up, the rinses may give up before a recalibration.
 static const double slow_washout = 0.4;
@@ -28,12 +16,6 @@ static double chance(void) {
   static uint64_t state = 1;
   state = state * 6364136223846793005u + 1442695040888963407u;
   return (double)(state >> 11) / 0x1p53;
-}
-
-// The known concentrations of a standard or a check, and otherwise NULL.
-static director_I32List *known_of(director_Contents *contents) {
-  if (contents->kind == director_Contents_standard) return &contents->standard;
-  return contents->kind == director_Contents_check ? &contents->check : NULL;
 }
 
 // Most are within the range, and one in twenty is far above it.
@@ -65,44 +47,33 @@ static int run_night(const director_Method *method, int supply_count, int sample
   instrument.vials = calloc(count, sizeof *instrument.vials);
   if (!vials || !instrument.vials) abort();
 
-  for (int i = 0; i < count; i++) {
-    bool is_sample = i >= supply_count;
-    vials[i].contents = is_sample ? (director_Contents){.kind = director_Contents_sample} : supplies[i];
-    vials[i].microliters = is_sample ? 2000 + (uint32_t)(3000 * chance()) : 3000u * samples;
-    instrument.vials[i].microliters = vials[i].microliters;
-    director_I32List *known = known_of(&vials[i].contents);
-    if (known) known->size = analytes.size;
-    for (size_t metal = 0; metal < analytes.size; metal++) {
-      instrument.vials[i].metals[metal] = is_sample ? draw_level(analytes.data[metal]) : known ? known->data[metal] : 0;
-    }
-  }
-
-  director_RunOrSetupError made = director_Run_new(method, (director_VialSlice){vials, count});
-  if (made.kind != director_RunOrSetupError_ok) abort();
-  for (;;) {
-    director_NextOrOutOfTurn next = director_Run_next(&made.ok, INT64_MAX);
-    if (next.kind != director_NextOrOutOfTurn_ok) abort();
-    if (next.ok.kind == director_Next_finished) break;
-    director_Reading readings[METAL_COUNT];
-    instrument_measure(&instrument, &next.ok.measure, readings);
-    director_drop_Next(&next.ok);
-    director_Run_report(&made.ok, (director_ReadingSlice){readings, analytes.size});
+  for (int i = 0; i < supply_count; i++) {
+    vials[i] = supply(i, method, 3000u * samples);
+    instrument.vials[i] = as_labeled(vials[i]);
   }
 
   for (int i = supply_count; i < count; i++) {
+    vials[i] = (director_Vial){{.kind = director_Contents_sample}, 2000 + (uint32_t)(3000 * chance())};
+    instrument.vials[i].microliters = vials[i].microliters;
+    for (size_t metal = 0; metal < analytes.size; metal++) instrument.vials[i].metals[metal] = draw_level(analytes.data[metal]);
+  }
+
+  director_Run run = start_run(method, vials, count);
+  run_to_the_end(&run, method, &instrument);
+  for (int i = supply_count; i < count; i++) {
     for (size_t metal = 0; metal < analytes.size; metal++) {
-      director_Outcome outcome = director_Run_outcome(&made.ok, i, metal).value;
+      director_Outcome outcome = director_Run_outcome(&run, i, metal).value;
       if (outcome.kind != director_Outcome_released) continue;
       released++;
       double level = instrument.vials[i].metals[metal];
       if (is_accurate(outcome.released, analytes.data[metal], level)) continue;
-      if (instrument.washout >= slow_washout && outlived_doubt(director_Run_journal(&made.ok), metal, outcome.released)) continue;
+      if (instrument.washout >= slow_washout && outlived_doubt(director_Run_journal(&run), metal, outcome.released)) continue;
       fprintf(stderr, "Released %.0f of metal %zu for a sample of %.0f.\n", (double)outcome.released.concentration, metal, level);
       exit(1);
     }
   }
 
-  director_drop_Run(&made.ok);
+  director_drop_Run(&run);
   free(instrument.vials);
   free(vials);
   return released;
@@ -143,7 +114,10 @@ static bool releases_most(const director_Method *method, int supply_count, int s
 
 int main(int argc, char **argv) {
   int samples = argc > 1 ? atoi(argv[1]) : 0;
-  for (int supply_count = MOST_SUPPLIES - 1; supply_count <= MOST_SUPPLIES; supply_count++) {
+
+  // A tray has all the demo's supplies, or all but the low standard. It takes that third standard
+  // for a clog to pull the curve away from the blank.
+  for (int supply_count = SUPPLY_COUNT - 1; supply_count <= SUPPLY_COUNT; supply_count++) {
     if (!releases_most(&lead_method, supply_count, samples) || !releases_most(&metals_method, supply_count, samples)) return 1;
   }
   return 0;

@@ -1,15 +1,6 @@
 // Tests the library as a C program sees it.
-#include <stdio.h>
-#include <stdlib.h>
 #include "director.h"
-
-#define EXPECT(condition) \
-  do { \
-    if (!(condition)) { \
-      fprintf(stderr, "%s:%d: failed: %s\n", __FILE__, __LINE__, #condition); \
-      exit(1); \
-    } \
-  } while (0)
+#include "expect.h"
 
 #define NO_DEADLINE INT64_MAX
 
@@ -141,33 +132,49 @@ static void test_mistakes_are_answered_without_a_crash(void) {
   director_drop_Run(&run);
 }
 
-static void test_each_analyte_has_its_own_outcome(void) {
+// Sets up the small tray for two analytes, each with the usual limits. The standard has this much
+// of the second, and the sample has this order.
+static director_RunOrSetupError set_up_two(int32_t second_in_standard, director_AnalyteSetOrNone order) {
   director_Method method = usual;
   method.analytes = (director_AnalyteList){(director_Analyte[]){limits, limits}, 2, 0};
   director_Vial vials[VIAL_COUNT];
   for (int i = 0; i < VIAL_COUNT; i++) vials[i] = small_tray[i];
-  vials[STANDARD].contents.standard = (director_I32List){(int32_t[]){1000, 999}, 2, 0};
+  vials[STANDARD].contents.standard = (director_I32List){(int32_t[]){1000, second_in_standard}, 2, 0};
   vials[CHECK].contents.check = (director_I32List){(int32_t[]){500, 500}, 2, 0};
-  director_RunOrSetupError made = director_Run_new(&method, (director_VialSlice){vials, VIAL_COUNT});
+  vials[SAMPLE].contents.sample = order;
+  return director_Run_new(&method, (director_VialSlice){vials, VIAL_COUNT});
+}
+
+static const director_AnalyteSetOrNone no_order = {.is_some = false};
+
+static director_AnalyteSetOrNone order_of(uint32_t bits) {
+  return (director_AnalyteSetOrNone){.is_some = true, .value = {.bits = bits}};
+}
+
+// Expects the next step to be for the analytes in `bits`, and reports both of its readings. A report
+// of just one has to be refused first.
+static void measure_two(director_Run *run, uint32_t bits, const int32_t values[2]) {
+  director_Next due = next(run);
+  EXPECT(due.kind == director_Next_measure && due.measure.analytes.bits == bits);
+  director_drop_Next(&due);
+  director_Reading readings[] = {{.kind = director_Reading_value, .value = values[0]},
+                                 {.kind = director_Reading_value, .value = values[1]}};
+  director_NothingOrReportError too_few = director_Run_report(run, (director_ReadingSlice){readings, 1});
+  EXPECT(too_few.kind == director_NothingOrReportError_failed && too_few.failed == director_ReportError_wrong_reading_count);
+  EXPECT(director_Run_report(run, (director_ReadingSlice){readings, 2}).kind == director_NothingOrReportError_ok);
+}
+
+static void test_each_analyte_has_its_own_outcome(void) {
+  director_RunOrSetupError made = set_up_two(999, no_order);
   EXPECT(made.kind == director_RunOrSetupError_failed && made.failed.kind == director_SetupError_range_not_covered);
   EXPECT(made.failed.range_not_covered == 1);
 
-  vials[STANDARD].contents.standard.data[1] = 1000;
-  made = director_Run_new(&method, (director_VialSlice){vials, VIAL_COUNT});
+  made = set_up_two(1000, no_order);
   EXPECT(made.kind == director_RunOrSetupError_ok);
 
   // These are the standard, a rinse, a check, the sample, and a check that fails for analyte 1.
   const int32_t values[][2] = {{1000, 1000}, {0, 0}, {500, 500}, {32, 64}, {500, 700}};
-  for (int i = 0; i < 5; i++) {
-    director_Next due = next(&made.ok);
-    EXPECT(due.kind == director_Next_measure && due.measure.analytes.bits == 3);
-    director_drop_Next(&due);
-    director_Reading readings[] = {{.kind = director_Reading_value, .value = values[i][0]},
-                                   {.kind = director_Reading_value, .value = values[i][1]}};
-    director_NothingOrReportError too_few = director_Run_report(&made.ok, (director_ReadingSlice){readings, 1});
-    EXPECT(too_few.kind == director_NothingOrReportError_failed && too_few.failed == director_ReportError_wrong_reading_count);
-    EXPECT(director_Run_report(&made.ok, (director_ReadingSlice){readings, 2}).kind == director_NothingOrReportError_ok);
-  }
+  for (int i = 0; i < 5; i++) measure_two(&made.ok, 3, values[i]);
 
   director_Outcome first = director_Run_outcome(&made.ok, SAMPLE, 0).value;
   EXPECT(first.kind == director_Outcome_released && first.released.concentration == 32);
@@ -184,39 +191,21 @@ static void test_each_analyte_has_its_own_outcome(void) {
 }
 
 static void test_a_sample_is_tested_for_its_order(void) {
-  director_Method method = usual;
-  method.analytes = (director_AnalyteList){(director_Analyte[]){limits, limits}, 2, 0};
-  director_Vial vials[VIAL_COUNT];
-  for (int i = 0; i < VIAL_COUNT; i++) vials[i] = small_tray[i];
-  vials[STANDARD].contents.standard = (director_I32List){(int32_t[]){1000, 1000}, 2, 0};
-  vials[CHECK].contents.check = (director_I32List){(int32_t[]){500, 500}, 2, 0};
-
-  director_AnalyteSetOrNone *order = &vials[SAMPLE].contents.sample;
-  order->is_some = true;
-  director_RunOrSetupError made = director_Run_new(&method, (director_VialSlice){vials, VIAL_COUNT});
+  director_RunOrSetupError made = set_up_two(1000, order_of(0));
   EXPECT(made.kind == director_RunOrSetupError_failed && made.failed.kind == director_SetupError_empty_order);
   EXPECT(made.failed.empty_order == SAMPLE);
 
-  order->value.bits = 1u << 0 | 1u << 2;
-  made = director_Run_new(&method, (director_VialSlice){vials, VIAL_COUNT});
+  made = set_up_two(1000, order_of(1u << 0 | 1u << 2));
   EXPECT(made.kind == director_RunOrSetupError_failed && made.failed.kind == director_SetupError_unknown_analyte);
   EXPECT(made.failed.unknown_analyte.vial == SAMPLE && made.failed.unknown_analyte.analyte == 2);
 
-  order->value.bits = 1u << 0;
-  made = director_Run_new(&method, (director_VialSlice){vials, VIAL_COUNT});
+  made = set_up_two(1000, order_of(1u << 0));
   EXPECT(made.kind == director_RunOrSetupError_ok);
 
   // These are the standard, a rinse, a check, the sample and a check. No sample ordered the second
   // analyte, so no step is for it, and it isn't rinsed away.
   const int32_t values[][2] = {{1000, 1000}, {0, 0}, {500, 500}, {32, 2500}, {500, 500}};
-  for (int i = 0; i < 5; i++) {
-    director_Next due = next(&made.ok);
-    EXPECT(due.kind == director_Next_measure && due.measure.analytes.bits == 1);
-    director_drop_Next(&due);
-    director_Reading readings[] = {{.kind = director_Reading_value, .value = values[i][0]},
-                                   {.kind = director_Reading_value, .value = values[i][1]}};
-    EXPECT(director_Run_report(&made.ok, (director_ReadingSlice){readings, 2}).kind == director_NothingOrReportError_ok);
-  }
+  for (int i = 0; i < 5; i++) measure_two(&made.ok, 1, values[i]);
 
   director_Next last = next(&made.ok);
   EXPECT(last.kind == director_Next_finished && last.finished == director_Ending_complete);
