@@ -3,7 +3,4 @@
 # package's folder.
 set -eu
 
-stet build --lib c director.stet -o dist/c
-cc -O2 -Wall -Wextra -Werror -iquote dist/c hosts/c/test_large_trays.c hosts/c/instrument.c \
-  dist/c/director_rt.c dist/c/libdirector.a -pthread -lm -o dist/test_large_trays
-dist/test_large_trays 32
+sh test/large_trays.sh 32

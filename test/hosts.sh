@@ -25,6 +25,3 @@ dist/test_bad_curve
 compile hosts/c/test_accuracy.c hosts/c/night.c hosts/c/instrument.c -o dist/test_accuracy
 dist/test_accuracy
 dist/test_accuracy 10000
-
-compile hosts/c/test_large_trays.c hosts/c/instrument.c -o dist/test_large_trays
-dist/test_large_trays
