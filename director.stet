@@ -4,6 +4,7 @@
 
 must only panic explicitly
 
+import ./analytes { max_analytes }
 import ./journal { Entry, Journal }
 import ./method { Method, SetupError }
 import ./planner { Ending, Next, Planner }
@@ -137,7 +138,7 @@ export fn Run.next(edit self, seconds_left: Int) -> Next fails OutOfTurn {
 
   // **Only what was ordered.**
   claim if succeeds and result is :measure(step) {
-    every analyte in 0..32 { rules.is_as_ordered(step, analyte, @loaded) }
+    every analyte in 0..max_analytes { rules.is_as_ordered(step, analyte, @loaded) }
   }
 
   // **Only what was ordered.** No step is for an analyte that no sample ordered.
@@ -202,7 +203,7 @@ export fn Run.next(edit self, seconds_left: Int) -> Next fails OutOfTurn {
 
   // **No hidden traces.** A sample only goes on a dirty needle once the rinses give up or run out.
   claim if succeeds and result is :measure(step) and step.purpose is :sample {
-    not (rules.is_dirty(@log, old @tray.vials) and rules.can_rinse(@log, old @tray.vials))
+    not (rules.needs_a_rinse(@log, old @tray.vials) and rules.can_rinse(@log, old @tray.vials))
   }
 
   // Nor does a check or a calibration, which would put a whole batch in doubt.
@@ -326,7 +327,7 @@ export fn Run.outcome(self, vial: Int, analyte: Int) -> Outcome? {
 
   // **Only what was ordered** has any other outcome, at any time.
   claim if result is some(judged) {
-    (judged is :not_ordered) == not rules.is_ordered(@loaded, vial, analyte)
+    (judged is :not_ordered) == not rules.is_ordered_by(@loaded, vial, analyte)
   }
 
   // **Between checks** and **the right number.**

@@ -166,7 +166,7 @@ fn Method.uncovered_analyte(self, vials: [Vial]) -> Size? {
 
 fn Method.crossed_standards(self, vials: [Vial]) -> (Size, Size)? {
   proved require rules.has_every_concentration(self, vials)
-  claim (result is none) == rules.has_ordered_standards(vials)
+  claim (result is none) == rules.has_no_crossed_standards(vials)
 
   for second, vial in vials {
     :standard(known) = vial.contents else continue

@@ -123,7 +123,7 @@ pub fn Planner.choose(self, tray: Tray, log: Journal, seconds_left: Int) -> Next
 
   // A rinse never takes the place of the last check.
   if not @has_time_for(2, seconds_left) { return wanted }
-  prove rules.is_dirty(log, tray.vials) == not log.dirty.within(@followed).is_empty()
+  prove rules.needs_a_rinse(log, tray.vials) == not log.dirty.within(@followed).is_empty()
   if log.dirty.within(@followed).is_empty() { return wanted }
   if wanted is :measure(_) and rinse is some(step) { :measure(step) } else { wanted }
 }

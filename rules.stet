@@ -1,6 +1,7 @@
 // The rules of NOTES.md, in the terms that the claims use. These deliberately call none of the code
 // that they judge, so that one slip can't change both.
 
+import ./analytes { max_analytes }
 import ./journal { Entry, Journal }
 import ./method { Analyte, Method }
 import ./planner { Ending }
@@ -8,9 +9,12 @@ import ./release { Reason, Result }
 import ./step { Purpose, Reading, Step }
 import ./tray { Concentration, Contents, Vial }
 
+// The terms share this limit with the code, so its value is claimed too.
+claim max_analytes == 32
+
 // Each setting is within the limits that Method and Analyte give for it.
 pub spec fn is_sound_method(method: Method) -> Bool {
-  1 <= method.analytes.size <= 32
+  1 <= method.analytes.size <= max_analytes
     and method.dose_microliters >= 1
     and method.seconds_per_step >= 1
     and method.samples_between_checks >= 1
@@ -32,7 +36,7 @@ pub spec fn is_sound_tray(method: Method, vials: [Vial]) -> Bool {
   has_every_concentration(method, vials)
     and has_possible_concentrations(method, vials)
     and covers_every_range(method, vials)
-    and has_ordered_standards(vials)
+    and has_no_crossed_standards(vials)
     and has_possible_orders(method, vials)
     and (any vial in vials { vial.contents is :check(_) })
     and any vial in vials { vial.contents is :rinse }
@@ -65,7 +69,7 @@ pub spec fn covers_every_range(method: Method, vials: [Vial]) -> Bool {
   }
 }
 
-pub spec fn has_ordered_standards(vials: [Vial]) -> Bool {
+pub spec fn has_no_crossed_standards(vials: [Vial]) -> Bool {
   every second in 0..vials.size {
     every first in 0..second {
       if vials[first].contents is :standard(one) and vials[second].contents is :standard(other) {
@@ -83,8 +87,8 @@ pub spec fn is_no_stronger(one: [Concentration], other: [Concentration]) -> Bool
 pub spec fn has_possible_orders(method: Method, vials: [Vial]) -> Bool {
   every vial in vials {
     if vial.contents is :sample(some(order)) {
-      (any analyte in 0..32 { order.has(analyte) })
-        and every analyte in method.analytes.size..32 { not order.has(analyte) }
+      (any analyte in 0..max_analytes { order.has(analyte) })
+        and every analyte in method.analytes.size..max_analytes { not order.has(analyte) }
     }
   }
 }
@@ -156,7 +160,7 @@ pub spec fn standard_count(loaded: [Vial]) -> Int {
 // One standard has no more than the other of any analyte that a sample ordered.
 pub spec fn may_come_before(one: [Concentration], other: [Concentration], loaded: [Vial]) -> Bool {
   one.size == other.size and every analyte in 0..one.size {
-    if is_wanted(loaded, analyte) { one[analyte] <= other[analyte] }
+    if is_ordered_by_any(loaded, analyte) { one[analyte] <= other[analyte] }
   }
 }
 
@@ -358,6 +362,7 @@ pub spec fn is_free_of_traces(log: Journal, analyte: Int, found: Result) -> Bool
     and is_clean(log, analyte, found.confirmed_by.closing_check)
 }
 
+// The needle carried no known traces of this analyte into the position `at`.
 spec fn is_clean(log: Journal, analyte: Int, at: Int) -> Bool {
   not follows_traces(log.method, analyte, log.entries, at)
 }
@@ -414,22 +419,24 @@ pub spec fn is_diluted_for_itself(log: Journal, analyte: Int) -> Bool {
 }
 
 // The vial is a sample that either was given no order, or has this analyte in its order.
-pub spec fn is_ordered(vials: [Vial], vial: Int, analyte: Int) -> Bool {
+pub spec fn is_ordered_by(vials: [Vial], vial: Int, analyte: Int) -> Bool {
   held = vials.get(vial) else return false
   held.contents is :sample(none) or (held.contents is :sample(some(order)) and order.has(analyte))
 }
 
 // Some sample on the tray ordered this analyte.
-pub spec fn is_wanted(vials: [Vial], analyte: Int) -> Bool {
-  any vial in 0..vials.size { is_ordered(vials, vial, analyte) }
+pub spec fn is_ordered_by_any(vials: [Vial], analyte: Int) -> Bool {
+  any vial in 0..vials.size { is_ordered_by(vials, vial, analyte) }
 }
 
 // The step is for nothing that no sample ordered. If it's a rinse or begins a calibration, an
 // analyte that some sample ordered needs that.
 pub spec fn serves_an_order(step: Step, log: Journal, left: [Vial]) -> Bool {
-  (every analyte in 0..32 { not step.analytes.has(analyte) or is_wanted(left, analyte) })
+  (every analyte in 0..max_analytes {
+    not step.analytes.has(analyte) or is_ordered_by_any(left, analyte)
+  })
     and any analyte in 0..log.method.analytes.size {
-      is_wanted(left, analyte) and match step.purpose {
+      is_ordered_by_any(left, analyte) and match step.purpose {
         :rinse => not is_clean(log, analyte, log.entries.size)
         :standard(point) => not point.is_first or lacks_a_curve(log, analyte, left)
         :check(_) | :sample => true
@@ -440,7 +447,7 @@ pub spec fn serves_an_order(step: Step, log: Journal, left: [Vial]) -> Bool {
 // **Only what was ordered.** If the step is a sample that's drawn for this analyte, it ordered it.
 pub spec fn is_as_ordered(step: Step, analyte: Int, vials: [Vial]) -> Bool {
   if step.purpose is :sample and step.analytes.has(analyte) {
-    is_ordered(vials, step.draw.vial, analyte)
+    is_ordered_by(vials, step.draw.vial, analyte)
   }
 }
 
@@ -603,13 +610,13 @@ pub spec fn can_calibrate(log: Journal, left: [Vial]) -> Bool {
 // A failure in any analyte that a sample ordered calls for a calibration, if one can be begun.
 pub spec fn is_calibration_due(log: Journal, left: [Vial]) -> Bool {
   can_calibrate(log, left) and any analyte in 0..log.method.analytes.size {
-    is_wanted(left, analyte) and lacks_a_curve(log, analyte, left)
+    is_ordered_by_any(left, analyte) and lacks_a_curve(log, analyte, left)
   }
 }
 
 // If none can, the analytes that failed are dropped. One that no sample ordered always is.
 pub spec fn is_dropped(log: Journal, analyte: Int, left: [Vial]) -> Bool {
-  not is_wanted(left, analyte)
+  not is_ordered_by_any(left, analyte)
     or (lacks_a_curve(log, analyte, left) and not can_calibrate(log, left))
 }
 
@@ -620,13 +627,14 @@ pub spec fn is_followed(log: Journal, analyte: Int, left: [Vial]) -> Bool {
 // The step is for some analyte, and for none that's been dropped. Unless it's a sample, it's for
 // all the others.
 pub spec fn is_for_those_followed(step: Step, log: Journal, left: [Vial]) -> Bool {
-  (any analyte in 0..32 { step.analytes.has(analyte) }) and every analyte in 0..32 {
-    if step.analytes.has(analyte) {
-      is_followed(log, analyte, left)
-    } else {
-      step.purpose is :sample or not is_followed(log, analyte, left)
+  (any analyte in 0..max_analytes { step.analytes.has(analyte) })
+    and every analyte in 0..max_analytes {
+      if step.analytes.has(analyte) {
+        is_followed(log, analyte, left)
+      } else {
+        step.purpose is :sample or not is_followed(log, analyte, left)
+      }
     }
-  }
 }
 
 pub spec fn is_halfway_calibrated(log: Journal, left: [Vial]) -> Bool {
@@ -671,11 +679,12 @@ pub spec fn fits_the_night(step: Step, log: Journal, left: [Vial], seconds_left:
   match step.purpose {
     :rinse => 2 * one_step <= seconds_left
     :check(_) if unchecked_samples(log.entries) > 0 => one_step <= seconds_left
-    :check(_) | :standard(_) | :sample => has_time_for_a_sample(
-      log.method,
-      steps_before_a_sample(log, left),
-      seconds_left,
-    ) and has_time_for(log.method, Int(log.method.max_rinses) + 2, seconds_left)
+    :check(_) | :standard(_) | :sample => {
+      // The first of these is the rule. The second is its floor, and is said apart so that no slip
+      // in counting the steps before a sample can take the time for its rinses and its check.
+      has_time_for_a_sample(log.method, steps_before_a_sample(log, left), seconds_left)
+        and has_time_for(log.method, Int(log.method.max_rinses) + 2, seconds_left)
+    }
   }
 }
 
@@ -741,7 +750,7 @@ pub spec fn can_be_clean(log: Journal, analyte: Int, vials: [Vial]) -> Bool {
       and not is_in_doubt(log.method, analyte, log.entries, log.entries.size - 1))
 }
 
-// The analyte's calibration is in doubt, and no failure has ordered another, which may be sound.
+// The analyte's calibration is in doubt, and no failure has called for another, which may be sound.
 pub spec fn stays_in_doubt(log: Journal, analyte: Int, left: [Vial]) -> Bool {
   end = log.entries.size
   is_calibrated(log, analyte, left, end)
@@ -754,8 +763,8 @@ pub spec fn can_rerun_cleanly(log: Journal, analyte: Int, left: [Vial]) -> Bool 
   can_be_clean(log, analyte, left) and not stays_in_doubt(log, analyte, left)
 }
 
-// The needle may carry traces of an analyte that hasn't been dropped.
-pub spec fn is_dirty(log: Journal, left: [Vial]) -> Bool {
+// The needle may carry traces of some analyte that hasn't been dropped.
+pub spec fn needs_a_rinse(log: Journal, left: [Vial]) -> Bool {
   any analyte in 0..log.method.analytes.size {
     is_followed(log, analyte, left) and not is_clean(log, analyte, log.entries.size)
   }
@@ -765,7 +774,7 @@ pub spec fn is_dirty(log: Journal, left: [Vial]) -> Bool {
 // interrupts a calibration, or takes the place of a check that there's only just the time for.
 pub spec fn rinses_when_due(step: Step, log: Journal, vials: [Vial], seconds_left: Int) -> Bool {
   (step.purpose is :rinse)
-    == (is_dirty(log, vials)
+    == (needs_a_rinse(log, vials)
       and can_rinse(log, vials)
       and not is_halfway_calibrated(log, vials)
       and has_time_for(log.method, 2, seconds_left))
@@ -852,7 +861,7 @@ pub spec fn could_redo_after_calibrating(
 // What wasn't ordered isn't work.
 pub spec fn has_work(log: Journal, analyte: Int, left: [Vial]) -> Bool {
   any vial in 0..left.size {
-    is_ordered(left, vial, analyte) and can_do_more_for(log, analyte, left, vial)
+    is_ordered_by(left, vial, analyte) and can_do_more_for(log, analyte, left, vial)
   }
 }
 

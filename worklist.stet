@@ -45,7 +45,9 @@ pub data Mixture { draw: Draw, diluent: Draw? = none, dilution: u16 = 1 }
 pub type Worklist { samples: Map<Size, Sample> }
 
 pub fn Worklist.new(vials: [Vial], analyte: Size) -> Worklist {
-  claim result.has_samples_of(vials) and result.has_orders_of(vials, analyte) and result.is_new()
+  claim result.has_samples_of(vials)
+    and result.knows_who_ordered(vials, analyte)
+    and result.is_new()
 
   var samples = Map<Size, Sample>()
   for position, vial in vials {

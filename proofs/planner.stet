@@ -36,8 +36,10 @@ proof fn less_in_all_is_weaker(one: [Concentration], other: [Concentration]) {
   less_in_all_is_weaker(one[..last], other[..last])
 }
 
-spec fn Planner.has_orders_of(self, vials: [Vial]) -> Bool {
-  every analyte in 0..@worklists.size { @ordered.has(analyte) == rules.is_wanted(vials, analyte) }
+spec fn Planner.knows_what_was_ordered(self, vials: [Vial]) -> Bool {
+  every analyte in 0..@worklists.size {
+    @ordered.has(analyte) == rules.is_ordered_by_any(vials, analyte)
+  }
 }
 
 spec fn Planner.has_a_worklist_each(self) -> Bool {
@@ -48,15 +50,15 @@ spec fn Planner.has_a_worklist_each(self) -> Bool {
 pub spec fn Planner.is_made_for(self, vials: [Vial]) -> Bool {
   @has_a_worklist_each()
     and @standards_done < @standards.size
-    and (every analyte in @worklists.size..32 { not @followed.has(analyte) })
-    and (every analyte in 0..32 { not @followed.has(analyte) or @ordered.has(analyte) })
+    and (every analyte in @worklists.size..max_analytes { not @followed.has(analyte) })
+    and (every analyte in 0..max_analytes { not @followed.has(analyte) or @ordered.has(analyte) })
     and every list in @worklists { list.has_samples_of(vials) }
 }
 
 pub spec fn Planner.is_new(self, vials: [Vial]) -> Bool {
   @is_made_for(vials)
     and @lists_standards_of(vials)
-    and @has_orders_of(vials)
+    and @knows_what_was_ordered(vials)
     and (not @follows_a_standard)
     and @tracks_stock(vials, none)
     and @is_between_calibrations()
@@ -65,7 +67,9 @@ pub spec fn Planner.is_new(self, vials: [Vial]) -> Bool {
     and @rinses_in_a_row == 0
     and @doubt.is_empty()
     and @last_sample is none
-    and every analyte, list in @worklists { list.is_new() and list.has_orders_of(vials, analyte) }
+    and every analyte, list in @worklists {
+      list.is_new() and list.knows_who_ordered(vials, analyte)
+    }
 }
 
 spec fn Planner.is_between_calibrations(self) -> Bool {
@@ -92,9 +96,10 @@ spec fn Planner.is_draw_among(self, among: AnalyteSet, step: Step, vials: [Vial]
 }
 
 spec fn Planner.is_for_some_of(self, among: AnalyteSet, step: Step) -> Bool {
-  (any analyte in 0..@worklists.size { step.analytes.has(analyte) }) and every analyte in 0..32 {
-    if step.analytes.has(analyte) { analyte < @worklists.size and among.has(analyte) }
-  }
+  (any analyte in 0..@worklists.size { step.analytes.has(analyte) })
+    and every analyte in 0..max_analytes {
+      if step.analytes.has(analyte) { analyte < @worklists.size and among.has(analyte) }
+    }
 }
 
 // The step fits the stage, and passes none of the method's limits.
@@ -174,11 +179,11 @@ spec fn is_failure(method: Method, analyte: Int, entry: Entry) -> Bool {
 }
 
 pub spec fn Planner.stage_follows(self, was: Planner, entry: Entry, left: [Vial]) -> Bool {
-  is_ordered = @has_a_calibration_left(left) and any analyte in 0..@worklists.size {
+  recalibrates = @has_a_calibration_left(left) and any analyte in 0..@worklists.size {
     was.followed.has(analyte) and is_failure(@method, analyte, entry)
   }
 
-  is_stage_right = if is_ordered {
+  is_stage_right = if recalibrates {
     @is_between_calibrations()
   } else {
     match entry.step.purpose {
@@ -189,9 +194,9 @@ pub spec fn Planner.stage_follows(self, was: Planner, entry: Entry, left: [Vial]
     }
   }
 
-  is_stage_right and every analyte in 0..32 {
+  is_stage_right and every analyte in 0..max_analytes {
     @followed.has(analyte)
-        == (was.followed.has(analyte) and (is_ordered or not is_failure(@method, analyte, entry)))
+        == (was.followed.has(analyte) and (recalibrates or not is_failure(@method, analyte, entry)))
       and @doubt.has(analyte)
         == (entry.doubt.has(analyte) and @followed.has(analyte) and @stage is not :calibrating)
   }
@@ -203,8 +208,8 @@ pub spec fn Planner.worklists_follow(self, was: Planner, entry: Entry) -> Bool {
   }
 }
 
-// The standards. An analyte is dropped only if no calibration can be begun, and one that's ordered
-// can be finished.
+// The standards. An analyte is dropped only if no calibration can be begun, and one that's due can
+// be finished.
 
 spec fn Planner.has_doses_from(self, first: Int, left: [Vial]) -> Bool {
   every index, standard in @standards {
@@ -270,7 +275,7 @@ spec fn Planner.tracks_curve(self, log: Journal, analyte: Size, loaded: [Vial]) 
     }
 }
 
-// A calibration is only ordered when some analyte needs it.
+// A calibration is only due when some analyte needs it.
 spec fn Planner.tracks_failure(self, log: Journal, loaded: [Vial]) -> Bool {
   if @is_between_calibrations() and @follows_any() {
     any analyte in 0..@worklists.size {
@@ -582,7 +587,7 @@ pub spec fn Planner.tracks(self, log: Journal, loaded: [Vial]) -> Bool {
     and @is_made_for(loaded)
     and rules.has_every_concentration(@method, loaded)
     and @lists_standards_of(loaded)
-    and @has_orders_of(loaded)
+    and @knows_what_was_ordered(loaded)
     and @tracks_stage(log)
     and @tracks_failure(log, loaded)
     and @tracks_counts(log, loaded)
@@ -621,7 +626,7 @@ pub proof fn entry_is_taken(
 // It's also for nothing that its sample didn't order.
 pub proof fn step_is_as_ordered(plan: Planner, log: Journal, loaded: [Vial], step: Step) {
   require plan.tracks(log, loaded), plan.expects(step)
-  claim every analyte in 0..32 { rules.is_as_ordered(step, analyte, loaded) }
+  claim every analyte in 0..max_analytes { rules.is_as_ordered(step, analyte, loaded) }
 }
 
 pub proof fn tracking_advances(
@@ -733,7 +738,7 @@ proof fn only_contents_count(log: Journal, analyte: Size, loaded: [Vial], left: 
 proof fn orders_stay(loaded: [Vial], left: [Vial]) {
   require has_same_contents(left, loaded)
   claim every analyte: Int {
-    rules.is_wanted(left, analyte) == rules.is_wanted(loaded, analyte)
+    rules.is_ordered_by_any(left, analyte) == rules.is_ordered_by_any(loaded, analyte)
   }
 }
 
@@ -759,7 +764,7 @@ proof fn curve_is_known(plan: Planner, log: Journal, analyte: Size, loaded: [Via
 proof fn calibration_is_known(plan: Planner, log: Journal, loaded: [Vial], left: [Vial]) {
   require plan.method == log.method, has_same_contents(left, loaded)
   require plan.lists_standards_of(left), plan.tracks_stock(left, none)
-  require plan.is_made_for(left), plan.has_orders_of(left)
+  require plan.is_made_for(left), plan.knows_what_was_ordered(left)
   require plan.calibrations == rules.calibrations_begun(log.entries)
   require plan.tracks_stage(log), plan.tracks_failure(log, loaded)
   require every analyte in 0..plan.worklists.size { plan.tracks_curve(log, analyte, loaded) }
@@ -846,8 +851,8 @@ proof fn work_is_known(
   spec list = plan.worklists[analyte]
 
   require list.tracks_tries(log, loaded), list.tracks_needs(log, analyte)
-  require list.has_orders_of(loaded, analyte)
-  require not rules.is_wanted(left, analyte)
+  require list.knows_who_ordered(loaded, analyte)
+  require not rules.is_ordered_by_any(left, analyte)
     or plan.can_rerun_cleanly(analyte, stays_dirty) == rules.can_rerun_cleanly(log, analyte, left)
 
   claim plan.has_work(analyte, left, stays_dirty) == rules.has_work(log, analyte, left)

@@ -10,8 +10,10 @@ pub spec fn Worklist.has_samples_of(self, vials: [Vial]) -> Bool {
   }
 }
 
-pub spec fn Worklist.has_orders_of(self, vials: [Vial], analyte: Size) -> Bool {
-  every vial, sample in @samples { sample.is_ordered == rules.is_ordered(vials, vial, analyte) }
+pub spec fn Worklist.knows_who_ordered(self, vials: [Vial], analyte: Size) -> Bool {
+  every vial, sample in @samples {
+    sample.is_ordered == rules.is_ordered_by(vials, vial, analyte)
+  }
 }
 
 pub spec fn Worklist.is_new(self) -> Bool {
@@ -162,7 +164,7 @@ pub proof fn tries_advance(
 
 // It knows what each sample ordered, and has never had one drawn for anything else.
 pub spec fn Worklist.tracks_orders(self, log: Journal, analyte: Size, loaded: [Vial]) -> Bool {
-  @has_orders_of(loaded, analyte) and rules.is_always_as_ordered(log, analyte, loaded)
+  @knows_who_ordered(loaded, analyte) and rules.is_always_as_ordered(log, analyte, loaded)
 }
 
 pub proof fn orders_advance(
@@ -379,7 +381,7 @@ spec fn Sample.is_due(
 // Between batches, the worklist has work exactly when its analyte does.
 pub proof fn work_is_known(list: Worklist, log: Journal, analyte: Size, left: [Vial]) {
   require list.tracks_tries(log, left), list.tracks_needs(log, analyte)
-  require list.has_orders_of(left, analyte)
+  require list.knows_who_ordered(left, analyte)
   require rules.unchecked_samples(log.entries) == 0, analyte < log.method.analytes.size
 
   spec can_rerun_cleanly = rules.can_rerun_cleanly(log, analyte, left)
@@ -388,6 +390,7 @@ pub proof fn work_is_known(list: Worklist, log: Journal, analyte: Size, left: [V
   journal.all_are_checked(log.entries)
   prove every vial, sample in list.samples {
     sample.is_due(log.method, left, vial, can_rerun_cleanly)
-      == (rules.is_ordered(left, vial, analyte) and rules.can_do_more_for(log, analyte, left, vial))
+      == (rules.is_ordered_by(left, vial, analyte)
+        and rules.can_do_more_for(log, analyte, left, vial))
   }
 }
