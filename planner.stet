@@ -27,7 +27,29 @@ pub type Next = measure(Step) | finished(Ending)
 
 const no_deadline = Int.max_value()
 
-type Stage = calibrating | awaiting_first_check | measuring
+type StandardsDone = Size where it >= 1
+
+// Where the calibration stands.
+type Stage =
+  // None has been begun yet, or the last one has failed a check.
+  | calibration_due
+  // A standard gave no number.
+  | restart_due
+  | partway(StandardsDone)
+  | awaiting_opening_check
+  | measuring
+
+// The next step, apart from rinses, is a standard.
+fn Stage.is_calibrating(self) -> Bool { self is :calibration_due | :restart_due | :partway(_) }
+
+fn Stage.standards_done(self) -> Size {
+  if self is :partway(done) { done } else { 0 }
+}
+
+// A standard has been measured since the last check.
+fn Stage.follows_a_standard(self) -> Bool {
+  self is :restart_due | :partway(_) | :awaiting_opening_check
+}
 
 type Standard { vial: Size, known: List<Concentration> }
 
@@ -42,12 +64,8 @@ pub type Planner {
   ordered: ProofOnly<AnalyteSet>,
   // The analytes that haven't been dropped. One that no sample ordered is dropped from the start.
   followed: AnalyteSet,
-  stage: Stage = :calibrating,
+  stage: Stage = :calibration_due,
   calibrations: Int = 0,
-  // How far the calibration that's under way has got.
-  standards_done: Size = 0,
-  // A standard has been measured since the last check, so a calibration has yet to be put to use.
-  follows_a_standard: Bool = false,
   // The sample measurements since the last check.
   batch_size: Int = 0,
   rinses_in_a_row: Int = 0,
@@ -119,7 +137,7 @@ pub fn Planner.choose(self, tray: Tray, log: Journal, seconds_left: Int) -> Next
   wanted = @choose_after_rinsing(tray, stays_dirty, seconds_left)
 
   // Halfway through a calibration there's no curve to read a rinse by.
-  if @standards_done > 0 { return wanted }
+  if @stage is :partway(_) { return wanted }
 
   // A rinse never takes the place of the last check.
   if not @has_time_for(2, seconds_left) { return wanted }
@@ -132,7 +150,7 @@ pub fn Planner.choose(self, tray: Tray, log: Journal, seconds_left: Int) -> Next
 // that's only for a while, since more rinses follow its restart or its opening check. Those are of
 // no use where it's in doubt.
 fn Planner.lasting_traces(self, tray: Tray, log: Journal) -> AnalyteSet {
-  has_rinses_to_come = @follows_a_standard and @dose_of_rinse(tray) is not none
+  has_rinses_to_come = @stage.follows_a_standard() and @dose_of_rinse(tray) is not none
   if has_rinses_to_come { log.dirty.within(log.doubt) } else { log.dirty }
 }
 
@@ -157,8 +175,8 @@ fn Planner.choose_after_rinsing(
   // Nothing is worth measuring unless a check can follow it.
   check = @check_step(tray) else return :finished(:out_of_check_solution)
   match @stage {
-    :calibrating => :measure(@standard_step())
-    :awaiting_first_check => :measure(check)
+    :calibration_due | :restart_due | :partway(_) => :measure(@standard_step())
+    :awaiting_opening_check => :measure(check)
     :measuring if not has_time_for_sample => :measure(check)
     :measuring if @batch_size >= @method.samples_between_checks => :measure(check)
     :measuring if @wants_a_cleaner_check(stays_dirty) => :measure(check)
@@ -196,8 +214,8 @@ fn Planner.has_time_for_a_sample(self, steps_before: Int, seconds_left: Int) -> 
 // A calibration is followed by at least a rinse and a check.
 fn Planner.steps_before_a_sample(self) -> Int {
   match @stage {
-    :calibrating => @standards.size - @standards_done + 2
-    :awaiting_first_check => 1
+    :calibration_due | :restart_due | :partway(_) => @standards.size - @stage.standards_done() + 2
+    :awaiting_opening_check => 1
     :measuring => 0
   }
 }
@@ -295,9 +313,9 @@ fn Planner.check_step(self, tray: Tray) -> Step? {
 }
 
 fn Planner.standard_step(self) -> Step {
-  standard = @standards.get(@standards_done) else panic("a calibration ends with its last standard")
-  is_last = @standards_done + 1 == @standards.size
-  point = Point { known: standard.known, is_first: @standards_done == 0, is_last }
+  done = @stage.standards_done()
+  standard = @standards.get(done) else panic("a calibration ends with its last standard")
+  point = Point { known: standard.known, is_first: done == 0, is_last: done + 1 == @standards.size }
   Step { purpose: :standard(point), draw: @dose_of(standard), analytes: @followed }
 }
 
@@ -326,7 +344,6 @@ pub fn Planner.observe(edit self, entry: Entry, tray: Tray) {
   @update_worklists(entry, to_set_aside: if has_outlasted_rinses { @last_sample } else { none })
   if not is_rinse {
     (@last_sample, @sample_traces, @rinses_in_a_row) = (none, AnalyteSet {}, 0)
-    @follows_a_standard = entry.step.purpose is :standard(_)
   }
 
   match entry.step.purpose {
@@ -340,7 +357,7 @@ pub fn Planner.observe(edit self, entry: Entry, tray: Tray) {
   @recalibrate_or_drop(failed, tray)
 
   // A failed check takes a calibration out of use, and the next one may be sound.
-  @doubt = if @stage is :calibrating { AnalyteSet {} } else { entry.doubt.within(@followed) }
+  @doubt = if @stage.is_calibrating() { AnalyteSet {} } else { entry.doubt.within(@followed) }
 }
 
 fn Planner.update_worklists(edit self, entry: Entry, to_set_aside: Size?) {
@@ -368,10 +385,10 @@ fn Planner.observe_sample(edit self, entry: Entry) {
 
 fn Planner.observe_standard(edit self, point: Point) {
   if point.is_first { @calibrations += 1 }
-  if point.is_last {
-    (@stage, @standards_done) = (:awaiting_first_check, 0)
+  @stage = if point.is_last {
+    :awaiting_opening_check
   } else {
-    @standards_done += 1
+    :partway(@stage.standards_done() + 1)
   }
 }
 
@@ -399,7 +416,7 @@ fn failures_in(method: Method, entry: Entry) -> AnalyteSet {
 fn Planner.recalibrate_or_drop(edit self, failed: AnalyteSet, tray: Tray) {
   if failed.is_empty() { return }
   if @can_calibrate(tray) {
-    (@stage, @standards_done) = (:calibrating, 0)
+    @stage = if @stage.follows_a_standard() { :restart_due } else { :calibration_due }
   } else {
     @followed = @followed.without(failed)
   }

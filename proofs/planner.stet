@@ -49,7 +49,7 @@ spec fn Planner.has_a_worklist_each(self) -> Bool {
 // Nothing that the planner looks up on this tray is missing.
 pub spec fn Planner.is_made_for(self, vials: [Vial]) -> Bool {
   @has_a_worklist_each()
-    and @standards_done < @standards.size
+    and @stage.standards_done() < @standards.size
     and (every analyte in @worklists.size..max_analytes { not @followed.has(analyte) })
     and (every analyte in 0..max_analytes { not @followed.has(analyte) or @ordered.has(analyte) })
     and every list in @worklists { list.has_samples_of(vials) }
@@ -59,9 +59,8 @@ pub spec fn Planner.is_new(self, vials: [Vial]) -> Bool {
   @is_made_for(vials)
     and @lists_standards_of(vials)
     and @knows_what_was_ordered(vials)
-    and (not @follows_a_standard)
     and @tracks_stock(vials, none)
-    and @is_between_calibrations()
+    and @stage is :calibration_due
     and @calibrations == 0
     and @batch_size == 0
     and @rinses_in_a_row == 0
@@ -72,9 +71,7 @@ pub spec fn Planner.is_new(self, vials: [Vial]) -> Bool {
     }
 }
 
-spec fn Planner.is_between_calibrations(self) -> Bool {
-  @stage is :calibrating and @standards_done == 0
-}
+spec fn Planner.is_between_calibrations(self) -> Bool { @stage is :calibration_due | :restart_due }
 
 spec fn Planner.follows_any(self) -> Bool {
   any analyte in 0..@worklists.size { @followed.has(analyte) }
@@ -107,13 +104,13 @@ pub spec fn Planner.expects(self, step: Step) -> Bool {
   if not @is_for_some_of(@followed, step) { return false }
   if step.purpose is not :sample and step.dilution != 1 { return false }
   match step.purpose {
-    :standard(point) => @stage is :calibrating
-      and @is_point(step, @standards_done)
+    :standard(point) => @stage.is_calibrating()
+      and @is_point(step, @stage.standards_done())
       and (not point.is_first
         or (@calibrations < @method.max_calibrations and @follows_all_ordered()))
-    :rinse => @standards_done == 0 and @rinses_in_a_row < @method.max_rinses
+    :rinse => @stage is not :partway(_) and @rinses_in_a_row < @method.max_rinses
     :check(known) => known.size == @method.analytes.size
-      and (@stage is :awaiting_first_check
+      and (@stage is :awaiting_opening_check
         or (@stage is :measuring and (@batch_size > 0 or not @was_check_extra)))
     :sample => @stage is :measuring
       and @batch_size < @method.samples_between_checks
@@ -149,8 +146,6 @@ pub spec fn Planner.counts_follow(self, was: Planner, entry: Entry) -> Bool {
   @method == was.method
     and @standards == was.standards
     and @ordered == was.ordered
-    and @follows_a_standard
-      == (if purpose is :rinse { was.follows_a_standard } else { purpose is :standard(_) })
     and @worklists.size == was.worklists.size
     and @calibrations == was.calibrations + (if rules.begins_a_calibration(entry) { 1 } else { 0 })
     and @rinses_in_a_row == (if purpose is :rinse { was.rinses_in_a_row + 1 } else { 0 })
@@ -183,22 +178,20 @@ pub spec fn Planner.stage_follows(self, was: Planner, entry: Entry, left: [Vial]
     was.followed.has(analyte) and is_failure(@method, analyte, entry)
   }
 
-  is_stage_right = if recalibrates {
-    @is_between_calibrations()
-  } else {
-    match entry.step.purpose {
-      :standard(point) if point.is_last => @stage is :awaiting_first_check and @standards_done == 0
-      :standard(_) => @stage == was.stage and @standards_done == was.standards_done + 1
-      :check(_) => @stage is :measuring and @standards_done == was.standards_done
-      :rinse | :sample => @stage == was.stage and @standards_done == was.standards_done
-    }
+  is_stage_right = match entry.step.purpose {
+    :standard(_) if recalibrates => @stage is :restart_due
+    :standard(point) if point.is_last => @stage is :awaiting_opening_check
+    :standard(_) => @stage is :partway(done) and done == was.stage.standards_done() + 1
+    :check(_) if recalibrates => @stage is :calibration_due
+    :check(_) => @stage is :measuring
+    :rinse | :sample => @stage == was.stage
   }
 
   is_stage_right and every analyte in 0..max_analytes {
     @followed.has(analyte)
         == (was.followed.has(analyte) and (recalibrates or not is_failure(@method, analyte, entry)))
       and @doubt.has(analyte)
-        == (entry.doubt.has(analyte) and @followed.has(analyte) and @stage is not :calibrating)
+        == (entry.doubt.has(analyte) and @followed.has(analyte) and not @stage.is_calibrating())
   }
 }
 
@@ -227,9 +220,9 @@ spec fn Planner.has_a_calibration_left(self, left: [Vial]) -> Bool {
 pub spec fn Planner.tracks_stock(self, left: [Vial], due: Step?) -> Bool {
   drawn = if due is some(step) and step.purpose is :standard(_) { 1 } else { 0 }
   (@follows_all_ordered() or not @has_a_calibration_left(left))
-    and if @stage is :calibrating and @follows_any() {
-      @has_doses_from(@standards_done + drawn, left)
-        and (@standards_done > 0 or @calibrations < @method.max_calibrations)
+    and if @stage.is_calibrating() and @follows_any() {
+      @has_doses_from(@stage.standards_done() + drawn, left)
+        and (@stage is :partway(_) or @calibrations < @method.max_calibrations)
     }
 }
 
@@ -254,22 +247,20 @@ spec fn Planner.has_read_points(self, entries: [Entry], count: Int) -> Bool {
 }
 
 spec fn Planner.tracks_stage(self, log: Journal) -> Bool {
-  (@stage is :calibrating or @standards_done == 0)
-    and @standards_done < @standards.size
-    and (@is_between_calibrations() or @standards_done == rules.points_read(log.entries))
-    and @has_read_points(log.entries, @standards_done)
-    and @follows_a_standard == rules.follows_a_standard(log.entries)
-    and (@stage is :calibrating or (@stage is :awaiting_first_check) == @follows_a_standard)
+  @stage.standards_done() < @standards.size
+    and (@is_between_calibrations() or @stage.standards_done() == rules.points_read(log.entries))
+    and @has_read_points(log.entries, @stage.standards_done())
+    and @stage.follows_a_standard() == rules.follows_a_standard(log.entries)
 }
 
 spec fn Planner.tracks_curve(self, log: Journal, analyte: Size, loaded: [Vial]) -> Bool {
-  is_in_use = @followed.has(analyte) and @stage is not :calibrating
+  is_in_use = @followed.has(analyte) and not @stage.is_calibrating()
   @doubt.has(analyte) == (is_in_use and log.doubt.has(analyte))
     and rules.is_always_calibrated(log, analyte, loaded)
     and if is_in_use {
       rules.is_calibrated(log, analyte, loaded, log.entries.size)
     } else if @followed.has(analyte) {
-      rules.ends_with_numbers(log.entries, analyte, @standards_done)
+      rules.ends_with_numbers(log.entries, analyte, @stage.standards_done())
     } else {
       not @ordered.has(analyte) or rules.lacks_a_curve(log, analyte, loaded)
     }
@@ -336,7 +327,8 @@ proof fn calibration_advances(
   spec entry = after.entries[before.entries.size]
   spec was_calibrated = rules.is_calibrated(before, analyte, loaded, before.entries.size)
 
-  require entry.step.purpose is not :standard(_) or plan.is_point(entry.step, plan.standards_done)
+  require entry.step.purpose is not :standard(_)
+    or plan.is_point(entry.step, plan.stage.standards_done())
 
   claim rules.is_calibrated(after, analyte, loaded, after.entries.size)
     == match entry.step.purpose {
@@ -374,7 +366,8 @@ proof fn curve_is_lost(
 
   spec entry = after.entries[before.entries.size]
 
-  require entry.step.purpose is not :standard(_) or plan.is_point(entry.step, plan.standards_done)
+  require entry.step.purpose is not :standard(_)
+    or plan.is_point(entry.step, plan.stage.standards_done())
 
   claim if is_failure(after.method, analyte, entry)
       or (rules.lacks_a_curve(before, analyte, loaded) and not rules.begins_a_calibration(entry)) {
@@ -468,7 +461,7 @@ proof fn doubt_is_tracked(before: Journal, after: Journal, analyte: Size) {
 // The counts.
 
 spec fn Planner.tracks_counts(self, log: Journal, loaded: [Vial]) -> Bool {
-  checks = if @stage is :awaiting_first_check or @batch_size > 0 {
+  checks = if @stage is :awaiting_opening_check or @batch_size > 0 {
     0
   } else if @was_check_extra {
     2
@@ -480,7 +473,7 @@ spec fn Planner.tracks_counts(self, log: Journal, loaded: [Vial]) -> Bool {
     and (@batch_size == 0 or (@stage is :measuring and @follows_any()))
     and @calibrations == rules.calibrations_begun(log.entries)
     and @rinses_in_a_row == rules.rinses_in_a_row(log.entries)
-    and (@stage is :calibrating or checks == rules.checks_in_a_row(log.entries))
+    and (@stage.is_calibrating() or checks == rules.checks_in_a_row(log.entries))
     and draws_only_samples(log.entries, loaded)
     and if @last_sample is some(vial) {
       @batch_size > 0 and vial < loaded.size and loaded[vial].contents is :sample(_)
@@ -755,7 +748,7 @@ proof fn curve_is_known(plan: Planner, log: Journal, analyte: Size, loaded: [Via
   }
 
   claim if plan.followed.has(analyte) and not plan.is_between_calibrations() {
-    not lacks_a_curve and is_calibrated == (plan.stage is not :calibrating)
+    not lacks_a_curve and is_calibrated == (not plan.stage.is_calibrating())
   }
 
   only_contents_count(log, analyte, loaded, left)
@@ -784,7 +777,7 @@ proof fn calibration_is_known(plan: Planner, log: Journal, loaded: [Vial], left:
 // The analytes whose traces no rinse can clear in time for a rerun.
 spec fn Planner.stays_dirty(self, log: Journal, left: [Vial]) -> AnalyteSet {
   if rules.can_rinse(log, left) { return AnalyteSet {} }
-  has_rinses_to_come = @follows_a_standard and rules.has_a_rinse_left(@method, left)
+  has_rinses_to_come = @stage.follows_a_standard() and rules.has_a_rinse_left(@method, left)
   if has_rinses_to_come { log.dirty.within(log.doubt) } else { log.dirty }
 }
 
@@ -795,7 +788,6 @@ pub spec fn Planner.agrees_with(self, log: Journal, left: [Vial]) -> Bool {
     and @lists_standards_of(left)
     and rules.has_every_concentration(@method, left)
     and @tracks_stock(left, none)
-    and (@stage is :calibrating or @standards_done == 0)
     and @batch_size == rules.unchecked_samples(log.entries)
     and (@batch_size == 0 or @stage is :measuring)
     and (@batch_size > 0 or @last_sample is none)
@@ -806,7 +798,7 @@ pub spec fn Planner.agrees_with(self, log: Journal, left: [Vial]) -> Bool {
     and (@is_between_calibrations() and @follows_any()) == rules.is_calibration_due(log, left)
     and (if @follows_any() {
       @steps_before_a_sample() == rules.steps_before_a_sample(log, left)
-        and (@standards_done > 0) == rules.is_halfway_calibrated(log, left)
+        and (@stage is :partway(_)) == rules.is_halfway_calibrated(log, left)
     })
     and (@follows_any() or @batch_size == 0)
     and every analyte in 0..@worklists.size {
@@ -902,9 +894,9 @@ spec fn tries_in_all(entries: [Entry]) -> Int {
 // The standards and checks that have been paid for, and may be still to come.
 spec fn Planner.steps_paid_for(self) -> Int {
   match @stage {
-    :calibrating if @standards_done == 0 => 0
-    :calibrating => @standards.size - @standards_done + 2
-    :awaiting_first_check => 2
+    :calibration_due | :restart_due => 0
+    :partway(done) => @standards.size - done + 2
+    :awaiting_opening_check => 2
     :measuring if @batch_size > 0 => 2
     :measuring => if @was_check_extra { 0 } else { 1 }
   }
