@@ -51,6 +51,13 @@ fn Stage.follows_a_standard(self) -> Bool {
   self is :restart_due | :partway(_) | :awaiting_opening_check
 }
 
+// The analytes for which a rerun for traces would only be flagged again.
+type Outlook { stays_dirty: AnalyteSet, stays_in_doubt: AnalyteSet }
+
+fn Outlook.can_rerun_cleanly(self, analyte: Size) -> Bool {
+  not @stays_dirty.has(analyte) and not @stays_in_doubt.has(analyte)
+}
+
 type Standard { vial: Size, known: List<Concentration> }
 
 pub type Planner {
@@ -73,9 +80,6 @@ pub type Planner {
   check_traces: AnalyteSet = AnalyteSet {},
   // It followed another check, with no sample or standard in between.
   was_check_extra: Bool = false,
-  // The calibration in use is in doubt for these, so a rerun for traces would only be flagged
-  // again.
-  doubt: AnalyteSet = AnalyteSet {},
   // The latest sample, until the rinses after it are over.
   last_sample: Size? = none,
   // The analytes that it left traces of, which no rinse is yet known to have cleared.
@@ -115,7 +119,8 @@ pub fn Planner.new(method: Method, tray: Tray) -> Planner {
     followed: ordered,
   }
 
-  plan.recalibrate_or_drop(ordered, tray)
+  // No analyte has a curve yet, so none can be followed unless the first calibration can be made.
+  if not plan.can_calibrate(tray) { plan.followed = AnalyteSet {} }
   plan
 }
 
@@ -132,9 +137,13 @@ pub fn Planner.choose(self, tray: Tray, log: Journal, seconds_left: Int) -> Next
 
   // This leaves time out of it, or a rerun that lacks only time would look impossible.
   rinse = if log.dirty.is_empty() { none } else { @rinse_step(tray) }
-  stays_dirty = if rinse is none { @lasting_traces(tray, log) } else { AnalyteSet {} }
-  prove stays_dirty == @stays_dirty(log, tray.vials)
-  wanted = @choose_after_rinsing(tray, stays_dirty, seconds_left)
+  outlook = Outlook {
+    stays_dirty: if rinse is none { @lasting_traces(tray, log) } else { AnalyteSet {} },
+    stays_in_doubt: @lasting_doubt(log),
+  }
+
+  prove outlook == @outlook(log, tray.vials)
+  wanted = @choose_after_rinsing(tray, outlook, seconds_left)
 
   // Halfway through a calibration there's no curve to read a rinse by.
   if @stage is :partway(_) { return wanted }
@@ -154,19 +163,18 @@ fn Planner.lasting_traces(self, tray: Tray, log: Journal) -> AnalyteSet {
   if has_rinses_to_come { log.dirty.within(log.doubt) } else { log.dirty }
 }
 
+// Only doubt in the calibration that's in use holds up a rerun. One that has failed, or has yet to
+// be finished, may still give way to a sound one.
+fn Planner.lasting_doubt(self, log: Journal) -> AnalyteSet {
+  if @stage.is_calibrating() { AnalyteSet {} } else { log.doubt.within(@followed) }
+}
+
 // Chooses as if the rinses that are still allowed will work. It's asked again after each of them.
-fn Planner.choose_after_rinsing(
-  self,
-  tray: Tray,
-  stays_dirty: AnalyteSet,
-  seconds_left: Int,
-) -> Next {
+fn Planner.choose_after_rinsing(self, tray: Tray, outlook: Outlook, seconds_left: Int) -> Next {
   proved require @is_made_for(tray.vials)
 
-  sample = @sample_step(tray, @followed, stays_dirty)
-  if sample is none and @batch_size == 0 {
-    return :finished(@ending(tray, stays_dirty, seconds_left))
-  }
+  sample = @sample_step(tray, @followed, outlook)
+  if sample is none and @batch_size == 0 { return :finished(@ending(tray, outlook, seconds_left)) }
 
   has_time_for_sample = @has_time_for_a_sample(@steps_before_a_sample(), seconds_left)
   has_time_to_close = @batch_size > 0 and @has_time_for(1, seconds_left)
@@ -179,18 +187,18 @@ fn Planner.choose_after_rinsing(
     :awaiting_opening_check => :measure(check)
     :measuring if not has_time_for_sample => :measure(check)
     :measuring if @batch_size >= @method.samples_between_checks => :measure(check)
-    :measuring if @wants_a_cleaner_check(stays_dirty) => :measure(check)
+    :measuring if @wants_a_cleaner_check(outlook.stays_dirty) => :measure(check)
     :measuring => :measure(sample else check)
   }
 }
 
 // Nothing more can be done for the analytes that are left. But a dropped one may have work, which
 // would take a whole calibration.
-fn Planner.ending(self, tray: Tray, stays_dirty: AnalyteSet, seconds_left: Int) -> Ending {
+fn Planner.ending(self, tray: Tray, outlook: Outlook, seconds_left: Int) -> Ending {
   proved require @is_made_for(tray.vials)
 
   dropped = AnalyteSet.of(@worklists.size, analyte => not @followed.has(analyte))
-  if @sample_step(tray, dropped, stays_dirty) is none { return :complete }
+  if @sample_step(tray, dropped, outlook) is none { return :complete }
   if not @has_time_for_a_sample(@standards.size + 2, seconds_left) { return :out_of_time }
   if @check_step(tray) is none { return :out_of_check_solution }
   if @calibrations >= @method.max_calibrations { :out_of_calibrations } else { :out_of_standard }
@@ -222,21 +230,21 @@ fn Planner.steps_before_a_sample(self) -> Int {
 
 // A sample whose traces outlast the rinses would spoil every batch that it shared. So it waits for
 // the others, and then starts a batch of its own.
-fn Planner.sample_step(self, tray: Tray, among: AnalyteSet, stays_dirty: AnalyteSet) -> Step? {
+fn Planner.sample_step(self, tray: Tray, among: AnalyteSet, outlook: Outlook) -> Step? {
   proved require @is_made_for(tray.vials)
   claim never panics
   claim if result is some(step) { @is_draw_among(among, step, tray.vials) }
   claim if @batch_size == 0 and @last_sample is none {
     (result is not none) == any analyte in 0..@worklists.size {
-      among.has(analyte) and @has_work(analyte, tray.vials, stays_dirty)
+      among.has(analyte) and @has_work(analyte, tray.vials, outlook)
     }
   }
 
   // One that has just outlasted them is only set aside with the next reading, but waits already.
-  except = if @sample_traces.within(stays_dirty).is_empty() { none } else { @last_sample }
-  ordinary = @first_draw(tray, among, stays_dirty, is_set_aside: false, except)
+  except = if @sample_traces.within(outlook.stays_dirty).is_empty() { none } else { @last_sample }
+  ordinary = @first_draw(tray, among, outlook, is_set_aside: false, except)
   if ordinary is not none or @batch_size > 0 { return ordinary }
-  @first_draw(tray, among, stays_dirty, is_set_aside: true)
+  @first_draw(tray, among, outlook, is_set_aside: true)
 }
 
 // Each analyte of `among` asks for its own next measurement. The first sample that any asks for is
@@ -245,7 +253,7 @@ fn Planner.first_draw(
   self,
   tray: Tray,
   among: AnalyteSet,
-  stays_dirty: AnalyteSet,
+  outlook: Outlook,
   is_set_aside: Bool,
   except: Size? = none,
 ) -> Step? {
@@ -258,7 +266,7 @@ fn Planner.first_draw(
         and @worklists[analyte].has_work_among(
           @method,
           tray.vials,
-          @can_rerun_cleanly(analyte, stays_dirty),
+          outlook.can_rerun_cleanly(analyte),
           is_set_aside,
         )
     }
@@ -266,7 +274,7 @@ fn Planner.first_draw(
 
   asked = List.filled_by(@worklists.size, analyte => {
     if not among.has(analyte) { return none }
-    can_rerun_cleanly = @can_rerun_cleanly(analyte, stays_dirty)
+    can_rerun_cleanly = outlook.can_rerun_cleanly(analyte)
     @worklists[analyte].next_mixture(@method, tray, can_rerun_cleanly, is_set_aside, except)
   })
 
@@ -279,10 +287,6 @@ fn Planner.first_draw(
     diluent: first.diluent,
     dilution: first.dilution,
   }
-}
-
-fn Planner.can_rerun_cleanly(self, analyte: Size, stays_dirty: AnalyteSet) -> Bool {
-  not stays_dirty.has(analyte) and not @doubt.has(analyte)
 }
 
 fn first_of(asked: [Mixture?]) -> Mixture? {
@@ -353,11 +357,7 @@ pub fn Planner.observe(edit self, entry: Entry, tray: Tray) {
     :sample => @observe_sample(entry)
   }
 
-  failed = failures_in(@method, entry).within(@followed)
-  @recalibrate_or_drop(failed, tray)
-
-  // A failed check takes a calibration out of use, and the next one may be sound.
-  @doubt = if @stage.is_calibrating() { AnalyteSet {} } else { entry.doubt.within(@followed) }
+  @recalibrate_or_drop(failures_in(@method, entry).within(@followed), tray)
 }
 
 fn Planner.update_worklists(edit self, entry: Entry, to_set_aside: Size?) {
@@ -411,8 +411,8 @@ fn failures_in(method: Method, entry: Entry) -> AnalyteSet {
   })
 }
 
-// A failure in any analyte orders a recalibration of all. If none can be begun now, none ever can,
-// so the run goes on without the analytes that failed.
+// A failure in an analyte that's followed calls for a recalibration of all. If none can be begun
+// now, none ever can, so the run goes on without the analytes that failed.
 fn Planner.recalibrate_or_drop(edit self, failed: AnalyteSet, tray: Tray) {
   if failed.is_empty() { return }
   if @can_calibrate(tray) {

@@ -64,7 +64,6 @@ pub spec fn Planner.is_new(self, vials: [Vial]) -> Bool {
     and @calibrations == 0
     and @batch_size == 0
     and @rinses_in_a_row == 0
-    and @doubt.is_empty()
     and @last_sample is none
     and every analyte, list in @worklists {
       list.is_new() and list.knows_who_ordered(vials, analyte)
@@ -189,9 +188,7 @@ pub spec fn Planner.stage_follows(self, was: Planner, entry: Entry, left: [Vial]
 
   is_stage_right and every analyte in 0..max_analytes {
     @followed.has(analyte)
-        == (was.followed.has(analyte) and (recalibrates or not is_failure(@method, analyte, entry)))
-      and @doubt.has(analyte)
-        == (entry.doubt.has(analyte) and @followed.has(analyte) and not @stage.is_calibrating())
+      == (was.followed.has(analyte) and (recalibrates or not is_failure(@method, analyte, entry)))
   }
 }
 
@@ -255,8 +252,7 @@ spec fn Planner.tracks_stage(self, log: Journal) -> Bool {
 
 spec fn Planner.tracks_curve(self, log: Journal, analyte: Size, loaded: [Vial]) -> Bool {
   is_in_use = @followed.has(analyte) and not @stage.is_calibrating()
-  @doubt.has(analyte) == (is_in_use and log.doubt.has(analyte))
-    and rules.is_always_calibrated(log, analyte, loaded)
+  rules.is_always_calibrated(log, analyte, loaded)
     and if is_in_use {
       rules.is_calibrated(log, analyte, loaded, log.entries.size)
     } else if @followed.has(analyte) {
@@ -287,7 +283,6 @@ spec fn Planner.has_observed(
   after.follows(before)
     and was.method == after.method
     and was.has_a_worklist_each()
-    and entry.doubt == after.doubt
     and was.expects(entry.step)
     and @counts_follow(was, entry)
     and @stage_follows(was, entry, left)
@@ -634,7 +629,7 @@ pub proof fn tracking_advances(
 
   spec entry = after.entries[before.entries.size]
 
-  require entry.doubt == after.doubt, was.expects(entry.step), was.tracks_stock(left, entry.step)
+  require was.expects(entry.step), was.tracks_stock(left, entry.step)
   require now.counts_follow(was, entry), now.stage_follows(was, entry, left)
   require now.worklists_follow(was, entry)
 
@@ -705,9 +700,9 @@ pub proof fn result_is_sound(
 
 // Why each choice is right. Between steps, the planner's fields mean what the rules' terms do.
 
-spec fn Planner.has_work(self, analyte: Size, left: [Vial], stays_dirty: AnalyteSet) -> Bool {
+spec fn Planner.has_work(self, analyte: Size, left: [Vial], outlook: Outlook) -> Bool {
   list = @worklists.get(analyte) else return false
-  list.has_work(@method, left, @can_rerun_cleanly(analyte, stays_dirty))
+  list.has_work(@method, left, outlook.can_rerun_cleanly(analyte))
 }
 
 spec fn Planner.agrees_on_calibration(self, log: Journal, left: [Vial]) -> Bool {
@@ -716,7 +711,7 @@ spec fn Planner.agrees_on_calibration(self, log: Journal, left: [Vial]) -> Bool 
     and every analyte in 0..@worklists.size {
       @followed.has(analyte) == not rules.is_dropped(log, analyte, left)
         and (not @ordered.has(analyte)
-          or @doubt.has(analyte) == rules.stays_in_doubt(log, analyte, left))
+          or @lasting_doubt(log).has(analyte) == rules.stays_in_doubt(log, analyte, left))
     }
 }
 
@@ -781,8 +776,12 @@ spec fn Planner.stays_dirty(self, log: Journal, left: [Vial]) -> AnalyteSet {
   if has_rinses_to_come { log.dirty.within(log.doubt) } else { log.dirty }
 }
 
+spec fn Planner.outlook(self, log: Journal, left: [Vial]) -> Outlook {
+  Outlook { stays_dirty: @stays_dirty(log, left), stays_in_doubt: @lasting_doubt(log) }
+}
+
 pub spec fn Planner.agrees_with(self, log: Journal, left: [Vial]) -> Bool {
-  stays_dirty = @stays_dirty(log, left)
+  outlook = @outlook(log, left)
   @method == log.method
     and @is_made_for(left)
     and @lists_standards_of(left)
@@ -804,7 +803,7 @@ pub spec fn Planner.agrees_with(self, log: Journal, left: [Vial]) -> Bool {
     and every analyte in 0..@worklists.size {
       @followed.has(analyte) == not rules.is_dropped(log, analyte, left)
         and if @batch_size == 0 {
-          @has_work(analyte, left, stays_dirty) == rules.has_work(log, analyte, left)
+          @has_work(analyte, left, outlook) == rules.has_work(log, analyte, left)
         }
     }
 }
@@ -818,11 +817,11 @@ pub proof fn planner_agrees(plan: Planner, log: Journal, loaded: [Vial], left: [
 
   calibration_is_known(plan, log, loaded, left)
   if plan.batch_size > 0 { return }
-  spec stays_dirty = plan.stays_dirty(log, left)
+  spec outlook = plan.outlook(log, left)
   prove every analyte in 0..plan.worklists.size {
-    plan.has_work(analyte, left, stays_dirty) == rules.has_work(log, analyte, left)
+    plan.has_work(analyte, left, outlook) == rules.has_work(log, analyte, left)
   } by {
-    work_is_known(plan, log, analyte, loaded, left, stays_dirty)
+    work_is_known(plan, log, analyte, loaded, left, outlook)
   }
 }
 
@@ -833,7 +832,7 @@ proof fn work_is_known(
   analyte: Size,
   loaded: [Vial],
   left: [Vial],
-  stays_dirty: AnalyteSet,
+  outlook: Outlook,
 ) {
   require plan.method == log.method,
     analyte < log.method.analytes.size,
@@ -845,9 +844,9 @@ proof fn work_is_known(
   require list.tracks_tries(log, loaded), list.tracks_needs(log, analyte)
   require list.knows_who_ordered(loaded, analyte)
   require not rules.is_ordered_by_any(left, analyte)
-    or plan.can_rerun_cleanly(analyte, stays_dirty) == rules.can_rerun_cleanly(log, analyte, left)
+    or outlook.can_rerun_cleanly(analyte) == rules.can_rerun_cleanly(log, analyte, left)
 
-  claim plan.has_work(analyte, left, stays_dirty) == rules.has_work(log, analyte, left)
+  claim plan.has_work(analyte, left, outlook) == rules.has_work(log, analyte, left)
 
   worklist.work_is_known(list, log, analyte, left)
 }
