@@ -4,10 +4,11 @@
 part proofs/planner
 
 import ./analytes { AnalyteSet, max_analytes }
-import ./journal { Entry, Journal, is_passed_check, leaves_traces }
+import ./journal { Entry, Journal, is_passed_check }
 import ./method { Method }
 import ./release { Result }
 import ./rules
+import ./samples { Samples }
 import ./step { Point, Reading, Step }
 import ./tray { Concentration, Draw, Tray, Vial }
 import ./worklist { Mixture, Worklist }
@@ -65,6 +66,7 @@ pub type Planner {
   // From the weakest to the strongest in what was ordered, so that traces of one matter least to
   // the next.
   standards: List<Standard>,
+  samples: Samples,
   // One for each analyte.
   worklists: List<Worklist>,
   // The analytes that some sample ordered.
@@ -80,10 +82,6 @@ pub type Planner {
   check_traces: AnalyteSet = AnalyteSet {},
   // It followed another check, with no sample or standard in between.
   was_check_extra: Bool = false,
-  // The latest sample, until the rinses after it are over.
-  last_sample: Size? = none,
-  // The analytes that it left traces of, which no rinse is yet known to have cleared.
-  sample_traces: AnalyteSet = AnalyteSet {},
 }
 
 pub fn Planner.new(method: Method, tray: Tray) -> Planner {
@@ -114,6 +112,7 @@ pub fn Planner.new(method: Method, tray: Tray) -> Planner {
   var plan = Planner {
     method,
     standards,
+    samples: Samples(vials.size),
     worklists,
     ordered: proof_only(ordered),
     followed: ordered,
@@ -234,14 +233,14 @@ fn Planner.sample_step(self, tray: Tray, among: AnalyteSet, outlook: Outlook) ->
   proved require @is_made_for(tray.vials)
   claim never panics
   claim if result is some(step) { @is_draw_among(among, step, tray.vials) }
-  claim if @batch_size == 0 and @last_sample is none {
+  claim if @batch_size == 0 and not @samples.has_residue() {
     (result is not none) == any analyte in 0..@worklists.size {
       among.has(analyte) and @has_work(analyte, tray.vials, outlook)
     }
   }
 
   // One that has just outlasted them is only set aside with the next reading, but waits already.
-  except = if @sample_traces.within(outlook.stays_dirty).is_empty() { none } else { @last_sample }
+  except = @samples.outlasting(outlook.stays_dirty)
   ordinary = @first_draw(tray, among, outlook, is_set_aside: false, except)
   if ordinary is not none or @batch_size > 0 { return ordinary }
   @first_draw(tray, among, outlook, is_set_aside: true)
@@ -266,6 +265,7 @@ fn Planner.first_draw(
         and @worklists[analyte].has_work_among(
           @method,
           tray.vials,
+          @samples,
           outlook.can_rerun_cleanly(analyte),
           is_set_aside,
         )
@@ -275,7 +275,9 @@ fn Planner.first_draw(
   asked = List.filled_by(@worklists.size, analyte => {
     if not among.has(analyte) { return none }
     can_rerun_cleanly = outlook.can_rerun_cleanly(analyte)
-    @worklists[analyte].next_mixture(@method, tray, can_rerun_cleanly, is_set_aside, except)
+    @worklists[analyte].next_mixture(
+      @method, tray, @samples, can_rerun_cleanly, is_set_aside, except,
+    )
   })
 
   first = try first_of(asked)
@@ -340,47 +342,31 @@ pub fn Planner.observe(edit self, entry: Entry, tray: Tray) {
   proved require @is_made_for(tray.vials) and @can_take(entry)
   claim never panics
   claim @counts_follow(old self, entry) and @stage_follows(old self, entry, tray.vials)
-  claim @worklists_follow(old self, entry)
+  claim @samples.follows(old @samples, entry) and @worklists_follow(old self, entry)
 
-  @sample_traces = @sample_traces.within(entry.traces)
-  is_rinse = entry.step.purpose is :rinse
-  has_outlasted_rinses = not is_rinse and not @sample_traces.is_empty()
-  @update_worklists(entry, to_set_aside: if has_outlasted_rinses { @last_sample } else { none })
-  if not is_rinse {
-    (@last_sample, @sample_traces, @rinses_in_a_row) = (none, AnalyteSet {}, 0)
-  }
-
+  @samples.observe(@method, entry, @followed)
+  @update_worklists(entry)
+  @rinses_in_a_row = if entry.step.purpose is :rinse { @rinses_in_a_row + 1 } else { 0 }
   match entry.step.purpose {
     :standard(point) => @observe_standard(point)
     :check(_) => @observe_check(entry)
-    :rinse => @rinses_in_a_row += 1
-    :sample => @observe_sample(entry)
+    :sample => @batch_size += 1
+    :rinse => {}
   }
 
   @recalibrate_or_drop(failures_in(@method, entry).within(@followed), tray)
 }
 
-fn Planner.update_worklists(edit self, entry: Entry, to_set_aside: Size?) {
-  proved require @has_a_worklist_each() and @can_take(entry)
-  proved require to_set_aside is none or to_set_aside == @last_sample
+fn Planner.update_worklists(edit self, entry: Entry) {
+  proved require @has_a_worklist_each() and rules.has_every_reading(@method, entry)
+  proved require @is_due_in_each_worklist(entry.step)
   claim never panics
   claim @worklists_follow(old self, entry)
   claim identical(self, Planner { ..old self, worklists: @worklists })
 
   for analyte, edit worklist in @worklists {
-    if to_set_aside is some(vial) { worklist.set_aside(vial) }
     worklist.observe(@method, analyte, entry, is_opening_suspect: @check_traces.has(analyte))
   }
-}
-
-fn Planner.observe_sample(edit self, entry: Entry) {
-  proved require @has_a_worklist_each() and rules.has_every_reading(@method, entry)
-
-  @batch_size += 1
-  @last_sample = entry.step.draw.vial
-  @sample_traces = AnalyteSet
-    .of(@worklists.size, analyte => leaves_traces(@method, analyte, entry))
-    .within(@followed)
 }
 
 fn Planner.observe_standard(edit self, point: Point) {

@@ -1,10 +1,11 @@
-// What's still to be done for each sample, for one analyte.
+// What's still to be done for one analyte, for each sample that ordered it.
 
 part proofs/worklist
 
 import ./journal { Entry, Journal, is_passed_check, is_too_low }
 import ./method { Method }
 import ./rules
+import ./samples { Samples }
 import ./step { Step }
 import ./tray { Draw, Tray, Vial }
 
@@ -25,38 +26,29 @@ type Progress {
   fallback: Dilution? = none,
 }
 
-type Sample {
-  // If it didn't order this analyte, it's never drawn for it.
-  is_ordered: Bool,
-  // Every draw counts, whichever analytes it was for.
-  tries: Int = 0,
+// One sample's work.
+type Item {
   progress: Progress = Progress {},
   // Where it stood at the last passing check. A failed check puts it back to this, since a reading
   // that can't be trusted is no reason to change the dilution.
   confirmed: Progress = Progress {},
-  // Its traces of some analyte have outlasted the rinses.
-  is_set_aside: Bool = false,
 }
 
 // What to draw for one measurement of a sample.
 pub data Mixture { draw: Draw, diluent: Draw? = none, dilution: u16 = 1 }
 
-// The samples are keyed by vial, in the tray's order.
-pub type Worklist { samples: Map<Size, Sample> }
+// The items are keyed by vial, in the tray's order.
+pub type Worklist { items: Map<Size, Item> }
 
 pub fn Worklist.new(vials: [Vial], analyte: Size) -> Worklist {
-  claim result.has_samples_of(vials)
-    and result.knows_who_ordered(vials, analyte)
-    and result.is_new()
+  claim result.lists_who_ordered(vials, analyte) and result.is_new()
 
-  var samples = Map<Size, Sample>()
+  var items = Map<Size, Item>()
   for position, vial in vials {
-    if vial.contents is :sample(_) {
-      samples[position] = Sample { is_ordered: vial.contents.has_ordered(analyte) }
-    }
+    if vial.contents.has_ordered(analyte) { items[position] = Item {} }
   }
 
-  Worklist { samples }
+  Worklist { items }
 }
 
 // Returns the mixture for the first sample that needs one, and has the tries and the volume for it.
@@ -65,32 +57,31 @@ pub fn Worklist.next_mixture(
   self,
   method: Method,
   tray: Tray,
+  samples: Samples,
   can_rerun_cleanly: Bool,
   is_set_aside: Bool,
   except: Size? = none,
 ) -> Mixture? {
-  proved require @has_samples_of(tray.vials)
+  proved require @lists_only_samples(tray.vials) and samples.covers(tray.vials.size)
   claim never panics
   claim if result is some(mixture) {
-    @expects(method, mixture.draw.vial, mixture.dilution)
+    @expects(mixture.draw.vial, mixture.dilution)
+      and samples.has_a_try_left(mixture.draw.vial, method)
       and mixture.can_be_made(method.dose_microliters, tray.vials)
   }
 
   claim if except is none {
-    (result is not none) == @has_work_among(method, tray.vials, can_rerun_cleanly, is_set_aside)
+    (result is not none)
+      == @has_work_among(method, tray.vials, samples, can_rerun_cleanly, is_set_aside)
   }
 
   // This saves searching the tray again for each sample that's waiting for diluent.
   most_diluent = tray.most_diluent()
   dose = method.dose_microliters
-  for vial, sample in @samples {
-    Progress { need, dilution, fallback } = sample.progress
-    if need is :nothing or sample.is_set_aside != is_set_aside { continue }
-    if sample.tries >= method.max_tries or (need is :clean_rerun and not can_rerun_cleanly) {
-      continue
-    }
-
-    if not sample.is_ordered or except == vial { continue }
+  for vial, item in @items {
+    Progress { need, dilution, fallback } = item.progress
+    if need is :nothing or (need is :clean_rerun and not can_rerun_cleanly) { continue }
+    if not samples.is_in_line(vial, method.max_tries, is_set_aside) or except == vial { continue }
     if mix(tray, vial, dose, dilution, most_diluent) is some(mixture) { return mixture }
     if not can_rerun_cleanly { continue }
     same = fallback else continue
@@ -122,7 +113,7 @@ pub fn Worklist.observe(
   is_opening_suspect: Bool,
 ) {
   proved require rules.is_sound_method(method) and rules.has_every_reading(method, entry)
-  proved require analyte < method.analytes.size and @can_count(method, entry.step)
+  proved require analyte < method.analytes.size and @allows(analyte, entry.step)
   claim never panics
   claim @follows(old self, method, analyte, entry, is_opening_suspect)
 
@@ -139,11 +130,10 @@ fn Worklist.observe_sample(edit self, method: Method, analyte: Size, entry: Entr
   proved require rules.is_sound_method(method) and rules.has_every_reading(method, entry)
   proved require analyte < method.analytes.size
 
-  edit sample = @samples.get(entry.step.draw.vial) else panic("sample steps come from the worklist")
-  sample.tries += 1
   reading = entry.readings[analyte]
   if not entry.step.analytes.has(analyte) or reading is :lost { return }
 
+  edit item = @items.get(entry.step.draw.vial) else panic("sample steps come from the worklist")
   dilution = Dilution.of(entry.step.dilution) else panic("sample steps come from the worklist")
   is_too_high = reading.at_most(method.analytes[analyte].top_of_range) is none
   called_for = if is_too_low(method, analyte, entry) {
@@ -156,10 +146,10 @@ fn Worklist.observe_sample(edit self, method: Method, analyte: Size, entry: Entr
 
   if called_for is some(next) {
     fallback = if entry.is_suspect(analyte) { dilution } else { none }
-    sample.progress = Progress { need: :measurement, dilution: next, fallback }
+    item.progress = Progress { need: :measurement, dilution: next, fallback }
   } else {
     need: Need = if entry.is_suspect(analyte) { :clean_rerun } else { :nothing }
-    sample.progress = Progress { need, dilution }
+    item.progress = Progress { need, dilution }
   }
 }
 
@@ -169,19 +159,14 @@ fn next_dilution(method: Method, dilution: Dilution) -> Dilution? {
   Dilution.of(min(Int(dilution) * method.dilution_step, method.max_dilution))
 }
 
-pub fn Worklist.set_aside(edit self, vial: Size) {
-  edit sample = @samples.get(vial) else panic("only samples are set aside")
-  sample.is_set_aside = true
-}
-
 fn Worklist.confirm_batch(edit self, is_check_suspect: Bool) {
-  for _, edit sample in @samples {
-    is_newly_done = sample.progress.need is :nothing and sample.confirmed.need is not :nothing
-    if is_newly_done and is_check_suspect { sample.progress.need = :clean_rerun }
-    sample.confirmed = sample.progress
+  for _, edit item in @items {
+    is_newly_done = item.progress.need is :nothing and item.confirmed.need is not :nothing
+    if is_newly_done and is_check_suspect { item.progress.need = :clean_rerun }
+    item.confirmed = item.progress
   }
 }
 
 fn Worklist.reject_batch(edit self) {
-  for _, edit sample in @samples { sample.progress = sample.confirmed }
+  for _, edit item in @items { item.progress = item.confirmed }
 }

@@ -52,7 +52,8 @@ pub spec fn Planner.is_made_for(self, vials: [Vial]) -> Bool {
     and @stage.standards_done() < @standards.size
     and (every analyte in @worklists.size..max_analytes { not @followed.has(analyte) })
     and (every analyte in 0..max_analytes { not @followed.has(analyte) or @ordered.has(analyte) })
-    and every list in @worklists { list.has_samples_of(vials) }
+    and @samples.covers(vials.size)
+    and every list in @worklists { list.lists_only_samples(vials) }
 }
 
 pub spec fn Planner.is_new(self, vials: [Vial]) -> Bool {
@@ -64,9 +65,9 @@ pub spec fn Planner.is_new(self, vials: [Vial]) -> Bool {
     and @calibrations == 0
     and @batch_size == 0
     and @rinses_in_a_row == 0
-    and @last_sample is none
+    and @samples.is_new()
     and every analyte, list in @worklists {
-      list.is_new() and list.knows_who_ordered(vials, analyte)
+      list.is_new() and list.lists_who_ordered(vials, analyte)
     }
 }
 
@@ -88,7 +89,12 @@ spec fn Planner.is_draw_among(self, among: AnalyteSet, step: Step, vials: [Vial]
   step.purpose is :sample
     and mixture.can_be_made(@method.dose_microliters, vials)
     and @is_for_some_of(among, step)
-    and every analyte, list in @worklists { list.allows(@method, analyte, step) }
+    and @samples.has_a_try_left(step.draw.vial, @method)
+    and @is_due_in_each_worklist(step)
+}
+
+spec fn Planner.is_due_in_each_worklist(self, step: Step) -> Bool {
+  every analyte, list in @worklists { list.allows(analyte, step) }
 }
 
 spec fn Planner.is_for_some_of(self, among: AnalyteSet, step: Step) -> Bool {
@@ -113,7 +119,8 @@ pub spec fn Planner.expects(self, step: Step) -> Bool {
         or (@stage is :measuring and (@batch_size > 0 or not @was_check_extra)))
     :sample => @stage is :measuring
       and @batch_size < @method.samples_between_checks
-      and every analyte, list in @worklists { list.allows(@method, analyte, step) }
+      and @samples.has_a_try_left(step.draw.vial, @method)
+      and @is_due_in_each_worklist(step)
   }
 }
 
@@ -133,10 +140,9 @@ pub spec fn Planner.can_take(self, entry: Entry) -> Bool {
     and @calibrations <= @method.max_calibrations
     and @batch_size <= @method.samples_between_checks
     and @rinses_in_a_row <= @method.max_rinses
-    and every list in @worklists {
-      list.can_count(@method, entry.step)
-        and if @last_sample is some(vial) { list.has_sample(vial) }
-    }
+    and @is_due_in_each_worklist(entry.step)
+    and (entry.step.purpose is not :sample
+      or @samples.has_a_try_left(entry.step.draw.vial, @method))
 }
 
 pub spec fn Planner.counts_follow(self, was: Planner, entry: Entry) -> Bool {
@@ -156,10 +162,9 @@ pub spec fn Planner.counts_follow(self, was: Planner, entry: Entry) -> Bool {
         was.was_check_extra
       })
     and match purpose {
-      :sample => @batch_size == was.batch_size + 1 and @last_sample == entry.step.draw.vial
-      :rinse => @batch_size == was.batch_size and @last_sample == was.last_sample
-      :standard(_) => @batch_size == was.batch_size and @last_sample is none
-      :check(_) => @batch_size == 0 and @last_sample is none
+      :sample => @batch_size == was.batch_size + 1
+      :rinse | :standard(_) => @batch_size == was.batch_size
+      :check(_) => @batch_size == 0
     }
 }
 
@@ -470,9 +475,7 @@ spec fn Planner.tracks_counts(self, log: Journal, loaded: [Vial]) -> Bool {
     and @rinses_in_a_row == rules.rinses_in_a_row(log.entries)
     and (@stage.is_calibrating() or checks == rules.checks_in_a_row(log.entries))
     and draws_only_samples(log.entries, loaded)
-    and if @last_sample is some(vial) {
-      @batch_size > 0 and vial < loaded.size and loaded[vial].contents is :sample(_)
-    }
+    and (@batch_size > 0 or not @samples.has_residue())
 }
 
 // The step is a sample on the tray, with a try left and at a dilution that the method allows.
@@ -496,7 +499,7 @@ proof fn counts_advance(
   spec entry = after.entries[before.entries.size]
 
   require entry.step.purpose is not :sample or is_allowed_try(entry.step, before, loaded)
-  require rules.is_within_limits(before)
+  require now.samples.follows(was.samples, entry), rules.is_within_limits(before)
 
   claim now.tracks_counts(after, loaded) and rules.is_within_limits(after)
 
@@ -533,7 +536,7 @@ spec fn Planner.tracks_analyte(self, log: Journal, analyte: Size, loaded: [Vial]
   @tracks_curve(log, analyte, loaded)
     and @tracks_batch(log, analyte)
     and is_sound_unless_in_doubt(log, analyte)
-    and list.tracks_tries(log, loaded)
+    and list.is_within_limit(log.method)
     and list.tracks_orders(log, analyte, loaded)
     and list.tracks_needs(log, analyte)
     and list.tracks_dilutions(log, analyte)
@@ -560,7 +563,7 @@ proof fn analyte_advances(
   curve_advances(was, now, before, after, analyte, loaded, left)
   batch_advances(was, now, before, after, analyte, left)
   doubt_is_tracked(before, after, analyte)
-  worklist.tries_advance(old_list, list, before, after, analyte, loaded, is_opening_suspect)
+  worklist.limit_is_kept(old_list, list, before, after, analyte, is_opening_suspect)
   worklist.orders_advance(old_list, list, before, after, analyte, loaded, is_opening_suspect)
   worklist.dilutions_advance(old_list, list, before, after, analyte, is_opening_suspect)
   journal.batch_settles(before, after, analyte, is_opening_suspect)
@@ -579,6 +582,7 @@ pub spec fn Planner.tracks(self, log: Journal, loaded: [Vial]) -> Bool {
     and @tracks_stage(log)
     and @tracks_failure(log, loaded)
     and @tracks_counts(log, loaded)
+    and @samples.tracks_tries(log)
     and @has_paid_for(log.entries)
     and rules.is_within_limits(log)
     and every analyte in 0..@worklists.size { @tracks_analyte(log, analyte, loaded) }
@@ -608,7 +612,7 @@ pub proof fn entry_is_taken(
   claim plan.is_made_for(left) and plan.can_take(entry)
   claim entry.step.purpose is not :sample or is_allowed_try(entry.step, log, loaded)
 
-  prove every list in plan.worklists { list.tracks_tries(log, loaded) }
+  prove every list in plan.worklists { list.is_within_limit(log.method) }
 }
 
 // It's also for nothing that its sample didn't order.
@@ -631,7 +635,7 @@ pub proof fn tracking_advances(
 
   require was.expects(entry.step), was.tracks_stock(left, entry.step)
   require now.counts_follow(was, entry), now.stage_follows(was, entry, left)
-  require now.worklists_follow(was, entry)
+  require now.samples.follows(was.samples, entry), now.worklists_follow(was, entry)
 
   claim now.tracks(after, loaded) and now.tracks_stock(left, none)
 
@@ -640,6 +644,7 @@ pub proof fn tracking_advances(
   stage_advances(was, now, before, after, left)
   failure_advances(was, now, before, after, loaded, left)
   counts_advance(was, now, before, after, loaded, left)
+  samples.tries_advance(was.samples, now.samples, before, after)
   payments_advance(was, now, before, after, loaded, left)
   prove every analyte in 0..now.worklists.size { now.tracks_analyte(after, analyte, loaded) } by {
     analyte_advances(was, now, before, after, analyte, loaded, left)
@@ -702,7 +707,7 @@ pub proof fn result_is_sound(
 
 spec fn Planner.has_work(self, analyte: Size, left: [Vial], outlook: Outlook) -> Bool {
   list = @worklists.get(analyte) else return false
-  list.has_work(@method, left, outlook.can_rerun_cleanly(analyte))
+  list.has_work(@method, left, @samples, outlook.can_rerun_cleanly(analyte))
 }
 
 spec fn Planner.agrees_on_calibration(self, log: Journal, left: [Vial]) -> Bool {
@@ -789,7 +794,7 @@ pub spec fn Planner.agrees_with(self, log: Journal, left: [Vial]) -> Bool {
     and @tracks_stock(left, none)
     and @batch_size == rules.unchecked_samples(log.entries)
     and (@batch_size == 0 or @stage is :measuring)
-    and (@batch_size > 0 or @last_sample is none)
+    and (@batch_size > 0 or not @samples.has_residue())
     and @rinses_in_a_row == rules.rinses_in_a_row(log.entries)
     and @calibrations == rules.calibrations_begun(log.entries)
     and @calibrations <= @method.max_calibrations
@@ -841,14 +846,14 @@ proof fn work_is_known(
 
   spec list = plan.worklists[analyte]
 
-  require list.tracks_tries(log, loaded), list.tracks_needs(log, analyte)
-  require list.knows_who_ordered(loaded, analyte)
+  require plan.samples.covers(loaded.size), plan.samples.tracks_tries(log)
+  require list.lists_who_ordered(loaded, analyte), list.tracks_needs(log, analyte)
   require not rules.is_ordered_by_any(left, analyte)
     or outlook.can_rerun_cleanly(analyte) == rules.can_rerun_cleanly(log, analyte, left)
 
   claim plan.has_work(analyte, left, outlook) == rules.has_work(log, analyte, left)
 
-  worklist.work_is_known(list, log, analyte, left)
+  worklist.work_is_known(list, plan.samples, log, analyte, left)
 }
 
 // All that a Run claims of a step that it gives.

@@ -2,30 +2,25 @@
 
 part of worklist
 
-pub spec fn Worklist.has_sample(self, vial: Size) -> Bool { @samples.has(vial) }
-
-pub spec fn Worklist.has_samples_of(self, vials: [Vial]) -> Bool {
+pub spec fn Worklist.lists_who_ordered(self, vials: [Vial], analyte: Size) -> Bool {
   every vial: Size {
-    @samples.has(vial) == (vial < vials.size and vials[vial].contents is :sample(_))
+    @items.has(vial) == rules.is_ordered_by(vials, vial, analyte)
   }
 }
 
-pub spec fn Worklist.knows_who_ordered(self, vials: [Vial], analyte: Size) -> Bool {
-  every vial, sample in @samples {
-    sample.is_ordered == rules.is_ordered_by(vials, vial, analyte)
-  }
+pub spec fn Worklist.lists_only_samples(self, vials: [Vial]) -> Bool {
+  every vial, _ in @items { vial < vials.size and vials[vial].contents is :sample(_) }
 }
 
 pub spec fn Worklist.is_new(self) -> Bool {
-  every _, sample in @samples { sample == Sample { is_ordered: sample.is_ordered } }
+  every _, item in @items { item == Item {} }
 }
 
-// It has each of the tray's samples, with the number of times that it has been drawn.
-pub spec fn Worklist.tracks_tries(self, log: Journal, loaded: [Vial]) -> Bool {
-  @has_samples_of(loaded) and every vial, sample in @samples {
-    sample.tries == rules.tries_of(log.entries, vial)
-      and sample.progress.is_within_limit(log.method.max_dilution)
-      and sample.confirmed.is_within_limit(log.method.max_dilution)
+// No dilution that's due, or that may be again, is greater than the method allows.
+pub spec fn Worklist.is_within_limit(self, method: Method) -> Bool {
+  every _, item in @items {
+    item.progress.is_within_limit(method.max_dilution)
+      and item.confirmed.is_within_limit(method.max_dilution)
   }
 }
 
@@ -48,32 +43,22 @@ pub spec fn Mixture.can_be_made(self, dose: Int, vials: [Vial]) -> Bool {
     and other.microliters >= diluent.microliters
 }
 
-// The sample ordered this analyte and has a try left, and this dilution is due.
-pub spec fn Worklist.expects(self, method: Method, vial: Size, dilution: u16) -> Bool {
-  @samples.get(vial) is some(sample)
-    and sample.is_ordered
-    and sample.tries < method.max_tries
-    and sample.progress.need is not :nothing
-    and (sample.progress.dilution == dilution
-      or sample.progress.fallback is some(same) and same == dilution)
-}
-
-// If the step is a sample, it's one that has a try left, whichever analytes it's for.
-pub spec fn Worklist.can_count(self, method: Method, step: Step) -> Bool {
-  if step.purpose is not :sample { return true }
-  step.dilution >= 1
-    and @samples.get(step.draw.vial) is some(sample)
-    and sample.tries < method.max_tries
+// The sample ordered this analyte, and this dilution is due.
+pub spec fn Worklist.expects(self, vial: Size, dilution: u16) -> Bool {
+  @items.get(vial) is some(item)
+    and item.progress.need is not :nothing
+    and (item.progress.dilution == dilution
+      or item.progress.fallback is some(same) and same == dilution)
 }
 
 // If the step is a sample that's drawn for this analyte, it's one that was due.
-pub spec fn Worklist.allows(self, method: Method, analyte: Size, step: Step) -> Bool {
+pub spec fn Worklist.allows(self, analyte: Size, step: Step) -> Bool {
   if step.purpose is :sample and step.analytes.has(analyte) {
-    @expects(method, step.draw.vial, step.dilution)
+    @expects(step.draw.vial, step.dilution)
   }
 }
 
-// This is what the entry makes of the worklist `before`, apart from setting a sample aside.
+// This is what the entry makes of the worklist `before`.
 pub spec fn Worklist.follows(
   self,
   before: Worklist,
@@ -83,26 +68,23 @@ pub spec fn Worklist.follows(
   is_opening_suspect: Bool,
 ) -> Bool {
   every vial: Size {
-    @samples.has(vial) == before.samples.has(vial)
-      and if before.samples.get(vial) is some(was) and @samples.get(vial) is some(sample) {
-        sample.follows(was, method, analyte, vial, entry, is_opening_suspect)
+    @items.has(vial) == before.items.has(vial)
+      and if before.items.get(vial) is some(was) and @items.get(vial) is some(item) {
+        item.follows(was, method, analyte, vial, entry, is_opening_suspect)
       }
   }
 }
 
-spec fn Sample.follows(
+spec fn Item.follows(
   self,
-  was: Sample,
+  was: Item,
   method: Method,
   analyte: Size,
   vial: Size,
   entry: Entry,
   is_opening_suspect: Bool,
 ) -> Bool {
-  if @is_ordered != was.is_ordered { return false }
-
   is_try = entry.step.purpose is :sample and entry.step.draw.vial == vial
-  if @tries != was.tries + if is_try { 1 } else { 0 } { return false }
   if is_try and entry.step.analytes.has(analyte) and rules.reading_of(entry, analyte) is not :lost {
     return @confirmed == was.confirmed
       and @progress.comes_from(method, analyte, entry, entry.is_suspect(analyte))
@@ -141,30 +123,27 @@ spec fn Progress.comes_from(
     and @need == if is_suspect { :clean_rerun } else { :nothing }
 }
 
-pub proof fn tries_advance(
+pub proof fn limit_is_kept(
   was: Worklist,
   now: Worklist,
   before: Journal,
   after: Journal,
   analyte: Size,
-  loaded: [Vial],
   is_opening_suspect: Bool,
 ) {
-  require after.follows(before), was.tracks_tries(before, loaded)
+  require after.follows(before), was.is_within_limit(after.method)
 
   spec entry = after.entries[before.entries.size]
 
   require now.follows(was, after.method, analyte, entry, is_opening_suspect)
-  require was.allows(after.method, analyte, entry.step)
+  require was.allows(analyte, entry.step)
 
-  claim now.tracks_tries(after, loaded)
-
-  prove after.entries == before.entries + [entry]
+  claim now.is_within_limit(after.method)
 }
 
-// It knows what each sample ordered, and has never had one drawn for anything else.
+// It lists the samples that ordered its analyte, and has never had another drawn for it.
 pub spec fn Worklist.tracks_orders(self, log: Journal, analyte: Size, loaded: [Vial]) -> Bool {
-  @knows_who_ordered(loaded, analyte) and rules.is_always_as_ordered(log, analyte, loaded)
+  @lists_who_ordered(loaded, analyte) and rules.is_always_as_ordered(log, analyte, loaded)
 }
 
 pub proof fn orders_advance(
@@ -181,15 +160,15 @@ pub proof fn orders_advance(
   spec entry = after.entries[before.entries.size]
 
   require now.follows(was, after.method, analyte, entry, is_opening_suspect)
-  require was.allows(after.method, analyte, entry.step)
+  require was.allows(analyte, entry.step)
 
   claim now.tracks_orders(after, analyte, loaded)
 }
 
 // A dilution is only ever due once this analyte has read too high.
 pub spec fn Worklist.tracks_dilutions(self, log: Journal, analyte: Size) -> Bool {
-  rules.is_diluted_for_itself(log, analyte) and every vial, sample in @samples {
-    (sample.progress.is_within_limit(1) and sample.confirmed.is_within_limit(1))
+  rules.is_diluted_for_itself(log, analyte) and every vial, item in @items {
+    (item.progress.is_within_limit(1) and item.confirmed.is_within_limit(1))
       or rules.has_read_too_high(log, analyte, vial, log.entries.size)
   }
 }
@@ -207,7 +186,7 @@ pub proof fn dilutions_advance(
   spec entry = after.entries[before.entries.size]
 
   require now.follows(was, after.method, analyte, entry, is_opening_suspect)
-  require was.allows(after.method, analyte, entry.step)
+  require was.allows(analyte, entry.step)
 
   claim now.tracks_dilutions(after, analyte)
 
@@ -221,13 +200,13 @@ pub proof fn dilutions_advance(
 }
 
 pub spec fn Worklist.tracks_needs(self, log: Journal, analyte: Size) -> Bool {
-  every vial, sample in @samples {
-    sample.tracks_confirmed(log, analyte, vial) and sample.tracks_progress(log, analyte, vial)
+  every vial, item in @items {
+    item.tracks_confirmed(log, analyte, vial) and item.tracks_progress(log, analyte, vial)
   }
 }
 
 // `confirmed` comes from the sample's latest confirmed reading.
-spec fn Sample.tracks_confirmed(self, log: Journal, analyte: Size, vial: Size) -> Bool {
+spec fn Item.tracks_confirmed(self, log: Journal, analyte: Size, vial: Size) -> Bool {
   (@confirmed == Progress {}
       and every at in 0..log.entries.size { not rules.is_confirmed_try(log, analyte, vial, at) })
     or any at in 0..log.entries.size {
@@ -242,7 +221,7 @@ spec fn Sample.tracks_confirmed(self, log: Journal, analyte: Size, vial: Size) -
 }
 
 // `progress` comes from its latest reading since the last check.
-spec fn Sample.tracks_progress(self, log: Journal, analyte: Size, vial: Size) -> Bool {
+spec fn Item.tracks_progress(self, log: Journal, analyte: Size, vial: Size) -> Bool {
   (@progress == @confirmed
       and every at in 0..log.entries.size { not is_unchecked_try(log, analyte, vial, at) })
     or (@confirmed.need is not :nothing and any at in 0..log.entries.size {
@@ -281,21 +260,21 @@ pub proof fn needs_advance(
   spec entry = after.entries[before.entries.size]
 
   require now.follows(was, after.method, analyte, entry, is_opening_suspect)
-  require was.allows(after.method, analyte, entry.step)
+  require was.allows(analyte, entry.step)
 
   claim now.tracks_needs(after, analyte)
 
-  prove every vial, sample in now.samples {
-    sample.tracks_confirmed(after, analyte, vial) and sample.tracks_progress(after, analyte, vial)
+  prove every vial, item in now.items {
+    item.tracks_confirmed(after, analyte, vial) and item.tracks_progress(after, analyte, vial)
   } by {
-    confirmed_advances(was.samples[vial], sample, vial, before, after, analyte, is_opening_suspect)
-    progress_advances(was.samples[vial], sample, vial, before, after, analyte, is_opening_suspect)
+    confirmed_advances(was.items[vial], item, vial, before, after, analyte, is_opening_suspect)
+    progress_advances(was.items[vial], item, vial, before, after, analyte, is_opening_suspect)
   }
 }
 
 proof fn confirmed_advances(
-  was: Sample,
-  now: Sample,
+  was: Item,
+  now: Item,
   vial: Size,
   before: Journal,
   after: Journal,
@@ -320,8 +299,8 @@ proof fn confirmed_advances(
 }
 
 proof fn progress_advances(
-  was: Sample,
-  now: Sample,
+  was: Item,
+  now: Item,
   vial: Size,
   before: Journal,
   after: Journal,
@@ -344,34 +323,36 @@ pub spec fn Worklist.has_work(
   self,
   method: Method,
   vials: [Vial],
+  samples: Samples,
   can_rerun_cleanly: Bool,
 ) -> Bool {
-  @has_work_among(method, vials, can_rerun_cleanly, is_set_aside: false)
-    or @has_work_among(method, vials, can_rerun_cleanly, is_set_aside: true)
+  @has_work_among(method, vials, samples, can_rerun_cleanly, is_set_aside: false)
+    or @has_work_among(method, vials, samples, can_rerun_cleanly, is_set_aside: true)
 }
 
 pub spec fn Worklist.has_work_among(
   self,
   method: Method,
   vials: [Vial],
+  samples: Samples,
   can_rerun_cleanly: Bool,
   is_set_aside: Bool,
 ) -> Bool {
-  any vial, sample in @samples {
-    sample.is_set_aside == is_set_aside and sample.is_due(method, vials, vial, can_rerun_cleanly)
+  any vial, item in @items {
+    samples.has_a_try_left(vial, method)
+      and samples.is_set_aside(vial) == is_set_aside
+      and item.is_due(method, vials, vial, can_rerun_cleanly)
   }
 }
 
-spec fn Sample.is_due(
+spec fn Item.is_due(
   self,
   method: Method,
   vials: [Vial],
   vial: Size,
   can_rerun_cleanly: Bool,
 ) -> Bool {
-  @is_ordered
-    and @tries < method.max_tries
-    and (@progress.need is :measurement or (@progress.need is :clean_rerun and can_rerun_cleanly))
+  (@progress.need is :measurement or (@progress.need is :clean_rerun and can_rerun_cleanly))
     and (rules.can_mix(vials, vial, method.dose_microliters, @progress.dilution)
       or (can_rerun_cleanly
         and @progress.fallback is some(same)
@@ -379,18 +360,25 @@ spec fn Sample.is_due(
 }
 
 // Between batches, the worklist has work exactly when its analyte does.
-pub proof fn work_is_known(list: Worklist, log: Journal, analyte: Size, left: [Vial]) {
-  require list.tracks_tries(log, left), list.tracks_needs(log, analyte)
-  require list.knows_who_ordered(left, analyte)
+pub proof fn work_is_known(
+  list: Worklist,
+  samples: Samples,
+  log: Journal,
+  analyte: Size,
+  left: [Vial],
+) {
+  require samples.covers(left.size), samples.tracks_tries(log), list.tracks_needs(log, analyte)
+  require list.lists_who_ordered(left, analyte)
   require rules.unchecked_samples(log.entries) == 0, analyte < log.method.analytes.size
 
   spec can_rerun_cleanly = rules.can_rerun_cleanly(log, analyte, left)
-  claim list.has_work(log.method, left, can_rerun_cleanly) == rules.has_work(log, analyte, left)
+  claim list.has_work(log.method, left, samples, can_rerun_cleanly)
+    == rules.has_work(log, analyte, left)
 
   journal.all_are_checked(log.entries)
-  prove every vial, sample in list.samples {
-    sample.is_due(log.method, left, vial, can_rerun_cleanly)
-      == (rules.is_ordered_by(left, vial, analyte)
-        and rules.can_do_more_for(log, analyte, left, vial))
+  prove every vial, item in list.items {
+    (samples.has_a_try_left(vial, log.method)
+        and item.is_due(log.method, left, vial, can_rerun_cleanly))
+      == rules.can_do_more_for(log, analyte, left, vial)
   }
 }
