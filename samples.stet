@@ -31,12 +31,12 @@ pub fn Samples.new(vial_count: Size) -> Samples {
   Samples { by_vial: List.filled(vial_count, Sample {}) }
 }
 
-// The sample has a try left, and is among those that were set aside, or else among the others.
-pub fn Samples.is_in_line(self, vial: Size, max_tries: Int, is_set_aside: Bool) -> Bool {
-  proved require vial < @by_vial.size
+pub fn Samples.has_a_try_left(self, vial: Size, method: Method) -> Bool {
+  @by_vial.get(vial) is some(sample) and sample.tries < method.max_tries
+}
 
-  sample = @by_vial[vial]
-  sample.tries < max_tries and sample.is_set_aside == is_set_aside
+pub fn Samples.is_set_aside(self, vial: Size) -> Bool {
+  @by_vial.get(vial) is some(sample) and sample.is_set_aside
 }
 
 // The latest sample, if it left some of the traces that can't be rinsed away now.

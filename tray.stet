@@ -29,9 +29,17 @@ pub data Vial { contents: Contents, microliters: u32 }
 // An amount to take from one vial. Vials are numbered from 0, in the order they were given.
 pub data Draw { vial: Size, microliters: u32 }
 
-pub type Tray { pub readonly vials: List<Vial> }
+pub type Tray {
+  pub readonly vials: List<Vial>,
+  // No draw of diluent can be larger than this. It saves searching the tray for each sample that's
+  // waiting for more than there is.
+  pub readonly most_diluent: u32,
+}
+  claim every vial in @vials {
+    vial.contents is not :diluent or vial.microliters <= @most_diluent
+  }
 
-pub fn Tray.new(vials: [Vial]) -> Tray { Tray { vials } }
+pub fn Tray.new(vials: [Vial]) -> Tray { Tray { vials, most_diluent: most_diluent_in(vials) } }
 
 pub fn Tray.can_supply(self, draw: Draw) -> Bool {
   @vials.get(draw.vial) is some(vial) and draw.microliters <= vial.microliters
@@ -43,12 +51,11 @@ pub fn Tray.find(self, microliters: u32, is_wanted: pure fn(Contents) -> Bool) -
   Draw { vial, microliters }
 }
 
-// No draw of diluent can be larger than this.
-pub fn Tray.most_diluent(self) -> u32 {
-  claim every vial in @vials { vial.contents is not :diluent or vial.microliters <= result }
+fn most_diluent_in(vials: [Vial]) -> u32 {
+  claim every vial in vials { vial.contents is not :diluent or vial.microliters <= result }
 
   var most: u32 = 0
-  for vial in @vials {
+  for vial in vials {
     if vial.contents is :diluent { most = max(most, vial.microliters) }
   }
 
@@ -60,4 +67,5 @@ pub fn Tray.withdraw(edit self, draw: Draw) {
   proved require @can_supply(draw)
 
   @vials[draw.vial].microliters -= draw.microliters
+  if @vials[draw.vial].contents is :diluent { @most_diluent = most_diluent_in(@vials) }
 }

@@ -31,6 +31,9 @@ test "a spare vial takes over when the first runs low" {
 
 test "the most diluent is what the fullest vial of it has" {
   spares = [100, 700, 200].map(left => Vial { contents: :diluent, microliters: u32(left) })
-  expect tray_with_a_spare_rinse().most_diluent() == 0
-  expect Tray.new(tray_with_a_spare_rinse().vials + spares).most_diluent() == 700
+  expect tray_with_a_spare_rinse().most_diluent == 0
+  var tray = Tray.new(tray_with_a_spare_rinse().vials + spares)
+  expect tray.most_diluent == 700
+  tray.withdraw(Draw { vial: 4, microliters: 600 })
+  expect tray.most_diluent == 200
 }

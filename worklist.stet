@@ -1,4 +1,4 @@
-// What's still to be done for one analyte, for each sample that ordered it.
+// What's still to be done for each sample, for one analyte.
 
 part proofs/worklist
 
@@ -26,8 +26,9 @@ type Progress {
   fallback: Dilution? = none,
 }
 
-// One sample's work.
 type Item {
+  // The vial is a sample that ordered this analyte. No other is ever drawn for it.
+  is_ordered: Bool,
   progress: Progress = Progress {},
   // Where it stood at the last passing check. A failed check puts it back to this, since a reading
   // that can't be trusted is no reason to change the dilution.
@@ -37,18 +38,13 @@ type Item {
 // What to draw for one measurement of a sample.
 pub data Mixture { draw: Draw, diluent: Draw? = none, dilution: u16 = 1 }
 
-// The items are keyed by vial, in the tray's order.
-pub type Worklist { items: Map<Size, Item> }
+// There's an item for each vial, so that a sample is found by its position on the tray.
+pub type Worklist { items: List<Item> }
 
 pub fn Worklist.new(vials: [Vial], analyte: Size) -> Worklist {
-  claim result.lists_who_ordered(vials, analyte) and result.is_new()
+  claim result.knows_who_ordered(vials, analyte) and result.is_new()
 
-  var items = Map<Size, Item>()
-  for position, vial in vials {
-    if vial.contents.has_ordered(analyte) { items[position] = Item {} }
-  }
-
-  Worklist { items }
+  Worklist { items: vials.map(vial => Item { is_ordered: vial.contents.has_ordered(analyte) }) }
 }
 
 // Returns the mixture for the first sample that needs one, and has the tries and the volume for it.
@@ -62,7 +58,7 @@ pub fn Worklist.next_mixture(
   is_set_aside: Bool,
   except: Size? = none,
 ) -> Mixture? {
-  proved require @lists_only_samples(tray.vials) and samples.covers(tray.vials.size)
+  proved require @is_made_for(tray.vials) and samples.covers(tray.vials.size)
   claim never panics
   claim if result is some(mixture) {
     @expects(mixture.draw.vial, mixture.dilution)
@@ -75,31 +71,32 @@ pub fn Worklist.next_mixture(
       == @has_work_among(method, tray.vials, samples, can_rerun_cleanly, is_set_aside)
   }
 
-  // This saves searching the tray again for each sample that's waiting for diluent.
-  most_diluent = tray.most_diluent()
   dose = method.dose_microliters
+
+  // A long night skips most items at every step, so the commonest reasons come first.
   for vial, item in @items {
     Progress { need, dilution, fallback } = item.progress
-    if need is :nothing or (need is :clean_rerun and not can_rerun_cleanly) { continue }
-    if not samples.is_in_line(vial, method.max_tries, is_set_aside) or except == vial { continue }
-    if mix(tray, vial, dose, dilution, most_diluent) is some(mixture) { return mixture }
+    if need is :nothing or samples.is_set_aside(vial) != is_set_aside { continue }
+    if not samples.has_a_try_left(vial, method) or not item.is_ordered { continue }
+    if except == vial or (need is :clean_rerun and not can_rerun_cleanly) { continue }
+    if mix(tray, vial, dose, dilution) is some(mixture) { return mixture }
     if not can_rerun_cleanly { continue }
     same = fallback else continue
-    if mix(tray, vial, dose, same, most_diluent) is some(mixture) { return mixture }
+    if mix(tray, vial, dose, same) is some(mixture) { return mixture }
   }
 
   none
 }
 
 // The sample's share is rounded up, and the diluent follows from it, so the dilution is exact.
-fn mix(tray: Tray, vial: Size, dose: u32, dilution: Dilution, most_diluent: u32) -> Mixture? {
+fn mix(tray: Tray, vial: Size, dose: u32, dilution: Dilution) -> Mixture? {
   draw = Draw { vial, microliters: dose.ceil_div(dilution) }
   if not tray.can_supply(draw) { return none }
   if tray.vials[vial].contents is not :sample(_) { panic("the worklist holds only samples") }
   if dilution == 1 { return Mixture { draw } }
 
   microliters = Int(draw.microliters) * (dilution - 1)
-  if microliters > most_diluent { return none }
+  if microliters > tray.most_diluent { return none }
   diluent = try tray.find(u32(microliters), contents => contents is :diluent)
   Mixture { draw, diluent, dilution }
 }
@@ -160,7 +157,7 @@ fn next_dilution(method: Method, dilution: Dilution) -> Dilution? {
 }
 
 fn Worklist.confirm_batch(edit self, is_check_suspect: Bool) {
-  for _, edit item in @items {
+  for edit item in @items {
     is_newly_done = item.progress.need is :nothing and item.confirmed.need is not :nothing
     if is_newly_done and is_check_suspect { item.progress.need = :clean_rerun }
     item.confirmed = item.progress
@@ -168,5 +165,5 @@ fn Worklist.confirm_batch(edit self, is_check_suspect: Bool) {
 }
 
 fn Worklist.reject_batch(edit self) {
-  for _, edit item in @items { item.progress = item.confirmed }
+  for edit item in @items { item.progress = item.confirmed }
 }

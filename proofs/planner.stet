@@ -53,7 +53,7 @@ pub spec fn Planner.is_made_for(self, vials: [Vial]) -> Bool {
     and (every analyte in @worklists.size..max_analytes { not @followed.has(analyte) })
     and (every analyte in 0..max_analytes { not @followed.has(analyte) or @ordered.has(analyte) })
     and @samples.covers(vials.size)
-    and every list in @worklists { list.lists_only_samples(vials) }
+    and every list in @worklists { list.is_made_for(vials) }
 }
 
 pub spec fn Planner.is_new(self, vials: [Vial]) -> Bool {
@@ -67,7 +67,7 @@ pub spec fn Planner.is_new(self, vials: [Vial]) -> Bool {
     and @rinses_in_a_row == 0
     and @samples.is_new()
     and every analyte, list in @worklists {
-      list.is_new() and list.lists_who_ordered(vials, analyte)
+      list.is_new() and list.knows_who_ordered(vials, analyte)
     }
 }
 
@@ -847,7 +847,7 @@ proof fn work_is_known(
   spec list = plan.worklists[analyte]
 
   require plan.samples.covers(loaded.size), plan.samples.tracks_tries(log)
-  require list.lists_who_ordered(loaded, analyte), list.tracks_needs(log, analyte)
+  require list.knows_who_ordered(loaded, analyte), list.tracks_needs(log, analyte)
   require not rules.is_ordered_by_any(left, analyte)
     or outlook.can_rerun_cleanly(analyte) == rules.can_rerun_cleanly(log, analyte, left)
 

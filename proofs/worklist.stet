@@ -2,23 +2,23 @@
 
 part of worklist
 
-pub spec fn Worklist.lists_who_ordered(self, vials: [Vial], analyte: Size) -> Bool {
-  every vial: Size {
-    @items.has(vial) == rules.is_ordered_by(vials, vial, analyte)
-  }
+pub spec fn Worklist.knows_who_ordered(self, vials: [Vial], analyte: Size) -> Bool {
+  @items.size == vials.size
+    and every vial, item in @items { item.is_ordered == rules.is_ordered_by(vials, vial, analyte) }
 }
 
-pub spec fn Worklist.lists_only_samples(self, vials: [Vial]) -> Bool {
-  every vial, _ in @items { vial < vials.size and vials[vial].contents is :sample(_) }
+pub spec fn Worklist.is_made_for(self, vials: [Vial]) -> Bool {
+  @items.size == vials.size
+    and every vial, item in @items { not item.is_ordered or vials[vial].contents is :sample(_) }
 }
 
 pub spec fn Worklist.is_new(self) -> Bool {
-  every _, item in @items { item == Item {} }
+  every item in @items { item == Item { is_ordered: item.is_ordered } }
 }
 
 // No dilution that's due, or that may be again, is greater than the method allows.
 pub spec fn Worklist.is_within_limit(self, method: Method) -> Bool {
-  every _, item in @items {
+  every item in @items {
     item.progress.is_within_limit(method.max_dilution)
       and item.confirmed.is_within_limit(method.max_dilution)
   }
@@ -46,6 +46,7 @@ pub spec fn Mixture.can_be_made(self, dose: Int, vials: [Vial]) -> Bool {
 // The sample ordered this analyte, and this dilution is due.
 pub spec fn Worklist.expects(self, vial: Size, dilution: u16) -> Bool {
   @items.get(vial) is some(item)
+    and item.is_ordered
     and item.progress.need is not :nothing
     and (item.progress.dilution == dilution
       or item.progress.fallback is some(same) and same == dilution)
@@ -67,11 +68,8 @@ pub spec fn Worklist.follows(
   entry: Entry,
   is_opening_suspect: Bool,
 ) -> Bool {
-  every vial: Size {
-    @items.has(vial) == before.items.has(vial)
-      and if before.items.get(vial) is some(was) and @items.get(vial) is some(item) {
-        item.follows(was, method, analyte, vial, entry, is_opening_suspect)
-      }
+  @items.size == before.items.size and every vial, item in @items {
+    item.follows(before.items[vial], method, analyte, vial, entry, is_opening_suspect)
   }
 }
 
@@ -84,6 +82,8 @@ spec fn Item.follows(
   entry: Entry,
   is_opening_suspect: Bool,
 ) -> Bool {
+  if @is_ordered != was.is_ordered { return false }
+
   is_try = entry.step.purpose is :sample and entry.step.draw.vial == vial
   if is_try and entry.step.analytes.has(analyte) and rules.reading_of(entry, analyte) is not :lost {
     return @confirmed == was.confirmed
@@ -141,9 +141,9 @@ pub proof fn limit_is_kept(
   claim now.is_within_limit(after.method)
 }
 
-// It lists the samples that ordered its analyte, and has never had another drawn for it.
+// It knows what each sample ordered, and has never had one drawn for anything else.
 pub spec fn Worklist.tracks_orders(self, log: Journal, analyte: Size, loaded: [Vial]) -> Bool {
-  @lists_who_ordered(loaded, analyte) and rules.is_always_as_ordered(log, analyte, loaded)
+  @knows_who_ordered(loaded, analyte) and rules.is_always_as_ordered(log, analyte, loaded)
 }
 
 pub proof fn orders_advance(
@@ -352,7 +352,8 @@ spec fn Item.is_due(
   vial: Size,
   can_rerun_cleanly: Bool,
 ) -> Bool {
-  (@progress.need is :measurement or (@progress.need is :clean_rerun and can_rerun_cleanly))
+  @is_ordered
+    and (@progress.need is :measurement or (@progress.need is :clean_rerun and can_rerun_cleanly))
     and (rules.can_mix(vials, vial, method.dose_microliters, @progress.dilution)
       or (can_rerun_cleanly
         and @progress.fallback is some(same)
@@ -368,7 +369,7 @@ pub proof fn work_is_known(
   left: [Vial],
 ) {
   require samples.covers(left.size), samples.tracks_tries(log), list.tracks_needs(log, analyte)
-  require list.lists_who_ordered(left, analyte)
+  require list.knows_who_ordered(left, analyte)
   require rules.unchecked_samples(log.entries) == 0, analyte < log.method.analytes.size
 
   spec can_rerun_cleanly = rules.can_rerun_cleanly(log, analyte, left)
@@ -379,6 +380,7 @@ pub proof fn work_is_known(
   prove every vial, item in list.items {
     (samples.has_a_try_left(vial, log.method)
         and item.is_due(log.method, left, vial, can_rerun_cleanly))
-      == rules.can_do_more_for(log, analyte, left, vial)
+      == (rules.is_ordered_by(left, vial, analyte)
+        and rules.can_do_more_for(log, analyte, left, vial))
   }
 }
