@@ -144,6 +144,9 @@ pub fn Planner.choose(self, tray: Tray, log: Journal, seconds_left: Int) -> Next
   prove outlook == @outlook(log, tray.vials)
   wanted = @choose_after_rinsing(tray, outlook, seconds_left)
 
+  // Proving this once, and not on each path below, saves a long search.
+  prove if wanted is :finished(ending) { may_end(ending, log, tray.vials, seconds_left) }
+
   // Halfway through a calibration there's no curve to read a rinse by.
   if @stage is :partway(_) { return wanted }
 

@@ -782,6 +782,8 @@ spec fn Planner.stays_dirty(self, log: Journal, left: [Vial]) -> AnalyteSet {
 }
 
 spec fn Planner.outlook(self, log: Journal, left: [Vial]) -> Outlook {
+  opaque
+
   Outlook { stays_dirty: @stays_dirty(log, left), stays_in_doubt: @lasting_doubt(log) }
 }
 
