@@ -37,7 +37,7 @@ pub type Run {
   loaded: ProofOnly<List<Vial>>,
 }
   claim @plan.method == @log.method and rules.is_sound_method(@log.method)
-  // The planner agrees with the tray and the journal. proofs/planner.stet has these terms.
+  // The planner agrees with the tray and the journal. proofs/planner/ has these terms.
   claim @plan.tracks(@log, @loaded) and @plan.tracks_stock(@tray.vials, @state.step_due())
   claim if @state is :awaiting(step) { @plan.expects(step) }
   // **Between checks.** The calibration that they share is a whole one.

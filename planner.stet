@@ -1,7 +1,8 @@
 // Chooses each step of a run: calibrate, check, measure a batch of samples, and check again, with
 // rinses wherever there may be traces.
 
-part proofs/planner
+part proofs/planner/tracking, proofs/planner/choices, proofs/planner/setup, proofs/planner/steps
+part proofs/planner/stock, proofs/planner/calibration, proofs/planner/counts
 
 import ./analytes { AnalyteSet, max_analytes }
 import ./journal { Entry, Journal, is_passed_check }
