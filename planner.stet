@@ -144,8 +144,6 @@ pub fn Planner.choose(self, tray: Tray, log: Journal, seconds_left: Int) -> Next
 
   prove outlook == @outlook(log, tray.vials)
   wanted = @choose_after_rinsing(tray, outlook, seconds_left)
-
-  // Proving this once, and not on each path below, saves a long search.
   prove if wanted is :finished(ending) { may_end(ending, log, tray.vials, seconds_left) }
 
   // Halfway through a calibration there's no curve to read a rinse by.
@@ -238,9 +236,7 @@ fn Planner.sample_step(self, tray: Tray, among: AnalyteSet, outlook: Outlook) ->
   claim never panics
   claim if result is some(step) { @is_draw_among(among, step, tray.vials) }
   claim if @batch_size == 0 and not @samples.has_residue() {
-    (result is not none) == any analyte in 0..@worklists.size {
-      among.has(analyte) and @has_work(analyte, tray.vials, outlook)
-    }
+    (result is not none) == @has_work_for_any(among, tray.vials, outlook)
   }
 
   // One that has just outlasted them is only set aside with the next reading, but waits already.

@@ -31,8 +31,8 @@ pub spec fn may_end(ending: Ending, log: Journal, left: [Vial], seconds_left: In
       or (ending is :out_of_time and seconds_left < log.method.seconds_per_step))
 }
 
+// All that `choose` needs to know.
 pub spec fn Planner.agrees_with(self, log: Journal, left: [Vial]) -> Bool {
-  outlook = @outlook(log, left)
   @method == log.method
     and @is_made_for(left)
     and @lists_standards_of(left)
@@ -44,19 +44,13 @@ pub spec fn Planner.agrees_with(self, log: Journal, left: [Vial]) -> Bool {
     and @rinses_in_a_row == rules.rinses_in_a_row(log.entries)
     and @calibrations == rules.calibrations_begun(log.entries)
     and @calibrations <= @method.max_calibrations
-    and @has_a_calibration_left(left) == rules.can_calibrate(log, left)
-    and (@is_between_calibrations() and @follows_any()) == rules.is_calibration_due(log, left)
+    and @agrees_on_calibration(log, left)
     and (if @follows_any() {
       @steps_before_a_sample() == rules.steps_before_a_sample(log, left)
         and (@stage is :partway(_)) == rules.is_halfway_calibrated(log, left)
     })
     and (@follows_any() or @batch_size == 0)
-    and every analyte in 0..@worklists.size {
-      @followed.has(analyte) == not rules.is_dropped(log, analyte, left)
-        and if @batch_size == 0 {
-          @has_work(analyte, left, outlook) == rules.has_work(log, analyte, left)
-        }
-    }
+    and @agrees_on_work(log, left, @outlook(log, left))
 }
 
 pub proof fn planner_agrees(plan: Planner, log: Journal, loaded: [Vial], left: [Vial]) {
@@ -67,13 +61,16 @@ pub proof fn planner_agrees(plan: Planner, log: Journal, loaded: [Vial], left: [
   prove plan.lists_standards_of(left) and plan.is_made_for(left)
 
   calibration_is_known(plan, log, loaded, left)
-  if plan.batch_size > 0 { return }
   spec outlook = plan.outlook(log, left)
-  prove every analyte in 0..plan.worklists.size {
-    plan.has_work(analyte, left, outlook) == rules.has_work(log, analyte, left)
-  } by {
-    work_is_known(plan, log, analyte, loaded, left, outlook)
+  if plan.batch_size == 0 {
+    prove every analyte in 0..plan.worklists.size {
+      plan.has_work(analyte, left, outlook) == rules.has_work(log, analyte, left)
+    } by {
+      work_is_known(plan, log, analyte, loaded, left, outlook)
+    }
   }
+
+  all_work_is_known(plan, log, left, outlook)
 }
 
 // The calibration
@@ -83,8 +80,6 @@ spec fn Planner.agrees_on_calibration(self, log: Journal, left: [Vial]) -> Bool 
     and (@is_between_calibrations() and @follows_any()) == rules.is_calibration_due(log, left)
     and every analyte in 0..@worklists.size {
       @followed.has(analyte) == not rules.is_dropped(log, analyte, left)
-        and (not @ordered.has(analyte)
-          or @lasting_doubt(log).has(analyte) == rules.stays_in_doubt(log, analyte, left))
     }
 }
 
@@ -123,6 +118,10 @@ proof fn calibration_is_known(plan: Planner, log: Journal, loaded: [Vial], left:
   require plan.tracks_stage(log), plan.tracks_failure(log, loaded)
   require every analyte in 0..plan.worklists.size { plan.tracks_curve(log, analyte, loaded) }
   claim plan.agrees_on_calibration(log, left)
+  claim every analyte in 0..plan.worklists.size {
+    not plan.ordered.has(analyte)
+      or plan.lasting_doubt(log).has(analyte) == rules.stays_in_doubt(log, analyte, left)
+  }
 
   prove every analyte in 0..plan.worklists.size {
     rules.lacks_a_curve(log, analyte, left) == rules.lacks_a_curve(log, analyte, loaded)
@@ -153,6 +152,31 @@ spec fn Planner.outlook(self, log: Journal, left: [Vial]) -> Outlook {
 spec fn Planner.has_work(self, analyte: Size, left: [Vial], outlook: Outlook) -> Bool {
   list = @worklists.get(analyte) else return false
   list.has_work(@method, left, @samples, outlook.can_rerun_cleanly(analyte))
+}
+
+spec fn Planner.has_work_for_any(self, among: AnalyteSet, left: [Vial], outlook: Outlook) -> Bool {
+  any analyte in 0..@worklists.size { among.has(analyte) and @has_work(analyte, left, outlook) }
+}
+
+spec fn Planner.agrees_on_work(self, log: Journal, left: [Vial], outlook: Outlook) -> Bool {
+  is_done = @batch_size == 0 and not @has_work_for_any(@followed, left, outlook)
+  rules.is_done_with_the_rest(log, left) == is_done
+    and rules.is_complete(log, left)
+      == (is_done and every analyte in 0..@worklists.size {
+        @followed.has(analyte) or not @has_work(analyte, left, outlook)
+      })
+}
+
+proof fn all_work_is_known(plan: Planner, log: Journal, left: [Vial], outlook: Outlook) {
+  require plan.method == log.method, plan.has_a_worklist_each()
+  require plan.batch_size == rules.unchecked_samples(log.entries)
+  require every analyte in 0..plan.worklists.size {
+    plan.followed.has(analyte) == not rules.is_dropped(log, analyte, left)
+      and (plan.batch_size > 0
+        or plan.has_work(analyte, left, outlook) == rules.has_work(log, analyte, left))
+  }
+
+  claim plan.agrees_on_work(log, left, outlook)
 }
 
 // This is a lemma of its own since, among all that the planner tracks, it takes a long search.
