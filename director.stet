@@ -1,6 +1,10 @@
 // Directs an overnight run of water samples. The instrument program asks `next` what to measure,
 // measures it, and calls `report` with the readings, until the run has finished. `outcome` says
 // which results can be released.
+//
+// The claims are grouped by rule, and a name in bold is one of those in NOTES.md. A claim whose
+// comment begins "Again" deliberately repeats the rule in other terms, so that a slip in one of the
+// terms in rules.stet is still caught. Keep those, even where they look covered.
 
 must only panic explicitly
 
@@ -50,13 +54,13 @@ pub type Run {
   claim every analyte in 0..@log.method.analytes.size {
     rules.is_always_as_ordered(@log, analyte, @loaded)
   }
+  // **No dry vials.**
+  claim rules.accounts_for(@loaded, @log.entries, @state.step_due(), @tray.vials)
   // **Done by morning.** Each reading adds an entry, so the run ends.
   claim rules.is_within_limits(@log)
   claim @log.entries.size < rules.step_limit(@log.method, @loaded)
   // A dose of check solution is kept for the samples that need it.
   claim if needs_a_check(@state, @log) { rules.has_a_check_left(@log.method, @tray.vials) }
-  // **No dry vials.**
-  claim rules.accounts_for(@loaded, @log.entries, @state.step_due(), @tray.vials)
 
 // A sample has been asked for since the last time that a check was.
 spec fn needs_a_check(state: State, log: Journal) -> Bool {
@@ -115,8 +119,33 @@ export fn Run.next(edit self, seconds_left: Int) -> Next fails OutOfTurn {
   claim @log == old @log and @loaded == old @loaded
   claim if old @state is :finished(ending) { succeeds and result == :finished(ending) }
 
+  // **No hidden traces.** A rinse is made exactly when one is due, whatever would have come next.
+  claim if succeeds and result is :measure(step) {
+    rules.rinses_when_due(step, @log, old @tray.vials, seconds_left)
+  }
+
+  // **The right number.** The step is what it says it is.
+  claim if succeeds and result is :measure(step) {
+    rules.is_as_labeled(step, @log.method, old @tray.vials)
+  }
+
   // **No taking back.**
   claim @keeps_results_of(old self)
+
+  // **Only what was ordered.** A sample is drawn for nothing else.
+  claim if succeeds and result is :measure(step) {
+    every analyte in 0..max_analytes { rules.is_as_ordered(step, analyte, @loaded) }
+  }
+
+  // No step is for an analyte that's been dropped, as one that no sample ordered always is.
+  claim if succeeds and result is :measure(step) {
+    rules.is_for_those_followed(step, @log, old @tray.vials)
+  }
+
+  // Again, whatever counts as dropped: each step serves an analyte that some sample ordered.
+  claim if succeeds and result is :measure(step) {
+    rules.serves_an_order(step, @log, old @tray.vials)
+  }
 
   // **No dry vials.**
   claim if succeeds {
@@ -127,26 +156,7 @@ export fn Run.next(edit self, seconds_left: Int) -> Next fails OutOfTurn {
     }
   }
 
-  claim if succeeds and result is :measure(step) {
-    rules.is_as_labeled(step, @log.method, old @tray.vials)
-  }
-
-  // No step is for an analyte that's been dropped.
-  claim if succeeds and result is :measure(step) {
-    rules.is_for_those_followed(step, @log, old @tray.vials)
-  }
-
-  // **Only what was ordered.**
-  claim if succeeds and result is :measure(step) {
-    every analyte in 0..max_analytes { rules.is_as_ordered(step, analyte, @loaded) }
-  }
-
-  // **Only what was ordered.** No step is for an analyte that no sample ordered.
-  claim if succeeds and result is :measure(step) {
-    rules.serves_an_order(step, @log, old @tray.vials)
-  }
-
-  // **Done by morning.**
+  // **Done by morning.** There's the time for the step, and a sample leaves a dose for its check.
   claim if succeeds and result is :measure(step) {
     rules.fits_the_night(step, @log, old @tray.vials, seconds_left)
       and (step.purpose is not :sample or rules.has_a_check_left(@log.method, @tray.vials))
@@ -158,14 +168,9 @@ export fn Run.next(edit self, seconds_left: Int) -> Next fails OutOfTurn {
       or (ending is :out_of_time and seconds_left < @log.method.seconds_per_step)
   }
 
-  // **The true ending.**
+  // **The true ending.** The ending that's given is true.
   claim if old @state is :ready and @state is :finished(ending) {
     rules.is_true_ending(ending, @log, @tray.vials, seconds_left)
-  }
-
-  // With no deadline, time never runs out.
-  claim if old @state is :ready and seconds_left == Int.max_value() {
-    @state != :finished(:out_of_time)
   }
 
   // A run with nothing left to do says so, and neither goes on nor blames anything else.
@@ -178,7 +183,13 @@ export fn Run.next(edit self, seconds_left: Int) -> Next fails OutOfTurn {
     @state is :finished(_)
   }
 
-  // **No hidden traces.** A complete run has rerun each sample that may carry them, if it could.
+  // Again, however time is counted: with no deadline, it never runs out.
+  claim if old @state is :ready and seconds_left == Int.max_value() {
+    @state != :finished(:out_of_time)
+  }
+
+  // Again, whatever counts as work: a complete run has rerun each sample that may carry traces, if
+  // it could.
   claim if old @state is :ready and @state is :finished(:complete) {
     every vial, held in @tray.vials {
       every analyte in 0..@log.method.analytes.size {
@@ -189,8 +200,8 @@ export fn Run.next(edit self, seconds_left: Int) -> Next fails OutOfTurn {
     }
   }
 
-  // **The true ending.** Whatever counts as work, a run isn't complete in the middle of a
-  // calibration that could still clear a flag.
+  // Again, whatever counts as work: a run isn't complete in the middle of a calibration that could
+  // still clear a flag.
   claim if old @state is :ready and @state is :finished(:complete) {
     every vial in 0..@tray.vials.size {
       every analyte in 0..@log.method.analytes.size {
@@ -199,16 +210,6 @@ export fn Run.next(edit self, seconds_left: Int) -> Next fails OutOfTurn {
         }
       }
     }
-  }
-
-  // **No hidden traces.** A sample only goes on a dirty needle once the rinses give up or run out.
-  claim if succeeds and result is :measure(step) and step.purpose is :sample {
-    not (rules.needs_a_rinse(@log, old @tray.vials) and rules.can_rinse(@log, old @tray.vials))
-  }
-
-  // Nor does a check or a calibration, which would put a whole batch in doubt.
-  claim if succeeds and result is :measure(step) {
-    rules.rinses_when_due(step, @log, old @tray.vials, seconds_left)
   }
 
   match @state {
@@ -325,18 +326,19 @@ export fn Run.outcome(self, vial: Int, analyte: Int) -> Outcome? {
       and @tray.vials.get(vial) is some(held)
       and held.contents is :sample(_))
 
-  // **Only what was ordered** has any other outcome, at any time.
-  claim if result is some(judged) {
-    (judged is :not_ordered) == not rules.is_ordered_by(@loaded, vial, analyte)
-  }
-
   // **Between checks** and **the right number.**
   claim if result is some(:released(found) | :flagged(found)) {
     rules.is_supported(@log, analyte, vial, found)
       and rules.is_calibrated(@log, analyte, @loaded, found.confirmed_by.opening_check)
   }
 
-  // Whichever analytes a draw is said to be for, no result is diluted for another's sake.
+  // Again, whatever counts as a passing check: no rinse had shown the result's curve to be bad by
+  // its closing check, whether that rinse came between its checks or before them.
+  claim if result is some(:released(found) | :flagged(found)) {
+    not rules.is_curve_bad(@log.method, analyte, @log.entries, found.confirmed_by.closing_check)
+  }
+
+  // Again, whichever analytes a draw is said to be for: no result is diluted for another's sake.
   claim if result is some(:released(found) | :flagged(found)) and found.dilution > 1 {
     rules.has_read_too_high(@log, analyte, vial, found.measured_at)
   }
@@ -344,31 +346,26 @@ export fn Run.outcome(self, vial: Int, analyte: Int) -> Outcome? {
   // **No hidden traces.**
   claim if result is some(:released(found)) { rules.is_free_of_traces(@log, analyte, found) }
 
-  // Whatever counts as strong, a vial that the instrument couldn't measure is rinsed off before
-  // anything is released. It may be the strongest on the tray.
+  // Again, whatever counts as strong: a vial that the instrument couldn't measure is rinsed off
+  // before anything is released. It may be the strongest on the tray.
   claim if result is some(:released(found)) {
     rules.has_rinsed_off_unknowns(@log, analyte, found.measured_at)
   }
 
-  // Every rinse is heeded, whichever analyte it was made for, and whatever counts as traces.
+  // Again, whatever counts as traces: every rinse is heeded, whichever analyte it was made for.
   claim if result is some(:released(found)) {
     rules.was_last_rinse_clean(@log, analyte, found.confirmed_by.opening_check)
       and rules.was_last_rinse_clean(@log, analyte, found.measured_at)
       and rules.was_last_rinse_clean(@log, analyte, found.confirmed_by.closing_check)
   }
 
-  // **No hidden traces.** Nothing is released from a calibration in doubt.
+  // Again, whatever counts as free of traces: nothing is released from a calibration in doubt.
   claim if result is some(:released(found)) {
     not rules.is_in_doubt(@log.method, analyte, @log.entries, found.measured_at)
   }
 
-  // **Between checks.** No rinse had shown the result's curve to be bad by its closing check,
-  // whether that rinse came between its checks or before them.
-  claim if result is some(:released(found) | :flagged(found)) {
-    not rules.is_curve_bad(@log.method, analyte, @log.entries, found.confirmed_by.closing_check)
-  }
-
-  // Whatever counts as doubt, no sample or check has left known traces in a result's standards.
+  // Again, whatever counts as doubt: no sample or check has left known traces in a result's
+  // standards.
   claim if result is some(:released(found)) {
     every first in 0..found.measured_at {
       if rules.is_calibrated_from(@log, analyte, @loaded, first, found.measured_at) {
@@ -382,18 +379,22 @@ export fn Run.outcome(self, vial: Int, analyte: Int) -> Outcome? {
     not rules.is_too_low(@log.method, analyte, @log.entries[found.measured_at])
   }
 
-  // Whatever counts as too low, a sample that's reported from a dilution never looks like clean
-  // water.
+  // Again, whatever counts as too low: a diluted result never looks like clean water.
   claim if result is some(:released(found) | :flagged(found)) and found.dilution > 1 {
     2 * found.concentration >= rules.limits_of(@log.method, analyte).top_of_range
   }
 
-  // And no result at all is further below zero than a clean blank can read.
+  // Again, whatever counts as too low: no result is further below zero than a clean blank can read.
   claim if result is some(:released(found) | :flagged(found)) {
     found.concentration >= -rules.limits_of(@log.method, analyte).clean_within
   }
 
-  // Nothing that could be released is held back.
+  // **Only what was ordered** has any other outcome, at any time.
+  claim if result is some(judged) {
+    (judged is :not_ordered) == not rules.is_ordered_by(@loaded, vial, analyte)
+  }
+
+  // The rest say which of those it has. Nothing that could be released is held back.
   claim if result is some(judged) {
     (judged is :released(_)) == rules.has_clean_result(@log, analyte, vial)
   }
@@ -403,12 +404,13 @@ export fn Run.outcome(self, vial: Int, analyte: Int) -> Outcome? {
     (judged is :pending) == (@state is not :finished(_))
   }
 
-  // So at the end, a sample that may carry traces and got no clean rerun is flagged.
+  // At the end, a sample that may carry traces and got no clean rerun is flagged.
   claim if result is some(:flagged(found)) {
     rules.is_latest_confirmed(@log, analyte, vial, found.measured_at)
       and not rules.is_free_of_traces(@log, analyte, found)
   }
 
+  // Only a sample with no result to flag is to be measured again, and its reason is true.
   claim if result is some(:measure_again(reason)) {
     not rules.has_result(@log, analyte, vial) and rules.is_true_reason(@log, analyte, vial, reason)
   }

@@ -76,8 +76,8 @@ pub spec fn is_true_ending(ending: Ending, log: Journal, left: [Vial], seconds_l
 
 // Two kinds of work that a complete run mustn't leave, deliberately said without `has_work`
 
-// **No hidden traces.** The sample's latest confirmed reading may carry traces, whatever it read,
-// and the same measurement could be made again on a clean needle.
+// The sample's latest confirmed reading may carry traces, whatever it read, and the same
+// measurement could be made again on a clean needle.
 pub spec fn is_owed_a_rerun(log: Journal, analyte: Int, left: [Vial], vial: Int) -> Bool {
   tries_of(log.entries, vial) < log.method.max_tries
     and can_rerun_cleanly(log, analyte, left)
