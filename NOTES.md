@@ -9,8 +9,9 @@ The claims cite these by name. README.md says what their words mean.
 1. **Between checks.** A result is released only when it lies between two passing checks under the
    same calibration. That calibration was a whole one, and no rinse had shown its curve to be bad by
    the second check.
-2. **No hidden traces.** A sample that may carry traces of an earlier vial is rerun or flagged. So no
-   result is released if the last rinse before it didn't read clean, or its calibration is in doubt.
+2. **No hidden traces.** A sample that may carry traces of an earlier vial is rerun or flagged. So
+   no result is released if the last rinse before it didn't read clean, or its calibration is in
+   doubt.
 3. **The right number.** A result is that sample's own reading, no higher than the top of the range,
    times the dilution that was made. The draw was for its analyte, so it's never diluted for
    another's sake.
@@ -50,16 +51,15 @@ These are the ones that neither SPEC.md nor README.md gives.
 ### Which analytes are followed
 - If even one sample ordered an analyte, it's followed like any other, even if that sample is done
   with or can't be drawn. So it can call for rinses, a recalibration or an extra check.
-- A standard, a check or a rinse is for every analyte that's followed.
-- Nothing that a dropped analyte reads calls for anything, whether in a standard, a check or a rinse.
+- A standard, a check or a rinse is for every analyte that's followed, which is each that hasn't
+  been dropped.
+- Nothing that a dropped analyte reads calls for anything, whether in a standard, a check or a
+  rinse.
 
 ### Calibrations
 - Standards that tie in all that was ordered go in tray order.
-- Each calibration is followed by a rinse and a check before any sample.
-- A failed check, or a standard that gives no number, calls for a new calibration of all the
-  analytes. A restart counts toward `max_calibrations`.
-- If none can be begun, only the analytes that failed are dropped. A calibration that's under way is
-  finished for the rest.
+- A rinse comes between a calibration and its opening check.
+- A restart goes back to the first standard, and counts toward `max_calibrations`.
 - The rinses before a restart have no curve, and are reported as lost. That takes `max_rinses` steps
   and doses, and if it uses up the rinse, the whole tray is flagged. If such a rinse is reported as
   clean anyway, that ends any doubt.
@@ -73,8 +73,10 @@ These are the ones that neither SPEC.md nor README.md gives.
 - A batch stands for the analytes that passed. For the others its readings are discarded, along with
   the dilutions and steps back that they called for.
 - A rinse that shows a bad curve doesn't bring the next check forward.
-- A check that may carry traces gets one extra check at most before the next sample. It's made if
-  the needle is then clean for any analyte that the first may have carried traces of.
+- A check that may carry traces doesn't count, since they could lift a low one into passing. The
+  results on both sides of it are rerun or flagged.
+- Such a check gets one extra check at most before the next sample. It's made if the needle is then
+  clean for any analyte that the first may have carried traces of.
 - The extra check may itself carry traces of another analyte. A rerun for that analyte is still
   made, though it uses a try and can't be released. A check follows at once, and then another rerun.
 
@@ -85,29 +87,28 @@ These are the ones that neither SPEC.md nor README.md gives.
   even one that was clean before.
 - When the rinses give up or run out, the run goes on. What it measures then is rerun once a rinse
   reads clean and the calibration isn't in doubt, or else flagged.
-- A sample's traces have outlasted the rinses if it dirtied the needle for some analyte, and no rinse
-  after it read clean for that one. Traces that only a rinse has shown don't count.
+- A sample's traces have outlasted the rinses if it dirtied the needle for some analyte, and no
+  rinse after it read clean for that one. Traces that only a rinse has shown don't count.
 - That whole sample then waits for all the others, even for its next dilution, and starts its own
   batch.
-- If the rinses give up between a calibration's first standard and its opening check, with only
-  reruns for traces left, the run goes on as it would for a new sample. A broken calibration starts
-  again, and a whole one gets its check and then more rinses.
+- Where a run goes on after the rinses give up in a calibration, with only reruns left, it does as
+  it would for a new sample. A broken calibration starts again, and a whole one gets its check and
+  then more rinses.
 - No rinse is saved for the end. A dilution is made even with no rinse to follow it, which flags its
   batch and all later ones.
 
 ### Samples and dilutions
-- A rerun or a dilution keeps its sample's place in the tray, so it comes before the samples that are
-  still waiting.
+- A rerun or a dilution keeps its sample's place in the tray, so it comes before the samples that
+  are still waiting.
 - A sample that lacks the volume, the diluent or the tries for its next measurement is passed over.
-- If its analytes need different dilutions, the least that can be made comes first. For an analyte
-  that a draw isn't for, it calls for no other measurement.
+- A dilution that can't be made for one analyte doesn't hold up a greater one for another.
+- What a draw reads for an analyte that it wasn't for calls for no other measurement.
 - A draw is one try of the sample, whatever it reads and however many analytes it's for.
-- The instrument mixes sample and diluent as it draws them, afresh for each measurement, with no vial
-  to hold the mixture and no smallest draw.
+- The instrument mixes sample and diluent as it draws them, afresh for each measurement, with no
+  vial to hold the mixture and no smallest draw.
 - Each dilution is `dilution_step` times the last, and the final one is cut to `max_dilution`. The
   sample's share is rounded up to a whole microliter, so a mixture can be more than a dose.
-- A diluted sample that reads too low to trust steps back to the dilution before, and an undiluted
-  one is measured again, undiluted.
+- An undiluted sample that reads too low to trust is measured again, undiluted.
 - A sample that reads too high is diluted, and one that reads too low steps back, even if it may
   carry traces. If it may, and that can't be done, the same measurement is rerun cleanly.
 - A sample whose last try was confirmed, but too low to trust, is to be measured again as

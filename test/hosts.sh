@@ -11,6 +11,13 @@ compile() {
 compile hosts/c/test_api.c -o dist/test_api
 dist/test_api
 
+# The example in README.md has to print what README.md says it does.
+shown() { sed -n "/^\`\`\`$1\$/,/^\`\`\`\$/p" README.md | sed '1d;$d'; }
+shown c > dist/tray.c
+compile dist/tray.c -o dist/tray
+dist/tray > dist/tray.txt
+shown text | diff - dist/tray.txt
+
 compile hosts/c/overnight.c hosts/c/instrument.c -o dist/overnight
 dist/overnight > dist/overnight.txt
 diff hosts/c/overnight.expected dist/overnight.txt
