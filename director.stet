@@ -104,6 +104,8 @@ export fn Run.new(method: Method, vials: [Vial]) -> Run fails SetupError {
   tray = Tray(vials)
   plan = Planner(method, tray)
   log = Journal(method)
+
+  // From here on, each reading keeps the planner in step with the journal.
   proof planner.tracking_starts(plan, log, vials)
   Run { tray, log, plan, loaded: proof_only(vials) }
 }

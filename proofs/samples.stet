@@ -35,6 +35,4 @@ pub proof fn tries_advance(was: Samples, now: Samples, before: Journal, after: J
   require now.follows(was, entry)
 
   claim now.tracks_tries(after)
-
-  prove after.entries == before.entries + [entry]
 }

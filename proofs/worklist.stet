@@ -189,14 +189,6 @@ pub proof fn dilutions_advance(
   require was.allows(analyte, entry.step)
 
   claim now.tracks_dilutions(after, analyte)
-
-  prove every vial: Size {
-    every at in 0..=before.entries.size {
-      if rules.has_read_too_high(before, analyte, vial, at) {
-        rules.has_read_too_high(after, analyte, vial, at)
-      }
-    }
-  }
 }
 
 pub spec fn Worklist.tracks_needs(self, log: Journal, analyte: Size) -> Bool {

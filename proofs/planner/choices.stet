@@ -58,8 +58,6 @@ pub proof fn planner_agrees(plan: Planner, log: Journal, loaded: [Vial], left: [
   claim plan.agrees_with(log, left)
 
   orders_stay(loaded, left)
-  prove plan.lists_standards_of(left) and plan.is_made_for(left)
-
   calibration_is_known(plan, log, loaded, left)
   spec outlook = plan.outlook(log, left)
   if plan.batch_size == 0 {

@@ -134,8 +134,6 @@ pub proof fn entry_is_taken(
   require plan.expects(entry.step), entry.readings.size == log.method.analytes.size
   claim plan.is_made_for(left) and plan.can_take(entry)
   claim entry.step.purpose is not :sample or is_allowed_try(entry.step, log, loaded)
-
-  prove every list in plan.worklists { list.is_within_limit(log.method) }
 }
 
 // It's also for nothing that its sample didn't order.
