@@ -65,8 +65,8 @@ type Standard { vial: Size, known: List<Concentration> }
 pub type Planner {
   pub readonly method: Method,
   // From the weakest to the strongest in what was ordered, so that traces of one matter least to
-  // the next.
-  standards: List<Standard>,
+  // the next. They never change, and behind a pointer they keep a Run at the size that C knows.
+  standards: Frozen<List<Standard>>,
   samples: Samples,
   // One for each analyte.
   worklists: List<Worklist>,
@@ -112,7 +112,7 @@ pub fn Planner.new(method: Method, tray: Tray) -> Planner {
   worklists = List.filled_by(count, analyte => Worklist(vials, analyte))
   var plan = Planner {
     method,
-    standards,
+    standards: Frozen.of(standards),
     samples: Samples(vials.size),
     worklists,
     ordered: proof_only(ordered),

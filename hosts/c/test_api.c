@@ -13,6 +13,9 @@ _Static_assert(director_Outcome_pending == 0 && director_Outcome_released == 1 &
                  director_Outcome_measure_again == 3 && director_Outcome_not_ordered == 4,
                "an outcome's value has changed");
 
+// Callers hold a run by value, so its size is part of the interface.
+_Static_assert(sizeof(director_Run) == 57 * sizeof(uint64_t), "a run's size has changed");
+
 static director_Analyte limits = {.top_of_range = 1000, .check_tolerance_percent = 10, .strong_above = 600, .clean_within = 5};
 
 static const director_Method usual = {
