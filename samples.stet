@@ -26,17 +26,19 @@ pub type Samples {
   claim if @residue is some(left) { left.vial < @by_vial.size }
 
 pub fn Samples.new(vial_count: Size) -> Samples {
-  claim result.is_new() and result.covers(vial_count)
+  claim result.is_new() and result.vial_count() == vial_count
 
   Samples { by_vial: List.filled(vial_count, Sample {}) }
 }
 
-pub fn Samples.has_a_try_left(self, vial: Size, method: Method) -> Bool {
-  @by_vial.get(vial) is some(sample) and sample.tries < method.max_tries
-}
+pub fn Samples.vial_count(self) -> Size { @by_vial.size }
 
-pub fn Samples.is_set_aside(self, vial: Size) -> Bool {
-  @by_vial.get(vial) is some(sample) and sample.is_set_aside
+// The sample has a try left, and is among those that were set aside, or else among the others.
+pub fn Samples.is_in_line(self, vial: Size, method: Method, is_set_aside: Bool) -> Bool {
+  proved require vial < @vial_count()
+
+  sample = @by_vial[vial]
+  sample.is_set_aside == is_set_aside and sample.tries < method.max_tries
 }
 
 // The latest sample, if it left some of the traces that can't be rinsed away now.

@@ -58,7 +58,7 @@ pub fn Worklist.next_mixture(
   is_set_aside: Bool,
   except: Size? = none,
 ) -> Mixture? {
-  proved require @is_made_for(tray.vials) and samples.covers(tray.vials.size)
+  proved require @is_made_for(tray.vials) and samples.vial_count() == @items.size
   claim never panics
   claim if result is some(mixture) {
     @expects(mixture.draw.vial, mixture.dilution)
@@ -76,9 +76,9 @@ pub fn Worklist.next_mixture(
   // A long night skips most items at every step, so the commonest reasons come first.
   for vial, item in @items {
     Progress { need, dilution, fallback } = item.progress
-    if need is :nothing or samples.is_set_aside(vial) != is_set_aside { continue }
-    if not samples.has_a_try_left(vial, method) or not item.is_ordered { continue }
-    if except == vial or (need is :clean_rerun and not can_rerun_cleanly) { continue }
+    if need is :nothing or not samples.is_in_line(vial, method, is_set_aside) { continue }
+    if not item.is_ordered or except == vial { continue }
+    if need is :clean_rerun and not can_rerun_cleanly { continue }
     if mix(tray, vial, dose, dilution) is some(mixture) { return mixture }
     if not can_rerun_cleanly { continue }
     same = fallback else continue

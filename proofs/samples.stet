@@ -2,14 +2,20 @@
 
 part of samples
 
-pub spec fn Samples.covers(self, vial_count: Int) -> Bool { @by_vial.size == vial_count }
-
 pub spec fn Samples.is_new(self) -> Bool {
   @residue is none and every sample in @by_vial { sample.tries == 0 }
 }
 
 // Only rinses have come since the latest sample.
 pub spec fn Samples.has_residue(self) -> Bool { @residue is not none }
+
+pub spec fn Samples.has_a_try_left(self, vial: Size, method: Method) -> Bool {
+  @by_vial.get(vial) is some(sample) and sample.tries < method.max_tries
+}
+
+pub spec fn Samples.is_set_aside(self, vial: Size) -> Bool {
+  @by_vial.get(vial) is some(sample) and sample.is_set_aside
+}
 
 // This is what the entry makes of `was`, apart from setting a sample aside.
 pub spec fn Samples.follows(self, was: Samples, entry: Entry) -> Bool {

@@ -360,7 +360,9 @@ pub proof fn work_is_known(
   analyte: Size,
   left: [Vial],
 ) {
-  require samples.covers(left.size), samples.tracks_tries(log), list.tracks_needs(log, analyte)
+  require samples.vial_count() == left.size,
+    samples.tracks_tries(log),
+    list.tracks_needs(log, analyte)
   require list.knows_who_ordered(left, analyte)
   require rules.unchecked_samples(log.entries) == 0, analyte < log.method.analytes.size
 

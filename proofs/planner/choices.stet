@@ -193,7 +193,7 @@ proof fn work_is_known(
 
   spec list = plan.worklists[analyte]
 
-  require plan.samples.covers(loaded.size), plan.samples.tracks_tries(log)
+  require plan.samples.vial_count() == loaded.size, plan.samples.tracks_tries(log)
   require list.knows_who_ordered(loaded, analyte), list.tracks_needs(log, analyte)
   require not rules.is_ordered_by_any(left, analyte)
     or outlook.can_rerun_cleanly(analyte) == rules.can_rerun_cleanly(log, analyte, left)

@@ -51,7 +51,7 @@ pub spec fn Planner.is_made_for(self, vials: [Vial]) -> Bool {
     and @stage.standards_done() < @standards.size
     and (every analyte in @worklists.size..max_analytes { not @followed.has(analyte) })
     and (every analyte in 0..max_analytes { not @followed.has(analyte) or @ordered.has(analyte) })
-    and @samples.covers(vials.size)
+    and @samples.vial_count() == vials.size
     and every list in @worklists { list.is_made_for(vials) }
 }
 
